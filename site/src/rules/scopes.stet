@@ -1,0 +1,135 @@
+// Where each symbol and assumption is in force, and what a name means at each place.
+import ./span { Span }
+
+pub type BlockKind = theorem | argument | case | supposition
+
+// A part of the proof that keeps what's introduced in it to itself.
+pub data Block { kind: BlockKind, title: Text, span: Span }
+
+// How something came into the proof. A bound symbol is a dummy, like the k of "for all k".
+pub type Role = arbitrary | chosen | defined | bound | assumed
+
+// A place where the text names a symbol or cites an assumption. The stem of a₁ or f′ is its letter.
+pub data Mention { name: Text, at: Span, stem: Text, stem_at: Span }
+
+pub fn Mention.new(name: Str, at: Span) -> Mention { Mention { name, at, stem: name, stem_at: at } }
+
+// A symbol or an assumption.
+pub data Binding {
+  name: Text,
+  role: Role,
+  // Where it's introduced, and the phrase that does so.
+  at: Span,
+  phrase: Span,
+  // Where it's in force. This starts before `at` in "n = 2k for some k".
+  scope: Span,
+  // The other ways to cite an assumption, such as its label.
+  aliases: List<Text> = [],
+  // A sequence a also answers to a₁, and a function f to f′.
+  is_family: Bool = false,
+  // The symbols that its definition mentions.
+  ingredients: List<Mention> = [],
+}
+
+pub fn Binding.answers_to(self, mention: Mention) -> Bool {
+  @name == mention.name or @aliases.has(mention.name) or (@is_family and @name == mention.stem)
+}
+
+fn Binding.is_meant_by(self, mention: Mention) -> Bool {
+  (@scope.has(mention.at.start) or @at.start == mention.at.start) and @answers_to(mention)
+}
+
+// A binding is known by its position in `bindings`.
+pub type Scopes { pub readonly blocks: List<Block>, pub readonly bindings: List<Binding> }
+  // Whatever is introduced inside a block is in force nowhere outside it.
+  claim every binding in @bindings {
+    every block in @blocks {
+      if block.span.has(binding.at.start) {
+        block.span.start <= binding.scope.start and binding.scope.end <= block.span.end
+      }
+    }
+  }
+
+pub fn Scopes.new(take blocks: List<Block>) -> Scopes { Scopes { blocks, bindings: [] } }
+
+// Cuts `wanted` down to what lies inside every block around `offset`.
+fn confine(wanted: Span, offset: Int, blocks: [Block]) -> Span {
+  claim every block in blocks {
+    if block.span.has(offset) {
+      block.span.start <= result.start and result.end <= block.span.end
+    }
+  }
+
+  claim wanted.start <= result.start and result.end <= wanted.end
+
+  // Nothing but the edge of such a block cuts it short.
+  claim result.start == wanted.start
+    or any block in blocks { block.span.has(offset) and block.span.start == result.start }
+  claim result.end == wanted.end
+    or any block in blocks { block.span.has(offset) and block.span.end == result.end }
+
+  var scope = wanted
+  for block in blocks {
+    if block.span.has(offset) {
+      scope = Span {
+        start: max(scope.start, block.span.start),
+        end: min(scope.end, block.span.end),
+      }
+    }
+  }
+
+  scope
+}
+
+// Adds a binding, which gets as much of the scope that it asks for as its blocks allow.
+pub fn Scopes.introduce(edit self, take binding: Binding) {
+  scope = confine(binding.scope, binding.at.start, @blocks)
+  @bindings.push(Binding { ..binding, scope })
+}
+
+// The binding that a mention stands for. Of several with its name, the newest hides the others.
+pub fn Scopes.meaning(self, mention: Mention) -> Int? {
+  spec offset = mention.at.start
+  claim if result is some(id) {
+    0 <= id < @bindings.size
+      and @bindings[id].answers_to(mention)
+      and (@bindings[id].scope.has(offset) or @bindings[id].at.start == offset)
+  }
+
+  // No mention outside a case ever means something that was introduced inside it.
+  claim if result is some(id) {
+    every block in @blocks {
+      if block.span.has(@bindings[id].at.start) { block.span.has(offset) }
+    }
+  }
+
+  claim every id in 0..@bindings.size {
+    if @bindings[id].scope.has(offset) and @bindings[id].answers_to(mention) {
+      result is some(found) and found >= id
+    }
+  }
+
+  @bindings.find_last_where(binding => binding.is_meant_by(mention))
+}
+
+// The bindings that are in force at a place, oldest first.
+pub fn Scopes.in_force(self, offset: Int) -> List<Int> {
+  claim every id in 0..@bindings.size { result.has(id) == @bindings[id].scope.has(offset) }
+  claim every id in result {
+    0 <= id < @bindings.size and every block in @blocks {
+      if block.span.has(@bindings[id].at.start) { block.span.has(offset) }
+    }
+  }
+
+  var found = List<Int>()
+  for id, binding in @bindings {
+    if binding.scope.has(offset) { found.push(id) }
+  }
+
+  found
+}
+
+// The blocks around a place, outermost first.
+pub fn Scopes.blocks_at(self, offset: Int) -> List<Block> {
+  @blocks.filter(block => block.span.has(offset))
+}

@@ -1,0 +1,13 @@
+// A stretch of the proof's text, in bytes. It includes `start` and stops just before `end`.
+pub data Span { start: Int, end: Int }
+
+pub fn Span.has(self, offset: Int) -> Bool {
+  claim result == (@start <= offset < @end)
+
+  offset >= @start and offset < @end
+}
+
+// A cursor that sits just after a word is still on that word.
+pub fn Span.touches(self, offset: Int) -> Bool { @start <= offset <= @end }
+
+pub fn Span.overlaps(self, other: Span) -> Bool { max(@start, other.start) < min(@end, other.end) }
