@@ -1,0 +1,79 @@
+// What a symbol was built from, through any number of definitions.
+
+// For each symbol, the symbols that its own definition mentions.
+pub data Graph { ingredients: List<List<Int>> }
+
+pub fn Graph.mentions(self, symbol: Int, ingredient: Int) -> Bool {
+  0 <= symbol < @ingredients.size and @ingredients[symbol].has(ingredient)
+}
+
+// A chain leads from one symbol to another, and each link's definition mentions the next.
+spec fn is_chain(graph: Graph, chain: [Int], from: Int, to: Int) -> Bool {
+  chain.size > 0
+    and chain[0] == from
+    and chain[chain.size - 1] == to
+    and every i in 1..chain.size { graph.mentions(chain[i - 1], chain[i]) }
+}
+
+// Something that a symbol was built from, and the chain of definitions that leads to it.
+pub data Source { symbol: Int, chain: List<Int> }
+
+spec fn is_among(sources: [Source], symbol: Int) -> Bool {
+  any source in sources { source.symbol == symbol }
+}
+
+// The symbol itself and then all that it was built from, nearest first.
+pub fn Graph.sources(self, symbol: Int) -> List<Source> {
+  claim result.size > 0 and result[0].symbol == symbol
+  claim every source in result { is_chain(self, source.chain, symbol, source.symbol) }
+  claim every source in result {
+    every next: Int {
+      if @mentions(source.symbol, next) { is_among(result, next) }
+    }
+  }
+
+  var found: List<Source> = [Source { symbol, chain: [symbol] }]
+  var done = 0
+  while done < found.size {
+    invariant 0 <= done <= found.size
+    invariant every i in 0..done {
+      every next: Int {
+        if @mentions(found[i].symbol, next) { is_among(found, next) }
+      }
+    }
+
+    current = found[done]
+    ingredients = @ingredients.get(current.symbol) else []
+    spec before = found
+    for at, next in ingredients {
+      invariant found.size >= before.size and every i in 0..before.size { found[i] == before[i] }
+      invariant every i in 0..at { is_among(found, ingredients[i]) }
+
+      if not found.any(source => source.symbol == next) {
+        found.push(Source { symbol: next, chain: current.chain + [next] })
+      }
+    }
+
+    done += 1
+  }
+
+  found
+}
+
+// How `symbol` was built from `origin`, or none if it wasn't.
+pub fn Graph.chain(self, symbol: Int, origin: Int) -> List<Int>? {
+  claim if result is some(chain) { is_chain(self, chain, symbol, origin) }
+
+  @sources(symbol).first_where(source => source.symbol == origin)?.chain
+}
+
+// Dependence carries through any chain of definitions, however long it is.
+pub proof fn no_chain_is_missed(graph: Graph, chain: [Int], from: Int, to: Int) {
+  require is_chain(graph, chain, from, to)
+  claim is_among(graph.sources(from), to)
+  claim graph.chain(from, to) is not none
+
+  if chain.size > 1 {
+    no_chain_is_missed(graph, chain[..chain.size - 1], from, chain[chain.size - 2])
+  }
+}
