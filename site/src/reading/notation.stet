@@ -1,0 +1,106 @@
+// How mathematics is spelled. LaTeX, ASCII and Unicode spellings all come to one Unicode form, so
+// that \epsilon_1 and ε₁ are the same symbol.
+
+// Reads a list of words with spaces between them.
+pub fn word_set(words: Str) -> Set<Text> { Set.of(words.words().list().map(word => "{word}")) }
+
+// Reads a list such as "alpha α beta β".
+fn spellings(pairs: Str) -> Map<Text, Text> {
+  var found = Map<Text, Text>()
+  words = pairs.words().list()
+  for pair in words.chunks(2) { found[pair[0]] = pair[1] }
+  found
+}
+
+const letter_commands = spellings("""
+  alpha α beta β gamma γ delta δ epsilon ε varepsilon ε zeta ζ eta η theta θ vartheta θ iota ι
+  kappa κ lambda λ mu μ nu ν xi ξ pi π rho ρ sigma σ tau τ upsilon υ phi φ varphi φ chi χ psi ψ
+  omega ω Gamma Γ Delta Δ Theta Θ Lambda Λ Xi Ξ Pi Π Sigma Σ Phi Φ Psi Ψ Omega Ω ell ℓ
+  """)
+
+pub const sign_commands = spellings("""
+  le ≤ leq ≤ leqslant ≤ ge ≥ geq ≥ geqslant ≥ lt < gt > ne ≠ neq ≠ in ∈ notin ∉ subset ⊂
+  subseteq ⊆ supset ⊃ supseteq ⊇ equiv ≡ approx ≈ sim ∼ cong ≅ mid ∣ nmid ∤ to → rightarrow →
+  mapsto ↦ implies ⇒ Rightarrow ⇒ iff ⇔ coloneqq = colon : cdot · times × pm ± cup ∪ cap ∩
+  setminus \u{2216} circ ∘ sum ∑ prod ∏ bigcup ⋃ bigcap ⋂ int ∫ sqrt √ infty ∞ emptyset ∅ partial ∂
+  forall ∀ exists ∃ dots … ldots … cdots … lfloor ⌊ rfloor ⌋ lceil ⌈ rceil ⌉ langle ⟨ rangle ⟩
+  """)
+
+const subscript_digits = "₀₁₂₃₄₅₆₇₈₉".char_list()
+const script_capitals = "𝒜ℬ𝒞𝒟ℰℱ𝒢ℋℐ𝒥𝒦ℒℳ𝒩𝒪𝒫𝒬ℛ𝒮𝒯𝒰𝒱𝒲𝒳𝒴𝒵".char_list()
+const ascii_letters = ascii_set_where(c => c is 'a'..='z' | 'A'..='Z')
+const ascii_digits = ascii_set("0123456789")
+
+pub fn first_char(text: Str) -> Char? {
+  var rest = text
+  rest.next_char()
+}
+
+pub fn leading_letters(text: Str) -> Str { text[..text.bytes.skip(0, ascii_letters)] }
+
+pub fn leading_digits(text: Str) -> Str { text[..text.bytes.skip(0, ascii_digits)] }
+
+// A symbol's name is a letter, then perhaps a number, then perhaps primes. Sizes are as written.
+pub data Name { full: Text, size: Int, stem: Text, stem_size: Int }
+
+// Reads the name that `text` starts with.
+pub fn read_name(text: Str) -> Name? {
+  (stem, stem_size) = try read_letter(text)
+  (number, number_size) = read_subscript(text[stem_size..])
+  var name = Name { full: stem + number, size: stem_size + number_size, stem, stem_size }
+  while prime_size(text[name.size..]) is some(size) {
+    name.full += "′"
+    name.size += size
+  }
+
+  name
+}
+
+fn read_letter(text: Str) -> (Text, Int)? {
+  if text.strip_prefix(`\mathcal{`) is some(rest) {
+    [capital, '}', ..] = rest.bytes else return none
+    return ("{try script_capitals.get(Int(capital) - 'A')}", text.size - rest.size + 2)
+  }
+
+  if text.strip_prefix(`\`) is some(rest) {
+    command = leading_letters(rest)
+    return (try letter_commands.get(command), command.size + 1)
+  }
+
+  letter = try first_char(text)
+  size = letter.utf8_size()
+  match letter {
+    'ϵ' => ("ε", size)
+    'ϕ' => ("φ", size)
+    'a'..='z' | 'A'..='Z' | 'α'..='ω' | 'Α'..='Ω' | 'ℓ' => ("{letter}", size)
+    _ if script_capitals.has(letter) => ("{letter}", size)
+    else => none
+  }
+}
+
+// Reads the 12 of x₁₂, x12, x_12 or x_{12}, and gives it in small digits, with its written size.
+fn read_subscript(text: Str) -> (Text, Int) {
+  for (open, close) in [(`_{`, "}"), ("_", ""), ("", "")] {
+    rest = text.strip_prefix(open) else continue
+    digits = leading_digits(rest)
+    if not digits.is_empty() and rest[digits.size..].starts_with(close) {
+      small = digits.bytes.map(digit => "{subscript_digits[digit - '0']}").join("")
+      return (small, open.size + digits.size + close.size)
+    }
+  }
+
+  var size = 0
+  for char in text.chars {
+    if char is not '₀'..='₉' { break }
+    size += char.utf8_size()
+  }
+
+  (text[..size], size)
+}
+
+// The apostrophe of "n's divisors" isn't a prime.
+fn prime_size(text: Str) -> Int? {
+  mark = try first_char(text)
+  if mark is not '\'' | '′' | '’' { return none }
+  if leading_letters(text[mark.utf8_size()..]) == "s" { none } else { mark.utf8_size() }
+}

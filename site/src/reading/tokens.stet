@@ -1,0 +1,284 @@
+// Cuts a proof into words, symbols and signs.
+import ../rules/scopes { Mention }
+import ../rules/span { Span }
+import ./notation { first_char, leading_digits, leading_letters, word_set }
+import ./prose
+
+// A standard token needs no introduction, like sin, ∑ or ℝ. A label is something like (H1).
+pub type Kind =
+  | word
+  | name
+  | number
+  | standard
+  | relation
+  | operator
+  | opener
+  | closer
+  | punctuation
+  | label
+  | stop
+
+// A word's text is in lower case. A name also has its letter, and where that letter ends.
+pub data Token { kind: Kind, text: Text, at: Span, stem: Text = "", stem_end: Int = 0 }
+
+pub fn Token.mention(self) -> Mention {
+  Mention { name: @text, at: @at, stem: @stem, stem_at: Span { ..@at, end: @stem_end } }
+}
+
+const functions = word_set("""
+  sin cos tan exp log ln max min sup inf lim limsup liminf gcd lcm mod det dim deg ker sqrt abs
+  """)
+
+// LaTeX commands whose argument holds no symbols.
+const opaque_commands = word_set("""
+  mathbb mathrm operatorname label ref eqref cref cite tag section subsection begin end
+  """)
+
+const math_environments = word_set("equation align gather multline eqnarray")
+
+pub const theorem_words = word_set("theorem lemma proposition corollary")
+
+// A line that begins with one of these starts a sentence, even if the line above has no period.
+const sentence_openers = word_set("""
+  Let Fix Choose Pick Take Set Put Define Suppose Assume Case Subcase Base Inductive Induction Then
+  So Hence Thus Therefore Since By For There This The We Now If Proof Theorem Lemma Claim QED
+  """)
+
+type Scanner {
+  text: Str,
+  at: Int = 0,
+  is_math: Bool = false,
+  in_text: Bool = false,
+  tokens: List<Token> = [],
+}
+
+pub fn tokenize(text: Str) -> List<Token> {
+  var scanner = Scanner { text }
+  while first_char(text[scanner.at..]) is some(char) { scanner.scan(char, text[scanner.at..]) }
+  take scanner.tokens
+}
+
+// Titles and comments aren't part of the argument.
+pub fn is_aside(line: Str) -> Bool { line.starts_with("#") or line.starts_with("%") }
+
+fn Scanner.add(edit self, kind: Kind, text: Str, size: Int) {
+  @tokens.push(Token { kind, text, at: Span { start: @at, end: @at + size } })
+  @at += size
+}
+
+fn Scanner.scan(edit self, char: Char, rest: Str) {
+  if (@at == 0 or @text[@at - 1] == '\n') and is_aside(rest) {
+    @at += rest.cut('\n').0.size
+    return
+  }
+
+  match char {
+    '\n' => @scan_line_break(rest[1..])
+    ' ' | '\t' | '\r' | '~' | '&' | '\u{a0}' | '"' | '“' | '”' | '`' => @at += char.utf8_size()
+    '\'' | '’' => @at += char.utf8_size() + leading_letters(rest[char.utf8_size()..]).size
+    '$' => @switch_math(not @is_math, if rest.starts_with("$$") { 2 } else { 1 })
+    'a'..='z' | 'A'..='Z' | 'À'..='Ö' | 'Ø'..='ö' | 'ø'..='ž' => @scan_letters(rest)
+    '0'..='9' => @add(:number, leading_digits(rest), leading_digits(rest).size)
+    '.' | '?' => @scan_period(rest)
+    '\\' => if not @scan_name(rest) { @scan_command(rest) }
+    else => if not @scan_name(rest) and not @scan_label(rest) { @scan_sign(char, rest) }
+  }
+}
+
+fn Scanner.switch_math(edit self, is_math: Bool, size: Int) {
+  @is_math = is_math
+  @at += size
+}
+
+// A blank line also ends a formula, so that one missing dollar sign doesn't spoil all the rest.
+fn Scanner.scan_line_break(edit self, below: Str) {
+  line = below.cut('\n').0.trim()
+  if line.is_empty() or sentence_openers.has(leading_letters(line)) {
+    @add(:stop, "", 0)
+    @is_math = false
+    @in_text = false
+  }
+
+  @at += 1
+}
+
+fn Scanner.scan_period(edit self, rest: Str) {
+  if rest.starts_with("...") { return @add(:standard, "…", 3) }
+
+  after = rest[1..].trim_start()
+  closes_math = ["$", `\]`, `\)`, `\end`].any(closer => after.starts_with(closer))
+  is_decimal = not leading_digits(rest[1..]).is_empty()
+  if is_decimal or (@is_math and not closes_math) { @at += 1 } else { @add(:stop, ".", 1) }
+}
+
+fn Scanner.scan_name(edit self, rest: Str) -> Bool {
+  name = notation.read_name(rest) else return false
+  at = Span { start: @at, end: @at + name.size }
+  @tokens.push(Token {
+    kind: :name,
+    text: name.full,
+    at,
+    stem: name.stem,
+    stem_end: @at + name.stem_size,
+  })
+
+  @at = at.end
+  true
+}
+
+fn Scanner.scan_letters(edit self, rest: Str) {
+  letters = leading_word(rest)
+  if abbreviation(rest) is some(dotted) {
+    @add(:word, dotted.replace(".", "").lower_ascii(), dotted.size)
+  } else if functions.has(letters) {
+    @add(:standard, letters, letters.size)
+  } else if letters != leading_letters(letters) {
+    @add(:word, letters, letters.size)
+  } else if not @is_math and letters[1..] == "th" {
+    _ = @scan_name(rest)
+  } else if @is_math or prose.are_symbols(letters, @before(), rest[letters.size..]) {
+    start = @at
+    for offset in 0..letters.size { _ = @scan_name(rest[@at - start..]) }
+  } else {
+    @add(:word, letters.lower_ascii(), letters.size)
+  }
+}
+
+// A word may have accents, as Hölder does.
+fn leading_word(text: Str) -> Str {
+  var size = 0
+  for char in text.chars {
+    if char is not 'a'..='z' | 'A'..='Z' | 'À'..='Ö' | 'Ø'..='ö' | 'ø'..='ž' { break }
+    size += char.utf8_size()
+  }
+
+  text[..size]
+}
+
+// Reads "i.e.", "s.t." or "Q.E.D.".
+fn abbreviation(text: Str) -> Str? {
+  var size = 0
+  while leading_letters(text[size..]).size == 1 and text.get(size + 1) == '.' { size += 2 }
+  if size >= 4 { text[..size] } else { none }
+}
+
+fn Scanner.before(self) -> prose.Before {
+  last = @tokens.last() else return :other
+  match last.kind {
+    :number | :name if last.at.end == @at => :factor
+    :relation => :sign
+    :operator if last.text is "+" | "-" | "−" | "*" | "/" | "·" | "×" | "^" | "_" => :sign
+    else => :other
+  }
+}
+
+fn Scanner.scan_command(edit self, rest: Str) {
+  command = leading_letters(rest[1..])
+  size = command.size + 1
+  if command.is_empty() {
+    match rest.get(1) else 0 {
+      '(' | '[' => @switch_math(true, 2)
+      ')' | ']' => @switch_math(false, 2)
+      ',' | ';' | '!' | '\\' | '$' => @at += 2
+      else => @at += 1
+    }
+  } else if notation.sign_commands.get(command) is some(sign) {
+    @add(kind_of_sign(first_char(sign) else ' '), sign, size)
+  } else if opaque_commands.has(command) and braced(rest[size..]) is some(argument) {
+    @scan_opaque(command, argument, size + argument.size + 2)
+  } else if @is_math and rest.starts_with(`\text{`) {
+    @in_text = true
+    @switch_math(false, size + 1)
+  } else if command is "qed" | "square" | "blacksquare" {
+    @add(:word, "qed", size)
+  } else if command is "left" | "right" | "quad" | "qquad" | "item" | "emph" | "textbf" | "textit" {
+    @at += size
+  } else {
+    @add(:standard, command, size)
+  }
+}
+
+fn braced(text: Str) -> Str? {
+  (inside, some(_)) = (try text.strip_prefix(`{`)).cut('\n').0.cut('}') else return none
+  inside
+}
+
+// An environment such as \begin{proof} is read as the heading that it prints.
+fn Scanner.scan_opaque(edit self, command: Str, argument: Str, size: Int) {
+  if command is not "begin" | "end" {
+    @add(:standard, argument, size)
+  } else if math_environments.has(argument.trim_suffix("*")) {
+    @switch_math(command == "begin", size)
+  } else if argument == "proof" or (command == "begin" and theorem_words.has(argument)) {
+    @add(:stop, "", 0)
+    @add(:word, if command == "end" { "qed" } else { argument }, size)
+    @add(:stop, "", 0)
+  } else {
+    @at += size
+  }
+}
+
+fn Scanner.scan_label(edit self, rest: Str) -> Bool {
+  if @is_math or not rest.starts_with("(") { return false }
+  if @at > 0 and not @text[@at - 1].is_space() { return false }
+  (inside, some(_)) = rest[1..].first_bytes(8).cut(')') else return false
+  is_code = not inside.is_empty() and inside.bytes.all(c => c is 'A'..='Z' | '0'..='9' | '*')
+  is_item = inside is "†" | "a" | "b" | "c" | "d" | "i" | "ii" | "iii" | "iv"
+  if @before() == :sign or not (is_code or is_item) { return false }
+
+  @add(:label, "({inside})", inside.size + 2)
+  true
+}
+
+table small_letter(char: Char) -> (Str, Str)? {
+  'ₙ'  => ("_", "n")
+  'ₘ'  => ("_", "m")
+  'ₖ'  => ("_", "k")
+  'ᵢ'  => ("_", "i")
+  'ⱼ'  => ("_", "j")
+  'ⁿ'  => ("^", "n")
+  'ᵏ'  => ("^", "k")
+  else => none
+}
+
+fn Scanner.scan_sign(edit self, char: Char, rest: Str) {
+  size = char.utf8_size()
+  for (pair, sign) in [
+    (":=", "="), ("<=", "≤"), (">=", "≥"), ("!=", "≠"), ("->", "→"), ("=>", "⇒"),
+  ] {
+    if rest.starts_with(pair) { return @add(:relation, sign, 2) }
+  }
+
+  suffix = leading_word(rest[size..])
+  if small_letter(char) is some((sign, letter)) {
+    @add(:operator, sign, 0)
+    at = Span { start: @at, end: @at + size }
+    @tokens.push(Token { kind: :name, text: letter, at, stem: letter, stem_end: at.end })
+    @at = at.end
+  } else if char == '}' and @in_text {
+    @in_text = false
+    @switch_math(true, 1)
+  } else if char == '-' and not @is_math and is_hyphenated(suffix) {
+    @add(:word, "-{suffix}", suffix.size + 1)
+  } else if char is '∎' | '□' | '■' {
+    @add(:word, "qed", size)
+  } else {
+    @add(kind_of_sign(char), rest[..size], size)
+  }
+}
+
+// Whether this can be the end of a word such as "ε-net" or "n-th", and so isn't being subtracted.
+fn is_hyphenated(suffix: Str) -> Bool {
+  suffix is "th" | "to" or (suffix.size > 2 and not functions.has(suffix))
+}
+
+fn kind_of_sign(char: Char) -> Kind {
+  match char {
+    '(' | '[' | '{' | '⌊' | '⌈' | '⟨' => :opener
+    ')' | ']' | '}' | '⌋' | '⌉' | '⟩' => :closer
+    ',' | ';' | ':' | '—' => :punctuation
+    _ if prose.is_relation(char) => :relation
+    _ if prose.is_operator(char) => :operator
+    else => :standard
+  }
+}
