@@ -21,9 +21,10 @@ const letter_commands = spellings("""
 pub const sign_commands = spellings("""
   le ≤ leq ≤ leqslant ≤ ge ≥ geq ≥ geqslant ≥ lt < gt > ne ≠ neq ≠ in ∈ notin ∉ subset ⊂
   subseteq ⊆ supset ⊃ supseteq ⊇ equiv ≡ approx ≈ sim ∼ cong ≅ mid ∣ nmid ∤ to → rightarrow →
-  mapsto ↦ implies ⇒ Rightarrow ⇒ iff ⇔ coloneqq = colon : cdot · times × pm ± cup ∪ cap ∩
+  mapsto ↦ implies ⇒ Rightarrow ⇒ Leftarrow ⇐ iff ⇔ coloneqq = colon : cdot · times × pm ±
   setminus \u{2216} circ ∘ sum ∑ prod ∏ bigcup ⋃ bigcap ⋂ int ∫ sqrt √ infty ∞ emptyset ∅ partial ∂
   forall ∀ exists ∃ dots … ldots … cdots … lfloor ⌊ rfloor ⌋ lceil ⌈ rceil ⌉ langle ⟨ rangle ⟩
+  cup ∪ cap ∩
   """)
 
 const subscript_digits = "₀₁₂₃₄₅₆₇₈₉".char_list()

@@ -1,0 +1,132 @@
+// Finds where each theorem, proof, case and supposition begins and ends.
+import ../rules/scopes { Block, BlockKind }
+import ../rules/span { Span }
+import ./cues { Closing, Opening }
+import ./sentences { Sentence }
+
+// Blocks are in the order that they begin. A stray ending is a sentence with nothing to end.
+pub data Outline { blocks: List<Block> = [], stray_endings: List<Span> = [] }
+
+// A plain "Suppose" or "Claim" is tentative. It only makes a block if something later ends the
+// supposition, or proves the claim.
+type Open { opening: Opening, title: Text, start: Int, is_tentative: Bool }
+
+type Reader { open: List<Open> = [], outline: Outline = Outline {} }
+
+// Blocks that are never ended last until `end`.
+pub fn read_outline(all: [Sentence], end: Int) -> Outline {
+  var reader = Reader {}, previous: Closing? = none
+  for sentence in all {
+    if previous is not some(:case(_)) and cues.sums_up_cases(sentence) {
+      _ = reader.close(:case(""), sentence.span.start)
+    }
+
+    if previous is none and cues.turns_around(sentence) {
+      _ = reader.close(:supposition, sentence.span.start)
+    }
+
+    opening = cues.opening(sentence)
+    if opening is some(found) { reader.begin(found, sentence) }
+
+    closing = cues.closing(sentence)
+    if closing is some(found) and (opening is not none or not is_echo(previous, found)) {
+      was_open = reader.close(found, sentence.span.end)
+      if not was_open and found is :case(_) | :supposition {
+        reader.outline.stray_endings.push(sentence.span)
+      }
+    }
+
+    previous = closing
+  }
+
+  reader.close_from(0, end)
+  reader.outline.blocks.sort_by(block => block.span.start)
+  take reader.outline
+}
+
+// "This completes the proof. ∎" ends one proof, and not two.
+table is_echo(previous: Closing?, closing: Closing) -> Bool {
+  some(:argument) or some(:inner_claim) | :tombstone                     => true
+  some(:contradiction)                  | :contradiction or :supposition => true
+  _                                     | _                              => false
+}
+
+table kind_of(opening: Opening) -> BlockKind {
+  :theorem or :inner_claim              => :theorem
+  :argument                             => :argument
+  :case(_)                              => :case
+  :supposition or :contrary_supposition => :supposition
+}
+
+fn title_of(sentence: Sentence) -> Text {
+  heading = cues.heading(sentence) else return "Supposition"
+  words = sentence.tokens[..heading.size].map(token => token.text)
+  if heading.opening == :case(:direction) { return words.join("") }
+  title = words.join(" ")
+  title[..1].upper_ascii() + title[1..]
+}
+
+fn Reader.begin(edit self, opening: Opening, sentence: Sentence) {
+  start = sentence.span.start
+  match opening {
+    :theorem => @close_from(0, start)
+    :argument => if @innermost(it => it.opening == :inner_claim) is some(depth) {
+      @open[depth].is_tentative = false
+    }
+    :case(_) => if @innermost(it => it.opening == opening) is some(depth) {
+      @close_from(depth, start)
+    }
+    else => {}
+  }
+
+  is_tentative = opening is :supposition | :inner_claim
+  @open.push(Open { opening, title: title_of(sentence), start, is_tentative })
+}
+
+// The depth of the innermost such block. The search stops at the edge of the current proof.
+fn Reader.innermost(self, is_wanted: fn(Open) -> Bool) -> Int? {
+  depth = try @open.find_last_where(it => is_wanted(it) or it.opening == :argument)
+  if is_wanted(@open[depth]) { depth } else { none }
+}
+
+// Returns false if there was nothing of that kind to close.
+fn Reader.close(edit self, closing: Closing, end: Int) -> Bool {
+  depth = @closed_by(closing) else return false
+  @open[depth].is_tentative = false
+  @close_from(depth, end)
+  true
+}
+
+fn Reader.closed_by(self, closing: Closing) -> Int? {
+  match closing {
+    :case(label) => @innermost(it => {
+      it.opening is :case(_) and (label.is_empty() or it.title.ends_with(" {label}"))
+    })
+    :supposition => @in_this_case(it => kind_of(it.opening) == :supposition)
+    :contradiction => @in_this_case(it => it.opening == :contrary_supposition)
+      else @in_this_case(it => it.opening == :supposition)
+    :inner_claim => @open.find_last_where(it => it.opening == :inner_claim)
+    :argument | :tombstone => {
+      // A proof ends together with the statement that it proves.
+      depth = @innermost(it => it.opening == :argument) else return @open.find_where(_ => true)
+      outer = @open[..depth].find_last_where(it => not it.is_tentative) else return depth
+      if kind_of(@open[outer].opening) == :theorem { outer } else { depth }
+    }
+  }
+}
+
+// A contradiction inside a case refutes that case, and leaves the suppositions around it alone.
+fn Reader.in_this_case(self, is_wanted: fn(Open) -> Bool) -> Int? {
+  depth = try @innermost(it => is_wanted(it) or it.opening is :case(_))
+  if is_wanted(@open[depth]) { depth } else { none }
+}
+
+fn Reader.close_from(edit self, depth: Int, end: Int) {
+  for open in @open[depth..] {
+    if open.is_tentative { continue }
+    span = Span { start: open.start, end }
+    @outline.blocks.push(Block { kind: kind_of(open.opening), title: open.title, span })
+  }
+
+  @open.truncate(depth)
+}

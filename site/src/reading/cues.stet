@@ -1,0 +1,147 @@
+// The phrases that open and close the parts of a proof.
+import ./notation { word_set }
+import ./sentences { Sentence }
+import ./tokens
+
+// Cases of one series follow each other, and a case of another series nests inside.
+pub type Series = numbered(depth: Int) | lettered | subcase | induction | direction
+
+pub type Opening =
+  | theorem
+  | inner_claim
+  | argument
+  | case(Series)
+  | supposition
+  | contrary_supposition
+
+pub type Closing =
+  | case(label: Text)
+  | supposition
+  | contradiction
+  | inner_claim
+  | argument
+  | tombstone
+
+// `size` is how many tokens a heading such as "Case 2" takes up.
+pub data Heading { opening: Opening, size: Int }
+
+pub fn heading(sentence: Sentence) -> Heading? {
+  first = sentence.word(0)
+  label = if sentence.kind(1) == :label { sentence.text(1) } else { "" }
+  size = if label.is_empty() { 1 } else { 2 }
+
+  // "Lemma 2 gives a bound" isn't a heading.
+  stands_alone = sentence.kind(size) is :stop | :opener | :label or sentence.text(size) is ":" | "—"
+  match first {
+    "proof" => Heading { opening: :argument, size: 1 }
+    "claim" if stands_alone => Heading { opening: :inner_claim, size }
+    "case" | "subcase"
+      if stands_alone or label.is_empty() or sentence.text(size) == "," => Heading {
+        opening: :case(if first == "case" { series_of(label) } else { :subcase }),
+        size,
+      }
+    "base" | "inductive" | "induction" if sentence.word(1) is "case" | "step" => Heading {
+      opening: :case(:induction),
+      size: 2,
+    }
+    _ if stands_alone and tokens.theorem_words.has(first) => Heading { opening: :theorem, size }
+    _ if sentence.says(0, "( ⇒ )") or sentence.says(0, "( ⇐ )") => Heading {
+      opening: :case(:direction),
+      size: 3,
+    }
+    else => none
+  }
+}
+
+fn series_of(label: Str) -> Series {
+  if label.is_empty() { return :numbered(1) }
+  if not label[0].is_digit() { return :lettered }
+  :numbered(1 + label.bytes.count(c => not c.is_digit()))
+}
+
+pub fn opening(sentence: Sentence) -> Opening? {
+  if heading(sentence) is some(found) { return found.opening }
+  if not sentence.has(i => is_supposing(sentence, i)) { return none }
+  is_contrary = sentence.has(i => {
+    is_aim(sentence, i)
+      or sentence.word(i) == "contrary"
+      or (is_supposing(sentence, i) and sentence.word(i + 1) is "not" | "otherwise")
+  })
+
+  is_harmless = sentence.has(i => sentence.word(i) is "wlog" | "generality" | "may")
+  if is_contrary { :contrary_supposition } else if is_harmless { none } else { :supposition }
+}
+
+pub fn is_supposing(sentence: Sentence, i: Int) -> Bool {
+  sentence.word(i) is "suppose" | "assume" and sentence.word(i - 1) is not "not" | "cannot"
+}
+
+// In "for a contradiction", the contradiction is still to come.
+fn is_aim(sentence: Sentence, i: Int) -> Bool {
+  before = if sentence.word(i - 1) == "a" { i - 2 } else { i - 1 }
+  sentence.word(i) == "contradiction"
+    and (sentence.word(before) is "for" | "toward" | "towards" | "by" | "of" | "seeking"
+      or sentence.word(before - 1) is "to" | "will")
+}
+
+const ending_verbs = word_set("ends completes concludes finishes closes settles proves establishes")
+
+const ending_objects = word_set("""
+  the this our of in both all first second third last base inductive induction step case cases
+  subcase direction proof claim lemma theorem proposition corollary supposition assumption
+  """)
+
+pub fn closing(sentence: Sentence) -> Closing? {
+  for i in 0..sentence.size() {
+    is_ending =
+      sentence.word(i - 1) is "this" | "that" | "which" and ending_verbs.has(sentence.word(i))
+    if (is_ending or (i == 0 and sentence.word(i) == "end"))
+        and ended(sentence, i + 1) is some(found) {
+      return found
+    }
+  }
+
+  if sentence.has(i => sentence.word(i) == "qed") { return :tombstone }
+  is_refuted = sentence.has(i => {
+    sentence.word(i) is "contradicts" | "contradicting" | "absurd"
+      or sentence.says(i, "which is impossible")
+      or (sentence.word(i) == "contradiction" and not is_aim(sentence, i))
+  })
+
+  if is_refuted { :contradiction } else { none }
+}
+
+// What "this ends …" ends. "The proof of Case 1" is a case, and not the proof.
+fn ended(sentence: Sentence, from: Int) -> Closing? {
+  var found: Closing? = none
+  for i in from..sentence.seek(from, at => not ending_objects.has(sentence.word(at))) {
+    match sentence.word(i) {
+      "case" | "cases" | "subcase" | "step" | "induction" | "direction" =>
+        return :case(if sentence.kind(i + 1) == :label { sentence.text(i + 1) } else { "" })
+      "supposition" | "assumption" => found = :supposition
+      "claim" => found = :inner_claim
+      "proof" | "lemma" | "theorem" | "proposition" | "corollary" => found = :argument
+      else => {}
+    }
+  }
+
+  found
+}
+
+// "In either case, …" is already outside the last case.
+pub fn sums_up_cases(sentence: Sentence) -> Bool {
+  sentence.has(i => {
+    i <= 2
+      and sentence.word(i) == "in"
+      and sentence.word(i + 1) is "either" | "both" | "each" | "every" | "all"
+      and sentence.word(i + 2) is "case" | "cases"
+  })
+}
+
+// "Conversely, …" and "Suppose instead …" drop the supposition before them.
+pub fn turns_around(sentence: Sentence) -> Bool {
+  sentence.word(0) == "conversely"
+    or sentence.has(
+      i => is_supposing(sentence, i) and sentence.word(i + 1) is "instead" | "conversely"
+    )
+}

@@ -1,0 +1,124 @@
+// Groups tokens into sentences, and has the small questions that every phrase asks of one.
+import ../rules/scopes { Mention }
+import ../rules/span { Span }
+import ./notation { word_set }
+import ./tokens { Kind, Token }
+
+// The span includes the closing period, and the tokens don't.
+pub data Sentence { tokens: List<Token>, span: Span }
+
+// Some of a sentence's tokens, by position. It stops just before `to`.
+pub data Run { from: Int, to: Int }
+
+pub fn Run.has(self, i: Int) -> Bool { @from <= i < @to }
+
+pub fn read_sentences(text: Str) -> List<Sentence> {
+  var found = List<Sentence>(), current = List<Token>()
+  closing = Token { kind: :stop, text: "", at: Span { start: text.size, end: text.size } }
+  for token in tokens.tokenize(text) + [closing] {
+    if token.kind != :stop {
+      current.push(token)
+    } else if current.last() is some(last) {
+      end = if token.text == "." { token.at.end } else { last.at.end }
+      span = Span { start: current[0].at.start, end }
+      var sentence = Sentence { tokens: replace(edit current, []), span }
+      sentence.join_labels(text)
+      found.push(sentence)
+    }
+  }
+
+  found
+}
+
+const numbered_words = word_set("case subcase theorem lemma proposition corollary claim step")
+
+// Makes one label of the "1.2" of "Case 1.2" or the "B" of "Lemma B", which isn't a symbol.
+fn Sentence.join_labels(edit self, text: Str) {
+  for i in reverse 1..@tokens.size {
+    if not numbered_words.has(@word(i - 1)) or @kind(i) is not :number | :name { continue }
+    var end = i + 1
+    while @kind(end) == :number or (@kind(end) == :name and @is_glued(end)) { end += 1 }
+    at = @span_of(Run { from: i, to: end })
+    is_capitalized = [@tokens[i - 1].at, at].all(it => text[it.start] is 'A'..='Z')
+    is_label = match @kind(end) {
+      :stop | :punctuation => @kind(i) == :number or is_capitalized or i == 1
+      :word => @kind(i) == :number or (is_capitalized and i > 1)
+      :opener | :label => not @is_glued(end)
+      else => false
+    }
+
+    if is_label {
+      @tokens.remove_range(i + 1, end)
+      @tokens[i] = Token { kind: :label, text: text[at.start..at.end], at }
+    }
+  }
+}
+
+// These take any position, and find only stops beyond the sentence's ends.
+pub fn Sentence.kind(self, i: Int) -> Kind { @tokens.get(i)?.kind else :stop }
+
+pub fn Sentence.text(self, i: Int) -> Str {
+  if 0 <= i < @tokens.size { @tokens[i].text } else { "" }
+}
+
+pub fn Sentence.word(self, i: Int) -> Str {
+  if @kind(i) == :word { @text(i) } else { "" }
+}
+
+pub fn Sentence.size(self) -> Int { @tokens.size }
+
+// Whether a token follows the one before it with no space between them.
+pub fn Sentence.is_glued(self, i: Int) -> Bool {
+  1 <= i < @tokens.size and @tokens[i - 1].at.end == @tokens[i].at.start
+}
+
+// Whether the tokens from `i` on are the words of `phrase`.
+pub fn Sentence.says(self, i: Int, phrase: Str) -> Bool {
+  if not phrase.starts_with(@text(i)) { return false }
+  var at = i
+  for word in phrase.words() {
+    if @text(at) != word { return false }
+    at += 1
+  }
+
+  true
+}
+
+// The first position from `from` on that passes the test, or else the sentence's size.
+pub fn Sentence.seek(self, from: Int, is_wanted: fn(Int) -> Bool) -> Int {
+  for i in from..@size() {
+    if is_wanted(i) { return i }
+  }
+
+  @size()
+}
+
+pub fn Sentence.has(self, is_wanted: fn(Int) -> Bool) -> Bool { @seek(0, is_wanted) < @size() }
+
+// The position after the token at `i`, or after the whole bracket that it opens.
+pub fn Sentence.after(self, i: Int) -> Int {
+  var depth = 0
+  for at in i..@size() {
+    if @kind(at) == :opener { depth += 1 }
+    if @kind(at) == :closer { depth -= 1 }
+    if depth <= 0 { return at + 1 }
+  }
+
+  max(i + 1, @size())
+}
+
+pub fn Sentence.span_of(self, run: Run) -> Span {
+  Span { start: @tokens[run.from].at.start, end: @tokens[min(run.to, @size()) - 1].at.end }
+}
+
+// The positions of the symbols in a run.
+pub fn Sentence.names_in(self, run: Run) -> List<Int> {
+  var found = List<Int>()
+  for i in run.from..run.to {
+    if @kind(i) == :name { found.push(i) }
+  }
+
+  found
+}
+
+pub fn Sentence.mention(self, i: Int) -> Mention { @tokens[i].mention() }
