@@ -1,0 +1,82 @@
+// Where the clauses and formulas of a sentence begin and end.
+import ./cues
+import ./notation { word_set }
+import ./sentences { Run, Sentence }
+
+pub const commands =
+  word_set("let fix take choose pick select find set put define write consider given")
+
+const command_leads = word_set("""
+  and now then so we can may must us also first next finally thus hence therefore again instead
+  """)
+
+// "Set" introduces a symbol in "now set C = 2", but not in "the set C is closed".
+pub fn is_command(sentence: Sentence, i: Int) -> Bool {
+  commands.has(sentence.word(i))
+    and (sentence.word(i) is "let" | "choose" | "pick"
+      or sentence.kind(i - 1) != :word
+      or command_leads.has(sentence.word(i - 1)))
+}
+
+const connectives = word_set("then hence thus therefore since because but whence")
+
+const new_thoughts = word_set("we note notice observe recall apply use conclude so")
+
+fn starts_clause(sentence: Sentence, i: Int) -> Bool {
+  match sentence.text(i) {
+    ";" => true
+    "so" => sentence.word(i + 1) is not "that" | "large" | "small" | "close"
+    "and" => new_thoughts.has(sentence.word(i + 1)) or joins_choices(sentence, i)
+    else =>
+      connectives.has(sentence.word(i)) or is_command(sentence, i) or cues.is_supposing(sentence, i)
+  }
+}
+
+// This is the "and" of "m = 2j for some j and n = 2k for some k".
+fn joins_choices(sentence: Sentence, i: Int) -> Bool {
+  is_choice_before = sentence.seek(0, at => sentence.says(at, "for some")) < i
+  next_choice = sentence.seek(i, at => sentence.says(at, "for some"))
+  is_choice_before
+    and next_choice < sentence.size()
+    and sentence.seek(i + 1, at => sentence.kind(at) == :word) == next_choice
+}
+
+pub fn clause_around(sentence: Sentence, i: Int) -> Run {
+  var from = i
+  while from > 0 and not starts_clause(sentence, from) { from -= 1 }
+  var to = sentence.seek(i + 1, at => starts_clause(sentence, at))
+  while to > i + 1 and sentence.text(to - 1) is "," | "and" { to -= 1 }
+  Run { from, to }
+}
+
+// Where the formula that starts at `from` ends, at a word, a comma or the bracket around it.
+pub fn formula_end(sentence: Sentence, from: Int) -> Int {
+  var i = from
+  while sentence.kind(i) is not :word | :punctuation | :closer | :label | :stop {
+    i = sentence.after(i)
+  }
+
+  i
+}
+
+// Where the formula that ends just before `to` starts.
+pub fn formula_start(sentence: Sentence, to: Int) -> Int {
+  var depth = 0
+  for i in reverse 0..to {
+    match sentence.kind(i) {
+      :closer => depth += 1
+      :opener if depth > 0 => depth -= 1
+      :opener | :word | :punctuation | :label if depth == 0 => return i + 1
+      else => {}
+    }
+  }
+
+  0
+}
+
+// The position after the separator at `i`, which is ",", "and" or ", and". It's `i` if there's
+// none.
+pub fn after_separator(sentence: Sentence, i: Int) -> Int {
+  next = if sentence.text(i) == "," { i + 1 } else { i }
+  if sentence.word(next) is "and" | "or" | "nor" { next + 1 } else { next }
+}
