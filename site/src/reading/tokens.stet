@@ -138,7 +138,7 @@ fn Scanner.scan_letters(edit self, rest: Str) {
     _ = @scan_name(rest)
   } else if @is_math or prose.are_symbols(letters, @before(), rest[letters.size..]) {
     start = @at
-    for offset in 0..letters.size { _ = @scan_name(rest[@at - start..]) }
+    for _ in 0..letters.size { _ = @scan_name(rest[@at - start..]) }
   } else {
     @add(:word, letters.lower_ascii(), letters.size)
   }

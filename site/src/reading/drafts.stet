@@ -1,0 +1,33 @@
+// A draft is a phrase's proposal for a new symbol.
+import ../rules/scopes { Binding, Mention, Role }
+import ../rules/span { Span }
+import ./sentences { Run, Sentence }
+
+// Past the end of any text. A scope that asks for this lasts as long as its block does.
+pub const forever = 1 << 40
+
+// "Let x" always makes a new x. "Where x = 1" may be about one that's in force. "Suppose x ∈ A"
+// may also be a mistaken use of one whose case has ended, which a new x would cover up.
+pub type Condition = always | unless_in_force | unless_seen
+
+pub data Draft { binding: Binding, mention: Mention, condition: Condition }
+
+// The symbol at `i`, in force from there on.
+pub fn Draft.new(
+  sentence: Sentence,
+  i: Int,
+  role: Role,
+  phrase: Run,
+  condition: Condition,
+) -> Draft {
+  mention = sentence.mention(i)
+  binding = Binding {
+    name: mention.name,
+    role,
+    at: mention.at,
+    phrase: sentence.span_of(phrase),
+    scope: Span { start: mention.at.start, end: forever },
+  }
+
+  Draft { binding, mention, condition }
+}

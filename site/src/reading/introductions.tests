@@ -1,0 +1,69 @@
+import ../rules/analysis { analyze }
+
+// Each symbol's role and name, and the symbols that its own definition mentions.
+fn symbols(text: Str) -> Text {
+  found = analyze(text)
+  var described = List<Text>()
+  for id, binding in found.scopes.bindings {
+    if binding.role is :assumed | :bound { continue }
+    names = Set.of(found.graph.ingredients[id].map(it => found.binding(it).name)).keys().sorted()
+    described.push("{binding.role.name} {binding.name}({names.join(" ")})")
+  }
+
+  described.join(", ")
+}
+
+// The symbols that are used where they aren't in force.
+pub fn strays(text: Str) -> Text {
+  analyze(text).uses.filter(use => use.meaning is none).map(use => use.mention.name).join(" ")
+}
+
+test "let, choose and set introduce symbols in their own roles" {
+  expect symbols("Let ε > 0. Choose N such that 1/N < ε. Now set M = 2N.")
+    == "arbitrary ε(), chosen N(ε), defined M(N)"
+  expect symbols("Take any x. Let m be the floor of x.") == "arbitrary x(), defined m(x)"
+  expect symbols("The set A is closed.") == ""
+}
+
+test "each item of a list has its own ingredients" {
+  expect symbols("Fix n. Set A = n and B = 2.") == "arbitrary n(), defined A(n), defined B()"
+  expect symbols("Let m and n be integers with m < n.") == "arbitrary m(), arbitrary n()"
+  expect symbols("Fix m, n. Then m = 2j for some j and n = 2k for some k.")
+    == "arbitrary m(), arbitrary n(), chosen j(m), chosen k(n)"
+}
+
+test "a choice depends on its reason, and a definition not on a remark" {
+  expect symbols("Fix n. Since n is composite, choose a prime p.") == "arbitrary n(), chosen p(n)"
+  expect symbols("Fix n. Set C = 2, which is less than n.") == "arbitrary n(), defined C()"
+  expect symbols("Fix n. Set C = 2, so that C < n.") == "arbitrary n(), defined C()"
+  expect symbols("Fix n. Choose C so that C < n.") == "arbitrary n(), chosen C(n)"
+  expect symbols("Fix n. Set C = 1 if n is even.") == "arbitrary n(), defined C(n)"
+}
+
+test "where and for some reach back over their own clause, and no further" {
+  expect symbols("Fix n. Set C = 2M, where M = n + 1.")
+    == "arbitrary n(), defined C(M), defined M(n)"
+  expect strays("Fix x. Write x = p/q with p, q coprime. So p > q.") == ""
+  expect strays("Fix n. Now k > 0, so n = 2k for some integer k. Thus k < n.") == "k"
+}
+
+test "only an existence that's asserted leaves a symbol behind" {
+  expect strays("There is a δ > 0. Halve δ.") == ""
+  expect strays("We show that there is a δ > 0. Halve δ.") == "δ"
+  expect strays("There is no δ > 0. Halve δ.") == "δ"
+  expect strays("Theorem. There is a constant C. Also C > 0. Proof. Halve C.") == "C"
+}
+
+test "a definition can't use itself, unless it's of a sequence" {
+  expect strays("Set C = C + 1.") == "C"
+  expect strays(`Fix n. Set a_{n+1} = a_n + a_1.`) == ""
+  expect strays("Fix n. Let x_1, ..., x_n be reals. Then x_2 > 0.") == ""
+  expect strays("Fix x. Then x_2 > 0.") == "x₂"
+}
+
+test "suppose introduces a symbol by saying what it is, but never revives one" {
+  expect strays("Suppose f is a function. Then f' exists.") == ""
+  expect strays("Theorem. If n is an integer, so is 2n. Proof. Double n.") == ""
+  expect strays("Suppose n is even.") == "n"
+  expect strays("Case 1. Choose k. Case 2. Suppose k is an integer.") == "k"
+}

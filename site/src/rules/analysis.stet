@@ -1,0 +1,100 @@
+// All that the page knows about one proof, worked out from its text.
+import ../reading/blocks
+import ../reading/drafts { Draft }
+import ../reading/introductions
+import ../reading/sentences { Run, Sentence }
+import ./dependence { Graph }
+import ./scopes { Binding, Mention, Scopes }
+import ./span { Span }
+
+// A symbol in the text, and the binding that it stands for, if one is in force there.
+pub data Use { mention: Mention, meaning: Int? }
+
+pub type Analysis {
+  pub readonly text: Text,
+  pub readonly sentences: List<Sentence>,
+  pub readonly stray_endings: List<Span>,
+  pub readonly scopes: Scopes,
+  pub readonly uses: List<Use>,
+  pub readonly graph: Graph,
+}
+  // A symbol that's introduced inside a case is unknown outside it.
+  claim every use in @uses {
+    if use.meaning is some(id) {
+      0 <= id < @scopes.bindings.size and every block in @scopes.blocks {
+        if block.span.has(@scopes.bindings[id].at.start) { block.span.has(use.mention.at.start) }
+      }
+    }
+  }
+
+pub fn analyze(text: Str) -> Analysis {
+  claim result.text == text
+  claim every use in result.uses { use.meaning == result.scopes.meaning(use.mention) }
+  claim result.graph == graph_of(result.scopes)
+
+  all = sentences.read_sentences(text)
+  outline = blocks.read_outline(all, drafts.forever)
+  scopes = read_scopes(all, outline)
+  uses = mentions(all).map(mention => Use { mention, meaning: scopes.meaning(mention) })
+  graph = graph_of(scopes)
+  Analysis { text, sentences: all, stray_endings: outline.stray_endings, scopes, uses, graph }
+}
+
+fn mentions(all: [Sentence]) -> List<Mention> {
+  all.flat_map(it => it.names_in(Run { from: 0, to: it.size() }).map(i => it.mention(i)))
+}
+
+fn graph_of(scopes: Scopes) -> Graph {
+  claim every id in 0..scopes.bindings.size {
+    every other: Int {
+      result.mentions(id, other)
+        == any mention in scopes.bindings[id].ingredients { scopes.meaning(mention) == other }
+    }
+  }
+
+  Graph {
+    ingredients: scopes.bindings.map(
+      it => it.ingredients.filter_map(mention => scopes.meaning(mention))
+    ),
+  }
+}
+
+fn read_scopes(all: [Sentence], outline: blocks.Outline) -> Scopes {
+  var scopes = Scopes(outline.blocks)
+  for sentence in all {
+    end = statement_end(scopes, sentence.span.start)
+    for draft in introductions.read_introductions(sentence, end) {
+      if is_new(scopes, draft) { scopes.introduce(draft.binding) }
+    }
+  }
+
+  scopes
+}
+
+// Where the proof begins, if this place is in the statement of a theorem that has one.
+fn statement_end(scopes: Scopes, offset: Int) -> Int? {
+  theorem = try scopes.blocks.last_where(block => block.span.has(offset))
+  argument = try scopes.blocks.first_where(block => block.span.start > offset)
+  is_statement = theorem.kind == :theorem
+    and argument.kind == :argument
+    and theorem.span.has(argument.span.start)
+  if is_statement { argument.span.start } else { none }
+}
+
+fn is_new(scopes: Scopes, draft: Draft) -> Bool {
+  if draft.condition == :always { return true }
+  if scopes.meaning(draft.mention) is not none { return false }
+  start = draft.mention.at.start
+  since = scopes.blocks.first_where(
+    it => it.kind is :theorem | :argument and it.span.has(start)
+  )?.span.start else 0
+  draft.condition == :unless_in_force
+    or not scopes.bindings.any(
+      it => it.at.start >= since and it.role != :bound and it.answers_to(draft.mention)
+    )
+}
+
+pub fn Analysis.binding(self, id: Int) -> read Binding { @scopes.bindings[id] }
+
+// Lines count from 1.
+pub fn Analysis.line_of(self, offset: Int) -> Int { @text.first_bytes(offset).count("\n") + 1 }
