@@ -14,7 +14,7 @@ fn symbols(text: Str) -> Text {
 }
 
 // The symbols that are used where they aren't in force.
-pub fn strays(text: Str) -> Text {
+fn strays(text: Str) -> Text {
   analyze(text).uses.filter(use => use.meaning is none).map(use => use.mention.name).join(" ")
 }
 

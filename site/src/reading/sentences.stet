@@ -23,6 +23,7 @@ pub fn read_sentences(text: Str) -> List<Sentence> {
       span = Span { start: current[0].at.start, end }
       var sentence = Sentence { tokens: replace(edit current, []), span }
       sentence.join_labels(text)
+      sentence.mark_differentials()
       found.push(sentence)
     }
   }
@@ -50,6 +51,15 @@ fn Sentence.join_labels(edit self, text: Str) {
     if is_label {
       @tokens.remove_range(i + 1, end)
       @tokens[i] = Token { kind: :label, text: text[at.start..at.end], at }
+    }
+  }
+}
+
+// The d of ∫ f(x) dx isn't a symbol, even where some d is in force.
+fn Sentence.mark_differentials(edit self) {
+  for i in @seek(0, at => @text(at) == "∫")..@size() {
+    if @text(i) == "d" and @kind(i + 1) == :name and @is_glued(i + 1) {
+      @tokens[i].kind = :standard
     }
   }
 }

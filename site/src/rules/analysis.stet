@@ -1,6 +1,7 @@
 // All that the page knows about one proof, worked out from its text.
 import ../reading/blocks
 import ../reading/drafts { Draft }
+import ../reading/dummies
 import ../reading/introductions
 import ../reading/sentences { Run, Sentence }
 import ./dependence { Graph }
@@ -45,25 +46,45 @@ fn mentions(all: [Sentence]) -> List<Mention> {
 }
 
 fn graph_of(scopes: Scopes) -> Graph {
+  // The graph has every lasting symbol that a definition mentions, and nothing that it doesn't.
   claim every id in 0..scopes.bindings.size {
-    every other: Int {
-      result.mentions(id, other)
-        == any mention in scopes.bindings[id].ingredients { scopes.meaning(mention) == other }
+    every mention in scopes.bindings[id].ingredients {
+      if scopes.meaning(mention) is some(other) and scopes.bindings[other].role != :bound {
+        result.mentions(id, other)
+      }
     }
   }
 
-  Graph {
-    ingredients: scopes.bindings.map(
-      it => it.ingredients.filter_map(mention => scopes.meaning(mention))
-    ),
+  claim every id in 0..scopes.bindings.size {
+    every other in result.ingredients[id] {
+      any mention in scopes.bindings[id].ingredients { scopes.meaning(mention) == other }
+    }
   }
+
+  ingredients = scopes.bindings.map(symbol => {
+    symbol.ingredients.filter_map(mention => ingredient(scopes, symbol, mention))
+  })
+
+  Graph { ingredients }
+}
+
+// N isn't built from the n of "choose N with aₙ < 1 for all n ≥ N", but C is built from the n of
+// "for each n, set C = 2n", whose quantifier stands in front of it.
+fn ingredient(scopes: Scopes, symbol: Binding, mention: Mention) -> Int? {
+  id = try scopes.meaning(mention)
+  other = scopes.bindings[id]
+  stands_in_front = other.scope.start == other.at.start and other.scope.has(symbol.at.start)
+  if other.role != :bound or stands_in_front { id } else { none }
 }
 
 fn read_scopes(all: [Sentence], outline: blocks.Outline) -> Scopes {
   var scopes = Scopes(outline.blocks)
   for sentence in all {
-    end = statement_end(scopes, sentence.span.start)
-    for draft in introductions.read_introductions(sentence, end) {
+    lasting = introductions.read_introductions(sentence, statement_end(scopes, sentence.span.start))
+    proposed = lasting + dummies.read_dummies(sentence, lasting)
+
+    // The sure ones go first, since they settle whether the others are new.
+    for draft in proposed.sorted_by(it => it.condition != :always) {
       if is_new(scopes, draft) { scopes.introduce(draft.binding) }
     }
   }

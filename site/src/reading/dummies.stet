@@ -1,0 +1,170 @@
+// Symbols that last only for a sentence or a formula: "for all n", ∑ over k, the x of f(x) = x².
+import ../rules/span { Span }
+import ./clauses { clause_around, formula_end, formula_start }
+import ./drafts { Condition, Draft }
+import ./lists
+import ./sentences { Run, Sentence }
+
+// `introduced` has the lasting symbols of the same sentence, which may have parameters.
+pub fn read_dummies(sentence: Sentence, introduced: [Draft]) -> List<Draft> {
+  var found = List<Draft>(), implied = List<Draft>()
+  for i in 0..sentence.size() {
+    match sentence.text(i) {
+      "every" | "each" | "all" | "any" | "some" | "no" | "∀" =>
+        found += read_quantifier(sentence, i)
+      "for" | "whenever" => found += read_range(sentence, i)
+      "as" if sentence.kind(i + 1) == :name and sentence.text(i + 2) is "→" | "tends" =>
+        found.push(quantified(sentence, i, i + 1, :unless_in_force))
+      "∑" | "∏" | "⋃" | "⋂" | "lim" | "limsup" | "liminf" | "max" | "min" | "sup" | "inf" =>
+        found += read_index(sentence, i)
+      "∫" => found += read_integral(sentence, i)
+      `{` => found += read_set(sentence, i)
+      _ if sentence.kind(i) == :name => {
+        implied += read_parameters(sentence, i, introduced) + read_running_index(sentence, i)
+      }
+      else => {}
+    }
+  }
+
+  found + implied
+}
+
+fn dummy(sentence: Sentence, i: Int, run: Run, condition: Condition) -> Draft {
+  var made = Draft(sentence, i, :bound, run, condition)
+  made.binding.scope = sentence.span_of(run)
+  made
+}
+
+// Only the first symbol is sure to be new, since "for every n, C > n" lists just one.
+fn read_quantifier(sentence: Sentence, i: Int) -> List<Draft> {
+  start = if sentence.word(i - 1) == "for" { i - 1 } else { i }
+  is_explicit = (start < i and sentence.word(i) != "some") or sentence.text(i) == "∀"
+  items = lists.read_list(sentence, Run { ..clause_around(sentence, i), from: i + 1 }).items
+
+  var found = List<Draft>()
+  for number, item in items {
+    if number > 0 and not continues_list(sentence, items[number - 1], item) { break }
+    condition: Condition = if number > 0 {
+      :unless_in_force
+    } else if is_explicit {
+      :always
+    } else {
+      :unless_seen
+    }
+
+    found.push(quantified(sentence, start, item.head.from, condition))
+  }
+
+  found
+}
+
+// "For all x, y" and "for all x > 0 and y > 0" go on, but "for all x > 0, y > 0" doesn't.
+fn continues_list(sentence: Sentence, before: lists.Item, item: lists.Item) -> Bool {
+  item.head.to == item.head.from + 1
+    and sentence.text(item.head.to) != "="
+    and (before.own.to == before.head.to or sentence.word(item.own.from) == "and")
+}
+
+// Reads "for n ≥ 1", "for 1 ≤ i ≤ n" and "whenever x > 0".
+fn read_range(sentence: Sentence, i: Int) -> List<Draft> {
+  is_between = sentence.kind(i + 1) == :number and sentence.kind(i + 2) == :relation
+  (symbols, end) = lists.plain_list(sentence, if is_between { i + 3 } else { i + 1 })
+  if sentence.kind(end) != :relation { return [] }
+  symbols.map(symbol => quantified(sentence, i, symbol, :unless_seen))
+}
+
+// A quantifier in front governs the rest of its sentence, and one behind governs its clause.
+fn quantified(sentence: Sentence, start: Int, symbol: Int, condition: Condition) -> Draft {
+  clause = clause_around(sentence, start)
+  is_in_front = match sentence.text(start - 1) {
+    "" | "that" | "st" | "and" | ":" | "if" => true
+    "," => sentence.seek(
+      symbol,
+      i => sentence.text(i) is "we" | "there" or is_comma_before_formula(sentence, i),
+    ) < sentence.size()
+    else => start <= clause.from + 1 or sentence.text(start) == "∀"
+  }
+
+  if not is_in_front { return dummy(sentence, symbol, clause, condition) }
+  var made = dummy(sentence, symbol, Run { ..clause, from: start }, condition)
+  made.binding.scope = Span { start: made.binding.at.start, end: sentence.span.end }
+  made
+}
+
+// This tells the comma of "for all x ∈ A, f(x) > 0" from that of "for all x, y ∈ A".
+fn is_comma_before_formula(sentence: Sentence, i: Int) -> Bool {
+  sentence.text(i) == ","
+    and (formula_start(sentence, i) < i - 1
+      or sentence.kind(i + 1) != :name
+      or sentence.kind(i + 2) is :opener | :operator)
+}
+
+// The index under a sum or a limit lasts as far as the next = or ≤.
+fn read_index(sentence: Sentence, i: Int) -> List<Draft> {
+  if sentence.text(i + 1) != "_" { return [] }
+  var end = sentence.after(i + 2)
+  first = sentence.names_in(Run { from: i + 2, to: end }).first() else return []
+  limit = formula_end(sentence, i)
+  while end < limit and sentence.kind(end) != :relation { end = sentence.after(end) }
+  listed = lists.plain_list(sentence, first).0
+  symbols: List<Int> = if listed.is_empty() { [first] } else { listed }
+  symbols.map(symbol => dummy(sentence, symbol, Run { from: i, to: end }, :always))
+}
+
+fn read_integral(sentence: Sentence, i: Int) -> List<Draft> {
+  d = sentence.seek(i, at => sentence.text(at) == "d" and sentence.kind(at + 1) == :name)
+  if d >= formula_end(sentence, i) { return [] }
+  [dummy(sentence, d + 1, Run { from: i, to: d + 2 }, :always)]
+}
+
+// Reads {x ∈ A : x > 0} and {2x : x ∈ A}.
+fn read_set(sentence: Sentence, i: Int) -> List<Draft> {
+  run = Run { from: i, to: sentence.after(i) }
+  if sentence.kind(i - 1) is :standard | :closer and sentence.is_glued(i) { return [] }
+  bar = sentence.seek(i + 2, at => sentence.text(at) is ":" | "|" | "∣")
+  if bar >= run.to or sentence.text(i - 1) is "_" | "^" { return [] }
+  if sentence.kind(i + 1) == :name and (bar == i + 2 or sentence.kind(i + 2) == :relation) {
+    return [dummy(sentence, i + 1, run, :always)]
+  }
+
+  sentence.names_in(Run { ..run, from: bar })
+    .filter(at => sentence.text(at - 1) is ":" | "|" | "∣" | ",")
+    .map(at => dummy(sentence, at, run, :unless_in_force))
+}
+
+// The x of "define f(x) = x²", and the n of "let (aₙ) be a sequence".
+fn read_parameters(sentence: Sentence, i: Int, introduced: [Draft]) -> List<Draft> {
+  owner = introduced.first_where(it => it.binding.name == sentence.text(i)) else return []
+  head = lists.head_at(sentence, i)
+  is_definition = owner.binding.role == :defined and sentence.text(head.to) == "="
+  if not is_definition and owner.binding.at != sentence.tokens[i].at { return [] }
+
+  // In "set Cₙ = 2n", an n that's in force is that n. An argument in brackets is always new.
+  sentence.names_in(Run { ..head, from: i + 1 }).map(at => {
+    is_argument = sentence.text(i + 1) == "(" and is_definition and owner.condition == :always
+    dummy(
+      sentence,
+      at,
+      Run { ..clause_around(sentence, i), from: i },
+      if is_argument { :always } else { :unless_in_force },
+    )
+  })
+}
+
+// The n of "the sequence (aₙ)" or of "aₙ → L", and the x of "x ↦ x²".
+fn read_running_index(sentence: Sentence, i: Int) -> List<Draft> {
+  if sentence.text(i + 1) == "↦" {
+    return [dummy(sentence, i, Run { from: i, to: formula_end(sentence, i) }, :always)]
+  }
+
+  is_bracketed =
+    sentence.text(i - 3) == "(" and sentence.text(i + 1) == ")" and not sentence.is_glued(i - 3)
+  if sentence.text(i - 1) == "_"
+      and (is_bracketed or sentence.text(i + 1) is "→" | "converges" | "tends") {
+    return [
+      dummy(sentence, i, Run { from: formula_start(sentence, i), to: i + 1 }, :unless_in_force),
+    ]
+  }
+
+  []
+}

@@ -1,0 +1,50 @@
+import ../rules/analysis { analyze }
+
+// The symbols that are used where they aren't in force.
+fn strays(text: Str) -> Text {
+  analyze(text).uses.filter(use => use.meaning is none).map(use => use.mention.name).join(" ")
+}
+
+fn sources_of(name: Str, text: Str) -> Text {
+  found = analyze(text)
+  id = found.scopes.bindings.find_where(it => it.name == name) else panic("it's introduced")
+  found.graph.sources(id)[1..].map(source => found.binding(source.symbol).name).sorted().join(" ")
+}
+
+test "a quantified symbol lasts for its sentence" {
+  sentence = each(
+    "For every integer n, 2n is even",
+    "So 2n > n for all sufficiently large n",
+    "Then n² ≥ n, for n ≥ 1",
+    "Every n ∈ ℕ has n ≥ 0",
+    "Now 1/n → 0 as n → ∞",
+    "So n + m > 0 for all m, n > 0",
+    "∀n ≥ 1, n > 0",
+  )
+  expect strays("{sentence}.") == ""
+  expect strays("{sentence}. Double n.") == "n"
+}
+
+test "a quantifier takes only its own symbols, over its own part of the sentence" {
+  expect strays("For all n ≥ N, b > n.") == "N b"
+  expect strays("For every x, f(x) > 0.") == "f"
+  expect strays("Now k > 0, so k² ≥ 0 for all k.") == "k"
+  expect strays("In each case n is even.") == "n"
+}
+
+test "formulas bind their own dummies" {
+  expect strays(`Fix n. Then $\sum_{k=1}^n k^2 = k$.`) == "k"
+  expect strays(`So $\{x \in A : x > 0\} = \{2y \mid y \in B\} \cup x$.`) == "A B x"
+  expect strays(`So $\int_0^1 t^2 \, dt = t$.`) == "t"
+  expect strays("Define f(x) = x². Let g be defined by g(y) = y. So x = y.") == "x y"
+  expect strays("Let (a_n) be a sequence. Suppose a_n → 0. So a_1 > a_n.") == "n"
+}
+
+test "a dummy inside a definition isn't an ingredient, but one around it is" {
+  start = "Let (a_n) be a sequence and ε > 0."
+  expect sources_of("N", "{start} Choose N such that a_n < ε for all n ≥ N.") == "a ε"
+  expect sources_of("N", "{start} Choose N such that for all n ≥ N, a_n < ε.") == "a ε"
+  expect sources_of("C", "For each n, set C = n + 1.") == "n"
+  expect sources_of("f", "Fix x. Define f(x) = x².") == ""
+  expect sources_of("C", "Fix n. Set C_n = 2n.") == "n"
+}
