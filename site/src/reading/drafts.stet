@@ -1,10 +1,7 @@
 // A draft is a phrase's proposal for a new symbol.
 import ../rules/scopes { Binding, Mention, Role }
-import ../rules/span { Span }
+import ../rules/span { Span, forever }
 import ./sentences { Run, Sentence }
-
-// Past the end of any text. A scope that asks for this lasts as long as its block does.
-pub const forever = 1 << 40
 
 // "Let x" always makes a new x. "Where x = 1" may be about one that's in force. "Suppose x ∈ A"
 // may also be a mistaken use of one whose case has ended, which a new x would cover up.

@@ -1,12 +1,14 @@
 // All that the page knows about one proof, worked out from its text.
+import ../reading/assumptions
 import ../reading/blocks
+import ../reading/display
 import ../reading/drafts { Draft }
 import ../reading/dummies
 import ../reading/introductions
 import ../reading/sentences { Run, Sentence }
 import ./dependence { Graph }
 import ./scopes { Binding, Mention, Scopes }
-import ./span { Span }
+import ./span { Span, forever }
 
 // A symbol in the text, and the binding that it stands for, if one is in force there.
 pub data Use { mention: Mention, meaning: Int? }
@@ -34,7 +36,7 @@ pub fn analyze(text: Str) -> Analysis {
   claim result.graph == graph_of(result.scopes)
 
   all = sentences.read_sentences(text)
-  outline = blocks.read_outline(all, drafts.forever)
+  outline = blocks.read_outline(all, forever)
   scopes = read_scopes(all, outline)
   uses = mentions(all).map(mention => Use { mention, meaning: scopes.meaning(mention) })
   graph = graph_of(scopes)
@@ -79,13 +81,19 @@ fn ingredient(scopes: Scopes, symbol: Binding, mention: Mention) -> Int? {
 
 fn read_scopes(all: [Sentence], outline: blocks.Outline) -> Scopes {
   var scopes = Scopes(outline.blocks)
-  for sentence in all {
+  for number, sentence in all {
     lasting = introductions.read_introductions(sentence, statement_end(scopes, sentence.span.start))
     proposed = lasting + dummies.read_dummies(sentence, lasting)
 
     // The sure ones go first, since they settle whether the others are new.
     for draft in proposed.sorted_by(it => it.condition != :always) {
       if is_new(scopes, draft) { scopes.introduce(draft.binding) }
+    }
+
+    around = scopes.blocks_at(sentence.span.start)
+    follows_heading = number > 0 and assumptions.is_bare_case_heading(all[number - 1])
+    for assumption in assumptions.read_assumptions(sentence, around, follows_heading) {
+      scopes.introduce(assumption)
     }
   }
 
@@ -105,13 +113,10 @@ fn statement_end(scopes: Scopes, offset: Int) -> Int? {
 fn is_new(scopes: Scopes, draft: Draft) -> Bool {
   if draft.condition == :always { return true }
   if scopes.meaning(draft.mention) is not none { return false }
-  start = draft.mention.at.start
-  since = scopes.blocks.first_where(
-    it => it.kind is :theorem | :argument and it.span.has(start)
-  )?.span.start else 0
+  theorem = scopes.theorem_at(draft.mention.at.start)
   draft.condition == :unless_in_force
     or not scopes.bindings.any(
-      it => it.at.start >= since and it.role != :bound and it.answers_to(draft.mention)
+      it => theorem.has(it.at.start) and it.role != :bound and it.answers_to(draft.mention)
     )
 }
 
@@ -119,3 +124,10 @@ pub fn Analysis.binding(self, id: Int) -> read Binding { @scopes.bindings[id] }
 
 // Lines count from 1.
 pub fn Analysis.line_of(self, offset: Int) -> Int { @text.first_bytes(offset).count("\n") + 1 }
+
+// The last line of a span that has any writing on it.
+pub fn Analysis.last_line_of(self, span: Span) -> Int {
+  @line_of(@text.first_bytes(span.end).trim_end().size)
+}
+
+pub fn Analysis.quote(self, span: Span) -> Text { display.readable(@text[span.start..span.end]) }

@@ -1,5 +1,5 @@
 // Where each symbol and assumption is in force, and what a name means at each place.
-import ./span { Span }
+import ./span { Span, forever }
 
 pub type BlockKind = theorem | argument | case | supposition
 
@@ -132,4 +132,10 @@ pub fn Scopes.in_force(self, offset: Int) -> List<Int> {
 // The blocks around a place, outermost first.
 pub fn Scopes.blocks_at(self, offset: Int) -> List<Block> {
   @blocks.filter(block => block.span.has(offset))
+}
+
+// The whole theorem or proof that a place is in, or else the whole text.
+pub fn Scopes.theorem_at(self, offset: Int) -> Span {
+  @blocks.first_where(it => it.kind is :theorem | :argument and it.span.has(offset))?.span
+    else Span { start: 0, end: forever }
 }

@@ -1,6 +1,9 @@
 // A stretch of the proof's text, in bytes. It includes `start` and stops just before `end`.
 pub data Span { start: Int, end: Int }
 
+// Past the end of any text. A scope that asks for this lasts as long as its block does.
+pub const forever = 1 << 40
+
 pub fn Span.has(self, offset: Int) -> Bool {
   claim result == (@start <= offset < @end)
 

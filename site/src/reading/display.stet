@@ -1,0 +1,36 @@
+// Turns a piece of the source into something to read, with ε ≤ δ in place of $\epsilon \le \delta$.
+import ./notation { first_char, leading_letters }
+
+const number_sets = [("N", "ℕ"), ("Z", "ℤ"), ("Q", "ℚ"), ("R", "ℝ"), ("C", "ℂ")]
+
+pub fn readable(source: Str) -> Text {
+  var text = "", rest = source
+  while first_char(rest) is some(char) {
+    (shown, size) = if char == '\\' { read_command(rest) } else { ("{char}", char.utf8_size()) }
+    if char != '$' { text += shown }
+    rest = rest[size..]
+  }
+
+  text.words().list().join(" ")
+}
+
+// What the command at the start of `source` prints, and its size. An unknown one stays as it is.
+fn read_command(source: Str) -> (Text, Int) {
+  if notation.read_name(source) is some(name) { return (name.full, name.size) }
+  for (letter, sign) in number_sets {
+    written = `\mathbb{` + letter + "}"
+    if source.starts_with(written) { return (sign, written.size) }
+  }
+
+  command = leading_letters(source[1..])
+  if notation.sign_commands.get(command) is some(sign) { return (sign, command.size + 1) }
+  if command is "left" | "right" { return ("", command.size + 1) }
+  match source.get(1) else 0 {
+    '(' | ')' | '[' | ']' | ',' | ';' | '!' => ("", 2)
+    '{' | '}' => ("", 1)
+    else => (`\`, 1)
+  }
+}
+
+expect readable(`Let $\epsilon_0 \le  \frac{1}{2}$`) == `Let ε₀ ≤ \frac{1}{2}`
+expect readable(`\(\left\{ x \in \mathbb{R} \right\}\)`) == `{ x ∈ ℝ }`

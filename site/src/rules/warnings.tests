@@ -1,0 +1,74 @@
+import ./analysis { analyze }
+
+fn messages(text: Str) -> List<Text> { find_warnings(analyze(text)).map(it => it.message) }
+
+test "a symbol is caught before its introduction, after its case, or with neither" {
+  expect messages("Halve ε.\nLet ε > 0.") == ["ε is used before it's introduced, on line 2."]
+  expect messages("Case 1.\nChoose k.\nThis ends the case.\nDouble k.")
+    == ["k was introduced in Case 1, which ended on line 3."]
+  expect messages("Base case. Choose k.\n\nInductive step. Double k.")
+    == ["k was introduced in the base case, which ended on line 1."]
+  expect messages("Double k.") == ["k is never introduced. Try “Let k be …”."]
+}
+
+test "a dummy, a promise and another theorem's symbol are each explained" {
+  expect messages("For all n, n = n.\nDouble n.")
+    == ["n is only a dummy on line 1, and means nothing outside its own phrase."]
+  expect messages("Lemma 2. There is a bound C.\nProof. Halve C.")
+    == ["C was introduced in the statement of Lemma 2, which ended on line 1."]
+  expect messages("Lemma 1. Fix n. Lemma 2. Double n.")
+    == ["n is never introduced. Try “Let n be …”."]
+}
+
+test "one mistake in several places is one warning" {
+  expect find_warnings(analyze("So k + k = j.")).map(it => it.places.size) == [2, 1]
+}
+
+expect messages("Let x ∈ R. Then e^x = O(π).").is_empty()
+
+const parity = "Fix n.\nCase 1: n is even (E).\n"
+
+test "an assumption can be cited inside its case, and not after it" {
+  (citation, subject) = each(
+    ("By (E), stop.", "(E)"),
+    ("Since $n$ is even, stop.", "“n is even”"),
+    ("Use the assumption that n is even.", "“n is even”"),
+    ("Use the assumption of Case 1.", "The assumption of Case 1"),
+  )
+  expect messages(parity + citation).is_empty()
+  expect messages(parity + "This ends the case.\n" + citation)
+    == ["{subject} was assumed in Case 1, which ended on line 3."]
+}
+
+test "each way of stating an assumption is read" {
+  opening = each("Case 1. x > 0.", "Case 1 (x > 0).", "Case 1: Suppose that x > 0 and x < 1.")
+  expect messages("Fix x. {opening} Case 2. Stop, since x > 0.")
+    == ["“x > 0” was assumed in Case 1, which ended on line 1."]
+}
+
+test "an assumption can't be cited before it's made" {
+  expect messages("Fix n. By (H), stop.\nSuppose (H) n > 1.")
+    == ["(H) is used before it's assumed, on line 2."]
+  expect messages("Base case. Use the induction hypothesis.\nInductive step. Fix n. Assume n > 0.")
+    == ["The induction hypothesis is used before it's assumed, on line 2."]
+  expect messages("Use (H2) and (3).") == ["(H2) is never stated."]
+}
+
+test "a refuted supposition is gone" {
+  expect messages(
+    "Fix x. Suppose, for a contradiction, that x < 0.\nThis is absurd.\nAs x < 0, stop."
+  ) == ["“x < 0” was assumed in the supposition, which ended on line 2."]
+}
+
+test "what one case assumed may be derived elsewhere" {
+  expect messages(parity + "Case 2. Then n is even. Since n is even, stop.").is_empty()
+  expect messages("Fix m. Either m > 0 or not. Case 1: m > 0. Case 2. Since m > 0, stop.").size == 1
+}
+
+test "a reused name and a stray ending are pointed out" {
+  expect messages("Fix n.\nChoose n. This ends the case.") == [
+    "This new n hides the n of line 1, which is still in force.",
+    "No such case or supposition is open here.",
+  ]
+  expect messages("Case 1. Choose k. Case 2. Choose k.").is_empty()
+}
