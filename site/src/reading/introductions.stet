@@ -3,6 +3,7 @@ import ../rules/scopes { Role }
 import ./clauses { clause_around }
 import ./cues
 import ./drafts { Condition, Draft }
+import ./independence
 import ./lists { Item }
 import ./sentences { Run, Sentence }
 
@@ -85,7 +86,9 @@ fn draft(
   is_assignment = is_equation(sentence, item) and item.head.to == symbol + 1
   var made = Draft(sentence, symbol, role, phrase.run, condition)
   made.binding.is_family = is_family(sentence, item)
-  made.binding.ingredients = ingredients(sentence, phrase, item, role)
+  disclaimed = independence.disclaimed(sentence)
+  used = ingredients(sentence, phrase, item, role).filter(i => not disclaimed.has(i))
+  made.binding.ingredients = used
     .filter(i => sentence.text(i) != sentence.text(symbol) or (is_assignment and i != symbol))
     .map(i => sentence.mention(i))
 

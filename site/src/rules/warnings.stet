@@ -1,6 +1,7 @@
 // What the page has to say about a proof. It only ever objects, and has no way to approve.
 import ../reading/assumptions
 import ./analysis { Analysis }
+import ./constants
 import ./scopes { Binding, Mention }
 import ./span { Span }
 
@@ -8,6 +9,7 @@ pub table Problem | title: Str {
   unknown         | "Never introduced"
   early           | "Used too early"
   expired         | "No longer in force"
+  dependent       | "Not independent"
   hidden          | "Name reused"
   stray_ending    | "Nothing to end"
 }
@@ -19,6 +21,7 @@ pub data Warning { problem: Problem, message: Text, places: List<Span> }
 pub fn find_warnings(analysis: Analysis) -> List<Warning> {
   all = stray_symbols(analysis)
     + stray_citations(analysis)
+    + false_independence(analysis)
     + reused_names(analysis)
     + stray_endings(analysis)
   var merged = Map<Text, Warning>()
@@ -129,6 +132,22 @@ fn home_of(analysis: Analysis, binding: Binding) -> Text {
     and not block.title.ends_with("step")
   name = if is_numbered { block.title } else { "the {block.title.lower_ascii()}" }
   if binding.scope.end < block.span.end { "the statement of {name}" } else { name }
+}
+
+fn false_independence(analysis: Analysis) -> List<Warning> {
+  constants.find_conflicts(analysis).map(conflict => {
+    names = conflict.chain.map(id => analysis.binding(id).name)
+    (value, origin) = (names[0], names[names.size - 1])
+    listed = conflict.listed.map(id => analysis.binding(id).name)
+    promise = match conflict.limit {
+      :independent_of => "is called independent of {origin}"
+      :only_on if listed.is_empty() => "is called an absolute constant"
+      :only_on => "is said to depend only on {listed.join(", ")}"
+    }
+
+    message = "{value} {promise}, but it was built from {origin}: {names.join(" ← ")}."
+    Warning { problem: :dependent, message, places: [conflict.at] }
+  })
 }
 
 fn reused_names(analysis: Analysis) -> List<Warning> {

@@ -72,3 +72,8 @@ test "a reused name and a stray ending are pointed out" {
   ]
   expect messages("Case 1. Choose k. Case 2. Choose k.").is_empty()
 }
+
+test "a false claim of independence shows the chain" {
+  expect messages("Fix n. Choose M > n. Set C = 2M. So C is independent of n.")
+    == ["C is called independent of n, but it was built from n: C ← M ← n."]
+}

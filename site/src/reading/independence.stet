@@ -1,0 +1,145 @@
+// The phrases that say what a value doesn't depend on.
+import ../rules/scopes { Mention }
+import ../rules/span { Span }
+import ./clauses { formula_start }
+import ./lists
+import ./sentences { Run, Sentence }
+
+// "Independent of n" rules out what it lists, and "depends only on f" rules out everything else.
+pub type Limit = independent_of | only_on
+
+// `subjects` is empty for "it" or "this constant", which mean the value that was introduced last.
+pub data Assertion { limit: Limit, at: Span, subjects: List<Mention>, listed: List<Mention> }
+
+pub fn read_assertions(sentence: Sentence) -> List<Assertion> {
+  var found = List<Assertion>()
+  for i in 0..sentence.size() {
+    (limit, size) = limit_at(sentence, i) else continue
+    (listed, end) = list_after(sentence, i, size)
+    if listed.is_empty() and not is_absolute(sentence, i) { continue }
+
+    subjects: List<Int> = if is_absolute(sentence, i) and sentence.kind(end) == :name {
+      [end]
+    } else {
+      subjects_before(sentence, i)
+    }
+
+    var assertion = Assertion {
+      limit,
+      at: sentence.span_of(Run { from: i, to: end }),
+      subjects: subjects.map(at => sentence.mention(at)),
+      listed: listed.map(at => sentence.mention(at)),
+    }
+
+    // "C is independent of m and independent of n" is about C both times.
+    if found.last() is some(last) and assertion.subjects.any(it => last.at.has(it.at.start)) {
+      assertion.subjects = last.subjects
+    }
+
+    found.push(assertion)
+  }
+
+  found
+}
+
+// The positions of the symbols after "independent of". Naming them doesn't make them ingredients.
+pub fn disclaimed(sentence: Sentence) -> List<Int> {
+  var found = List<Int>()
+  for i in 0..sentence.size() {
+    if limit_at(sentence, i) is some((:independent_of, size)) {
+      found += list_after(sentence, i, size).0
+    }
+  }
+
+  found
+}
+
+// The phrase that starts at `i`, and how many tokens it has.
+fn limit_at(sentence: Sentence, i: Int) -> (Limit, Int)? {
+  is_denied = sentence.word(i - 1) is "not" | "doesn" | "don" | "isn" | "cannot" | "never"
+    or sentence.says(i - 2, "not be")
+    or sentence.says(i - 2, "not an")
+  match sentence.word(i) {
+    "independent" | "independently" if sentence.word(i + 1) is "of" | "from" and not is_denied =>
+      (:independent_of, 2)
+    "depend" | "depends" | "depending" | "dependent" => {
+      if sentence.says(i + 1, "only on") and not is_denied { return (:only_on, 3) }
+      if sentence.word(i + 1) != "on" { return none }
+      if is_denied {
+        (:independent_of, 2)
+      } else if sentence.word(i - 1) == "only" {
+        (:only_on, 2)
+      } else {
+        none
+      }
+    }
+    _ if is_absolute(sentence, i) and not is_denied => (:only_on, 2)
+    else => none
+  }
+}
+
+fn is_absolute(sentence: Sentence, i: Int) -> Bool {
+  sentence.word(i) is "absolute" | "universal" and sentence.word(i + 1) is "constant" | "constants"
+}
+
+fn list_after(sentence: Sentence, i: Int, size: Int) -> (List<Int>, Int) {
+  if is_absolute(sentence, i) { return ([], i + size) }
+  from = sentence.seek(
+    i + size,
+    at => sentence.word(at) is not "both" | "the" | "our" | "choice" | "value" | "of",
+  )
+  lists.plain_list(sentence, lists.find_symbol(sentence, from, from + 2) else from)
+}
+
+// Walks back over words such as "is a constant that does not", to the formula that they're about.
+fn subjects_before(sentence: Sentence, i: Int) -> List<Int> {
+  var end = i, has_verb = false, is_aside = false
+  while sentence.kind(end - 1) is :word | :punctuation | :opener {
+    end -= 1
+    match sentence.text(end) {
+      "it" | "this" => return []
+      "is" | "are" | "does" | "do" | "doesn" | "don" | "depends" => has_verb = true
+      "," | "which" | "(" => is_aside = true
+      else => {}
+    }
+  }
+
+  // "Choose C > M independent of n" is about C, and not about M.
+  clause = clauses.clause_around(sentence, i)
+  if clauses.is_command(sentence, clause.from) and (is_aside or not has_verb) {
+    listing = lists.read_list(sentence, Run { ..clause, from: clause.from + 1 })
+    described = listing.items.filter(
+      item => item.described_by.has(i) or (listing.condition.has(i) and is_aside)
+    )
+    if not described.is_empty() { return described.map(item => item.head.from) }
+  }
+
+  formulas_before(sentence, end, has_verb and not is_aside)
+}
+
+// The symbols of "C", "2C + D" or "C and D". Of "f(n) ≤ 2C, which is …", it's just the last side.
+fn formulas_before(sentence: Sentence, end: Int, prefers_first_side: Bool) -> List<Int> {
+  start = formula_start(sentence, end)
+
+  // "C depends on m but is independent of n" is still about C.
+  if sentence.says(start - 2, "depends on") { return subjects_before(sentence, start - 1) }
+
+  var sides: List<List<Int>> = [[]]
+  for i in start..end {
+    if sentence.kind(i) == :relation { sides.push([]) }
+    if sentence.kind(i) == :name { sides[sides.size - 1].push(i) }
+  }
+
+  sides.retain(side => not side.is_empty())
+  var found = (if prefers_first_side { sides.first() } else { sides.last() }) else []
+  var first = start
+  while sentence.word(end) is "are" | "do" | "don" | "depend"
+      and sentence.text(first - 1) is "and" | ","
+      and sentence.kind(first - 2) == :name
+      and formula_start(sentence, first - 1) == first - 2 {
+    first -= 2
+    found.insert(0, first)
+  }
+
+  found
+}

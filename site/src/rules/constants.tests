@@ -1,0 +1,60 @@
+import ./analysis { analyze }
+
+fn chains(text: Str) -> List<Text> {
+  found = analyze(text)
+  find_conflicts(found).map(conflict => conflict.chain.map(id => found.binding(id).name).join(" "))
+}
+
+const start = "Fix m, n. Choose M > n. Set K = 2m."
+
+test "each way of calling a constant independent is checked" {
+  phrase = each(
+    "Set C = 2@. Note that C is independent of n.",
+    "Set C = 2@, which does not depend on n.",
+    "Set C = 2@. This constant doesn't depend on the choice of n.",
+    "Choose C > @, independent of n.",
+    "Choose a constant C independent of n such that C > @.",
+    "There is a constant C, independent of n, with C > @.",
+    "Set C = @ and D = 1. Then C and D are independent of n.",
+    "Set C = @. So n² ≤ C, which is independent of n.",
+    "Set C = @. So n² ≤ Cn with C independent of n.",
+    "Set C = @. Now C depends on m but is independent of n.",
+    "Set C = @. Then C depends only on m.",
+  )
+  expect chains("{start} {phrase.replace("@", "M")}") == ["C M n"]
+  expect chains("{start} {phrase.replace("@", "K")}").is_empty()
+}
+
+test "a denial of independence isn't a claim of it" {
+  phrase = each("C is not independent of n", "C need not be independent of n", "C depends on n")
+  expect chains("{start} Set C = M. {phrase}.").is_empty()
+}
+
+test "every listed symbol is checked, and an absolute constant may use none" {
+  expect chains("{start} Set C = M + K, independent of m and n.") == ["C K m", "C M n"]
+  expect chains("{start} Set C = K + 1. So C is an absolute constant.") == ["C K m"]
+  expect chains("{start} Choose an absolute constant C > M.") == ["C M n"]
+}
+
+test "it's the n in force that counts, and not its spelling" {
+  expect chains("Fix n. Set C = n. Case 1. Fix n. Now C is independent of n.").is_empty()
+}
+
+// Each number says, bit by bit, which of the earlier values a new one is defined from.
+test "the warning agrees with a plain model, on any web of definitions" (masks: List<u8>) {
+  var text = "Fix n. Set x_0 = n.", uses_n: List<Bool> = [true]
+  for mask in masks.first_items(8) {
+    var formula = "1", is_tainted = false
+    for earlier, is_from_n in uses_n {
+      if (mask >> earlier) & 1 == 0 { continue }
+      formula += " + x_{earlier}"
+      is_tainted = is_tainted or is_from_n
+    }
+
+    text += " Set x_{uses_n.size} = {formula}."
+    uses_n.push(is_tainted)
+  }
+
+  last = uses_n.size - 1
+  expect chains("{text} So x_{last} is independent of n.").size == if uses_n[last] { 1 } else { 0 }
+}
