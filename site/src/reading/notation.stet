@@ -105,3 +105,15 @@ fn prime_size(text: Str) -> Int? {
   if mark is not '\'' | '′' | '’' { return none }
   if leading_letters(text[mark.utf8_size()..]) == "s" { none } else { mark.utf8_size() }
 }
+
+// A lowered or raised letter stands for a sign and then that letter, so aₙ is a_n.
+pub table small_letter(char: Char) -> (Str, Str)? {
+  'ₙ'  => ("_", "n")
+  'ₘ'  => ("_", "m")
+  'ₖ'  => ("_", "k")
+  'ᵢ'  => ("_", "i")
+  'ⱼ'  => ("_", "j")
+  'ⁿ'  => ("^", "n")
+  'ᵏ'  => ("^", "k")
+  else => none
+}

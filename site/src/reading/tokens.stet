@@ -230,17 +230,6 @@ fn Scanner.scan_label(edit self, rest: Str) -> Bool {
   true
 }
 
-table small_letter(char: Char) -> (Str, Str)? {
-  'ₙ'  => ("_", "n")
-  'ₘ'  => ("_", "m")
-  'ₖ'  => ("_", "k")
-  'ᵢ'  => ("_", "i")
-  'ⱼ'  => ("_", "j")
-  'ⁿ'  => ("^", "n")
-  'ᵏ'  => ("^", "k")
-  else => none
-}
-
 fn Scanner.scan_sign(edit self, char: Char, rest: Str) {
   size = char.utf8_size()
   for (pair, sign) in [
@@ -250,7 +239,7 @@ fn Scanner.scan_sign(edit self, char: Char, rest: Str) {
   }
 
   suffix = leading_word(rest[size..])
-  if small_letter(char) is some((sign, letter)) {
+  if notation.small_letter(char) is some((sign, letter)) {
     @add(:operator, sign, 0)
     at = Span { start: @at, end: @at + size }
     @tokens.push(Token { kind: :name, text: letter, at, stem: letter, stem_end: at.end })

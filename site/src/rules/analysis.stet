@@ -131,3 +131,5 @@ pub fn Analysis.last_line_of(self, span: Span) -> Int {
 }
 
 pub fn Analysis.quote(self, span: Span) -> Text { display.readable(@text[span.start..span.end]) }
+
+pub fn Analysis.uses_of(self, id: Int) -> List<Use> { @uses.filter(use => use.meaning == id) }

@@ -1,0 +1,112 @@
+// Renames the first symbol called `from`, and gives the new text or the reason for refusing.
+fn renamed(text: Str, from: Str, to: Str) -> Text {
+  before = analyze(text)
+  id = before.scopes.bindings.find_where(it => it.name == from) else panic("it's introduced")
+  after = rename(before, id, to) catch refusal { return refusal.explain(before, id) }
+  after.text
+}
+
+test "only the symbol's own uses change" {
+  expect renamed(
+    "Case 1. Pick k, and take 2k. Case 2. Pick k. This ends the case. So k = k.",
+    "k",
+    "j",
+  ) == "Case 1. Pick j, and take 2j. Case 2. Pick k. This ends the case. So k = k."
+  expect renamed("Let a be a real. Then $a^2 = aa$ is a square.", "a", "x")
+    == "Let x be a real. Then $x^2 = xx$ is a square."
+  expect renamed("Fix n. For all n, n = n. Double n.", "n", "m")
+    == "Fix m. For all n, n = n. Double m."
+}
+
+test "a name from a case that has ended is free" {
+  expect renamed("Case 1. Pick j. Case 2. Pick k.", "k", "j") == "Case 1. Pick j. Case 2. Pick j."
+}
+
+test "a capture is refused in either direction" {
+  text = "Fix n.\nCase 1. Choose k > n."
+  expect renamed(text, "k", "n")
+    == "The n of line 1 is in force together with k, so one would capture the other."
+  expect renamed(text, "n", "k")
+    == "The k of line 2 is in force together with n, so one would capture the other."
+}
+
+test "symbols that nobody introduced can't be captured either" {
+  expect renamed("Fix x.\nSo e^x > 0.", "x", "e")
+    == "That would capture the e on line 2, which isn't this symbol."
+  expect renamed("Let (a_n) be a sequence. Fix x > a_1.", "x", "a_1")
+    .starts_with("That would capture")
+}
+
+test "the new name is fitted to where it lands" {
+  expect renamed("Fix k. So $2^k = kx$ and xₖ > 0.", "k", `\delta`)
+    == `Fix \delta. So $2^{\delta} = \delta x$ and x_{\delta} > 0.`
+  expect renamed("Let (a_n) be a sequence. So a_1 > 0.", "a", " $b$ ")
+    == "Let (b_n) be a sequence. So b_1 > 0."
+}
+
+test "a name that wouldn't be read as one is refused" {
+  expect renamed("Fix x.", "x", each("", "2", "xy", "x y", `\frac`))
+    .starts_with("A name is one letter")
+  expect renamed("Fix ε.", "ε", `\epsilon`) == "That's its name already."
+  expect renamed("Fix a, x. So ax is even.", "x", "n").starts_with("With that name")
+  expect renamed("Let (a_n) be a sequence.", "a", "b_1").ends_with("needs a plain letter.")
+}
+
+type Letter = j | k | m | x
+type Step = introduce(Letter) | use(Letter) | next_case | end_case
+
+// A plain model of scope, with a stack. It gives the step that each step's letter refers to.
+fn referents(steps: [Step]) -> List<Int?> {
+  var stack = List<(Letter, Int)>(), case_start: Int? = none, found = List<Int?>()
+  for i, step in steps {
+    if step is :next_case | :end_case {
+      stack.truncate(case_start else stack.size)
+      case_start = if step == :next_case { stack.size } else { none }
+    }
+
+    if step is :introduce(letter) { stack.push((letter, i)) }
+    found.push(match step {
+      :introduce(letter) | :use(letter) => stack.last_where(it => it.0 == letter).map(it => it.1)
+      else => none
+    })
+  }
+
+  found
+}
+
+fn written_out(steps: [Step]) -> Text {
+  steps
+    .map(step => match step {
+      :introduce(letter) => "Fix {letter.name}."
+      :use(letter) => "Double {letter.name}."
+      :next_case => "Case 1."
+      :end_case => "This ends the case."
+    })
+    .join(" ")
+}
+
+test "scopes and renames agree with a plain model" (steps: List<Step>, pick: u8, to: Letter) {
+  before = analyze(written_out(steps))
+  expected = referents(steps)
+  numbers = List.filled_by(steps.size, i => i)
+  introducing = numbers.filter(i => steps[i] is :introduce(_))
+  expect before.uses.map(use => use.meaning.map(id => introducing[id]))
+    == numbers.filter(i => steps[i] is :introduce(_) | :use(_)).map(i => expected[i])
+  if introducing.is_empty() { return }
+
+  id = pick % introducing.size
+  changed = numbers.map(i => match steps[i] {
+    :introduce(_) if expected[i] == introducing[id] => Step.introduce(to)
+    :use(_) if expected[i] == introducing[id] => Step.use(to)
+    other => other
+  })
+
+  after = rename(before, id, to.name) catch _ {
+    // A letter that the proof doesn't have is never refused.
+    expect before.uses.any(use => use.mention.name == to.name)
+    return
+  }
+
+  expect after.text == written_out(changed)
+  expect referents(changed) == expected
+}
