@@ -1,0 +1,27 @@
+import ../rules/analysis { analyze }
+
+fn sheet_of(text: Str) -> Sheet {
+  found = analyze(text)
+  lay_out(found, warnings.find_warnings(found))
+}
+
+test "a lifeline stops with its case, and its lane is then used again" {
+  sheet = sheet_of("Fix n.\nCase 1.\nPick k.\nDouble k.\n\nCase 2. Pick j.\n")
+  expect sheet.rows.map(row => row.lifelines.map(it => "{it.name}{it.lane}").join(" "))
+    == ["n0", "n0", "n0 k1", "n0 k1", "n0", "n0 j1", ""]
+  expect sheet.rows.map(row => row.bands.size) == [0, 1, 1, 1, 0, 1, 0]
+}
+
+const vocabulary = """
+  Let|Choose|Set|Write|Suppose|If|Case|Case 1|Theorem.|Claim:|Proof.|∎|This ends the case|Conversely|
+  a contradiction|for all|for some|there is|where|such that|with|and|since|is|be|a|the|that|so|as|
+  independent of|depends only on|depends on|absolute constant|induction hypothesis|(H)|x|y|x_|f(|ε|
+  aₙ|1|=|∈|→|↦|∑_|∫|dx|(|)|\{|}|,|:|;|.|...|$|\n|#
+  """.split_text("|")
+  .map(word => if word == "\n" { "\n\n" } else { "{word.trim()}" })
+
+test "whatever is half typed, the rows show exactly its text" (picks: List<u8>, is_spaced: Bool) {
+  text =
+    picks.map(pick => vocabulary[pick % vocabulary.size]).join(if is_spaced { " " } else { "" })
+  expect sheet_of(text).rows.map(row => row.pieces.map(it => it.text).join("")).join("\n") == text
+}

@@ -1,0 +1,73 @@
+// The editor is a textarea whose text is clear, over a colored copy of the same lines.
+import ../desk
+import ../layout/rows { Lifeline, Piece, Row }
+import ./colors { hue_of }
+
+pub view Editor() {
+  live sheet = rows.lay_out(desk.current, desk.found)
+
+  <div class="scroller">
+    <div class="paper" style.--lanes={max(@sheet.lane_count, 1)}>
+      <div class="lines" aria-hidden="true">
+        for i, row in @sheet.rows key i { <Line number={i + 1} row={row}/> }
+      </div>
+      <textarea
+        id="source"
+        aria-label="Proof"
+        spellcheck="false"
+        autocapitalize="off"
+        placeholder="Let n be an integer. Case 1: n is even. Choose k such that n = 2k. …"
+        value={desk.text}
+        on.input={desk.write(value)}
+      ></textarea>
+    </div>
+  </div>
+}
+
+view Line(number: Int, row: Row) {
+  <div class="line" id="line-{number}">
+    <span class="line-number" class.warned={row.pieces.any(it => it.paint.is_flagged)}>
+      {number}
+    </span>
+    for lifeline in row.lifelines key lifeline.lane { <LifelinePart part={lifeline}/> }
+    for depth, band in row.bands key depth {
+      <span
+        class="band in-{band.kind.name}"
+        class.first={band.is_first}
+        class.last={band.is_last}
+        style.--depth={depth}
+      ></span>
+    }
+    <div class="writing">
+      for i, piece in row.pieces key i { <Painted piece={piece}/> }
+    </div>
+  </div>
+}
+
+view LifelinePart(part: Lifeline) {
+  <span
+    class="lifeline"
+    class.assumed={part.is_assumption}
+    class.first={part.is_first}
+    class.last={part.is_last}
+    style.--hue={hue_of(part.id)}
+    style.--lane={part.lane}
+  >
+    if part.is_first {
+      <span class="birth">
+        if not part.is_assumption { {part.name} }
+      </span>
+    }
+  </span>
+}
+
+view Painted(piece: Piece) {
+  <span
+    class="ink-{piece.paint.ink.name}"
+    class.known={piece.paint.symbol is not none}
+    class.flagged={piece.paint.is_flagged}
+    style.--hue={hue_of(piece.paint.symbol else 0)}
+  >
+    {piece.text}
+  </span>
+}
