@@ -133,3 +133,13 @@ pub fn Analysis.last_line_of(self, span: Span) -> Int {
 pub fn Analysis.quote(self, span: Span) -> Text { display.readable(@text[span.start..span.end]) }
 
 pub fn Analysis.uses_of(self, id: Int) -> List<Use> { @uses.filter(use => use.meaning == id) }
+
+// Every symbol that this one was built from, oldest first.
+pub fn Analysis.origins_of(self, id: Int) -> List<Int> {
+  @graph.sources(id)[1..].map(source => source.symbol).sorted()
+}
+
+// The symbol that a cursor is on.
+pub fn Analysis.symbol_at(self, offset: Int) -> Int? {
+  (try @uses.last_where(use => use.mention.at.touches(offset))).meaning
+}

@@ -7,7 +7,13 @@ pub type BlockKind = theorem | argument | case | supposition
 pub data Block { kind: BlockKind, title: Text, span: Span }
 
 // How something came into the proof. A bound symbol is a dummy, like the k of "for all k".
-pub type Role = arbitrary | chosen | defined | bound | assumed
+pub table Role | label: Str {
+  arbitrary    | "arbitrary"
+  chosen       | "chosen"
+  defined      | "defined"
+  bound        | "a dummy"
+  assumed      | "assumed"
+}
 
 // A place where the text names a symbol or cites an assumption. The stem of a₁ or f′ is its letter.
 pub data Mention { name: Text, at: Span, stem: Text, stem_at: Span }

@@ -23,6 +23,7 @@
 .writing, textarea { white-space: pre-wrap; overflow-wrap: break-word; text-wrap: wrap }
 .lines { padding: 1rem 0 4rem }
 .line { position: relative; padding: 0 1.5rem 0 var(--gutter); scroll-margin: 4rem }
+.line.current { background: color-mix(in oklch, var(--foreground) 4%, transparent) }
 .writing { position: relative; min-height: var(--leading) }
 
 textarea {
@@ -58,14 +59,14 @@ textarea::selection { color: transparent; background: oklch(0.65 0.15 255 / 0.25
 .line-number.warned { color: var(--alarm); font-weight: 700; box-shadow: inset 3px 0 var(--alarm) }
 
 .band {
-  --tone: oklch(0.62 0.09 250);
+  --tone: var(--case);
   position: absolute;
   inset: 0 0.75rem 0 calc(var(--gutter) - 1rem + min(var(--depth), 3) * 4px);
   border-left: 2px solid var(--tone);
   background: color-mix(in oklch, var(--tone) 9%, transparent);
 }
 
-.band.in-supposition { --tone: oklch(0.7 0.12 75) }
+.band.in-supposition { --tone: var(--supposition) }
 .band.first { border-top-right-radius: 8px }
 .band.last { border-bottom-right-radius: 8px; bottom: 1px }
 
@@ -74,6 +75,7 @@ textarea::selection { color: transparent; background: oklch(0.65 0.15 255 / 0.25
   inset-block: 0;
   left: calc(var(--numbers) + var(--lane) * var(--lane-width));
   width: var(--lane-width);
+  cursor: pointer;
   color: oklch(var(--symbol-tone) var(--hue));
 }
 
@@ -113,10 +115,20 @@ textarea::selection { color: transparent; background: oklch(0.65 0.15 255 / 0.25
 
 .assumed .birth { min-width: 9px; height: 9px; border-radius: 1px; rotate: 45deg }
 
+.lifeline:hover::before, .lifeline.selected::before { opacity: 1 }
+.selected .birth { z-index: 1; box-shadow: 0 0 0 3px color-mix(in oklch, currentcolor 25%, transparent) }
+
 .ink-aside { color: var(--muted-foreground) }
 .ink-heading { -webkit-text-stroke: 0.7px }
 .ink-keyword { -webkit-text-stroke: 0.35px }
 .known { color: oklch(var(--symbol-tone) var(--hue)); -webkit-text-stroke: 0.25px }
+
+.known.selected {
+  --glow: color-mix(in oklch, currentcolor 18%, transparent);
+  border-radius: 3px;
+  background: var(--glow);
+  box-shadow: 0 0 0 2px var(--glow);
+}
 
 .flagged {
   background: color-mix(in oklch, var(--alarm) 12%, transparent);

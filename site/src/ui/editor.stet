@@ -1,7 +1,24 @@
 // The editor is a textarea whose text is clear, over a colored copy of the same lines.
+import browser
 import ../desk
 import ../layout/rows { Lifeline, Piece, Row }
 import ./colors { hue_of }
+
+// The browser counts in UTF-16 units, and the rest of the page in bytes.
+fn caret_of(field: HTMLTextAreaElement) -> Int {
+  units = if field.selection_direction == :backward {
+    field.selection_start
+  } else {
+    field.selection_end
+  }
+
+  String.slice(field.value, 0, units).size
+}
+
+fn watch_caret(field: HTMLTextAreaElement) {
+  field.on_input(_ => desk.follow(caret_of(field)))
+  document.on_selectionchange(_ => if field.matches(":focus") { desk.follow(caret_of(field)) })
+}
 
 pub view Editor() {
   live sheet = rows.lay_out(desk.current, desk.found)
@@ -18,6 +35,7 @@ pub view Editor() {
         autocapitalize="off"
         placeholder="Let n be an integer. Case 1: n is even. Choose k such that n = 2k. …"
         value={desk.text}
+        on.mount={watch_caret(element)}
         on.input={desk.write(value)}
       ></textarea>
     </div>
@@ -25,7 +43,7 @@ pub view Editor() {
 }
 
 view Line(number: Int, row: Row) {
-  <div class="line" id="line-{number}">
+  <div class="line" class.current={number == desk.cursor_line} id="line-{number}">
     <span class="line-number" class.warned={row.pieces.any(it => it.paint.is_flagged)}>
       {number}
     </span>
@@ -50,6 +68,8 @@ view LifelinePart(part: Lifeline) {
     class.assumed={part.is_assumption}
     class.first={part.is_first}
     class.last={part.is_last}
+    class.selected={desk.selected == part.id}
+    on.click={desk.pick(part.id)}
     style.--hue={hue_of(part.id)}
     style.--lane={part.lane}
   >
@@ -65,6 +85,7 @@ view Painted(piece: Piece) {
   <span
     class="ink-{piece.paint.ink.name}"
     class.known={piece.paint.symbol is not none}
+    class.selected={piece.paint.symbol is some(id) and desk.selected == id}
     class.flagged={piece.paint.is_flagged}
     style.--hue={hue_of(piece.paint.symbol else 0)}
   >

@@ -1,0 +1,35 @@
+import test_tabs { css }
+import ../steps { go_to_line, open_with }
+
+with test_tabs
+
+test "the list follows the cursor into a case and out of it" {
+  tab = open_with("So…\nLet ε > 0.\nCase 1: ε ≤ 1.\nChoose δ < ε. Set η = δ².\nThis ends the case.")
+  go_to_line(tab, 4)
+  expect tab.is_visible("At the cursor, on line 4")
+  expect tab.texts(css(".frame h2")) == ["Throughout", "Case 1"]
+  expect tab.texts(css(".in-case .entry")) == [
+    "◇ ε ≤ 1 assumed",
+    "δ Choose δ < ε chosen · depends on ε",
+    "η Set η = δ² defined · depends on ε, δ",
+  ]
+
+  go_to_line(tab, 5)
+  expect tab.texts(css(".entry")) == ["ε Let ε > 0 arbitrary"]
+  go_to_line(tab, 1)
+  expect tab.count(css(".entry")) == 0 and tab.has_text(css("aside"), "Nothing is in force here.")
+}
+
+test "a symbol that another hides says so" {
+  tab = open_with("Fix n. Case 1. Pick n.")
+  expect tab.texts(css(".entry .facts")) == ["arbitrary · hidden by a newer n", "chosen"]
+}
+
+test "clicking a symbol lights up its own uses, until the text changes" {
+  tab = open_with("Case 1. Pick k, and halve k.\nCase 2. Pick k. So k = k.")
+  tab.click(css(".entry"))
+  expect (tab.count(css("#line-1 .known.selected")), tab.count(css("#line-2 .known.selected")))
+    == (0, 3)
+  tab.type("Proof", "")
+  expect tab.count(css(".selected")) == 0
+}

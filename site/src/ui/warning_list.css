@@ -1,0 +1,29 @@
+.warnings { display: flex; flex-direction: column; max-height: 38%; border-top: 1px solid var(--border) }
+header { display: flex; flex-wrap: wrap; align-items: baseline; gap: 0 1rem; padding: 0.5rem 1rem }
+h2 { margin: 0; font-size: 0.9rem }
+h2.alarmed { color: var(--alarm) }
+p { margin: 0; font-size: 0.8rem; color: var(--muted-foreground) }
+ul { margin: 0; padding: 0 0.5rem; list-style: none; overflow-y: auto }
+li { margin: 0 }
+li:last-child { margin-bottom: 0.5rem }
+
+button {
+  display: grid;
+  grid-template-columns: 3.6rem 7.6rem minmax(0, 1fr);
+  align-items: baseline;
+  gap: 0 0.25rem;
+  width: 100%;
+  padding: 0.2rem 0.5rem;
+  border-radius: 0.4rem;
+  text-align: left;
+}
+
+button:hover, .here { background: color-mix(in oklch, var(--alarm) 8%, transparent) }
+.place, small { font: 0.8rem var(--font-sans); color: var(--muted-foreground) }
+.problem { font-size: 0.8rem; font-weight: 600; color: var(--alarm) }
+.message { font: 1rem / 1.4 var(--font-serif) }
+
+@media (max-width: 760px) {
+  button { grid-template-columns: 3.4rem minmax(0, 1fr) }
+  .problem { display: none }
+}

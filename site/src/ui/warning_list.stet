@@ -1,0 +1,31 @@
+import ../desk
+import ../rules/warnings { Warning, verdict }
+
+pub view WarningList() {
+  (headline, caveat) = verdict(desk.found.size)
+
+  <section class="warnings" aria-label="Warnings">
+    <header>
+      <h2 class.alarmed={not desk.found.is_empty()} aria-live="polite">{headline}</h2>
+      <p>{caveat}</p>
+    </header>
+    <ul>
+      for i, warning in desk.found key i { <li><WarningButton warning={warning}/></li> }
+    </ul>
+  </section>
+}
+
+// Each click goes on to the next place where the mistake is made.
+view WarningButton(warning: Warning) {
+  here = warning.places.find_last_where(place => place.touches(desk.cursor))
+  next = warning.places[((here else -1) + 1) % warning.places.size]
+
+  <button class="plain" class.here={here is not none} on.click={desk.go_to(next.start)}>
+    <span class="place">"Line {desk.current.line_of(warning.places[here else 0].start)}"</span>
+    <span class="problem">{warning.problem.title}</span>
+    <span class="message">
+      {warning.message}
+      if warning.places.size > 1 { <small>" ({warning.places.size} places)"</small> }
+    </span>
+  </button>
+}
