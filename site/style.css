@@ -21,33 +21,6 @@
 .app > main { flex: 1; min-height: 0 }
 .column { display: flex; flex-direction: column; height: 100%; min-height: 0 }
 
-.bar {
-  display: flex;
-  align-items: center;
-  gap: 0.25rem;
-  padding: 0.5rem 0.75rem;
-  border-bottom: 1px solid var(--border);
-}
-
-.bar h1 {
-  display: flex;
-  align-items: center;
-  gap: 0.6rem;
-  margin: 0 0.75rem 0 0;
-  font: 600 1.15rem var(--font-serif);
-  white-space: nowrap;
-}
-
-.mark {
-  display: grid;
-  place-items: center;
-  width: 1.9rem;
-  height: 1.9rem;
-  border-radius: 0.5rem;
-  background: var(--primary);
-  color: var(--primary-foreground);
-}
-
 .inspected { flex: 1; min-height: 0; padding: 0.75rem 1rem; overflow: auto }
 .hint { margin: 0 0 0.6rem; font-size: 0.8rem; color: var(--muted-foreground) }
 .nothing { margin: 1rem 0; font: italic 1rem / 1.4 var(--font-serif); color: var(--muted-foreground) }

@@ -1,6 +1,13 @@
 import extra/panes { Pane, Panes }
+import widgets/shortcuts { Command }
+import widgets/toasts
+import widgets/tooltips
+import ./desk
 import ./ui/editor { Editor }
 import ./ui/in_force { InForce }
+import ./ui/rename_dialog { RenameDialog }
+import ./ui/symbol_card { SymbolCard }
+import ./ui/top_bar { TopBar }
 import ./ui/warning_list { WarningList }
 
 const side_by_side = [
@@ -24,11 +31,29 @@ task follow_width {
   }
 }
 
+type Shortcut = rename | undo | redo
+
+const commands = [
+  Command { id: Shortcut.rename, label: "Rename the symbol at the cursor", keys: "f2" },
+  Command { id: Shortcut.undo, label: "Undo", keys: "mod+z" },
+  Command { id: Shortcut.redo, label: "Redo", keys: "mod+shift+z" },
+]
+
+// A Listener would leave undo to the textarea, whose own history knows nothing of renames.
+fn press(event: KeyEvent) {
+  keys = shortcuts.keys_of(event) else return
+  command = commands.first_where(it => it.keys == keys) else return
+  event.prevent_default()
+  match command.id {
+    :rename => desk.start_renaming()
+    :undo => desk.step_back()
+    :redo => desk.step_forward()
+  }
+}
+
 view Page() {
-  <div class="app">
-    <header class="bar">
-      <h1><span class="mark" aria-hidden="true">"⊢"</span>"Scoped Symbols"</h1>
-    </header>
+  <div class="app" on.keydown={press(event)}>
+    <TopBar/>
     <main>
       <Panes
         key={@is_narrow}
@@ -40,9 +65,15 @@ view Page() {
         }
       </Panes>
     </main>
+    if desk.renaming is some(id) { <RenameDialog id={id}/> }
+    <toasts.ToastList/>
+    <tooltips.Tooltips/>
   </div>
 }
 
 view Inspector() {
-  <aside class="column"><div class="inspected"><InForce/></div></aside>
+  <aside class="column">
+    <div class="inspected"><InForce/></div>
+    if desk.selected is some(id) { <SymbolCard id={id}/> }
+  </aside>
 }

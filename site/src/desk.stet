@@ -1,4 +1,6 @@
 // The proof that's being edited, the cursor in it, and all that follows from those.
+import extra/undo
+import widgets/toasts
 import ./examples
 import ./rules/analysis { analyze }
 import ./rules/warnings { find_warnings }
@@ -15,6 +17,19 @@ pub live cursor_line = @current.line_of(@cursor)
 var picked: Int? = none
 pub live selected: Int? = @picked else @current.symbol_at(@cursor)
 
+// The symbol whose rename dialog is open.
+pub var renaming: Int? = none
+
+data Snapshot { text: Text, cursor: Int }
+
+// Keys that are closer together than this are undone together.
+const typing_pause = 1s
+
+var history = undo.History<Snapshot>.new()
+var last_typed: Moment? = none
+pub live can_undo = @history.can_undo()
+pub live can_redo = @history.can_redo()
+
 // A proof opens where there's something to see: at its first warning, or else its last symbol.
 fn opening_place(source: Str) -> Int {
   opened = analyze(source)
@@ -22,9 +37,54 @@ fn opening_place(source: Str) -> Int {
   opened.uses.last()?.mention.at.start else source.size
 }
 
-pub fn write(new_text: Str) {
+// A binding's number means nothing in another text, so this drops those that are held.
+fn set_text(new_text: Str) {
   @text = new_text
   @picked = none
+  @renaming = none
+  @last_typed = none
+}
+
+fn snapshot() -> Snapshot { Snapshot { text: @text, cursor: @cursor } }
+
+pub fn write(new_text: Str) {
+  now = Clock.now()
+  is_same_burst = @last_typed is some(before) and now - before < typing_pause
+  if not is_same_burst { @history.record(snapshot()) }
+  set_text(new_text)
+  @last_typed = now
+}
+
+fn restore(state: Snapshot) {
+  set_text(state.text)
+  go_to(state.cursor)
+}
+
+pub fn step_back() {
+  var state = snapshot()
+  if @history.undo(edit state) { restore(state) }
+}
+
+pub fn step_forward() {
+  var state = snapshot()
+  if @history.redo(edit state) { restore(state) }
+}
+
+pub fn start_renaming() {
+  if @selected is some(id) and @current.binding(id).role != :assumed {
+    @renaming = id
+  } else {
+    toasts.show("Put the cursor on a symbol to rename it.")
+  }
+}
+
+pub fn stop_renaming() { @renaming = none }
+
+pub fn finish_renaming(renamed: Str) {
+  id = @renaming else return
+  @history.record(snapshot())
+  set_text(renamed)
+  go_to(@current.binding(id).at.start)
 }
 
 pub fn pick(id: Int) { @picked = id }

@@ -108,8 +108,7 @@ fn add_lifelines(edit rows: List<Row>, analysis: Analysis) -> Int {
   var busy_until = List<Int>()
   for id, binding in analysis.scopes.bindings {
     if binding.role == :bound { continue }
-    first = analysis.line_of(min(binding.at.start, binding.scope.start))
-    last = analysis.last_line_of(binding.scope)
+    (first, last) = analysis.lines_in_force(id)
     lane = busy_until.find_where(line => line < first) else busy_until.size
     if lane == busy_until.size { busy_until.push(last) } else { busy_until[lane] = last }
 

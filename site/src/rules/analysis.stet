@@ -143,3 +143,14 @@ pub fn Analysis.origins_of(self, id: Int) -> List<Int> {
 pub fn Analysis.symbol_at(self, offset: Int) -> Int? {
   (try @uses.last_where(use => use.mention.at.touches(offset))).meaning
 }
+
+// Every symbol that was built from this one.
+pub fn Analysis.products_of(self, id: Int) -> List<Int> {
+  @graph.reversed().sources(id)[1..].map(source => source.symbol).sorted()
+}
+
+// The first and last lines on which a binding is in force.
+pub fn Analysis.lines_in_force(self, id: Int) -> (Int, Int) {
+  binding = @binding(id)
+  (@line_of(min(binding.at.start, binding.scope.start)), @last_line_of(binding.scope))
+}

@@ -7,6 +7,16 @@ pub fn Graph.mentions(self, symbol: Int, ingredient: Int) -> Bool {
   0 <= symbol < @ingredients.size and @ingredients[symbol].has(ingredient)
 }
 
+// The same graph with every arrow turned round.
+pub fn Graph.reversed(self) -> Graph {
+  var users = List.filled(@ingredients.size, List<Int>())
+  for symbol, ingredients in @ingredients {
+    for ingredient in ingredients { users[ingredient].push(symbol) }
+  }
+
+  Graph { ingredients: users }
+}
+
 // A chain leads from one symbol to another, and each link's definition mentions the next.
 spec fn is_chain(graph: Graph, chain: [Int], from: Int, to: Int) -> Bool {
   chain.size > 0

@@ -1,0 +1,71 @@
+import test_tabs { BrowserTab, css, role, wait }
+import ../steps { go_to_line, open_with }
+
+with test_tabs
+
+const cases = "Fix n.\nCase 1. Pick k < n. Set m = 2k\nCase 2. Pick k."
+
+// The cursor ends up just after the last k of the first case.
+fn on_first_k() -> BrowserTab {
+  tab = open_with(cases)
+  go_to_line(tab, 2)
+  tab
+}
+
+test "the card describes the symbol under the cursor" {
+  expect on_first_k().texts(css(".symbol-card .facts"))
+    == ["chosen · in force on line 2 · 2 uses", "depends on n", "goes into m"]
+}
+
+test "a rename changes one case's k, and can be undone" {
+  tab = on_first_k()
+  tab.press("f2")
+  expect tab.texts(css(".extent"))
+    == ["2 uses will change. One other k isn't this symbol, and stays."]
+  tab.type("New name", "j")
+  tab.press("enter")
+  renamed = "Fix n.\nCase 1. Pick j < n. Set m = 2j\nCase 2. Pick k."
+  expect tab.value("Proof") == renamed and tab.is_focused("Proof")
+  expect tab.texts(css(".portrait")) == ["j"]
+
+  tab.press("ctrl+z")
+  expect tab.value("Proof") == cases
+  tab.click("Redo")
+  expect tab.value("Proof") == renamed
+}
+
+test "a capturing rename is refused, even with Enter" {
+  tab = on_first_k()
+  tab.click("Rename")
+  tab.type("New name", "n")
+  expect tab.has_text(css("dialog .alert"), "one would capture the other")
+    and tab.is_disabled("Rename it")
+  tab.press("enter")
+  tab.click("Cancel")
+  expect tab.value("Proof") == cases
+}
+
+test "a rename that's abandoned changes nothing, and isn't remembered" {
+  tab = on_first_k()
+  tab.click("Rename")
+  tab.type("New name", "j")
+  tab.press("escape")
+  expect tab.value("Proof") == cases
+  tab.click("Rename")
+  expect tab.value("New name") == ""
+}
+
+test "F2 away from any symbol says what to do" {
+  tab = open_with("Nothing yet.")
+  tab.press_in("Proof", "f2")
+  expect tab.is_visible("Put the cursor on a symbol to rename it.")
+    and tab.count(role(:dialog)) == 0
+}
+
+test "a burst of typing is undone as one step" {
+  tab = open_with("Fix n. ")
+  wait(2s)
+  for key in ["s", "o"] { tab.press(key) }
+  tab.click("Undo")
+  expect tab.value("Proof") == "Fix n. "
+}
