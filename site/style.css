@@ -21,7 +21,7 @@
 .app > main { flex: 1; min-height: 0 }
 .column { display: flex; flex-direction: column; height: 100%; min-height: 0 }
 
-.inspected { flex: 1; min-height: 0; padding: 0.75rem 1rem; overflow: auto }
+.inspected { height: 100%; padding: 0.75rem 1rem; overflow: auto }
 .hint { margin: 0 0 0.6rem; font-size: 0.8rem; color: var(--muted-foreground) }
 .nothing { margin: 1rem 0; font: italic 1rem / 1.4 var(--font-serif); color: var(--muted-foreground) }
 .quote { font: 1rem / 1.3 var(--font-serif); overflow-wrap: anywhere }

@@ -4,9 +4,8 @@ import widgets/toasts
 import widgets/tooltips
 import ./desk
 import ./ui/editor { Editor }
-import ./ui/in_force { InForce }
+import ./ui/inspector { Inspector }
 import ./ui/rename_dialog { RenameDialog }
-import ./ui/symbol_card { SymbolCard }
 import ./ui/top_bar { TopBar }
 import ./ui/warning_list { WarningList }
 
@@ -61,7 +60,11 @@ view Page() {
         is_stacked={@is_narrow}
       >
         view pane(index) {
-          if index == 0 { <div class="column"><Editor/><WarningList/></div> } else { <Inspector/> }
+          if index == 0 {
+            <div class="column"><Editor/><WarningList/></div>
+          } else {
+            <Inspector is_narrow={@is_narrow}/>
+          }
         }
       </Panes>
     </main>
@@ -69,11 +72,4 @@ view Page() {
     <toasts.ToastList/>
     <tooltips.Tooltips/>
   </div>
-}
-
-view Inspector() {
-  <aside class="column">
-    <div class="inspected"><InForce/></div>
-    if desk.selected is some(id) { <SymbolCard id={id}/> }
-  </aside>
 }
