@@ -1,16 +1,16 @@
 // The proof that's being edited, the cursor in it, and all that follows from those.
 import extra/undo
 import widgets/toasts
-import ./examples
+import ./library
 import ./rules/analysis { analyze }
 import ./rules/warnings { find_warnings }
 
-pub var text: Text = examples.all[0]
+pub var text: Text = library.resumed().text
 pub live current = analyze(@text)
 pub live found = find_warnings(@current)
 
 // The cursor is an offset in bytes.
-pub var cursor = opening_place(examples.all[0])
+pub var cursor = opening_place(@text)
 pub live cursor_line = @current.line_of(@cursor)
 
 // A binding that was clicked stays selected until the cursor moves.
@@ -31,18 +31,30 @@ pub live can_undo = @history.can_undo()
 pub live can_redo = @history.can_redo()
 
 // A proof opens where there's something to see: at its first warning, or else its last symbol.
-fn opening_place(source: Str) -> Int {
+pub fn opening_place(source: Str) -> Int {
   opened = analyze(source)
   if find_warnings(opened).first() is some(warning) { return warning.places[0].start }
   opened.uses.last()?.mention.at.start else source.size
 }
 
 // A binding's number means nothing in another text, so this drops those that are held.
-fn set_text(new_text: Str) {
+fn show_text(new_text: Str) {
   @text = new_text
   @picked = none
   @renaming = none
   @last_typed = none
+}
+
+fn set_text(new_text: Str) {
+  show_text(new_text)
+  library.save(new_text)
+}
+
+// Takes a text that came from elsewhere, which Undo mustn't be able to overwrite.
+pub fn load(new_text: Str) {
+  show_text(new_text)
+  @cursor = min(@cursor, new_text.size)
+  @history.clear()
 }
 
 fn snapshot() -> Snapshot { Snapshot { text: @text, cursor: @cursor } }

@@ -26,3 +26,10 @@
 }
 
 .tools { display: flex; gap: 0.25rem; margin-left: auto }
+.chooser { flex: 0 1 auto; min-width: 0 }
+.title { overflow: hidden; text-overflow: ellipsis; white-space: nowrap }
+
+@media (max-width: 760px) {
+  .bar h1 { margin: 0 }
+  .tools { gap: 0 }
+}

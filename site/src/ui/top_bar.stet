@@ -1,5 +1,10 @@
 import icons { Icon }
+import uploads
+import widgets/menus
 import ../desk
+import ../examples
+import ../library
+import ../shelf { title_of }
 
 pub view TopBar() {
   <header class="bar">
@@ -7,6 +12,7 @@ pub view TopBar() {
       <span class="mark" aria-hidden="true">"⊢"</span>
       <span class="wide-only">"Scoped Symbols"</span>
     </h1>
+    <ProofMenu/>
     <div class="tools">
       <button
         class="ghost icon"
@@ -26,6 +32,48 @@ pub view TopBar() {
       >
         <Icon name={icons.redo_2}/>
       </button>
+      <uploads.FileButton
+        class="ghost icon"
+        aria-label="Open a file"
+        data-tip="Open a file"
+        accept=".txt,.tex,.md"
+        multiple={false}
+        on.files={for file in value { library.open_file(file) }}
+      >
+        <Icon name={icons.folder_open}/>
+      </uploads.FileButton>
+      <button
+        class="ghost icon"
+        aria-label="Download"
+        data-tip="Download"
+        on.click={library.download()}
+      >
+        <Icon name={icons.download}/>
+      </button>
     </div>
   </header>
+}
+
+view ProofMenu() {
+  <menus.Menu class="ghost chooser" aria-label="Your proofs">
+    view label() {
+      <span class="title">{title_of(desk.text)}</span><Icon name={icons.chevron_down}/>
+    }
+    for saved in library.proofs {
+      <menus.RadioItem checked={saved.id == library.open_id} on.click={library.open(saved)}>
+        {title_of(saved.text)}
+      </menus.RadioItem>
+    }
+    <hr/>
+    <menus.MenuItem on.click={library.open_text("")}>"New proof"</menus.MenuItem>
+    <menus.Submenu>
+      view label() { "Examples" }
+      for text in examples.all {
+        <menus.MenuItem on.click={library.open_text(text)}>{title_of(text)}</menus.MenuItem>
+      }
+    </menus.Submenu>
+    <menus.MenuItem class="danger" on.click={library.ask_to_delete()}>
+      "Delete this proof"
+    </menus.MenuItem>
+  </menus.Menu>
 }
