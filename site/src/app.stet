@@ -1,12 +1,13 @@
 import extra/panes { Pane, Panes }
 import widgets/dialog
-import widgets/shortcuts { Command }
 import widgets/toasts
 import widgets/tooltips
 import ./desk
+import ./keys
 import ./ui/editor { Editor }
 import ./ui/inspector { Inspector }
 import ./ui/rename_dialog { RenameDialog }
+import ./ui/sign_bar { SignBar }
 import ./ui/top_bar { TopBar }
 import ./ui/warning_list { WarningList }
 
@@ -31,28 +32,8 @@ task follow_width {
   }
 }
 
-type Shortcut = rename | undo | redo
-
-const commands = [
-  Command { id: Shortcut.rename, label: "Rename the symbol at the cursor", keys: "f2" },
-  Command { id: Shortcut.undo, label: "Undo", keys: "mod+z" },
-  Command { id: Shortcut.redo, label: "Redo", keys: "mod+shift+z" },
-]
-
-// A Listener would leave undo to the textarea, whose own history knows nothing of renames.
-fn press(event: KeyEvent) {
-  keys = shortcuts.keys_of(event) else return
-  command = commands.first_where(it => it.keys == keys) else return
-  event.prevent_default()
-  match command.id {
-    :rename => desk.start_renaming()
-    :undo => desk.step_back()
-    :redo => desk.step_forward()
-  }
-}
-
 view Page() {
-  <div class="app" on.keydown={press(event)}>
+  <div class="app" on.keydown={keys.press(event)}>
     <TopBar/>
     <main>
       <Panes
@@ -62,7 +43,7 @@ view Page() {
       >
         view pane(index) {
           if index == 0 {
-            <div class="column"><Editor/><WarningList/></div>
+            <div class="column"><SignBar/><Editor/><WarningList/></div>
           } else {
             <Inspector is_narrow={@is_narrow}/>
           }

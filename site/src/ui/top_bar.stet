@@ -5,8 +5,11 @@ import ../desk
 import ../examples
 import ../library
 import ../shelf { title_of }
+import ./guide { Guide }
 
 pub view TopBar() {
+  var shows_guide = false
+
   <header class="bar">
     <h1>
       <span class="mark" aria-hidden="true">"⊢"</span>
@@ -50,8 +53,12 @@ pub view TopBar() {
       >
         <Icon name={icons.download}/>
       </button>
+      <button class="ghost" aria-label="Guide" on.click={@shows_guide = true}>
+        <Icon name={icons.book_open}/><span class="wide-only">"Guide"</span>
+      </button>
     </div>
   </header>
+  if @shows_guide { <Guide on.close={@shows_guide = false}/> }
 }
 
 view ProofMenu() {
