@@ -1,7 +1,6 @@
 // What the editor draws for each line: its colored text, its blocks and its lifelines.
 import ../reading/clauses
 import ../reading/cues
-import ../reading/sentences { Run }
 import ../reading/tokens
 import ../rules/analysis { Analysis }
 import ../rules/scopes { BlockKind }
@@ -48,9 +47,7 @@ fn paint_bytes(analysis: Analysis, found: [Warning]) -> List<Paint> {
   var paints = List.filled(analysis.text.size, Paint {})
   for sentence in analysis.sentences {
     if cues.heading(sentence) is some(heading) {
-      fill(edit paints, sentence.span_of(Run { from: 0, to: heading.size }), Paint {
-        ink: :heading,
-      })
+      fill(edit paints, sentence.span_of(heading.title), Paint { ink: :heading })
     }
 
     for i, token in sentence.tokens {

@@ -47,7 +47,11 @@ fn case_condition(sentence: Sentence, follows_heading: Bool) -> Run? {
 
   if heading.opening is not :case(_) { return none }
 
-  from = sentence.seek(heading.size, i => sentence.kind(i) is not :punctuation | :label)
+  from = sentence.seek(heading.title.to, i => {
+    sentence.kind(i) is not :punctuation | :label
+      and sentence.word(i) is not "where" | "when" | "that"
+  })
+
   if sentence.text(from) == "(" and sentence.kind(sentence.after(from)) is :stop | :punctuation {
     return Run { from: from + 1, to: sentence.after(from) - 1 }
   }
@@ -61,7 +65,7 @@ fn case_condition(sentence: Sentence, follows_heading: Bool) -> Run? {
 pub fn is_bare_case_heading(sentence: Sentence) -> Bool {
   cues.heading(sentence) is some(heading)
     and heading.opening is :case(_)
-    and heading.size == sentence.size()
+    and heading.title.to == sentence.size()
 }
 
 fn assumption(sentence: Sentence, labeled: Run, around: [Block]) -> Binding? {

@@ -17,7 +17,7 @@ type Reader { open: List<Open> = [], outline: Outline = Outline {} }
 pub fn read_outline(all: [Sentence], end: Int) -> Outline {
   var reader = Reader {}, previous: Closing? = none
   for sentence in all {
-    if previous is not some(:case(_)) and cues.sums_up_cases(sentence) {
+    if previous is not some(:case(_)) and reader.is_in_case() and cues.sums_up_cases(sentence) {
       _ = reader.close(:case(""), sentence.span.start)
     }
 
@@ -29,7 +29,8 @@ pub fn read_outline(all: [Sentence], end: Int) -> Outline {
     if opening is some(found) { reader.begin(found, sentence) }
 
     closing = cues.closing(sentence)
-    if closing is some(found) and (opening is not none or not is_echo(previous, found)) {
+    if closing is some(found)
+        and (opening is not none or not is_echo(previous, found, reader.is_in_case())) {
       was_open = reader.close(found, sentence.span.end)
       if not was_open and found is :case(_) | :supposition {
         reader.outline.stray_endings.push(sentence.span)
@@ -45,10 +46,11 @@ pub fn read_outline(all: [Sentence], end: Int) -> Outline {
 }
 
 // "This completes the proof. ∎" ends one proof, and not two.
-table is_echo(previous: Closing?, closing: Closing) -> Bool {
-  some(:argument) or some(:inner_claim) | :tombstone                     => true
-  some(:contradiction)                  | :contradiction or :supposition => true
-  _                                     | _                              => false
+table is_echo(previous: Closing?, closing: Closing, is_in_case: Bool) -> Bool {
+  some(:argument) or some(:inner_claim) | :tombstone                     | _     => true
+  some(:contradiction)                  | :contradiction or :supposition | _     => true
+  some(:contradiction)                  | :case(_)                       | false => true
+  _                                     | _                              | _     => false
 }
 
 table kind_of(opening: Opening) -> BlockKind {
@@ -60,7 +62,7 @@ table kind_of(opening: Opening) -> BlockKind {
 
 fn title_of(sentence: Sentence) -> Text {
   heading = cues.heading(sentence) else return "Supposition"
-  words = sentence.tokens[..heading.size].map(token => token.text)
+  words = sentence.tokens[heading.title.from..heading.title.to].map(token => token.text)
   if heading.opening == :case(:direction) { return words.join("") }
   title = words.join(" ")
   title[..1].upper_ascii() + title[1..]
@@ -97,8 +99,12 @@ fn Reader.close(edit self, closing: Closing, end: Int) -> Bool {
   true
 }
 
+fn Reader.is_in_case(self) -> Bool { @innermost(it => it.opening is :case(_)) is not none }
+
 fn Reader.closed_by(self, closing: Closing) -> Int? {
   match closing {
+    // A case needs no heading, and may begin with just "Suppose".
+    :case("") if not @is_in_case() => @innermost(it => it.opening == :supposition)
     :case(label) => @innermost(it => {
       it.opening is :case(_) and (label.is_empty() or it.title.ends_with(" {label}"))
     })

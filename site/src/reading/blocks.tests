@@ -78,3 +78,10 @@ test "an ending with nothing to end is reported" {
   all = sentences.read_sentences("Case 1. This ends the case. This ends the case.")
   expect read_outline(all, 99).stray_endings == [Span { start: 28, end: 47 }]
 }
+
+test "a case may begin with just a supposition" {
+  expect outline("Suppose x > 0. Suppose y > 0. This ends the case. Go on. This ends the case.")
+    == "Supposition 1-5, Supposition 2-3"
+  expect outline("Suppose x > 0. Suppose x < 0. This is absurd. This ends the case. Go on.")
+    == "Supposition 2-3"
+}

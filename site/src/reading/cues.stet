@@ -1,6 +1,6 @@
 // The phrases that open and close the parts of a proof.
 import ./notation { word_set }
-import ./sentences { Sentence }
+import ./sentences { Run, Sentence }
 import ./tokens
 
 // Cases of one series follow each other, and a case of another series nests inside.
@@ -22,35 +22,45 @@ pub type Closing =
   | argument
   | tombstone
 
-// `size` is how many tokens a heading such as "Case 2" takes up.
-pub data Heading { opening: Opening, size: Int }
+// `title` has the tokens of a name such as "Case 2".
+pub data Heading { opening: Opening, title: Run }
 
 pub fn heading(sentence: Sentence) -> Heading? {
+  if worded_case(sentence) is some(title) { return Heading { opening: :case(:numbered(1)), title } }
+
   first = sentence.word(0)
   label = if sentence.kind(1) == :label { sentence.text(1) } else { "" }
   size = if label.is_empty() { 1 } else { 2 }
 
-  // "Lemma 2 gives a bound" isn't a heading.
+  // "Lemma 2 gives a bound" and "Case 2 is alike" aren't headings.
   stands_alone = sentence.kind(size) is :stop | :opener | :label or sentence.text(size) is ":" | "—"
-  match first {
-    "proof" => Heading { opening: :argument, size: 1 }
-    "claim" if stands_alone => Heading { opening: :inner_claim, size }
-    "case" | "subcase"
-      if stands_alone or label.is_empty() or sentence.text(size) == "," => Heading {
-        opening: :case(if first == "case" { series_of(label) } else { :subcase }),
-        size,
-      }
-    "base" | "inductive" | "induction" if sentence.word(1) is "case" | "step" => Heading {
-      opening: :case(:induction),
-      size: 2,
-    }
-    _ if stands_alone and tokens.theorem_words.has(first) => Heading { opening: :theorem, size }
-    _ if sentence.says(0, "( ⇒ )") or sentence.says(0, "( ⇐ )") => Heading {
-      opening: :case(:direction),
-      size: 3,
-    }
-    else => none
+  heads_case = label.is_empty() or sentence.kind(size) != :word
+  (found, to): (Opening, Int) = match first {
+    "proof" => (:argument, 1)
+    "claim" if stands_alone => (:inner_claim, size)
+    "case" if heads_case => (:case(series_of(label)), size)
+    "subcase" if heads_case => (:case(:subcase), size)
+    "base" | "inductive" | "induction" if sentence.word(1) is "case" | "step" =>
+      (:case(:induction), 2)
+    _ if stands_alone and tokens.theorem_words.has(first) => (:theorem, size)
+    _ if sentence.says(0, "( ⇒ )") or sentence.says(0, "( ⇐ )") => (:case(:direction), 3)
+    else => return none
   }
+
+  Heading { opening: found, title: Run { from: 0, to } }
+}
+
+// Reads "Second case:", "In the first case," and "Now consider the case where".
+fn worded_case(sentence: Sentence) -> Run? {
+  from = sentence.seek(0, i => sentence.word(i) is not "now" | "next" | "in" | "consider" | "the")
+  is_ordinal = sentence.word(from) is "first" | "second" | "third" | "other" | "remaining" | "last"
+  if is_ordinal and sentence.word(from + 1) == "case" and sentence.kind(from + 2) != :word {
+    return Run { from, to: from + 2 }
+  }
+
+  is_considered =
+    sentence.says(from - 2, "consider the case") or sentence.says(from - 2, "in the case")
+  if is_considered { Run { from, to: from + 1 } } else { none }
 }
 
 fn series_of(label: Str) -> Series {
@@ -100,6 +110,10 @@ pub fn closing(sentence: Sentence) -> Closing? {
       return found
     }
   }
+
+  last = sentence.size() - 1
+  is_done = sentence.word(last) is "done" | "complete" | "finished" | "settled" | "proved"
+  if is_done and last <= 4 and sentence.word(last - 1) == "is" { return ended(sentence, 0) }
 
   if sentence.has(i => sentence.word(i) == "qed") { return :tombstone }
   is_refuted = sentence.has(i => {

@@ -39,6 +39,10 @@ fn Sentence.join_labels(edit self, text: Str) {
     if not numbered_words.has(@word(i - 1)) or @kind(i) is not :number | :name { continue }
     var end = i + 1
     while @kind(end) == :number or (@kind(end) == :name and @is_glued(end)) { end += 1 }
+    if i == 1 and @text(end) is "-" | "–" and @kind(i) == :number {
+      @tokens[end] = Token { ..@tokens[end], kind: :punctuation, text: "—" }
+    }
+
     at = @span_of(Run { from: i, to: end })
     is_capitalized = [@tokens[i - 1].at, at].all(it => text[it.start] is 'A'..='Z')
     is_label = match @kind(end) {

@@ -42,13 +42,15 @@ pub const theorem_words = word_set("theorem lemma proposition corollary")
 const sentence_openers = word_set("""
   Let Fix Choose Pick Take Set Put Define Suppose Assume Case Subcase Base Inductive Induction Then
   So Hence Thus Therefore Since By For There This The We Now If Proof Theorem Lemma Claim QED
+  let choose pick suppose
   """)
 
 type Scanner {
   text: Str,
   at: Int = 0,
   is_math: Bool = false,
-  in_text: Bool = false,
+  // Inside \text{…} or \emph{…}, this is what `is_math` goes back to at the closing brace.
+  was_math: Bool? = none,
   tokens: List<Token> = [],
 }
 
@@ -59,16 +61,29 @@ pub fn tokenize(text: Str) -> List<Token> {
 }
 
 // Titles and comments aren't part of the argument.
-pub fn is_aside(line: Str) -> Bool { line.starts_with("#") or line.starts_with("%") }
+pub fn is_aside(line: Str) -> Bool {
+  line.starts_with("%") or (line.starts_with("#") and not line.starts_with("##"))
+}
 
 fn Scanner.add(edit self, kind: Kind, text: Str, size: Int) {
   @tokens.push(Token { kind, text, at: Span { start: @at, end: @at + size } })
   @at += size
 }
 
+const bullets = ascii_set("#*- ")
+
+// The size of the aside, or of Markdown's bullet or stars, that `rest` starts with.
+fn Scanner.decoration_size(self, rest: Str) -> Int {
+  starts_line = @at == 0 or @text[@at - 1] == '\n'
+  if starts_line and is_aside(rest) { return rest.cut('\n').0.size }
+  if @is_math { return 0 }
+  if starts_line or rest.starts_with("**") { rest.bytes.skip(0, bullets) } else { 0 }
+}
+
 fn Scanner.scan(edit self, char: Char, rest: Str) {
-  if (@at == 0 or @text[@at - 1] == '\n') and is_aside(rest) {
-    @at += rest.cut('\n').0.size
+  skipped = @decoration_size(rest)
+  if skipped > 0 {
+    @at += skipped
     return
   }
 
@@ -93,10 +108,10 @@ fn Scanner.switch_math(edit self, is_math: Bool, size: Int) {
 // A blank line also ends a formula, so that one missing dollar sign doesn't spoil all the rest.
 fn Scanner.scan_line_break(edit self, below: Str) {
   line = below.cut('\n').0.trim()
-  if line.is_empty() or sentence_openers.has(leading_letters(line)) {
+  if line.is_empty() or sentence_openers.has(leading_letters(line.trim_start_chars(bullets))) {
     @add(:stop, "", 0)
     @is_math = false
-    @in_text = false
+    @was_math = none
   }
 
   @at += 1
@@ -186,12 +201,12 @@ fn Scanner.scan_command(edit self, rest: Str) {
     @add(kind_of_sign(first_char(sign) else ' '), sign, size)
   } else if opaque_commands.has(command) and braced(rest[size..]) is some(argument) {
     @scan_opaque(command, argument, size + argument.size + 2)
-  } else if @is_math and rest.starts_with(`\text{`) {
-    @in_text = true
+  } else if command is "text" | "emph" | "textbf" | "textit" and rest.get(size) == '{' {
+    @was_math = @is_math
     @switch_math(false, size + 1)
   } else if command is "qed" | "square" | "blacksquare" {
     @add(:word, "qed", size)
-  } else if command is "left" | "right" | "quad" | "qquad" | "item" | "emph" | "textbf" | "textit" {
+  } else if command is "left" | "right" | "quad" | "qquad" | "item" | "noindent" {
     @at += size
   } else {
     @add(:standard, command, size)
@@ -244,9 +259,8 @@ fn Scanner.scan_sign(edit self, char: Char, rest: Str) {
     at = Span { start: @at, end: @at + size }
     @tokens.push(Token { kind: :name, text: letter, at, stem: letter, stem_end: at.end })
     @at = at.end
-  } else if char == '}' and @in_text {
-    @in_text = false
-    @switch_math(true, 1)
+  } else if char == '}' and @was_math.take() is some(was_math) {
+    @switch_math(was_math, 1)
   } else if char == '-' and not @is_math and is_hyphenated(suffix) {
     @add(:word, "-{suffix}", suffix.size + 1)
   } else if char is '∎' | '□' | '■' {
