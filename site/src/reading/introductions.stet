@@ -1,10 +1,9 @@
 // The phrases that introduce a lasting symbol: "let", "choose", "there is", "for some" and so on.
-import ../rules/scopes { Role }
 import ./clauses { clause_around }
 import ./cues
 import ./drafts { Condition, Draft }
-import ./independence
 import ./lists { Item }
+import ./phrases { Phrase, draft, role_of }
 import ./sentences { Run, Sentence }
 
 // `statement_end` is where the proof begins, if the sentence is in the statement of a theorem.
@@ -25,9 +24,6 @@ pub fn read_introductions(sentence: Sentence, statement_end: Int?) -> List<Draft
 
   found
 }
-
-// A phrase that introduces a list. `context` is any more of the sentence that constrains a choice.
-type Phrase { run: Run, listing: lists.Listing, context: Run }
 
 fn read_command(sentence: Sentence, i: Int) -> List<Draft> {
   run = clause_around(sentence, i)
@@ -51,99 +47,6 @@ fn reason_before(sentence: Sentence, clause_start: Int, to: Int) -> Run {
       i => clauses.is_command(sentence, i) or existence_size(sentence, i) is not none,
     ) >= to
   Run { from: if is_reason { 0 } else { clause_start }, to }
-}
-
-fn is_equation(sentence: Sentence, item: Item) -> Bool { sentence.text(item.head.to) == "=" }
-
-fn role_of(sentence: Sentence, phrase: Phrase, item: Item) -> Role {
-  words = sentence.tokens[item.own.from..item.described_by.to].map(token => token.text)
-  verb = sentence.word(phrase.run.from)
-  if is_equation(sentence, item)
-      or verb is "define" | "set" | "put"
-      or sentence.word(item.described_by.from + 1) == "the"
-      or words.any(word => word is "denote" | "denotes" | "defined") {
-    return :defined
-  }
-
-  is_choice = verb is not "let" | "fix" | "consider" | "given"
-    or sentence.word(phrase.listing.condition.from) is "such" | "so"
-    or words.any(word => word is "constant" | "enough")
-  if is_choice and not words.any(word => word is "any" | "arbitrary") {
-    :chosen
-  } else {
-    :arbitrary
-  }
-}
-
-fn draft(
-  sentence: Sentence,
-  phrase: Phrase,
-  item: Item,
-  role: Role,
-  condition: Condition,
-) -> Draft {
-  symbol = item.head.from
-  is_assignment = is_equation(sentence, item) and item.head.to == symbol + 1
-  var made = Draft(sentence, symbol, role, phrase.run, condition)
-  made.binding.is_family = is_family(sentence, item)
-  disclaimed = independence.disclaimed(sentence)
-  used = ingredients(sentence, phrase, item, role).filter(i => not disclaimed.has(i))
-  made.binding.ingredients = used
-    .filter(i => sentence.text(i) != sentence.text(symbol) or (is_assignment and i != symbol))
-    .map(i => sentence.mention(i))
-
-  // "Let x₁, …, xₙ be" introduces the whole sequence x.
-  if sentence.says(item.head.to, ", …") {
-    made.binding.name = made.mention.stem
-    made.binding.is_family = true
-  }
-
-  // In "set n = n + 1", the second n is still the old one. A sequence may refer to itself.
-  if is_assignment {
-    formula = Run { from: symbol, to: clauses.formula_end(sentence, symbol) }
-    made.binding.scope.start = sentence.span_of(formula).end
-  }
-
-  made
-}
-
-fn is_family(sentence: Sentence, item: Item) -> Bool {
-  item.head.to > item.head.from + 1
-    or sentence.tokens[item.own.from..item.described_by.to].any(token => {
-      token.text.trim_suffix("s") is "→" | "function" | "differentiable" | "polynomial" | "sequence"
-    })
-}
-
-fn ingredients(sentence: Sentence, phrase: Phrase, item: Item, role: Role) -> List<Int> {
-  if is_equation(sentence, item) {
-    remark = sentence.seek(item.head.to, i => starts_remark(sentence, i))
-    cases = if sentence.word(phrase.listing.condition.from) is "for" | "with" {
-      sentence.names_in(phrase.listing.condition)
-    } else {
-      []
-    }
-
-    return sentence.names_in(Run { ..item.own, to: min(remark, item.own.to) }) + cases
-  }
-
-  var constraints = sentence.names_in(phrase.listing.condition)
-  if role == :arbitrary {
-    // "Let m and n be integers with m < n" builds neither from the other.
-    listed = phrase.listing.items.map(it => sentence.text(it.head.from))
-    constraints.retain(i => not listed.has(sentence.text(i)))
-  } else {
-    constraints += sentence.names_in(phrase.context)
-  }
-
-  sentence.names_in(Run { ..item.own, to: item.head.to })
-    + sentence.names_in(item.described_by)
-    + constraints
-}
-
-// In "set C = 2M, which bounds f(n)", what follows the comma is no part of the definition.
-fn starts_remark(sentence: Sentence, i: Int) -> Bool {
-  sentence.word(i) == "which"
-    or (sentence.text(i) == "," and sentence.word(i + 1) is "a" | "an" | "as")
 }
 
 // How many tokens the "there is" or "for some" at `i` takes up.
