@@ -2,6 +2,54 @@
 import ./rules/analysis { analyze }
 import ./rules/warnings { find_warnings }
 
+fn messages(text: Str) -> List<Text> { find_warnings(analyze(text)).map(it => it.message) }
+
+const careful: List<Text> = [
+  """
+    Theorem. There are infinitely many primes.
+    Proof. Suppose there are only finitely many primes p_1, ..., p_n. Let N = p_1 p_2 ... p_n + 1.
+    Then N has a prime factor q. Since q = p_i for some i, q divides 1. Contradiction. QED
+    """,
+  """
+    Let G be a group and H a subgroup of G. Let a, b be elements of G. Suppose aH = bH.
+    Then there exists an h in H such that a = bh. Hence b^{-1}a is in H.
+    """,
+  """
+    Let f and g be continuous functions, and let c be a point. Let epsilon > 0. Since g is continuous,
+    there exists delta > 0 such that |g(x) - g(c)| < epsilon whenever |x - c| < delta.
+    """,
+  """
+    Let a and b be odd integers. Then a = 2j + 1 and b = 2k + 1 for some integers j and k.
+    So ab = 4jk + 2j + 2k + 1, which is odd. Also a times b is odd, and a plus b is even.
+    """,
+  """
+    Let (X, d) be a metric space and K ⊆ X compact. For each x ∈ K, let U_x be the ball about x.
+    Denote by r the least radius. We can find a point y with d(y, K) < r.
+    """,
+  """
+    Let A and B be sets. Suppose x ∈ A ∪ B. There are two cases.
+    Case (i): x ∈ A. Pick y ∈ A. This ends case (i).
+    Case (ii): x ∈ B. Pick y ∈ B. This ends case (ii).
+    """,
+  """
+    Let P(n) be the statement that n < 2^n. We prove P(n) for all n by induction on n.
+    Base case: P(0) holds. Inductive step: Suppose P(k) holds for some k ≥ 0.
+    By the IH, k + 1 < 2^k + 1. So P(k + 1) holds.
+    """,
+  """
+    Let G = (V, E) be a graph. Choose a vertex v of maximum degree in V. Then v meets E.
+    """,
+  """
+    Let f be a function. Fix ε > 0. Choose δ > 0 such that for all x and y, if |x - y| < δ then
+    |f(x) - f(y)| < ε. Then δ depends only on f and ε.
+    """,
+  """
+    Let n be odd. Write n = 2k + 1. Then k < n. Suppose m is an integer and p is a prime. So p > m.
+    """,
+]
+
+test "careful proofs get no warnings" { expect careful.flat_map(text => messages(text)) == [] }
+
 test "a case keeps its symbol, however it's opened and closed" {
   ways = [
     ("In the first case, suppose n is even.", "This ends the case."),
@@ -19,5 +67,31 @@ test "a case keeps its symbol, however it's opened and closed" {
     found.map(it => it.problem.name) != ["expired"]
   })
 
+  expect missed == []
+}
+
+test "dependence is found, however the value is introduced" {
+  ways = [
+    "Choose C such that if 1 < C then C > n.",
+    "Define C to be the number of divisors of n.",
+    "Let C denote n!.",
+    "Let C be 2n.",
+    "Let C = max(1, n).",
+    "Choose C large, but less than n.",
+    "Choose C in (0, n] and D > 0.",
+    "Choose C such that C > 0 and C > n.",
+    "Choose C > 0 and D such that C + D > n.",
+    "Set C = D + 1, where D is twice n.",
+    "Pick C, with C > n.",
+    "Let C be a constant depending on n.",
+    "Set C = nlog(2).",
+    "Let C = 1 if 1 > 2; otherwise let D = 1 and C = n.",
+    `Let $C := \frac{1}{n}$.`,
+    `Put $$C = \sum_{i=1}^{n} i.$$`,
+  ]
+  missed = ways.filter(
+    way => not find_warnings(analyze("Fix n. {way} Now C is independent of n."))
+      .any(it => it.problem == :dependent)
+  )
   expect missed == []
 }

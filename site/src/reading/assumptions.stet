@@ -149,6 +149,8 @@ fn named_citation(sentence: Sentence, i: Int) -> Citation? {
   } else if sentence.word(i) is "induction" | "inductive"
       and sentence.word(i + 1) is "hypothesis" | "assumption" {
     ("{induction_hypothesis}", 2, false)
+  } else if sentence.word(i) == "ih" {
+    ("{induction_hypothesis}", 1, false)
   } else if sentence.word(i) is "assumption" | "hypothesis"
       and sentence.word(i + 2) == "case"
       and sentence.kind(i + 3) == :label {

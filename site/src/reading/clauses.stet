@@ -12,24 +12,32 @@ const command_leads = word_set("""
 
 // "Set" introduces a symbol in "now set C = 2", but not in "the set C is closed".
 pub fn is_command(sentence: Sentence, i: Int) -> Bool {
+  if sentence.says(i, "denote by") { return true }
   commands.has(sentence.word(i))
     and (sentence.word(i) is "let" | "choose" | "pick"
       or sentence.kind(i - 1) != :word
       or command_leads.has(sentence.word(i - 1)))
 }
 
-const connectives = word_set("then hence thus therefore since because but whence")
+const connectives = word_set("then hence thus therefore since because whence")
 
 const new_thoughts = word_set("we note notice observe recall apply use conclude so")
 
 fn starts_clause(sentence: Sentence, i: Int) -> Bool {
   match sentence.text(i) {
     ";" => true
+    "then" => not is_inside_condition(sentence, i)
     "so" => sentence.word(i + 1) is not "that" | "large" | "small" | "close"
     "and" => new_thoughts.has(sentence.word(i + 1)) or joins_choices(sentence, i)
     else =>
       connectives.has(sentence.word(i)) or is_command(sentence, i) or cues.is_supposing(sentence, i)
   }
+}
+
+// This is the "then" of "choose δ such that if x < δ then f(x) < ε".
+fn is_inside_condition(sentence: Sentence, i: Int) -> Bool {
+  condition = sentence.seek(0, at => sentence.says(at, "such that") or sentence.says(at, "so that"))
+  sentence.seek(condition, at => sentence.word(at) == "if") < i
 }
 
 // This is the "and" of "m = 2j for some j and n = 2k for some k".

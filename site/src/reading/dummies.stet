@@ -67,6 +67,10 @@ fn continues_list(sentence: Sentence, before: lists.Item, item: lists.Item) -> B
 
 // Reads "for n ≥ 1", "for 1 ≤ i ≤ n" and "whenever x > 0".
 fn read_range(sentence: Sentence, i: Int) -> List<Draft> {
+  if sentence.says(i, "whenever |") and sentence.kind(i + 2) == :name {
+    return [quantified(sentence, i, i + 2, :unless_seen)]
+  }
+
   is_between = sentence.kind(i + 1) == :number and sentence.kind(i + 2) == :relation
   (symbols, end) = lists.plain_list(sentence, if is_between { i + 3 } else { i + 1 })
   if sentence.kind(end) != :relation { return [] }

@@ -19,6 +19,13 @@ pub fn read_introductions(sentence: Sentence, statement_end: Int?) -> List<Draft
     } else if cues.is_supposing(sentence, i)
         or (statement_end is not none and sentence.word(i) == "if") {
       found += read_supposed(sentence, i)
+    } else if sentence.says(i, "… ,")
+        and sentence.text(i + 3) == "_"
+        and sentence.kind(i + 4) == :name {
+      // "Let p₁, …, pₙ be the primes" brings in their number too.
+      if not found.is_empty() {
+        found.push(Draft(sentence, i + 4, :chosen, clause_around(sentence, i), :unless_seen))
+      }
     }
   }
 
@@ -27,7 +34,8 @@ pub fn read_introductions(sentence: Sentence, statement_end: Int?) -> List<Draft
 
 fn read_command(sentence: Sentence, i: Int) -> List<Draft> {
   run = clause_around(sentence, i)
-  listing = lists.read_list(sentence, Run { ..run, from: i + 1 })
+  from = if sentence.says(i, "denote by") { i + 2 } else { i + 1 }
+  listing = lists.read_list(sentence, Run { ..run, from })
   phrase = Phrase { run, listing, context: reason_before(sentence, i, i) }
   condition: Condition = match sentence.word(i) {
     "write" | "consider" | "given" => :unless_in_force
@@ -36,7 +44,24 @@ fn read_command(sentence: Sentence, i: Int) -> List<Draft> {
 
   listing.items.map(
     item => draft(sentence, phrase, item, role_of(sentence, phrase, item), condition)
-  )
+  ) + read_components(sentence, phrase)
+}
+
+// The k of "write n = 2k + 1", and the V and E of "let G = (V, E) be a graph".
+fn read_components(sentence: Sentence, phrase: Phrase) -> List<Draft> {
+  [item] = phrase.listing.items[..] else return []
+  formula = Run { from: item.head.to, to: clauses.formula_end(sentence, item.head.to) }
+  is_explained = phrase.listing.condition.from < phrase.listing.condition.to
+  is_written = sentence.word(phrase.run.from) == "write" and not is_explained
+  is_tuple = sentence.says(formula.from, "= (") and sentence.word(formula.to) == "be"
+  if not is_written and not is_tuple { return [] }
+
+  sentence.names_in(formula).map(i => {
+    var made = Draft(sentence, i, :chosen, phrase.run, :unless_in_force)
+    made.binding.ingredients = [sentence.mention(item.head.from)]
+      + sentence.names_in(formula).filter(at => at != i).map(at => sentence.mention(at))
+    made
+  })
 }
 
 // In "Since n is composite, choose a prime factor p", only the reason ties p to n.
@@ -53,21 +78,37 @@ fn reason_before(sentence: Sentence, clause_start: Int, to: Int) -> Run {
 fn existence_size(sentence: Sentence, i: Int) -> Int? {
   if sentence.text(i) == "∃" { return 1 }
   if sentence.says(i, "for some") { return 2 }
+  if is_possession(sentence, i) { return 1 }
   if sentence.word(i) != "there" { return none }
   verb = if sentence.word(i + 1) is "must" | "also" { 2 } else { 1 }
   if sentence.word(i + verb) is "is" | "are" | "be" | "exists" | "exist" { verb + 1 } else { none }
+}
+
+// "N has a prime factor q" says that q exists, though "we get a multiple k" may be about an old k.
+fn is_possession(sentence: Sentence, i: Int) -> Bool {
+  sentence.word(i) is "has" | "contains" | "admits" | "gives" | "yields" | "get" | "obtain"
+    and sentence.word(i + 1) is "a" | "an"
 }
 
 fn read_existence(sentence: Sentence, i: Int, size: Int, statement_end: Int?) -> List<Draft> {
   clause = clause_around(sentence, i)
   reaches_back = sentence.word(i) == "for"
   listing = lists.read_list(sentence, Run { ..clause, from: i + size })
-  run = if reaches_back { clause } else { Run { ..clause, from: i } }
-  phrase = Phrase { run, listing, context: reason_before(sentence, clause.from, i) }
+  run = if reaches_back or is_possession(sentence, i) { clause } else { Run { ..clause, from: i } }
+  reason = reason_before(sentence, clause.from, i)
+  context = if reaches_back { Run { ..reason, to: clause.to } } else { reason }
+  phrase = Phrase { run, listing, context }
 
   var found = List<Draft>()
   for item in listing.items {
-    condition: Condition = if found.is_empty() { :always } else { :unless_in_force }
+    condition: Condition = if is_possession(sentence, i) {
+      :unless_seen
+    } else if found.is_empty() {
+      :always
+    } else {
+      :unless_in_force
+    }
+
     var made = draft(sentence, phrase, item, :chosen, condition)
     if reaches_back { made.binding.scope.start = made.binding.phrase.start }
     if is_asserted(sentence, i, size) {
@@ -121,18 +162,32 @@ fn read_afterthought(sentence: Sentence, i: Int) -> List<Draft> {
 
 // "Suppose f is a function" introduces f, but "suppose n is even" only uses n.
 fn read_supposed(sentence: Sentence, i: Int) -> List<Draft> {
+  clause = clause_around(sentence, i)
+  var found = List<Draft>(), start = i
+  while start < clause.to and declared_after(sentence, start) is some((symbols, end)) {
+    next = sentence.seek(
+      end,
+      at => sentence.word(at) == "and" and declared_after(sentence, at) is not none,
+    )
+    run = Run { from: start, to: min(next, clause.to) }
+    items = symbols.map(symbol => {
+      head = lists.head_at(sentence, symbol)
+      Item { head, own: head, described_by: Run { from: end, to: max(end, run.to) } }
+    })
+
+    nothing = Run { from: run.to, to: run.to }
+    phrase = Phrase { run, listing: lists.Listing { items, condition: nothing }, context: nothing }
+    found += items.map(item => draft(sentence, phrase, item, :arbitrary, :unless_seen))
+    start = next
+  }
+
+  found
+}
+
+// The symbols after `i`, if the text goes on to say what they are, and the position where it does.
+fn declared_after(sentence: Sentence, i: Int) -> (List<Int>, Int)? {
   from = if sentence.word(i + 1) == "that" { i + 2 } else { i + 1 }
   (symbols, end) = lists.plain_list(sentence, from)
-  if not ["is a", "is an", "are", "∈", ":"].any(phrase => sentence.says(end, phrase)) { return [] }
-
-  run = Run { ..clause_around(sentence, i), from: i }
-  described_by = Run { from: end, to: run.to }
-  items = symbols.map(symbol => {
-    head = lists.head_at(sentence, symbol)
-    Item { head, own: head, described_by }
-  })
-
-  nothing = Run { from: run.to, to: run.to }
-  phrase = Phrase { run, listing: lists.Listing { items, condition: nothing }, context: nothing }
-  items.map(item => draft(sentence, phrase, item, :arbitrary, :unless_seen))
+  is_declared = ["is a", "is an", "are", "∈", ":"].any(phrase => sentence.says(end, phrase))
+  if is_declared { (symbols, end) } else { none }
 }

@@ -27,7 +27,8 @@ pub fn read_list(sentence: Sentence, run: Run) -> Listing {
   var heads: List<Run> = [head_at(sentence, first)], starts: List<Int> = [run.from]
   var i = heads[0].to, is_wordy = false
   while i < run.to and not starts_condition(sentence, i) {
-    if next_symbol(sentence, i, run.to, is_wordy) is some(symbol) {
+    if next_symbol(sentence, i, run.to, is_wordy) is some(symbol)
+        and not heads.any(it => sentence.text(it.from) == sentence.text(symbol)) {
       head = head_at(sentence, symbol)
       starts.push(i)
       heads.push(head)

@@ -12,10 +12,10 @@ fn spellings(pairs: Str) -> Map<Text, Text> {
   found
 }
 
-const letter_commands = spellings("""
+pub const letter_commands = spellings("""
   alpha α beta β gamma γ delta δ epsilon ε varepsilon ε zeta ζ eta η theta θ vartheta θ iota ι
   kappa κ lambda λ mu μ nu ν xi ξ pi π rho ρ sigma σ tau τ upsilon υ phi φ varphi φ chi χ psi ψ
-  omega ω Gamma Γ Delta Δ Theta Θ Lambda Λ Xi Ξ Pi Π Sigma Σ Phi Φ Psi Ψ Omega Ω ell ℓ
+  omega ω Gamma Γ Delta Δ Theta Θ Lambda Λ Xi Ξ Pi Π Sigma Σ Phi Φ Psi Ψ Omega Ω ell ℓ eps ε
   """)
 
 pub const sign_commands = spellings("""
@@ -67,6 +67,9 @@ fn read_letter(text: Str) -> (Text, Int)? {
     command = leading_letters(rest)
     return (try letter_commands.get(command), command.size + 1)
   }
+
+  word = leading_letters(text)
+  if letter_commands.get(word) is some(spelled) { return (spelled, word.size) }
 
   letter = try first_char(text)
   size = letter.utf8_size()

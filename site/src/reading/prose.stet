@@ -5,7 +5,7 @@ import ./notation { first_char, leading_letters, word_set }
 pub type Before = other | sign | factor
 
 const short_words = word_set("""
-  am an as at be by cf de do eg eq go he ie if in is it me mr my nd no of ok on or pf rd so st th
+  am an as at be by cf de do eg eq go he ie if ih in is it me my nd no of ok on or pf rd so st th
   to up us vs we all and any are but can for get had has how iff its let may nor not now odd one
   our out put say see set the two use via was
   """)

@@ -42,7 +42,6 @@ pub const theorem_words = word_set("theorem lemma proposition corollary")
 const sentence_openers = word_set("""
   Let Fix Choose Pick Take Set Put Define Suppose Assume Case Subcase Base Inductive Induction Then
   So Hence Thus Therefore Since By For There This The We Now If Proof Theorem Lemma Claim QED
-  let choose pick suppose
   """)
 
 type Scanner {
@@ -149,11 +148,14 @@ fn Scanner.scan_letters(edit self, rest: Str) {
     @add(:standard, letters, letters.size)
   } else if letters != leading_letters(letters) {
     @add(:word, letters, letters.size)
-  } else if not @is_math and letters[1..] == "th" {
+  } else if notation.letter_commands.has(letters)
+      or functions.has(letters[1..])
+      or (not @is_math and letters[1..] == "th") {
+    // This is "epsilon", or the n of "nlog" or "nth".
     _ = @scan_name(rest)
   } else if @is_math or prose.are_symbols(letters, @before(), rest[letters.size..]) {
     start = @at
-    for _ in 0..letters.size { _ = @scan_name(rest[@at - start..]) }
+    while @at < start + letters.size { _ = @scan_name(rest[@at - start..]) }
   } else {
     @add(:word, letters.lower_ascii(), letters.size)
   }

@@ -1,5 +1,6 @@
 // What the page has to say about a proof. It only ever objects, and has no way to approve.
 import ../reading/assumptions
+import ../reading/clauses
 import ./analysis { Analysis }
 import ./constants
 import ./scopes { Binding, Mention }
@@ -11,6 +12,7 @@ pub table Problem | title: Str {
   expired         | "No longer in force"
   dependent       | "Not independent"
   hidden          | "Name reused"
+  unread          | "Not a symbol"
   stray_ending    | "Nothing to end"
 }
 
@@ -24,6 +26,7 @@ pub fn find_warnings(analysis: Analysis) -> List<Warning> {
     + false_independence(analysis)
     + reused_names(analysis)
     + stray_endings(analysis)
+    + long_names(analysis)
   var merged = Map<Text, Warning>()
   for warning in all.sorted_by(it => it.places[0].start) {
     merged.get_or_insert(warning.message, Warning {
@@ -168,4 +171,20 @@ fn reused_names(analysis: Analysis) -> List<Warning> {
 fn stray_endings(analysis: Analysis) -> List<Warning> {
   message = "No such case or supposition is open here."
   analysis.stray_endings.map(at => Warning { problem: :stray_ending, message, places: [at] })
+}
+
+// Nothing would be tracked after "let total = n", so it's better to say so.
+fn long_names(analysis: Analysis) -> List<Warning> {
+  var found = List<Warning>()
+  for sentence in analysis.sentences {
+    for i, token in sentence.tokens {
+      is_named = clauses.is_command(sentence, i - 1) and sentence.text(i + 1) is "=" | "be"
+      if is_named and sentence.word(i) is not "" | "us" | "it" | "this" | "them" | "there" {
+        message = "“{analysis.quote(token.at)}” is read as a word, and isn't tracked. A symbol is one letter."
+        found.push(Warning { problem: :unread, message, places: [token.at] })
+      }
+    }
+  }
+
+  found
 }

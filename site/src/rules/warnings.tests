@@ -77,3 +77,6 @@ test "a false claim of independence shows the chain" {
   expect messages("Fix n. Choose M > n. Set C = 2M. So C is independent of n.")
     == ["C is called independent of n, but it was built from n: C ← M ← n."]
 }
+
+expect messages("Let total = 1.")
+  == ["“total” is read as a word, and isn't tracked. A symbol is one letter."]
