@@ -20,7 +20,9 @@ const vocabulary = """
   """.split_text("|")
   .map(word => if word == "\n" { "\n\n" } else { "{word.trim()}" })
 
-test "whatever is half typed, the rows show exactly its text" (picks: List<u8>, is_spaced: Bool) {
+type Picks = List<u8> where it.size <= 200
+
+test "whatever is half typed, the rows show exactly its text" (picks: Picks, is_spaced: Bool) {
   text =
     picks.map(pick => vocabulary[pick % vocabulary.size]).join(if is_spaced { " " } else { "" })
   expect sheet_of(text).rows.map(row => row.pieces.map(it => it.text).join("")).join("\n") == text

@@ -113,6 +113,8 @@ fn wording(sentence: Sentence, run: Run) -> Text {
 // "By (H1)" surely cites an assumption. "Since n is even" or "by (3)" may cite something derived.
 pub data Citation { mention: Mention, is_sure: Bool }
 
+const reason_endings = word_set(", ; we it gives implies since because as by assumption hypothesis")
+
 pub fn read_citations(sentence: Sentence) -> List<Citation> {
   var found = List<Citation>()
   for i in 0..sentence.size() {
@@ -127,7 +129,7 @@ pub fn read_citations(sentence: Sentence) -> List<Citation> {
       }
 
       var to = from
-      while sentence.text(to) is not "" | "," | ";" | "we" | "it" | "gives" | "implies" {
+      while to < sentence.size() and not reason_endings.has(sentence.text(to)) {
         to = sentence.after(to)
       }
 

@@ -20,6 +20,7 @@ pub type Analysis {
   pub readonly scopes: Scopes,
   pub readonly uses: List<Use>,
   pub readonly graph: Graph,
+  line_starts: List<Int>,
 }
   // A symbol that's introduced inside a case is unknown outside it.
   claim every use in @uses {
@@ -40,7 +41,24 @@ pub fn analyze(text: Str) -> Analysis {
   scopes = read_scopes(all, outline)
   uses = mentions(all).map(mention => Use { mention, meaning: scopes.meaning(mention) })
   graph = graph_of(scopes)
-  Analysis { text, sentences: all, stray_endings: outline.stray_endings, scopes, uses, graph }
+  Analysis {
+    text,
+    sentences: all,
+    stray_endings: outline.stray_endings,
+    scopes,
+    uses,
+    graph,
+    line_starts: line_starts(text),
+  }
+}
+
+fn line_starts(text: Str) -> List<Int> {
+  var starts: List<Int> = [0]
+  for offset, byte in text.bytes {
+    if byte == '\n' { starts.push(offset + 1) }
+  }
+
+  starts
 }
 
 fn mentions(all: [Sentence]) -> List<Mention> {
@@ -123,7 +141,9 @@ fn is_new(scopes: Scopes, draft: Draft) -> Bool {
 pub fn Analysis.binding(self, id: Int) -> read Binding { @scopes.bindings[id] }
 
 // Lines count from 1.
-pub fn Analysis.line_of(self, offset: Int) -> Int { @text.first_bytes(offset).count("\n") + 1 }
+pub fn Analysis.line_of(self, offset: Int) -> Int {
+  @line_starts.partition_point(start => start <= offset)
+}
 
 // The last line of a span that has any writing on it.
 pub fn Analysis.last_line_of(self, span: Span) -> Int {
