@@ -21,3 +21,8 @@ test "a paper of forty theorems can still be typed in" {
   tab.press("z")
   expect tab.texts(css(".warnings h2")) == ["32 warnings"]
 }
+
+test "clicking and typing at random breaks nothing" {
+  set_time_limit(120s)
+  open_tab("/").run_random_steps(80)
+}

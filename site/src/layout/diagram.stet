@@ -1,11 +1,11 @@
 // Lays out a theorem's symbols from left to right, each one after those that it was built from.
 import ../rules/analysis { Analysis }
 import ../rules/constants
-import ../rules/span { Span }
+import ../rules/span { Span, forever }
 
 pub const radius = 16.0
 const column_width = 88.0
-const row_height = 50.0
+const row_height = 44.0
 
 pub data Point { x: F64, y: F64 }
 pub data Node { key id: Int, name: Text, center: Point }
@@ -16,13 +16,13 @@ pub data Arrow { from: Node, to: Node, is_denied: Bool }
 
 pub data Diagram { nodes: List<Node>, arrows: List<Arrow>, width: F64, height: F64 }
 
-pub fn lay_out(analysis: Analysis, theorem: Span) -> Diagram {
-  columns = arrange(analysis, shown_symbols(analysis, theorem))
-  height = F64(columns.map(column => column.size).max() else 0) * row_height + radius
+pub fn lay_out(analysis: Analysis, section: Span) -> Diagram {
+  columns = arrange(analysis, shown_symbols(analysis, section))
+  height = F64(columns.map(column => column.size).max() else 0) * row_height
 
   var nodes = Map<Int, Node>()
   for across, column in columns {
-    for down, id in column {
+    for down, id in column.sorted_by(it => pull(analysis, nodes, it)) {
       x = (F64(across) + 0.5) * column_width
       y = height / 2.0 + (F64(down) - F64(column.size - 1) / 2.0) * row_height
       nodes[id] = Node { id, name: analysis.binding(id).name, center: Point { x, y } }
@@ -33,15 +33,32 @@ pub fn lay_out(analysis: Analysis, theorem: Span) -> Diagram {
   Diagram { nodes: nodes.values(), arrows, width: F64(columns.size) * column_width, height }
 }
 
-// A dummy is left out, unless something was built from it.
-fn shown_symbols(analysis: Analysis, theorem: Span) -> List<Int> {
-  var shown = List<Int>()
+// The average height of a symbol's ingredients. Fewer arrows cross if a column is in this order.
+fn pull(analysis: Analysis, placed: Map<Int, Node>, id: Int) -> Int {
+  heights = analysis.graph.ingredients[id].filter_map(it => (try placed.get(it)).center.y.to_int())
+  heights.sum() / max(heights.size, 1)
+}
+
+// The stretch of text from the start of one theorem to the start of the next.
+pub fn section_at(analysis: Analysis, offset: Int) -> Span {
+  scopes = analysis.scopes
+  starts =
+    scopes.blocks.filter(it => it.span == scopes.theorem_at(it.span.start)).map(it => it.span.start)
+  Span {
+    start: starts.last_where(start => start <= offset) else 0,
+    end: starts.first_where(start => start > offset and start != starts[0]) else forever,
+  }
+}
+
+// A dummy or an outside symbol is left out, unless something here was built from it.
+fn shown_symbols(analysis: Analysis, section: Span) -> List<Int> {
+  var shown = Set<Int>()
   for id, binding in analysis.scopes.bindings {
-    if binding.role == :assumed or not theorem.has(binding.at.start) { continue }
-    if binding.role != :bound or analysis.graph.ingredients.any(it => it.has(id)) { shown.push(id) }
+    if binding.role is :assumed | :bound or not section.has(binding.at.start) { continue }
+    for source in analysis.graph.sources(id) { shown.add(source.symbol) }
   }
 
-  shown
+  shown.keys().sorted()
 }
 
 // A symbol has more origins than any of its ingredients, unless the two were chosen together. So
@@ -84,11 +101,13 @@ fn Point.step(self, target: Point, along: F64, aside: F64 = 0.0) -> Point {
 
 fn Point.written(self) -> Text { "{@x.to_fixed(1)} {@y.to_fixed(1)}" }
 
-// An SVG path. Unless the arrow joins neighboring columns, it bows to clear the nodes in between.
-pub fn Arrow.path(self) -> Text {
+// An SVG path. Unless the arrow joins neighboring columns, it bows outward to clear the nodes in
+// between.
+pub fn Arrow.path(self, height: F64) -> Text {
   (from, to) = (@from.center, @to.center)
   middle = Point { x: (from.x + to.x) / 2.0, y: (from.y + to.y) / 2.0 }
-  bend = middle.step(to, 0.0, aside: if to.x - from.x == column_width { 0.0 } else { row_height })
+  bow = if middle.y > height / 2.0 and from.x < to.x { -row_height } else { row_height }
+  bend = middle.step(to, 0.0, aside: if to.x - from.x == column_width { 0.0 } else { bow })
   (tail, tip) = (from.step(bend, radius), to.step(bend, radius + 3.0))
   (left, right) = (tip.step(bend, 7.0, aside: 4.0), tip.step(bend, 7.0, aside: -4.0))
   shaft = "M {tail.written()} Q {bend.written()} {tip.written()}"

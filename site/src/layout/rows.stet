@@ -7,7 +7,7 @@ import ../rules/scopes { BlockKind }
 import ../rules/span { Span }
 import ../rules/warnings { Warning }
 
-pub type Ink = plain | aside | heading | keyword | symbol
+pub type Ink = plain | dollar | aside | heading | keyword | symbol
 
 pub data Paint { ink: Ink = :plain, symbol: Int? = none, is_flagged: Bool = false }
 
@@ -45,6 +45,10 @@ pub fn lay_out(analysis: Analysis, found: [Warning]) -> Sheet {
 
 fn paint_bytes(analysis: Analysis, found: [Warning]) -> List<Paint> {
   var paints = List.filled(analysis.text.size, Paint {})
+  for offset, byte in analysis.text.bytes {
+    if byte == '$' { paints[offset].ink = :dollar }
+  }
+
   for sentence in analysis.sentences {
     if cues.heading(sentence) is some(heading) {
       fill(edit paints, sentence.span_of(heading.title), Paint { ink: :heading })

@@ -2,6 +2,7 @@
 import ./notation { first_char, leading_letters }
 
 const number_sets = [("N", "ℕ"), ("Z", "ℤ"), ("Q", "ℚ"), ("R", "ℝ"), ("C", "ℂ")]
+const small_indices = notation.spellings("_n ₙ _m ₘ _k ₖ _i ᵢ _j ⱼ _0 ₀ _1 ₁ _2 ₂ _3 ₃")
 
 pub fn readable(source: Str) -> Text {
   var text = "", rest = source
@@ -11,6 +12,7 @@ pub fn readable(source: Str) -> Text {
     rest = rest[size..]
   }
 
+  for written, small in small_indices { text = text.replace(written, small) }
   text.words().list().join(" ")
 }
 

@@ -5,7 +5,7 @@
 pub fn word_set(words: Str) -> Set<Text> { Set.of(words.words().list().map(word => "{word}")) }
 
 // Reads a list such as "alpha α beta β".
-fn spellings(pairs: Str) -> Map<Text, Text> {
+pub fn spellings(pairs: Str) -> Map<Text, Text> {
   var found = Map<Text, Text>()
   words = pairs.words().list()
   for pair in words.chunks(2) { found[pair[0]] = pair[1] }

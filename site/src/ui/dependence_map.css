@@ -3,7 +3,7 @@ svg {
   display: block;
   width: clamp(var(--width) * 0.65, 100%, var(--width));
   max-width: none;
-  margin: 0 auto;
+  margin: 0.5rem auto;
   overflow: visible;
 }
 

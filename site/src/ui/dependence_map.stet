@@ -4,8 +4,8 @@ import ./colors { hue_of }
 
 // What was built from what, in the theorem that the cursor is in.
 pub view DependenceMap() {
-  live theorem = desk.current.scopes.theorem_at(desk.cursor)
-  live drawn = diagram.lay_out(desk.current, @theorem)
+  live section = diagram.section_at(desk.current, desk.cursor)
+  live drawn = diagram.lay_out(desk.current, @section)
   live alive = desk.current.scopes.in_force(desk.cursor)
 
   <div class="inspected">
@@ -25,7 +25,7 @@ pub view DependenceMap() {
             class.denied={arrow.is_denied}
             role="img"
             aria-label="{arrow.to.name} is built from {arrow.from.name}"
-            d={arrow.path()}
+            d={arrow.path(@drawn.height)}
           />
         }
         for node in @drawn.nodes { <NodeButton node={node} is_alive={@alive.has(node.id)}/> }

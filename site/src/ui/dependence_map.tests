@@ -37,3 +37,8 @@ test "on a phone the map has a tab, and the page fits" {
   tab.click("Dependence")
   expect tab.count(css(".node")) == 8 and not tab.overflows_horizontally(css("html"))
 }
+
+test "the map has the cursor's theorem, and what that takes from outside it" {
+  tab = open_with("Fix c, d. Lemma 1. Fix x. Lemma 2. Fix n. Set y = c + n. QED")
+  expect tab.texts(css(".node")) == ["c", "n", "y"]
+}

@@ -2,7 +2,7 @@
 
 .paper {
   --numbers: 2.6rem;
-  --margin: 8.5rem;
+  --margin: clamp(8rem, var(--lanes) * 1.1rem, 16vw);
   --gutter: calc(var(--numbers) + var(--margin) + 1.25rem);
   --lane-width: min(1.3rem, var(--margin) / var(--lanes));
   --leading: 28px;
@@ -104,7 +104,7 @@ textarea::selection { color: transparent; background: oklch(0.65 0.15 255 / 0.25
   top: calc(var(--leading) / 2);
   left: 50%;
   translate: -50% -50%;
-  min-width: 19px;
+  min-width: clamp(15px, var(--lane-width), 19px);
   border: 1px solid;
   border-radius: 10px;
   background: var(--paper);
@@ -119,6 +119,7 @@ textarea::selection { color: transparent; background: oklch(0.65 0.15 255 / 0.25
 .selected .birth { z-index: 1; box-shadow: 0 0 0 3px color-mix(in oklch, currentcolor 25%, transparent) }
 
 .ink-aside { color: var(--muted-foreground) }
+.ink-dollar { opacity: 0.35 }
 .ink-heading { -webkit-text-stroke: 0.7px }
 .ink-keyword { -webkit-text-stroke: 0.35px }
 .known { color: oklch(var(--symbol-tone) var(--hue)); -webkit-text-stroke: 0.25px }
@@ -141,6 +142,7 @@ textarea::selection { color: transparent; background: oklch(0.65 0.15 255 / 0.25
 
 @media (max-width: 760px) {
   .paper { --numbers: 1.9rem; --margin: 3.2rem; --leading: 26px }
+  .lines { padding-bottom: 2rem }
   .lines, textarea { font-size: 16px }
   .birth { min-width: 13px; font-size: 10px; line-height: 11px }
 }

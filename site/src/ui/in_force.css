@@ -17,12 +17,13 @@ li { margin: 0 }
   gap: 0.4rem;
   align-items: center;
   width: 100%;
-  padding: 0.25rem 0.4rem;
+  padding: 0.15rem 0.4rem;
   border-radius: 0.5rem;
   text-align: left;
 }
 
 .entry:hover, .entry[aria-pressed="true"] { background: var(--paper) }
 .entry[aria-pressed="true"] { box-shadow: 0 0 0 1px var(--border) }
-.entry-name { font-size: 1.35rem; text-align: center; color: var(--muted-foreground) }
+.description { display: flex; flex-wrap: wrap; align-items: baseline; gap: 0 0.6rem }
+.entry-name { font-size: 1.3rem; line-height: 1.2; text-align: center; color: var(--muted-foreground) }
 .covered .quote { text-decoration: line-through; color: var(--muted-foreground) }

@@ -35,10 +35,11 @@ view EntryButton(entry: Entry) {
     <div class="entry-name">
       if binding.role == :assumed { "◇" } else { <Symbol id={entry.id}/> }
     </div>
-    <div>
+    <div class="description">
       <div class="quote">{desk.current.quote(binding.phrase)}</div>
       <div class="facts">
         {binding.role.label}
+        if binding.aliases.first_where(it => it.starts_with("(")) is some(tag) { " as {tag}" }
         if not origins.is_empty() { " · depends on " <SymbolList ids={origins}/> }
         if entry.is_hidden { " · hidden by a newer {binding.name}" }
       </div>

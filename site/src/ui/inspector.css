@@ -5,7 +5,7 @@
   display: grid;
   flex: none;
   align-items: center;
-  height: 7rem;
+  height: 6.5rem;
   border-top: 1px solid var(--border);
   background: var(--paper);
 }
@@ -14,5 +14,5 @@
 aside :global([role="tablist"]) { flex: none; padding-inline: 1rem }
 
 @media (max-width: 760px) {
-  .selection { height: auto }
+  .selection { height: 100%; border: 0 }
 }

@@ -8,11 +8,12 @@ import ./symbol_card { SymbolCard }
 table Part   | label: Str {
   in_force   | "In force"
   dependence | "Dependence"
+  selection  | "Symbol"
 }
 
 const both = [
   Pane { label: Part.in_force.label, least: 100 },
-  Pane { label: Part.dependence.label, size: 240, collapses: true },
+  Pane { label: Part.dependence.label, size: 260, collapses: true },
 ]
 
 // A narrow screen has room for only one part at a time.
@@ -37,14 +38,8 @@ pub view Inspector(is_narrow: Bool) {
           view pane(index) { <PartView part={Part.all[index]}/> }
         </Panes>
       </div>
+      <PartView part={:selection}/>
     }
-    <div class="selection">
-      if desk.selected is some(id) {
-        <SymbolCard id={id}/>
-      } else {
-        <p class="nothing wide-only">"Click a symbol to trace it or rename it."</p>
-      }
-    </div>
   </aside>
 }
 
@@ -52,5 +47,16 @@ view PartView(part: Part) {
   match part {
     :in_force => <div class="inspected"><InForce/></div>
     :dependence => <DependenceMap/>
+    :selection => <Selection/>
   }
+}
+
+view Selection() {
+  <div class="selection">
+    if desk.selected is some(id) {
+      <SymbolCard id={id}/>
+    } else {
+      <p class="nothing">"Click a symbol to trace it or rename it."</p>
+    }
+  </div>
 }

@@ -1,7 +1,7 @@
 .signs {
   display: flex;
   flex: none;
-  justify-content: safe end;
+  justify-content: safe center;
   padding: 0.15rem 0.5rem;
   border-bottom: 1px solid var(--border);
   background: var(--paper);

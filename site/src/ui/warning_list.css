@@ -25,5 +25,8 @@ button:hover, .here { background: color-mix(in oklch, var(--alarm) 8%, transpare
 
 @media (max-width: 760px) {
   button { grid-template-columns: 3.4rem minmax(0, 1fr) }
+  .warnings { max-height: 26% }
+  header { display: block; padding-block: 0.35rem; line-height: 1.2 }
+  h2, p { display: inline; margin-right: 0.5rem }
   .problem { display: none }
 }
