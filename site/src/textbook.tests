@@ -95,3 +95,16 @@ test "dependence is found, however the value is introduced" {
   )
   expect missed == []
 }
+
+test "what follows an ending in the same sentence is already outside" {
+  expect messages("Case 1. Pick k. This ends the case, so k > 0.")
+    == ["k was introduced in Case 1, which ended on line 1."]
+  expect messages("Case 1. Pick k. This ends the case, since k > 0.").is_empty()
+  expect messages("Fix x. Suppose x < 0. This is absurd, so choose y = x. Halve y.").is_empty()
+}
+
+test "independence may be from a quantified symbol" {
+  expect messages("There is a C, independent of n, such that for all n, 1/n < C.").is_empty()
+  expect messages("For each n, set C = 2n. So C is independent of n.")
+    .has("C is called independent of n, but it was built from n: C ← n.")
+}

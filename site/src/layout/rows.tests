@@ -1,4 +1,6 @@
 import ../rules/analysis { analyze }
+import ../rules/renaming
+import ./diagram
 
 fn sheet_of(text: Str) -> Sheet {
   found = analyze(text)
@@ -26,4 +28,18 @@ test "whatever is half typed, the rows show exactly its text" (picks: Picks, is_
   text =
     picks.map(pick => vocabulary[pick % vocabulary.size]).join(if is_spaced { " " } else { "" })
   expect sheet_of(text).rows.map(row => row.pieces.map(it => it.text).join("")).join("\n") == text
+}
+
+test "whatever is half typed, each symbol can be quoted, drawn and renamed" (picks: Picks) {
+  found = analyze(
+    "Fix y. " + picks.first_items(30).map(pick => vocabulary[pick % vocabulary.size]).join(" ")
+  )
+  drawn = diagram.lay_out(found, diagram.section_at(found, 0))
+  expect not drawn.arrows.any(arrow => arrow.path(drawn.height).contains("NaN"))
+  for id, binding in found.scopes.bindings {
+    _ = found.quote(binding.phrase)
+    if binding.role == :assumed { continue }
+    renamed = renaming.rename(found, id, "w") catch _ { continue }
+    expect renamed.binding(id).name == "w"
+  }
 }

@@ -31,7 +31,7 @@ pub fn read_outline(all: [Sentence], end: Int) -> Outline {
     closing = cues.closing(sentence)
     if closing is some(found)
         and (opening is not none or not is_echo(previous, found, reader.is_in_case())) {
-      was_open = reader.close(found, sentence.span.end)
+      was_open = reader.close(found, cues.closing_offset(sentence))
       if not was_open and found is :case(_) | :supposition {
         reader.outline.stray_endings.push(sentence.span)
       }

@@ -125,6 +125,26 @@ pub fn closing(sentence: Sentence) -> Closing? {
   if is_refuted { :contradiction } else { none }
 }
 
+// Where a closing sentence takes effect. In "this is absurd, so x > 0", x > 0 is already outside.
+pub fn closing_offset(sentence: Sentence) -> Int {
+  cue = sentence.seek(0, i => {
+    ending_verbs.has(sentence.word(i))
+      or sentence.word(i) == "absurd"
+      or (sentence.word(i).starts_with("contradict") and not is_aim(sentence, i))
+  })
+
+  sequel = sentence.seek(
+    cue,
+    i => sentence.text(i) is ";" | "so" | "hence" | "thus" or sentence.says(i, ", and"),
+  )
+  has_tombstone = sentence.has(i => sentence.word(i) == "qed")
+  if sequel < sentence.size() and not has_tombstone {
+    sentence.tokens[sequel].at.start
+  } else {
+    sentence.span.end
+  }
+}
+
 // What "this ends …" ends. "The proof of Case 1" is a case, and not the proof.
 fn ended(sentence: Sentence, from: Int) -> Closing? {
   var found: Closing? = none

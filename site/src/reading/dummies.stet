@@ -2,6 +2,7 @@
 import ../rules/span { Span }
 import ./clauses { clause_around, formula_end, formula_start }
 import ./drafts { Condition, Draft }
+import ./independence
 import ./lists
 import ./sentences { Run, Sentence }
 
@@ -91,7 +92,12 @@ fn quantified(sentence: Sentence, start: Int, symbol: Int, condition: Condition)
 
   if not is_in_front { return dummy(sentence, symbol, clause, condition) }
   var made = dummy(sentence, symbol, Run { ..clause, from: start }, condition)
-  made.binding.scope = Span { start: made.binding.at.start, end: sentence.span.end }
+
+  // "There is a C, independent of n, such that for all n …" means the same n both times.
+  first = independence.disclaimed(sentence)
+      .first_where(i => i < symbol and sentence.text(i) == sentence.text(symbol))
+    else symbol
+  made.binding.scope = Span { start: sentence.tokens[first].at.start, end: sentence.span.end }
   made
 }
 

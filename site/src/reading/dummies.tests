@@ -48,3 +48,7 @@ test "a dummy inside a definition isn't an ingredient, but one around it is" {
   expect sources_of("f", "Fix x. Define f(x) = x².") == ""
   expect sources_of("C", "Fix n. Set C_n = 2n.") == "n"
 }
+
+test "two phrases can't both introduce one letter" {
+  expect analyze(each("dx ↦ ∑_ x", "Choose n with n > 0 for all n.")).scopes.bindings.size == 1
+}

@@ -129,6 +129,14 @@ fn statement_end(scopes: Scopes, offset: Int) -> Int? {
 }
 
 fn is_new(scopes: Scopes, draft: Draft) -> Bool {
+  // No symbol may take over the very letter that introduces another.
+  proposed = draft.binding
+  if scopes.bindings.any(
+    it => it.name == proposed.name and (it.at == proposed.at or proposed.scope.has(it.at.start))
+  ) {
+    return false
+  }
+
   if draft.condition == :always { return true }
   if scopes.meaning(draft.mention) is not none { return false }
   theorem = scopes.theorem_at(draft.mention.at.start)

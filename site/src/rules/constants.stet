@@ -2,6 +2,7 @@
 import ../reading/independence { Assertion, Limit }
 import ./analysis { Analysis }
 import ./dependence { Graph }
+import ./scopes { Mention, Scopes }
 import ./span { Span }
 
 // The chain leads from the value to the symbol that it shouldn't have been built from.
@@ -9,7 +10,7 @@ pub data Conflict { limit: Limit, at: Span, listed: List<Int>, chain: List<Int> 
 
 pub fn find_conflicts(analysis: Analysis) -> List<Conflict> {
   analysis.sentences.flat_map(independence.read_assertions).flat_map(assertion => {
-    listed = assertion.listed.filter_map(mention => analysis.scopes.meaning(mention))
+    listed = assertion.listed.filter_map(mention => intended(analysis.scopes, mention))
     chains = subjects(analysis, assertion).flat_map(subject => match assertion.limit {
       :independent_of => forbidden_chains(analysis.graph, subject, listed)
       :only_on => unlisted_chains(analysis, subject, listed)
@@ -17,6 +18,13 @@ pub fn find_conflicts(analysis: Analysis) -> List<Conflict> {
 
     chains.map(chain => Conflict { limit: assertion.limit, at: assertion.at, listed, chain })
   })
+}
+
+// After "for each n, set C = 2n", no n is in force, but it's plain which one is meant.
+fn intended(scopes: Scopes, mention: Mention) -> Int? {
+  scopes.meaning(mention) else scopes.bindings.find_last_where(
+    it => it.at.start < mention.at.start and it.answers_to(mention)
+  )
 }
 
 fn subjects(analysis: Analysis, assertion: Assertion) -> List<Int> {

@@ -20,7 +20,7 @@ pub fn rename(before: Analysis, id: Int, typed: Str) -> Analysis {
     result.text == edits.apply(before.text, edits_for(before, id, spelling(typed)))
   }
 
-  // Nothing is captured. Each use means what it did, and the other symbols' keep their names.
+  // Nothing is captured. Each use means what it did, and the other symbols keep their names.
   claim if succeeds {
     result == analyze(result.text) and result.uses.size == before.uses.size
   }
@@ -31,6 +31,10 @@ pub fn rename(before: Analysis, id: Int, typed: Str) -> Analysis {
         and (before.uses[i].meaning == id
           or result.uses[i].mention.name == before.uses[i].mention.name)
     }
+  }
+
+  claim if succeeds {
+    notation.read_name(spelling(typed))?.full == result.binding(id).name
   }
 
   written = spelling(typed)
@@ -47,6 +51,7 @@ pub fn rename(before: Analysis, id: Int, typed: Str) -> Analysis {
     if was.meaning != id and now.mention.name != was.mention.name { fail Refusal.misread }
   }
 
+  if after.binding(id).name != name.full { fail Refusal.misread }
   after
 }
 

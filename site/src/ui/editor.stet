@@ -65,6 +65,7 @@ view Line(number: Int, row: Row) {
 view LifelinePart(part: Lifeline) {
   <span
     class="lifeline"
+    role="presentation"
     class.assumed={part.is_assumption}
     class.first={part.is_first}
     class.last={part.is_last}
