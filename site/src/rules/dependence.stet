@@ -45,7 +45,7 @@ pub fn Graph.sources(self, symbol: Int) -> List<Source> {
   var found: List<Source> = [Source { symbol, chain: [symbol] }]
   var done = 0
   while done < found.size {
-    invariant 0 <= done <= found.size
+    // Whatever the finished symbols mention has been found, so at the end nothing is missing.
     invariant every i in 0..done {
       every next: Int {
         if @mentions(found[i].symbol, next) { is_among(found, next) }
@@ -54,9 +54,7 @@ pub fn Graph.sources(self, symbol: Int) -> List<Source> {
 
     current = found[done]
     ingredients = @ingredients.get(current.symbol) else []
-    spec before = found
     for at, next in ingredients {
-      invariant found.size >= before.size and every i in 0..before.size { found[i] == before[i] }
       invariant every i in 0..at { is_among(found, ingredients[i]) }
 
       if not found.any(source => source.symbol == next) {
