@@ -19,3 +19,8 @@ test "a lifeline selects its symbol, until the cursor moves" {
   tab.press_in("Proof", "left")
   expect tab.count(css(".symbol-card")) == 0
 }
+
+test "lifelines that run together are side by side" {
+  boxes = open_with("Fix m, n.").bounding_boxes(css(".birth"))
+  expect boxes[0].x + boxes[0].width <= boxes[1].x
+}

@@ -33,3 +33,9 @@ test "clicking a symbol lights up its own uses, until the text changes" {
   tab.type("Proof", "")
   expect tab.count(css(".selected")) == 0
 }
+
+test "each entry is listed under the innermost block that introduced it" {
+  tab = open_with("Lemma 3. Fix n. Proof. Pick m. Case 1. Suppose (H) m < n.")
+  expect tab.texts(css(".frame"))
+    == ["Lemma 3 n Fix n arbitrary", "Proof m Pick m chosen", "Case 1 ◇ m < n assumed as (H)"]
+}

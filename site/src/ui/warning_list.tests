@@ -14,6 +14,7 @@ test "the first screen lists its three slips, and a click goes to one" {
 
 test "clicks go round the places of a repeated mistake" {
   tab = open_with("Halve k.\nDouble k.\n")
+  expect tab.texts(css(".warnings small")) == ["(2 places)"]
   for line in [1, 2, 1] {
     tab.click(css(".warnings button"))
     expect tab.is_visible("At the cursor, on line {line}")
