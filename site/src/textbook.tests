@@ -1,8 +1,7 @@
 // Proofs in the words that textbooks use, which weren't chosen to suit the page.
+import ./answers { messages }
 import ./rules/analysis { analyze }
 import ./rules/warnings { find_warnings }
-
-fn messages(text: Str) -> List<Text> { find_warnings(analyze(text)).map(it => it.message) }
 
 const careful: List<Text> = [
   """

@@ -1,10 +1,4 @@
-// Renames the first symbol called `from`, and gives the new text or the reason for refusing.
-fn renamed(text: Str, from: Str, to: Str) -> Text {
-  before = analyze(text)
-  id = before.scopes.bindings.find_where(it => it.name == from) else panic("it's introduced")
-  after = rename(before, id, to) catch refusal { return refusal.explain(before, id) }
-  after.text
-}
+import ../answers { renamed }
 
 test "only the symbol's own uses change" {
   expect renamed(

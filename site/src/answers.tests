@@ -1,0 +1,14 @@
+// What the page answers about a text, for the tests that go from a whole proof to its warnings.
+import ./rules/analysis { analyze }
+import ./rules/renaming
+import ./rules/warnings { find_warnings }
+
+pub fn messages(text: Str) -> List<Text> { find_warnings(analyze(text)).map(it => it.message) }
+
+// Renames the first symbol called `from`, and gives the new text or the reason for refusing.
+pub fn renamed(text: Str, from: Str, to: Str) -> Text {
+  before = analyze(text)
+  id = before.scopes.bindings.find_where(it => it.name == from) else panic("it's introduced")
+  after = renaming.rename(before, id, to) catch refusal { return refusal.explain(before, id) }
+  after.text
+}
