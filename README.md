@@ -22,6 +22,20 @@ or LaTeX. **Guide** lists the phrases, and the menu under the title has examples
 - To rename a symbol, click it and press **Rename** or F2. You see the change before it's made.
 - Proofs are saved in the browser as you type, and can be opened from a file or downloaded.
 
+## The LaTeX that it understands
+
+- **Formulas:** `$…$`, `$$…$$`, `\(…\)`, `\[…\]`, and the environments equation, align, gather,
+  multline and eqnarray. It knows the Greek letters, `\mathcal` capitals and the usual signs.
+- **Structure:** the environments theorem, lemma, proposition, corollary and proof, and `\qed`.
+- **Prose,** even inside a formula: `\text`, `\mbox`, `\emph`, `\textbf` and their like.
+- **Markup that holds no symbols:** `\mathbb`, `\mathrm` and `\operatorname`, with or without braces;
+  citations, references and section titles; lengths, colors and column layouts; and everything
+  before `\begin{document}`.
+
+Macros aren't expanded. Any other command is taken for a sign, and its arguments are read as usual.
+So `\mathbf{x}` and `\mathfrak{x}` are uses of x, and a rename changes them. A comment is skipped
+only if its `%` starts the line. The full lists are in `latex.stet` and `notation.stet`.
+
 ## The rules, and what's proved
 
 The claims start from what the reader found in the text. **Reading the English is only tested:**
@@ -65,6 +79,8 @@ The brief leaves these open.
 - Outside dollar signs, "a", "A", "I" and short products such as "by" are told from words by their
   neighbors, which can go wrong. A letter that was read as a word isn't colored, and a rename leaves
   it alone. Dollar signs settle it.
+- Outside formulas, the text can't always settle whether a letter is a symbol, as in "P. Hall" or
+  "Appendix B". Such a letter is read as a symbol, so **a rename can change it.** Check the preview.
 - A case also ends at the next case of its series, or at "in both cases". "This ends the case" ends
   the innermost case that has a heading, or else the latest "suppose".
 - A supposition lasts to the end of its case or proof, unless a contradiction, "conversely" or

@@ -1,7 +1,8 @@
 // Turns a piece of the source into something to read, with ε ≤ δ in place of $\epsilon \le \delta$.
+import ./latex
 import ./notation { first_char, leading_letters }
 
-const number_sets = [("N", "ℕ"), ("Z", "ℤ"), ("Q", "ℚ"), ("R", "ℝ"), ("C", "ℂ")]
+const number_sets = notation.spellings("N ℕ Z ℤ Q ℚ R ℝ C ℂ")
 const small_indices = notation.spellings("_n ₙ _m ₘ _k ₖ _i ᵢ _j ⱼ _0 ₀ _1 ₁ _2 ₂ _3 ₃")
 
 pub fn readable(source: Str) -> Text {
@@ -19,12 +20,14 @@ pub fn readable(source: Str) -> Text {
 // What the command at the start of `source` prints, and its size. An unknown one stays as it is.
 fn read_command(source: Str) -> (Text, Int) {
   if notation.read_name(source) is some(name) { return (name.full, name.size) }
-  for (letter, sign) in number_sets {
-    written = `\mathbb{` + letter + "}"
-    if source.starts_with(written) { return (sign, written.size) }
-  }
 
   command = leading_letters(source[1..])
+  if command == "mathbb"
+      and latex.read_opaque(source) is some((letter, size))
+      and number_sets.get(letter) is some(sign) {
+    return (sign, size)
+  }
+
   if notation.sign_commands.get(command) is some(sign) { return (sign, command.size + 1) }
   if command is "left" | "right" { return ("", command.size + 1) }
   match source.get(1) else 0 {
@@ -36,3 +39,4 @@ fn read_command(source: Str) -> (Text, Int) {
 
 expect readable(`Let $\epsilon_0 \le  \frac{1}{2}$`) == `Let ε₀ ≤ \frac{1}{2}`
 expect readable(`\(\left\{ x \in \mathbb{R} \right\}\)`) == `{ x ∈ ℝ }`
+expect readable(`$n \in \mathbb N$`) == "n ∈ ℕ"

@@ -31,6 +31,7 @@ const subscript_digits = "₀₁₂₃₄₅₆₇₈₉".char_list()
 const script_capitals = "𝒜ℬ𝒞𝒟ℰℱ𝒢ℋℐ𝒥𝒦ℒℳ𝒩𝒪𝒫𝒬ℛ𝒮𝒯𝒰𝒱𝒲𝒳𝒴𝒵".char_list()
 const ascii_letters = ascii_set_where(c => c is 'a'..='z' | 'A'..='Z')
 const ascii_digits = ascii_set("0123456789")
+pub const spaces = ascii_set(" \t\r")
 
 pub fn first_char(text: Str) -> Char? {
   var rest = text
@@ -58,13 +59,9 @@ pub fn read_name(text: Str) -> Name? {
 }
 
 fn read_letter(text: Str) -> (Text, Int)? {
-  if text.strip_prefix(`\mathcal{`) is some(rest) {
-    [capital, '}', ..] = rest.bytes else return none
-    return ("{try script_capitals.get(Int(capital) - 'A')}", text.size - rest.size + 2)
-  }
-
   if text.strip_prefix(`\`) is some(rest) {
     command = leading_letters(rest)
+    if command == "mathcal" { return read_script_capital(text, rest[command.size..]) }
     return (try letter_commands.get(command), command.size + 1)
   }
 
@@ -80,6 +77,18 @@ fn read_letter(text: Str) -> (Text, Int)? {
     _ if script_capitals.has(letter) => ("{letter}", size)
     else => none
   }
+}
+
+// Reads \mathcal{F} or \mathcal F. `rest` is what follows the command.
+fn read_script_capital(text: Str, rest: Str) -> (Text, Int)? {
+  argument = rest.trim_start_chars(spaces)
+  (capital, size) = match argument.bytes {
+    ['{', letter, '}', ..] => (letter, 3)
+    [letter, ..] => (letter, 1)
+    else => return none
+  }
+
+  ("{try script_capitals.get(Int(capital) - 'A')}", text.size - argument.size + size)
 }
 
 // Reads the 12 of x₁₂, x12, x_12 or x_{12}, and gives it in small digits, with its written size.

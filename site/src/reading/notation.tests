@@ -4,7 +4,7 @@ test "each spelling of a name comes to the same symbol" {
   expect (name.full, name.stem, name.size) == ("ε₁′", "ε", written.size)
 }
 
-expect read_name(`\mathcal{F}`)?.full == "ℱ"
+expect read_name(each(`\mathcal{F}`, `\mathcal F`))?.full == "ℱ"
 expect read_name("a_n")?.full == "a"
 expect read_name(`a_{2n}`)?.full == "a"
 expect read_name("n's divisors")?.full == "n"

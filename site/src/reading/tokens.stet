@@ -1,6 +1,7 @@
 // Cuts a proof into words, symbols and signs.
 import ../rules/scopes { Mention }
 import ../rules/span { Span }
+import ./latex
 import ./notation { first_char, leading_digits, leading_letters, word_set }
 import ./prose
 
@@ -29,11 +30,6 @@ const functions = word_set("""
   sin cos tan exp log ln max min sup inf lim limsup liminf gcd lcm mod det dim deg ker sqrt abs
   """)
 
-// LaTeX commands whose argument holds no symbols.
-const opaque_commands = word_set("""
-  mathbb mathrm operatorname label ref eqref cref cite tag section subsection begin end
-  """)
-
 const math_environments = word_set("equation align gather multline eqnarray")
 
 pub const theorem_words = word_set("theorem lemma proposition corollary")
@@ -44,17 +40,22 @@ const sentence_openers = word_set("""
   So Hence Thus Therefore Since By For There This The We Now If Proof Theorem Lemma Claim QED
   """)
 
+// The argument of \text{…} or \emph{…}: where its closing brace is, and what `is_math` was outside.
+type ProseGroup { end: Int, was_math: Bool }
+
 type Scanner {
+  source: Str,
+  // The source with its layout blanked out.
   text: Str,
   at: Int = 0,
   is_math: Bool = false,
-  // Inside \text{…} or \emph{…}, this is what `is_math` goes back to at the closing brace.
-  was_math: Bool? = none,
+  groups: List<ProseGroup> = [],
   tokens: List<Token> = [],
 }
 
-pub fn tokenize(text: Str) -> List<Token> {
-  var scanner = Scanner { text }
+pub fn tokenize(source: Str) -> List<Token> {
+  text = latex.without_layout(source)
+  var scanner = Scanner { source, text }
   while first_char(text[scanner.at..]) is some(char) { scanner.scan(char, text[scanner.at..]) }
   take scanner.tokens
 }
@@ -88,6 +89,8 @@ fn Scanner.scan(edit self, char: Char, rest: Str) {
 
   match char {
     '\n' => @scan_line_break(rest[1..])
+    _ if rest.starts_with(latex.filler) => @at += 1
+    '}' if @groups.last()?.end == @at => @close_group()
     ' ' | '\t' | '\r' | '~' | '&' | '\u{a0}' | '"' | '“' | '”' | '`' => @at += char.utf8_size()
     '\'' | '’' => @at += char.utf8_size() + leading_letters(rest[char.utf8_size()..]).size
     '$' => @switch_math(not @is_math, if rest.starts_with("$$") { 2 } else { 1 })
@@ -107,10 +110,10 @@ fn Scanner.switch_math(edit self, is_math: Bool, size: Int) {
 // A blank line also ends a formula, so that one missing dollar sign doesn't spoil all the rest.
 fn Scanner.scan_line_break(edit self, below: Str) {
   line = below.cut('\n').0.trim()
-  if line.is_empty() or sentence_openers.has(leading_letters(line.trim_start_chars(bullets))) {
+  is_blank = @source[@at + 1..].cut('\n').0.is_blank()
+  if is_blank or sentence_openers.has(leading_letters(line.trim_start_chars(bullets))) {
     @add(:stop, "", 0)
     @is_math = false
-    @was_math = none
   }
 
   @at += 1
@@ -196,16 +199,15 @@ fn Scanner.scan_command(edit self, rest: Str) {
     match rest.get(1) else 0 {
       '(' | '[' => @switch_math(true, 2)
       ')' | ']' => @switch_math(false, 2)
-      ',' | ';' | '!' | '\\' | '$' => @at += 2
+      ',' | ';' | '!' | '$' => @at += 2
       else => @at += 1
     }
   } else if notation.sign_commands.get(command) is some(sign) {
     @add(kind_of_sign(first_char(sign) else ' '), sign, size)
-  } else if opaque_commands.has(command) and braced(rest[size..]) is some(argument) {
-    @scan_opaque(command, argument, size + argument.size + 2)
-  } else if command is "text" | "emph" | "textbf" | "textit" and rest.get(size) == '{' {
-    @was_math = @is_math
-    @switch_math(false, size + 1)
+  } else if latex.read_opaque(rest) is some((argument, whole_size)) {
+    @scan_opaque(command, argument, whole_size)
+  } else if latex.prose_command_size(rest) is some(brace) {
+    @open_group(rest, brace)
   } else if command is "qed" | "square" | "blacksquare" {
     @add(:word, "qed", size)
   } else if command is "left" | "right" | "quad" | "qquad" | "item" | "noindent" {
@@ -215,9 +217,17 @@ fn Scanner.scan_command(edit self, rest: Str) {
   }
 }
 
-fn braced(text: Str) -> Str? {
-  (inside, some(_)) = (try text.strip_prefix(`{`)).cut('\n').0.cut('}') else return none
-  inside
+fn Scanner.open_group(edit self, rest: Str, brace: Int) {
+  if latex.group(rest[brace..], '{', '}') is some((inside, _)) {
+    @groups.push(ProseGroup { end: @at + brace + 1 + inside.size, was_math: @is_math })
+  }
+
+  @switch_math(false, brace + 1)
+}
+
+fn Scanner.close_group(edit self) {
+  group = @groups.pop() else panic("a group is open")
+  @switch_math(group.was_math, 1)
 }
 
 // An environment such as \begin{proof} is read as the heading that it prints.
@@ -261,8 +271,6 @@ fn Scanner.scan_sign(edit self, char: Char, rest: Str) {
     at = Span { start: @at, end: @at + size }
     @tokens.push(Token { kind: :name, text: letter, at, stem: letter, stem_end: at.end })
     @at = at.end
-  } else if char == '}' and @was_math.take() is some(was_math) {
-    @switch_math(was_math, 1)
   } else if char == '-' and not @is_math and is_hyphenated(suffix) {
     @add(:word, "-{suffix}", suffix.size + 1)
   } else if char is '∎' | '□' | '■' {

@@ -1,0 +1,188 @@
+// LaTeX's markup: which commands the page knows, and how far their arguments reach.
+import ./notation { leading_letters, spaces, word_set }
+
+// Only a braced argument has to be there. A position is one like [t], and a gap one like [2pt].
+type Argument = braced | bracketed | position | gap | length
+
+// The commands that only arrange the text, with those of their arguments that aren't text. So the
+// last argument of \multicolumn{2}{c}{…} is left to be read.
+table layout_arguments(command: Str) -> List<Argument>? {
+  `\` => [:gap]
+  "hspace" or "vspace" or "mspace" or "addvspace" or "cline" => [:braced]
+  "kern" or "mkern" or "hskip" or "vskip" or "mskip" => [:length]
+  "parindent" or "parskip" or "itemsep" or "arraycolsep" => [:length]
+  "setlength" or "addtolength" or "multicolumn" or "resizebox" => [:braced, :braced]
+  "color" or "textcolor" or "includegraphics" => [:bracketed, :braced]
+  "rule" => [:bracketed, :braced, :braced]
+  else => none
+}
+
+table environment_arguments(name: Str) -> List<Argument>? {
+  "array" or "subarray" or "tabular" or "longtable" or "alignedat" => [:position, :braced]
+  "tabular*" or "tabularx" => [:braced, :position, :braced]
+  "minipage" => [:position, :gap, :position, :braced]
+  "aligned" or "gathered" or "matrix*" or "pmatrix*" or "bmatrix*" => [:position]
+  "figure" or "figure*" or "table" or "table*" => [:bracketed]
+  "enumerate" or "itemize" or "description" => [:bracketed]
+  else => none
+}
+
+// The commands whose last argument is prose, even in a formula, with the arguments before that one.
+table prose_arguments(command: Str) -> List<Argument>? {
+  "text" or "mbox" or "hbox" or "fbox" or "intertext" => []
+  "emph" or "textbf" or "textit" or "textsc" or "textsl" => []
+  "textrm" or "textsf" or "texttt" or "textup" or "textnormal" => []
+  "makebox" or "framebox" => [:bracketed, :bracketed]
+  "raisebox" => [:braced, :bracketed, :bracketed]
+  "parbox" => [:position, :gap, :position, :braced]
+  else => none
+}
+
+// The commands that print something with no symbols in it.
+const opaque_commands = word_set("""
+  label tag section subsection begin end ref eqref cref Cref autoref pageref url
+  cite citep citet citealp citealt citeauthor citeyear parencite textcite autocite footcite
+  """)
+
+// These are opaque too, and one letter after them needs no braces.
+const fonts = word_set("mathbb mathrm operatorname")
+
+// What stands in for each byte of layout. It's white space that nobody types.
+pub const filler = "\u{c}"
+
+// The text with its preamble and its layout blanked out. Every other byte keeps its place.
+pub fn without_layout(text: Str) -> Text {
+  var kept = filler.repeat(preamble_size(text))
+  while text[kept.size..].find('\\') is some(distance) {
+    kept += text[kept.size..kept.size + distance]
+    kept += if layout_size(text[kept.size..]) is some(size) { filler.repeat(size) } else { `\` }
+  }
+
+  kept + text[kept.size..]
+}
+
+fn preamble_size(text: Str) -> Int {
+  var start = 0
+  for line in text.split('\n') {
+    if line.cut_text(`\begin{document}`) is (before, some(_))
+        and before.count("%") == before.count(`\%`) {
+      return start + before.size
+    }
+
+    start += line.size + 1
+  }
+
+  0
+}
+
+// The name of the command that `text` starts with, and what follows it and any star.
+fn read_command(text: Str) -> (Str, Str) {
+  letters = leading_letters(text[1..])
+  name = if letters.is_empty() { text[1..].first_bytes(1) } else { letters }
+  (name, text[1 + name.size..].trim_prefix("*"))
+}
+
+fn layout_size(text: Str) -> Int? {
+  (command, rest) = read_command(text)
+  if command != "begin" { return text.size - (try skip(rest, try layout_arguments(command))).size }
+  (name, after) = try group(rest, '{', '}')
+  text.size - (try skip(after, try environment_arguments(name))).size
+}
+
+// The size of a command such as \text, as far as the brace that opens its prose.
+pub fn prose_command_size(text: Str) -> Int? {
+  (command, rest) = read_command(text)
+  after = (try skip(rest, try prose_arguments(command))).trim_start_chars(spaces)
+  if after.starts_with(`{`) { text.size - after.size } else { none }
+}
+
+// The main argument of a command such as \cite or \mathbb, and the size of the whole command.
+pub fn read_opaque(text: Str) -> (Str, Int)? {
+  (command, rest) = read_command(text)
+  if not fonts.has(command) and not opaque_commands.has(command) { return none }
+  bare = rest.trim_start_chars(spaces)
+  if fonts.has(command) and bare.get(0) is some('a'..='z' | 'A'..='Z' | '0'..='9') {
+    return (bare[..1], text.size - bare.size + 1)
+  }
+
+  (argument, after) = try group(try skip(rest, [:bracketed, :bracketed]), '{', '}')
+  (argument, text.size - after.size)
+}
+
+// What follows these arguments.
+fn skip(text: Str, arguments: [Argument]) -> Str? {
+  var rest = text
+  for argument in arguments {
+    rest = match argument {
+      :braced => try (group(rest, '{', '}')?.1 else after_command(rest))
+      :length => after_length(rest.trim_start_chars(spaces).trim_prefix("=")) else rest
+      else => match group(rest, '[', ']') {
+        some((inside, after)) if fits(inside, argument) => after
+        else => rest
+      }
+    }
+  }
+
+  rest
+}
+
+// A row of a formula may begin with an interval, as in \\ [a, b].
+fn fits(inside: Str, argument: Argument) -> Bool {
+  match argument {
+    :position => inside is "t" | "b" | "c" | "l" | "r"
+    :gap => after_length(inside) is some(rest) and rest.is_blank()
+    else => true
+  }
+}
+
+// What's inside the brackets that `text` starts with, and what follows them. They have to close
+// within the paragraph, so that a half-typed command doesn't swallow the proof.
+pub fn group(text: Str, open: u8, close: u8) -> (Str, Str)? {
+  rest = text.trim_start_chars(spaces).trim_prefix("\n").trim_start_chars(spaces)
+  if rest.get(0) != open { return none }
+  var depth = 0, at = 1
+  while rest.get(at) is some(byte) {
+    if byte == close and depth == 0 { return (rest[1..at], rest[at + 1..]) }
+    match byte {
+      '{' => depth += 1
+      '}' => depth -= 1
+      '\\' => at += 1
+      '\n' if rest[at + 1..].cut('\n').0.is_blank() => return none
+      else => {}
+    }
+
+    at += 1
+  }
+
+  none
+}
+
+// A length may be named by a command, as in \setlength\parskip or 2\baselineskip.
+fn after_command(text: Str) -> Str? {
+  name = leading_letters(try text.strip_prefix(`\`))
+  if name.is_empty() or notation.letter_commands.has(name) { none } else { text[1 + name.size..] }
+}
+
+const amount = ascii_set(" +-.0123456789")
+const units = word_set("pt pc in bp cm mm dd cc sp em ex mu fill fil")
+
+// What follows a length such as -2pt or "1cm plus 2mm".
+fn after_length(text: Str) -> Str? {
+  var rest = try after_measure(text)
+  for word in ["plus", "minus"] {
+    if rest.trim_start_chars(spaces).strip_prefix(word) is some(stretch) {
+      rest = after_measure(stretch) else rest
+    }
+  }
+
+  rest
+}
+
+fn after_measure(text: Str) -> Str? {
+  rest = text.trim_start_chars(amount)
+  for unit in units {
+    if rest.starts_with(unit) { return rest[unit.size..] }
+  }
+
+  after_command(rest)
+}
