@@ -1,5 +1,7 @@
 // Commands that only space or label the text change nothing that the page finds.
 import ./answers { messages }
+import ./examples
+import ./rules/analysis { analyze }
 
 const escaped = "k was introduced in Case 1, which ended on line 2."
 
@@ -28,4 +30,50 @@ test "a label doesn't hide a definition" {
   expect messages(
     `Fix $n$. Set \begin{equation}\label{eq:c} C = n + 1. \end{equation} Then $C$ is independent of $n$.`
   ) == ["C is called independent of n, but it was built from n: C ← n."]
+}
+
+const layout = `\medskip \smallskip \bigskip \par \noindent \newline \newpage \clearpage \hfill \quad \, \: \\ \\[2pt] \vspace{2mm} \hspace*{1em} \vskip2pt \pagebreak[3] \centering \phantom{x} \item \item[(a)] \label{eq:n} \tag{k} \nonumber \qedhere`.split_text(
+  " "
+).map(it => "{it}")
+
+// These have the places where the reader looks ahead, or behind.
+const delicate: List<Text> = [
+  `Fix $n$. Set \[ C = n + 1 . \] Then $C$ does not depend on $n$ .`,
+  "Let a be a real and b a\nprime. So a divides c.",
+  "Fix n\nCase 1: n is even (E)\nPick k\nCase 2: n is odd\nBy (E), k > 0",
+  `\begin{lemma} Let $p$ be prime. \end{lemma} \begin{proof} Fix $q$. \end{proof} So $p > q$.`,
+]
+
+// The blocks, what's in force at each use and what that use means, and the warnings.
+fn findings(text: Str) -> (List<Text>, List<(Text, Int?, List<Int>)>, List<Text>) {
+  found = analyze(text)
+  uses =
+    found.uses.map(it => (it.mention.name, it.meaning, found.scopes.in_force(it.mention.at.start)))
+  (found.scopes.blocks.map(it => it.title), uses, messages(text))
+}
+
+type Insertions = List<(u16, u8)> where it.size <= 20
+
+test "layout changes nothing, wherever it's put" (pick: u8, insertions: Insertions) {
+  proofs = delicate + examples.all
+  plain = proofs[pick % proofs.size]
+  var words = plain.split_inclusive('\n').flat_map(line => {
+    if line[0] is '#' | '%' { ["{line}"] } else { line.split_inclusive(' ').map(it => "{it}") }
+  })
+
+  for (place, command) in insertions {
+    edit word = words[place % words.size]
+
+    // A blank line, a title or a comment would no longer be one.
+    if word[0] is not '\n' | '#' | '%' { word = "{layout[command % layout.size]} {word}" }
+  }
+
+  expect findings(words.join("")) == findings(plain)
+}
+
+test "each layout command can stand in every gap, or on a line of its own" {
+  (plain, command) = (each(delicate), each(layout))
+  expect findings(plain.replace(" ", " {command} ").replace("\n", " {command}\n{command} "))
+    == findings(plain)
+  expect findings(plain.replace("\n", "\n{command}\n")).1 == findings(plain).1
 }
