@@ -31,10 +31,15 @@ or LaTeX. **Guide** lists the phrases, and the menu under the title has examples
 - **Markup that holds no symbols:** `\mathbb`, `\mathrm` and `\operatorname`, with or without braces;
   citations, references and section titles; lengths, colors and column layouts; and everything
   before `\begin{document}`.
+- **Layout,** which is read as a space wherever it stands: `\medskip`, `\vspace{…}`, `\par`, `\quad`,
+  `\item[(a)]`, `\label{…}`, `\tag{…}` and their like. So `\par` alone doesn't end a sentence.
+- **Headings** count inside `\paragraph{…}`, `\item[…]`, `\textbf{…}` or `\emph{…}`, but not inside
+  `\section{…}` or `{\bf …}`.
 
 Macros aren't expanded. Any other command is taken for a sign, and its arguments are read as usual.
 So `\mathbf{x}` and `\mathfrak{x}` are uses of x, and a rename changes them. A comment is skipped
-only if its `%` starts the line. The full lists are in `latex.stet` and `notation.stet`.
+only if its `%` starts the line or follows layout. The full lists are in `latex.stet` and
+`notation.stet`.
 
 ## The rules, and what's proved
 

@@ -26,6 +26,8 @@ test "a paragraph's title keeps its case's assumption" {
     == ["“n > 0” was assumed in Case 1, which ended on line 1."]
 }
 
+expect messages("Fix x. Suppose~(H) x > 0. By~(H), stop. \\medskip % and y?") == []
+
 test "a label doesn't hide a definition" {
   expect messages(
     `Fix $n$. Set \begin{equation}\label{eq:c} C = n + 1. \end{equation} Then $C$ is independent of $n$.`

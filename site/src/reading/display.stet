@@ -6,7 +6,8 @@ const number_sets = notation.spellings("N ℕ Z ℤ Q ℚ R ℝ C ℂ")
 const small_indices = notation.spellings("_n ₙ _m ₘ _k ₖ _i ᵢ _j ⱼ _0 ₀ _1 ₁ _2 ₂ _3 ₃")
 
 pub fn readable(source: Str) -> Text {
-  var text = "", rest = source
+  printed = latex.without_layout(source)
+  var text = "", rest = printed[..]
   while first_char(rest) is some(char) {
     (shown, size) = if char == '\\' { read_command(rest) } else { ("{char}", char.utf8_size()) }
     if char != '$' { text += shown }
@@ -31,7 +32,7 @@ fn read_command(source: Str) -> (Text, Int) {
   if notation.sign_commands.get(command) is some(sign) { return (sign, command.size + 1) }
   if command is "left" | "right" { return ("", command.size + 1) }
   match source.get(1) else 0 {
-    '(' | ')' | '[' | ']' | ',' | ';' | '!' => ("", 2)
+    '(' | ')' | '[' | ']' => ("", 2)
     '{' | '}' => ("", 1)
     else => (`\`, 1)
   }

@@ -1,14 +1,25 @@
 // LaTeX's markup: which commands the page knows, and how far their arguments reach.
 import ./notation { leading_letters, spaces, word_set }
 
-// Only a braced argument has to be there. A position is one like [t], and a gap one like [2pt].
-type Argument = braced | bracketed | position | gap | length
+// Only a braced argument has to be there. A position is one like [t], a gap one like [2pt], and a
+// marker one like [(a)].
+type Argument = braced | bracketed | position | gap | marker | length
+
+const bare_layout = word_set("""
+  , ; : > ! / quad qquad enspace enskip space thinspace medspace thickspace negthinspace hfil hfill
+  smallskip medskip bigskip smallbreak medbreak bigbreak vfil vfill par newline newpage clearpage
+  break nobreak allowbreak goodbreak indent noindent leavevmode centering raggedright raggedleft
+  strut mathstrut displaystyle textstyle limits nolimits nonumber notag qedhere phantomsection
+  """)
 
 // The commands that only arrange the text, with those of their arguments that aren't text. So the
 // last argument of \multicolumn{2}{c}{…} is left to be read.
 table layout_arguments(command: Str) -> List<Argument>? {
   `\` => [:gap]
   "hspace" or "vspace" or "mspace" or "addvspace" or "cline" => [:braced]
+  "phantom" or "hphantom" or "vphantom" or "tag" or "index" => [:braced]
+  "label" or "chapter" or "section" or "subsection" or "subsubsection" => [:bracketed, :braced]
+  "item" or "linebreak" or "nolinebreak" or "pagebreak" or "nopagebreak" => [:marker]
   "kern" or "mkern" or "hskip" or "vskip" or "mskip" => [:length]
   "parindent" or "parskip" or "itemsep" or "arraycolsep" => [:length]
   "setlength" or "addtolength" or "multicolumn" or "resizebox" => [:braced, :braced]
@@ -40,7 +51,7 @@ table prose_arguments(command: Str) -> List<Argument>? {
 
 // The commands that print something with no symbols in it.
 const opaque_commands = word_set("""
-  label tag section subsection begin end ref eqref cref Cref autoref pageref url
+  begin end ref eqref cref Cref autoref pageref url
   cite citep citet citealp citealt citeauthor citeyear parencite textcite autocite footcite
   """)
 
@@ -79,14 +90,24 @@ fn preamble_size(text: Str) -> Int {
 fn read_command(text: Str) -> (Str, Str) {
   letters = leading_letters(text[1..])
   name = if letters.is_empty() { text[1..].first_bytes(1) } else { letters }
-  (name, text[1 + name.size..].trim_prefix("*"))
+  rest = text[1 + name.size..]
+  (name, if name == letters or name == `\` { rest.trim_prefix("*") } else { rest })
 }
 
+// The size of a layout command, with any comment that follows it.
 fn layout_size(text: Str) -> Int? {
+  after = try after_layout(text)
+  has_comment = after.trim_start_chars(spaces).starts_with("%")
+  text.size - after.size + (if has_comment { after.cut('\n').0.size } else { 0 })
+}
+
+fn after_layout(text: Str) -> Str? {
   (command, rest) = read_command(text)
-  if command != "begin" { return text.size - (try skip(rest, try layout_arguments(command))).size }
-  (name, after) = try group(rest, '{', '}')
-  text.size - (try skip(after, try environment_arguments(name))).size
+  if bare_layout.has(command) { return rest }
+  if command == "item" and title_command_size(text) is not none { return none }
+  if command != "begin" { return skip(rest, try layout_arguments(command)) }
+  (name, after) = try group(rest, '{')
+  skip(after, try environment_arguments(name))
 }
 
 // The size of a command such as \text, as far as the brace that opens its prose.
@@ -94,6 +115,18 @@ pub fn prose_command_size(text: Str) -> Int? {
   (command, rest) = read_command(text)
   after = (try skip(rest, try prose_arguments(command))).trim_start_chars(spaces)
   if after.starts_with(`{`) { text.size - after.size } else { none }
+}
+
+// The same for \paragraph{…} or \item[…], whose prose may be a heading.
+pub fn title_command_size(text: Str) -> Int? {
+  (command, rest) = read_command(text)
+  is_title = match command {
+    "paragraph" | "subparagraph" => group(rest, '{') is not none
+    "item" => group(rest, '[') is some((inside, _)) and not fits(inside, :marker)
+    else => false
+  }
+
+  if is_title { text.size - rest.trim_start().size } else { none }
 }
 
 // The main argument of a command such as \cite or \mathbb, and the size of the whole command.
@@ -105,7 +138,7 @@ pub fn read_opaque(text: Str) -> (Str, Int)? {
     return (bare[..1], text.size - bare.size + 1)
   }
 
-  (argument, after) = try group(try skip(rest, [:bracketed, :bracketed]), '{', '}')
+  (argument, after) = try group(try skip(rest, [:bracketed, :bracketed]), '{')
   (argument, text.size - after.size)
 }
 
@@ -114,9 +147,9 @@ fn skip(text: Str, arguments: [Argument]) -> Str? {
   var rest = text
   for argument in arguments {
     rest = match argument {
-      :braced => try (group(rest, '{', '}')?.1 else after_command(rest))
+      :braced => try (group(rest, '{')?.1 else after_command(rest))
       :length => after_length(rest.trim_start_chars(spaces).trim_prefix("=")) else rest
-      else => match group(rest, '[', ']') {
+      else => match group(rest, '[') {
         some((inside, after)) if fits(inside, argument) => after
         else => rest
       }
@@ -131,15 +164,18 @@ fn fits(inside: Str, argument: Argument) -> Bool {
   match argument {
     :position => inside is "t" | "b" | "c" | "l" | "r"
     :gap => after_length(inside) is some(rest) and rest.is_blank()
+    :marker => inside == `$\bullet$`
+      or (leading_letters(inside).size <= 4 and not [" ", "~", "$", `\(`].any(it => inside.contains(it)))
     else => true
   }
 }
 
 // What's inside the brackets that `text` starts with, and what follows them. They have to close
 // within the paragraph, so that a half-typed command doesn't swallow the proof.
-pub fn group(text: Str, open: u8, close: u8) -> (Str, Str)? {
+pub fn group(text: Str, open: u8) -> (Str, Str)? {
   rest = text.trim_start_chars(spaces).trim_prefix("\n").trim_start_chars(spaces)
   if rest.get(0) != open { return none }
+  close: u8 = if open == '[' { ']' } else { '}' }
   var depth = 0, at = 1
   while rest.get(at) is some(byte) {
     if byte == close and depth == 0 { return (rest[1..at], rest[at + 1..]) }

@@ -1,4 +1,5 @@
 // Outside dollar signs, a few letters may be a word ("a", "by") or symbols ("a", "ax + by").
+import ./latex
 import ./notation { first_char, leading_letters, word_set }
 
 // What comes just before the letters.
@@ -39,8 +40,7 @@ pub fn are_symbols(letters: Str, before: Before, after: Str) -> Bool {
 }
 
 fn is_article(before: Before, after: Str) -> Bool {
-  if not after.starts_with(" ") and not after.starts_with("\n") { return false }
-  rest = after[1..].trim_start_chars(spaces)
+  rest = after_gap(after) else return false
   next = first_char(rest) else return false
   if next is '\n' | '|' | ':' or is_relation(next) or is_operator(next) { return false }
   if rest.strip_prefix(`\`) is some(command) {
@@ -56,3 +56,11 @@ fn is_article(before: Before, after: Str) -> Bool {
 }
 
 const spaces = ascii_set(" ")
+
+// What follows the space after a word, if there's one. Any layout there is part of that space.
+fn after_gap(text: Str) -> Str? {
+  rest = text.trim_start()
+  gap = text[..text.size - rest.size]
+  if gap.contains(latex.filler) { return if gap.contains("\n\n") { none } else { rest } }
+  if text.get(0) is some(' ' | '\n') { text[1..].trim_start_chars(spaces) } else { none }
+}

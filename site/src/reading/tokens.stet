@@ -40,8 +40,8 @@ const sentence_openers = word_set("""
   So Hence Thus Therefore Since By For There This The We Now If Proof Theorem Lemma Claim QED
   """)
 
-// The argument of \text{…} or \emph{…}: where its closing brace is, and what `is_math` was outside.
-type ProseGroup { end: Int, was_math: Bool }
+// The argument of \text{…} or \paragraph{…}: where it closes, and what `is_math` was outside.
+type ProseGroup { end: Int, was_math: Bool, is_title: Bool }
 
 type Scanner {
   source: Str,
@@ -70,7 +70,7 @@ fn Scanner.add(edit self, kind: Kind, text: Str, size: Int) {
   @at += size
 }
 
-const bullets = ascii_set("#*- ")
+const bullets = ascii_set_where(c => "#*- {latex.filler}".has(c))
 
 // The size of the aside, or of Markdown's bullet or stars, that `rest` starts with.
 fn Scanner.decoration_size(self, rest: Str) -> Int {
@@ -90,7 +90,7 @@ fn Scanner.scan(edit self, char: Char, rest: Str) {
   match char {
     '\n' => @scan_line_break(rest[1..])
     _ if rest.starts_with(latex.filler) => @at += 1
-    '}' if @groups.last()?.end == @at => @close_group()
+    '}' | ']' if @groups.last()?.end == @at => @close_group()
     ' ' | '\t' | '\r' | '~' | '&' | '\u{a0}' | '"' | '“' | '”' | '`' => @at += char.utf8_size()
     '\'' | '’' => @at += char.utf8_size() + leading_letters(rest[char.utf8_size()..]).size
     '$' => @switch_math(not @is_math, if rest.starts_with("$$") { 2 } else { 1 })
@@ -199,7 +199,7 @@ fn Scanner.scan_command(edit self, rest: Str) {
     match rest.get(1) else 0 {
       '(' | '[' => @switch_math(true, 2)
       ')' | ']' => @switch_math(false, 2)
-      ',' | ';' | '!' | '$' => @at += 2
+      '$' => @at += 2
       else => @at += 1
     }
   } else if notation.sign_commands.get(command) is some(sign) {
@@ -207,26 +207,31 @@ fn Scanner.scan_command(edit self, rest: Str) {
   } else if latex.read_opaque(rest) is some((argument, whole_size)) {
     @scan_opaque(command, argument, whole_size)
   } else if latex.prose_command_size(rest) is some(brace) {
-    @open_group(rest, brace)
+    @open_group(rest, brace, is_title: false)
+  } else if latex.title_command_size(rest) is some(brace) {
+    @add(:stop, "", 0)
+    @open_group(rest, brace, is_title: true)
   } else if command is "qed" | "square" | "blacksquare" {
     @add(:word, "qed", size)
-  } else if command is "left" | "right" | "quad" | "qquad" | "item" | "noindent" {
+  } else if command is "left" | "right" {
     @at += size
   } else {
     @add(:standard, command, size)
   }
 }
 
-fn Scanner.open_group(edit self, rest: Str, brace: Int) {
-  if latex.group(rest[brace..], '{', '}') is some((inside, _)) {
-    @groups.push(ProseGroup { end: @at + brace + 1 + inside.size, was_math: @is_math })
+fn Scanner.open_group(edit self, rest: Str, brace: Int, is_title: Bool) {
+  if latex.group(rest[brace..], rest[brace]) is some((inside, _)) {
+    @groups.push(ProseGroup { end: @at + brace + 1 + inside.size, was_math: @is_math, is_title })
   }
 
   @switch_math(false, brace + 1)
 }
 
+// A title is a sentence by itself, unless a colon joins it to what follows.
 fn Scanner.close_group(edit self) {
   group = @groups.pop() else panic("a group is open")
+  if group.is_title and @tokens.last()?.kind != some(:punctuation) { @add(:stop, "", 0) }
   @switch_math(group.was_math, 1)
 }
 
@@ -247,7 +252,7 @@ fn Scanner.scan_opaque(edit self, command: Str, argument: Str, size: Int) {
 
 fn Scanner.scan_label(edit self, rest: Str) -> Bool {
   if @is_math or not rest.starts_with("(") { return false }
-  if @at > 0 and not @text[@at - 1].is_space() { return false }
+  if @at > 0 and not @text[@at - 1].is_space() and @text[@at - 1] != '~' { return false }
   (inside, some(_)) = rest[1..].first_bytes(8).cut(')') else return false
   is_code = not inside.is_empty() and inside.bytes.all(c => c is 'A'..='Z' | '0'..='9' | '*')
   is_item = inside is "†" | "a" | "b" | "c" | "d" | "i" | "ii" | "iii" | "iv"

@@ -5,6 +5,7 @@ import ../reading/display
 import ../reading/drafts { Draft }
 import ../reading/dummies
 import ../reading/introductions
+import ../reading/latex
 import ../reading/sentences { Run, Sentence }
 import ./dependence { Graph }
 import ./scopes { Binding, Mention, Scopes }
@@ -21,6 +22,7 @@ pub type Analysis {
   pub readonly uses: List<Use>,
   pub readonly graph: Graph,
   line_starts: List<Int>,
+  without_layout: Text,
 }
   // A symbol that's introduced inside a case is unknown outside it.
   claim every use in @uses {
@@ -49,6 +51,7 @@ pub fn analyze(text: Str) -> Analysis {
     uses,
     graph,
     line_starts: line_starts(text),
+    without_layout: latex.without_layout(text),
   }
 }
 
@@ -153,9 +156,12 @@ pub fn Analysis.line_of(self, offset: Int) -> Int {
   @line_starts.partition_point(start => start <= offset)
 }
 
-// The last line of a span that has any writing on it.
+// The last line of a span that has any writing on it. The \textbf{ before the next heading is none.
 pub fn Analysis.last_line_of(self, span: Span) -> Int {
-  @line_of(@text.first_bytes(span.end).trim_end().size)
+  line_start = @line_starts[@line_of(span.end) - 1]
+  next = @sentences.get(@sentences.partition_point(it => it.span.end <= line_start))
+  end = if next?.span.start == span.end { line_start } else { span.end }
+  @line_of(@without_layout.first_bytes(end).trim_end().size)
 }
 
 pub fn Analysis.quote(self, span: Span) -> Text { display.readable(@text[span.start..span.end]) }
