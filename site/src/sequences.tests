@@ -1,0 +1,46 @@
+// A sequence, and the terms of it that were introduced by themselves.
+import ./answers { messages, renamed }
+
+const doubling = `Fix $n$. Set $x_0 = n$. Define $x_{k+1} = 2x_k$ for $k \ge 0$. Set $C = x_5$. Then $C$ is independent of $n$.`
+const built = "C is called independent of n, but it was built from n:"
+
+test "a recursive sequence is built from its starting term" {
+  expect messages(doubling) == ["{built} C ← x ← x₀ ← n."]
+  expect messages(doubling.replace("x_5", "x_0")) == ["{built} C ← x₀ ← n."]
+}
+
+test "a starting term is renamed with its sequence, and never apart from it" {
+  text = each(doubling, doubling.replace("x_5", "x_0"))
+  expect renamed(text, "x", "y") == text.replace("x_", "y_")
+  expect renamed(text, "x₀", each("a", "y_0", "x_1"))
+    == "x₀ is a starting term of the x of line 1, and can't be renamed apart from it."
+}
+
+test "a starting term may follow the recursion in its sentence" {
+  link = each(" and", ", where", ", with", ", and set")
+  text = "Fix n. Define x_\{k+1} = 2x_k{link} x_0 = n. Set C = x_5. So C is independent of n."
+  expect messages(text) is [message] and message.starts_with(built)
+  expect renamed(text, "x", "y") == text.replace("x_", "y_")
+}
+
+test "a rename neither gives a sequence a starting term nor takes one away" {
+  gains = "With that name, a sequence would gain a starting term."
+  expect renamed(`Set b = 1. Define x_{k+1} = 2x_k.`, "b", "x_0") == gains
+  expect renamed(`Set y_0 = 1. Define x_{k+1} = 2x_k.`, "x", "y") == gains
+  expect renamed(`Set x_0 = 1 and y_0 = 2. Define x_{k+1} = 2x_k.`, "x", "y")
+    .ends_with("would capture the other.")
+  expect renamed(`Set x_0 = 1. Case 1. Set x_{k+1} = x_k. Case 2. Set x_{k+1} = 2x_k.`, "x", "y")
+    .ends_with("can't be renamed apart from it.")
+}
+
+test "the limit of a sequence isn't its starting term" {
+  text = "Fix x_0. Let (x_n) be a sequence with x_n → x_0 and x_k > 0 for all k."
+  expect renamed(text, "x₀", "p") == text.replace("x_0", "p")
+}
+
+test "terms that are listed with dots are one sequence" {
+  terms = each("x_1, ..., x_n", "x_1, x_2, ..., x_n", "x_1, x_2, ...", "x_1, ..., x_5")
+  text = "Fix n. Let {terms} be reals. Then x_1 < x_3."
+  expect messages(text) == []
+  expect renamed(text, "x", "y") == text.replace("x_", "y_")
+}
