@@ -44,3 +44,46 @@ test "terms that are listed with dots are one sequence" {
   expect messages(text) == []
   expect renamed(text, "x", "y") == text.replace("x_", "y_")
 }
+
+// How one of the first three terms is set before the sequence is defined.
+type Start = unset | constant | from_n | from_n_in_ended_case
+
+const recursions: List<Text> = [
+  `Define $x_{k+1} = 2x_k$ for $k \ge 2$.`,
+  `Set x_k = x_{k-1} + x_{k-2}.`,
+  `Let $(x_k)$ be defined by $x_{k+1} = x_k^2$.`,
+  `Let $x_{k+1}$ be the least prime above $x_k$.`,
+  `Choose $x_{k+1} > x_k$.`,
+  `Put $x_k = \sum_{j < k} x_j$.`,
+]
+
+test "dependence and renames agree with a plain model of a sequence" (
+  first: (Start, Start, Start),
+  recursion: u8?,
+  pick: u8,
+) {
+  starts = [first.0, first.1, first.2, :unset]
+  var opening = "Fix n."
+  for i, start in starts {
+    opening += match start {
+      :unset => ""
+      :constant => " Set x_{i} = 1."
+      :from_n => " Set x_{i} = n."
+      :from_n_in_ended_case => " Case 1. Set @_{i} = n. This ends the case."
+    }
+  }
+
+  definition = if recursion is some(it) { recursions[it % recursions.size] } else { "Set x_k = k." }
+  used = pick % starts.size
+  ending = "Set C = x_{used}. Then C is independent of n."
+  text = "{opening} {definition} {ending}".replace("@", "x")
+
+  is_recursive = recursion is not none
+  is_own_term = starts[used] is :constant | :from_n
+  uses_n = if is_own_term { starts[used] == :from_n } else { is_recursive and starts.has(:from_n) }
+  expect messages(text).map(it => it.starts_with(built)) == if uses_n { [true] } else { [] }
+
+  parts = [(opening, is_recursive), (definition, true), (ending, is_recursive or not is_own_term)]
+  expected = parts.map(((part, changes)) => if changes { part.replace("x_", "y_") } else { part })
+  expect renamed(text, "x", "y") == expected.join(" ").replace("@", "x")
+}

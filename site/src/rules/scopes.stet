@@ -37,8 +37,10 @@ pub data Binding {
   ingredients: List<Mention> = [],
 }
 
+fn Binding.is_called(self, name: Str) -> Bool { @name == name or @aliases.has(name) }
+
 pub fn Binding.answers_to(self, mention: Mention) -> Bool {
-  @name == mention.name or @aliases.has(mention.name) or (@is_family and @name == mention.stem)
+  @is_called(mention.name) or (@is_family and @name == mention.stem)
 }
 
 fn Binding.is_meant_by(self, mention: Mention) -> Bool {
@@ -112,6 +114,13 @@ pub fn Scopes.meaning(self, mention: Mention) -> Int? {
   claim every id in 0..@bindings.size {
     if @bindings[id].scope.has(offset) and @bindings[id].answers_to(mention) {
       result is some(found) and found >= id
+    }
+  }
+
+  // Whatever is in force keeps its name, unless something newer has that very name.
+  claim every id in 0..@bindings.size {
+    if @bindings[id].scope.has(offset) and @bindings[id].is_called(mention.name) {
+      result is some(found) and found >= id and @bindings[found].is_called(mention.name)
     }
   }
 
