@@ -94,6 +94,13 @@ The brief leaves these open.
   "since", as "the assumption of Case 1", or as the induction hypothesis. A silent use isn't seen.
 - A value depends on what its introducing phrase mentions, even if that cancels, as in C = n − n. A
   later "suppose C > n" adds nothing.
+- A term that was introduced by itself, such as x₀, keeps its meaning when the sequence x is
+  introduced. Terms that are listed with dots, as in x₁, x₂, …, xₙ, are all one sequence.
+- A sequence is defined from its own terms if its phrase gives one term by an equation in another,
+  or steps from one index to the next. It's then built from each term that was introduced by itself
+  and is in force by the end of that sentence. A term that's set in a later sentence doesn't count.
+- Those starting terms are renamed with the sequence. A rename that would part one from a sequence,
+  or give a sequence a new one, is refused. So is renaming either of two sequences that share one.
 - The C that a theorem says exists isn't in force in that theorem's proof.
 - A rename is also refused if two symbols of one name would be in force together, even though no
   use is captured yet.

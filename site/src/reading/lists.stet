@@ -126,3 +126,24 @@ pub fn plain_list(sentence: Sentence, from: Int) -> (List<Int>, Int) {
 
   (symbols, end)
 }
+
+// The terms of "x₁, x₂, …, xₙ", if they start at `symbol`.
+pub fn dotted_terms(sentence: Sentence, symbol: Int) -> Run? {
+  var to = head_at(sentence, symbol).to, has_dots = false
+  while sentence.text(to) == "," {
+    if sentence.text(to + 1) == "…" {
+      (to, has_dots) = (to + 2, true)
+    } else if sentence.stem(to + 1) == sentence.stem(symbol) and is_term(sentence, symbol) {
+      to = head_at(sentence, to + 1).to
+    } else {
+      break
+    }
+  }
+
+  if has_dots { Run { from: symbol, to } } else { none }
+}
+
+// Whether the symbol at `i` has a number or an index.
+pub fn is_term(sentence: Sentence, i: Int) -> Bool {
+  sentence.text(i + 1) == "_" or notation.is_term_of(sentence.text(i), sentence.stem(i))
+}

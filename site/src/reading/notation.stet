@@ -58,6 +58,12 @@ pub fn read_name(text: Str) -> Name? {
   name
 }
 
+// Whether this is a numbered term of a sequence, as x₀ is of x.
+pub fn is_term_of(name: Str, sequence: Str) -> Bool {
+  number = name.strip_prefix(sequence) else return false
+  not number.is_empty() and number.char_list().all(char => char is '₀'..='₉')
+}
+
 fn read_letter(text: Str) -> (Text, Int)? {
   if text.strip_prefix(`\`) is some(rest) {
     command = leading_letters(rest)

@@ -5,6 +5,7 @@ import ./drafts { Condition, Draft }
 import ./independence
 import ./lists { Item }
 import ./sentences { Run, Sentence }
+import ./notation
 
 // A phrase that introduces a list. `context` is any more of the sentence that constrains a choice.
 pub data Phrase { run: Run, listing: lists.Listing, context: Run }
@@ -48,10 +49,20 @@ pub fn draft(
     .filter(i => sentence.text(i) != sentence.text(symbol) or (is_assignment and i != symbol))
     .map(i => sentence.mention(i))
 
-  // "Let x₁, …, xₙ be" introduces the whole sequence x.
-  if sentence.says(item.head.to, ", …") {
+  // "Let x₁, …, xₙ be" introduces the whole sequence x, at its first term.
+  earlier = phrase.listing.items.map(it => it.head.from).filter(i => i < symbol)
+  if earlier.any(i => lists.dotted_terms(sentence, i) is some(terms) and terms.has(symbol)) {
+    made.condition = :unless_in_force
+  } else if lists.dotted_terms(sentence, symbol) is some(terms) {
+    listed = sentence.names_in(terms).map(i => sentence.mention(i))
     made.binding.name = made.mention.stem
     made.binding.is_family = true
+    made.binding.aliases = listed.filter(it => it.stem == made.mention.stem).map(it => it.name)
+    made.binding.ingredients += listed.filter(it => it.stem != made.mention.stem)
+  }
+
+  if is_recursion(sentence, used.filter(i => sentence.stem(i) == made.binding.name)) {
+    made.binding.recursion = sentence.span
   }
 
   // In "set n = n + 1", the second n is still the old one. A sequence may refer to itself.
@@ -61,6 +72,19 @@ pub fn draft(
   }
 
   made
+}
+
+// Whether a sequence's terms are tied to each other, by an equation or by a step as from k to
+// k + 1. "Let (xₖ) be a sequence with xₖ → x₀" does neither.
+fn is_recursion(sentence: Sentence, mentions: [Int]) -> Bool {
+  terms = mentions.filter(i => lists.is_term(sentence, i))
+  indexed = terms.filter(i => sentence.text(i + 1) == "_").map(i => lists.head_at(sentence, i))
+  indexed.any(head => {
+    value = Run { from: head.to, to: clauses.formula_end(sentence, head.to) }
+    is_step = sentence.tokens[head.from..head.to].any(token => token.text is "+" | "-" | "−")
+    (is_step and indexed.size > 1)
+      or (sentence.text(head.to) == "=" and terms.any(i => value.has(i)))
+  })
 }
 
 fn is_family(sentence: Sentence, item: Item) -> Bool {
@@ -73,7 +97,10 @@ fn is_family(sentence: Sentence, item: Item) -> Bool {
 fn ingredients(sentence: Sentence, phrase: Phrase, item: Item, role: Role) -> List<Int> {
   if is_equation(sentence, item) {
     remark = sentence.seek(item.head.to, i => starts_remark(sentence, i))
-    cases = if sentence.word(phrase.listing.condition.from) is "for" | "with" {
+    link = phrase.listing.condition.from
+    gives_start = sentence.word(link) == "where"
+      and notation.is_term_of(sentence.text(link + 1), sentence.text(item.head.from))
+    cases = if gives_start or sentence.word(link) is "for" | "with" {
       sentence.names_in(phrase.listing.condition)
     } else {
       []

@@ -79,6 +79,10 @@ pub fn Sentence.word(self, i: Int) -> Str {
   if @kind(i) == :word { @text(i) } else { "" }
 }
 
+pub fn Sentence.stem(self, i: Int) -> Str {
+  if @kind(i) == :name { @tokens[i].stem } else { "" }
+}
+
 pub fn Sentence.size(self) -> Int { @tokens.size }
 
 // Whether a token follows the one before it with no space between them.

@@ -69,7 +69,8 @@ fn mentions(all: [Sentence]) -> List<Mention> {
 }
 
 fn graph_of(scopes: Scopes) -> Graph {
-  // The graph has every lasting symbol that a definition mentions, and nothing that it doesn't.
+  // The graph has every lasting symbol that a definition mentions, each sequence's starting terms,
+  // and nothing else.
   claim every id in 0..scopes.bindings.size {
     every mention in scopes.bindings[id].ingredients {
       if scopes.meaning(mention) is some(other) and scopes.bindings[other].role != :bound {
@@ -79,13 +80,18 @@ fn graph_of(scopes: Scopes) -> Graph {
   }
 
   claim every id in 0..scopes.bindings.size {
+    every term in scopes.starting_terms(id) { result.mentions(id, term) }
+  }
+
+  claim every id in 0..scopes.bindings.size {
     every other in result.ingredients[id] {
-      any mention in scopes.bindings[id].ingredients { scopes.meaning(mention) == other }
+      scopes.starting_terms(id).has(other) or any mention in scopes.bindings[id].ingredients { scopes.meaning(mention) == other }
     }
   }
 
-  ingredients = scopes.bindings.map(symbol => {
-    symbol.ingredients.filter_map(mention => ingredient(scopes, symbol, mention))
+  ingredients = List.filled_by(scopes.bindings.size, id => {
+    symbol = scopes.bindings[id]
+    symbol.ingredients.filter_map(mention => ingredient(scopes, symbol, mention)) + scopes.starting_terms(id)
   })
 
   Graph { ingredients }
@@ -159,8 +165,9 @@ pub fn Analysis.line_of(self, offset: Int) -> Int {
 // The last line of a span that has any writing on it. The \textbf{ before the next heading is none.
 pub fn Analysis.last_line_of(self, span: Span) -> Int {
   line_start = @line_starts[@line_of(span.end) - 1]
-  next = @sentences.get(@sentences.partition_point(it => it.span.end <= line_start))
-  end = if next?.span.start == span.end { line_start } else { span.end }
+  first = @sentences.partition_point(it => it.span.end <= line_start)
+  misses_line = first < @sentences.size and @sentences[first].span.start == span.end
+  end = if misses_line { line_start } else { span.end }
   @line_of(@without_layout.first_bytes(end).trim_end().size)
 }
 

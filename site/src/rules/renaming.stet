@@ -11,6 +11,8 @@ pub type Refusal =
   | needs_plain_letter
   | clashes(other: Int)
   | captures(at: Span)
+  | separates(term: Int, sequence: Int)
+  | gains_term
   | misread
 
 // Gives the renamed proof.
@@ -28,10 +30,13 @@ pub fn rename(before: Analysis, id: Int, typed: Str) -> Analysis {
   claim if succeeds {
     every i in 0..before.uses.size {
       result.uses[i].meaning == before.uses[i].meaning
-        and (before.uses[i].meaning == id
+        and (is_use_of(before.uses[i], renamed_with(before, id))
           or result.uses[i].mention.name == before.uses[i].mention.name)
     }
   }
+
+  // No sequence gains or loses a starting term.
+  claim if succeeds { all_starting_terms(result) == all_starting_terms(before) }
 
   claim if succeeds {
     notation.read_name(spelling(typed))?.full == result.binding(id).name
@@ -44,15 +49,38 @@ pub fn rename(before: Analysis, id: Int, typed: Str) -> Analysis {
 
   after = analyze(edits.apply(before.text, edits_for(before, id, written)))
   if after.uses.size != before.uses.size { fail Refusal.misread }
+  together = renamed_with(before, id)
   for i, was in before.uses {
     now = after.uses[i]
-    if now.meaning == id and was.meaning != id { fail Refusal.captures(was.mention.at) }
+    if is_use_of(now, together) and not is_use_of(was, together) {
+      fail Refusal.captures(was.mention.at)
+    }
+
     if now.meaning != was.meaning { fail Refusal.misread }
-    if was.meaning != id and now.mention.name != was.mention.name { fail Refusal.misread }
+    if not is_use_of(was, together) and now.mention.name != was.mention.name {
+      fail Refusal.misread
+    }
   }
 
   if after.binding(id).name != name.full { fail Refusal.misread }
+  if after.scopes.bindings.size != before.scopes.bindings.size { fail Refusal.misread }
+  if all_starting_terms(after) != all_starting_terms(before) { fail Refusal.gains_term }
   after
+}
+
+// The symbol, and its starting terms if it's a sequence.
+fn renamed_with(before: Analysis, id: Int) -> List<Int> { [id] + before.scopes.starting_terms(id) }
+
+fn is_use_of(use: Use, symbols: [Int]) -> Bool { use.meaning is some(id) and symbols.has(id) }
+
+// The uses that a rename changes.
+pub fn changed_uses(before: Analysis, id: Int) -> List<Use> {
+  together = renamed_with(before, id)
+  before.uses.filter(use => is_use_of(use, together))
+}
+
+fn all_starting_terms(found: Analysis) -> List<List<Int>> {
+  List.filled_by(found.scopes.bindings.size, id => found.scopes.starting_terms(id))
 }
 
 const wrapping = ascii_set(" $")
@@ -63,27 +91,39 @@ fn check_name(before: Analysis, id: Int, name: Name) {
   symbol = before.binding(id)
   if name.full == symbol.name { fail Refusal.same_name }
 
-  has_suffixes = before.uses_of(id).any(use => {
+  together = renamed_with(before, id)
+  for sequence, terms in all_starting_terms(before) {
+    term = terms.first_where(it => together.has(it)) else continue
+    if sequence != id { fail Refusal.separates(term, sequence) }
+  }
+
+  has_suffixes = changed_uses(before, id).any(use => {
     use.mention.name != symbol.name or before.text.get(use.mention.at.end) == '_'
   })
 
   if has_suffixes and name.full != name.stem { fail Refusal.needs_plain_letter }
 
   // Even if no use is captured today, the next sentence couldn't tell the two apart.
-  rival = before.scopes.bindings.find_where(
-    it => it.name == name.full and it.scope.overlaps(symbol.scope)
-  )
-  if rival is some(other) { fail Refusal.clashes(other) }
+  for changed in together.map(it => before.binding(it)) {
+    new_name = name.full + changed.name.trim_prefix(symbol.name)
+    rival = before.scopes.bindings.find_where(
+      it => it.name == new_name and it.scope.overlaps(changed.scope)
+    )
+    if rival is some(other) { fail Refusal.clashes(other) }
+  }
 }
 
 fn edits_for(before: Analysis, id: Int, written: Str) -> List<Edit> {
-  spec own = before.uses.filter(use => use.meaning == id)
+  spec own = before.uses.filter(use => {
+    use.meaning is some(meant) and (meant == id or before.scopes.starting_terms(id).has(meant))
+  })
+
   claim result.size == own.size
   claim every i in 0..own.size {
     result[i].at == own[i].mention.at or result[i].at == own[i].mention.stem_at
   }
 
-  before.uses_of(id).map(use => {
+  changed_uses(before, id).map(use => {
     // Renaming the sequence a turns a₁ into b₁.
     at = if use.mention.name == before.binding(id).name {
       use.mention.at
@@ -120,6 +160,11 @@ pub fn Refusal.explain(self, before: Analysis, id: Int) -> Text {
       "The {rival.name} of line {before.line_of(rival.at.start)} is in force together with {name}, so one would capture the other."
     }
     :captures(at) => "That would capture the {before.quote(at)} on line {before.line_of(at.start)}, which isn't this symbol."
+    :separates(term, sequence) => {
+      whole = before.binding(sequence)
+      "{before.binding(term).name} is a starting term of the {whole.name} of line {before.line_of(whole.at.start)}, and can't be renamed apart from it."
+    }
+    :gains_term => "With that name, a sequence would gain a starting term."
     :misread => "With that name the text would be read differently. Try another, or put {name} between dollar signs."
   }
 }

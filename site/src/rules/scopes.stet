@@ -1,4 +1,5 @@
 // Where each symbol and assumption is in force, and what a name means at each place.
+import ../reading/notation
 import ./span { Span, forever }
 
 pub type BlockKind = theorem | argument | case | supposition
@@ -29,12 +30,14 @@ pub data Binding {
   phrase: Span,
   // Where it's in force. This starts before `at` in "n = 2k for some k".
   scope: Span,
-  // The other ways to cite an assumption, such as its label.
+  // Its other names, such as an assumption's label, or the x₁ of "let x₁, …, xₙ be".
   aliases: List<Text> = [],
   // A sequence a also answers to a₁, and a function f to f′.
   is_family: Bool = false,
   // The symbols that its definition mentions.
   ingredients: List<Mention> = [],
+  // The sentence that defines it, if it's a sequence that's defined from its own terms.
+  recursion: Span? = none,
 }
 
 fn Binding.is_called(self, name: Str) -> Bool { @name == name or @aliases.has(name) }
@@ -43,9 +46,7 @@ pub fn Binding.answers_to(self, mention: Mention) -> Bool {
   @is_called(mention.name) or (@is_family and @name == mention.stem)
 }
 
-fn Binding.is_meant_by(self, mention: Mention) -> Bool {
-  (@scope.has(mention.at.start) or @at.start == mention.at.start) and @answers_to(mention)
-}
+fn Binding.is_known_at(self, offset: Int) -> Bool { @scope.has(offset) or @at.start == offset }
 
 // A binding is known by its position in `bindings`.
 pub type Scopes { pub readonly blocks: List<Block>, pub readonly bindings: List<Binding> }
@@ -96,6 +97,7 @@ pub fn Scopes.introduce(edit self, take binding: Binding) {
 }
 
 // The binding that a mention stands for. Of several with its name, the newest hides the others.
+// A family only answers for a member that has no binding of its own.
 pub fn Scopes.meaning(self, mention: Mention) -> Int? {
   spec offset = mention.at.start
   claim if result is some(id) {
@@ -113,7 +115,7 @@ pub fn Scopes.meaning(self, mention: Mention) -> Int? {
 
   claim every id in 0..@bindings.size {
     if @bindings[id].scope.has(offset) and @bindings[id].answers_to(mention) {
-      result is some(found) and found >= id
+      result is some(found) and (found >= id or @bindings[found].is_called(mention.name))
     }
   }
 
@@ -124,7 +126,28 @@ pub fn Scopes.meaning(self, mention: Mention) -> Int? {
     }
   }
 
-  @bindings.find_last_where(binding => binding.is_meant_by(mention))
+  @bindings.find_last_where(it => it.is_known_at(mention.at.start) and it.is_called(mention.name))
+    else @bindings.find_last_where(
+      it => it.is_known_at(mention.at.start) and it.answers_to(mention)
+    )
+}
+
+// The terms that a recursive sequence starts from, such as the x₀ of x. Each was introduced by
+// itself, and is in force by the end of the recursion's sentence.
+pub fn Scopes.starting_terms(self, id: Int) -> List<Int> {
+  sequence = @bindings[id]
+  recursion = sequence.recursion else return []
+  var newest = Map<Text, Int>()
+  for other, term in @bindings {
+    if term.at.start < recursion.end
+        and term.role != :bound
+        and term.scope.overlaps(sequence.scope)
+        and notation.is_term_of(term.name, sequence.name) {
+      newest[term.name] = other
+    }
+  }
+
+  newest.values()
 }
 
 // The bindings that are in force at a place, oldest first.

@@ -69,3 +69,21 @@ test "a burst of typing is undone as one step" {
   tab.click("Undo")
   expect tab.value("Proof") == "Fix n. "
 }
+
+test "a sequence is renamed with its starting term, which can't be renamed alone" {
+  tab = open_with("Set x_0 = 1. Double x_0\nDefine x_\{k+1} = 2x_k. Double x_5")
+  go_to_line(tab, 1)
+  tab.press("f2")
+  tab.type("New name", "b")
+  expect tab.has_text(css("dialog .alert"), "can't be renamed apart")
+    and tab.is_disabled("Rename it")
+  tab.click("Cancel")
+
+  go_to_line(tab, 2)
+  expect tab.texts(css(".symbol-card .facts")).has("depends on x₀")
+  tab.press("f2")
+  expect tab.texts(css(".extent")) == ["5 uses will change."]
+  tab.type("New name", "y")
+  tab.press("enter")
+  expect tab.value("Proof") == "Set y_0 = 1. Double y_0\nDefine y_\{k+1} = 2y_k. Double y_5"
+}
