@@ -1,0 +1,69 @@
+// A letter under an accent is a symbol of its own, once it's introduced.
+import ./answers { messages, renamed }
+
+const tilde = "\u{303}"
+const both = `Fix $n$. Let $C = 3$. Let $\tilde{C} = n$. Then $\tilde C$ is independent of $n$.`
+
+test "an accented letter has its own dependence" {
+  expect messages(both)
+    == ["C{tilde} is called independent of n, but it was built from n: C{tilde} ← n."]
+}
+
+test "the plain letter and the accented one are renamed apart" {
+  expect renamed(both, "C", "B") == both.replace("C = 3", "B = 3")
+  expect renamed(both, "C{tilde}", "D")
+    == `Fix $n$. Let $C = 3$. Let $D = n$. Then $D$ is independent of $n$.`
+  expect renamed(both, "C{tilde}", "C").ends_with("would capture the other.")
+  expect renamed(both, "C", `\widetilde{C}`).ends_with("would capture the other.")
+}
+
+test "a conjugate is a use of the plain letter" {
+  text = each(
+    `Fix $z$. Then $z\bar{z} \ge 0$.`,
+    `Fix $z$. Suppose $\bar z \in \mathbb R$. Consider $\overline{z}$, and $\hat{z}_0$.`,
+    `Fix $u, z$. Write $u = z + \bar z$.`,
+    `Fix $A$. Set $B = \{\bar z : z \in A\}$.`,
+  )
+  expect messages(text) == []
+  expect renamed(text, "z", "w") == text.replace("z", "w")
+}
+
+test "a conjugate can't be captured, and needs its letter" {
+  expect renamed(`Fix $u, z$. So $\bar z > 0$.`, "u", `\bar z`).starts_with("That would capture")
+  expect renamed(`Fix $z, \bar w$. So $\bar z > 0$.`, "z", "w").starts_with("With that name")
+  expect messages(`So $z \bar z > \hat\pi$.`) == ["z is never introduced. Try “Let z be …”."]
+}
+
+test "each phrase that names an accented letter introduces it, beside the plain one" {
+  text = each(
+    `Fix $x$. So $1 < 2@$, where $@ = x$.`,
+    `There exist $x$ and $@$ with $x < @$.`,
+    `For all $x, @$, we have $x < @$.`,
+    `Suppose $x$ and $@$ are solutions.`,
+    `Fix $x$. Lemma 1 gives a constant $@$.`,
+    `Fix $x$. Define $f(@) = x \cdot@$.`,
+  )
+  expect renamed(text.replace("@", `\tilde x`), "x{tilde}", "y")
+    == text.replace("t@", "t @").replace("@", "y")
+}
+
+test "an index may be inside the accent's braces, or after them" {
+  text = `Fix $n$. Let $\vec{v_1}, \dots, \vec{v_n}$ be vectors. So $\vec{v}_2 = \vec v_n + \vec{v_{n-1}}$.`
+  expect renamed(text, "v\u{20d7}", "w")
+    == `Fix $n$. Let $w_1, \dots, w_n$ be vectors. So $w_2 = w_n + w_{n-1}$.`
+  expect renamed(`Fix $z_1$. So $\bar{z}_1 = \bar{z_1} = \bar z_1$.`, "z₁", "w_2")
+    == `Fix $w_2$. So $\bar{w}_2 = \bar{w_2} = \bar w_2$.`
+}
+
+test "a new name is fitted under an accent" {
+  expect renamed(`Fix $\xi$. So $\bar\xi > 0$.`, "ξ", "w") == `Fix $w$. So $\bar w > 0$.`
+  expect renamed(`Fix $z$. So $\bar z > 0$.`, "z", `\hat w`)
+    == `Fix $\hat w$. So $\bar {\hat w} > 0$.`
+}
+
+test "an accented symbol is warned about as any other is" {
+  expect messages(`Case 1. Pick $\tilde k$. Case 2. So $\tilde k > 0$.`)
+    == ["k{tilde} was introduced in Case 1, which ended on line 1."]
+  expect messages(`Let $f$ be a function. Fix $\tilde f$. So $\tilde f_1 > 0$.`)
+    == ["f{tilde}₁ is never introduced. Try “Let f{tilde}₁ be …”."]
+}
