@@ -1,5 +1,7 @@
 // A letter under an accent is a symbol of its own, once it's introduced.
 import ./answers { messages, renamed }
+import ./rules/analysis { analyze }
+import ./rules/renaming
 
 const tilde = "\u{303}"
 const both = `Fix $n$. Let $C = 3$. Let $\tilde{C} = n$. Then $\tilde C$ is independent of $n$.`
@@ -66,4 +68,71 @@ test "an accented symbol is warned about as any other is" {
     == ["k{tilde} was introduced in Case 1, which ended on line 1."]
   expect messages(`Let $f$ be a function. Fix $\tilde f$. So $\tilde f_1 > 0$.`)
     == ["f{tilde}₁ is never introduced. Try “Let f{tilde}₁ be …”."]
+}
+
+type Accent = plain | tilde | hat | bar | vec
+type Step = introduce(Accent, u8) | use(Accent, u8) | next_case
+type Steps = List<Step> where it.size <= 20
+
+table spellings(accent: Accent) -> List<Text> {
+  :plain => ["x"]
+  :tilde => [`\tilde x`, `\tilde{x}`, `\widetilde x`, `\widetilde{ x }`]
+  :hat   => [`\hat x`, `\hat {x}`, `\widehat{x}`]
+  :bar   => [`\bar x`, `\bar{x}`, `\overline x`, `\overline{x}`]
+  :vec   => [`\vec x`, `\vec{x}`]
+}
+
+// A plain model. For each step with a letter, it gives the step that introduced what it means.
+fn referents(steps: [Step]) -> List<Int?> {
+  var alive = List<(Accent, Int)>(), case_start: Int? = none, found = List<Int?>()
+  for i, step in steps {
+    if step is :introduce(accent, _) { alive.push((accent, i)) }
+    match step {
+      :introduce(accent, _) | :use(accent, _) => found.push(
+        (alive.last_where(it => it.0 == accent) else alive.last_where(it => it.0 == :plain))?.1
+      )
+      :next_case => {
+        alive.truncate(case_start else alive.size)
+        case_start = alive.size
+        found.push(none)
+      }
+    }
+  }
+
+  found
+}
+
+// The proof, with y for the symbol that the step `target` introduces.
+fn written_out(steps: [Step], target: Int?) -> Text {
+  meant = referents(steps)
+  sentences = List.filled_by(steps.size, i => {
+    (verb, accent, pick) = match steps[i] {
+      :introduce(accent, pick) => ("Fix", accent, pick)
+      :use(accent, pick) => ("Double", accent, pick)
+      :next_case => return "Case 1."
+    }
+
+    var spelled = spellings(accent)[pick % spellings(accent).size]
+    if target is some(origin) and meant[i] == origin {
+      is_own_accent = steps[origin] is :introduce(own, _) and own == accent
+      spelled = if is_own_accent { "y" } else { spelled.replace("x", "y") }
+    }
+
+    "{verb} ${spelled}$."
+  })
+
+  sentences.join(" ")
+}
+
+test "meanings and renames agree with a plain model of accents" (steps: Steps, pick: u8) {
+  before = analyze(written_out(steps, none))
+  expected = referents(steps)
+  numbers = List.filled_by(steps.size, i => i)
+  introducing = numbers.filter(i => steps[i] is :introduce(_, _))
+  expect before.uses.map(use => use.meaning.map(id => introducing[id]))
+    == numbers.filter(i => steps[i] != :next_case).map(i => expected[i])
+  if introducing.is_empty() { return }
+
+  id = pick % introducing.size
+  expect renaming.rename(before, id, "y").text == written_out(steps, introducing[id])
 }
