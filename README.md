@@ -26,6 +26,8 @@ or LaTeX. **Guide** lists the phrases, and the menu under the title has examples
 
 - **Formulas:** `$…$`, `$$…$$`, `\(…\)`, `\[…\]`, and the environments equation, align, gather,
   multline and eqnarray. It knows the Greek letters, `\mathcal` capitals and the usual signs.
+- **Accents** on one letter, with or without braces: `\tilde` or `\widetilde`, `\hat` or `\widehat`,
+  `\bar` or `\overline`, and `\vec`. The two of a pair are the same accent.
 - **Structure:** the environments theorem, lemma, proposition, corollary and proof, and `\qed`.
 - **Prose,** even inside a formula: `\text`, `\mbox`, `\emph`, `\textbf` and their like.
 - **Markup that holds no symbols:** `\mathbb`, `\mathrm` and `\operatorname`, with or without braces;
@@ -81,6 +83,9 @@ The brief leaves these open.
 
 - A symbol is one letter, perhaps with a number or primes. `ε`, `\epsilon` and `epsilon` are the
   same one. π, e, the O of O(n) and the R of x ∈ R need no introduction.
+- A letter under an accent can be introduced, and is then a symbol of its own. Renaming it replaces
+  the accent too. Where it isn't in force, it's a use of the plain letter, as a conjugate is. So
+  while z is in force, "suppose `\bar z` ∈ A" and "consider `\bar z`" are about that z.
 - Outside dollar signs, "a", "A", "I" and short products such as "by" are told from words by their
   neighbors, which can go wrong. A letter that was read as a word isn't colored, and a rename leaves
   it alone. Dollar signs settle it.

@@ -6,7 +6,8 @@ pub const lessons: List<Lesson> = [
     title: "Introducing a symbol",
     explanation: """
       Use let, fix, choose, pick, take, set or define, or say “there is”, “for some” or “where”. A
-      symbol is one letter, perhaps with a number or a prime. Write it plainly, or in LaTeX.
+      symbol is one letter, perhaps with a number, a prime or an accent. Write it plainly, or in
+      LaTeX, which an accent needs.
       """,
     sample: `Let x > 0. Choose $\delta_1$ with $\delta_1 < x$. Then y < x.`,
   },

@@ -20,7 +20,10 @@ pub fn readable(source: Str) -> Text {
 
 // What the command at the start of `source` prints, and its size. An unknown one stays as it is.
 fn read_command(source: Str) -> (Text, Int) {
-  if notation.read_name(source) is some(name) { return (name.full, name.size) }
+  if notation.read_name(source) is some(name) {
+    brace = name.late_brace() else return (name.full, name.size)
+    return (name.full + source[name.size..brace], brace + 1)
+  }
 
   command = leading_letters(source[1..])
   if command == "mathbb"
@@ -41,3 +44,4 @@ fn read_command(source: Str) -> (Text, Int) {
 expect readable(`Let $\epsilon_0 \le  \frac{1}{2}$`) == `Let ε₀ ≤ \frac{1}{2}`
 expect readable(`\(\left\{ x \in \mathbb{R} \right\}\)`) == `{ x ∈ ℝ }`
 expect readable(`$n \in \mathbb N$`) == "n ∈ ℕ"
+expect readable(`$\bar{z} \quad \vec{v_n}$`) == "z\u{304} v\u{20d7}ₙ"

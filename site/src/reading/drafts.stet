@@ -7,7 +7,9 @@ import ./sentences { Run, Sentence }
 // may also be a mistaken use of one whose case has ended, which a new x would cover up.
 pub type Condition = always | unless_in_force | unless_seen
 
-pub data Draft { binding: Binding, mention: Mention, condition: Condition }
+// "Where \tilde C = 2C" declares its symbol, so a plain C that's in force doesn't count against its
+// condition. "Suppose \bar z ∈ A" doesn't, and may be about a conjugate.
+pub data Draft { binding: Binding, mention: Mention, condition: Condition, is_declared: Bool = false }
 
 // The symbol at `i`, in force from there on.
 pub fn Draft.new(

@@ -53,7 +53,10 @@ fn read_quantifier(sentence: Sentence, i: Int) -> List<Draft> {
       :unless_seen
     }
 
-    found.push(quantified(sentence, start, item.head.from, condition))
+    found.push(Draft {
+      ..quantified(sentence, start, item.head.from, condition),
+      is_declared: true,
+    })
   }
 
   found
@@ -133,13 +136,16 @@ fn read_set(sentence: Sentence, i: Int) -> List<Draft> {
   if sentence.kind(i - 1) is :standard | :closer and sentence.is_glued(i) { return [] }
   bar = sentence.seek(i + 2, at => sentence.text(at) is ":" | "|" | "∣")
   if bar >= run.to or sentence.text(i - 1) is "_" | "^" { return [] }
-  if sentence.kind(i + 1) == :name and (bar == i + 2 or sentence.kind(i + 2) == :relation) {
+  conditioned = sentence.names_in(Run { ..run, from: bar })
+    .filter(at => sentence.text(at - 1) is ":" | "|" | "∣" | ",")
+  is_conjugate = sentence.tokens[i + 1].plain is some(plain)
+    and conditioned.any(at => sentence.text(at) == plain.name)
+  if sentence.kind(i + 1) == :name
+      and ((bar == i + 2 and not is_conjugate) or sentence.kind(i + 2) == :relation) {
     return [dummy(sentence, i + 1, run, :always)]
   }
 
-  sentence.names_in(Run { ..run, from: bar })
-    .filter(at => sentence.text(at - 1) is ":" | "|" | "∣" | ",")
-    .map(at => dummy(sentence, at, run, :unless_in_force))
+  conditioned.map(at => dummy(sentence, at, run, :unless_in_force))
 }
 
 // The x of "define f(x) = x²", and the n of "let (aₙ) be a sequence".

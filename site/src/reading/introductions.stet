@@ -177,7 +177,10 @@ fn read_supposed(sentence: Sentence, i: Int) -> List<Draft> {
 
     nothing = Run { from: run.to, to: run.to }
     phrase = Phrase { run, listing: lists.Listing { items, condition: nothing }, context: nothing }
-    found += items.map(item => draft(sentence, phrase, item, :arbitrary, :unless_seen))
+    found += items.map(item => {
+      Draft { ..draft(sentence, phrase, item, :arbitrary, :unless_seen), is_declared: false }
+    })
+
     start = next
   }
 

@@ -1,5 +1,6 @@
 // How mathematics is spelled. LaTeX, ASCII and Unicode spellings all come to one Unicode form, so
 // that \epsilon_1 and ε₁ are the same symbol.
+import ./accents { Plain }
 
 // Reads a list of words with spaces between them.
 pub fn word_set(words: Str) -> Set<Text> { Set.of(words.words().list().map(word => "{word}")) }
@@ -29,7 +30,7 @@ pub const sign_commands = spellings("""
 
 const subscript_digits = "₀₁₂₃₄₅₆₇₈₉".char_list()
 const script_capitals = "𝒜ℬ𝒞𝒟ℰℱ𝒢ℋℐ𝒥𝒦ℒℳ𝒩𝒪𝒫𝒬ℛ𝒮𝒯𝒰𝒱𝒲𝒳𝒴𝒵".char_list()
-const ascii_letters = ascii_set_where(c => c is 'a'..='z' | 'A'..='Z')
+pub const ascii_letters = ascii_set_where(c => c is 'a'..='z' | 'A'..='Z')
 const ascii_digits = ascii_set("0123456789")
 pub const spaces = ascii_set(" \t\r")
 
@@ -42,20 +43,32 @@ pub fn leading_letters(text: Str) -> Str { text[..text.bytes.skip(0, ascii_lette
 
 pub fn leading_digits(text: Str) -> Str { text[..text.bytes.skip(0, ascii_digits)] }
 
-// A symbol's name is a letter, then perhaps a number, then perhaps primes. Sizes are as written.
-pub data Name { full: Text, size: Int, stem: Text, stem_size: Int }
+// A symbol's name is a letter, then perhaps a number, then perhaps primes. Its stem is the letter
+// with any accent. Sizes are as written.
+pub data Name { full: Text, size: Int, stem: Text, stem_size: Int, plain: Plain? = none }
 
 // Reads the name that `text` starts with.
 pub fn read_name(text: Str) -> Name? {
-  (stem, stem_size) = try read_letter(text)
-  (number, number_size) = read_subscript(text[stem_size..])
-  var name = Name { full: stem + number, size: stem_size + number_size, stem, stem_size }
-  while prime_size(text[name.size..]) is some(size) {
-    name.full += "′"
-    name.size += size
+  (stem, stem_size) = read_letter(text) else return accents.read_accented(text)
+  (suffix, suffix_size) = read_suffix(text[stem_size..])
+  Name { full: stem + suffix, size: stem_size + suffix_size, stem, stem_size }
+}
+
+// Where the brace of \vec{v_n} closes, which is past the end of its name.
+pub fn Name.late_brace(self) -> Int? {
+  brace = try @plain?.brace
+  if brace >= @size { brace } else { none }
+}
+
+// Reads any number and primes, and gives them with their written size.
+pub fn read_suffix(text: Str) -> (Text, Int) {
+  var (suffix, size) = read_subscript(text)
+  while prime_size(text[size..]) is some(prime) {
+    suffix += "′"
+    size += prime
   }
 
-  name
+  (suffix, size)
 }
 
 // Whether this is a numbered term of a sequence, as x₀ is of x.
@@ -64,7 +77,7 @@ pub fn is_term_of(name: Str, sequence: Str) -> Bool {
   not number.is_empty() and number.char_list().all(char => char is '₀'..='₉')
 }
 
-fn read_letter(text: Str) -> (Text, Int)? {
+pub fn read_letter(text: Str) -> (Text, Int)? {
   if text.strip_prefix(`\`) is some(rest) {
     command = leading_letters(rest)
     if command == "mathcal" { return read_script_capital(text, rest[command.size..]) }

@@ -42,6 +42,7 @@ pub fn draft(
   symbol = item.head.from
   is_assignment = is_equation(sentence, item) and item.head.to == symbol + 1
   var made = Draft(sentence, symbol, role, phrase.run, condition)
+  made.is_declared = sentence.word(phrase.run.from) != "consider"
   made.binding.is_family = is_family(sentence, item)
   disclaimed = independence.disclaimed(sentence)
   used = ingredients(sentence, phrase, item, role).filter(i => not disclaimed.has(i))

@@ -1,6 +1,7 @@
 // Cuts a proof into words, symbols and signs.
 import ../rules/scopes { Mention }
 import ../rules/span { Span }
+import ./accents { Plain }
 import ./latex
 import ./notation { first_char, leading_digits, leading_letters, word_set }
 import ./prose
@@ -19,11 +20,25 @@ pub type Kind =
   | label
   | stop
 
-// A word's text is in lower case. A name also has its letter, and where that letter ends.
-pub data Token { kind: Kind, text: Text, at: Span, stem: Text = "", stem_end: Int = 0 }
+// A word's text is in lower case. A name also has its stem, where that ends, and what's under its
+// accent.
+pub data Token {
+  kind: Kind,
+  text: Text,
+  at: Span,
+  stem: Text = "",
+  stem_end: Int = 0,
+  plain: Plain? = none,
+}
 
 pub fn Token.mention(self) -> Mention {
-  Mention { name: @text, at: @at, stem: @stem, stem_at: Span { ..@at, end: @stem_end } }
+  Mention {
+    name: @text,
+    at: @at,
+    stem: @stem,
+    stem_at: Span { ..@at, end: @stem_end },
+    plain: @plain,
+  }
 }
 
 const functions = word_set("""
@@ -40,8 +55,8 @@ const sentence_openers = word_set("""
   So Hence Thus Therefore Since By For There This The We Now If Proof Theorem Lemma Claim QED
   """)
 
-// The argument of \text{…} or \paragraph{…}: where it closes, and what `is_math` was outside.
-type ProseGroup { end: Int, was_math: Bool, is_title: Bool }
+// The argument of \text, \paragraph or an accent: where it closes, and what `is_math` was outside.
+type Group { end: Int, was_math: Bool, is_title: Bool = false }
 
 type Scanner {
   source: Str,
@@ -49,7 +64,7 @@ type Scanner {
   text: Str,
   at: Int = 0,
   is_math: Bool = false,
-  groups: List<ProseGroup> = [],
+  groups: List<Group> = [],
   tokens: List<Token> = [],
 }
 
@@ -137,7 +152,12 @@ fn Scanner.scan_name(edit self, rest: Str) -> Bool {
     at,
     stem: name.stem,
     stem_end: @at + name.stem_size,
+    plain: name.plain.map(it => it.moved(@at)),
   })
+
+  if name.late_brace() is some(brace) {
+    @groups.push(Group { end: @at + brace, was_math: @is_math })
+  }
 
   @at = at.end
   true
@@ -222,7 +242,7 @@ fn Scanner.scan_command(edit self, rest: Str) {
 
 fn Scanner.open_group(edit self, rest: Str, brace: Int, is_title: Bool) {
   if latex.group(rest[brace..], rest[brace]) is some((inside, _)) {
-    @groups.push(ProseGroup { end: @at + brace + 1 + inside.size, was_math: @is_math, is_title })
+    @groups.push(Group { end: @at + brace + 1 + inside.size, was_math: @is_math, is_title })
   }
 
   @switch_math(false, brace + 1)

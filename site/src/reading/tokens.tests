@@ -46,6 +46,13 @@ const fragments: List<Text> = [
   `\text{`,
   `\begin{`,
   `\mathcal{`,
+  `\bar{`,
+  `\hat `,
+  `\label{`,
+  `\item[`,
+  `\paragraph{`,
+  `\kern`,
+  "]",
   "}",
   "(",
   ")",

@@ -147,7 +147,13 @@ fn is_new(scopes: Scopes, draft: Draft) -> Bool {
   }
 
   if draft.condition == :always { return true }
-  if scopes.meaning(draft.mention) is not none { return false }
+  if scopes.meaning(draft.mention) is some(id) {
+    // "Suppose u and \tilde u are solutions" names two symbols.
+    known = scopes.bindings[id]
+    is_apart = draft.is_declared or proposed.phrase.has(known.at.start)
+    if known.answers_to(draft.mention) or not is_apart { return false }
+  }
+
   theorem = scopes.theorem_at(draft.mention.at.start)
   draft.condition == :unless_in_force
     or not scopes.bindings.any(

@@ -3,6 +3,7 @@
 import ../reading/notation { Name }
 import ./analysis { Analysis, Use, analyze }
 import ./edits { Edit }
+import ./scopes { Mention }
 import ./span { Span }
 
 pub type Refusal =
@@ -19,7 +20,7 @@ pub type Refusal =
 pub fn rename(before: Analysis, id: Int, typed: Str) -> Analysis {
   // The text changes at this symbol's own uses, and nowhere else.
   claim if succeeds {
-    result.text == edits.apply(before.text, edits_for(before, id, spelling(typed)))
+    result.text == edits.apply(before.text, all_edits(before, id, spelling(typed)))
   }
 
   // Nothing is captured. Each use means what it did, and the other symbols keep their names.
@@ -47,7 +48,7 @@ pub fn rename(before: Analysis, id: Int, typed: Str) -> Analysis {
   if name.size != written.size { fail Refusal.not_a_name }
   check_name(before, id, name)
 
-  after = analyze(edits.apply(before.text, edits_for(before, id, written)))
+  after = analyze(edits.apply(before.text, all_edits(before, id, written)))
   if after.uses.size != before.uses.size { fail Refusal.misread }
   together = renamed_with(before, id)
   for i, was in before.uses {
@@ -98,7 +99,7 @@ fn check_name(before: Analysis, id: Int, name: Name) {
   }
 
   has_suffixes = changed_uses(before, id).any(use => {
-    use.mention.name != symbol.name or before.text.get(use.mention.at.end) == '_'
+    not is_whole(use.mention, symbol.name) or before.text.get(use.mention.at.end) == '_'
   })
 
   if has_suffixes and name.full != name.stem { fail Refusal.needs_plain_letter }
@@ -113,6 +114,15 @@ fn check_name(before: Analysis, id: Int, name: Name) {
   }
 }
 
+// Whether a mention has no number or prime beyond those of this name.
+fn is_whole(mention: Mention, name: Str) -> Bool {
+  mention.name == name or (mention.plain is some(plain) and plain.name == name)
+}
+
+fn all_edits(before: Analysis, id: Int, written: Str) -> List<Edit> {
+  (edits_for(before, id, written) + stranded_braces(before, id)).sorted_by(it => it.at.start)
+}
+
 fn edits_for(before: Analysis, id: Int, written: Str) -> List<Edit> {
   spec own = before.uses.filter(use => {
     use.meaning is some(meant) and (meant == id or before.scopes.starting_terms(id).has(meant))
@@ -120,19 +130,53 @@ fn edits_for(before: Analysis, id: Int, written: Str) -> List<Edit> {
 
   claim result.size == own.size
   claim every i in 0..own.size {
-    result[i].at == own[i].mention.at or result[i].at == own[i].mention.stem_at
+    result[i].at == own[i].mention.at
+      or result[i].at == own[i].mention.stem_at
+      or (own[i].mention.plain is some(plain)
+        and (result[i].at == plain.at or result[i].at == plain.stem_at))
   }
 
   changed_uses(before, id).map(use => {
-    // Renaming the sequence a turns a₁ into b₁.
-    at = if use.mention.name == before.binding(id).name {
-      use.mention.at
-    } else {
-      use.mention.stem_at
-    }
-
-    Edit { at, text: fitted(written, before.text, at) }
+    at = renamed_part(use.mention, before.binding(id).name)
+    Edit { at, text: fitted(under_accent(written, use.mention, at), before.text, at) }
   })
+}
+
+// Renaming the sequence a turns a₁ into b₁, and renaming z turns \bar z into \bar w.
+fn renamed_part(mention: Mention, name: Str) -> Span {
+  match mention.plain {
+    _ if name == mention.name => mention.at
+    some(plain) if name == plain.name => plain.at
+    some(plain) if name == plain.stem => plain.stem_at
+    else => mention.stem_at
+  }
+}
+
+// When \vec{v_n} loses its accent, the brace after the index has to go too.
+fn stranded_braces(before: Analysis, id: Int) -> List<Edit> {
+  claim every change in result {
+    change.text == ""
+      and change.at.end == change.at.start + 1
+      and any use in changed_uses(before, id) { use.mention.plain?.brace == change.at.start }
+  }
+
+  changed_uses(before, id).filter_map(use => {
+    brace = try use.mention.plain?.brace
+    at = renamed_part(use.mention, before.binding(id).name)
+    if at.start != use.mention.at.start or at.has(brace) { return none }
+    Edit { at: Span { start: brace, end: brace + 1 }, text: "" }
+  })
+}
+
+// A name that lands under an accent keeps the brace of \bar{z}_1, and may need braces after \bar.
+fn under_accent(written: Str, mention: Mention, at: Span) -> Text {
+  if at.start == mention.at.start { return written }
+  name = notation.read_name(written) else panic("it was read before")
+  match mention.plain?.brace {
+    some(brace) if at.has(brace) => written[..name.stem_size] + "}" + written[name.stem_size..]
+    none if name.plain is not none or written.starts_with(`\mathcal`) => `{` + written + "}"
+    else => written
+  }
 }
 
 // A name may need braces or a space to stay one name where it lands, as in 2^{k_1} or \delta x.
@@ -144,7 +188,14 @@ fn fitted(written: Str, text: Str, at: Span) -> Text {
 
   if text.get(at.start - 1) is some('_' | '^') { return grouped }
   runs_on = written.starts_with(`\`) and not notation.leading_letters(text[at.end..]).is_empty()
-  if runs_on { written + " " } else { written }
+  runs_back =
+    ends_with_command(text[..at.start]) and not notation.leading_letters(written).is_empty()
+  (if runs_back { " " } else { "" }) + written + (if runs_on { " " } else { "" })
+}
+
+fn ends_with_command(text: Str) -> Bool {
+  before = text.trim_end_chars(notation.ascii_letters)
+  before.size < text.size and before.ends_with(`\`) and not before.ends_with(`\\`)
 }
 
 pub fn Refusal.explain(self, before: Analysis, id: Int) -> Text {

@@ -1,4 +1,5 @@
 // Where each symbol and assumption is in force, and what a name means at each place.
+import ../reading/accents { Plain }
 import ../reading/notation
 import ./span { Span, forever }
 
@@ -17,9 +18,15 @@ pub table Role | label: Str {
 }
 
 // A place where the text names a symbol or cites an assumption. The stem of a₁ or f′ is its letter.
-pub data Mention { name: Text, at: Span, stem: Text, stem_at: Span }
+pub data Mention { name: Text, at: Span, stem: Text, stem_at: Span, plain: Plain? = none }
 
 pub fn Mention.new(name: Str, at: Span) -> Mention { Mention { name, at, stem: name, stem_at: at } }
+
+// The same place, read as if it had no accent.
+pub fn Mention.without_accent(self) -> Mention {
+  plain = @plain else return self
+  Mention { name: plain.name, at: @at, stem: plain.stem, stem_at: plain.stem_at }
+}
 
 // A symbol or an assumption.
 pub data Binding {
@@ -44,6 +51,11 @@ fn Binding.is_called(self, name: Str) -> Bool { @name == name or @aliases.has(na
 
 pub fn Binding.answers_to(self, mention: Mention) -> Bool {
   @is_called(mention.name) or (@is_family and @name == mention.stem)
+}
+
+// Whether this is the letter under a mention's accent.
+fn Binding.is_under(self, mention: Mention) -> Bool {
+  mention.plain is some(plain) and (@is_called(plain.name) or @is_called(plain.stem))
 }
 
 fn Binding.is_known_at(self, offset: Int) -> Bool { @scope.has(offset) or @at.start == offset }
@@ -97,12 +109,13 @@ pub fn Scopes.introduce(edit self, take binding: Binding) {
 }
 
 // The binding that a mention stands for. Of several with its name, the newest hides the others.
-// A family only answers for a member that has no binding of its own.
+// A family only answers for a member that has no binding of its own, and a plain letter for an
+// accented one that has none, as z does for its conjugate.
 pub fn Scopes.meaning(self, mention: Mention) -> Int? {
   spec offset = mention.at.start
   claim if result is some(id) {
     0 <= id < @bindings.size
-      and @bindings[id].answers_to(mention)
+      and (@bindings[id].answers_to(mention) or @bindings[id].is_under(mention))
       and (@bindings[id].scope.has(offset) or @bindings[id].at.start == offset)
   }
 
@@ -115,7 +128,9 @@ pub fn Scopes.meaning(self, mention: Mention) -> Int? {
 
   claim every id in 0..@bindings.size {
     if @bindings[id].scope.has(offset) and @bindings[id].answers_to(mention) {
-      result is some(found) and (found >= id or @bindings[found].is_called(mention.name))
+      result is some(found)
+        and @bindings[found].answers_to(mention)
+        and (found >= id or @bindings[found].is_called(mention.name))
     }
   }
 
@@ -126,10 +141,26 @@ pub fn Scopes.meaning(self, mention: Mention) -> Int? {
     }
   }
 
-  @bindings.find_last_where(it => it.is_known_at(mention.at.start) and it.is_called(mention.name))
-    else @bindings.find_last_where(
-      it => it.is_known_at(mention.at.start) and it.answers_to(mention)
-    )
+  // An accent never puts a letter that's in force out of reach.
+  claim every binding in @bindings {
+    if mention.plain is some(plain) and binding.scope.has(offset) and binding.name == plain.name {
+      result is not none
+    }
+  }
+
+  place = mention.at.start
+  if @newest(mention.name, place) is some(id) { return id }
+  family = @bindings.find_last_where(it => it.is_known_at(place) and it.answers_to(mention))
+  if family is not none { return family }
+
+  plain = try mention.plain
+  if @newest(plain.name, place) is some(id) { return id }
+  if @newest(mention.stem, place) is none { @newest(plain.stem, place) } else { none }
+}
+
+// The newest binding of exactly this name that's known at a place.
+pub fn Scopes.newest(self, name: Str, offset: Int) -> Int? {
+  @bindings.find_last_where(it => it.is_known_at(offset) and it.is_called(name))
 }
 
 // The terms that a recursive sequence starts from, such as the x₀ of x. Each was introduced by

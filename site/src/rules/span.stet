@@ -14,3 +14,5 @@ pub fn Span.has(self, offset: Int) -> Bool {
 pub fn Span.touches(self, offset: Int) -> Bool { @start <= offset <= @end }
 
 pub fn Span.overlaps(self, other: Span) -> Bool { max(@start, other.start) < min(@end, other.end) }
+
+pub fn Span.moved(self, distance: Int) -> Span { Span { start: @start + distance, end: @end + distance } }

@@ -57,12 +57,21 @@ pub fn verdict(count: Size) -> (Text, Text) {
 
 fn stray_symbols(analysis: Analysis) -> List<Warning> {
   analysis.uses.filter(use => use.meaning is none).filter_map(use => {
-    mention = use.mention
+    mention = as_intended(analysis, use.mention)
     if out_of_scope(analysis, mention, mention.name) is some(warning) { return warning }
     if is_conventional(analysis, mention) { return none }
     message = "{mention.name} is never introduced. Try “Let {mention.name} be …”."
     Warning { problem: :unknown, message, places: [mention.at] }
   })
+}
+
+// An accented letter is taken for the plain one, unless it's in force or this theorem has it.
+fn as_intended(analysis: Analysis, mention: Mention) -> Mention {
+  theorem = analysis.scopes.theorem_at(mention.at.start)
+  is_own = mention.plain is none
+    or analysis.scopes.newest(mention.stem, mention.at.start) is not none
+    or analysis.scopes.bindings.any(it => theorem.has(it.at.start) and it.answers_to(mention))
+  if is_own { mention } else { mention.without_accent() }
 }
 
 // Nobody introduces π, e, the O of O(n) or the R of x ∈ R.
