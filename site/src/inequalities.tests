@@ -1,0 +1,49 @@
+// A chain of inequalities introduces the symbols that stand alone in it.
+import ./answers { messages }
+
+const built = "δ is called independent of n, but it was built from n: δ ← n."
+
+test "what a chain introduces depends on its bounds" {
+  phrase = each(
+    "Choose 0 < δ < 1/n",
+    `Pick a real number $\frac{1}{n} \ge \delta > 0$`,
+    "Choose 0 < δ < 1 such that δ < 1/n",
+    "Let ε > 0 and 0 < δ < n",
+    "There is 0 < δ < 1/n",
+    "So 1 > δ for some 0 < δ < 1/n",
+    "So 1 > δ, where 0 < δ < 1/n",
+  )
+  expect messages("Fix n. {phrase}. Then δ is independent of n.") == [built]
+}
+
+expect messages("Fix n. Choose 0 < δ < 1/n, independent of n.") == [built]
+
+test "a chain introduces nothing that's in force, even from its own sentence" {
+  text = each(
+    "Let a < b be real numbers. Choose a < c < b.",
+    "Fix n and choose n < k < 2n.",
+    "Let ε > 0 and ε < δ < 1.",
+    "For each n, choose n < k < 2n.",
+    "Define f(x) = 1, 0 < x < 1. Fix x.",
+    "Fix n. Set a_i = 2i, where 1 ≤ i ≤ n. Fix i.",
+    "Fix n. Let x_1 < x_2 < ... < x_n be reals. So x_3 > 0.",
+    "Fix n. Choose 0 < δ < 1 and N > n. Then δ is independent of n.",
+  )
+  expect messages(text) == []
+}
+
+test "a chain's last symbol is only a use" {
+  expect messages("Choose 0 < δ < ε.") == ["ε is never introduced. Try “Let ε be …”."]
+}
+
+test "a chain with nothing new is read as any other phrase" {
+  expect messages("Fix a, b. Choose a < b < 1.")
+    == ["This new a hides the a of line 1, which is still in force."]
+  expect messages("Suppose 0 < δ < 1.") == ["δ is never introduced. Try “Let δ be …”."]
+}
+
+test "an accented letter is new beside the plain one" {
+  expect messages(
+    `Fix $\delta$, $n$. Choose $\delta < \tilde\delta < n$. So $\tilde\delta$ is independent of $n$.`
+  ) == [built.replace("δ", "δ\u{303}")]
+}
