@@ -1,5 +1,6 @@
 // A chain of inequalities introduces the symbols that stand alone in it.
 import ./answers { messages }
+import ./rules/analysis { analyze }
 
 const built = "δ is called independent of n, but it was built from n: δ ← n."
 
@@ -46,4 +47,43 @@ test "an accented letter is new beside the plain one" {
   expect messages(
     `Fix $\delta$, $n$. Choose $\delta < \tilde\delta < n$. So $\tilde\delta$ is independent of $n$.`
   ) == [built.replace("δ", "δ\u{303}")]
+}
+
+// Each side of a chain has its own letter, which may have been fixed before.
+type Shape = number | alone | doubled
+data Side { shape: Shape, is_fixed: Bool, sign: u8 }
+type Sides = List<Side> where 2 <= it.size <= 5
+
+const letters: List<Text> = ["p", "q", "r", "s", "t"]
+const signs: List<Text> = ["<", "≤", ">", `\ge`]
+const verbs: List<Text> = ["Let", "Choose", "Fix", "Take", "Pick integers"]
+
+test "any chain agrees with a plain model" (sides: Sides, verb: u8, has_be: Bool) {
+  var before = "", chain = "", bounds = List<Text>(), expected = List<Text>()
+  for i, side in sides {
+    letter = letters[i]
+    if side.is_fixed { before += "Fix {letter}. " }
+    if i > 0 { chain += " {signs[side.sign % signs.size]} " }
+    chain += match side.shape {
+      :number => "1"
+      :alone => letter
+      :doubled => "2{letter}"
+    }
+
+    if side.is_fixed and side.shape != :number { bounds.push(letter) }
+    if side.shape == :alone and not side.is_fixed and (has_be or i < sides.size - 1) {
+      expected.push(letter)
+    }
+  }
+
+  // With nothing new, the phrase introduces the symbol that it begins with.
+  if expected.is_empty() and sides[0].shape == :alone { expected.push(bounds.remove(0)) }
+
+  found =
+    analyze("{before}{verbs[verb % verbs.size]} ${chain}${if has_be { " be reals" } else { "" }}.")
+  first = sides.count(side => side.is_fixed)
+  expect found.scopes.bindings[first..].map(it => it.name) == expected
+  for id in first..found.scopes.bindings.size {
+    expect found.origins_of(id).map(it => found.binding(it).name) == bounds
+  }
 }
