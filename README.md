@@ -91,6 +91,10 @@ The brief leaves these open.
   it alone. Dollar signs settle it.
 - Outside formulas, the text can't always settle whether a letter is a symbol, as in "P. Hall" or
   "Appendix B". Such a letter is read as a symbol, so **a rename can change it.** Check the preview.
+- After "let", "choose", "there is", "for some", "where" and the like, a chain of inequalities
+  introduces each symbol that stands alone in it and isn't in force, apart from π. Its last side is
+  only a use, unless "be" follows. What's introduced depends on the chain's symbols that were in
+  force. If there's nothing new, the phrase is read as any other. "Suppose" and "for all" take no chain.
 - A case also ends at the next case of its series, or at "in both cases". "This ends the case" ends
   the innermost case that has a heading, or else the latest "suppose".
 - A supposition lasts to the end of its case or proof, unless a contradiction, "conversely" or

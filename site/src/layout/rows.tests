@@ -18,7 +18,7 @@ const vocabulary = """
   Let|Choose|Set|Write|Suppose|If|Case|Case 1|Theorem.|Claim:|Proof.|∎|This ends the case|Conversely|
   a contradiction|for all|for some|there is|where|such that|with|and|since|is|be|a|the|that|so|as|
   independent of|depends only on|depends on|absolute constant|induction hypothesis|has|(H)|x|y|x_|f(|ε|
-  aₙ|1|=|∈|→|↦|∑_|∫|dx|(|)|\{|}|,|:|;|.|...|$|\n|#|\\bar|\\hat\{x|\\vec\{y_x}|\\bar\{y}|x_0|
+  aₙ|1|=|∈|→|↦|∑_|∫|dx|(|)|\{|}|,|:|;|.|...|$|\n|#|\\bar|\\hat\{x|\\vec\{y_x}|\\bar\{y}|x_0|<|
   x_\{k+1}|\\label\{|\\item[|]|\\paragraph\{|\\\\
   """.split_text("|")
   .map(word => if word == "\n" { "\n\n" } else { "{word.trim()}" })

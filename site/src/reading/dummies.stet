@@ -40,7 +40,8 @@ fn dummy(sentence: Sentence, i: Int, run: Run, condition: Condition) -> Draft {
 fn read_quantifier(sentence: Sentence, i: Int) -> List<Draft> {
   start = if sentence.word(i - 1) == "for" { i - 1 } else { i }
   is_explicit = (start < i and sentence.word(i) != "some") or sentence.text(i) == "∀"
-  items = lists.read_list(sentence, Run { ..clause_around(sentence, i), from: i + 1 }).items
+  items =
+    lists.read_list(sentence, Run { ..clause_around(sentence, i), from: i + 1 }, _ => false).items
 
   var found = List<Draft>()
   for number, item in items {

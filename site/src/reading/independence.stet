@@ -1,5 +1,5 @@
 // The phrases that say what a value doesn't depend on.
-import ../rules/scopes { Mention }
+import ../rules/scopes { Mention, Scopes }
 import ../rules/span { Span }
 import ./clauses { formula_start }
 import ./lists
@@ -11,7 +11,7 @@ pub type Limit = independent_of | only_on
 // `subjects` is empty for "it" or "this constant", which mean the value that was introduced last.
 pub data Assertion { limit: Limit, at: Span, subjects: List<Mention>, listed: List<Mention> }
 
-pub fn read_assertions(sentence: Sentence) -> List<Assertion> {
+pub fn read_assertions(sentence: Sentence, scopes: Scopes) -> List<Assertion> {
   var found = List<Assertion>()
   for i in 0..sentence.size() {
     (limit, size) = limit_at(sentence, i) else continue
@@ -21,7 +21,7 @@ pub fn read_assertions(sentence: Sentence) -> List<Assertion> {
     subjects: List<Int> = if is_absolute(sentence, i) and sentence.kind(end) == :name {
       [end]
     } else {
-      subjects_before(sentence, i)
+      subjects_before(sentence, i, scopes)
     }
 
     var assertion = Assertion {
@@ -92,7 +92,7 @@ fn list_after(sentence: Sentence, i: Int, size: Int) -> (List<Int>, Int) {
 }
 
 // Walks back over words such as "is a constant that does not", to the formula that they're about.
-fn subjects_before(sentence: Sentence, i: Int) -> List<Int> {
+fn subjects_before(sentence: Sentence, i: Int, scopes: Scopes) -> List<Int> {
   var end = i, has_verb = false, is_aside = false
   while sentence.kind(end - 1) is :word | :punctuation | :opener {
     end -= 1
@@ -107,22 +107,24 @@ fn subjects_before(sentence: Sentence, i: Int) -> List<Int> {
   // "Choose C > M independent of n" is about C, and not about M.
   clause = clauses.clause_around(sentence, i)
   if clauses.is_command(sentence, clause.from) and (is_aside or not has_verb) {
-    listing = lists.read_list(sentence, Run { ..clause, from: clause.from + 1 })
+    listing = lists.read_list(sentence, Run { ..clause, from: clause.from + 1 }, at => {
+      scopes.bindings.any(it => it.at == sentence.tokens[at].at)
+    })
     described = listing.items.filter(
       item => item.described_by.has(i) or (listing.condition.has(i) and is_aside)
     )
     if not described.is_empty() { return described.map(item => item.head.from) }
   }
 
-  formulas_before(sentence, end, has_verb and not is_aside)
+  formulas_before(sentence, end, has_verb and not is_aside, scopes)
 }
 
 // The symbols of "C", "2C + D" or "C and D". Of "f(n) ≤ 2C, which is …", it's just the last side.
-fn formulas_before(sentence: Sentence, end: Int, prefers_first_side: Bool) -> List<Int> {
+fn formulas_before(sentence: Sentence, end: Int, prefers_first_side: Bool, scopes: Scopes) -> List<Int> {
   start = formula_start(sentence, end)
 
   // "C depends on m but is independent of n" is still about C.
-  if sentence.says(start - 2, "depends on") { return subjects_before(sentence, start - 1) }
+  if sentence.says(start - 2, "depends on") { return subjects_before(sentence, start - 1, scopes) }
 
   var sides: List<List<Int>> = [[]]
   for i in start..end {

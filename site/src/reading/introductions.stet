@@ -1,21 +1,30 @@
 // The phrases that introduce a lasting symbol: "let", "choose", "there is", "for some" and so on.
+import ../rules/scopes { Scopes }
 import ./clauses { clause_around }
 import ./cues
 import ./drafts { Condition, Draft }
+import ./dummies
 import ./lists { Item }
 import ./phrases { Phrase, draft, role_of }
 import ./sentences { Run, Sentence }
 
+// `scopes` has what the earlier sentences introduced.
 // `statement_end` is where the proof begins, if the sentence is in the statement of a theorem.
-pub fn read_introductions(sentence: Sentence, statement_end: Int?) -> List<Draft> {
+pub fn read_introductions(sentence: Sentence, scopes: Scopes, statement_end: Int?) -> List<Draft> {
   var found = List<Draft>()
   for i in 0..sentence.size() {
     if clauses.is_command(sentence, i) {
-      found += read_command(sentence, i)
+      found += read_command(sentence, i, at => is_unknown(sentence, at, scopes, found))
     } else if existence_size(sentence, i) is some(size) {
-      found += read_existence(sentence, i, size, statement_end)
+      found += read_existence(
+        sentence,
+        i,
+        size,
+        statement_end,
+        at => is_unknown(sentence, at, scopes, found),
+      )
     } else if sentence.word(i) == "where" or is_written_with(sentence, i) {
-      found += read_afterthought(sentence, i)
+      found += read_afterthought(sentence, i, at => is_unknown(sentence, at, scopes, found))
     } else if cues.is_supposing(sentence, i)
         or (statement_end is not none and sentence.word(i) == "if") {
       found += read_supposed(sentence, i)
@@ -32,10 +41,24 @@ pub fn read_introductions(sentence: Sentence, statement_end: Int?) -> List<Draft
   found
 }
 
-fn read_command(sentence: Sentence, i: Int) -> List<Draft> {
+// Whether the symbol at `i` is in force neither from an earlier sentence nor from this one.
+fn is_unknown(sentence: Sentence, i: Int, scopes: Scopes, found: [Draft]) -> Bool {
+  mention = sentence.mention(i)
+  if scopes.meaning(mention) is some(id) and scopes.bindings[id].answers_to(mention) {
+    return false
+  }
+
+  not (dummies.read_dummies(sentence, found) + found).any(it => {
+    is_settled = it.binding.at.start < mention.at.start
+      or (it.condition == :always and it.binding.at != mention.at)
+    is_settled and it.binding.scope.has(mention.at.start) and it.binding.answers_to(mention)
+  })
+}
+
+fn read_command(sentence: Sentence, i: Int, is_new: fn(Int) -> Bool) -> List<Draft> {
   run = clause_around(sentence, i)
   from = if sentence.says(i, "denote by") { i + 2 } else { i + 1 }
-  listing = lists.read_list(sentence, Run { ..run, from })
+  listing = lists.read_list(sentence, Run { ..run, from }, is_new)
   phrase = Phrase { run, listing, context: reason_before(sentence, i, i) }
   condition: Condition = match sentence.word(i) {
     "write" | "consider" | "given" => :unless_in_force
@@ -90,10 +113,16 @@ fn is_possession(sentence: Sentence, i: Int) -> Bool {
     and sentence.word(i + 1) is "a" | "an"
 }
 
-fn read_existence(sentence: Sentence, i: Int, size: Int, statement_end: Int?) -> List<Draft> {
+fn read_existence(
+  sentence: Sentence,
+  i: Int,
+  size: Int,
+  statement_end: Int?,
+  is_new: fn(Int) -> Bool,
+) -> List<Draft> {
   clause = clause_around(sentence, i)
   reaches_back = sentence.word(i) == "for"
-  listing = lists.read_list(sentence, Run { ..clause, from: i + size })
+  listing = lists.read_list(sentence, Run { ..clause, from: i + size }, is_new)
   run = if reaches_back or is_possession(sentence, i) { clause } else { Run { ..clause, from: i } }
   reason = reason_before(sentence, clause.from, i)
   context = if reaches_back { Run { ..reason, to: clause.to } } else { reason }
@@ -144,9 +173,9 @@ fn is_written_with(sentence: Sentence, i: Int) -> Bool {
 }
 
 // "… = 2M, where M is the maximum" explains a symbol that its clause has already used.
-fn read_afterthought(sentence: Sentence, i: Int) -> List<Draft> {
+fn read_afterthought(sentence: Sentence, i: Int, is_new: fn(Int) -> Bool) -> List<Draft> {
   clause = clause_around(sentence, i)
-  listing = lists.read_list(sentence, Run { ..clause, from: i + 1 })
+  listing = lists.read_list(sentence, Run { ..clause, from: i + 1 }, is_new)
   alone = Phrase { run: Run { ..clause, from: i }, listing, context: Run { from: i, to: i } }
   whole = Phrase { run: clause, listing, context: Run { ..clause, to: i } }
   listing.items.map(item => {

@@ -1,4 +1,5 @@
 // Reads the list of symbols after a word such as "let", as in "an integer n and reals x, y > 0".
+import ./chains
 import ./clauses
 import ./notation { word_set }
 import ./sentences { Run, Sentence }
@@ -22,17 +23,20 @@ const plurals = word_set("""
 
 const item_openers = word_set("a an some any another positive real distinct")
 
-pub fn read_list(sentence: Sentence, run: Run) -> Listing {
-  first = find_symbol(sentence, run.from, run.to) else return Listing { items: [], condition: run }
-  var heads: List<Run> = [head_at(sentence, first)], starts: List<Int> = [run.from]
-  var i = heads[0].to, is_wordy = false
+// One symbol of a list, or all those of a chain of inequalities. Its words begin at `start`, and
+// those that describe it at `rest`.
+type Entry { heads: List<Run>, start: Int, rest: Int, is_chain: Bool = false }
+
+// `is_new` says whether the symbol at a position is one that a chain may introduce.
+pub fn read_list(sentence: Sentence, run: Run, is_new: fn(Int) -> Bool) -> Listing {
+  first = read_entry(sentence, run, find_symbol(sentence, run.from, run.to), is_new)
+    else return Listing { items: [], condition: run }
+  var entries: List<Entry> = [first], heads = first.heads, i = first.rest, is_wordy = false
   while i < run.to and not starts_condition(sentence, i) {
-    if next_symbol(sentence, i, run.to, is_wordy) is some(symbol)
-        and not heads.any(it => sentence.text(it.from) == sentence.text(symbol)) {
-      head = head_at(sentence, symbol)
-      starts.push(i)
-      heads.push(head)
-      (i, is_wordy) = (head.to, false)
+    if next_entry(sentence, Run { ..run, from: i }, heads, is_wordy, is_new) is some(entry) {
+      heads += entry.heads
+      (i, is_wordy) = (entry.rest, false)
+      entries.push(entry)
     } else {
       is_wordy = is_wordy or sentence.word(i) is not "" | "in"
       i = sentence.after(i)
@@ -40,20 +44,69 @@ pub fn read_list(sentence: Sentence, run: Run) -> Listing {
   }
 
   end = min(i, run.to)
-  Listing {
-    items: describe(sentence, heads, starts + [end]),
-    condition: Run { from: end, to: run.to },
-  }
+  Listing { items: describe(sentence, entries, end), condition: Run { from: end, to: run.to } }
 }
 
-// Item number `i` lies between `edges[i]` and `edges[i + 1]`.
-fn describe(sentence: Sentence, heads: [Run], edges: [Int]) -> List<Item> {
-  var items = List<Item>()
-  for i, head in reverse heads {
-    rest = Run { from: head.to, to: edges[i + 1] }
-    is_bare = rest.from >= rest.to or sentence.says(rest.from, ", …")
+// The entry after the separator that `run` starts with, if there's one of each.
+fn next_entry(
+  sentence: Sentence,
+  run: Run,
+  heads: [Run],
+  is_wordy: Bool,
+  is_new: fn(Int) -> Bool,
+) -> Entry? {
+  from = clauses.after_separator(sentence, run.from)
+  opener = sentence.word(from)
+  if from == run.from
+      or not (opener.is_empty() or item_openers.has(opener) or plurals.has(opener)) {
+    return none
+  }
+
+  symbol = next_symbol(sentence, Run { ..run, from }, heads, is_wordy)
+
+  // The x of "f(x) = 1, 0 < x < 1" isn't new.
+  named = heads.flat_map(head => sentence.names_in(head))
+  read_entry(
+    sentence,
+    run,
+    symbol,
+    i => not named.any(at => sentence.text(at) == sentence.text(i)) and is_new(i),
+  )
+}
+
+// The chain that `run` starts with, if that introduces anything, or else just `symbol`.
+fn read_entry(sentence: Sentence, run: Run, symbol: Int?, is_new: fn(Int) -> Bool) -> Entry? {
+  formula = symbol else sentence.seek(clauses.after_separator(sentence, run.from), i => {
+    sentence.kind(i) != :word or barriers.has(sentence.word(i))
+  })
+
+  chained = chains.candidates(sentence, formula).filter(i => run.has(i) and is_new(i))
+  if chained.any(i => symbol != i) {
+    heads = chained.map(i => head_at(sentence, i))
+    return Entry {
+      heads,
+      start: run.from,
+      rest: clauses.formula_end(sentence, formula),
+      is_chain: true,
+    }
+  }
+
+  head = head_at(sentence, try symbol)
+  Entry { heads: [head], start: run.from, rest: head.to }
+}
+
+// Each entry reaches as far as the next, and the last as far as `end`.
+fn describe(sentence: Sentence, entries: [Entry], end: Int) -> List<Item> {
+  var items = List<Item>(), to = end
+  for entry in reverse entries {
+    rest = Run { from: entry.rest, to }
+    is_bare = not entry.is_chain and (rest.from >= rest.to or sentence.says(rest.from, ", …"))
     described_by = if is_bare { items.last()?.described_by else rest } else { rest }
-    items.push(Item { head, own: Run { from: edges[i], to: rest.to }, described_by })
+    for head in reverse entry.heads {
+      items.push(Item { head, own: Run { from: entry.start, to }, described_by })
+    }
+
+    to = entry.start
   }
 
   items.reversed()
@@ -90,16 +143,15 @@ fn is_operand(sentence: Sentence, i: Int) -> Bool {
   }
 }
 
-// The next symbol of the list, if a separator and one stand at `i`. After some words, as in
-// "x between a and b", a symbol only counts if it plainly starts an item.
-fn next_symbol(sentence: Sentence, i: Int, to: Int, is_wordy: Bool) -> Int? {
-  from = clauses.after_separator(sentence, i)
-  if from == i { return none }
-  symbol = try find_symbol(sentence, from, to)
+// The next symbol of the list, just after a separator. After some words, as in "x between a and b",
+// a symbol only counts if it plainly starts an item.
+fn next_symbol(sentence: Sentence, run: Run, heads: [Run], is_wordy: Bool) -> Int? {
+  symbol = try find_symbol(sentence, run.from, run.to)
+  if heads.any(it => sentence.text(it.from) == sentence.text(symbol)) { return none }
+  if sentence.kind(run.from) == :word { return symbol }
+
   follower = sentence.text(head_at(sentence, symbol).to)
-  is_item = if sentence.kind(from) == :word {
-    item_openers.has(sentence.word(from)) or plurals.has(sentence.word(from))
-  } else if is_wordy {
+  is_item = if is_wordy {
     follower is "be" | "a" | "an" | "the" | "=" | "∈" | "⊂" | "⊆" | ">" | "≥" | ":"
   } else {
     follower is not "is" | "has" | "divides"
@@ -127,10 +179,10 @@ pub fn plain_list(sentence: Sentence, from: Int) -> (List<Int>, Int) {
   (symbols, end)
 }
 
-// The terms of "x₁, x₂, …, xₙ", if they start at `symbol`.
+// The terms of "x₁, x₂, …, xₙ" or "x₁ < … < xₙ", if they start at `symbol`.
 pub fn dotted_terms(sentence: Sentence, symbol: Int) -> Run? {
   var to = head_at(sentence, symbol).to, has_dots = false
-  while sentence.text(to) == "," {
+  while sentence.text(to) == "," or chains.is_inequality(sentence, to) {
     if sentence.text(to + 1) == "…" {
       (to, has_dots) = (to + 2, true)
     } else if sentence.stem(to + 1) == sentence.stem(symbol) and is_term(sentence, symbol) {

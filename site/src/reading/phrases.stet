@@ -119,7 +119,9 @@ fn ingredients(sentence: Sentence, phrase: Phrase, item: Item, role: Role) -> Li
     constraints += sentence.names_in(phrase.context)
   }
 
-  sentence.names_in(Run { ..item.own, to: item.head.to })
+  // The symbols that one chain introduces aren't built from each other.
+  others = phrase.listing.items.map(it => it.head.from).filter(i => i != item.head.from)
+  sentence.names_in(Run { ..item.own, to: min(item.own.to, item.described_by.from) }).filter(i => not others.has(i))
     + sentence.names_in(item.described_by)
     + constraints
 }

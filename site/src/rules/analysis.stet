@@ -109,7 +109,7 @@ fn ingredient(scopes: Scopes, symbol: Binding, mention: Mention) -> Int? {
 fn read_scopes(all: [Sentence], outline: blocks.Outline) -> Scopes {
   var scopes = Scopes(outline.blocks)
   for number, sentence in all {
-    lasting = introductions.read_introductions(sentence, statement_end(scopes, sentence.span.start))
+    lasting = introductions.read_introductions(sentence, scopes, statement_end(scopes, sentence.span.start))
     proposed = lasting + dummies.read_dummies(sentence, lasting)
 
     // The sure ones go first, since they settle whether the others are new.

@@ -9,7 +9,8 @@ import ./span { Span }
 pub data Conflict { limit: Limit, at: Span, listed: List<Int>, chain: List<Int> }
 
 pub fn find_conflicts(analysis: Analysis) -> List<Conflict> {
-  analysis.sentences.flat_map(independence.read_assertions).flat_map(assertion => {
+  assertions = analysis.sentences.flat_map(it => independence.read_assertions(it, analysis.scopes))
+  assertions.flat_map(assertion => {
     listed = assertion.listed.filter_map(mention => intended(analysis.scopes, mention))
     chains = subjects(analysis, assertion).flat_map(subject => match assertion.limit {
       :independent_of => forbidden_chains(analysis.graph, subject, listed)

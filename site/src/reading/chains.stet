@@ -1,0 +1,42 @@
+// A chain of inequalities, such as 0 < δ < 1/n, in a phrase that introduces symbols.
+import ./clauses
+import ./lists
+import ./sentences { Run, Sentence }
+
+pub fn is_inequality(sentence: Sentence, i: Int) -> Bool {
+  sentence.text(i) is "<" | ">" | "≤" | "≥" | "≪" | "≫" | "ll" | "gg"
+}
+
+// The symbols that the chain at `from` introduces, unless they're in force.
+pub fn candidates(sentence: Sentence, from: Int) -> List<Int> {
+  end = clauses.formula_end(sentence, from)
+  var sides = read_sides(sentence, Run { from, to: end })
+  if sides.size < 2 { return [] }
+  if sentence.word(end) != "be" { sides.truncate(sides.size - 1) }
+  sides.filter(side => stands_alone(sentence, side)).map(side => side.from)
+}
+
+// The chain stops at any other relation.
+fn read_sides(sentence: Sentence, formula: Run) -> List<Run> {
+  var sides = List<Run>(), from = formula.from, i = formula.from
+  while i < formula.to {
+    if is_inequality(sentence, i) {
+      sides.push(Run { from, to: i })
+      from = i + 1
+    } else if sentence.kind(i) == :relation {
+      break
+    }
+
+    i = sentence.after(i)
+  }
+
+  sides + [Run { from, to: i }]
+}
+
+// A symbol may have an index, but no arguments. Nobody introduces π.
+fn stands_alone(sentence: Sentence, side: Run) -> Bool {
+  sentence.kind(side.from) == :name
+    and sentence.text(side.from) != "π"
+    and lists.head_at(sentence, side.from) == side
+    and sentence.text(side.to - 1) != ")"
+}
