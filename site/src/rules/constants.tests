@@ -26,7 +26,12 @@ test "each way of calling a constant independent is checked" {
 }
 
 test "a denial of independence isn't a claim of it" {
-  phrase = each("C is not independent of n", "C need not be independent of n", "C depends on n")
+  phrase = each(
+    "C is not independent of n",
+    "C need not be independent of n",
+    "C depends on n",
+    "C is neither independent of m nor of n",
+  )
   expect chains("{start} Set C = M. {phrase}.").is_empty()
 }
 
@@ -34,6 +39,25 @@ test "every listed symbol is checked, and an absolute constant may use none" {
   expect chains("{start} Set C = M + K, independent of m and n.") == ["C K m", "C M n"]
   expect chains("{start} Set C = K + 1. So C is an absolute constant.") == ["C K m"]
   expect chains("{start} Choose an absolute constant C > M.") == ["C M n"]
+}
+
+test "a list is checked to its end, however it's worded" {
+  promise = each(
+    "does not depend on m or on n",
+    "is independent of m and of n",
+    "does not depend upon n",
+    "depends on neither m nor n",
+    "is independent of m, ..., n",
+    "is independent of the index m and the integer n",
+    "depends upon m but is independent of n",
+  )
+  expect chains("Fix n and m. Set C = n. Then C {promise}.") == ["C n"]
+}
+
+test "what follows a list isn't on it" {
+  sequel =
+    each("but not of n", "and of degree n", "and the integer n is even", "and on n we induct")
+  expect chains("Fix n and m. Set C = n. Then C is independent of m {sequel}.") == []
 }
 
 test "it's the n in force that counts, and not its spelling" {
