@@ -82,3 +82,40 @@ test "the warning agrees with a plain model, on any web of definitions" (masks: 
   last = uses_n.size - 1
   expect chains("{text} So x_{last} is independent of n.").size == if uses_n[last] { 1 } else { 0 }
 }
+
+// How a promise begins, the word that it may repeat, and the word before its last symbol.
+const promises: List<(Text, Text, Text)> = [
+  ("is independent of", "of", "and"),
+  ("is independent of both", "of", "and also"),
+  ("is independent from", "from", "as well as"),
+  ("does not depend on", "on", "or"),
+  ("doesn't depend on either", "on", "or"),
+  ("does not depend upon", "upon", ", nor"),
+  ("depends on neither", "", "nor"),
+  ("depends neither upon", "upon", "nor"),
+  ("neither depends on", "on", "nor"),
+  ("depends only on", "on", "and"),
+  ("depends only upon", "upon", ", and"),
+]
+
+data Listed { is_used: Bool, repeats_word: Bool, is_described: Bool }
+type Symbols = List<Listed> where 1 <= it.size <= 4
+
+test "each symbol of any list is checked" (symbols: Symbols, pick: u8, is_in_definition: Bool) {
+  (opening, repeated, last_link) = promises[pick % promises.size]
+  var promise = "{opening}", formula = "1", expected = List<Text>()
+  for i, symbol in symbols {
+    letter = ["m", "a", "n", "k"][i]
+    if i > 0 {
+      promise += if i == symbols.size - 1 { " {last_link}" } else { "," }
+    }
+
+    if i > 0 and symbol.repeats_word { promise += " {repeated}" }
+    promise += if symbol.is_described { " the choice of {letter}" } else { " {letter}" }
+    if symbol.is_used { formula += " + {letter}" }
+    if symbol.is_used and not opening.contains("only") { expected.push("C {letter}") }
+  }
+
+  link = if is_in_definition { ", which" } else { ". Then C" }
+  expect chains("Fix m, a, n, k. Choose C > {formula}{link} {promise}.") == expected
+}
