@@ -103,6 +103,8 @@ The brief leaves these open.
   "since", as "the assumption of Case 1", or as the induction hypothesis. A silent use isn't seen.
 - A value depends on what its introducing phrase mentions, even if that cancels, as in C = n − n. A
   later "suppose C > n" adds nothing.
+- Each symbol that's listed after "independent of", "does not depend on" or "depends on neither" is
+  checked. The list may repeat its "on" or "of", and "upon" is the same as "on".
 - A term that was introduced by itself, such as x₀, keeps its meaning when the sequence x is
   introduced. Terms that are listed with dots, as in x₁, x₂, …, xₙ, are all one sequence.
 - A sequence is defined from its own terms if its phrase gives one term by an equation in another,

@@ -3,6 +3,7 @@ import ../rules/scopes { Mention, Scopes }
 import ../rules/span { Span }
 import ./clauses { formula_start }
 import ./lists
+import ./notation { word_set }
 import ./sentences { Run, Sentence }
 
 // "Independent of n" rules out what it lists, and "depends only on f" rules out everything else.
@@ -57,15 +58,25 @@ pub fn disclaimed(sentence: Sentence) -> List<Int> {
 // The phrase that starts at `i`, and how many tokens it has.
 fn limit_at(sentence: Sentence, i: Int) -> (Limit, Int)? {
   is_denied = sentence.word(i - 1) is "not" | "doesn" | "don" | "isn" | "cannot" | "never"
+    or sentence.word(i - 1) is "neither" | "nor"
     or sentence.says(i - 2, "not be")
     or sentence.says(i - 2, "not an")
   match sentence.word(i) {
     "independent" | "independently" if sentence.word(i + 1) is "of" | "from" and not is_denied =>
       (:independent_of, 2)
+    "independent" if sentence.says(i + 1, "both of") and not is_denied => (:independent_of, 3)
     "depend" | "depends" | "depending" | "dependent" => {
-      if sentence.says(i + 1, "only on") and not is_denied { return (:only_on, 3) }
-      if sentence.word(i + 1) != "on" { return none }
-      if is_denied {
+      if not is_on(sentence, i + 1) {
+        return match sentence.word(i + 1) {
+          _ if not is_on(sentence, i + 2) => none
+          "neither" => (:independent_of, 3)
+          "either" if is_denied => (:independent_of, 3)
+          "only" if not is_denied => (:only_on, 3)
+          else => none
+        }
+      }
+
+      if is_denied or sentence.word(i + 2) == "neither" {
         (:independent_of, 2)
       } else if sentence.word(i - 1) == "only" {
         (:only_on, 2)
@@ -78,22 +89,57 @@ fn limit_at(sentence: Sentence, i: Int) -> (Limit, Int)? {
   }
 }
 
+fn is_on(sentence: Sentence, i: Int) -> Bool { sentence.word(i) is "on" | "upon" }
+
 fn is_absolute(sentence: Sentence, i: Int) -> Bool {
   sentence.word(i) is "absolute" | "universal" and sentence.word(i + 1) is "constant" | "constants"
 }
 
 fn list_after(sentence: Sentence, i: Int, size: Int) -> (List<Int>, Int) {
   if is_absolute(sentence, i) { return ([], i + size) }
-  from = sentence.seek(
-    i + size,
-    at => sentence.word(at) is not "both" | "the" | "our" | "choice" | "value" | "of",
-  )
+  var (listed, end) = described_list(sentence, i + size)
+  while not listed.is_empty() and continuation(sentence, end) is some((more, next)) {
+    listed += more
+    end = next
+  }
+
+  (listed, end)
+}
+
+// Reads "m and n", "the choice of m" or "the index m", and gives the position after it too.
+fn described_list(sentence: Sentence, start: Int) -> (List<Int>, Int) {
+  from = sentence.seek(start, at => {
+    sentence.word(at) is not "both" | "either" | "neither" | "the" | "our" | "choice" | "value" | "of"
+  })
+
   lists.plain_list(sentence, lists.find_symbol(sentence, from, from + 2) else from)
 }
 
+// More of a list that has paused at `end`, such as "or on n", "and the index n" or ", …, n".
+fn continuation(sentence: Sentence, end: Int) -> (List<Int>, Int)? {
+  link_end = if sentence.says(end, "as well as") {
+    end + 3
+  } else {
+    sentence.seek(end, at => sentence.text(at) is not "," | "…" | "and" | "or" | "nor" | "also")
+  }
+
+  is_repeated = is_on(sentence, link_end) or sentence.word(link_end) is "of" | "from"
+  from = if is_repeated { link_end + 1 } else { link_end }
+  if link_end == end or sentence.word(from) is not "" | "the" | "our" { return none }
+
+  // "… and the integer n is even" and "… and on A we have" begin another statement.
+  (more, next) = described_list(sentence, from)
+  is_statement = sentence.word(next) == "we"
+    or (not is_repeated and sentence.kind(next) is :word | :relation and not list_sequels.has(sentence.word(next)))
+  if more.is_empty() or is_statement { none } else { (more, next) }
+}
+
+const list_sequels = word_set("and or nor as but such so with for")
+
 // Walks back over words such as "is a constant that does not", to the formula that they're about.
 fn subjects_before(sentence: Sentence, i: Int, scopes: Scopes) -> List<Int> {
-  var end = i, has_verb = false, is_aside = false
+  var end = i, is_aside = false
+  var has_verb = sentence.word(i) == "depends" and [i + 1, i + 2].any(at => sentence.word(at) == "neither")
   while sentence.kind(end - 1) is :word | :punctuation | :opener {
     end -= 1
     match sentence.text(end) {
@@ -124,7 +170,7 @@ fn formulas_before(sentence: Sentence, end: Int, prefers_first_side: Bool, scope
   start = formula_start(sentence, end)
 
   // "C depends on m but is independent of n" is still about C.
-  if sentence.says(start - 2, "depends on") { return subjects_before(sentence, start - 1, scopes) }
+  if sentence.word(start - 2) == "depends" and is_on(sentence, start - 1) { return subjects_before(sentence, start - 1, scopes) }
 
   var sides: List<List<Int>> = [[]]
   for i in start..end {

@@ -13,8 +13,8 @@ pub data Listing { items: List<Item>, condition: Run }
 
 // None of these can stand between a word such as "choose" and the symbol that it introduces.
 const barriers = word_set("""
-  of in on to at by as for from with without over into between than that which where when if be is
-  are was has have us we it this these there such and or case cases holds gives
+  of in on upon to at by as for from with without over into between than that which where when if
+  be is are was has have us we it this these there such and or case cases holds gives
   """)
 
 const plurals = word_set("""

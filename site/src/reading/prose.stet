@@ -14,7 +14,7 @@ const short_words = word_set("""
 // Words that can't follow the article "a".
 const words_after_symbols = word_set("""
   and or be is are was has does can cannot must may will would such so that then to in of on at as
-  by for from with without we which where if independent itself also both between but a an the
+  by for from with without we which where if independent itself also both between but a an the nor
   """)
 
 // Nouns and adjectives that end as the verb of "a divides b" does.
@@ -42,7 +42,7 @@ pub fn are_symbols(letters: Str, before: Before, after: Str) -> Bool {
 fn is_article(before: Before, after: Str) -> Bool {
   rest = after_gap(after) else return false
   next = first_char(rest) else return false
-  if next is '\n' | '|' | ':' or is_relation(next) or is_operator(next) { return false }
+  if next is '\n' | '|' | ':' | ',' or is_relation(next) or is_operator(next) { return false }
   if rest.strip_prefix(`\`) is some(command) {
     return not notation.sign_commands.has(leading_letters(command))
   }

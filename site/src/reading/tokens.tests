@@ -15,6 +15,7 @@ test "in prose, the article is told from the symbol" {
   expect names("Let a be a real number, and A a set.") == "a A"
   expect names("A prime p divides a, so a exceeds a continuous bound.") == "p a a"
   expect names("I claim that I is a (possibly empty) interval.") == "I"
+  expect names("Neither a nor b exceeds a , so stop.") == "a b a"
   expect names("Take a $k$-cycle with a > 0.") == "k a"
 }
 

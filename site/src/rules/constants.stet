@@ -11,7 +11,7 @@ pub data Conflict { limit: Limit, at: Span, listed: List<Int>, chain: List<Int> 
 pub fn find_conflicts(analysis: Analysis) -> List<Conflict> {
   assertions = analysis.sentences.flat_map(it => independence.read_assertions(it, analysis.scopes))
   assertions.flat_map(assertion => {
-    listed = assertion.listed.filter_map(mention => intended(analysis.scopes, mention))
+    listed = Set.of(assertion.listed.filter_map(it => intended(analysis.scopes, it))).keys()
     chains = subjects(analysis, assertion).flat_map(subject => match assertion.limit {
       :independent_of => forbidden_chains(analysis.graph, subject, listed)
       :only_on => unlisted_chains(analysis, subject, listed)

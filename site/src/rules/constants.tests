@@ -87,6 +87,8 @@ test "the warning agrees with a plain model, on any web of definitions" (masks: 
 const promises: List<(Text, Text, Text)> = [
   ("is independent of", "of", "and"),
   ("is independent of both", "of", "and also"),
+  ("is independent both of", "of", "and"),
+  ("does not depend either on", "on", "or"),
   ("is independent from", "from", "as well as"),
   ("does not depend on", "on", "or"),
   ("doesn't depend on either", "on", "or"),
