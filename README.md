@@ -35,8 +35,8 @@ or LaTeX. **Guide** lists the phrases, and the menu under the title has examples
   before `\begin{document}`.
 - **Layout,** which is read as a space wherever it stands: `\medskip`, `\vspace{…}`, `\par`, `\quad`,
   `\item[(a)]`, `\label{…}`, `\tag{…}` and their like. So `\par` alone doesn't end a sentence.
-- **Headings** count inside `\paragraph{…}`, `\item[…]`, `\textbf{…}` or `\emph{…}`, but not inside
-  `\section{…}` or `{\bf …}`.
+- **Headings** count inside `\paragraph{…}`, `\item[…]`, `\textbf{…}` or `{\bf …}`, but not inside
+  `\section{…}`.
 
 Macros aren't expanded. Any other command is taken for a sign, and its arguments are read as usual.
 So `\mathbf{x}` and `\mathfrak{x}` are uses of x, and a rename changes them. A comment is skipped

@@ -62,6 +62,7 @@ const in_prose: List<Text> = [
   `\citet*{?}`,
   `\cite{A,` + "\n" + `?}`,
   `\Cref{eq:?}`,
+  `\begin{thebibliography}{?} \bibitem[?]{?} \end{thebibliography}`,
   `\vspace{2mm}`,
   `\setlength{\parskip}{1ex}`,
   `\setlength\itemsep{1em}`,

@@ -10,6 +10,8 @@ test "a heading counts after layout commands, and inside a paragraph's title" {
     (`\textbf{Case 1.}`, `\medskip\noindent\textbf{Case 2.}`),
     (`\paragraph{Case 1.}`, `\paragraph{Case 2.}`),
     (`\paragraph{Case 1}`, `\paragraph*{\textbf{Case 2}}`),
+    (`\medskip{}Case 1.`, `\noindent{\textbf{Case 2.}}`),
+    (`{\bf Case 1.}`, `\noindent{\it Case 2.}`),
     (`\item[Case 1:]`, `\item[Case 2]`),
     (`\section{Cases} Case 1.`, `\subsection*{More} Case 2.`),
   )

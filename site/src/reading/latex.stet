@@ -24,6 +24,7 @@ table layout_arguments(command: Str) -> List<Argument>? {
   "parindent" or "parskip" or "itemsep" or "arraycolsep" => [:length]
   "setlength" or "addtolength" or "multicolumn" or "resizebox" => [:braced, :braced]
   "color" or "textcolor" or "includegraphics" => [:bracketed, :braced]
+  "bibitem" => [:bracketed, :braced]
   "rule" => [:bracketed, :braced, :braced]
   else => none
 }
@@ -31,6 +32,7 @@ table layout_arguments(command: Str) -> List<Argument>? {
 table environment_arguments(name: Str) -> List<Argument>? {
   "array" or "subarray" or "tabular" or "longtable" or "alignedat" => [:position, :braced]
   "tabular*" or "tabularx" => [:braced, :position, :braced]
+  "thebibliography" => [:braced]
   "minipage" => [:position, :gap, :position, :braced]
   "aligned" or "gathered" or "matrix*" or "pmatrix*" or "bmatrix*" => [:position]
   "figure" or "figure*" or "table" or "table*" => [:bracketed]
@@ -57,6 +59,8 @@ const opaque_commands = word_set("""
 
 // These are opaque too, and one letter after them needs no braces.
 const fonts = word_set("mathbb mathrm operatorname")
+
+pub const font_switches = word_set("bf it em sc bfseries itshape scshape")
 
 // What stands in for each byte of layout. It's white space that nobody types.
 pub const filler = "\u{c}"
@@ -103,7 +107,7 @@ fn layout_size(text: Str) -> Int? {
 
 fn after_layout(text: Str) -> Str? {
   (command, rest) = read_command(text)
-  if bare_layout.has(command) { return rest }
+  if bare_layout.has(command) { return rest.trim_prefix(`{}`) }
   if command == "item" and title_command_size(text) is not none { return none }
   if command != "begin" { return skip(rest, try layout_arguments(command)) }
   (name, after) = try group(rest, '{')
@@ -117,7 +121,12 @@ pub fn prose_command_size(text: Str) -> Int? {
   if after.starts_with(`{`) { text.size - after.size } else { none }
 }
 
-// The same for \paragraph{…} or \item[…], whose prose may be a heading.
+// Whether the braces around this only set its font, as in {\bf …} or {\textbf{…}}.
+pub fn starts_with_font(text: Str) -> Bool {
+  text.starts_with(`\`) and (font_switches.has(read_command(text).0) or prose_command_size(text) is not none)
+}
+
+// The size of \paragraph{…} or \item[…] as far as its prose, which may be a heading.
 pub fn title_command_size(text: Str) -> Int? {
   (command, rest) = read_command(text)
   is_title = match command {

@@ -105,6 +105,8 @@ fn Scanner.scan(edit self, char: Char, rest: Str) {
   match char {
     '\n' => @scan_line_break(rest[1..])
     _ if rest.starts_with(latex.filler) => @at += 1
+    '{' if not @is_math and latex.starts_with_font(rest[1..]) =>
+      @open_group(rest, 0, is_title: false)
     '}' | ']' if @groups.last()?.end == @at => @close_group()
     ' ' | '\t' | '\r' | '~' | '&' | '\u{a0}' | '"' | '“' | '”' | '`' => @at += char.utf8_size()
     '\'' | '’' => @at += char.utf8_size() + leading_letters(rest[char.utf8_size()..]).size
@@ -233,7 +235,7 @@ fn Scanner.scan_command(edit self, rest: Str) {
     @open_group(rest, brace, is_title: true)
   } else if command is "qed" | "square" | "blacksquare" {
     @add(:word, "qed", size)
-  } else if command is "left" | "right" {
+  } else if command is "left" | "right" or (not @is_math and latex.font_switches.has(command)) {
     @at += size
   } else {
     @add(:standard, command, size)
