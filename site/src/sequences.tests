@@ -38,6 +38,13 @@ test "the limit of a sequence isn't its starting term" {
   expect renamed(text, "x₀", "p") == text.replace("x_0", "p")
 }
 
+test "a sequence that's defined from an accented one isn't recursive" {
+  text = `Set $x_0 = 1$ and $\tilde x_k = k$. Set $x_k = 2\tilde x_k$.`
+  expect renamed(text, "x₀", "p") == text.replace("x_0", "p")
+}
+
+expect renamed("Set x₀ = 1. Define xₖ₊₁ = 2xₖ.", "x", "y") == "Set y₀ = 1. Define yₖ₊₁ = 2yₖ."
+
 test "terms that are listed with dots are one sequence" {
   terms = each("x_1, ..., x_n", "x_1, x_2, ..., x_n", "x_1, x_2, ...", "x_1, ..., x_5")
   text = "Fix n. Let {terms} be reals. Then x_1 < x_3."
@@ -54,6 +61,7 @@ const recursions: List<Text> = [
   `Let $(x_k)$ be defined by $x_{k+1} = x_k^2$.`,
   `Let $x_{k+1}$ be the least prime above $x_k$.`,
   `Choose $x_{k+1} > x_k$.`,
+  `Set $x_{k+1} = \overline{x_k}$.`,
   `Put $x_k = \sum_{j < k} x_j$.`,
 ]
 

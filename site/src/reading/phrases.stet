@@ -1,5 +1,5 @@
 // What a phrase says about each symbol that it lists: its role, and what it's built from.
-import ../rules/scopes { Role }
+import ../rules/scopes { Recursion, Role }
 import ./clauses
 import ./drafts { Condition, Draft }
 import ./independence
@@ -62,8 +62,9 @@ pub fn draft(
     made.binding.ingredients += listed.filter(it => it.stem != made.mention.stem)
   }
 
-  if is_recursion(sentence, used.filter(i => sentence.stem(i) == made.binding.name)) {
-    made.binding.recursion = sentence.span
+  terms = used.filter(i => is_term_of(sentence, i, made.binding.name))
+  if is_recursion(sentence, terms) {
+    made.binding.recursion = Recursion { sentence: sentence.span, terms: terms.map(i => sentence.mention(i)) }
   }
 
   // In "set n = n + 1", the second n is still the old one. A sequence may refer to itself.
@@ -75,14 +76,19 @@ pub fn draft(
   made
 }
 
+fn is_term_of(sentence: Sentence, i: Int, sequence: Str) -> Bool {
+  lists.is_term(sentence, i)
+    and (sentence.stem(i) == sequence or (sentence.tokens[i].plain is some(plain) and plain.stem == sequence))
+}
+
 // Whether a sequence's terms are tied to each other, by an equation or by a step as from k to
 // k + 1. "Let (xₖ) be a sequence with xₖ → x₀" does neither.
-fn is_recursion(sentence: Sentence, mentions: [Int]) -> Bool {
-  terms = mentions.filter(i => lists.is_term(sentence, i))
+fn is_recursion(sentence: Sentence, terms: [Int]) -> Bool {
   indexed = terms.filter(i => sentence.text(i + 1) == "_").map(i => lists.head_at(sentence, i))
   indexed.any(head => {
     value = Run { from: head.to, to: clauses.formula_end(sentence, head.to) }
     is_step = sentence.tokens[head.from..head.to].any(token => token.text is "+" | "-" | "−")
+      or sentence.text(head.to) is "₊" | "₋"
     (is_step and indexed.size > 1)
       or (sentence.text(head.to) == "=" and terms.any(i => value.has(i)))
   })

@@ -28,6 +28,10 @@ pub fn Mention.without_accent(self) -> Mention {
   Mention { name: plain.name, at: @at, stem: plain.stem, stem_at: plain.stem_at }
 }
 
+// The sentence that defines a sequence from its own terms. An accented term may turn out to belong
+// to another sequence.
+pub data Recursion { sentence: Span, terms: List<Mention> }
+
 // A symbol or an assumption.
 pub data Binding {
   name: Text,
@@ -43,8 +47,7 @@ pub data Binding {
   is_family: Bool = false,
   // The symbols that its definition mentions.
   ingredients: List<Mention> = [],
-  // The sentence that defines it, if it's a sequence that's defined from its own terms.
-  recursion: Span? = none,
+  recursion: Recursion? = none,
 }
 
 fn Binding.is_called(self, name: Str) -> Bool { @name == name or @aliases.has(name) }
@@ -168,9 +171,12 @@ pub fn Scopes.newest(self, name: Str, offset: Int) -> Int? {
 pub fn Scopes.starting_terms(self, id: Int) -> List<Int> {
   sequence = @bindings[id]
   recursion = sequence.recursion else return []
+  own = recursion.terms.count(it => it.stem == sequence.name or @meaning(it) == id)
+  if own < 2 { return [] }
+
   var newest = Map<Text, Int>()
   for other, term in @bindings {
-    if term.at.start < recursion.end
+    if term.at.start < recursion.sentence.end
         and term.role != :bound
         and term.scope.overlaps(sequence.scope)
         and notation.is_term_of(term.name, sequence.name) {
