@@ -6,10 +6,10 @@ import ./notation { Name, leading_letters, read_letter, read_suffix, spaces }
 // The combining mark that shows an accent. A wide accent is the same as its narrow one.
 table mark_of(command: Str) -> Str? {
   "tilde" or "widetilde" => "\u{303}"
-  "hat" or "widehat" => "\u{302}"
-  "bar" or "overline" => "\u{304}"
-  "vec" => "\u{20d7}"
-  else => none
+  "hat" or "widehat"     => "\u{302}"
+  "bar" or "overline"    => "\u{304}"
+  "vec"                  => "\u{20d7}"
+  else                   => none
 }
 
 // The name under an accent, its letter, and where the accent's brace closes, if it has one.

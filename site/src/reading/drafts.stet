@@ -9,7 +9,12 @@ pub type Condition = always | unless_in_force | unless_seen
 
 // "Where \tilde C = 2C" declares its symbol, so a plain C that's in force doesn't count against its
 // condition. "Suppose \bar z ∈ A" doesn't, and may be about a conjugate.
-pub data Draft { binding: Binding, mention: Mention, condition: Condition, is_declared: Bool = false }
+pub data Draft {
+  binding: Binding,
+  mention: Mention,
+  condition: Condition,
+  is_declared: Bool = false,
+}
 
 // The symbol at `i`, in force from there on.
 pub fn Draft.new(

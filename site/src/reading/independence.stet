@@ -109,7 +109,8 @@ fn list_after(sentence: Sentence, i: Int, size: Int) -> (List<Int>, Int) {
 // Reads "m and n", "the choice of m" or "the index m", and gives the position after it too.
 fn described_list(sentence: Sentence, start: Int) -> (List<Int>, Int) {
   from = sentence.seek(start, at => {
-    sentence.word(at) is not "both" | "either" | "neither" | "the" | "our" | "choice" | "value" | "of"
+    sentence.word(at) is not "both" | "either" | "neither" | "the" | "our" | "choice" | "value"
+      | "of"
   })
 
   lists.plain_list(sentence, lists.find_symbol(sentence, from, from + 2) else from)
@@ -130,7 +131,9 @@ fn continuation(sentence: Sentence, end: Int) -> (List<Int>, Int)? {
   // "… and the integer n is even" and "… and on A we have" begin another statement.
   (more, next) = described_list(sentence, from)
   is_statement = sentence.word(next) == "we"
-    or (not is_repeated and sentence.kind(next) is :word | :relation and not list_sequels.has(sentence.word(next)))
+    or (not is_repeated
+      and sentence.kind(next) is :word | :relation
+      and not list_sequels.has(sentence.word(next)))
   if more.is_empty() or is_statement { none } else { (more, next) }
 }
 
@@ -139,7 +142,8 @@ const list_sequels = word_set("and or nor as but such so with for")
 // Walks back over words such as "is a constant that does not", to the formula that they're about.
 fn subjects_before(sentence: Sentence, i: Int, scopes: Scopes) -> List<Int> {
   var end = i, is_aside = false
-  var has_verb = sentence.word(i) == "depends" and [i + 1, i + 2].any(at => sentence.word(at) == "neither")
+  var has_verb =
+    sentence.word(i) == "depends" and [i + 1, i + 2].any(at => sentence.word(at) == "neither")
   while sentence.kind(end - 1) is :word | :punctuation | :opener {
     end -= 1
     match sentence.text(end) {
@@ -156,6 +160,7 @@ fn subjects_before(sentence: Sentence, i: Int, scopes: Scopes) -> List<Int> {
     listing = lists.read_list(sentence, Run { ..clause, from: clause.from + 1 }, at => {
       scopes.bindings.any(it => it.at == sentence.tokens[at].at)
     })
+
     described = listing.items.filter(
       item => item.described_by.has(i) or (listing.condition.has(i) and is_aside)
     )
@@ -166,11 +171,18 @@ fn subjects_before(sentence: Sentence, i: Int, scopes: Scopes) -> List<Int> {
 }
 
 // The symbols of "C", "2C + D" or "C and D". Of "f(n) ≤ 2C, which is …", it's just the last side.
-fn formulas_before(sentence: Sentence, end: Int, prefers_first_side: Bool, scopes: Scopes) -> List<Int> {
+fn formulas_before(
+  sentence: Sentence,
+  end: Int,
+  prefers_first_side: Bool,
+  scopes: Scopes,
+) -> List<Int> {
   start = formula_start(sentence, end)
 
   // "C depends on m but is independent of n" is still about C.
-  if sentence.word(start - 2) == "depends" and is_on(sentence, start - 1) { return subjects_before(sentence, start - 1, scopes) }
+  if sentence.word(start - 2) == "depends" and is_on(sentence, start - 1) {
+    return subjects_before(sentence, start - 1, scopes)
+  }
 
   var sides: List<List<Int>> = [[]]
   for i in start..end {

@@ -15,7 +15,7 @@ const bare_layout = word_set("""
 // The commands that only arrange the text, with those of their arguments that aren't text. So the
 // last argument of \multicolumn{2}{c}{…} is left to be read.
 table layout_arguments(command: Str) -> List<Argument>? {
-  `\` => [:gap]
+  `\`                                         => [:gap]
   "hspace" or "vspace" or "mspace" or "addvspace" or "cline" => [:braced]
   "phantom" or "hphantom" or "vphantom" or "tag" or "index" => [:braced]
   "label" or "chapter" or "section" or "subsection" or "subsubsection" => [:bracketed, :braced]
@@ -24,20 +24,20 @@ table layout_arguments(command: Str) -> List<Argument>? {
   "parindent" or "parskip" or "itemsep" or "arraycolsep" => [:length]
   "setlength" or "addtolength" or "multicolumn" or "resizebox" => [:braced, :braced]
   "color" or "textcolor" or "includegraphics" => [:bracketed, :braced]
-  "bibitem" => [:bracketed, :braced]
-  "rule" => [:bracketed, :braced, :braced]
-  else => none
+  "bibitem"                                   => [:bracketed, :braced]
+  "rule"                                      => [:bracketed, :braced, :braced]
+  else                                        => none
 }
 
 table environment_arguments(name: Str) -> List<Argument>? {
   "array" or "subarray" or "tabular" or "longtable" or "alignedat" => [:position, :braced]
-  "tabular*" or "tabularx" => [:braced, :position, :braced]
-  "thebibliography" => [:braced]
-  "minipage" => [:position, :gap, :position, :braced]
+  "tabular*" or "tabularx"                     => [:braced, :position, :braced]
+  "thebibliography"                            => [:braced]
+  "minipage"                                   => [:position, :gap, :position, :braced]
   "aligned" or "gathered" or "matrix*" or "pmatrix*" or "bmatrix*" => [:position]
   "figure" or "figure*" or "table" or "table*" => [:bracketed]
-  "enumerate" or "itemize" or "description" => [:bracketed]
-  else => none
+  "enumerate" or "itemize" or "description"    => [:bracketed]
+  else                                         => none
 }
 
 // The commands whose last argument is prose, even in a formula, with the arguments before that one.
@@ -46,9 +46,9 @@ table prose_arguments(command: Str) -> List<Argument>? {
   "emph" or "textbf" or "textit" or "textsc" or "textsl" => []
   "textrm" or "textsf" or "texttt" or "textup" or "textnormal" => []
   "makebox" or "framebox" => [:bracketed, :bracketed]
-  "raisebox" => [:braced, :bracketed, :bracketed]
-  "parbox" => [:position, :gap, :position, :braced]
-  else => none
+  "raisebox"              => [:braced, :bracketed, :bracketed]
+  "parbox"                => [:position, :gap, :position, :braced]
+  else                    => none
 }
 
 // The commands that print something with no symbols in it.
@@ -123,7 +123,8 @@ pub fn prose_command_size(text: Str) -> Int? {
 
 // Whether the braces around this only set its font, as in {\bf …} or {\textbf{…}}.
 pub fn starts_with_font(text: Str) -> Bool {
-  text.starts_with(`\`) and (font_switches.has(read_command(text).0) or prose_command_size(text) is not none)
+  text.starts_with(`\`)
+    and (font_switches.has(read_command(text).0) or prose_command_size(text) is not none)
 }
 
 // The size of \paragraph{…} or \item[…] as far as its prose, which may be a heading.
@@ -174,7 +175,8 @@ fn fits(inside: Str, argument: Argument) -> Bool {
     :position => inside is "t" | "b" | "c" | "l" | "r"
     :gap => after_length(inside) is some(rest) and rest.is_blank()
     :marker => inside == `$\bullet$`
-      or (leading_letters(inside).size <= 4 and not [" ", "~", "$", `\(`].any(it => inside.contains(it)))
+      or (leading_letters(inside).size <= 4
+        and not [" ", "~", "$", `\(`].any(it => inside.contains(it)))
     else => true
   }
 }

@@ -64,7 +64,10 @@ pub fn draft(
 
   terms = used.filter(i => is_term_of(sentence, i, made.binding.name))
   if is_recursion(sentence, terms) {
-    made.binding.recursion = Recursion { sentence: sentence.span, terms: terms.map(i => sentence.mention(i)) }
+    made.binding.recursion = Recursion {
+      sentence: sentence.span,
+      terms: terms.map(i => sentence.mention(i)),
+    }
   }
 
   // In "set n = n + 1", the second n is still the old one. A sequence may refer to itself.
@@ -78,7 +81,8 @@ pub fn draft(
 
 fn is_term_of(sentence: Sentence, i: Int, sequence: Str) -> Bool {
   lists.is_term(sentence, i)
-    and (sentence.stem(i) == sequence or (sentence.tokens[i].plain is some(plain) and plain.stem == sequence))
+    and (sentence.stem(i) == sequence
+      or (sentence.tokens[i].plain is some(plain) and plain.stem == sequence))
 }
 
 // Whether a sequence's terms are tied to each other, by an equation or by a step as from k to
@@ -127,7 +131,8 @@ fn ingredients(sentence: Sentence, phrase: Phrase, item: Item, role: Role) -> Li
 
   // The symbols that one chain introduces aren't built from each other.
   others = phrase.listing.items.map(it => it.head.from).filter(i => i != item.head.from)
-  sentence.names_in(Run { ..item.own, to: min(item.own.to, item.described_by.from) }).filter(i => not others.has(i))
+  sentence.names_in(Run { ..item.own, to: min(item.own.to, item.described_by.from) })
+      .filter(i => not others.has(i))
     + sentence.names_in(item.described_by)
     + constraints
 }

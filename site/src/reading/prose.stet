@@ -61,6 +61,9 @@ const spaces = ascii_set(" ")
 fn after_gap(text: Str) -> Str? {
   rest = text.trim_start()
   gap = text[..text.size - rest.size]
-  if gap.contains(latex.filler) { return if gap.contains("\n\n") { none } else { rest } }
+  if gap.contains(latex.filler) {
+    return if gap.contains("\n\n") { none } else { rest }
+  }
+
   if text.get(0) is some(' ' | '\n') { text[1..].trim_start_chars(spaces) } else { none }
 }

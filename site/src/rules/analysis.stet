@@ -85,13 +85,15 @@ fn graph_of(scopes: Scopes) -> Graph {
 
   claim every id in 0..scopes.bindings.size {
     every other in result.ingredients[id] {
-      scopes.starting_terms(id).has(other) or any mention in scopes.bindings[id].ingredients { scopes.meaning(mention) == other }
+      scopes.starting_terms(id).has(other)
+        or any mention in scopes.bindings[id].ingredients { scopes.meaning(mention) == other }
     }
   }
 
   ingredients = List.filled_by(scopes.bindings.size, id => {
     symbol = scopes.bindings[id]
-    symbol.ingredients.filter_map(mention => ingredient(scopes, symbol, mention)) + scopes.starting_terms(id)
+    symbol.ingredients.filter_map(mention => ingredient(scopes, symbol, mention))
+      + scopes.starting_terms(id)
   })
 
   Graph { ingredients }
@@ -109,7 +111,8 @@ fn ingredient(scopes: Scopes, symbol: Binding, mention: Mention) -> Int? {
 fn read_scopes(all: [Sentence], outline: blocks.Outline) -> Scopes {
   var scopes = Scopes(outline.blocks)
   for number, sentence in all {
-    lasting = introductions.read_introductions(sentence, scopes, statement_end(scopes, sentence.span.start))
+    lasting =
+      introductions.read_introductions(sentence, scopes, statement_end(scopes, sentence.span.start))
     proposed = lasting + dummies.read_dummies(sentence, lasting)
 
     // The sure ones go first, since they settle whether the others are new.

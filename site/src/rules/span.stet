@@ -15,4 +15,6 @@ pub fn Span.touches(self, offset: Int) -> Bool { @start <= offset <= @end }
 
 pub fn Span.overlaps(self, other: Span) -> Bool { max(@start, other.start) < min(@end, other.end) }
 
-pub fn Span.moved(self, distance: Int) -> Span { Span { start: @start + distance, end: @end + distance } }
+pub fn Span.moved(self, distance: Int) -> Span {
+  Span { start: @start + distance, end: @end + distance }
+}
