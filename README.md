@@ -46,43 +46,49 @@ only if its `%` starts the line or follows layout. The full lists are in `latex.
 ## The rules, and what's proved
 
 The claims start from what the reader found in the text. **Reading the English is only tested:**
-which letters are symbols, where a case begins and ends, what a definition mentions, and what is
-called independent of what. The claims are about calls that return. That no text makes the page
-panic or hang is only tested.
+which letters are symbols and which are markup, that layout changes nothing, where a case begins and
+ends, what a phrase introduces and mentions, which terms start a sequence, and what is called
+independent of what. The claims are about calls that return. That no text makes the page panic or
+hang is only tested.
 
 **A symbol introduced inside a case is unknown outside it.** It's proved that no mention outside a
 case, supposition, proof or theorem ever means a symbol or an assumption that was introduced inside
 it, and that the list of what's in force there leaves it out. It's also proved that a mention gets a
-meaning whenever something of its name is in force. Turning a mention that has no meaning into a
-warning is only tested. See `scopes.stet` and `analysis.stet`.
+meaning whenever something of its name is in force, or the name under its accent is. Only a newer
+symbol of the very same name can hide one, so x never hides x₀, and C never hides `\tilde C`. Turning
+a mention that has no meaning into a warning is only tested. See `scopes.stet` and `analysis.stet`.
 
 **Dependence carries through any chain of definitions.** It's proved that each lasting symbol that a
-definition mentions is a link, that a chain of links of any length is found, and that each chain
-that's found is real. The check for "independent of" is proved to return a chain for each other
-symbol on its list that the value was built from. Links to dummies, "depends only on", "absolute
-constant" and making the warning are only tested. See `dependence.stet` and `constants.stet`.
+definition mentions is a link, as is each starting term that was found for a sequence, that a chain
+of links of any length is found, and that each chain that's found is real. The check for
+"independent of" is proved to return a chain for each other symbol on its list that the value was
+built from. Links to dummies, "depends only on", "absolute constant" and making the warning are only
+tested. See `dependence.stet` and `constants.stet`.
 
 **A rename changes only that symbol's own uses.** It's proved that there's one edit at each of those
-uses, and that every other byte is kept. The braces or the space that a new name may need are only
-tested. See `renaming.stet` and `edits.stet`.
+uses, which for a sequence include those of its starting terms, and that every other byte is kept,
+except that the closing brace of an accent on such a use may go. Which part of a use is replaced,
+and the braces or the space that a new name may need, are only tested. See `renaming.stet` and
+`edits.stet`.
 
 **A rename that would capture another symbol is refused.** This is checked on every call. The new
 text is read from scratch, and it's proved that a rename succeeds only if every use still means what
-it did, and the other symbols' uses keep their names. That a harmless rename is accepted is only
-tested.
+it did, the other symbols' uses keep their names, and each sequence keeps just its starting terms.
+That a harmless rename is accepted is only tested.
 
 **The page never claims that a proof is correct.** Its one verdict is proved to be just a count of
 warnings and a fixed caveat. That nothing else on the screen approves of a proof is only tested.
 
-All that's drawn, and undo, saving and files, are only tested. Scopes, renames and dependence are
-also compared with plain models, on generated proofs.
+All that's drawn, and undo, saving and files, are only tested. Scopes, renames, dependence,
+sequences, accents and chains of inequalities are also compared with plain models, on generated
+proofs.
 
 ## What was decided
 
 The brief leaves these open.
 
-- A symbol is one letter, perhaps with a number or primes. `ε`, `\epsilon` and `epsilon` are the
-  same one. π, e, the O of O(n) and the R of x ∈ R need no introduction.
+- A symbol is one letter, perhaps with an accent, a number or primes. `ε`, `\epsilon` and `epsilon`
+  are the same one. π, e, the O of O(n) and the R of x ∈ R need no introduction.
 - A letter under an accent can be introduced, and is then a symbol of its own. Renaming it replaces
   the accent too. Where it isn't in force, it's a use of the plain letter, as a conjugate is. So
   while z is in force, "suppose `\bar z` ∈ A" and "consider `\bar z`" are about that z.
@@ -94,7 +100,8 @@ The brief leaves these open.
 - After "let", "choose", "there is", "for some", "where" and the like, a chain of inequalities
   introduces each symbol that stands alone in it and isn't in force, apart from π. Its last side is
   only a use, unless "be" follows. What's introduced depends on the chain's symbols that were in
-  force. If there's nothing new, the phrase is read as any other. "Suppose" and "for all" take no chain.
+  force. If there's nothing new, the phrase is read as any other. "Suppose" and "for all" take no
+  chain.
 - A case also ends at the next case of its series, or at "in both cases". "This ends the case" ends
   the innermost case that has a heading, or else the latest "suppose".
 - A supposition lasts to the end of its case or proof, unless a contradiction, "conversely" or
