@@ -37,6 +37,16 @@ test "a chain's last symbol is only a use" {
   expect messages("Choose 0 < δ < ε.") == ["ε is never introduced. Try “Let ε be …”."]
 }
 
+const no_bound = "N is never introduced. Try “Let N be …”."
+
+test "a bound before “be” isn't introduced" {
+  expect messages("Fix n. Case 1: n > 0. Choose k > n. Case 2: n < 0. Let p > k be a prime.")
+    == ["k was introduced in Case 1, which ended on line 1."]
+  expect messages("Let m ≥ N be given.") == [no_bound]
+  expect messages("Let m, n ≥ N be integers.") == [no_bound]
+  expect messages("Let 0 < a < b < c be real numbers. Then a < c.") == []
+}
+
 test "a chain with nothing new is read as any other phrase" {
   expect messages("Fix a, b. Choose a < b < 1.")
     == ["This new a hides the a of line 1, which is still in force."]
