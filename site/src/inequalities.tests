@@ -68,7 +68,32 @@ const letters: List<Text> = ["p", "q", "r", "s", "t"]
 const signs: List<Text> = ["<", "≤", ">", `\ge`]
 const verbs: List<Text> = ["Let", "Choose", "Fix", "Take", "Pick integers"]
 
-test "any chain agrees with a plain model" (sides: Sides, verb: u8, has_be: Bool) {
+// What may stand before a chain, in one list with it.
+const companions: List<Text> = ["m, ", "m and ", "m > 0 and ", "m ∈ ℕ, "]
+
+// What may follow a chain, and whether it's "be" and a plural.
+const endings: List<(Text, Bool)> = [
+  ("", false),
+  (" be given", false),
+  (" be a prime", false),
+  (" be continuous", false),
+  (" be a Stokes constant", false),
+  (" be one of the primes", false),
+  (" be the least prime dividing both terms", false),
+  (" be large, making errors small", false),
+  (" be fixed then count primes", false),
+  (" be reals", true),
+  (" be real numbers", true),
+  (" be any two non-negative rationals", true),
+  (" be distinct, positive integers", true),
+  (" be all the roots of unity", true),
+  (" be radii", true),
+]
+
+test "any chain agrees with a plain model" (sides: Sides, verb: u8, ending: u8, companion: u8?) {
+  (tail, is_plural) = endings[ending % endings.size]
+  list = if companion is some(pick) { companions[pick % companions.size] } else { "" }
+  takes_last = is_plural and list.is_empty()
   var before = "", chain = "", bounds = List<Text>(), expected = List<Text>()
   for i, side in sides {
     letter = letters[i]
@@ -81,7 +106,7 @@ test "any chain agrees with a plain model" (sides: Sides, verb: u8, has_be: Bool
     }
 
     if side.is_fixed and side.shape != :number { bounds.push(letter) }
-    if side.shape == :alone and not side.is_fixed and (has_be or i < sides.size - 1) {
+    if side.shape == :alone and not side.is_fixed and (takes_last or i < sides.size - 1) {
       expected.push(letter)
     }
   }
@@ -89,9 +114,8 @@ test "any chain agrees with a plain model" (sides: Sides, verb: u8, has_be: Bool
   // With nothing new, the phrase introduces the symbol that it begins with.
   if expected.is_empty() and sides[0].shape == :alone { expected.push(bounds.remove(0)) }
 
-  found =
-    analyze("{before}{verbs[verb % verbs.size]} ${chain}${if has_be { " be reals" } else { "" }}.")
-  first = sides.count(side => side.is_fixed)
+  found = analyze("{before}{verbs[verb % verbs.size]} {list}${chain}${tail}.")
+  first = sides.count(side => side.is_fixed) + (if list.is_empty() { 0 } else { 1 })
   expect found.scopes.bindings[first..].map(it => it.name) == expected
   for id in first..found.scopes.bindings.size {
     expect found.origins_of(id).map(it => found.binding(it).name) == bounds
