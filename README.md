@@ -99,9 +99,12 @@ The brief leaves these open.
   "Appendix B". Such a letter is read as a symbol, so **a rename can change it.** Check the preview.
 - After "let", "choose", "there is", "for some", "where" and the like, a chain of inequalities
   introduces each symbol that stands alone in it and isn't in force, apart from π. Its last side is
-  only a use, unless "be" follows. What's introduced depends on the chain's symbols that were in
-  force. If there's nothing new, the phrase is read as any other. "Suppose" and "for all" take no
-  chain.
+  only a use, unless "be" and a plural follow, and no list such as "m, n" shares that plural. What's
+  introduced depends on the chain's symbols that were in force. If there's nothing new, the phrase
+  is read as any other. "Suppose" and "for all" take no chain.
+- A plural is a word that ends in s, but not in ss, us or is, or one of a few such as "radii". It has
+  to come before any word such as "a", "of" or "that". So in "let a < b be real" and "be a pair of
+  reals", b is only a use, and "let p > k be primes" introduces k even if a bound was meant.
 - A case also ends at the next case of its series, or at "in both cases". "This ends the case" ends
   the innermost case that has a heading, or else the latest "suppose".
 - A supposition lasts to the end of its case or proof, unless a contradiction, "conversely" or

@@ -47,6 +47,12 @@ test "a bound before “be” isn't introduced" {
   expect messages("Let 0 < a < b < c be real numbers. Then a < c.") == []
 }
 
+test "a list only explains the plural that it shares" {
+  expect messages("Let f be a function and a < b be reals. Then f(a) < f(b).") == []
+  expect messages("Let a < b be reals and m be an integer. Then a < b.") == []
+  expect messages("Let f be a function and m, n ≥ N be integers.").has(no_bound)
+}
+
 test "a chain with nothing new is read as any other phrase" {
   expect messages("Fix a, b. Choose a < b < 1.")
     == ["This new a hides the a of line 1, which is still in force."]

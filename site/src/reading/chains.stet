@@ -7,12 +7,12 @@ pub fn is_inequality(sentence: Sentence, i: Int) -> Bool {
   sentence.text(i) is "<" | ">" | "≤" | "≥" | "≪" | "≫" | "ll" | "gg"
 }
 
-// The symbols that the chain at `from` introduces, unless they're in force.
-pub fn candidates(sentence: Sentence, from: Int) -> List<Int> {
-  end = clauses.formula_end(sentence, from)
-  var sides = read_sides(sentence, Run { from, to: end })
+// The symbols that the chain at `from` introduces, unless they're in force. Its last side is
+// usually just a bound.
+pub fn candidates(sentence: Sentence, from: Int, takes_last: Bool = false) -> List<Int> {
+  var sides = read_sides(sentence, Run { from, to: clauses.formula_end(sentence, from) })
   if sides.size < 2 { return [] }
-  if sentence.word(end) != "be" { sides.truncate(sides.size - 1) }
+  if not takes_last { sides.truncate(sides.size - 1) }
   sides.filter(side => stands_alone(sentence, side)).map(side => side.from)
 }
 

@@ -1,6 +1,7 @@
 // Reads the list of symbols after a word such as "let", as in "an integer n and reals x, y > 0".
 import ./chains
 import ./clauses
+import ./grammar
 import ./notation { word_set }
 import ./sentences { Run, Sentence }
 
@@ -22,6 +23,10 @@ const plurals = word_set("""
   """)
 
 const item_openers = word_set("a an some any another positive real distinct")
+
+const determiners = word_set("all both the its their any some")
+
+const adjectives = word_set("positive negative nonzero real distinct coprime odd even fixed large")
 
 // One symbol of a list, or all those of a chain of inequalities. Its words begin at `start`, and
 // those that describe it at `rest`.
@@ -71,28 +76,53 @@ fn next_entry(
     run,
     symbol,
     i => not named.any(at => sentence.text(at) == sentence.text(i)) and is_new(i),
+    is_listed: not is_wordy or follows_bare_item(sentence, run.from),
   )
 }
 
+// Whether the separator at `i` is like the comma of "f be a function and m, n ≥ N be integers".
+fn follows_bare_item(sentence: Sentence, i: Int) -> Bool {
+  sentence.text(clauses.formula_start(sentence, i) - 1) is "," | "and"
+}
+
 // The chain that `run` starts with, if that introduces anything, or else just `symbol`.
-fn read_entry(sentence: Sentence, run: Run, symbol: Int?, is_new: fn(Int) -> Bool) -> Entry? {
+// `is_listed` says that it shares its description with what's before it, which explains a plural.
+fn read_entry(
+  sentence: Sentence,
+  run: Run,
+  symbol: Int?,
+  is_new: fn(Int) -> Bool,
+  is_listed: Bool = false,
+) -> Entry? {
   formula = symbol else sentence.seek(clauses.after_separator(sentence, run.from), i => {
     sentence.kind(i) != :word or barriers.has(sentence.word(i))
   })
 
-  chained = chains.candidates(sentence, formula).filter(i => run.has(i) and is_new(i))
+  rest = clauses.formula_end(sentence, formula)
+  takes_last = not is_listed
+    and sentence.word(rest) == "be"
+    and is_plural_phrase(sentence, Run { ..run, from: rest + 1 })
+  chained = chains.candidates(sentence, formula, takes_last).filter(i => run.has(i) and is_new(i))
   if chained.any(i => symbol != i) {
     heads = chained.map(i => head_at(sentence, i))
-    return Entry {
-      heads,
-      start: run.from,
-      rest: clauses.formula_end(sentence, formula),
-      is_chain: true,
-    }
+    return Entry { heads, start: run.from, rest, is_chain: true }
   }
 
   head = head_at(sentence, try symbol)
   Entry { heads: [head], start: run.from, rest: head.to }
+}
+
+// Whether `run` starts as "the real roots of f" does, and not as "one of the roots" or "a root".
+fn is_plural_phrase(sentence: Sentence, run: Run) -> Bool {
+  for i in sentence.seek(run.from, at => not determiners.has(sentence.word(at)))..run.to {
+    word = sentence.word(i)
+    if sentence.text(i) is "," | "and" and adjectives.has(sentence.word(i + 1)) { continue }
+    is_over = sentence.kind(i) == :punctuation or barriers.has(word) or determiners.has(word)
+    if is_over or word is "a" | "an" { return false }
+    if grammar.is_plural(word) { return true }
+  }
+
+  false
 }
 
 // Each entry reaches as far as the next, and the last as far as `end`.
