@@ -70,6 +70,15 @@ test "an accented symbol is warned about as any other is" {
     == ["f{tilde}₁ is never introduced. Try “Let f{tilde}₁ be …”."]
 }
 
+const escaped = `Fix $n$. Let $C = 3$. Case 1: $n > 0$. Let $\tilde C = n$. This ends the case. Then $\tilde C > C$.`
+
+test "an accented symbol doesn't turn into the plain one when its case ends" {
+  expect messages(escaped) == ["C{tilde} was introduced in Case 1, which ended on line 1."]
+  expect renamed(escaped, "C", "B") == escaped.replace("C = 3", "B = 3").replace("> C", "> B")
+  expect messages(`Case 1. Let $\bar z = 3$. This ends the case. Fix $z$. Then $z\bar z \ge 0$.`)
+    == []
+}
+
 type Accent = plain | tilde | hat | bar | vec
 type Step = introduce(Accent, u8) | use(Accent, u8) | next_case
 type Steps = List<Step> where it.size <= 20
