@@ -79,6 +79,23 @@ test "an accented symbol doesn't turn into the plain one when its case ends" {
     == []
 }
 
+test "wherever an accented symbol has ended, it warns as a primed one does" {
+  home = each(
+    "Case 1. Let $@ = 1$. Case 2.",
+    "Suppose $C > 0$. Pick $@$. This is absurd.",
+    "Lemma 1. There is a $@$. Proof.",
+    "Lemma 1. Proof. Pick $@$. QED.",
+    "Lemma 1. Proof. Pick $@$. QED. Lemma 2.",
+    "For all $@$, we have $@ > 0$.",
+  )
+  use = each("So $@ > C$.", "So $@_1 > C$.", "Suppose $@$ is an integer.")
+  text = "Let $C$ be a {each("real", "function")}. {home} {use}".replace("@", `\tilde C`)
+  primed = text.replace(`\tilde C_1`, "D_1").replace(`\tilde C`, "D'")
+  expect messages(primed).size == 1
+  expect messages(text) == messages(primed).map(it => it.replace("′", "").replace("D", "C{tilde}"))
+  expect renamed(text, "C", "B") == text.replace("$C", "$B").replace("> C", "> B")
+}
+
 type Accent = plain | tilde | hat | bar | vec
 type Step = introduce(Accent, u8) | use(Accent, u8) | next_case
 type Steps = List<Step> where it.size <= 20
@@ -94,12 +111,21 @@ table spellings(accent: Accent) -> List<Text> {
 // A plain model. For each step with a letter, it gives the step that introduced what it means.
 fn referents(steps: [Step]) -> List<Int?> {
   var alive = List<(Accent, Int)>(), case_start: Int? = none, found = List<Int?>()
+
+  // Each accent that was introduced, with each step whose symbol was then alive.
+  var met = List<(Accent, Int)>()
   for i, step in steps {
-    if step is :introduce(accent, _) { alive.push((accent, i)) }
+    if step is :introduce(accent, _) {
+      met += alive.map(it => (accent, it.1))
+      alive.push((accent, i))
+    }
+
     match step {
-      :introduce(accent, _) | :use(accent, _) => found.push(
-        (alive.last_where(it => it.0 == accent) else alive.last_where(it => it.0 == :plain))?.1
-      )
+      :introduce(accent, _) | :use(accent, _) => {
+        var plain = alive.last_where(it => it.0 == :plain)?.1
+        if plain is some(origin) and met.has((accent, origin)) { plain = none }
+        found.push(alive.last_where(it => it.0 == accent)?.1 else plain)
+      }
       :next_case => {
         alive.truncate(case_start else alive.size)
         case_start = alive.size

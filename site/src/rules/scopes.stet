@@ -144,10 +144,23 @@ pub fn Scopes.meaning(self, mention: Mention) -> Int? {
     }
   }
 
-  // An accent never puts a letter that's in force out of reach.
+  // A symbol that has ended is never taken for a plain letter that it was introduced beside.
+  claim if result is some(id) and not @bindings[id].answers_to(mention) {
+    every ended in @bindings {
+      if ended.answers_to(mention) and ended.scope.end <= offset {
+        not @bindings[id].scope.has(ended.at.start)
+      }
+    }
+  }
+
+  // Otherwise, an accent never puts a letter that's in force out of reach.
   claim every binding in @bindings {
     if mention.plain is some(plain) and binding.scope.has(offset) and binding.name == plain.name {
-      result is not none
+      result is not none or any ended in @bindings {
+        ended.answers_to(mention) and ended.scope.end <= offset and any letter in @bindings {
+          letter.is_called(plain.name) and letter.is_known_at(offset) and letter.scope.has(ended.at.start)
+        }
+      }
     }
   }
 
