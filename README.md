@@ -54,9 +54,11 @@ hang is only tested.
 **A symbol introduced inside a case is unknown outside it.** It's proved that no mention outside a
 case, supposition, proof or theorem ever means a symbol or an assumption that was introduced inside
 it, and that the list of what's in force there leaves it out. It's also proved that a mention gets a
-meaning whenever something of its name is in force, or the name under its accent is. Only a newer
-symbol of the very same name can hide one, so x never hides x₀, and C never hides `\tilde C`. Turning
-a mention that has no meaning into a warning is only tested. See `scopes.stet` and `analysis.stet`.
+meaning whenever something of its name is in force. Only a newer symbol of the very same name can
+hide one, so x never hides x₀, and C never hides `\tilde C`. A `\tilde C` that has ended is proved
+never to mean a C that was in force where it was introduced, and any other `\tilde C` to get a
+meaning while C is in force. That `\tilde C_1` ends with `\tilde C` is only tested, as is turning a
+mention that has no meaning into a warning. See `scopes.stet` and `analysis.stet`.
 
 **Dependence carries through any chain of definitions.** It's proved that each lasting symbol that a
 definition mentions is a link, as is each starting term that was found for a sequence, that a chain
@@ -92,6 +94,9 @@ The brief leaves these open.
 - A letter under an accent can be introduced, and is then a symbol of its own. Renaming it replaces
   the accent too. Where it isn't in force, it's a use of the plain letter, as a conjugate is. So
   while z is in force, "suppose `\bar z` ∈ A" and "consider `\bar z`" are about that z.
+- Once `\tilde C` has been introduced while C is in force, even as a dummy, it never again means that
+  C. After it ends, it warns as C′ does, and can't be renamed until that use is mended, since the use
+  would fall to C. A C that's introduced later starts afresh.
 - Outside dollar signs, "a", "A", "I" and short products such as "by" are told from words by their
   neighbors, which can go wrong. A letter that was read as a word isn't colored, and a rename leaves
   it alone. Dollar signs settle it.

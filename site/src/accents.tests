@@ -79,6 +79,11 @@ test "an accented symbol doesn't turn into the plain one when its case ends" {
     == []
 }
 
+test "no rename hands an ended symbol's use to the plain letter" {
+  expect renamed(escaped, "C{tilde}", "D")
+    == "That would capture the C{tilde} on line 1, which isn't this symbol."
+}
+
 test "wherever an accented symbol has ended, it warns as a primed one does" {
   home = each(
     "Case 1. Let $@ = 1$. Case 2.",
@@ -91,7 +96,10 @@ test "wherever an accented symbol has ended, it warns as a primed one does" {
   use = each("So $@ > C$.", "So $@_1 > C$.", "Suppose $@$ is an integer.")
   text = "Let $C$ be a {each("real", "function")}. {home} {use}".replace("@", `\tilde C`)
   primed = text.replace(`\tilde C_1`, "D_1").replace(`\tilde C`, "D'")
-  expect messages(primed).size == 1
+
+  // "Suppose" may bring in a name that only a dummy or another lemma had.
+  is_new = use.starts_with("Suppose") and (home.starts_with("For") or home.ends_with("Lemma 2."))
+  expect messages(primed).size == if is_new { 0 } else { 1 }
   expect messages(text) == messages(primed).map(it => it.replace("′", "").replace("D", "C{tilde}"))
   expect renamed(text, "C", "B") == text.replace("$C", "$B").replace("> C", "> B")
 }
@@ -109,14 +117,15 @@ table spellings(accent: Accent) -> List<Text> {
 }
 
 // A plain model. For each step with a letter, it gives the step that introduced what it means.
-fn referents(steps: [Step]) -> List<Int?> {
+// The symbol of the step `renamed_away` keeps its uses, but no longer has its accent.
+fn referents(steps: [Step], renamed_away: Int? = none) -> List<Int?> {
   var alive = List<(Accent, Int)>(), case_start: Int? = none, found = List<Int?>()
 
   // Each accent that was introduced, with each step whose symbol was then alive.
   var met = List<(Accent, Int)>()
   for i, step in steps {
     if step is :introduce(accent, _) {
-      met += alive.map(it => (accent, it.1))
+      if renamed_away != i { met += alive.map(it => (accent, it.1)) }
       alive.push((accent, i))
     }
 
@@ -169,5 +178,9 @@ test "meanings and renames agree with a plain model of accents" (steps: Steps, p
   if introducing.is_empty() { return }
 
   id = pick % introducing.size
-  expect renaming.rename(before, id, "y").text == written_out(steps, introducing[id])
+  if referents(steps, renamed_away: introducing[id]) == expected {
+    expect renaming.rename(before, id, "y").text == written_out(steps, introducing[id])
+  } else {
+    expect renaming.rename(before, id, "y") fails :captures(_)
+  }
 }

@@ -53,7 +53,11 @@ pub fn rename(before: Analysis, id: Int, typed: Str) -> Analysis {
   together = renamed_with(before, id)
   for i, was in before.uses {
     now = after.uses[i]
-    if is_use_of(now, together) and not is_use_of(was, together) {
+
+    // With no \tilde C left, a use of it after its case would fall to the plain C.
+    falls_to_plain =
+      was.mention.plain is not none and was.meaning is none and now.meaning is not none
+    if falls_to_plain or (is_use_of(now, together) and not is_use_of(was, together)) {
       fail Refusal.captures(was.mention.at)
     }
 

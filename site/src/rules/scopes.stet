@@ -113,7 +113,7 @@ pub fn Scopes.introduce(edit self, take binding: Binding) {
 
 // The binding that a mention stands for. Of several with its name, the newest hides the others.
 // A family only answers for a member that has no binding of its own, and a plain letter for an
-// accented one that has none, as z does for its conjugate.
+// accented one that has had none beside it, as z does for its conjugate.
 pub fn Scopes.meaning(self, mention: Mention) -> Int? {
   spec offset = mention.at.start
   claim if result is some(id) {
@@ -158,7 +158,9 @@ pub fn Scopes.meaning(self, mention: Mention) -> Int? {
     if mention.plain is some(plain) and binding.scope.has(offset) and binding.name == plain.name {
       result is not none or any ended in @bindings {
         ended.answers_to(mention) and ended.scope.end <= offset and any letter in @bindings {
-          letter.is_called(plain.name) and letter.is_known_at(offset) and letter.scope.has(ended.at.start)
+          letter.is_called(plain.name)
+            and letter.is_known_at(offset)
+            and letter.scope.has(ended.at.start)
         }
       }
     }
@@ -170,8 +172,23 @@ pub fn Scopes.meaning(self, mention: Mention) -> Int? {
   if family is not none { return family }
 
   plain = try mention.plain
-  if @newest(plain.name, place) is some(id) { return id }
-  if @newest(mention.stem, place) is none { @newest(plain.stem, place) } else { none }
+  if @newest(plain.name, place) is some(id) {
+    return if @has_ended_beside(mention, id) { none } else { id }
+  }
+
+  // \tilde f₁ is only a use of f where \tilde f would be.
+  if @newest(mention.stem, place) is not none { return none }
+  letter = try @newest(plain.stem, place)
+  stem = Mention(mention.stem, mention.at)
+  if @has_ended_beside(mention, letter) or @has_ended_beside(stem, letter) { none } else { letter }
+}
+
+// Whether a mention names a symbol that was introduced while `letter` was in force, and has ended.
+fn Scopes.has_ended_beside(self, mention: Mention, letter: Int) -> Bool {
+  beside = @bindings[letter].scope
+  @bindings.any(
+    it => it.scope.end <= mention.at.start and beside.has(it.at.start) and it.answers_to(mention)
+  )
 }
 
 // The newest binding of exactly this name that's known at a place.

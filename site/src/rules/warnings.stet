@@ -65,12 +65,13 @@ fn stray_symbols(analysis: Analysis) -> List<Warning> {
   })
 }
 
-// An accented letter is taken for the plain one, unless it's in force or this theorem has it.
+// An accented letter is taken for the plain one, unless either is in force or this theorem has it.
 fn as_intended(analysis: Analysis, mention: Mention) -> Mention {
+  plain = mention.plain else return mention
   theorem = analysis.scopes.theorem_at(mention.at.start)
-  is_own = mention.plain is none
-    or analysis.scopes.newest(mention.stem, mention.at.start) is not none
-    or analysis.scopes.bindings.any(it => theorem.has(it.at.start) and it.answers_to(mention))
+  is_own = [mention.stem, plain.name, plain.stem].any(
+    name => analysis.scopes.newest(name, mention.at.start) is not none
+  ) or analysis.scopes.bindings.any(it => theorem.has(it.at.start) and it.answers_to(mention))
   if is_own { mention } else { mention.without_accent() }
 }
 
