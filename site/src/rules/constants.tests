@@ -1,9 +1,13 @@
+import ../answers { messages }
 import ./analysis { analyze }
 
 fn chains(text: Str) -> List<Text> {
   found = analyze(text)
   find_conflicts(found).map(conflict => conflict.chain.map(id => found.binding(id).name).join(" "))
 }
+
+// Every warning, cut down to its chain if it has one.
+fn warned(text: Str) -> List<Text> { messages(text).map(it => "{it.cut_text(": ").1 else it}") }
 
 const start = "Fix m, n. Choose M > n. Set K = 2m."
 
@@ -58,6 +62,19 @@ test "what follows a list isn't on it" {
   sequel =
     each("but not of n", "and of degree n", "and the integer n is even", "and on n we induct")
   expect chains("Fix n and m. Set C = n. Then C is independent of m {sequel}.") == []
+}
+
+test "a promise stops where the next clause begins" {
+  both = "Fix n and m. Set C = m. Set D = n."
+  expect warned("{both} Then C is independent of n and D is independent of n.") == ["D ← n."]
+  expect warned("{both} Then C is independent of n and D is independent of m.") == []
+  expect warned("{both} Then C depends only on m and D depends only on n.") == []
+  expect warned(
+    "Fix n and ε. Set C = ε. Since C is independent of n and ε was arbitrary, we are done."
+  ) == []
+
+  ending = each("Since C depends only on m, n is bounded.", "Then C is independent of m and n ≥ 1.")
+  expect warned("Fix n and m. Set C = n. {ending}") == ["C ← n."]
 }
 
 test "it's the n in force that counts, and not its spelling" {
