@@ -138,3 +138,43 @@ test "each symbol of any list is checked" (symbols: Symbols, pick: u8, is_in_def
   link = if is_in_definition { ", which" } else { ". Then C" }
   expect chains("Fix m, a, n, k. Choose C > {formula}{link} {promise}.") == expected
 }
+
+const remarks: List<Text> = [
+  "is bounded", "was arbitrary", "has a root", "does too", "cannot vanish", "depends on k",
+]
+
+// A clause about a value of its own, which is built from some of m, n and the next clause's value.
+// It makes a promise about m, n or both, or else a remark.
+type About = m | n | both
+data Clause { uses: (Bool, Bool), uses_next: Bool, about: About?, wording: u8, link: u8 }
+type Clauses = List<Clause> where 2 <= it.size <= 3
+
+test "each clause's promise is checked for its own value, against its own list" (all: Clauses) {
+  values = ["C", "D", "E"]
+  var definitions = "", sentence = "", expected = List<Text>(), sources = List<Text>()
+  for i, clause in reverse all {
+    var terms: List<Text> = ["1"]
+    if clause.uses.0 { terms.push("m") }
+    if clause.uses.1 { terms.push("n") }
+    if clause.uses_next and i + 1 < all.size { terms.push(values[i + 1]) } else { sources.clear() }
+    sources += terms
+    definitions += " Set {values[i]} = {terms.join(" + ")}."
+
+    var said = remarks[clause.wording % remarks.size]
+    if clause.about is some(about) {
+      (opening, _, last_link) = promises[clause.wording % promises.size]
+      listed = ["m", "n"].filter(it => about == :both or it == about.name)
+      said = "{opening} {listed.join(" {last_link} ")}"
+      for letter in ["m", "n"] {
+        is_ruled_out = listed.has(letter) != opening.contains("only")
+        if is_ruled_out and sources.has(letter) { expected.push("{values[i]} {letter}") }
+      }
+    }
+
+    link = if i == 0 { "Then" } else { [" and", ",", ", and"][clause.link % 3] }
+    sentence = "{link} {values[i]} {said}{sentence}"
+  }
+
+  found = chains("Fix m, n, k.{definitions} {sentence}.")
+  expect found.map(chain => chain[..2] + chain[chain.size - 1..]).sorted() == expected.sorted()
+}
