@@ -120,6 +120,11 @@ The brief leaves these open.
   later "suppose C > n" adds nothing.
 - Each symbol that's listed after "independent of", "does not depend on" or "depends on neither" is
   checked. The list may repeat its "on" or "of", and "upon" is the same as "on".
+- In such a list, or that of "depends only on", a second or later symbol begins a new clause if a
+  verb directly follows it. It's then not on the list, and a promise in that clause is about it
+  alone. The verbs are a fixed set, in `grammar.stet`. So in "a constant independent of m and n is
+  enough", n goes unchecked, unless you write "and of n". In "of n and D and E are …", D stays on
+  the list, as it does in "of n and D clearly is …".
 - A term that was introduced by itself, such as x₀, keeps its meaning when the sequence x is
   introduced. Terms that are listed with dots, as in x₁, x₂, …, xₙ, are all one sequence.
 - A sequence is defined from its own terms if its phrase gives one term by an equation in another,

@@ -2,6 +2,7 @@
 import ../rules/scopes { Mention, Scopes }
 import ../rules/span { Span }
 import ./clauses { formula_start }
+import ./grammar
 import ./lists
 import ./notation { word_set }
 import ./sentences { Run, Sentence }
@@ -12,24 +13,29 @@ pub type Limit = independent_of | only_on
 // `subjects` is empty for "it" or "this constant", which mean the value that was introduced last.
 pub data Assertion { limit: Limit, at: Span, subjects: List<Mention>, listed: List<Mention> }
 
+// The symbols after a phrase, and the position after them. In "of n and D is small", the list stops
+// short of D, which is the `next_subject`.
+type Listed { symbols: List<Int> = [], end: Int, next_subject: Int? = none }
+
 pub fn read_assertions(sentence: Sentence, scopes: Scopes) -> List<Assertion> {
-  var found = List<Assertion>()
+  var found = List<Assertion>(), clause_subjects = List<Int>()
   for i in 0..sentence.size() {
     (limit, size) = limit_at(sentence, i) else continue
-    (listed, end) = list_after(sentence, i, size)
-    if listed.is_empty() and not is_absolute(sentence, i) { continue }
+    Listed { symbols, end, next_subject } = list_after(sentence, i, size)
+    if symbols.is_empty() and not is_absolute(sentence, i) { continue }
+    if next_subject is some(at) { clause_subjects.push(at) }
 
     subjects: List<Int> = if is_absolute(sentence, i) and sentence.kind(end) == :name {
       [end]
     } else {
-      subjects_before(sentence, i, scopes)
+      subjects_before(sentence, i, scopes, clause_subjects)
     }
 
     var assertion = Assertion {
       limit,
       at: sentence.span_of(Run { from: i, to: end }),
       subjects: subjects.map(at => sentence.mention(at)),
-      listed: listed.map(at => sentence.mention(at)),
+      listed: symbols.map(at => sentence.mention(at)),
     }
 
     // "C is independent of m and independent of n" is about C both times.
@@ -47,9 +53,17 @@ pub fn read_assertions(sentence: Sentence, scopes: Scopes) -> List<Assertion> {
 pub fn disclaimed(sentence: Sentence) -> List<Int> {
   var found = List<Int>()
   for i in 0..sentence.size() {
-    if limit_at(sentence, i) is some((:independent_of, size)) {
-      found += list_after(sentence, i, size).0
-    }
+    some((:independent_of, size)) = limit_at(sentence, i) else continue
+    listed = list_after(sentence, i, size)
+    found += listed.symbols
+
+    // Nor does going on to a promise about another value.
+    subject = listed.next_subject else continue
+    next = sentence.seek(
+      lists.head_at(sentence, subject).to,
+      at => sentence.kind(at) != :word or limit_at(sentence, at) is not none,
+    )
+    if limit_at(sentence, next) is not none { found.push(subject) }
   }
 
   found
@@ -95,29 +109,37 @@ fn is_absolute(sentence: Sentence, i: Int) -> Bool {
   sentence.word(i) is "absolute" | "universal" and sentence.word(i + 1) is "constant" | "constants"
 }
 
-fn list_after(sentence: Sentence, i: Int, size: Int) -> (List<Int>, Int) {
-  if is_absolute(sentence, i) { return ([], i + size) }
-  var (listed, end) = described_list(sentence, i + size)
-  while not listed.is_empty() and continuation(sentence, end) is some((more, next)) {
-    listed += more
-    end = next
+fn list_after(sentence: Sentence, i: Int, size: Int) -> Listed {
+  if is_absolute(sentence, i) { return Listed { end: i + size } }
+  var listed = described_list(sentence, i + size)
+  while not listed.symbols.is_empty() and continuation(sentence, listed.end) is some(more) {
+    listed.symbols += more.symbols
+    listed.end = more.end
+    listed.next_subject = more.next_subject
   }
 
-  (listed, end)
+  listed
 }
 
-// Reads "m and n", "the choice of m" or "the index m", and gives the position after it too.
-fn described_list(sentence: Sentence, start: Int) -> (List<Int>, Int) {
+// Reads "m and n", "the choice of m" or "the index m".
+fn described_list(sentence: Sentence, start: Int) -> Listed {
   from = sentence.seek(start, at => {
     sentence.word(at) is not "both" | "either" | "neither" | "the" | "our" | "choice" | "value"
       | "of"
   })
 
-  lists.plain_list(sentence, lists.find_symbol(sentence, from, from + 2) else from)
+  (symbols, end) = lists.plain_list(sentence, lists.find_symbol(sentence, from, from + 2) else from)
+  last = symbols.size - 1
+  if last < 1 or not grammar.is_verb(sentence, end) { return Listed { symbols, end } }
+  Listed {
+    symbols: symbols[..last],
+    end: lists.head_at(sentence, symbols[last - 1]).to,
+    next_subject: symbols[last],
+  }
 }
 
 // More of a list that has paused at `end`, such as "or on n", "and the index n" or ", …, n".
-fn continuation(sentence: Sentence, end: Int) -> (List<Int>, Int)? {
+fn continuation(sentence: Sentence, end: Int) -> Listed? {
   link_end = if sentence.says(end, "as well as") {
     end + 3
   } else {
@@ -129,18 +151,31 @@ fn continuation(sentence: Sentence, end: Int) -> (List<Int>, Int)? {
   if link_end == end or sentence.word(from) is not "" | "the" | "our" { return none }
 
   // "… and the integer n is even" and "… and on A we have" begin another statement.
-  (more, next) = described_list(sentence, from)
-  is_statement = sentence.word(next) == "we"
+  more = described_list(sentence, from)
+  first = try more.symbols.first()
+  is_statement = sentence.word(more.end) == "we"
     or (not is_repeated
-      and sentence.kind(next) is :word | :relation
-      and not list_sequels.has(sentence.word(next)))
-  if more.is_empty() or is_statement { none } else { (more, next) }
+      and sentence.kind(more.end) is :word | :relation
+      and not list_sequels.has(sentence.word(more.end)))
+
+  // So does the whole of "… and the constants D and E are small".
+  is_joint_subject = not is_repeated
+    and grammar.is_plural(sentence.word(first - 1))
+    and more.next_subject is some(last)
+    and not grammar.is_singular_verb(sentence, lists.head_at(sentence, last).to)
+  if is_statement or is_joint_subject { none } else { more }
 }
 
 const list_sequels = word_set("and or nor as but such so with for")
 
 // Walks back over words such as "is a constant that does not", to the formula that they're about.
-fn subjects_before(sentence: Sentence, i: Int, scopes: Scopes) -> List<Int> {
+// Each of `clause_subjects` has ended a list, and has its clause to itself.
+fn subjects_before(
+  sentence: Sentence,
+  i: Int,
+  scopes: Scopes,
+  clause_subjects: [Int],
+) -> List<Int> {
   var end = i, is_aside = false
   var has_verb =
     sentence.word(i) == "depends" and [i + 1, i + 2].any(at => sentence.word(at) == "neither")
@@ -152,6 +187,10 @@ fn subjects_before(sentence: Sentence, i: Int, scopes: Scopes) -> List<Int> {
       "," | "which" | "(" => is_aside = true
       else => {}
     }
+  }
+
+  if clause_subjects.last_where(at => lists.head_at(sentence, at).to == end) is some(subject) {
+    return [subject]
   }
 
   // "Choose C > M independent of n" is about C, and not about M.
@@ -167,6 +206,12 @@ fn subjects_before(sentence: Sentence, i: Int, scopes: Scopes) -> List<Int> {
     if not described.is_empty() { return described.map(item => item.head.from) }
   }
 
+  // "C depends on m but is independent of n" is still about C.
+  start = formula_start(sentence, end)
+  if sentence.word(start - 2) == "depends" and is_on(sentence, start - 1) {
+    return subjects_before(sentence, start - 1, scopes, clause_subjects)
+  }
+
   formulas_before(sentence, end, has_verb and not is_aside, scopes)
 }
 
@@ -178,12 +223,6 @@ fn formulas_before(
   scopes: Scopes,
 ) -> List<Int> {
   start = formula_start(sentence, end)
-
-  // "C depends on m but is independent of n" is still about C.
-  if sentence.word(start - 2) == "depends" and is_on(sentence, start - 1) {
-    return subjects_before(sentence, start - 1, scopes)
-  }
-
   var sides: List<List<Int>> = [[]]
   for i in start..end {
     if sentence.kind(i) == :relation { sides.push([]) }

@@ -77,6 +77,25 @@ test "a promise stops where the next clause begins" {
   expect warned("Fix n and m. Set C = n. {ending}") == ["C ← n."]
 }
 
+test "only the next clause's subject is taken off a list" {
+  promise = each(
+    "Then C is independent of m, ..., n and D is small",
+    "Then C is independent of k and the integers m and n, and D is small",
+    "Then C is independent of n and the constants D and k are independent of n",
+    "Then C is independent of n and D(k) is independent of n",
+    "That C depends neither on m nor on n is clear",
+  )
+  expect chains("Fix m, n, k. Set D = 1. Set C = n + D. {promise}.") == ["C n"]
+}
+
+test "a new clause has its own subject, even after a command" {
+  expect chains("Fix n. Set D = n. Choose C > 0 independent of n, and D was independent of n.")
+    == ["D n"]
+  expect chains(
+    "Fix m, n. Choose C such that C is independent of m and n is below C. So C is independent of n."
+  ) == ["C n"]
+}
+
 test "it's the n in force that counts, and not its spelling" {
   expect chains("Fix n. Set C = n. Case 1. Fix n. Now C is independent of n.").is_empty()
 }
