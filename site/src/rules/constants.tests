@@ -96,6 +96,12 @@ test "a new clause has its own subject, even after a command" {
   ) == ["C n"]
 }
 
+test "“but not on” is a promise, and the list before it isn't" {
+  expect warned("Fix n and m. Set C = n. Then C depends on m but not on n.") == ["C ← n."]
+  expect warned("Fix n and m. Choose C > n, depending on m but not on n.") == ["C ← n."]
+  expect warned("Fix n, m and p. Set C = m + p. Then C depends on m but not on n.") == []
+}
+
 test "it's the n in force that counts, and not its spelling" {
   expect chains("Fix n. Set C = n. Case 1. Fix n. Now C is independent of n.").is_empty()
 }
