@@ -203,3 +203,50 @@ test "each clause's promise is checked for its own value, against its own list" 
   found = chains("Fix m, n, k.{definitions} {sentence}.")
   expect found.map(chain => chain[..2] + chain[chain.size - 1..]).sorted() == expected.sorted()
 }
+
+// Ways to say what C depends on, where @ is its formula.
+const dependences: List<Text> = [
+  "Set C = @. Then C depends",
+  "Set C = @. Then C may depend",
+  "Set C = @ and D = 1. Then C and D depend",
+  "Set C = @, which depends",
+  "Set C = @. This constant depends",
+  "Set C = @. Then C is independent of q and depends",
+  "Set C = @ and D = 1. Then D is independent of q and C depends",
+  "Set C = @ and D = n. Then D depends on n and C depends",
+  "Choose C > @, depending",
+  "There is a C with C > @, and C depends",
+]
+
+// Each of these allows m and p.
+const first_lists: List<Text> = [
+  "m, p",
+  "p and upon m",
+  "the choice of m and p",
+  "m, p and the dimension",
+]
+
+const denials: List<Text> = [" but not", ", but not", " and not", ", not"]
+
+test "just the symbols after “not on” are ruled out, unless the first list has “only”" (
+  used: u8,
+  denied: u8,
+  wording: (u8, u8, u8),
+  has_only: Bool,
+  is_upon: Bool,
+) {
+  letters = ["m", "n", "k", "j"]
+  sources = [0, 1, 2, 3].filter(i => (used >> i) & 1 == 1).map(i => letters[i])
+  listed = letters[1..2 + denied % 3]
+  on = if is_upon { "upon" } else { "on" }
+  text = "Fix m, n, k, j, p, q. "
+    + dependences[wording.0 % dependences.size].replace("@", (["1"] + sources).join(" + "))
+    + (if has_only { " only" } else { "" })
+    + " {on} {first_lists[wording.1 % first_lists.size]}{denials[wording.2 % denials.size]}"
+    + " {on} {listed.join([", ", " or ", " nor on ", ", and not on "][denied / 3 % 4])}."
+
+  expect chains(text)
+    == (sources.filter(it => has_only and it != "m") + sources.filter(it => listed.has(it))).map(
+      it => "C {it}"
+    )
+}
