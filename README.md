@@ -125,6 +125,9 @@ The brief leaves these open.
   alone. The verbs are a fixed set, in `grammar.stet`. So in "a constant independent of m and n is
   enough", n goes unchecked, unless you write "and of n". In "of n and D and E are …", D stays on
   the list, as it does in "of n and D clearly is …".
+- After "depends on" and its list, each symbol after "but not on", "and not on" or ", not on" is
+  checked too. The first list promises nothing, unless the words are "depends only on" or "only
+  depends on". Then there are two promises, and each gets its own warning.
 - A term that was introduced by itself, such as x₀, keeps its meaning when the sequence x is
   introduced. Terms that are listed with dots, as in x₁, x₂, …, xₙ, are all one sequence.
 - A sequence is defined from its own terms if its phrase gives one term by an equation in another,

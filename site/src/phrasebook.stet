@@ -40,8 +40,8 @@ pub const lessons: List<Lesson> = [
     title: "Dependence",
     explanation: """
       A value depends on the symbols in the phrase that introduces it, and on all that those depend
-      on. The page checks “independent of”, “does not depend on”, “depends on neither”, “depends
-      only on” and “absolute constant”.
+      on. The page checks “independent of”, “does not depend on”, “depends on neither”, “but not
+      on”, “depends only on” and “absolute constant”.
       """,
     sample: "Fix n. Choose M > n. Set C = 2M, which does not depend on n.",
   },

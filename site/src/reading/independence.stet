@@ -28,7 +28,7 @@ pub fn read_assertions(sentence: Sentence, scopes: Scopes) -> List<Assertion> {
     subjects: List<Int> = if is_absolute(sentence, i) and sentence.kind(end) == :name {
       [end]
     } else {
-      subjects_before(sentence, i, scopes, clause_subjects)
+      subjects_before(sentence, denied_verb(sentence, i) else i, scopes, clause_subjects)
     }
 
     var assertion = Assertion {
@@ -39,9 +39,8 @@ pub fn read_assertions(sentence: Sentence, scopes: Scopes) -> List<Assertion> {
     }
 
     // "C is independent of m and independent of n" is about C both times.
-    if found.last() is some(last) and assertion.subjects.any(it => last.at.has(it.at.start)) {
-      assertion.subjects = last.subjects
-    }
+    earlier = found.last_where(other => assertion.subjects.any(it => other.at.has(it.at.start)))
+    if earlier is some(other) { assertion.subjects = other.subjects }
 
     found.push(assertion)
   }
@@ -79,7 +78,8 @@ fn limit_at(sentence: Sentence, i: Int) -> (Limit, Int)? {
     "independent" | "independently" if sentence.word(i + 1) is "of" | "from" and not is_denied =>
       (:independent_of, 2)
     "independent" if sentence.says(i + 1, "both of") and not is_denied => (:independent_of, 3)
-    "depend" | "depends" | "depending" | "dependent" => {
+    "not" if denied_verb(sentence, i) is not none => (:independent_of, 2)
+    _ if is_depending(sentence, i) => {
       if not is_on(sentence, i + 1) {
         return match sentence.word(i + 1) {
           _ if not is_on(sentence, i + 2) => none
@@ -101,6 +101,36 @@ fn limit_at(sentence: Sentence, i: Int) -> (Limit, Int)? {
     _ if is_absolute(sentence, i) and not is_denied => (:only_on, 2)
     else => none
   }
+}
+
+// The "depends" of "depends on m but not on n", if `i` is at its "not".
+fn denied_verb(sentence: Sentence, i: Int) -> Int? {
+  is_denial = sentence.word(i) == "not"
+    and is_on(sentence, i + 1)
+    and sentence.text(i - 1) is "but" | "and" | ","
+  if is_denial { dependence_before(sentence, i) } else { none }
+}
+
+// The "depends" whose list runs up to `end`. That list may have words, as "m and the dimension"
+// does.
+fn dependence_before(sentence: Sentence, end: Int) -> Int? {
+  for i in reverse 0..end {
+    before = sentence.text(i - 1)
+    if is_on(sentence, i) {
+      verb = if before is "only" | "both" { i - 2 } else { i - 1 }
+      if is_depending(sentence, verb) { return verb }
+      if before is not "," | "and" | "or" | "nor" | "also" | "as" | "not" { return none }
+    } else if sentence.text(i) is ";" | "we"
+        or (grammar.is_verb(sentence, i) and before != "which") {
+      return none
+    }
+  }
+
+  none
+}
+
+fn is_depending(sentence: Sentence, i: Int) -> Bool {
+  sentence.word(i) is "depend" | "depends" | "depending" | "dependent"
 }
 
 fn is_on(sentence: Sentence, i: Int) -> Bool { sentence.word(i) is "on" | "upon" }
@@ -210,6 +240,14 @@ fn subjects_before(
   start = formula_start(sentence, end)
   if sentence.word(start - 2) == "depends" and is_on(sentence, start - 1) {
     return subjects_before(sentence, start - 1, scopes, clause_subjects)
+  }
+
+  // So it is after a longer list.
+  link = if sentence.text(end) == "," { end + 1 } else { end }
+  if sentence.word(link) is "but" | "and"
+      and (link + 1 == i or grammar.is_verb(sentence, link + 1))
+      and dependence_before(sentence, end) is some(verb) {
+    return subjects_before(sentence, verb, scopes, clause_subjects)
   }
 
   formulas_before(sentence, end, has_verb and not is_aside, scopes)

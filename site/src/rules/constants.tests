@@ -102,6 +102,25 @@ test "“but not on” is a promise, and the list before it isn't" {
   expect warned("Fix n, m and p. Set C = m + p. Then C depends on m but not on n.") == []
 }
 
+test "a “not on” that belongs to another verb promises nothing" {
+  ending = each(
+    "We induct on m, not on n",
+    "Then C depends on m, by induction on m and not on n",
+    "Then C depends on m and f is positive here but not on n",
+    "Then C depends on m and f acts on m but not on n",
+  )
+  expect warned("Fix f, n and m. Set C = n. {ending}.") == []
+}
+
+test "a symbol that's only ruled out isn't built in" {
+  expect warned("Fix n and m. Choose C > 1, depending on m but not on n.") == []
+}
+
+test "a promise after a list of dependences is about the value, and not the list" {
+  promise = each("but not on n", "but is independent of n", ", and does not depend on n")
+  expect warned("Fix m, n. Set k = n and C = n. Then C depends on m and k {promise}.") == ["C ← n."]
+}
+
 test "it's the n in force that counts, and not its spelling" {
   expect chains("Fix n. Set C = n. Case 1. Fix n. Now C is independent of n.").is_empty()
 }
