@@ -127,3 +127,13 @@ test "any chain agrees with a plain model" (sides: Sides, verb: u8, ending: u8, 
     expect found.origins_of(id).map(it => found.binding(it).name) == bounds
   }
 }
+
+test "a chain after a quantifier or under a sum makes dummies" {
+  pairs = "Fix n. Then i + j ≤ 2n for all 1 ≤ i < j ≤ n."
+  expect messages(pairs) == []
+  expect messages("{pairs} Then i > 0.")
+    == ["i is only a dummy on line 1, and means nothing outside its own phrase."]
+  expect messages("Fix N. For m > n ≥ N, we have m − n > 0.") == []
+  expect messages(`Fix $n$. Then $\sum_{1 \le i < j \le n} ij > 0$.`) == []
+  expect messages("Then i > 0 for all 1 ≤ i ≤ n.") == ["n is never introduced. Try “Let n be …”."]
+}
