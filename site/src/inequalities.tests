@@ -74,6 +74,16 @@ const letters: List<Text> = ["p", "q", "r", "s", "t"]
 const signs: List<Text> = ["<", "≤", ">", `\ge`]
 const verbs: List<Text> = ["Let", "Choose", "Fix", "Take", "Pick integers"]
 
+// The side at position `i`, with the sign before it.
+fn written(side: Side, i: Int) -> Text {
+  sign = if i == 0 { "" } else { " {signs[side.sign % signs.size]} " }
+  match side.shape {
+    :number => "{sign}1"
+    :alone => "{sign}{letters[i]}"
+    :doubled => "{sign}2{letters[i]}"
+  }
+}
+
 // What may stand before a chain, in one list with it.
 const companions: List<Text> = ["m, ", "m and ", "m > 0 and ", "m ∈ ℕ, "]
 
@@ -104,13 +114,7 @@ test "any chain agrees with a plain model" (sides: Sides, verb: u8, ending: u8, 
   for i, side in sides {
     letter = letters[i]
     if side.is_fixed { before += "Fix {letter}. " }
-    if i > 0 { chain += " {signs[side.sign % signs.size]} " }
-    chain += match side.shape {
-      :number => "1"
-      :alone => letter
-      :doubled => "2{letter}"
-    }
-
+    chain += written(side, i)
     if side.is_fixed and side.shape != :number { bounds.push(letter) }
     if side.shape == :alone and not side.is_fixed and (takes_last or i < sides.size - 1) {
       expected.push(letter)
@@ -136,4 +140,49 @@ test "a chain after a quantifier or under a sum makes dummies" {
   expect messages("Fix N. For m > n ≥ N, we have m − n > 0.") == []
   expect messages(`Fix $n$. Then $\sum_{1 \le i < j \le n} ij > 0$.`) == []
   expect messages("Then i > 0 for all 1 ≤ i ≤ n.") == ["n is never introduced. Try “Let n be …”."]
+}
+
+// Which symbol a phrase makes a dummy even where the rule for chains wouldn't: the one that it
+// starts with, or its first wherever that stands.
+type Habit = leading | first | neither
+
+// @ is the chain, and # the formula that it governs.
+const quantifiers: List<(Text, Habit)> = [
+  ("For all $@$, we have $# > 0$.", :leading),
+  ("Then $# > 0$ for each $@$.", :leading),
+  ("Then $# > 0$ for any integers $@$.", :leading),
+  (`So $\forall @ : # > 0$.`, :leading),
+  ("For $@$, we have $# > 0$.", :neither),
+  ("Then $# > 0$ whenever $@$.", :neither),
+  (`So $\sum_{@} (#) > 0$.`, :first),
+  (`So $\max_{@} (#) > 0$.`, :first),
+]
+
+test "any quantified chain agrees with a plain model" (sides: Sides, pick: u8) {
+  (phrase, habit) = quantifiers[pick % quantifiers.size]
+  var before = "", chain = "", body = "1", dummies = List<Text>(), strays = List<Text>()
+  for i, side in sides {
+    letter = letters[i]
+    if side.is_fixed { before += "Fix {letter}. " }
+    chain += written(side, i)
+    if side.shape == :number { continue }
+
+    body += " + {letter}"
+    is_new = side.shape == :alone and not side.is_fixed and i < sides.size - 1
+    is_usual = match habit {
+      :leading => i == 0 and side.shape == :alone
+      :first => sides[..i].all(it => it.shape == :number)
+      :neither => false
+    }
+
+    if is_new or is_usual { dummies.push(letter) } else if not side.is_fixed { strays.push(letter) }
+  }
+
+  text = before + phrase.replace("@", chain).replace("#", body)
+  found = analyze("{text} Stop.")
+  made = found.scopes.bindings[sides.count(side => side.is_fixed)..]
+  expect made.map(it => it.name).sorted() == dummies
+  expect made.all(it => it.role == :bound and it.scope.end <= text.size)
+  expect Set.of(found.uses.filter(use => use.meaning is none).map(use => use.mention.name)).keys()
+    == strays
 }
