@@ -106,10 +106,18 @@ The brief leaves these open.
   introduces each symbol that stands alone in it and isn't in force, apart from π. Its last side is
   only a use, unless "be" and a plural follow, and no list such as "m, n" shares that plural. What's
   introduced depends on the chain's symbols that were in force. If there's nothing new, the phrase
-  is read as any other. "Suppose" and "for all" take no chain.
+  is read as any other. "Suppose" takes no chain.
 - A plural is a word that ends in s, but not in ss, us or is, or one of a few such as "radii". It has
   to come before any word such as "a", "of" or "that". So in "let a < b be real" and "be a pair of
   reals", b is only a use, and "let p > k be primes" introduces k even if a bound was meant.
+- After "for", "for all", "whenever" and the like, and under a sum or its like, each symbol that
+  stands alone in a chain and isn't in force is a dummy. The last side is only a use, so "for all
+  1 ≤ i, j ≤ n" warns. The symbol that directly follows "for all", or is the first under a sum, is
+  always a dummy. So "for all n < i ≤ 2n" makes a new n, and warns if that hides one.
+- Such a range may go on to another chain after "and". It only does so after a comma under a sum, or
+  where the quantifier follows its statement.
+- A symbol whose case has ended still warns where the words may not make a dummy: in "for k > n",
+  after "whenever", and after an "each" or "every" that has no "for".
 - A case also ends at the next case of its series, or at "in both cases". "This ends the case" ends
   the innermost case that has a heading, or else the latest "suppose".
 - A supposition lasts to the end of its case or proof, unless a contradiction, "conversely" or

@@ -186,3 +186,40 @@ test "any quantified chain agrees with a plain model" (sides: Sides, pick: u8) {
   expect Set.of(found.uses.filter(use => use.meaning is none).map(use => use.mention.name)).keys()
     == strays
 }
+
+test "a range may have several chains" {
+  text = each(
+    "For all 1 ≤ i ≤ n and 1 ≤ j ≤ n, we have i + j > 0.",
+    "For all 1 ≤ i ≤ n and j > i, we have i + j > 0.",
+    "For all x, y ∈ ℝ and 0 < t < 1, we have t + x > y.",
+    "Then i + j > 0 for all 1 ≤ i ≤ n, 1 ≤ j ≤ n.",
+    "Then i + j > 0 for integers 1 ≤ i < j ≤ n.",
+    `So $\sum_{1 \le i \le n, 1 \le j \le n} ij > 0$.`,
+    `So $\sum_{\substack{1 \le i \le n \\ 1 \le j \le n}} ij > 0$.`,
+  )
+  expect messages("Fix n. {text}") == []
+}
+
+const after_k = "Fix n. Case 1. Choose k. Case 2."
+
+test "a chain's dummy may take the name of a symbol that has ended" {
+  phrase =
+    each("For all 1 ≤ k ≤ n, k > 0.", "So k > 0 for 1 ≤ k ≤ n.", `So $\sum_{0 < j < k < n} k > 0$.`)
+  expect messages("{after_k} {phrase}") == []
+}
+
+test "no quantifier covers up a use of a symbol that has ended" {
+  phrase = each(
+    "So i > 0 for all 1 ≤ i ≤ k.",
+    "Let x_i for 1 ≤ i ≤ k be reals.",
+    "For all 1 ≤ i ≤ n, 0 < k < i.",
+    "For all 1 ≤ i ≤ n, we have i > 0 and k > 0.",
+    "For all i, i > 0 and 0 < k < 1.",
+    "So i > 0 for 1 ≤ i ≤ n and k > 0.",
+    "For k > n, stop.",
+    "For example 0 < k < n.",
+    "At each step 0 < k < n.",
+    `So $\sum_{1 \le i \le n} i < k < n$.`,
+  )
+  expect messages("{after_k} {phrase}") == ["k was introduced in Case 1, which ended on line 1."]
+}

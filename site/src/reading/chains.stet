@@ -16,6 +16,11 @@ pub fn candidates(sentence: Sentence, from: Int, takes_last: Bool = false) -> Li
   sides.filter(side => stands_alone(sentence, side)).map(side => side.from)
 }
 
+// Whether the chain at `from` has a symbol between two of its signs.
+pub fn is_long(sentence: Sentence, from: Int) -> Bool {
+  candidates(sentence, from).any(i => i != from)
+}
+
 // The chain stops at any other relation.
 fn read_sides(sentence: Sentence, formula: Run) -> List<Run> {
   var sides = List<Run>(), from = formula.from, i = formula.from

@@ -1,9 +1,11 @@
 // Symbols that last only for a sentence or a formula: "for all n", ∑ over k, the x of f(x) = x².
 import ../rules/span { Span }
+import ./chains
 import ./clauses { clause_around, formula_end, formula_start }
 import ./drafts { Condition, Draft }
 import ./independence
 import ./lists
+import ./notation { word_set }
 import ./sentences { Run, Sentence }
 
 // `introduced` has the lasting symbols of the same sentence, which may have parameters.
@@ -40,8 +42,8 @@ fn dummy(sentence: Sentence, i: Int, run: Run, condition: Condition) -> Draft {
 fn read_quantifier(sentence: Sentence, i: Int) -> List<Draft> {
   start = if sentence.word(i - 1) == "for" { i - 1 } else { i }
   is_explicit = (start < i and sentence.word(i) != "some") or sentence.text(i) == "∀"
-  items =
-    lists.read_list(sentence, Run { ..clause_around(sentence, i), from: i + 1 }, _ => false).items
+  rest = Run { ..clause_around(sentence, i), from: i + 1 }
+  items = lists.read_list(sentence, rest, _ => false).items
 
   var found = List<Draft>()
   for number, item in items {
@@ -60,6 +62,8 @@ fn read_quantifier(sentence: Sentence, i: Int) -> List<Draft> {
     })
   }
 
+  formula = lists.after_description(sentence, rest.from)
+  if rest.has(formula) { found += read_chains(sentence, start, formula, is_explicit) }
   found
 }
 
@@ -70,6 +74,10 @@ fn continues_list(sentence: Sentence, before: lists.Item, item: lists.Item) -> B
     and (before.own.to == before.head.to or sentence.word(item.own.from) == "and")
 }
 
+// Few words may follow a bare "for", since "for example 0 < k < 1" has no dummy.
+const kinds =
+  word_set("integer integers real reals number numbers indices primes positive distinct fixed")
+
 // Reads "for n ≥ 1", "for 1 ≤ i ≤ n" and "whenever x > 0".
 fn read_range(sentence: Sentence, i: Int) -> List<Draft> {
   if sentence.says(i, "whenever |") and sentence.kind(i + 2) == :name {
@@ -78,23 +86,65 @@ fn read_range(sentence: Sentence, i: Int) -> List<Draft> {
 
   is_between = sentence.kind(i + 1) == :number and sentence.kind(i + 2) == :relation
   (symbols, end) = lists.plain_list(sentence, if is_between { i + 3 } else { i + 1 })
-  if sentence.kind(end) != :relation { return [] }
-  symbols.map(symbol => quantified(sentence, i, symbol, :unless_seen))
+  formula = sentence.seek(i + 1, at => not kinds.has(sentence.word(at)))
+  chained = read_chains(sentence, i, formula, sentence.word(i) == "for")
+  if sentence.kind(end) != :relation { return chained }
+  symbols.map(symbol => quantified(sentence, i, symbol, :unless_seen)) + chained
+}
+
+// The dummies of the chain at `from`, and of those that are joined to it. The quantifier is at
+// `start`. One that isn't sure, like the "each" of "at each step", covers up no ended symbol.
+fn read_chains(sentence: Sentence, start: Int, from: Int, is_sure: Bool) -> List<Draft> {
+  range_formulas(sentence, start, from).flat_map(formula => {
+    chained_dummies(
+      sentence,
+      formula,
+      is_sure,
+      (symbol, condition) => quantified(sentence, start, symbol, condition),
+    )
+  })
+}
+
+// A lone "k > n" may well be about a k whose case has ended, or about a conjugate.
+fn chained_dummies(
+  sentence: Sentence,
+  formula: Int,
+  is_sure: Bool,
+  make: fn(Int, Condition) -> Draft,
+) -> List<Draft> {
+  is_declared = is_sure and chains.is_long(sentence, formula)
+  condition: Condition = if is_declared { :unless_in_force } else { :unless_seen }
+  chains.candidates(sentence, formula)
+    .map(symbol => Draft { ..make(symbol, condition), is_declared })
+}
+
+// Where each chain of a quantifier's range starts. The range stops short of the statement, which in
+// "for all 1 ≤ i ≤ n, 0 < b < 1" follows the comma.
+fn range_formulas(sentence: Sentence, start: Int, from: Int) -> List<Int> {
+  var found: List<Int> = [from], formula = from
+  loop {
+    link = formula_end(sentence, formula)
+    if link == formula or sentence.text(link) is not "," | "and" { return found }
+
+    (was_long, is_long) = (chains.is_long(sentence, formula), chains.is_long(sentence, link + 1))
+    formula = link + 1
+    if sentence.word(link) == "and" {
+      if is_long or (was_long and chains.is_inequality(sentence, formula + 1)) {
+        found.push(formula)
+      }
+    } else if was_long and is_long and not is_in_front(sentence, start, from) {
+      found.push(formula)
+    } else if is_comma_before_formula(sentence, link)
+        or sentence.text(formula + 1) is not "," | "and" | "∈" {
+      return found
+    }
+  }
 }
 
 // A quantifier in front governs the rest of its sentence, and one behind governs its clause.
 fn quantified(sentence: Sentence, start: Int, symbol: Int, condition: Condition) -> Draft {
   clause = clause_around(sentence, start)
-  is_in_front = match sentence.text(start - 1) {
-    "" | "that" | "st" | "and" | ":" | "if" => true
-    "," => sentence.seek(
-      symbol,
-      i => sentence.text(i) is "we" | "there" or is_comma_before_formula(sentence, i),
-    ) < sentence.size()
-    else => start <= clause.from + 1 or sentence.text(start) == "∀"
-  }
-
-  if not is_in_front { return dummy(sentence, symbol, clause, condition) }
+  if not is_in_front(sentence, start, symbol) { return dummy(sentence, symbol, clause, condition) }
   var made = dummy(sentence, symbol, Run { ..clause, from: start }, condition)
 
   // "There is a C, independent of n, such that for all n …" means the same n both times.
@@ -103,6 +153,17 @@ fn quantified(sentence: Sentence, start: Int, symbol: Int, condition: Condition)
     else symbol
   made.binding.scope = Span { start: sentence.tokens[first].at.start, end: sentence.span.end }
   made
+}
+
+fn is_in_front(sentence: Sentence, start: Int, symbol: Int) -> Bool {
+  match sentence.text(start - 1) {
+    "" | "that" | "st" | "and" | ":" | "if" => true
+    "," => sentence.seek(
+      symbol,
+      i => sentence.text(i) is "we" | "there" or is_comma_before_formula(sentence, i),
+    ) < sentence.size()
+    else => start <= clause_around(sentence, start).from + 1 or sentence.text(start) == "∀"
+  }
 }
 
 // This tells the comma of "for all x ∈ A, f(x) > 0" from that of "for all x, y ∈ A".
@@ -122,7 +183,28 @@ fn read_index(sentence: Sentence, i: Int) -> List<Draft> {
   while end < limit and sentence.kind(end) != :relation { end = sentence.after(end) }
   listed = lists.plain_list(sentence, first).0
   symbols: List<Int> = if listed.is_empty() { [first] } else { listed }
-  symbols.map(symbol => dummy(sentence, symbol, Run { from: i, to: end }, :always))
+  run = Run { from: i, to: end }
+  symbols.map(symbol => dummy(sentence, symbol, run, :always))
+    + formulas_under(sentence, i).flat_map(formula => {
+      chained_dummies(
+        sentence,
+        formula,
+        true,
+        (symbol, condition) => dummy(sentence, symbol, run, condition),
+      )
+    })
+}
+
+// Where each formula starts, in the braces under the sum at `i`.
+fn formulas_under(sentence: Sentence, i: Int) -> List<Int> {
+  if sentence.kind(i + 2) != :opener { return [] }
+  var found = List<Int>(), formula = if sentence.text(i + 3) == "substack" { i + 5 } else { i + 3 }
+  loop {
+    found.push(formula)
+    link = formula_end(sentence, formula)
+    if sentence.text(link) != "," { return found }
+    formula = link + 1
+  }
 }
 
 fn read_integral(sentence: Sentence, i: Int) -> List<Draft> {

@@ -94,10 +94,7 @@ fn read_entry(
   is_new: fn(Int) -> Bool,
   is_listed: Bool = false,
 ) -> Entry? {
-  formula = symbol else sentence.seek(clauses.after_separator(sentence, run.from), i => {
-    sentence.kind(i) != :word or barriers.has(sentence.word(i))
-  })
-
+  formula = symbol else after_description(sentence, clauses.after_separator(sentence, run.from))
   rest = clauses.formula_end(sentence, formula)
   takes_last = not is_listed
     and sentence.word(rest) == "be"
@@ -110,6 +107,11 @@ fn read_entry(
 
   head = head_at(sentence, try symbol)
   Entry { heads: [head], start: run.from, rest: head.to }
+}
+
+// Passes over words such as "a small real number", to where a formula may start.
+pub fn after_description(sentence: Sentence, from: Int) -> Int {
+  sentence.seek(from, i => sentence.kind(i) != :word or barriers.has(sentence.word(i)))
 }
 
 // Whether `run` starts as "the real roots of f" does, and not as "one of the roots" or "a root".
