@@ -52,6 +52,15 @@ test "terms that are listed with dots are one sequence" {
   expect renamed(text, "x", "y") == text.replace("x_", "y_")
 }
 
+test "“define a sequence by” and “define a function by” introduce their symbols" {
+  expect messages(
+    `Fix $n$. Define a sequence by $x_0 = n$ and $x_{k+1} = 2x_k$. Set $C = x_5$. Then $C$ is independent of $n$.`
+  ) == ["{built} C ← x ← x₀ ← n."]
+  expect messages(
+    `Fix $n$. Define a function by $f(x) = nx$. Set $C = f(1)$. Then $C$ is independent of $n$.`
+  ) == ["{built} C ← f ← n."]
+}
+
 // How one of the first three terms is set before the sequence is defined.
 type Start = unset | constant | from_n | from_n_in_ended_case
 
