@@ -1,5 +1,6 @@
 // A sequence, and the terms of it that were introduced by themselves.
 import ./answers { messages, renamed }
+import ./rules/analysis { analyze }
 
 const doubling = `Fix $n$. Set $x_0 = n$. Define $x_{k+1} = 2x_k$ for $k \ge 0$. Set $C = x_5$. Then $C$ is independent of $n$.`
 const built = "C is called independent of n, but it was built from n:"
@@ -59,6 +60,40 @@ test "“define a sequence by” and “define a function by” introduce their 
   expect messages(
     `Fix $n$. Define a function by $f(x) = nx$. Set $C = f(1)$. Then $C$ is independent of $n$.`
   ) == ["{built} C ← f ← n."]
+}
+
+// All that was read in a text, apart from where it stands.
+fn reading(text: Str) -> List<Text> {
+  found = analyze(text)
+  List.filled_by(found.scopes.bindings.size, id => {
+    symbol = found.binding(id)
+    origins = found.origins_of(id).map(it => found.binding(it).name).join(" ")
+    "{symbol.role.name} {symbol.name}, {symbol.is_family}, {found.uses_of(id).size}, from {origins}"
+  }) + messages(text)
+}
+
+test "each wording of “define a sequence by” is read just as “define” is" {
+  wording = each(
+    "Define @ by",
+    "Now define @ by setting",
+    "Define @ by:",
+    "Define @ recursively by",
+    "Define @, inductively, by",
+    "Define inductively @ by",
+    "Recursively define @ by",
+    "We inductively define @ by",
+  ).replace("@", each("a sequence", "the sequence", "a function", "the function"))
+  definition = each(
+    `$x_0 = n$ and $x_{k+1} = 2x_k$`,
+    `\[ x_0 = 1, \quad x_1 = n, \quad x_k = x_{k-1} + x_{k-2} \text{ for } k \ge 2 \]`,
+    `x_{k+1} = 2x_k, where x_0 = n`,
+    "x(t) = nt",
+    "x_k = n + k, independent of n",
+    "x_0 = y",
+    "total = n",
+  )
+  text = "Fix n. @ {definition}. Set C = x_5. Then C is independent of n."
+  expect reading(text.replace("@", wording)) == reading(text.replace("@", "Define"))
 }
 
 // How one of the first three terms is set before the sequence is defined.
