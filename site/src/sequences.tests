@@ -96,6 +96,11 @@ test "each wording of “define a sequence by” is read just as “define” is
   expect reading(text.replace("@", wording)) == reading(text.replace("@", "Define"))
 }
 
+test "a sequence that's defined in words covers up no symbol that has ended" {
+  expect messages("Case 1. Choose k. Case 2. Define a sequence by doubling k.")
+    == ["k was introduced in Case 1, which ended on line 1."]
+}
+
 // How one of the first three terms is set before the sequence is defined.
 type Start = unset | constant | from_n | from_n_in_ended_case
 

@@ -16,7 +16,39 @@ pub fn is_command(sentence: Sentence, i: Int) -> Bool {
   commands.has(sentence.word(i))
     and (sentence.word(i) is "let" | "choose" | "pick"
       or sentence.kind(i - 1) != :word
-      or command_leads.has(sentence.word(i - 1)))
+      or command_leads.has(sentence.word(i - 1))
+      or (is_manner(sentence, i - 1) and after_definition(sentence, i) is not none))
+}
+
+// The position after the words of the command at `i`, where its list starts.
+pub fn after_command(sentence: Sentence, i: Int) -> Int {
+  if sentence.says(i, "denote by") { i + 2 } else { after_definition(sentence, i) else (i + 1) }
+}
+
+// The position after "define a sequence by" or "define the function recursively by".
+fn after_definition(sentence: Sentence, i: Int) -> Int? {
+  if sentence.word(i) != "define" { return none }
+  article = after_manner(sentence, i + 1)
+  link = after_manner(sentence, article + 2)
+  is_definition = sentence.word(article) is "a" | "the"
+    and sentence.word(article + 1) is "sequence" | "function"
+    and sentence.word(link) == "by"
+  if not is_definition { return none }
+
+  from = if sentence.text(link + 1) is ":" | "setting" | "putting" { link + 2 } else { link + 1 }
+
+  // "By the rule x₀ = 1" names what's defined, but "by doubling k" doesn't.
+  formula = sentence.seek(from, at => sentence.kind(at) != :word)
+  relation = sentence.seek(formula, at => sentence.kind(at) == :relation)
+  if formula == from or relation < formula_end(sentence, formula) { from } else { none }
+}
+
+fn is_manner(sentence: Sentence, i: Int) -> Bool {
+  sentence.word(i) is "recursively" | "inductively"
+}
+
+fn after_manner(sentence: Sentence, from: Int) -> Int {
+  sentence.seek(from, i => sentence.text(i) != "," and not is_manner(sentence, i))
 }
 
 const connectives = word_set("then hence thus therefore since because whence")

@@ -226,7 +226,8 @@ fn subjects_before(
   // "Choose C > M independent of n" is about C, and not about M.
   clause = clauses.clause_around(sentence, i)
   if clauses.is_command(sentence, clause.from) and (is_aside or not has_verb) {
-    listing = lists.read_list(sentence, Run { ..clause, from: clause.from + 1 }, at => {
+    from = clauses.after_command(sentence, clause.from)
+    listing = lists.read_list(sentence, Run { ..clause, from }, at => {
       scopes.bindings.any(it => it.at == sentence.tokens[at].at)
     })
 

@@ -57,7 +57,7 @@ fn is_unknown(sentence: Sentence, i: Int, scopes: Scopes, found: [Draft]) -> Boo
 
 fn read_command(sentence: Sentence, i: Int, is_new: fn(Int) -> Bool) -> List<Draft> {
   run = clause_around(sentence, i)
-  from = if sentence.says(i, "denote by") { i + 2 } else { i + 1 }
+  from = clauses.after_command(sentence, i)
   listing = lists.read_list(sentence, Run { ..run, from }, is_new)
   phrase = Phrase { run, listing, context: reason_before(sentence, i, i) }
   condition: Condition = match sentence.word(i) {

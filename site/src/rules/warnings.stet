@@ -187,9 +187,12 @@ fn stray_endings(analysis: Analysis) -> List<Warning> {
 fn long_names(analysis: Analysis) -> List<Warning> {
   var found = List<Warning>()
   for sentence in analysis.sentences {
-    for i, token in sentence.tokens {
-      is_named = clauses.is_command(sentence, i - 1) and sentence.text(i + 1) is "=" | "be"
+    for command in 0..sentence.size() {
+      if not clauses.is_command(sentence, command) { continue }
+      i = clauses.after_command(sentence, command)
+      is_named = sentence.text(i + 1) is "=" | "be"
       if is_named and sentence.word(i) is not "" | "us" | "it" | "this" | "them" | "there" {
+        token = sentence.tokens[i]
         message = "“{analysis.quote(token.at)}” is read as a word, and isn't tracked. A symbol is one letter."
         found.push(Warning { problem: :unread, message, places: [token.at] })
       }
