@@ -190,12 +190,22 @@ test "any quantified chain agrees with a plain model" (sides: Sides, pick: u8) {
 test "a range may have several chains" {
   text = each(
     "For all 1 ≤ i ≤ n and 1 ≤ j ≤ n, we have i + j > 0.",
+    "For all 1 ≤ i ≤ n, 1 ≤ j ≤ n, we have i + j > 0.",
     "For all 1 ≤ i ≤ n and j > i, we have i + j > 0.",
     "For all x, y ∈ ℝ and 0 < t < 1, we have t + x > y.",
     "Then i + j > 0 for all 1 ≤ i ≤ n, 1 ≤ j ≤ n.",
     "Then i + j > 0 for integers 1 ≤ i < j ≤ n.",
     `So $\sum_{1 \le i \le n, 1 \le j \le n} ij > 0$.`,
     `So $\sum_{\substack{1 \le i \le n \\ 1 \le j \le n}} ij > 0$.`,
+  )
+  expect messages("Fix n. {text}") == []
+}
+
+test "a chain's dummy may have a namesake further on" {
+  text = each(
+    `So $\sum_{1 \le i < j \le n} ij + \sum_{j=1}^n j > 0$.`,
+    `For all $1 \le i \le n$, we have $i \le \max_i i$.`,
+    "For all 1 ≤ i ≤ n we have i > 0, and for all i > n we have i > 1.",
   )
   expect messages("Fix n. {text}") == []
 }
