@@ -114,8 +114,8 @@ The brief leaves these open.
   stands alone in a chain and isn't in force is a dummy. The last side is only a use, so "for all
   1 ≤ i, j ≤ n" warns. The symbol that directly follows "for all", or is the first under a sum, is
   always a dummy. So "for all n < i ≤ 2n" makes a new n, and warns if that hides one.
-- Such a range may go on to another chain after "and". It only does so after a comma under a sum, or
-  where the quantifier follows its statement.
+- Such a range may go on to another chain after "and". After a comma, it only does so under a sum,
+  before "we" or "there", or where the quantifier follows its statement. It doesn't go on to x ∈ A.
 - A symbol whose case has ended still warns where the words may not make a dummy: in "for k > n",
   after "whenever", and after an "each" or "every" that has no "for".
 - A case also ends at the next case of its series, or at "in both cases". "This ends the case" ends

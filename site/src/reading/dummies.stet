@@ -128,11 +128,14 @@ fn range_formulas(sentence: Sentence, start: Int, from: Int) -> List<Int> {
 
     (was_long, is_long) = (chains.is_long(sentence, formula), chains.is_long(sentence, link + 1))
     formula = link + 1
+    sequel = sentence.seek(formula_end(sentence, formula), at => sentence.text(at) != ",")
     if sentence.word(link) == "and" {
       if is_long or (was_long and chains.is_inequality(sentence, formula + 1)) {
         found.push(formula)
       }
-    } else if was_long and is_long and not is_in_front(sentence, start, from) {
+    } else if was_long
+        and is_long
+        and (sentence.word(sequel) is "we" | "there" or not is_in_front(sentence, start, from)) {
       found.push(formula)
     } else if is_comma_before_formula(sentence, link)
         or sentence.text(formula + 1) is not "," | "and" | "∈" {

@@ -116,7 +116,7 @@ fn read_scopes(all: [Sentence], outline: blocks.Outline) -> Scopes {
     proposed = lasting + dummies.read_dummies(sentence, lasting)
 
     // The sure ones go first, since they settle whether the others are new.
-    for draft in proposed.sorted_by(it => it.condition != :always) {
+    for draft in proposed.sorted_by(it => not is_sure(it, proposed)) {
       if is_new(scopes, draft) { scopes.introduce(draft.binding) }
     }
 
@@ -128,6 +128,17 @@ fn read_scopes(all: [Sentence], outline: blocks.Outline) -> Scopes {
   }
 
   scopes
+}
+
+// A listed dummy counts as sure if a namesake lies inside it, since the inner one has to be newer.
+fn is_sure(draft: Draft, all: [Draft]) -> Bool {
+  if draft.condition == :always { return true }
+  outer = draft.binding
+  outer.role == :bound and draft.is_declared and all.any(it => {
+    it.condition == :always
+      and it.binding.name == outer.name
+      and outer.at.start < it.binding.at.start < outer.scope.end
+  })
 }
 
 // Where the proof begins, if this place is in the statement of a theorem that has one.
