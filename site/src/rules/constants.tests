@@ -88,6 +88,11 @@ test "only the next clause's subject is taken off a list" {
   expect chains("Fix m, n, k. Set D = 1. Set C = n + D. {promise}.") == ["C n"]
 }
 
+test "a new clause keeps its subject past a formula" {
+  both = "C is independent of n and D is above m and is independent of n"
+  expect chains("Fix m, n. Set D = n. Set C = m. Then {both}.") == ["D n"]
+}
+
 test "a new clause has its own subject, even after a command" {
   expect chains("Fix n. Set D = n. Choose C > 0 independent of n, and D was independent of n.")
     == ["D n"]
@@ -187,10 +192,22 @@ const remarks: List<Text> = [
   "is bounded", "was arbitrary", "has a root", "does too", "cannot vanish", "depends on k",
 ]
 
+// What a later clause may say before its promise.
+const lead_ins: List<Text> = ["", "is positive and ", "is at most 1 and ", "exceeds k, but "]
+
 // A clause about a value of its own, which is built from some of m, n and the next clause's value.
 // It makes a promise about m, n or both, or else a remark.
 type About = m | n | both
-data Clause { uses: (Bool, Bool), uses_next: Bool, about: About?, wording: u8, link: u8 }
+
+data Clause {
+  uses: (Bool, Bool),
+  uses_next: Bool,
+  about: About?,
+  wording: u8,
+  lead_in: u8,
+  link: u8,
+}
+
 type Clauses = List<Clause> where 2 <= it.size <= 3
 
 test "each clause's promise is checked for its own value, against its own list" (all: Clauses) {
@@ -208,7 +225,9 @@ test "each clause's promise is checked for its own value, against its own list" 
     if clause.about is some(about) {
       (opening, _, last_link) = promises[clause.wording % promises.size]
       listed = ["m", "n"].filter(it => about == :both or it == about.name)
-      said = "{opening} {listed.join(" {last_link} ")}"
+      follows_list = i > 0 and all[i - 1].about is not none
+      lead_in = lead_ins[if follows_list { clause.lead_in % lead_ins.size } else { 0 }]
+      said = "{lead_in}{opening} {listed.join(" {last_link} ")}"
       for letter in ["m", "n"] {
         is_ruled_out = listed.has(letter) != opening.contains("only")
         if is_ruled_out and sources.has(letter) { expected.push("{values[i]} {letter}") }
