@@ -132,7 +132,8 @@ The brief leaves these open.
   verb directly follows it. It's then not on the list, and a promise in that clause is about it
   alone. The verbs are a fixed set, in `grammar.stet`. So in "a constant independent of m and n is
   enough", n goes unchecked, unless you write "and of n". In "of n and D and E are …", D stays on
-  the list, as it does in "of n and D clearly is …".
+  the list, as it does in "of n and D clearly is …". As anywhere, a promise that hangs on another
+  symbol is about that one, as in "D is below K, which is independent of n".
 - After "depends on" and its list, each symbol after "but not on", "and not on" or ", not on" is
   checked too. The first list promises nothing, unless the words are "depends only on" or "only
   depends on". Then there are two promises, and each gets its own warning.

@@ -39,8 +39,9 @@ pub fn read_assertions(sentence: Sentence, scopes: Scopes) -> List<Assertion> {
     }
 
     // "C is independent of m and independent of n" is about C both times.
-    earlier = found.last_where(other => assertion.subjects.any(it => other.at.has(it.at.start)))
-    if earlier is some(other) { assertion.subjects = other.subjects }
+    earlier =
+      found.find_last_where(other => assertion.subjects.any(it => other.at.has(it.at.start)))
+    if earlier is some(at) { assertion.subjects = found[at].subjects }
 
     found.push(assertion)
   }
@@ -219,8 +220,13 @@ fn subjects_before(
     }
   }
 
-  if clause_subjects.last_where(at => lists.head_at(sentence, at).to == end) is some(subject) {
-    return [subject]
+  // "… and is independent of n" names no subject of its own.
+  link = if sentence.text(end) == "," { end + 1 } else { end }
+  goes_on =
+    sentence.word(link) is "but" | "and" and (link + 1 == i or grammar.is_verb(sentence, link + 1))
+  if clause_subjects.last_where(at => at < end) is some(subject) {
+    verb = lists.head_at(sentence, subject).to
+    if verb == end or (goes_on and end_of_statement(sentence, verb) >= end) { return [subject] }
   }
 
   // "Choose C > M independent of n" is about C, and not about M.
@@ -244,23 +250,23 @@ fn subjects_before(
   }
 
   // So it is after a longer list.
-  link = if sentence.text(end) == "," { end + 1 } else { end }
-  if sentence.word(link) is "but" | "and"
-      and (link + 1 == i or grammar.is_verb(sentence, link + 1))
-      and dependence_before(sentence, end) is some(verb) {
+  if goes_on and dependence_before(sentence, end) is some(verb) {
     return subjects_before(sentence, verb, scopes, clause_subjects)
   }
 
-  formulas_before(sentence, end, has_verb and not is_aside, scopes)
+  formulas_before(sentence, end, has_verb and not is_aside)
+}
+
+// What `verb` says goes on as far as a comma, or the verb of another symbol.
+fn end_of_statement(sentence: Sentence, verb: Int) -> Int {
+  sentence.seek(verb + 1, at => {
+    sentence.text(at) is "," | ";"
+      or (sentence.kind(at - 1) != :word and grammar.is_verb(sentence, at))
+  })
 }
 
 // The symbols of "C", "2C + D" or "C and D". Of "f(n) ≤ 2C, which is …", it's just the last side.
-fn formulas_before(
-  sentence: Sentence,
-  end: Int,
-  prefers_first_side: Bool,
-  scopes: Scopes,
-) -> List<Int> {
+fn formulas_before(sentence: Sentence, end: Int, prefers_first_side: Bool) -> List<Int> {
   start = formula_start(sentence, end)
   var sides: List<List<Int>> = [[]]
   for i in start..end {
