@@ -141,7 +141,8 @@ The brief leaves these open.
   introduced. Terms that are listed with dots, as in x₁, x₂, …, xₙ, are all one sequence.
 - "Define a sequence by" and "define a function by", also with "the", "recursively" or
   "inductively", are read as "define" is. No other noun is. If more words follow, as "the rule" may,
-  a formula such as x₀ = 1 has to come next, so "by doubling k" only uses k.
+  a formula such as x₀ = 1 has to come next, so "by doubling k" only uses k. The x of "by x ↦ 2x" is
+  a dummy.
 - A sequence is defined from its own terms if its phrase gives one term by an equation in another,
   or steps from one index to the next. It's then built from each term that was introduced by itself
   and is in force by the end of that sentence. A term that's set in a later sentence doesn't count.

@@ -101,6 +101,8 @@ test "a sequence that's defined in words covers up no symbol that has ended" {
     == ["k was introduced in Case 1, which ended on line 1."]
 }
 
+expect messages("Define a function by x ↦ 2x. Fix x.") == []
+
 // How one of the first three terms is set before the sequence is defined.
 type Start = unset | constant | from_n | from_n_in_ended_case
 

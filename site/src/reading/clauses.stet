@@ -37,9 +37,10 @@ fn after_definition(sentence: Sentence, i: Int) -> Int? {
 
   from = if sentence.text(link + 1) is ":" | "setting" | "putting" { link + 2 } else { link + 1 }
 
-  // "By the rule x₀ = 1" names what's defined, but "by doubling k" doesn't.
+  // "By the rule x₀ = 1" names what's defined, but "by doubling k" and "by x ↦ 2x" don't.
   formula = sentence.seek(from, at => sentence.kind(at) != :word)
   relation = sentence.seek(formula, at => sentence.kind(at) == :relation)
+  if sentence.text(relation) == "↦" { return none }
   if formula == from or relation < formula_end(sentence, formula) { from } else { none }
 }
 
