@@ -82,8 +82,8 @@ That a harmless rename is accepted is only tested.
 warnings and a fixed caveat. That nothing else on the screen approves of a proof is only tested.
 
 All that's drawn, and undo, saving and files, are only tested. Scopes, renames, dependence,
-sequences, accents and chains of inequalities are also compared with plain models, on generated
-proofs.
+promises, sequences, accents and chains of inequalities are also compared with plain models, on
+generated proofs.
 
 ## What was decided
 

@@ -21,6 +21,24 @@ test "clicks go round the places of a repeated mistake" {
   }
 }
 
+test "slips are listed, and the sound phrases among them aren't" {
+  tab = open_with(
+    [
+      `Fix $n$ and $m$. Let $C = 3$.`,
+      `Case 1: $n > 0$. Let $\tilde C = n$. Choose $k > n$. This ends the case.`,
+      `Then $\tilde C > C$. Let $p > k$ be a prime.`,
+      `Then $i + j \le 2n$ for all $1 \le i < j \le n$.`,
+      `Define a sequence by $x_0 = n$ and $x_{t+1} = 2x_t$. Set $D = x_5$.`,
+      `Then $C$ is independent of $n$ and $D$ depends on $m$ but not on $n$.`,
+    ].join("\n")
+  )
+  expect tab.texts(css(".warnings button")) == [
+    "Line 3 No longer in force C\u{303} was introduced in Case 1, which ended on line 2.",
+    "Line 3 No longer in force k was introduced in Case 1, which ended on line 2.",
+    "Line 6 Not independent D is called independent of n, but it was built from n: D ← x ← x₀ ← n.",
+  ]
+}
+
 test "a false proof with no warnings isn't called correct" {
   tab = open_with("Fix x. Then x = x + 1, so 0 = 1. QED")
   expect tab.texts(css(".warnings")) == [
