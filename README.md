@@ -117,7 +117,8 @@ The brief leaves these open.
 - Such a range may go on to another chain after "and". After a comma, it only does so under a sum,
   before "we" or "there", or where the quantifier follows its statement. It doesn't go on to x ∈ A.
 - A symbol whose case has ended still warns where the words may not make a dummy: in "for k > n",
-  after "whenever", and after an "each" or "every" that has no "for".
+  after "whenever", and after an "each" or "every" that has no "for". But the list of "for all n" can
+  run too far: in "for all n, we have n > 0 and k > 0", a k that isn't in force is a dummy too.
 - A case also ends at the next case of its series, or at "in both cases". "This ends the case" ends
   the innermost case that has a heading, or else the latest "suppose".
 - A supposition lasts to the end of its case or proof, unless a contradiction, "conversely" or
