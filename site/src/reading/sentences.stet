@@ -131,6 +131,12 @@ pub fn Sentence.span_of(self, run: Run) -> Span {
 
 // The positions of the symbols in a run.
 pub fn Sentence.names_in(self, run: Run) -> List<Int> {
+  claim every i in run.from..run.to {
+    if @kind(i) == :name { result.has(i) }
+  }
+
+  claim every i in result { run.has(i) and @kind(i) == :name }
+
   var found = List<Int>()
   for i in run.from..run.to {
     if @kind(i) == :name { found.push(i) }

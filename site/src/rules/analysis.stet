@@ -38,6 +38,11 @@ pub fn analyze(text: Str) -> Analysis {
   claim every use in result.uses { use.meaning == result.scopes.meaning(use.mention) }
   claim result.graph == graph_of(result.scopes)
 
+  // No block or symbol that the reader found is lost on the way to the rules.
+  claim result.sentences == sentences.read_sentences(text)
+  claim result.scopes.blocks == blocks.read_outline(result.sentences, forever).blocks
+  claim result.uses.map(use => use.mention) == mentions(result.sentences)
+
   all = sentences.read_sentences(text)
   outline = blocks.read_outline(all, forever)
   scopes = read_scopes(all, outline)
@@ -65,6 +70,12 @@ fn line_starts(text: Str) -> List<Int> {
 }
 
 fn mentions(all: [Sentence]) -> List<Mention> {
+  claim every sentence in all {
+    every i in 0..sentence.size() {
+      if sentence.kind(i) == :name { result.has(sentence.mention(i)) }
+    }
+  }
+
   all.flat_map(it => it.names_in(Run { from: 0, to: it.size() }).map(i => it.mention(i)))
 }
 

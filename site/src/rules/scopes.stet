@@ -107,6 +107,16 @@ fn confine(wanted: Span, offset: Int, blocks: [Block]) -> Span {
 
 // Adds a binding, which gets as much of the scope that it asks for as its blocks allow.
 pub fn Scopes.introduce(edit self, take binding: Binding) {
+  claim @blocks == old @blocks and @bindings.size == old @bindings.size + 1
+  claim @bindings[..old @bindings.size] == old @bindings
+  claim @bindings.last() is some(added) and added == Binding { ..binding, scope: added.scope }
+  claim every offset: Int {
+    @bindings[old @bindings.size].scope.has(offset)
+      == (binding.scope.has(offset) and every block in @blocks {
+        if block.span.has(binding.at.start) { block.span.has(offset) }
+      })
+  }
+
   scope = confine(binding.scope, binding.at.start, @blocks)
   @bindings.push(Binding { ..binding, scope })
 }

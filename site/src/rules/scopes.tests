@@ -37,3 +37,17 @@ test "only a family answers for its members" {
   member = Mention { ..Mention("a₁", letter_at(9)), stem: "a" }
   expect (scopes.meaning(member) == 0) == is_family
 }
+
+test "a scope is cut by each block around its introduction, and by no other" {
+  blocks = [(10, 90), (20, 40), (30, 35), (50, 60)].map(((start, end)) => {
+    Block { kind: :case, title: "Case 1", span: Span { start, end } }
+  })
+
+  var scopes = Scopes(each(blocks, blocks.reversed()))
+  for start in [5, 15, 20, 40] {
+    scopes.introduce(Binding { ..symbol("k", start), scope: Span { start: 0, end: 80 } })
+  }
+
+  expect scopes.bindings.map(it => (it.scope.start, it.scope.end))
+    == [(0, 80), (10, 80), (20, 40), (10, 80)]
+}
