@@ -79,6 +79,18 @@ test "an accented symbol doesn't turn into the plain one when its case ends" {
     == []
 }
 
+test "a numbered use ends with its accented letter, unless it has a plain symbol of its own" {
+  ended = `Case 1. Let $\tilde C = 1$. This ends the case.`
+  use = `So $@ > 0$.`.replace("@", each(`\tilde C_1`, `\tilde{C}_1`, `\tilde{C_1}`))
+  expect messages("Fix $C$. {use}") == []
+  expect messages("Fix $C$. {ended} {use}")
+    == ["C{tilde}₁ is never introduced. Try “Let C{tilde}₁ be …”."]
+  expect messages("{ended} Fix $C$. {use}") == []
+  expect messages("Fix $C, C_1$. {ended} {use}") == []
+  expect messages("Fix $C, C_1$. {ended.replace(" = 1$", "$ be a sequence")} {use}")
+    == ["C{tilde}₁ was introduced in Case 1, which ended on line 1."]
+}
+
 test "no rename hands an ended symbol's use to the plain letter" {
   expect renamed(escaped, "C{tilde}", "D")
     == "That would capture the C{tilde} on line 1, which isn't this symbol."

@@ -61,6 +61,11 @@ fn Binding.is_under(self, mention: Mention) -> Bool {
   mention.plain is some(plain) and (@is_called(plain.name) or @is_called(plain.stem))
 }
 
+// Whether this is just the C of \tilde C₁, and not its C₁, its \tilde C or the whole of it.
+fn Binding.is_only_letter_of(self, mention: Mention) -> Bool {
+  mention.plain is some(plain) and @is_called(plain.stem) and not @is_called(plain.name) and not @answers_to(mention)
+}
+
 fn Binding.is_known_at(self, offset: Int) -> Bool { @scope.has(offset) or @at.start == offset }
 
 // A binding is known by its position in `bindings`.
@@ -172,6 +177,40 @@ pub fn Scopes.meaning(self, mention: Mention) -> Int? {
             and letter.is_known_at(offset)
             and letter.scope.has(ended.at.start)
         }
+      }
+    }
+  }
+
+  // \tilde C₁ ends with \tilde C. It's never taken for a C that \tilde C was introduced beside, and
+  // nor is it taken for any C while a \tilde C is in force.
+  claim if result is some(id) and @bindings[id].is_only_letter_of(mention) {
+    every accented in @bindings {
+      if accented.is_called(mention.stem) {
+        not accented.scope.has(offset)
+          and not (accented.scope.end <= offset and @bindings[id].scope.has(accented.at.start))
+      }
+    }
+  }
+
+  // Otherwise, \tilde C₁ has a meaning while C is in force.
+  claim every binding in @bindings {
+    if mention.plain is some(plain) and binding.scope.has(offset) and binding.name == plain.stem {
+      result is not none or any accented in @bindings {
+        (accented.is_called(mention.stem) or accented.is_called(mention.name))
+          and (accented.is_known_at(offset) or (accented.scope.end <= offset and any letter in @bindings {
+            letter.is_under(mention)
+              and letter.is_known_at(offset)
+              and letter.scope.has(accented.at.start)
+          }))
+      }
+    }
+  }
+
+  // Under an accent too, a letter means the newest symbol of its name.
+  claim if result is some(id) and not @bindings[id].answers_to(mention) {
+    mention.plain is some(plain) and every other, rival in @bindings {
+      if rival.scope.has(offset) and rival.is_called(plain.name) {
+        other <= id and @bindings[id].is_called(plain.name)
       }
     }
   }
