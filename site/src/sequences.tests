@@ -34,6 +34,15 @@ test "a rename neither gives a sequence a starting term nor takes one away" {
     .ends_with("can't be renamed apart from it.")
 }
 
+test "a sequence starts from no term that's hidden, a dummy, or set in a later sentence" {
+  text = each(
+    `Set x_0 = 1. Set @_0 = 2. Define @_{k+1} = 2@_k.`,
+    `Define @_{k+1} = 2@_k, whenever x_0 > 0 for all x_0.`,
+    `Define @_{k+1} = 2@_k. Set x_0 = 1.`,
+  )
+  expect renamed(text.replace("@", "x"), "x", "y") == text.replace("@", "y")
+}
+
 test "the limit of a sequence isn't its starting term" {
   text = "Fix x_0. Let (x_n) be a sequence with x_n → x_0 and x_k > 0 for all k."
   expect renamed(text, "x₀", "p") == text.replace("x_0", "p")

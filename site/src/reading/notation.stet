@@ -73,6 +73,11 @@ pub fn read_suffix(text: Str) -> (Text, Int) {
 
 // Whether this is a numbered term of a sequence, as x₀ is of x.
 pub fn is_term_of(name: Str, sequence: Str) -> Bool {
+  claim result
+    == (name.starts_with(sequence)
+      and name.size > sequence.size
+      and every char in name[sequence.size..].chars { '₀' <= char <= '₉' })
+
   number = name.strip_prefix(sequence) else return false
   not number.is_empty() and number.char_list().all(char => char is '₀'..='₉')
 }

@@ -63,7 +63,10 @@ fn Binding.is_under(self, mention: Mention) -> Bool {
 
 // Whether this is just the C of \tilde C₁, and not its C₁, its \tilde C or the whole of it.
 fn Binding.is_only_letter_of(self, mention: Mention) -> Bool {
-  mention.plain is some(plain) and @is_called(plain.stem) and not @is_called(plain.name) and not @answers_to(mention)
+  mention.plain is some(plain)
+    and @is_called(plain.stem)
+    and not @is_called(plain.name)
+    and not @answers_to(mention)
 }
 
 fn Binding.is_known_at(self, offset: Int) -> Bool { @scope.has(offset) or @at.start == offset }
@@ -197,11 +200,12 @@ pub fn Scopes.meaning(self, mention: Mention) -> Int? {
     if mention.plain is some(plain) and binding.scope.has(offset) and binding.name == plain.stem {
       result is not none or any accented in @bindings {
         (accented.is_called(mention.stem) or accented.is_called(mention.name))
-          and (accented.is_known_at(offset) or (accented.scope.end <= offset and any letter in @bindings {
-            letter.is_under(mention)
-              and letter.is_known_at(offset)
-              and letter.scope.has(accented.at.start)
-          }))
+          and (accented.is_known_at(offset)
+            or (accented.scope.end <= offset and any letter in @bindings {
+              letter.is_under(mention)
+                and letter.is_known_at(offset)
+                and letter.scope.has(accented.at.start)
+            }))
       }
     }
   }
@@ -245,9 +249,49 @@ pub fn Scopes.newest(self, name: Str, offset: Int) -> Int? {
   @bindings.find_last_where(it => it.is_known_at(offset) and it.is_called(name))
 }
 
+// Whether a sequence's definition ties two of its own terms together.
+spec fn Scopes.is_recursive(self, id: Int) -> Bool {
+  @bindings.get(id) is some(sequence)
+    and sequence.recursion is some(recursion)
+    and recursion.terms.count(it => it.stem == sequence.name or @meaning(it) == id) >= 2
+}
+
+// Whether a sequence could start from this symbol, if no newer one had its name.
+spec fn Binding.could_start(self, sequence: Binding) -> Bool {
+  notation.is_term_of(@name, sequence.name)
+    and @role != :bound
+    and @scope.overlaps(sequence.scope)
+    and sequence.recursion is some(recursion)
+    and @at.start < recursion.sentence.end
+}
+
 // The terms that a recursive sequence starts from, such as the x₀ of x. Each was introduced by
 // itself, and is in force by the end of the recursion's sentence.
 pub fn Scopes.starting_terms(self, id: Int) -> List<Int> {
+  claim every term in result {
+    0 <= term < @bindings.size and @is_recursive(id) and @bindings[term].could_start(@bindings[id])
+  }
+
+  // None is missed, unless a newer one has its name, and no name is there twice.
+  claim every other, term in @bindings {
+    if @is_recursive(id) and term.could_start(@bindings[id]) {
+      any found in result { found >= other and @bindings[found].name == term.name }
+    }
+  }
+
+  claim every later in 0..result.size {
+    every earlier in 0..later {
+      @bindings[result[earlier]].name != @bindings[result[later]].name
+    }
+  }
+
+  // A sequence never starts from itself, or from a term whose case ended before it began.
+  claim every term in result {
+    term != id and every block in @blocks {
+      if block.span.has(@bindings[term].at.start) { @bindings[id].scope.start < block.span.end }
+    }
+  }
+
   sequence = @bindings[id]
   recursion = sequence.recursion else return []
   own = recursion.terms.count(it => it.stem == sequence.name or @meaning(it) == id)
@@ -255,6 +299,18 @@ pub fn Scopes.starting_terms(self, id: Int) -> List<Int> {
 
   var newest = Map<Text, Int>()
   for other, term in @bindings {
+    invariant every name, found in newest {
+      0 <= found < other
+        and @bindings[found].name == name
+        and @bindings[found].could_start(sequence)
+    }
+
+    invariant every seen in 0..other {
+      if @bindings[seen].could_start(sequence) {
+        newest.get(@bindings[seen].name) is some(found) and found >= seen
+      }
+    }
+
     if term.at.start < recursion.sentence.end
         and term.role != :bound
         and term.scope.overlaps(sequence.scope)

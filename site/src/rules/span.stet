@@ -13,7 +13,11 @@ pub fn Span.has(self, offset: Int) -> Bool {
 // A cursor that sits just after a word is still on that word.
 pub fn Span.touches(self, offset: Int) -> Bool { @start <= offset <= @end }
 
-pub fn Span.overlaps(self, other: Span) -> Bool { max(@start, other.start) < min(@end, other.end) }
+pub fn Span.overlaps(self, other: Span) -> Bool {
+  claim result == any offset in [@start, other.start] { @has(offset) and other.has(offset) }
+
+  max(@start, other.start) < min(@end, other.end)
+}
 
 pub fn Span.moved(self, distance: Int) -> Span {
   Span { start: @start + distance, end: @end + distance }
