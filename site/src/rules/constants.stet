@@ -5,8 +5,9 @@ import ./dependence { Graph }
 import ./scopes { Mention, Scopes }
 import ./span { Span }
 
-// The chain leads from the value to the symbol that it shouldn't have been built from.
-pub data Conflict { limit: Limit, at: Span, listed: List<Int>, chain: List<Int> }
+// The chain leads from the value to the symbol that it shouldn't have been built from. `names`
+// has all that the promise listed, even a π that nobody introduced.
+pub data Conflict { limit: Limit, at: Span, names: List<Text>, chain: List<Int> }
 
 pub fn find_conflicts(analysis: Analysis) -> List<Conflict> {
   assertions = analysis.sentences.flat_map(it => independence.read_assertions(it, analysis.scopes))
@@ -17,8 +18,19 @@ pub fn find_conflicts(analysis: Analysis) -> List<Conflict> {
       :only_on => unlisted_chains(analysis, subject, listed)
     })
 
-    chains.map(chain => Conflict { limit: assertion.limit, at: assertion.at, listed, chain })
+    names = listed_names(analysis.scopes, assertion)
+    chains.map(chain => Conflict { limit: assertion.limit, at: assertion.at, names, chain })
   })
+}
+
+fn listed_names(scopes: Scopes, assertion: Assertion) -> List<Text> {
+  names = assertion.listed.map(it => if intended(scopes, it) is some(id) {
+    scopes.bindings[id].name
+  } else {
+    it.name
+  })
+
+  Set.of(names).keys()
 }
 
 // After "for each n, set C = 2n", no n is in force, but it's plain which one is meant.

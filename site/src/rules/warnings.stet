@@ -151,11 +151,10 @@ fn false_independence(analysis: Analysis) -> List<Warning> {
   constants.find_conflicts(analysis).map(conflict => {
     names = conflict.chain.map(id => analysis.binding(id).name)
     (value, origin) = (names[0], names[names.size - 1])
-    listed = conflict.listed.map(id => analysis.binding(id).name)
     promise = match conflict.limit {
       :independent_of => "is called independent of {origin}"
-      :only_on if listed.is_empty() => "is called an absolute constant"
-      :only_on => "is said to depend only on {listed.join(", ")}"
+      :only_on if conflict.names.is_empty() => "is called an absolute constant"
+      :only_on => "is said to depend only on {conflict.names.join(", ")}"
     }
 
     message = "{value} {promise}, but it was built from {origin}: {names.join(" ← ")}."

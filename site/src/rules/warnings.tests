@@ -78,5 +78,16 @@ test "a false claim of independence shows the chain" {
     == ["C is called independent of n, but it was built from n: C ← M ← n."]
 }
 
+test "a broken promise is quoted as it was made, even if its list has nothing in force" {
+  (promise, quoted) = each(
+    ("is an absolute constant", "is called an absolute constant"),
+    ("only depends on m", "is said to depend only on m"),
+    ("depends only on π", "is said to depend only on π"),
+    ("depends only on m and π", "is said to depend only on m, π"),
+  )
+  expect messages("Fix m, n. Set C = n. Then C {promise}.")
+    == ["C {quoted}, but it was built from n: C ← n."]
+}
+
 expect messages("Let total = 1.")
   == ["“total” is read as a word, and isn't tracked. A symbol is one letter."]
