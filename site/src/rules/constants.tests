@@ -149,6 +149,48 @@ test "the warning agrees with a plain model, on any web of definitions" (masks: 
   expect chains("{text} So x_{last} is independent of n.").size == if uses_n[last] { 1 } else { 0 }
 }
 
+type Verb = fix | choose | set
+data Definition { verb: Verb, mask: u8, is_listed: Bool }
+type Web = List<Definition> where it.size <= 6
+
+test "“only on” and “absolute” agree with a plain model, on any web" (web: Web, mask: u8) {
+  // Bit i of `reach[j]` says that xⱼ is xᵢ, or was built from it.
+  var text = "", reach = List<u8>(), allowed: u8 = 0, listed = List<Text>()
+  for i, definition in web + [Definition { verb: :set, mask, is_listed: false }] {
+    var formula = "1", own = u8(1) << i
+    for earlier in 0..i {
+      if (definition.mask >> earlier) & 1 == 0 { continue }
+      formula += " + x_{earlier}"
+      own |= reach[earlier]
+    }
+
+    text += match definition.verb {
+      :fix => "Let x_{i} > {formula}. "
+      :choose => "Choose x_{i} > {formula}. "
+      :set => "Set x_{i} = {formula}. "
+    }
+
+    reach.push(own)
+    if definition.is_listed {
+      allowed |= own
+      listed.push("x_{i}")
+    }
+  }
+
+  promise = if listed.is_empty() {
+    "is an absolute constant"
+  } else {
+    "depends only on {listed.join(", ")}"
+  }
+
+  unlisted = reach[web.size] & ~allowed
+  conflicts = find_conflicts(analyze("{text}Then x_{web.size} {promise}."))
+  expect conflicts.map(it => (it.chain[0], it.chain[it.chain.size - 1])).sorted()
+    == List
+      .filled_by(web.size, i => (web.size, i))
+      .filter(((_, i)) => web[i].verb == :fix and (unlisted >> i) & 1 == 1)
+}
+
 // How a promise begins, the word that it may repeat, and the word before its last symbol.
 const promises: List<(Text, Text, Text)> = [
   ("is independent of", "of", "and"),

@@ -42,6 +42,10 @@ pub fn Graph.sources(self, symbol: Int) -> List<Source> {
     }
   }
 
+  claim every later in 0..result.size {
+    every earlier in 0..later { result[earlier].symbol != result[later].symbol }
+  }
+
   var found: List<Source> = [Source { symbol, chain: [symbol] }]
   var done = 0
   while done < found.size {

@@ -331,6 +331,10 @@ pub fn Scopes.in_force(self, offset: Int) -> List<Int> {
     }
   }
 
+  claim every later in 0..result.size {
+    every earlier in 0..later { result[earlier] < result[later] }
+  }
+
   var found = List<Int>()
   for id, binding in @bindings {
     if binding.scope.has(offset) { found.push(id) }
