@@ -350,6 +350,9 @@ pub fn Scopes.blocks_at(self, offset: Int) -> List<Block> {
 
 // The whole theorem or proof that a place is in, or else the whole text.
 pub fn Scopes.theorem_at(self, offset: Int) -> Span {
+  spec around = @blocks.filter(it => it.kind is :theorem | :argument and it.span.has(offset))
+  claim result == if around.is_empty() { Span { start: 0, end: forever } } else { around[0].span }
+
   @blocks.first_where(it => it.kind is :theorem | :argument and it.span.has(offset))?.span
     else Span { start: 0, end: forever }
 }

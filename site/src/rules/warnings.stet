@@ -1,8 +1,8 @@
 // What the page has to say about a proof. It only ever objects, and has no way to approve.
-import ../reading/assumptions
+import ../reading/assumptions { Citation }
 import ../reading/clauses
-import ./analysis { Analysis }
-import ./constants
+import ./analysis { Analysis, Use }
+import ./constants { Conflict }
 import ./scopes { Binding, Mention }
 import ./span { Span }
 
@@ -19,20 +19,173 @@ pub table Problem | title: Str {
 // The same mistake may be made in several places.
 pub data Warning { problem: Problem, message: Text, places: List<Span> }
 
+// Whether a warning says that something isn't in force.
+spec fn Warning.is_about_scope(self) -> Bool { @problem is :unknown | :early | :expired }
+
+spec fn tells(warnings: [Warning], problem: Problem, message: Str, at: Span) -> Bool {
+  any warning in warnings {
+    warning.problem == problem and warning.message == message and warning.places.has(at)
+  }
+}
+
+spec fn warns_of_scope(warnings: [Warning], at: Span) -> Bool {
+  any warning in warnings { warning.is_about_scope() and warning.places.has(at) }
+}
+
+spec fn shows_chain(message: Str, analysis: Analysis, conflict: Conflict) -> Bool {
+  opaque
+
+  names = conflict.chain.map(id => analysis.binding(id).name)
+  message.ends_with(": {names.join(" ← ")}.")
+}
+
+spec fn warns_of_conflict(warnings: [Warning], analysis: Analysis, conflict: Conflict) -> Bool {
+  any warning in warnings {
+    warning.problem == :dependent
+      and shows_chain(warning.message, analysis, conflict)
+      and warning.places.has(conflict.at)
+  }
+}
+
+// Whether something of a mention's name is introduced anywhere in its theorem.
+spec fn has_namesake(analysis: Analysis, mention: Mention) -> Bool {
+  any binding in analysis.scopes.bindings {
+    binding.answers_to(mention)
+      and analysis.scopes.theorem_at(mention.at.start).has(binding.at.start)
+  }
+}
+
+// A use with no meaning is only let off if it's a letter such as π, which its theorem never
+// introduces.
+spec fn is_stray_use(analysis: Analysis, use: Use) -> Bool {
+  opaque
+
+  use.meaning is none
+    and (has_namesake(analysis, use.mention)
+      or not (is_conventional(analysis, use.mention)
+        or is_conventional(analysis, use.mention.without_accent())))
+}
+
+// Words after "since" may cite nothing at all, so they only count if the theorem assumes them.
+spec fn is_stray_citation(analysis: Analysis, citation: Citation) -> Bool {
+  opaque
+
+  analysis.scopes.meaning(citation.mention) is none
+    and (citation.is_sure or (has_namesake(analysis, citation.mention)))
+    and not (citation.mention.name.starts_with("“")
+      and has_namesake(analysis, citation.mention)
+      and was_derived(analysis, citation.mention))
+}
+
+spec fn lacks_meaning(analysis: Analysis, at: Span) -> Bool {
+  opaque
+
+  (any use in analysis.uses { use.mention.at == at and use.meaning is none })
+    or any citation in all_citations(analysis) {
+      citation.mention.at == at and analysis.scopes.meaning(citation.mention) is none
+    }
+}
+
+spec fn has_conflict(analysis: Analysis, at: Span) -> Bool {
+  opaque
+
+  any conflict in constants.find_conflicts(analysis) { conflict.at == at }
+}
+
 // The warnings, in the order of their first places.
 pub fn find_warnings(analysis: Analysis) -> List<Warning> {
+  // The writer is told of each symbol or assumption that isn't in force, and each broken promise.
+  claim every use in analysis.uses {
+    if is_stray_use(analysis, use) { warns_of_scope(result, use.mention.at) }
+  }
+
+  claim every citation in all_citations(analysis) {
+    if is_stray_citation(analysis, citation) { warns_of_scope(result, citation.mention.at) }
+  }
+
+  claim every conflict in constants.find_conflicts(analysis) {
+    warns_of_conflict(result, analysis, conflict)
+  }
+
+  // Nothing that's in force is said not to be, and no promise that's kept is called broken.
+  claim every warning in result {
+    every place in warning.places {
+      if warning.is_about_scope() { lacks_meaning(analysis, place) }
+    }
+  }
+
+  claim every warning in result {
+    every place in warning.places {
+      if warning.problem == :dependent { has_conflict(analysis, place) }
+    }
+  }
+
   all = stray_symbols(analysis)
     + stray_citations(analysis)
     + false_independence(analysis)
-    + reused_names(analysis)
-    + stray_endings(analysis)
-    + long_names(analysis)
-  var merged = Map<Text, Warning>()
-  for warning in all.sorted_by(it => it.places[0].start) {
-    merged.get_or_insert(warning.message, Warning {
-      ..warning,
-      places: [],
-    }).places += warning.places
+    + other_slips(analysis)
+  spec given = all
+  prove every warning in false_independence(analysis) { given.has(warning) }
+  prove every warning in given {
+    every place in warning.places {
+      if warning.problem == :dependent { has_conflict(analysis, place) }
+    }
+  }
+
+  found = merge(all.sorted_by(it => it.places[0].start))
+  prove covers(found, given)
+  prove covers(found, stray_symbols(analysis))
+  prove covers(found, stray_citations(analysis))
+  prove covers(found, false_independence(analysis))
+  prove covers(given, found)
+  prove every conflict in constants.find_conflicts(analysis) {
+    warns_of_conflict(found, analysis, conflict)
+  } by {
+    conflict_is_kept(found, false_independence(analysis), analysis, conflict)
+  }
+
+  found
+}
+
+// Whether `kept` says all that `given` does, at the same places.
+spec fn covers(kept: [Warning], given: [Warning]) -> Bool {
+  every warning in given {
+    every place in warning.places { tells(kept, warning.problem, warning.message, place) }
+  }
+}
+
+proof fn conflict_is_kept(
+  kept: [Warning],
+  given: [Warning],
+  analysis: Analysis,
+  conflict: Conflict,
+) {
+  require covers(kept, given)
+  require warns_of_conflict(given, analysis, conflict)
+  claim warns_of_conflict(kept, analysis, conflict)
+}
+
+// Makes one warning of all that say the same thing.
+fn merge(all: [Warning]) -> List<Warning> {
+  claim covers(result, all)
+  claim covers(all, result)
+
+  var merged = Map<(Problem, Text), Warning>()
+  for at, warning in all {
+    invariant every done in all[..at] {
+      every place in done.places {
+        merged.get((done.problem, done.message)) is some(kept) and kept.places.has(place)
+      }
+    }
+
+    invariant every said, kept in merged {
+      said == (kept.problem, kept.message)
+        and every place in kept.places { tells(all, kept.problem, kept.message, place) }
+    }
+
+    edit kept =
+      merged.get_or_insert((warning.problem, warning.message), Warning { ..warning, places: [] })
+    kept.places += warning.places
   }
 
   merged.values()
@@ -56,6 +209,14 @@ pub fn verdict(count: Size) -> (Text, Text) {
 }
 
 fn stray_symbols(analysis: Analysis) -> List<Warning> {
+  claim every use in analysis.uses {
+    if is_stray_use(analysis, use) { warns_of_scope(result, use.mention.at) }
+  }
+
+  claim every warning in result {
+    warning.is_about_scope() and every place in warning.places { lacks_meaning(analysis, place) }
+  }
+
   analysis.uses.filter(use => use.meaning is none).filter_map(use => {
     mention = as_intended(analysis, use.mention)
     if out_of_scope(analysis, mention, mention.name) is some(warning) { return warning }
@@ -77,6 +238,10 @@ fn as_intended(analysis: Analysis, mention: Mention) -> Mention {
 
 // Nobody introduces π, e, the O of O(n) or the R of x ∈ R.
 fn is_conventional(analysis: Analysis, mention: Mention) -> Bool {
+  claim if result {
+    mention.name is "π" | "e" | "O" | "o" | "N" | "Z" | "Q" | "R"
+  }
+
   sentence = analysis.sentences.first_where(it => it.span.has(mention.at.start)) else return false
   i = sentence.seek(0, at => sentence.tokens[at].at == mention.at)
   match mention.name {
@@ -87,8 +252,24 @@ fn is_conventional(analysis: Analysis, mention: Mention) -> Bool {
   }
 }
 
+fn all_citations(analysis: Analysis) -> List<Citation> {
+  claim every sentence in analysis.sentences {
+    every citation in assumptions.read_citations(sentence) { result.has(citation) }
+  }
+
+  analysis.sentences.flat_map(assumptions.read_citations)
+}
+
 fn stray_citations(analysis: Analysis) -> List<Warning> {
-  analysis.sentences.flat_map(assumptions.read_citations).filter_map(citation => {
+  claim every citation in all_citations(analysis) {
+    if is_stray_citation(analysis, citation) { warns_of_scope(result, citation.mention.at) }
+  }
+
+  claim every warning in result {
+    warning.is_about_scope() and every place in warning.places { lacks_meaning(analysis, place) }
+  }
+
+  all_citations(analysis).filter_map(citation => {
     mention = citation.mention
     if analysis.scopes.meaning(mention) is not none { return none }
     is_quoted = mention.name.starts_with("“")
@@ -116,6 +297,9 @@ fn was_derived(analysis: Analysis, mention: Mention) -> Bool {
 
 // Explains a mention by the likeliest thing of its name in the same theorem, if there's one.
 fn out_of_scope(analysis: Analysis, mention: Mention, subject: Str) -> Warning? {
+  claim (result is not none) == has_namesake(analysis, mention)
+  claim if result is some(warning) { warning.is_about_scope() and warning.places == [mention.at] }
+
   offset = mention.at.start
   theorem = analysis.scopes.theorem_at(offset)
   namesakes =
@@ -148,21 +332,42 @@ fn home_of(analysis: Analysis, binding: Binding) -> Text {
 }
 
 fn false_independence(analysis: Analysis) -> List<Warning> {
-  constants.find_conflicts(analysis).map(conflict => {
-    names = conflict.chain.map(id => analysis.binding(id).name)
-    (value, origin) = (names[0], names[names.size - 1])
-    promise = match conflict.limit {
-      :independent_of => "is called independent of {origin}"
-      :only_on if conflict.names.is_empty() => "is called an absolute constant"
-      :only_on => "is said to depend only on {conflict.names.join(", ")}"
-    }
+  claim every conflict in constants.find_conflicts(analysis) {
+    warns_of_conflict(result, analysis, conflict)
+  }
 
-    message = "{value} {promise}, but it was built from {origin}: {names.join(" ← ")}."
-    Warning { problem: :dependent, message, places: [conflict.at] }
-  })
+  claim every warning in result {
+    warning.problem == :dependent
+      and every place in warning.places { has_conflict(analysis, place) }
+  }
+
+  constants.find_conflicts(analysis)
+    .map(it => Warning { problem: :dependent, message: describe(analysis, it), places: [it.at] })
+}
+
+fn describe(analysis: Analysis, conflict: Conflict) -> Text {
+  claim shows_chain(result, analysis, conflict)
+
+  names = conflict.chain.map(id => analysis.binding(id).name)
+  (value, origin) = (names[0], names[names.size - 1])
+  promise = match conflict.limit {
+    :independent_of => "is called independent of {origin}"
+    :only_on if conflict.names.is_empty() => "is called an absolute constant"
+    :only_on => "is said to depend only on {conflict.names.join(", ")}"
+  }
+
+  "{value} {promise}, but it was built from {origin}: {names.join(" ← ")}."
+}
+
+fn other_slips(analysis: Analysis) -> List<Warning> {
+  claim every warning in result { warning.problem is :hidden | :stray_ending | :unread }
+
+  reused_names(analysis) + stray_endings(analysis) + long_names(analysis)
 }
 
 fn reused_names(analysis: Analysis) -> List<Warning> {
+  claim every warning in result { warning.problem == :hidden }
+
   var found = List<Warning>()
   for id, binding in analysis.scopes.bindings {
     if binding.role == :assumed { continue }
@@ -184,6 +389,8 @@ fn stray_endings(analysis: Analysis) -> List<Warning> {
 
 // Nothing would be tracked after "let total = n", so it's better to say so.
 fn long_names(analysis: Analysis) -> List<Warning> {
+  claim every warning in result { warning.problem == :unread }
+
   var found = List<Warning>()
   for sentence in analysis.sentences {
     for command in 0..sentence.size() {

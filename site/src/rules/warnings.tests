@@ -26,6 +26,42 @@ test "one mistake in several places is one warning" {
 
 expect messages("Let x ∈ R. Then e^x = O(π).").is_empty()
 
+test "a letter that needs no introduction is only let off in its usual place" {
+  (letter, usual) = each(
+    ("O", "x = O(1)"),
+    ("o", "x = o(1)"),
+    ("N", "x ∈ N"),
+    ("Z", "x is in Z"),
+    ("Q", "x → Q"),
+    ("R", "R → x"),
+  )
+  expect messages("Fix x. Then {usual}.") == []
+  expect messages("Fix x. Then x < {letter}.")
+    == ["{letter} is never introduced. Try “Let {letter} be …”."]
+}
+
+test "a letter that needs no introduction still ends with a case that introduces it" {
+  (letter, usual) = each(("e", "x < e"), ("π", "x < π"), ("O", "x = O(1)"), ("N", "x ∈ N"))
+  expect messages("Fix x. Case 1. Choose {letter}. Case 2. Then {usual}.")
+    == ["{letter} was introduced in Case 1, which ended on line 1."]
+}
+
+test "warnings of every kind come in the order of the text, each at its own words" {
+  slips: List<(Text, Text)> = [
+    ("Double k.", "k"),
+    ("Use (H2).", "(H2)"),
+    ("So C is independent of n.", "independent of n"),
+    ("Fix m.", "m"),
+    ("Let total = 1.", "total"),
+  ]
+  written = each(slips, slips.reversed())
+  text = "Fix m, n. Set C = n. {written.map(it => it.0).join(" ")}"
+  expect find_warnings(analyze(text))
+      .flat_map(it => it.places)
+      .map(at => "{text[at.start..at.end]}")
+    == written.map(it => it.1)
+}
+
 const parity = "Fix n.\nCase 1: n is even (E).\n"
 
 test "an assumption can be cited inside its case, and not after it" {
