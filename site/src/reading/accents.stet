@@ -25,6 +25,16 @@ pub fn Plain.moved(self, distance: Int) -> Plain {
 }
 
 pub fn read_accented(text: Str) -> Name? {
+  // The plain name starts at its letter, past the whole of the accent's command.
+  claim if result is some(name) {
+    name.plain is some(plain)
+      and plain.at.start == plain.stem_at.start
+      and plain.at.start > leading_letters(text[1..]).size
+      and read_letter(text[plain.at.start..]) is some((letter, size))
+      and plain.stem == letter
+      and plain.stem_at.end == plain.stem_at.start + size
+  }
+
   command = leading_letters(try text.strip_prefix(`\`))
   mark = try mark_of(command)
   argument = after_spaces(text, 1 + command.size)

@@ -124,7 +124,44 @@ fn is_whole(mention: Mention, name: Str) -> Bool {
 }
 
 fn all_edits(before: Analysis, id: Int, written: Str) -> List<Edit> {
+  claim is_permutation(result, edits_for(before, id, written) + stranded_braces(before, id))
+
   (edits_for(before, id, written) + stranded_braces(before, id)).sorted_by(it => it.at.start)
+}
+
+// An accent only goes if it's part of the symbol's own name, and so does a number or a prime.
+spec fn is_just_name(at: Span, mention: Mention, name: Str) -> Bool {
+  if name == mention.name { return at == mention.at }
+  plain = mention.plain else return at == mention.stem_at
+  if name == mention.stem { return at == mention.stem_at }
+  at == if name == plain.name { plain.at } else { plain.stem_at }
+}
+
+// What shows of a text once it's typeset.
+spec fn ink(text: [u8]) -> [u8] { text.filter(byte => byte is not '{' | '}' | ' ') }
+
+spec fn open_braces(text: [u8]) -> Int {
+  text.count(byte => byte == '{') - text.count(byte => byte == '}')
+}
+
+// The _ or ^ that a small letter such as ₖ stands for.
+spec fn implied_sign(text: Str, at: Span) -> Str {
+  notation.small_letter(notation.first_char(text[at.start..]) else ' ')?.0 else ""
+}
+
+// Whether a span starts under an accent and takes in its brace, as the z}_1 of \bar{z}_1 does.
+spec fn closes_accent(at: Span, mention: Mention) -> Bool {
+  at.start != mention.at.start and mention.plain?.brace is some(brace) and at.has(brace)
+}
+
+// Whether an edit shows as just the new name. Its braces balance as the name's do, but for the one
+// that closes an accent which stays.
+spec fn writes(change: Edit, written: Str, mention: Mention, text: Str) -> Bool {
+  opaque
+
+  ink(change.text.bytes) == implied_sign(text, change.at).bytes + ink(written.bytes)
+    and open_braces(change.text.bytes)
+      == open_braces(written.bytes) - (if closes_accent(change.at, mention) { 1 } else { 0 })
 }
 
 fn edits_for(before: Analysis, id: Int, written: Str) -> List<Edit> {
@@ -140,20 +177,44 @@ fn edits_for(before: Analysis, id: Int, written: Str) -> List<Edit> {
         and (result[i].at == plain.at or result[i].at == plain.stem_at))
   }
 
-  changed_uses(before, id).map(use => {
-    at = renamed_part(use.mention, before.binding(id).name)
-    Edit { at, text: fitted(under_accent(written, use.mention, at), before.text, at) }
-  })
+  // Each replaces just the old name, and writes just the new one.
+  claim every i in 0..own.size {
+    is_just_name(result[i].at, own[i].mention, before.binding(id).name)
+  }
+
+  claim every i in 0..own.size { writes(result[i], written, own[i].mention, before.text) }
+
+  changed_uses(before, id)
+    .map(use => edit_at(use.mention, before.binding(id).name, written, before.text))
+}
+
+fn edit_at(mention: Mention, name: Str, written: Str, text: Str) -> Edit {
+  claim is_just_name(result.at, mention, name)
+  claim writes(result, written, mention, text)
+
+  at = renamed_part(mention, name)
+  Edit { at, text: fitted(under_accent(written, mention, at), text, at) }
 }
 
 // Renaming the sequence a turns a₁ into b₁, and renaming z turns \bar z into \bar w.
 fn renamed_part(mention: Mention, name: Str) -> Span {
   match mention.plain {
     _ if name == mention.name => mention.at
+    _ if name == mention.stem => mention.stem_at
     some(plain) if name == plain.name => plain.at
-    some(plain) if name == plain.stem => plain.stem_at
-    else => mention.stem_at
+    some(plain) => plain.stem_at
+    none => mention.stem_at
   }
+}
+
+// Whether this brace closes an accent that's part of `name`, and lies outside that name.
+spec fn strands(mention: Mention, name: Str, brace: Int) -> Bool {
+  mention.plain?.brace == brace
+    and if name == mention.name {
+      not mention.at.has(brace)
+    } else {
+      name == mention.stem and not mention.stem_at.has(brace)
+    }
 }
 
 // When \vec{v_n} loses its accent, the brace after the index has to go too.
@@ -164,16 +225,33 @@ fn stranded_braces(before: Analysis, id: Int) -> List<Edit> {
       and any use in changed_uses(before, id) { use.mention.plain?.brace == change.at.start }
   }
 
+  // A brace goes just where its accent does.
+  spec old_name = before.binding(id).name
+  claim every change in result {
+    any use in changed_uses(before, id) { strands(use.mention, old_name, change.at.start) }
+  }
+
+  claim every use in changed_uses(before, id) {
+    if use.mention.plain?.brace is some(brace) and strands(use.mention, old_name, brace) {
+      any change in result { change.at.start == brace }
+    }
+  }
+
+  name = before.binding(id).name
   changed_uses(before, id).filter_map(use => {
     brace = try use.mention.plain?.brace
-    at = renamed_part(use.mention, before.binding(id).name)
-    if at.start != use.mention.at.start or at.has(brace) { return none }
+    loses_accent = name == use.mention.name or name == use.mention.stem
+    if not loses_accent or renamed_part(use.mention, name).has(brace) { return none }
     Edit { at: Span { start: brace, end: brace + 1 }, text: "" }
   })
 }
 
 // A name that lands under an accent keeps the brace of \bar{z}_1, and may need braces after \bar.
 fn under_accent(written: Str, mention: Mention, at: Span) -> Text {
+  claim ink(result.bytes) == ink(written.bytes)
+  claim open_braces(result.bytes)
+    == open_braces(written.bytes) - (if closes_accent(at, mention) { 1 } else { 0 })
+
   if at.start == mention.at.start { return written }
   name = notation.read_name(written) else panic("it was read before")
   match mention.plain?.brace {
@@ -185,6 +263,9 @@ fn under_accent(written: Str, mention: Mention, at: Span) -> Text {
 
 // A name may need braces or a space to stay one name where it lands, as in 2^{k_1} or \delta x.
 fn fitted(written: Str, text: Str, at: Span) -> Text {
+  claim ink(result.bytes) == implied_sign(text, at).bytes + ink(written.bytes)
+  claim open_braces(result.bytes) == open_braces(written.bytes)
+
   grouped = if written.char_count() > 1 { `{` + written + "}" } else { "{written}" }
   if notation.small_letter(notation.first_char(text[at.start..]) else ' ') is some((sign, _)) {
     return sign + grouped

@@ -104,3 +104,65 @@ test "scopes and renames agree with a plain model" (steps: List<Step>, pick: u8,
   expect after.text == written_out(changed)
   expect referents(changed) == expected
 }
+
+// Where a use can stand. The @ is the symbol.
+const settings: List<Text> = [
+  `@`, `2@`, `u@`, `@u`, `@^2`, `u^@`, `u_@`, `u_{@}`, `u^{2@}`, `\sin @`, `\alpha @`,
+  `\frac{@}{u}`,
+  `\mathbf{@}`, `\bar @`, `\bar{@}`, `\overline{ @ }u`, `\hat @u`, `u^{\bar @}`,
+  `@_1`, `@'`, `@_u`, `@_{u+1}`, `\bar @_1`, `\bar{@}_1`, `\bar{@_1}`, `\bar{@_1}'`, `\vec{@_u}`,
+  `\vec{@_{u+1}}`,
+]
+
+const letters: List<Text> = ["z", "w", "ξ", `\delta`, `\varepsilon`, `\mathcal{F}`, `\mathcal G`]
+
+// A command needs a space before a letter.
+fn placed(setting: Str, name: Str) -> Text {
+  setting.replace("@u", if name.starts_with(`\`) { "@ u" } else { "@u" }).replace("@", name)
+}
+
+fn typeset(text: Str) -> Text { text.replace(" ", "").replace(`{`, "").replace("}", "") }
+
+fn is_balanced(text: Str) -> Bool {
+  var depth = 0
+  for byte in text.bytes {
+    if byte == '{' { depth += 1 }
+    if byte == '}' { depth -= 1 }
+    if depth < 0 { return false }
+  }
+
+  depth == 0
+}
+
+type Picks = List<u8> where it.size <= 6
+
+test "a fresh letter is accepted in any setting, and all around it is kept" (
+  picks: Picks,
+  names: (u8, u8),
+) {
+  (from, to) = (letters[names.0 % letters.size], letters[names.1 % letters.size])
+  if from == to { return }
+  formula = picks.map(pick => " + {settings[pick % settings.size]}").join("")
+  text = `Fix $u, \alpha$. Let $@$ be a function. So $0 < 1` + formula + "$."
+
+  before = analyze(placed(text, from))
+  after = rename(before, 2, to)
+  expect typeset(after.text) == typeset(placed(text, to))
+  expect is_balanced(after.text)
+  expect after.uses.map(use => use.mention.name)
+    == analyze(placed(text, to)).uses.map(use => use.mention.name)
+  expect typeset(rename(after, 2, from).text) == typeset(before.text)
+}
+
+test "a small letter is written out with its sign" {
+  (small, from, sign) = each(
+    ("ₙ", "n", "_"),
+    ("ₘ", "m", "_"),
+    ("ₖ", "k", "_"),
+    ("ᵢ", "i", "_"),
+    ("ⱼ", "j", "_"),
+    ("ⁿ", "n", "^"),
+    ("ᵏ", "k", "^"),
+  )
+  expect renamed("Fix x, {from}. So x{small} > 0.", from, "t") == "Fix x, t. So x{sign}t > 0."
+}
