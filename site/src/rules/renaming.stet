@@ -36,6 +36,13 @@ pub fn rename(before: Analysis, id: Int, typed: Str) -> Analysis {
     }
   }
 
+  // Nothing that's ever in force together with the symbol has the new name already.
+  claim if succeeds {
+    every rival in before.scopes.bindings {
+      if rival.scope.overlaps(before.binding(id).scope) { rival.name != result.binding(id).name }
+    }
+  }
+
   // No sequence gains or loses a starting term.
   claim if succeeds { all_starting_terms(result) == all_starting_terms(before) }
 
@@ -80,11 +87,18 @@ fn is_use_of(use: Use, symbols: [Int]) -> Bool { use.meaning is some(id) and sym
 
 // The uses that a rename changes.
 pub fn changed_uses(before: Analysis, id: Int) -> List<Use> {
+  claim result == before.uses.filter(use => {
+    use.meaning is some(meant) and (meant == id or before.scopes.starting_terms(id).has(meant))
+  })
+
   together = renamed_with(before, id)
   before.uses.filter(use => is_use_of(use, together))
 }
 
 fn all_starting_terms(found: Analysis) -> List<List<Int>> {
+  claim result.size == found.scopes.bindings.size
+  claim every id, terms in result { terms == found.scopes.starting_terms(id) }
+
   List.filled_by(found.scopes.bindings.size, id => found.scopes.starting_terms(id))
 }
 
@@ -93,6 +107,12 @@ const wrapping = ascii_set(" $")
 fn spelling(typed: Str) -> Str { typed.trim_chars(wrapping) }
 
 fn check_name(before: Analysis, id: Int, name: Name) {
+  claim if succeeds {
+    every rival in before.scopes.bindings {
+      if rival.scope.overlaps(before.binding(id).scope) { rival.name != name.full }
+    }
+  }
+
   symbol = before.binding(id)
   if name.full == symbol.name { fail Refusal.same_name }
 
@@ -108,14 +128,19 @@ fn check_name(before: Analysis, id: Int, name: Name) {
 
   if has_suffixes and name.full != name.stem { fail Refusal.needs_plain_letter }
 
-  // Even if no use is captured today, the next sentence couldn't tell the two apart.
-  for changed in together.map(it => before.binding(it)) {
-    new_name = name.full + changed.name.trim_prefix(symbol.name)
-    rival = before.scopes.bindings.find_where(
-      it => it.name == new_name and it.scope.overlaps(changed.scope)
-    )
-    if rival is some(other) { fail Refusal.clashes(other) }
+  check_free(before, name.full, symbol.scope)
+  for term in together[1..].map(it => before.binding(it)) {
+    check_free(before, name.full + term.name.trim_prefix(symbol.name), term.scope)
   }
+}
+
+// Even if no use is captured today, the next sentence couldn't tell two namesakes apart.
+fn check_free(before: Analysis, name: Str, scope: Span) {
+  claim fails
+    == any rival in before.scopes.bindings { rival.name == name and rival.scope.overlaps(scope) }
+
+  rival = before.scopes.bindings.find_where(it => it.name == name and it.scope.overlaps(scope))
+  if rival is some(other) { fail Refusal.clashes(other) }
 }
 
 // Whether a mention has no number or prime beyond those of this name.
