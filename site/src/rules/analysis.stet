@@ -79,6 +79,10 @@ fn mentions(all: [Sentence]) -> List<Mention> {
   all.flat_map(it => it.names_in(Run { from: 0, to: it.size() }).map(i => it.mention(i)))
 }
 
+spec fn governs(dummy: Binding, symbol: Binding) -> Bool {
+  dummy.scope.start == dummy.at.start and dummy.at.start <= symbol.at.start < dummy.scope.end
+}
+
 fn graph_of(scopes: Scopes) -> Graph {
   // The graph has every lasting symbol that a definition mentions, each sequence's starting terms,
   // and nothing else.
@@ -98,6 +102,15 @@ fn graph_of(scopes: Scopes) -> Graph {
     every other in result.ingredients[id] {
       scopes.starting_terms(id).has(other)
         or any mention in scopes.bindings[id].ingredients { scopes.meaning(mention) == other }
+    }
+  }
+
+  // A dummy is a link just where its quantifier stands in front of the definition.
+  claim every id, symbol in scopes.bindings {
+    every mention in symbol.ingredients {
+      if scopes.meaning(mention) is some(other) and scopes.bindings[other].role == :bound {
+        result.mentions(id, other) == governs(scopes.bindings[other], symbol)
+      }
     }
   }
 
@@ -208,6 +221,10 @@ pub fn Analysis.uses_of(self, id: Int) -> List<Use> { @uses.filter(use => use.me
 
 // Every symbol that this one was built from, oldest first.
 pub fn Analysis.origins_of(self, id: Int) -> List<Int> {
+  claim every other: Int {
+    result.has(other) == (other != id and @graph.chain(id, other) is not none)
+  }
+
   @graph.sources(id)[1..].map(source => source.symbol).sorted()
 }
 
@@ -218,6 +235,10 @@ pub fn Analysis.symbol_at(self, offset: Int) -> Int? {
 
 // Every symbol that was built from this one.
 pub fn Analysis.products_of(self, id: Int) -> List<Int> {
+  claim every other: Int {
+    result.has(other) == (other != id and @graph.reversed().chain(id, other) is not none)
+  }
+
   @graph.reversed().sources(id)[1..].map(source => source.symbol).sorted()
 }
 

@@ -9,9 +9,35 @@ pub fn Graph.mentions(self, symbol: Int, ingredient: Int) -> Bool {
 
 // The same graph with every arrow turned round.
 pub fn Graph.reversed(self) -> Graph {
+  claim every symbol: Int {
+    every other: Int { result.mentions(other, symbol) == @mentions(symbol, other) }
+  }
+
   var users = List.filled(@ingredients.size, List<Int>())
   for symbol, ingredients in @ingredients {
-    for ingredient in ingredients { users[ingredient].push(symbol) }
+    invariant every other, found in users {
+      every user in found { @mentions(user, other) }
+    }
+
+    invariant every done in 0..symbol {
+      every other in @ingredients[done] { users.get(other) is some(found) and found.has(done) }
+    }
+
+    for at, ingredient in ingredients {
+      invariant every done in 0..symbol {
+        every other in @ingredients[done] { users.get(other) is some(found) and found.has(done) }
+      }
+
+      invariant every other in ingredients[..at] {
+        users.get(other) is some(found) and found.has(symbol)
+      }
+
+      invariant every other, found in users {
+        every user in found { @mentions(user, other) }
+      }
+
+      users[ingredient].push(symbol)
+    }
   }
 
   Graph { ingredients: users }

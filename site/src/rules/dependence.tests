@@ -19,3 +19,14 @@ test "a chain of three hundred definitions is followed to its end" {
   graph = Graph { ingredients: List.filled_by(301, i => if i == 0 { [] } else { [i - 1] }) }
   expect graph.chain(300, 0)?.size == 301
 }
+
+test "turning the arrows round turns every chain round" (links: List<(u8, u8)>) {
+  var graph = Graph { ingredients: List.filled(5, List<Int>()) }
+  for (from, to) in links { graph.ingredients[from % 5].push(to % 5) }
+  turned = graph.reversed()
+  for from in 0..5 {
+    for to in 0..5 {
+      expect turned.chain(to, from)?.size == graph.chain(from, to)?.size
+    }
+  }
+}
