@@ -7,7 +7,19 @@ pub data Entry { key id: Int, is_hidden: Bool }
 
 pub data Frame { title: Text, kind: BlockKind, entries: List<Entry> = [] }
 
+spec fn lists(frames: [Frame], id: Int) -> Bool {
+  any frame in frames {
+    any entry in frame.entries { entry.id == id }
+  }
+}
+
 pub fn frames_at(analysis: Analysis, offset: Int) -> List<Frame> {
+  // The panel lists just what's in force.
+  claim every id in analysis.scopes.in_force(offset) { lists(result, id) }
+  claim every frame in result {
+    every entry in frame.entries { analysis.scopes.in_force(offset).has(entry.id) }
+  }
+
   blocks = analysis.scopes.blocks_at(offset)
   var outside = Frame { title: "Throughout", kind: :theorem }
   var frames = blocks.map(block => Frame { title: block.title, kind: block.kind })

@@ -31,6 +31,30 @@ test "whatever is half typed, the rows show exactly its text" (picks: Picks, is_
   expect sheet_of(text).rows.map(row => row.pieces.map(it => it.text).join("")).join("\n") == text
 }
 
+test "whatever is half typed, the warnings are in order, and just their places are underlined" (
+  picks: Picks,
+) {
+  text = picks.map(pick => vocabulary[pick % vocabulary.size]).join(" ")
+  found = warnings.find_warnings(analyze(text))
+  firsts = found.map(warning => warning.places[0].start)
+  expect firsts == firsts.sorted()
+
+  places = found.flat_map(warning => warning.places)
+  var start = 0
+  for row in sheet_of(text).rows {
+    for piece in row.pieces {
+      for offset in start..start + piece.text.size {
+        is_warned = piece.paint.ink != :aside and places.any(it => it.start <= offset < it.end)
+        expect piece.paint.is_flagged == is_warned
+      }
+
+      start += piece.text.size
+    }
+
+    start += 1
+  }
+}
+
 test "whatever is half typed, each symbol can be quoted, drawn and renamed" (picks: Picks) {
   found = analyze(
     "Fix y. " + picks.first_items(30).map(pick => vocabulary[pick % vocabulary.size]).join(" ")
