@@ -1,0 +1,70 @@
+// Cases, suppositions and claims inside each other, from the text to the lines that are warned of.
+import ./answers { messages }
+import ./rules/analysis { analyze }
+import ./rules/warnings { find_warnings }
+
+type Part = case | supposition | refutation | inner_claim
+type Letter = j | k | m
+type Step = open(Part, Letter) | close(u8) | introduce(Letter, u8) | use(Letter) | cite(Letter)
+type Steps = List<Step> where it.size <= 30
+
+const introductions: List<Text> = [
+  "Let @ > 0.", "Choose @.", "Set @ = 1.", "There is a prime @.", "There must be a prime @.",
+  `So $\exists @$.`, "Then 4 = 2@ for some @.",
+]
+
+table endings(part: Part) -> List<Text> {
+  :case        => ["This ends the case.", "That completes the case.", "End of case."]
+  :supposition => ["This ends the supposition.", "This ends the assumption.", "Conversely, go back."]
+  :refutation  => ["This is absurd.", "This is a contradiction.", "This ends the supposition."]
+  :inner_claim => ["This proves the claim.", "This completes the proof.", "QED.", `\qed`, `\end{proof}`]
+}
+
+// Each letter also stands for an assumption.
+fn label(letter: Letter) -> Text { "(H{Int(letter)})" }
+
+test "just the uses outside their blocks are warned of, however the blocks nest" (steps: Steps) {
+  // The model is a stack of names. Each open part knows how many were there before it.
+  var alive = List<Text>(), open = List<(Part, Int)>(), lines = List<Text>(), expected = List<Int>()
+  for step in steps {
+    line: Text = match step {
+      :open(part, letter) => {
+        open.push((part, alive.size))
+        if part != :inner_claim { alive.push(label(letter)) }
+        match part {
+          :case => "Case 1{".1".repeat(open.size - 1)}: 1 > 0 {label(letter)}."
+          :supposition => "Suppose {label(letter)} 1 > 0."
+          :refutation => "Suppose for a contradiction that {label(letter)} 1 > 0."
+          :inner_claim => "Claim: 1 > 0. Proof."
+        }
+      }
+      :close(pick) => {
+        (part, size) = open.pop() else continue
+        alive.truncate(size)
+        endings(part)[pick % endings(part).size]
+      }
+      :introduce(letter, pick) => {
+        alive.push(letter.name)
+        introductions[pick % introductions.size].replace("@", letter.name)
+      }
+      :use(letter) | :cite(letter) => {
+        name: Text = if step is :use(_) { letter.name } else { label(letter) }
+        if not alive.has(name) { expected.push(lines.size + 1) }
+        "Use {name}."
+      }
+    }
+
+    lines.push(line)
+  }
+
+  // Two endings in a row could be one that's said twice, so a sentence stands between them.
+  found = analyze(lines.join("\nNow go on. "))
+  places = find_warnings(found).filter(it => it.problem != :hidden).flat_map(it => it.places)
+  expect places.map(at => found.line_of(at.start)).sorted() == expected
+}
+
+test "a contradiction doesn't end what was assumed without loss of generality" {
+  harmless = each("We may assume", "Without loss of generality, assume", "Assume WLOG")
+  expect messages("Suppose 1 > 0. Choose k. {harmless} k > 0. This is absurd. Double k.")
+    == ["k was introduced in the supposition, which ended on line 1."]
+}
