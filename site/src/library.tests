@@ -41,6 +41,22 @@ test "deleting asks first, and the last proof leaves a blank one" {
   expect tab.value("Proof") == ""
 }
 
+test "deleting a proof keeps the others" {
+  tab = open_with("# First")
+  for title in ["# Second", "# Third"] {
+    pick_from_menu(tab, "New proof")
+    tab.type("Proof", title)
+  }
+
+  pick_from_menu(tab, "Second")
+  pick_from_menu(tab, "Delete this proof")
+  tab.click("Delete")
+  tab.reload()
+  expect tab.value("Proof") == "# Third"
+  tab.click("Your proofs")
+  expect tab.texts(role(:menuitemradio)) == ["First", "Third"]
+}
+
 test "a file can be opened, and downloaded again" {
   tab = open_tab("/")
   tab.add_file("draft.tex", "text/plain", "% Draft\r\nHalve k.\r\n".bytes)
