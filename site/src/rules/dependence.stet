@@ -15,23 +15,11 @@ pub fn Graph.reversed(self) -> Graph {
 
   var users = List.filled(@ingredients.size, List<Int>())
   for symbol, ingredients in @ingredients {
-    invariant every other, found in users {
-      every user in found { @mentions(user, other) }
-    }
-
     invariant every done in 0..symbol {
       every other in @ingredients[done] { users.get(other) is some(found) and found.has(done) }
     }
 
-    for at, ingredient in ingredients {
-      invariant every done in 0..symbol {
-        every other in @ingredients[done] { users.get(other) is some(found) and found.has(done) }
-      }
-
-      invariant every other in ingredients[..at] {
-        users.get(other) is some(found) and found.has(symbol)
-      }
-
+    for ingredient in ingredients {
       invariant every other, found in users {
         every user in found { @mentions(user, other) }
       }

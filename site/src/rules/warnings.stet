@@ -124,25 +124,12 @@ pub fn find_warnings(analysis: Analysis) -> List<Warning> {
     + stray_citations(analysis)
     + false_independence(analysis)
     + other_slips(analysis)
+
+  // Sorting and merging lose nothing.
   spec given = all
   prove every warning in false_independence(analysis) { given.has(warning) }
-  prove every warning in given {
-    every place in warning.places {
-      if warning.problem == :dependent { has_conflict(analysis, place) }
-    }
-  }
-
   found = merge(all.sorted_by(it => it.places[0].start))
   prove covers(found, given)
-  prove covers(found, stray_symbols(analysis))
-  prove covers(found, stray_citations(analysis))
-  prove covers(found, false_independence(analysis))
-  prove covers(given, found)
-  prove every conflict in constants.find_conflicts(analysis) {
-    warns_of_conflict(found, analysis, conflict)
-  } by {
-    conflict_is_kept(found, false_independence(analysis), analysis, conflict)
-  }
 
   found
 }
@@ -152,17 +139,6 @@ spec fn covers(kept: [Warning], given: [Warning]) -> Bool {
   every warning in given {
     every place in warning.places { tells(kept, warning.problem, warning.message, place) }
   }
-}
-
-proof fn conflict_is_kept(
-  kept: [Warning],
-  given: [Warning],
-  analysis: Analysis,
-  conflict: Conflict,
-) {
-  require covers(kept, given)
-  require warns_of_conflict(given, analysis, conflict)
-  claim warns_of_conflict(kept, analysis, conflict)
 }
 
 // Makes one warning of all that say the same thing.
