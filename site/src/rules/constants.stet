@@ -17,7 +17,7 @@ spec fn is_unlisted(analysis: Analysis, origin: Int, listed: [Int]) -> Bool {
 }
 
 // Whether this is the chain from `value` to another symbol, which a promise rules out.
-pub spec fn breaks(analysis: Analysis, assertion: Assertion, value: Int, chain: List<Int>) -> Bool {
+spec fn breaks(analysis: Analysis, assertion: Assertion, value: Int, chain: List<Int>) -> Bool {
   opaque
 
   listed = listed_symbols(analysis.scopes, assertion)
@@ -29,7 +29,7 @@ pub spec fn breaks(analysis: Analysis, assertion: Assertion, value: Int, chain: 
 }
 
 // Every promise that the text makes.
-pub fn all_assertions(analysis: Analysis) -> List<Assertion> {
+fn all_assertions(analysis: Analysis) -> List<Assertion> {
   claim every sentence in analysis.sentences {
     every assertion in independence.read_assertions(sentence, analysis.scopes) {
       result.has(assertion)
@@ -223,6 +223,9 @@ fn unlisted_chains(analysis: Analysis, value: Int, listed: [Int]) -> List<List<I
       and is_unlisted(analysis, origin, listed)
       and analysis.graph.chain(value, origin) == chain
   }
+
+  // A symbol that the writer owned up to is never held against them.
+  claim every chain in result { not listed.has(chain[chain.size - 1]) }
 
   allowed = with_origins(analysis.graph, listed)
   analysis.graph.sources(value)[1..]

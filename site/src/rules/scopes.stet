@@ -24,6 +24,8 @@ pub fn Mention.new(name: Str, at: Span) -> Mention { Mention { name, at, stem: n
 
 // The same place, read as if it had no accent.
 pub fn Mention.without_accent(self) -> Mention {
+  claim result.at == @at and result.plain is none and result.name == (@plain?.name else @name)
+
   plain = @plain else return self
   Mention { name: plain.name, at: @at, stem: plain.stem, stem_at: plain.stem_at }
 }
@@ -53,6 +55,12 @@ pub data Binding {
 fn Binding.is_called(self, name: Str) -> Bool { @name == name or @aliases.has(name) }
 
 pub fn Binding.answers_to(self, mention: Mention) -> Bool {
+  claim if @name == mention.name or @aliases.has(mention.name) {
+    result
+  } else {
+    result == (@is_family and @name == mention.stem)
+  }
+
   @is_called(mention.name) or (@is_family and @name == mention.stem)
 }
 

@@ -66,12 +66,13 @@ spec fn is_stray_use(analysis: Analysis, use: Use) -> Bool {
         or is_conventional(analysis, use.mention.without_accent())))
 }
 
-// Words after "since" may cite nothing at all, so they only count if the theorem assumes them.
+// Words after "since" may cite nothing at all, so they only count if the theorem assumes them,
+// and hasn't also worked them out.
 spec fn is_stray_citation(analysis: Analysis, citation: Citation) -> Bool {
   opaque
 
   analysis.scopes.meaning(citation.mention) is none
-    and (citation.is_sure or (has_namesake(analysis, citation.mention)))
+    and (citation.is_sure or has_namesake(analysis, citation.mention))
     and not (citation.mention.name.starts_with("“")
       and has_namesake(analysis, citation.mention)
       and was_derived(analysis, citation.mention))

@@ -101,6 +101,16 @@ test "what one case assumed may be derived elsewhere" {
   expect messages("Fix m. Either m > 0 or not. Case 1: m > 0. Case 2. Since m > 0, stop.").size == 1
 }
 
+test "words don't count as derived if they come later, in an ended case, or in a statement" {
+  (opening, between, ending) = each(
+    ("", "", "Then n is even."),
+    ("", "Case 2. Then n is even.", ""),
+    ("Lemma 1. Then n is even. Proof.", "", ""),
+  )
+  text = "Fix n. {opening} Case 1: n is even. {between} Case 3. Since n is even, stop. {ending}"
+  expect messages(text) == ["“n is even” was assumed in Case 1, which ended on line 1."]
+}
+
 test "a reused name and a stray ending are pointed out" {
   expect messages("Fix n.\nChoose n. This ends the case.") == [
     "This new n hides the n of line 1, which is still in force.",
