@@ -46,42 +46,71 @@ only if its `%` starts the line or follows layout. The full lists are in `latex.
 ## The rules, and what's proved
 
 The claims start from what the reader found in the text. **Reading the English is only tested:**
-which letters are symbols and which are markup, that layout changes nothing, where a case begins and
-ends, what a phrase introduces and mentions, which terms start a sequence, and what is called
-independent of what. The claims are about calls that return. That no text makes the page panic or
-hang is only tested.
+which letters are symbols and where each one stands, which are markup, that layout changes nothing,
+where a case begins and ends, what a phrase introduces, mentions or cites, which sentence is a
+recursion, and what is called independent of what. The claims are about calls that return. That no
+text makes the page panic or hang is only tested.
 
-**A symbol introduced inside a case is unknown outside it.** It's proved that no mention outside a
-case, supposition, proof or theorem ever means a symbol or an assumption that was introduced inside
-it, and that the list of what's in force there leaves it out. It's also proved that a mention gets a
-meaning whenever something of its name is in force. Only a newer symbol of the very same name can
-hide one, so x never hides x₀, and C never hides `\tilde C`. A `\tilde C` that has ended is proved
-never to mean a C that was in force where it was introduced, and any other `\tilde C` to get a
-meaning while C is in force. That `\tilde C_1` ends with `\tilde C` is only tested, as is turning a
-mention that has no meaning into a warning. See `scopes.stet` and `analysis.stet`.
+**A symbol introduced inside a case is unknown outside it.** See `scopes.stet` and `analysis.stet`.
+It's proved that:
 
-**Dependence carries through any chain of definitions.** It's proved that each lasting symbol that a
-definition mentions is a link, as is each starting term that was found for a sequence, that a chain
-of links of any length is found, and that each chain that's found is real. The check for
-"independent of" is proved to return a chain for each other symbol on its list that the value was
-built from. Links to dummies, "depends only on", "absolute constant" and making the warning are only
-tested. See `dependence.stet` and `constants.stet`.
+- A symbol or an assumption is in force over all that its phrase asks for, as far as the cases,
+  suppositions, proofs and theorems around it allow. No mention outside one of those ever means it.
+- The side panel is given just what's in force. Grouping that by case is only tested.
+- A mention gets a meaning whenever something of its name is in force. Only a newer symbol of the
+  very same name can hide one, so x never hides x₀, and C never hides `\tilde C`.
+- A `\tilde C` that has ended never means a C that was in force where it was introduced, and nor
+  does `\tilde C_1`. Otherwise both get a meaning while C is in force, except that `\tilde C_1`
+  never means C while a `\tilde C` is in force.
 
-**A rename changes only that symbol's own uses.** It's proved that there's one edit at each of those
-uses, which for a sequence include those of its starting terms, and that every other byte is kept,
-except that the closing brace of an accent on such a use may go. Which part of a use is replaced,
-and the braces or the space that a new name may need, are only tested. See `renaming.stet` and
-`edits.stet`.
+**A use of something that isn't in force gets a warning.** It's proved that each use with no meaning
+is a place of a warning, and that no such warning is about a use that has a meaning. The same goes
+for a cited assumption. See `warnings.stet`. There are three exceptions:
+
+- π, e, O, o, N, Z, Q and R may be let off, even under an accent, if their theorem introduces nothing
+  of that name. That the last six are only let off beside a sign such as ∈ is only tested.
+- Words after "since", a label such as (3) and "the induction hypothesis" are let off if their
+  theorem assumes no such thing.
+- So are words that the proof has worked out for itself. Finding those is only tested.
+
+**Dependence carries through any chain of definitions.** See `dependence.stet` and `constants.stet`.
+It's proved that:
+
+- The links are just the lasting symbols that a definition mentions, the dummies that it mentions
+  and whose quantifiers stand in front of it, and a sequence's starting terms.
+- A recursive sequence's starting terms are just its numbered terms that aren't dummies, are
+  introduced by the end of its sentence and are in force together with it, taking the newest of each
+  name. So none comes from a case that has ended.
+- A chain of links of any length is found, and each chain that's found is real. "Depends on" lists
+  just what such chains reach, and "goes into" what they reach with each link turned round.
+- "Independent of", "depends only on" and "absolute constant" get a warning that ends with the chain,
+  for each other symbol that they rule out and that the value was built from. A promise that's kept
+  gets none.
+
+**A rename changes only that symbol's own uses.** See `renaming.stet` and `edits.stet`. It's proved
+that:
+
+- There's one edit at each of those uses, which for a sequence include those of its starting terms.
+- It replaces just the part that was read as the old name. An accent, a number or a prime that isn't
+  part of that name stays, so renaming z leaves the `\bar` of `\bar z`.
+- It writes the new name, and adds only spaces, braces, and the _ or ^ that a small letter such as ₖ
+  stood for. It closes as many braces as it opens, and puts back that of an accent which stays.
+- Every other byte is kept, but for the closing brace of an accent that goes.
+
+Where those spaces and braces are put is only tested.
 
 **A rename that would capture another symbol is refused.** This is checked on every call. The new
 text is read from scratch, and it's proved that a rename succeeds only if every use still means what
-it did, the other symbols' uses keep their names, and each sequence keeps just its starting terms.
-That a harmless rename is accepted is only tested.
+it did, the other symbols' uses keep their names, each sequence keeps just its starting terms, and
+nothing that's in force together with the symbol has the new name already. That a harmless rename is
+accepted is only tested.
 
 **The page never claims that a proof is correct.** Its one verdict is proved to be just a count of
 warnings and a fixed caveat. That nothing else on the screen approves of a proof is only tested.
 
-All that's drawn, and undo, saving and files, are only tested. Scopes, renames, dependence,
+The warnings' order and the rest of their wording are only tested, including whether a use is called
+early, ended or never introduced. So are the warnings for a reused name, a long name and a stray
+ending, all that's drawn, and undo, saving and files. Scopes, nested blocks, renames, dependence,
 promises, sequences, accents and chains of inequalities are also compared with plain models, on
 generated proofs.
 
@@ -138,6 +167,10 @@ The brief leaves these open.
 - After "depends on" and its list, each symbol after "but not on", "and not on" or ", not on" is
   checked too. The first list promises nothing, unless the words are "depends only on" or "only
   depends on". Then there are two promises, and each gets its own warning.
+- "Depends only on m" rules out each arbitrary symbol or dummy that's neither m nor something that m
+  was built from, and "absolute constant" rules out them all. A chosen value isn't ruled out, so
+  after "choose k", C = k passes as an absolute constant.
+- A promise isn't checked against its own subject, so "2n is independent of n" gets no warning.
 - A term that was introduced by itself, such as x₀, keeps its meaning when the sequence x is
   introduced. Terms that are listed with dots, as in x₁, x₂, …, xₙ, are all one sequence.
 - "Define a sequence by" and "define a function by", also with "the", "recursively" or
