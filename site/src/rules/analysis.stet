@@ -76,7 +76,15 @@ fn mentions(all: [Sentence]) -> List<Mention> {
     }
   }
 
-  all.flat_map(it => it.names_in(Run { from: 0, to: it.size() }).map(i => it.mention(i)))
+  all.flat_map(mentions_in)
+}
+
+fn mentions_in(sentence: Sentence) -> List<Mention> {
+  claim every i in 0..sentence.size() {
+    if sentence.kind(i) == :name { result.has(sentence.mention(i)) }
+  }
+
+  sentence.names_in(Run { from: 0, to: sentence.size() }).map(i => sentence.mention(i))
 }
 
 spec fn governs(dummy: Binding, symbol: Binding) -> Bool {

@@ -113,15 +113,16 @@ fn chains_against(analysis: Analysis, assertion: Assertion, value: Int) -> List<
 }
 
 fn listed_symbols(scopes: Scopes, assertion: Assertion) -> List<Int> {
-  claim every mention in assertion.listed {
-    if intended(scopes, mention) is some(id) { result.has(id) }
-  }
+  spec meant = assertion.listed.filter_map(mention => intended(scopes, mention))
+  claim every id: Int { result.has(id) == meant.has(id) }
 
-  claim every id in result {
-    any mention in assertion.listed { intended(scopes, mention) == id }
-  }
+  without_repeats(assertion.listed.filter_map(it => intended(scopes, it)))
+}
 
-  Set.of(assertion.listed.filter_map(it => intended(scopes, it))).keys()
+fn without_repeats(symbols: [Int]) -> List<Int> {
+  claim every id: Int { result.has(id) == symbols.has(id) }
+
+  Set.of(symbols).keys()
 }
 
 fn listed_names(scopes: Scopes, assertion: Assertion) -> List<Text> {

@@ -194,13 +194,21 @@ fn stray_symbols(analysis: Analysis) -> List<Warning> {
     warning.is_about_scope() and every place in warning.places { lacks_meaning(analysis, place) }
   }
 
-  analysis.uses.filter(use => use.meaning is none).filter_map(use => {
-    mention = as_intended(analysis, use.mention)
-    if out_of_scope(analysis, mention, mention.name) is some(warning) { return warning }
-    if is_conventional(analysis, mention) { return none }
-    message = "{mention.name} is never introduced. Try “Let {mention.name} be …”."
-    Warning { problem: :unknown, message, places: [mention.at] }
-  })
+  analysis.uses.filter_map(use => check_use(analysis, use))
+}
+
+fn check_use(analysis: Analysis, use: Use) -> Warning? {
+  claim if is_stray_use(analysis, use) { result is not none }
+  claim if result is some(warning) {
+    use.meaning is none and warning.is_about_scope() and warning.places == [use.mention.at]
+  }
+
+  if use.meaning is not none { return none }
+  mention = as_intended(analysis, use.mention)
+  if out_of_scope(analysis, mention, mention.name) is some(warning) { return warning }
+  if is_conventional(analysis, mention) { return none }
+  message = "{mention.name} is never introduced. Try “Let {mention.name} be …”."
+  Warning { problem: :unknown, message, places: [mention.at] }
 }
 
 // An accented letter is taken for the plain one, unless either is in force or this theorem has it.
@@ -246,18 +254,27 @@ fn stray_citations(analysis: Analysis) -> List<Warning> {
     warning.is_about_scope() and every place in warning.places { lacks_meaning(analysis, place) }
   }
 
-  all_citations(analysis).filter_map(citation => {
-    mention = citation.mention
-    if analysis.scopes.meaning(mention) is not none { return none }
-    is_quoted = mention.name.starts_with("“")
-    subject = if is_quoted { "“{analysis.quote(mention.at)}”" } else { mention.name }
-    if out_of_scope(analysis, mention, subject) is some(warning) {
-      return if is_quoted and was_derived(analysis, mention) { none } else { warning }
-    }
+  all_citations(analysis).filter_map(citation => check_citation(analysis, citation))
+}
 
-    if not citation.is_sure { return none }
-    Warning { problem: :unknown, message: "{subject} is never stated.", places: [mention.at] }
-  })
+fn check_citation(analysis: Analysis, citation: Citation) -> Warning? {
+  claim (result is not none) == is_stray_citation(analysis, citation)
+  claim if result is some(warning) {
+    analysis.scopes.meaning(citation.mention) is none
+      and warning.is_about_scope()
+      and warning.places == [citation.mention.at]
+  }
+
+  mention = citation.mention
+  if analysis.scopes.meaning(mention) is not none { return none }
+  is_quoted = mention.name.starts_with("“")
+  subject = if is_quoted { "“{analysis.quote(mention.at)}”" } else { mention.name }
+  if out_of_scope(analysis, mention, subject) is some(warning) {
+    return if is_quoted and was_derived(analysis, mention) { none } else { warning }
+  }
+
+  if not citation.is_sure { return none }
+  Warning { problem: :unknown, message: "{subject} is never stated.", places: [mention.at] }
 }
 
 // What one case assumes, another may work out for itself.
