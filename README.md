@@ -59,9 +59,11 @@ It's proved that:
 - The side panel is given just what's in force. Grouping that by case is only tested.
 - A mention gets a meaning whenever something of its name is in force. Only a newer symbol of the
   very same name can hide one, so x never hides x₀, and C never hides `\tilde C`.
-- A `\tilde C` that has ended never means a C that was in force where it was introduced, and nor
-  does `\tilde C_1`. Otherwise both get a meaning while C is in force, except that `\tilde C_1`
-  never means C while a `\tilde C` is in force.
+- A `\tilde C` that has ended never means a C that was in force where it was introduced, and any
+  other `\tilde C` gets a meaning while C is in force.
+- `\tilde C_1` ends with `\tilde C`, and never means the plain C while a `\tilde C` is in force. That
+  leaves out a C₁ that was introduced by name, alone or in C₁, …, Cₙ, which it may still mean. If
+  neither accented name was introduced, it gets a meaning while C is in force.
 
 **A use of something that isn't in force gets a warning.** It's proved that each use with no meaning
 is a place of a warning, and that no such warning is about a use that has a meaning. The same goes
