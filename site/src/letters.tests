@@ -7,3 +7,35 @@ test "a formula that looks like a label is still a use" {
   expect renamed("Fix n. We claim $2n$ is even.", "n", "m") == "Fix m. We claim $2m$ is even."
   expect renamed("Fix N. Then (2N)! > 0.", "N", "M") == "Fix M. Then (2M)! > 0."
 }
+
+type Picks = List<(u8, u8)> where it.size <= 6
+
+// In a pattern, each @ is a use of the symbol, and each ? is the same letter as something else.
+fn expect_just_uses_change(pattern: Str, letter: Str) {
+  text = "Fix $@$. {pattern}".replace("?", letter)
+  expect messages(text.replace("@", letter)) == []
+  expect renamed(text.replace("@", letter), letter, "W") == text.replace("@", "W")
+}
+
+const lead_ins: List<Text> = [
+  "Then", "In this case", "In the latter case", "We claim", "By the lemma", "By the Claim",
+  "At each step", "By Lemma 2?,", "As in case 1?,", "By step 3? above,", "By (?),", "By (?)-(H),",
+  "As (1) ⇒ (?),",
+]
+
+const statements: List<Text> = [
+  "2@ is even", "$2@$ is even", "2@, 4 and 6 are even", "@ (an integer) is even", "@ is even",
+  "1 < 2 and (2@)! > 0", "1 < 2 and (@)² > 0", "1 < 2 and (2@) + 1 > 0", "1 < 2 and (@) = 1",
+  "log (@) is small",
+]
+
+test "labels and formulas are told apart, in any pairing" (picks: Picks, is_capital: Bool) {
+  sentences = picks.map(((lead, said)) => {
+    "{lead_ins[lead % lead_ins.size]} {statements[said % statements.size]}."
+  })
+
+  expect_just_uses_change(
+    "Assume (H) 1 > 0. " + sentences.join(" "),
+    if is_capital { "B" } else { "b" },
+  )
+}
