@@ -133,6 +133,8 @@ The brief leaves these open.
   it alone. Dollar signs settle it.
 - Outside formulas, the text can't always settle whether a letter is a symbol, as in "P. Hall" or
   "Appendix B". Such a letter is read as a symbol, so **a rename can change it.** Check the preview.
+- The 2a of "Case 2a" or "by case 2a" is a label, but that of "in this case 2a is even" is a formula.
+  Outside dollar signs, (2N) is a label unless it's beside a sign or follows a function such as log.
 - After "let", "choose", "there is", "for some", "where" and the like, a chain of inequalities
   introduces each symbol that stands alone in it and isn't in force, apart from π. Its last side is
   only a use, unless "be" and a plural follow, and no list such as "m, n" shares that plural. What's

@@ -39,6 +39,8 @@ fn Sentence.join_labels(edit self, text: Str) {
     if not numbered_words.has(@word(i - 1)) or @kind(i) is not :number | :name { continue }
     var end = i + 1
     while @kind(end) == :number or (@kind(end) == :name and @is_glued(end)) { end += 1 }
+    has_letter = not @names_in(Run { from: i, to: end }).is_empty()
+    if has_letter and not @is_reference(i - 1, text) { continue }
     if i == 1 and @text(end) is "-" | "–" and @kind(i) == :number {
       @tokens[end] = Token { ..@tokens[end], kind: :punctuation, text: "—" }
     }
@@ -57,6 +59,13 @@ fn Sentence.join_labels(edit self, text: Str) {
       @tokens[i] = Token { kind: :label, text: text[at.start..at.end], at }
     }
   }
+}
+
+// This tells the "case" of "as in case 2a" from that of "in this case 2a is even".
+fn Sentence.is_reference(self, i: Int, text: Str) -> Bool {
+  before = @word(i - 1)
+  if text[@tokens[i].at.start] is 'A'..='Z' { return before is not "the" | "this" | "our" }
+  before.is_empty() or tokens.reference_leads.has(before)
 }
 
 // The d of ∫ f(x) dx isn't a symbol, even where some d is in force.

@@ -55,6 +55,12 @@ const sentence_openers = word_set("""
   So Hence Thus Therefore Since By For There This The We Now If Proof Theorem Lemma Claim QED
   """)
 
+// The words that lead up to a reference, as in "by Lemma 2" or "this ends case 1a".
+pub const reference_leads = word_set("""
+  of in by to from for with as and or see use using apply applying ends completes concludes finishes
+  closes settles proves establishes
+  """)
+
 // The argument of \text, \paragraph or an accent: where it closes, and what `is_math` was outside.
 type Group { end: Int, was_math: Bool, is_title: Bool = false }
 
@@ -274,14 +280,41 @@ fn Scanner.scan_opaque(edit self, command: Str, argument: Str, size: Int) {
 
 fn Scanner.scan_label(edit self, rest: Str) -> Bool {
   if @is_math or not rest.starts_with("(") { return false }
-  if @at > 0 and not @text[@at - 1].is_space() and @text[@at - 1] != '~' { return false }
+  is_glued = @at > 0 and not @text[@at - 1].is_space() and @text[@at - 1] != '~'
+  if (is_glued or @awaits_operand()) and not @is_joined_to_label() { return false }
   (inside, some(_)) = rest[1..].first_bytes(8).cut(')') else return false
   is_code = not inside.is_empty() and inside.bytes.all(c => c is 'A'..='Z' | '0'..='9' | '*')
   is_item = inside is "†" | "a" | "b" | "c" | "d" | "i" | "ii" | "iii" | "iv"
-  if @before() == :sign or not (is_code or is_item) { return false }
+  size = inside.size + 2
+  if not (is_code or is_item) { return false }
+  if inside.bytes.find_in(notation.ascii_letters) is not none and continues_formula(rest[size..]) {
+    return false
+  }
 
-  @add(:label, "({inside})", inside.size + 2)
+  @add(:label, "({inside})", size)
   true
+}
+
+fn Scanner.awaits_operand(self) -> Bool {
+  last = @tokens.last() else return false
+  @before() == :sign or (last.kind == :standard and functions.has(last.text))
+}
+
+// These may join two labels, as in (a)–(c) or (a) ⇒ (b).
+const label_links = word_set("- -- – ⇒ ⇔ → => <=>")
+
+fn Scanner.is_joined_to_label(self) -> Bool {
+  label = @tokens.last_items(3).last_where(it => it.kind == :label) else return false
+  label_links.has(@text[label.at.end..@at].trim())
+}
+
+// Whether a sign comes next, as in (2N)! or (2N) + 1. A star may be Markdown's.
+fn continues_formula(after: Str) -> Bool {
+  rest = after.trim_start()
+  next = first_char(rest) else return false
+  (prose.is_operator(next) or prose.is_relation(next))
+    and next != '*'
+    and not label_links.keys().any(link => rest.starts_with(link))
 }
 
 fn Scanner.scan_sign(edit self, char: Char, rest: Str) {
