@@ -39,3 +39,11 @@ test "labels and formulas are told apart, in any pairing" (picks: Picks, is_capi
     if is_capital { "B" } else { "b" },
   )
 }
+
+test "a small or variant letter is a use" {
+  expect messages("Fix m. Set C = 2ᵐ. Then C is independent of m.")
+    == ["C is called independent of m, but it was built from m: C ← m."]
+  expect renamed("Fix x, p. So xₚ > 0.", "p", "q") == "Fix x, q. So x_q > 0."
+  expect messages(`Case 1. Choose $\varrho$. Case 2. Halve $\varrho$.`)
+    == ["ρ was introduced in Case 1, which ended on line 1."]
+}
