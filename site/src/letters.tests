@@ -47,3 +47,31 @@ test "a small or variant letter is a use" {
   expect messages(`Case 1. Choose $\varrho$. Case 2. Halve $\varrho$.`)
     == ["ρ was introduced in Case 1, which ended on line 1."]
 }
+
+test "each small letter and each form of a Greek one means its plain letter" {
+  (forms, plain) = each(
+    ("ₐₑₕᵢⱼₖₗₘₙₒₚᵣₛₜᵤᵥₓ", "aehijklmnoprstuvx"),
+    ("ᵃᵇᵈᵉᶠᵍʰⁱʲᵏˡᵐⁿᵖʳˢᵗᵘᵛʷˣʸᶻᴷᴹᴺ", "abdefghijklmnprstuvwxyzKMN"),
+    ("ϵϑϰµϱϕ", "εθκμρφ"),
+  )
+  for i, letter in plain.char_list() {
+    text = "Fix ${letter}$. Set $C = 5{forms.char_list()[i]}$. So C is independent of ${letter}$."
+    expect messages(text).map(it => it.ends_with("C ← {letter}.")) == [true]
+  }
+}
+
+test "each of LaTeX's Greek letters is a symbol" {
+  commands = """
+    alpha beta gamma delta epsilon varepsilon zeta eta theta vartheta iota kappa varkappa lambda mu nu
+    xi pi varpi rho varrho sigma varsigma tau upsilon phi varphi chi psi omega Gamma Delta Theta
+    Lambda Xi Pi Sigma Upsilon Phi Psi Omega
+    """
+  for command in commands.words() {
+    expect renamed("Fix $x$. So $2x > 0$.", "x", "\\{command}")
+      == "Fix $\\{command}$. So $2\\{command} > 0$."
+  }
+}
+
+test "an ordinal, a complement, an interior and a transpose hold no symbol" {
+  expect messages("Fix n, B. The 1ˢᵗ, 2ⁿᵈ, 3ʳᵈ and nᵗʰ of them lie in Bᶜ ∪ Bᵒ ∪ Bᵀ.") == []
+}
