@@ -122,6 +122,8 @@ The brief leaves these open.
 
 - A symbol is one letter, perhaps with an accent, a number or primes. `ε`, `\epsilon` and `epsilon`
   are the same one. π, e, the O of O(n) and the R of x ∈ R need no introduction.
+- A small letter is a use, as in xₚ or 2ᵐ. That leaves out ᶜ, ᵒ, an ordinal such as 2ⁿᵈ, Greek ones,
+  and all capitals but ᴷ, ᴹ and ᴺ.
 - A letter under an accent can be introduced, and is then a symbol of its own. Renaming it replaces
   the accent too. Where it isn't in force, it's a use of the plain letter, as a conjugate is. So
   while z is in force, "suppose `\bar z` ∈ A" and "consider `\bar z`" are about that z.

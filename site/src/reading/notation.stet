@@ -17,6 +17,7 @@ pub const letter_commands = spellings("""
   alpha α beta β gamma γ delta δ epsilon ε varepsilon ε zeta ζ eta η theta θ vartheta θ iota ι
   kappa κ lambda λ mu μ nu ν xi ξ pi π rho ρ sigma σ tau τ upsilon υ phi φ varphi φ chi χ psi ψ
   omega ω Gamma Γ Delta Δ Theta Θ Lambda Λ Xi Ξ Pi Π Sigma Σ Phi Φ Psi Ψ Omega Ω ell ℓ eps ε
+  varkappa κ varrho ρ varpi ϖ varsigma ς Upsilon Υ
   """)
 
 pub const sign_commands = spellings("""
@@ -96,8 +97,12 @@ pub fn read_letter(text: Str) -> (Text, Int)? {
   size = letter.utf8_size()
   match letter {
     'ϵ' => ("ε", size)
+    'ϑ' => ("θ", size)
+    'ϰ' => ("κ", size)
+    '\u{b5}' => ("μ", size)
+    'ϱ' => ("ρ", size)
     'ϕ' => ("φ", size)
-    'a'..='z' | 'A'..='Z' | 'α'..='ω' | 'Α'..='Ω' | 'ℓ' => ("{letter}", size)
+    'a'..='z' | 'A'..='Z' | 'α'..='ω' | 'Α'..='Ω' | 'ϖ' | 'ℓ' => ("{letter}", size)
     _ if script_capitals.has(letter) => ("{letter}", size)
     else => none
   }
@@ -142,14 +147,27 @@ fn prime_size(text: Str) -> Int? {
   if leading_letters(text[mark.utf8_size()..]) == "s" { none } else { mark.utf8_size() }
 }
 
+const lowered = spellings("ₐ a ₑ e ₕ h ᵢ i ⱼ j ₖ k ₗ l ₘ m ₙ n ₒ o ₚ p ᵣ r ₛ s ₜ t ᵤ u ᵥ v ₓ x")
+
+// A complement ᶜ, an interior ᵒ and a transpose ᵀ aren't symbols.
+const raised = spellings("""
+  ᵃ a ᵇ b ᵈ d ᵉ e ᶠ f ᵍ g ʰ h ⁱ i ʲ j ᵏ k ˡ l ᵐ m ⁿ n ᵖ p ʳ r ˢ s ᵗ t ᵘ u ᵛ v ʷ w ˣ x ʸ y ᶻ z
+  ᴷ K ᴹ M ᴺ N
+  """)
+
 // A lowered or raised letter stands for a sign and then that letter, so aₙ is a_n.
-pub table small_letter(char: Char) -> (Str, Str)? {
-  'ₙ'  => ("_", "n")
-  'ₘ'  => ("_", "m")
-  'ₖ'  => ("_", "k")
-  'ᵢ'  => ("_", "i")
-  'ⱼ'  => ("_", "j")
-  'ⁿ'  => ("^", "n")
-  'ᵏ'  => ("^", "k")
-  else => none
+pub fn small_letter(char: Char) -> (Text, Text)? {
+  claim if result is some((sign, _)) { sign == "_" or sign == "^" }
+
+  if lowered.get("{char}") is some(letter) { return ("_", letter) }
+  ("^", try raised.get("{char}"))
+}
+
+// The size of the ordinal's ending that stands at `at`, as in 2ⁿᵈ or nᵗʰ.
+pub fn ordinal_size(text: Str, at: Int) -> Int? {
+  for (digit, ending) in [("1", "ˢᵗ"), ("2", "ⁿᵈ"), ("3", "ʳᵈ"), ("", "ᵗʰ")] {
+    if text[..at].ends_with(digit) and text[at..].starts_with(ending) { return ending.size }
+  }
+
+  none
 }

@@ -326,7 +326,9 @@ fn Scanner.scan_sign(edit self, char: Char, rest: Str) {
   }
 
   suffix = leading_word(rest[size..])
-  if notation.small_letter(char) is some((sign, letter)) {
+  if notation.ordinal_size(@text, @at) is some(ending) {
+    @add(:word, "th", ending)
+  } else if notation.small_letter(char) is some((sign, letter)) {
     @add(:operator, sign, 0)
     at = Span { start: @at, end: @at + size }
     @tokens.push(Token { kind: :name, text: letter, at, stem: letter, stem_end: at.end })
