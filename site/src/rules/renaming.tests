@@ -166,3 +166,8 @@ test "a small letter is written out with its sign" {
   )
   expect renamed("Fix x, {from}. So x{small} > 0.", from, "t") == "Fix x, t. So x{sign}t > 0."
 }
+
+test "a rename doesn't change what a formula says" {
+  expect renamed("Fix n. So 2ⁿ⁺¹ < 2²ⁿ.", "n", "m") == "Fix m. So 2ᵐ⁺¹ < 2²ᵐ."
+  expect renamed(`Fix $k$. So $\frac1k > 0$.`, "k", "m_1") == `Fix $m_1$. So $\frac1{m_1} > 0$.`
+}
