@@ -171,3 +171,72 @@ test "a rename doesn't change what a formula says" {
   expect renamed("Fix n. So 2ⁿ⁺¹ < 2²ⁿ.", "n", "m") == "Fix m. So 2ᵐ⁺¹ < 2²ᵐ."
   expect renamed(`Fix $k$. So $\frac1k > 0$.`, "k", "m_1") == `Fix $m_1$. So $\frac1{m_1} > 0$.`
 }
+
+// A piece of an index, lowered and raised.
+const index_pieces: List<(Text, Text)> = [
+  ("", ""), ("₂", "²"), ("₊₁", "⁺¹"), ("₋", "⁻"), ("ⱼ", "ʲ"), ("₍₃₎", "⁽³⁾"),
+]
+
+// A name, lowered and raised if it can be.
+const small_names: List<(Text, (Text, Text))> = [
+  ("m", ("ₘ", "ᵐ")),
+  ("t", ("ₜ", "ᵗ")),
+  ("w", ("", "ʷ")),
+  ("q", ("", "")),
+  ("m_1", ("", "")),
+  (`\delta`, ("", "")),
+]
+
+test "an index in small letters stays whole, or the rename is refused" (
+  around: (u8, u8),
+  pick: u8,
+  is_raised: Bool,
+) {
+  (name, forms) = small_names[pick % small_names.size]
+  pieces = [around.0, around.1].map(it => index_pieces[it % index_pieces.size])
+  [left, right, from, to] = (pieces + [("ₙ", "ⁿ"), forms]).map(it => if is_raised {
+    it.1
+  } else {
+    it.0
+  })[..] else panic("there are four")
+
+  if left + right == "" { return }
+
+  answer = renamed("Fix j, n. So |j|{left}{from}{right} > 0.", "n", name)
+  if to.is_empty() {
+    expect answer.starts_with("On line 1, n is part of an index")
+  } else {
+    expect answer == "Fix j, {name}. So |j|{left}{to}{right} > 0."
+  }
+}
+
+// LaTeX takes just one letter at each #, and any formula at each @.
+const arguments: List<Text> = [
+  `\frac1#`,
+  `\frac 1 #`,
+  `\frac #u`,
+  `\frac u#`,
+  `\frac ##`,
+  `\tfrac{u+{@}}#`,
+  `\dfrac\pi #`,
+  `\binom #{@}`,
+  `\sqrt #`,
+  `\sqrt[3]#`,
+  `\mathbf #`,
+  `u^#`,
+  `u^ #`,
+  `u_#`,
+  `\frac12@`,
+  `\frac{1}{u}@`,
+  `\sqrt2@`,
+  `\sqrt{u}@`,
+  `\sin @`,
+]
+
+test "a longer name gets braces just where LaTeX takes one letter" (picks: Picks, pick: u8) {
+  name = ["m", "m_1", "m'", `\hat m`][pick % 4]
+  text =
+    "Fix $u, @$. So $0" + picks.map(it => " + {arguments[it % arguments.size]}").join("") + "$."
+  expect renamed(text.replace("#", "k").replace("@", "k"), "k", name)
+    == text.replace("#", if name == "m" { "@" } else { `{@}` }).replace("@", name)
+}
