@@ -96,10 +96,13 @@ that:
 - It replaces just the part that was read as the old name. An accent, a number or a prime that isn't
   part of that name stays, so renaming z leaves the `\bar` of `\bar z`.
 - It writes the new name, and adds only spaces, braces, and the _ or ^ that a small letter such as ₖ
-  stood for. It closes as many braces as it opens, and puts back that of an accent which stays.
+  stood for. It closes as many braces as it opens, and puts back that of an accent which stays. Or else
+  it puts the new name as a small letter, in place of one of the same height.
 - Every other byte is kept, but for the closing brace of an accent that goes.
 
-Where those spaces and braces are put is only tested.
+Where those spaces and braces are put is only tested, so it isn't proved that a formula still says
+the same. The tests cover `\frac1k`, which may need braces, and the n of 2ⁿ⁺¹, which stays small. A
+name that has no such small letter is refused there.
 
 **A rename that would capture another symbol is refused.** This is checked on every call. The new
 text is read from scratch, and it's proved that a rename succeeds only if every use still means what
@@ -121,7 +124,7 @@ generated proofs.
 The brief leaves these open.
 
 - A symbol is one letter, perhaps with an accent, a number or primes. `ε`, `\epsilon` and `epsilon`
-  are the same one. π, e, the O of O(n) and the R of x ∈ R need no introduction.
+  are the same one, but `$mu$` is m times u. π, e, the O of O(n) and the R of x ∈ R need no introduction.
 - A small letter is a use, as in xₚ or 2ᵐ. That leaves out ᶜ, ᵒ, an ordinal such as 2ⁿᵈ, Greek ones,
   and all capitals but ᴷ, ᴹ and ᴺ.
 - A letter under an accent can be introduced, and is then a symbol of its own. Renaming it replaces

@@ -75,3 +75,8 @@ test "each of LaTeX's Greek letters is a symbol" {
 test "an ordinal, a complement, an interior and a transpose hold no symbol" {
   expect messages("Fix n, B. The 1ˢᵗ, 2ⁿᵈ, 3ʳᵈ and nᵗʰ of them lie in Bᶜ ∪ Bᵒ ∪ Bᵀ.") == []
 }
+
+test "in a formula, two letters are a product even if they spell a Greek one" {
+  (first, second) = each(("m", "u"), ("n", "u"), ("x", "i"), ("p", "i"))
+  expect_just_uses_change("Fix ${second}$. So $@{second} < 2{second}@{second}$.", first)
+}

@@ -233,3 +233,41 @@ fn after_measure(text: Str) -> Str? {
 
   after_command(rest)
 }
+
+const one_argument = word_set("sqrt mathbf mathfrak mathsf mathit boldsymbol bm underline pmod")
+const two_arguments = word_set("frac dfrac tfrac binom dbinom tbinom")
+
+// Whether LaTeX takes just the next letter as an argument, as it does after x^ or \frac1.
+pub fn awaits_argument(before: Str) -> Bool {
+  text = before.trim_end_chars(spaces)
+  (last, earlier) = (last_command(text), last_command(without_argument(text).trim_end_chars(spaces)))
+  text.ends_with("_")
+    or text.ends_with("^")
+    or one_argument.has(last)
+    or two_arguments.has(last)
+    or (if text.ends_with("]") { earlier == "sqrt" } else { two_arguments.has(earlier) })
+}
+
+// The name of the command that `text` ends with. It's empty if there's none.
+pub fn last_command(text: Str) -> Str {
+  before = text.trim_end_chars(notation.ascii_letters)
+  if before.ends_with(`\`) and not before.ends_with(`\\`) { text[before.size..] } else { "" }
+}
+
+// What comes before the command, group or character that `text` ends with.
+fn without_argument(text: Str) -> Str {
+  command = last_command(text)
+  if not command.is_empty() { return text[..text.size - command.size - 1] }
+  if text.ends_with(`{`) { return "" }
+  if text.ends_with("]") { return text.cut_last('[').0 }
+  if not text.ends_with("}") { return text.first_bytes(max(text.size - 1, 0)) }
+
+  var depth = 0
+  for at, byte in reverse text.bytes {
+    if byte == '}' { depth += 1 }
+    if byte == '{' { depth -= 1 }
+    if depth == 0 { return text[..at] }
+  }
+
+  ""
+}

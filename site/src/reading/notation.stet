@@ -40,6 +40,11 @@ pub fn first_char(text: Str) -> Char? {
   rest.next_char()
 }
 
+pub fn last_char(text: Str) -> Char? {
+  var rest = text
+  rest.next_back()
+}
+
 pub fn leading_letters(text: Str) -> Str { text[..text.bytes.skip(0, ascii_letters)] }
 
 pub fn leading_digits(text: Str) -> Str { text[..text.bytes.skip(0, ascii_digits)] }
@@ -155,12 +160,31 @@ const raised = spellings("""
   ᴷ K ᴹ M ᴺ N
   """)
 
+const small_letters = (lowered.keys() + raised.keys()).join("").char_list()
+
 // A lowered or raised letter stands for a sign and then that letter, so aₙ is a_n.
 pub fn small_letter(char: Char) -> (Text, Text)? {
   claim if result is some((sign, _)) { sign == "_" or sign == "^" }
 
   if lowered.get("{char}") is some(letter) { return ("_", letter) }
   ("^", try raised.get("{char}"))
+}
+
+// The small letter that stands for a sign and then this name, if there's one.
+pub fn small_form(sign: Str, name: Str) -> Char? {
+  claim if result is some(char) {
+    small_letter(char) is some((found, letter)) and found == sign and letter == name
+  }
+
+  small_letters.first_where(char => {
+    small_letter(char) is some((found, letter)) and found == sign and letter == name
+  })
+}
+
+// Whether a character is a small letter, digit or sign at the height of this _ or ^.
+pub fn is_small(char: Char, sign: Str) -> Bool {
+  others = if sign == "_" { "₀₁₂₃₄₅₆₇₈₉₊₋₌₍₎" } else { "⁰¹²³⁴⁵⁶⁷⁸⁹⁺⁻⁼⁽⁾" }
+  small_letter(char)?.0 == sign or others.contains("{char}")
 }
 
 // The size of the ordinal's ending that stands at `at`, as in 2ⁿᵈ or nᵗʰ.

@@ -151,8 +151,13 @@ fn Scanner.scan_period(edit self, rest: Str) {
   if is_decimal or (@is_math and not closes_math) { @at += 1 } else { @add(:stop, ".", 1) }
 }
 
+// In a formula, "mu" and "xi" are products.
+fn Scanner.read_name(self, rest: Str) -> notation.Name? {
+  notation.read_name(if @is_math and leading_letters(rest).size == 2 { rest[..1] } else { rest })
+}
+
 fn Scanner.scan_name(edit self, rest: Str) -> Bool {
-  name = notation.read_name(rest) else return false
+  name = @read_name(rest) else return false
   at = Span { start: @at, end: @at + name.size }
   @tokens.push(Token {
     kind: :name,

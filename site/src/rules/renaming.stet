@@ -1,5 +1,6 @@
 // Renames one symbol. The new text is read again from scratch, and is only accepted if every
 // symbol in it still means what it did.
+import ../reading/latex
 import ../reading/notation { Name }
 import ./analysis { Analysis, Use, analyze }
 import ./edits { Edit }
@@ -10,6 +11,7 @@ pub type Refusal =
   | not_a_name
   | same_name
   | needs_plain_letter
+  | needs_small_letter(at: Span)
   | clashes(other: Int)
   | captures(at: Span)
   | separates(term: Int, sequence: Int)
@@ -54,6 +56,7 @@ pub fn rename(before: Analysis, id: Int, typed: Str) -> Analysis {
   name = notation.read_name(written) else fail Refusal.not_a_name
   if name.size != written.size { fail Refusal.not_a_name }
   check_name(before, id, name)
+  check_indexes(before, id, written)
 
   after = analyze(edits.apply(before.text, all_edits(before, id, written)))
   if after.uses.size != before.uses.size { fail Refusal.misread }
@@ -134,6 +137,25 @@ fn check_name(before: Analysis, id: Int, name: Name) {
   }
 }
 
+// The n of 2ⁿ⁺¹ can only give way to another small letter.
+fn check_indexes(before: Analysis, id: Int, written: Str) {
+  for use in changed_uses(before, id) {
+    sign = shared_index(before.text, use.mention.at) else continue
+    if notation.small_form(sign, written) is none {
+      fail Refusal.needs_small_letter(use.mention.at)
+    }
+  }
+}
+
+// The _ or ^ of a small letter that's only part of its index.
+fn shared_index(text: Str, at: Span) -> Text? {
+  claim if result is some(sign) { sign == implied_sign(text, at) }
+
+  (sign, _) = try notation.small_letter(notation.first_char(text[at.start..]) else ' ')
+  neighbors = [notation.last_char(text[..at.start]), notation.first_char(text[at.end..])]
+  if neighbors.any(char => notation.is_small(char else ' ', sign)) { sign } else { none }
+}
+
 // Even if no use is captured today, the next sentence couldn't tell two namesakes apart.
 fn check_free(before: Analysis, name: Str, scope: Span) {
   claim fails
@@ -189,6 +211,15 @@ spec fn writes(change: Edit, written: Str, mention: Mention, text: Str) -> Bool 
       == open_braces(written.bytes) - (if closes_accent(change.at, mention) { 1 } else { 0 })
 }
 
+// Whether an edit is just the new name as a small letter, at the height of the one that it
+// replaces.
+spec fn writes_small(change: Edit, written: Str, text: Str) -> Bool {
+  opaque
+
+  notation.small_form(implied_sign(text, change.at), written) is some(small)
+    and change.text == "{small}"
+}
+
 fn edits_for(before: Analysis, id: Int, written: Str) -> List<Edit> {
   spec own = before.uses.filter(use => {
     use.meaning is some(meant) and (meant == id or before.scopes.starting_terms(id).has(meant))
@@ -207,7 +238,10 @@ fn edits_for(before: Analysis, id: Int, written: Str) -> List<Edit> {
     is_just_name(result[i].at, own[i].mention, before.binding(id).name)
   }
 
-  claim every i in 0..own.size { writes(result[i], written, own[i].mention, before.text) }
+  claim every i in 0..own.size {
+    writes(result[i], written, own[i].mention, before.text)
+      or writes_small(result[i], written, before.text)
+  }
 
   changed_uses(before, id)
     .map(use => edit_at(use.mention, before.binding(id).name, written, before.text))
@@ -215,9 +249,13 @@ fn edits_for(before: Analysis, id: Int, written: Str) -> List<Edit> {
 
 fn edit_at(mention: Mention, name: Str, written: Str, text: Str) -> Edit {
   claim is_just_name(result.at, mention, name)
-  claim writes(result, written, mention, text)
+  claim writes(result, written, mention, text) or writes_small(result, written, text)
 
   at = renamed_part(mention, name)
+  if shared_index(text, at) is some(sign) and notation.small_form(sign, written) is some(small) {
+    return Edit { at, text: "{small}" }
+  }
+
   Edit { at, text: fitted(under_accent(written, mention, at), text, at) }
 }
 
@@ -296,16 +334,11 @@ fn fitted(written: Str, text: Str, at: Span) -> Text {
     return sign + grouped
   }
 
-  if text.get(at.start - 1) is some('_' | '^') { return grouped }
+  if latex.awaits_argument(text[..at.start]) { return grouped }
   runs_on = written.starts_with(`\`) and not notation.leading_letters(text[at.end..]).is_empty()
-  runs_back =
-    ends_with_command(text[..at.start]) and not notation.leading_letters(written).is_empty()
+  runs_back = not latex.last_command(text[..at.start]).is_empty()
+    and not notation.leading_letters(written).is_empty()
   (if runs_back { " " } else { "" }) + written + (if runs_on { " " } else { "" })
-}
-
-fn ends_with_command(text: Str) -> Bool {
-  before = text.trim_end_chars(notation.ascii_letters)
-  before.size < text.size and before.ends_with(`\`) and not before.ends_with(`\\`)
 }
 
 pub fn Refusal.explain(self, before: Analysis, id: Int) -> Text {
@@ -316,6 +349,7 @@ pub fn Refusal.explain(self, before: Analysis, id: Int) -> Text {
     :same_name => "That's its name already."
     :needs_plain_letter =>
       "{name} is written with subscripts or primes, so it needs a plain letter."
+    :needs_small_letter(at) => "On line {before.line_of(at.start)}, {name} is part of an index in small letters, which that name can't join. Write that index with _ or ^ first."
     :clashes(other) => {
       rival = before.binding(other)
       "The {rival.name} of line {before.line_of(rival.at.start)} is in force together with {name}, so one would capture the other."
