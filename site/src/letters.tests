@@ -80,3 +80,9 @@ test "in a formula, two letters are a product even if they spell a Greek one" {
   (first, second) = each(("m", "u"), ("n", "u"), ("x", "i"), ("p", "i"))
   expect_just_uses_change("Fix ${second}$. So $@{second} < 2{second}@{second}$.", first)
 }
+
+test "a bare argument is one letter, and a prime hides no letter" {
+  expect renamed(`Fix $n$. So $\frac n2 > 0$.`, "n", "m") == `Fix $m$. So $\frac m2 > 0$.`
+  expect messages("Fix $f, n$. Set $C = (f + 1)'n$. Then $C$ is independent of $n$.")
+    == ["C is called independent of n, but it was built from n: C ← n."]
+}
