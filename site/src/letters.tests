@@ -86,3 +86,19 @@ test "a bare argument is one letter, and a prime hides no letter" {
   expect messages("Fix $f, n$. Set $C = (f + 1)'n$. Then $C$ is independent of $n$.")
     == ["C is called independent of n, but it was built from n: C ← n."]
 }
+
+// LaTeX takes one letter at each of these places, so what follows isn't part of its name.
+const bare_places: List<Text> = [`u_@`, `u^@`, `u^ @`, `\frac @`, `\binom @`, `\frac1@`, `\sqrt @`]
+const sequels: List<Text> = ["", "2", "_1", `_{12}`, "'", "''", "'@", "(u)'@"]
+
+test "whatever follows a bare argument, it's the same symbol" (picks: Picks) {
+  terms = picks.map(((place, sequel)) => {
+    " + {bare_places[place % bare_places.size]}{sequels[sequel % sequels.size]}"
+  })
+
+  expect_just_uses_change("Fix $u$. So $0{terms.join("")}$.", "k")
+}
+
+test "a name keeps its number in braces, in bold and outside formulas" {
+  expect messages(`Fix $x_1$. So $2^{x_1} = \mathbf x_1 = 2^x₁$, and 2^x_1 > 0.`) == []
+}
