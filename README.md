@@ -26,6 +26,7 @@ or LaTeX. **Guide** lists the phrases, and the menu under the title has examples
 
 - **Formulas:** `$…$`, `$$…$$`, `\(…\)`, `\[…\]`, and the environments equation, align, gather,
   multline and eqnarray. It knows the Greek letters, `\mathcal` capitals and the usual signs.
+- **Arguments without braces** are one letter, so `\frac n2` and `x_n'` are uses of n.
 - **Accents** on one letter, with or without braces: `\tilde` or `\widetilde`, `\hat` or `\widehat`,
   `\bar` or `\overline`, and `\vec`. The two of a pair are the same accent.
 - **Structure:** the environments theorem, lemma, proposition, corollary and proof, and `\qed`.

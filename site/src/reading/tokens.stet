@@ -115,6 +115,7 @@ fn Scanner.scan(edit self, char: Char, rest: Str) {
       @open_group(rest, 0, is_title: false)
     '}' | ']' if @groups.last()?.end == @at => @close_group()
     ' ' | '\t' | '\r' | '~' | '&' | '\u{a0}' | '"' | '“' | '”' | '`' => @at += char.utf8_size()
+    '\'' | '’' if @is_math => @at += char.utf8_size()
     '\'' | '’' => @at += char.utf8_size() + leading_letters(rest[char.utf8_size()..]).size
     '$' => @switch_math(not @is_math, if rest.starts_with("$$") { 2 } else { 1 })
     'a'..='z' | 'A'..='Z' | 'À'..='Ö' | 'Ø'..='ö' | 'ø'..='ž' => @scan_letters(rest)
@@ -151,9 +152,17 @@ fn Scanner.scan_period(edit self, rest: Str) {
   if is_decimal or (@is_math and not closes_math) { @at += 1 } else { @add(:stop, ".", 1) }
 }
 
-// In a formula, "mu" and "xi" are products.
+// A formula is read as LaTeX reads it. So "mu" is a product, and \frac n2 and x_n' have a plain n.
 fn Scanner.read_name(self, rest: Str) -> notation.Name? {
-  notation.read_name(if @is_math and leading_letters(rest).size == 2 { rest[..1] } else { rest })
+  name = try notation.read_name(rest)
+  if not @is_math { return name }
+  if leading_letters(rest).size == 2 { return notation.read_name(rest[..1]) }
+
+  is_cut = name.plain is none
+    and rest.get(name.stem_size) is some('0'..='9' | '_' | '\'')
+    and latex.awaits_argument(@text[..@at])
+    and not latex.letter_fonts.has(latex.last_command(@text[..@at].trim_end()))
+  if is_cut { notation.read_name(rest[..name.stem_size]) } else { name }
 }
 
 fn Scanner.scan_name(edit self, rest: Str) -> Bool {
