@@ -102,3 +102,8 @@ test "whatever follows a bare argument, it's the same symbol" (picks: Picks) {
 test "a name keeps its number in braces, in bold and outside formulas" {
   expect messages(`Fix $x_1$. So $2^{x_1} = \mathbf x_1 = 2^x₁$, and 2^x_1 > 0.`) == []
 }
+
+test "a rename leaves a name with an accent alone" {
+  expect renamed(`Fix $H$. By H\"older, $H > 0$.`, "H", "K") == `Fix $K$. By H\"older, $K > 0$.`
+  expect messages(`Use the bound of Erd\H{o}s.`) == []
+}
