@@ -107,3 +107,39 @@ test "a rename leaves a name with an accent alone" {
   expect renamed(`Fix $H$. By H\"older, $H > 0$.`, "H", "K") == `Fix $K$. By H\"older, $K > 0$.`
   expect messages(`Use the bound of Erd\H{o}s.`) == []
 }
+
+const accented: List<Text> = [
+  `\"?`,
+  `\"{?}`,
+  `{\"?}`,
+  `\'?`,
+  `{\'{?}}`,
+  "\\`?",
+  `\^?`,
+  `\~?`,
+  `\=?`,
+  `\.?`,
+  `\H{?}`,
+  `\v{?}`,
+  `\c ?`,
+  `{\u ?}`,
+  `\"\i{}`,
+  `{\o}`,
+  `\l{}`,
+  `\ss{}`,
+]
+
+test "no letter of a word is a symbol, wherever its accents fall" (picks: Picks, ending: u8) {
+  if picks.is_empty() { return }
+  word = picks.map(
+    ((plain, accent)) => ["", "?", "??", "?'Ab"][plain % 4] + accented[accent % accented.size]
+  )
+  expect_just_uses_change(
+    "By {word.join("")}{["", "?", "?'s", "??"][ending % 4]}, $@ > 0$.",
+    each("s", "H"),
+  )
+}
+
+test "nor is the letter before a name's apostrophe" {
+  expect_just_uses_change("By ?'Hôpital and ?’Alembert, @'s square is small.", each("L", "d"))
+}
