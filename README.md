@@ -31,6 +31,7 @@ or LaTeX. **Guide** lists the phrases, and the menu under the title has examples
   `\bar` or `\overline`, and `\vec`. The two of a pair are the same accent.
 - **Structure:** the environments theorem, lemma, proposition, corollary and proof, and `\qed`.
 - **Prose,** even inside a formula: `\text`, `\mbox`, `\emph`, `\textbf` and their like.
+- **Words with accents,** such as `H\"older` and `Erd\H{o}s`, hold no symbols.
 - **Markup that holds no symbols:** `\mathbb`, `\mathrm` and `\operatorname`, with or without braces;
   citations, references and section titles; lengths, colors and column layouts; and everything
   before `\begin{document}`.

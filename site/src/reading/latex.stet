@@ -275,3 +275,24 @@ fn without_argument(text: Str) -> Str {
 
   ""
 }
+
+const text_accents = word_set("\" ' ` ^ ~ = . H c d k r u v")
+const foreign_letters = word_set("i j l L o O aa AA ae AE oe OE ss")
+
+// What follows the letter that `text` starts with, if that's one such as \"o, {\H o} or \ss{}.
+pub fn after_foreign_letter(text: Str) -> Str? {
+  inside = text.strip_prefix(`{`) else return after_letter_command(text)
+  (try after_letter_command(inside)).strip_prefix("}")
+}
+
+fn after_letter_command(text: Str) -> Str? {
+  if not text.starts_with(`\`) { return none }
+  (command, rest) = read_command(text)
+  if foreign_letters.has(command) { return rest.trim_prefix(`{}`) }
+  if not text_accents.has(command) { return none }
+  if group(rest, '{') is some((_, after)) { return after }
+
+  letter = rest.trim_start_chars(spaces)
+  if letter.strip_prefix(`\i`) is some(after) { return after.trim_prefix(`{}`) }
+  if leading_letters(letter).is_empty() { none } else { letter[1..] }
+}

@@ -111,6 +111,7 @@ fn Scanner.scan(edit self, char: Char, rest: Str) {
   match char {
     '\n' => @scan_line_break(rest[1..])
     _ if rest.starts_with(latex.filler) => @at += 1
+    _ if not @is_math and foreign_word(rest) is some(word) => @add(:word, word, word.size)
     '{' if not @is_math and latex.starts_with_font(rest[1..]) =>
       @open_group(rest, 0, is_title: false)
     '}' | ']' if @groups.last()?.end == @at => @close_group()
@@ -215,6 +216,28 @@ fn leading_word(text: Str) -> Str {
   }
 
   text[..size]
+}
+
+// A word that has more than letters in it, such as H\"older, Erd\H{o}s or d'Alembert.
+fn foreign_word(text: Str) -> Str? {
+  plain = leading_word(text)
+  var rest = text[plain.size..]
+  while (latex.after_foreign_letter(rest) else after_elision(rest)) is some(after) {
+    rest = after[leading_word(after).size..]
+  }
+
+  word = text[..text.size - rest.size]
+  if word == plain or first_char(word) is some('\'' | '’') { none } else { word }
+}
+
+// What follows the apostrophe of d'Alembert. That of A'B or A'BC is a prime.
+fn after_elision(text: Str) -> Str? {
+  rest = try (text.strip_prefix("'") else text.strip_prefix("’"))
+  word = leading_word(rest)
+  is_name = word.get(0) is some('A'..='Z')
+    and ((word.size > 2 and word[1] is not 'A'..='Z')
+      or latex.after_foreign_letter(rest[word.size..]) is not none)
+  if is_name { rest } else { none }
 }
 
 // Reads "i.e.", "s.t." or "Q.E.D.".
