@@ -143,3 +143,8 @@ test "no letter of a word is a symbol, wherever its accents fall" (picks: Picks,
 test "nor is the letter before a name's apostrophe" {
   expect_just_uses_change("By ?'Hôpital and ?’Alembert, @'s square is small.", each("L", "d"))
 }
+
+test "what's commented out introduces nothing" {
+  expect messages(each("  % Let k > 0.\nDouble k.", "Go on. % Let k > 0.\nDouble k."))
+    == ["k is never introduced. Try “Let k be …”."]
+}
