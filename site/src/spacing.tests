@@ -81,3 +81,33 @@ test "each layout command can stand in every gap, or on a line of its own" {
     == findings(plain)
   expect findings(plain.replace("\n", "\n{command}\n")).1 == findings(plain).1
 }
+
+const comments: List<Text> = [
+  "Let n, k, q > 0.",
+  "This ends the case.",
+  "Case 7",
+  "$",
+  "∎",
+  "see j",
+]
+
+test "a comment changes nothing, on its own line or after a sentence" (
+  pick: u8,
+  added: Insertions,
+) {
+  plain = examples.all[pick % examples.all.size]
+  var bare = plain.lines().map(it => "{it}"), commented = plain.lines().map(it => "{it}")
+  for (place, choice) in added {
+    (line, comment) = (place % bare.size, comments[choice % comments.size])
+    if choice < 128 and bare[line].ends_with(".") {
+      commented[line] += " % {comment}"
+    } else {
+      bare[line] += "\n%"
+      commented[line] += "\n{["  ", "\t"][place % 2]}% {comment}"
+    }
+  }
+
+  expect findings(commented.join("\n")) == findings(bare.join("\n"))
+}
+
+expect messages("Fix n. Then n % k is 50% of j.").size == 2
