@@ -42,8 +42,8 @@ or LaTeX. **Guide** lists the phrases, and the menu under the title has examples
 
 Macros aren't expanded. Any other command is taken for a sign, and its arguments are read as usual.
 So `\mathbf{x}` and `\mathfrak{x}` are uses of x, and a rename changes them. A comment is skipped
-only if its `%` starts the line or follows layout. The full lists are in `latex.stet` and
-`notation.stet`.
+only if its `%` is first on its line, or follows a sentence or layout, since it could be a remainder
+or a percentage. The full lists are in `latex.stet` and `notation.stet`.
 
 ## The rules, and what's proved
 

@@ -83,7 +83,8 @@ pub fn tokenize(source: Str) -> List<Token> {
 
 // Titles and comments aren't part of the argument.
 pub fn is_aside(line: Str) -> Bool {
-  line.starts_with("%") or (line.starts_with("#") and not line.starts_with("##"))
+  line.trim_start_chars(notation.spaces).starts_with("%")
+    or (line.starts_with("#") and not line.starts_with("##"))
 }
 
 fn Scanner.add(edit self, kind: Kind, text: Str, size: Int) {
@@ -96,7 +97,8 @@ const bullets = ascii_set_where(c => "#*- {latex.filler}".has(c))
 // The size of the aside, or of Markdown's bullet or stars, that `rest` starts with.
 fn Scanner.decoration_size(self, rest: Str) -> Int {
   starts_line = @at == 0 or @text[@at - 1] == '\n'
-  if starts_line and is_aside(rest) { return rest.cut('\n').0.size }
+  is_remark = rest.starts_with("%") and @tokens.last()?.kind == some(:stop)
+  if is_remark or (starts_line and is_aside(rest)) { return rest.cut('\n').0.size }
   if @is_math { return 0 }
   if starts_line or rest.starts_with("**") { rest.bytes.skip(0, bullets) } else { 0 }
 }
