@@ -68,3 +68,16 @@ test "a contradiction doesn't end what was assumed without loss of generality" {
   expect messages("Suppose 1 > 0. Choose k. {harmless} k > 0. This is absurd. Double k.")
     == ["k was introduced in the supposition, which ended on line 1."]
 }
+
+test "a heading counts without a period before or after it" {
+  text = each(
+    "Case 1. Choose k with $$k > 0$$\n\\textbf\{Case 2.} Double k.",
+    "## Case 1 Choose k.\n## Case 2\nDouble k.",
+    "Proof: Case 1: 1 > 0. Choose k. Case 2: 1 < 0. Double k.",
+  )
+  expect messages(text) == ["k was introduced in Case 1, which ended on line 1."]
+}
+
+test "a reference that a line break splits is no heading" {
+  expect messages("Theorem. Fix n. Proof. It follows by\nLemma 2. Double n.") == []
+}
