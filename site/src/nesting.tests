@@ -81,3 +81,55 @@ test "a heading counts without a period before or after it" {
 test "a reference that a line break splits is no heading" {
   expect messages("Theorem. Fix n. Proof. It follows by\nLemma 2. Double n.") == []
 }
+
+const heading_styles: List<Text> = [
+  "@.", "@:", "@", "**@**", "## @\n", `\textbf{@.}`, `\textbf{@}`, `\noindent\emph{@:}`, `{\bf @.}`,
+  `{\textit{\textbf{@}}}`, `\paragraph{@}`, `\paragraph[b]{@}`,
+]
+
+// What may stand just before a heading.
+const lead_ups: List<Text> = [
+  "Go on.\n",
+  "So $$1 > 0$$\n",
+  `So \[ 1 > 0 \]` + "\n",
+  "Go on!\n",
+  "Thus:\n",
+]
+
+const references: List<Text> = [
+  "",
+  "It follows by\nLemma 2.",
+  "Argue as in\nCase 1.",
+  "See\n\\textbf\{Theorem 3}.",
+]
+
+type Cases = List<(u8, u8, u8)> where 1 <= it.size <= 5
+
+test "each case keeps just its own symbol, however its heading is set" (cases: Cases) {
+  var text = "Theorem. Fix n. Proof. ", expected = List<Int?>()
+  for i, (lead_up, style, reference) in cases {
+    text += lead_ups[lead_up % lead_ups.size]
+      + heading_styles[style % heading_styles.size].replace("@", "Case {i + 1}")
+      + " Select k_{i}. {references[reference % references.size]} Double n"
+    expected += [some(i + 1), some(0)]
+    for used in 0..=i {
+      text += " + k_{used}"
+      expected.push(if used == i { i + 1 } else { none })
+    }
+
+    text += ". "
+  }
+
+  expect analyze(text).uses[1..].map(use => use.meaning) == expected
+}
+
+test "a block can open in the sentence that opens the one around it" {
+  outer = each("Proof: ", `\textbf{Proof:} `, "Inductive step: ", `\begin{lemma*} `)
+  (inner, ending) = each(
+    ("Case 1: 1 > 0.", "Case 2."),
+    ("Suppose for a contradiction that 1 < 0.", "This is absurd."),
+  )
+  found = analyze("{outer}{inner} Choose k. {ending} Double k.")
+  expect found.scopes.blocks_at(found.uses[0].mention.at.start).size == 2
+  expect found.uses[1].meaning is none
+}
