@@ -38,7 +38,8 @@ or LaTeX. **Guide** lists the phrases, and the menu under the title has examples
 - **Layout,** which is read as a space wherever it stands: `\medskip`, `\vspace{…}`, `\par`, `\quad`,
   `\item[(a)]`, `\label{…}`, `\tag{…}` and their like. So `\par` alone doesn't end a sentence.
 - **Headings** count inside `\paragraph{…}`, `\item[…]`, `\textbf{…}` or `{\bf …}`, but not inside
-  `\section{…}`.
+  `\section{…}`. One needs no period before it at the start of a line, and "Case 2" needs none after it
+  if a capital follows.
 
 Macros aren't expanded. Any other command is taken for a sign, and its arguments are read as usual.
 So `\mathbf{x}` and `\mathfrak{x}` are uses of x, and a rename changes them. A comment is skipped

@@ -25,12 +25,12 @@ pub fn read_outline(all: [Sentence], end: Int) -> Outline {
       _ = reader.close(:supposition, sentence.span.start)
     }
 
-    opening = cues.opening(sentence)
-    if opening is some(found) { reader.begin(found, sentence) }
+    openings = cues.openings(sentence)
+    for opening in openings { reader.begin(opening, sentence) }
 
     closing = cues.closing(sentence)
     if closing is some(found)
-        and (opening is not none or not is_echo(previous, found, reader.is_in_case())) {
+        and (not openings.is_empty() or not is_echo(previous, found, reader.is_in_case())) {
       was_open = reader.close(found, cues.closing_offset(sentence))
       if not was_open and found is :case(_) | :supposition {
         reader.outline.stray_endings.push(sentence.span)
@@ -60,8 +60,9 @@ table kind_of(opening: Opening) -> BlockKind {
   :supposition or :contrary_supposition => :supposition
 }
 
-fn title_of(sentence: Sentence) -> Text {
-  heading = cues.heading(sentence) else return "Supposition"
+fn title_of(opening: Opening, sentence: Sentence) -> Text {
+  if kind_of(opening) == :supposition { return "Supposition" }
+  heading = cues.heading(sentence) else panic("every other block has a heading")
   words = sentence.tokens[heading.title.from..heading.title.to].map(token => token.text)
   if heading.opening == :case(:direction) { return words.join("") }
   title = words.join(" ")
@@ -82,7 +83,7 @@ fn Reader.begin(edit self, opening: Opening, sentence: Sentence) {
   }
 
   is_tentative = opening is :supposition | :inner_claim
-  @open.push(Open { opening, title: title_of(sentence), start, is_tentative })
+  @open.push(Open { opening, title: title_of(opening, sentence), start, is_tentative })
 }
 
 // The depth of the innermost such block. The search stops at the edge of the current proof.

@@ -69,8 +69,17 @@ fn series_of(label: Str) -> Series {
   :numbered(1 + label.bytes.count(c => not c.is_digit()))
 }
 
-pub fn opening(sentence: Sentence) -> Opening? {
-  if heading(sentence) is some(found) { return found.opening }
+// What a sentence opens, outermost first. The plain "suppose" of "Case 1: suppose …" only gives
+// that case's condition.
+pub fn openings(sentence: Sentence) -> List<Opening> {
+  match (heading(sentence)?.opening, supposition(sentence)) {
+    (some(headed), some(:contrary_supposition)) => [headed, :contrary_supposition]
+    (some(opening), _) | (none, some(opening)) => [opening]
+    (none, none) => []
+  }
+}
+
+fn supposition(sentence: Sentence) -> Opening? {
   if not sentence.has(i => is_supposing(sentence, i)) { return none }
   is_contrary = sentence.has(i => {
     is_aim(sentence, i)

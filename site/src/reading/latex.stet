@@ -127,9 +127,22 @@ pub fn starts_with_font(text: Str) -> Bool {
     and (font_switches.has(read_command(text).0) or prose_command_size(text) is not none)
 }
 
+// What follows the \textbf{ or {\bf that `text` starts with, if it does.
+pub fn after_fonts(text: Str) -> Str {
+  var rest = text
+  while starts_with_font(rest.trim_prefix(`{`)) {
+    rest = rest.trim_prefix(`{`)
+    rest = if prose_command_size(rest) is some(brace) { rest[brace + 1..] } else { read_command(rest).1 }
+    rest = rest.trim_start()
+  }
+
+  rest
+}
+
 // The size of \paragraph{…} or \item[…] as far as its prose, which may be a heading.
 pub fn title_command_size(text: Str) -> Int? {
-  (command, rest) = read_command(text)
+  (command, after) = read_command(text)
+  rest = if command == "item" { after } else { try skip(after, [:bracketed]) }
   is_title = match command {
     "paragraph" | "subparagraph" => group(rest, '{') is not none
     "item" => group(rest, '[') is some((inside, _)) and not fits(inside, :marker)

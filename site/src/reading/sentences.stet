@@ -1,7 +1,6 @@
 // Groups tokens into sentences, and has the small questions that every phrase asks of one.
 import ../rules/scopes { Mention }
 import ../rules/span { Span }
-import ./notation { word_set }
 import ./tokens { Kind, Token }
 
 // The span includes the closing period, and the tokens don't.
@@ -15,7 +14,7 @@ pub fn Run.has(self, i: Int) -> Bool { @from <= i < @to }
 pub fn read_sentences(text: Str) -> List<Sentence> {
   var found = List<Sentence>(), current = List<Token>()
   closing = Token { kind: :stop, text: "", at: Span { start: text.size, end: text.size } }
-  for token in tokens.tokenize(text) + [closing] {
+  for token in with_implied_stops(text, tokens.tokenize(text)) + [closing] {
     if token.kind != :stop {
       current.push(token)
     } else if current.last() is some(last) {
@@ -31,12 +30,38 @@ pub fn read_sentences(text: Str) -> List<Sentence> {
   found
 }
 
-const numbered_words = word_set("case subcase theorem lemma proposition corollary claim step")
+// Adds the stops that a writer may leave out around a heading.
+fn with_implied_stops(text: Str, all: [Token]) -> List<Token> {
+  var found = List<Token>(), start = 0
+  for token in all {
+    if token.kind != :stop and starts_afresh(text, found[start..], token) {
+      found.push(Token { kind: :stop, text: "", at: Span { ..token.at, end: token.at.start } })
+      start = found.size
+    }
+
+    found.push(token)
+    if token.kind == :stop { start = found.size }
+  }
+
+  found
+}
+
+// Whether `next` begins a sentence, as the last word of "Proof: Suppose", "Case 2 Then" or
+// "Inductive step: Case" does.
+fn starts_afresh(text: Str, before: [Token], next: Token) -> Bool {
+  last = before.last() else return false
+  if before.size == 2 and before[0].text == "proof" and last.text == ":" { return true }
+  if next.kind != :word or text[next.at.start] is not 'A'..='Z' { return false }
+  if next.text is "case" | "subcase" and last.text is ":" | ";" { return true }
+  tokens.numbered_words.has(before[0].text)
+    and before.get(1)?.kind is some(:number | :label)
+    and before[2..].all(it => it.kind is :number | :name)
+}
 
 // Makes one label of the "1.2" of "Case 1.2" or the "B" of "Lemma B", which isn't a symbol.
 fn Sentence.join_labels(edit self, text: Str) {
   for i in reverse 1..@tokens.size {
-    if not numbered_words.has(@word(i - 1)) or @kind(i) is not :number | :name { continue }
+    if not tokens.numbered_words.has(@word(i - 1)) or @kind(i) is not :number | :name { continue }
     var end = i + 1
     while @kind(end) == :number or (@kind(end) == :name and @is_glued(end)) { end += 1 }
     has_letter = not @names_in(Run { from: i, to: end }).is_empty()

@@ -49,6 +49,8 @@ const math_environments = word_set("equation align gather multline eqnarray")
 
 pub const theorem_words = word_set("theorem lemma proposition corollary")
 
+pub const numbered_words = word_set("case subcase theorem lemma proposition corollary claim step")
+
 // A line that begins with one of these starts a sentence, even if the line above has no period.
 const sentence_openers = word_set("""
   Let Fix Choose Pick Take Set Put Define Suppose Assume Case Subcase Base Inductive Induction Then
@@ -138,12 +140,21 @@ fn Scanner.switch_math(edit self, is_math: Bool, size: Int) {
 fn Scanner.scan_line_break(edit self, below: Str) {
   line = below.cut('\n').0.trim()
   is_blank = @source[@at + 1..].cut('\n').0.is_blank()
-  if is_blank or sentence_openers.has(leading_letters(line.trim_start_chars(bullets))) {
+  if is_blank or @starts_sentence(line.trim_start_chars(bullets)) {
     @add(:stop, "", 0)
     @is_math = false
   }
 
   @at += 1
+}
+
+fn Scanner.starts_sentence(self, line: Str) -> Bool {
+  word = leading_letters(if @is_math { line } else { latex.after_fonts(line) })
+  is_reference = numbered_words.has(word.lower_ascii())
+    and @tokens.last() is some(last)
+    and last.kind == :word
+    and reference_leads.has(last.text)
+  sentence_openers.has(word) and not is_reference
 }
 
 fn Scanner.scan_period(edit self, rest: Str) {
@@ -304,13 +315,14 @@ fn Scanner.close_group(edit self) {
 
 // An environment such as \begin{proof} is read as the heading that it prints.
 fn Scanner.scan_opaque(edit self, command: Str, argument: Str, size: Int) {
+  name = argument.trim_suffix("*")
   if command is not "begin" | "end" {
     @add(:standard, argument, size)
-  } else if math_environments.has(argument.trim_suffix("*")) {
+  } else if math_environments.has(name) {
     @switch_math(command == "begin", size)
-  } else if argument == "proof" or (command == "begin" and theorem_words.has(argument)) {
+  } else if name == "proof" or (command == "begin" and theorem_words.has(name)) {
     @add(:stop, "", 0)
-    @add(:word, if command == "end" { "qed" } else { argument }, size)
+    @add(:word, if command == "end" { "qed" } else { name }, size)
     @add(:stop, "", 0)
   } else {
     @at += size
