@@ -133,3 +133,13 @@ test "a block can open in the sentence that opens the one around it" {
   expect found.scopes.blocks_at(found.uses[0].mention.at.start).size == 2
   expect found.uses[1].meaning is none
 }
+
+test "an ending ends what it names, and ends it there" {
+  expect messages(
+    "Inductive step. Fix k. Case 1. Case 2. This completes the inductive step. Double k."
+  ) == ["k was introduced in the inductive step, which ended on line 1."]
+  expect messages("Proof. Fix n. ∎ Double n.")
+    == ["n was introduced in the proof, which ended on line 1."]
+  expect messages("Case 1. Choose k. This ends the case, but k > 0.")
+    == ["k was introduced in Case 1, which ended on line 1."]
+}
