@@ -143,3 +143,50 @@ test "an ending ends what it names, and ends it there" {
   expect messages("Case 1. Choose k. This ends the case, but k > 0.")
     == ["k was introduced in Case 1, which ended on line 1."]
 }
+
+// From the outside in, each level's headings, with the words that end it by name.
+const levels: List<List<(Text, Text)>> = [
+  [
+    ("Proof.", "this completes the proof"),
+    ("Proof.", "this ends the case and the proof"),
+    ("Proof.", "this settles the last case, and thus completes the proof"),
+    ("Proof.", "∎"),
+    ("Proof.", `\qed`),
+  ],
+  [("(⇒)", "this completes the first direction")],
+  [
+    ("Base case.", "this ends the base case"),
+    ("Inductive step.", "this completes the inductive step"),
+    ("Inductive step.", "this finishes the induction"),
+  ],
+  [("Case 1.", "this ends Case 1")],
+  [("Case A.", "this ends the case")],
+]
+
+const preludes: List<Text> = ["Use @. Now", "Use @, and", "The path ends at 1, so use @, and"]
+
+const sequels: List<Text> = [
+  ". Use", "! Use", ", so use", ", therefore use", ", but use", " and use",
+]
+
+test "an ending closes its own level and all inside it, just where it stands" (
+  picks: [u8; 5],
+  ended: u8,
+  wording: (u8, u8),
+) {
+  chosen = List.filled_by(levels.size, i => levels[i][picks[i] % levels[i].size])
+  (level, all) = (ended % levels.size, "x_0 + x_1 + x_2 + x_3 + x_4")
+  var text = ""
+  for i, (heading, _) in chosen { text += "{heading} Fix x_{i}. " }
+  text += "{preludes[wording.0 % preludes.size].replace("@", all)} {chosen[level].1}"
+  text += "{sequels[wording.1 % sequels.size]} {all}."
+
+  is_known = analyze(text).uses.map(use => use.meaning is not none)
+  expect is_known == List.filled_by(15, i => i < 10 + level)
+}
+
+test "summing up the cases can refute the supposition around them" {
+  cases = "Suppose not. Choose k. Case 1. This is absurd. Case 2. This is absurd."
+  expect messages("{cases} In {each("both", "all three")} cases we have a contradiction. Double k.")
+    == ["k was introduced in the supposition, which ended on line 1."]
+}
