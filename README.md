@@ -161,7 +161,9 @@ The brief leaves these open.
   after "whenever", and after an "each" or "every" that has no "for". But the list of "for all n" can
   run too far: in "for all n, we have n > 0 and k > 0", a k that isn't in force is a dummy too.
 - A case also ends at the next case of its series, or at "in both cases". "This ends the case" ends
-  the innermost case that has a heading, or else the latest "suppose".
+  the innermost case that has a heading, or else the latest "suppose". An ending that names Case 1, the
+  base case, the inductive step, a direction or the proof ends that, and all that's inside it. Other
+  wordings, such as "this ends the even case" or "Case 2 when …", end and begin nothing.
 - A supposition lasts to the end of its case or proof, unless a contradiction, "conversely" or
   "this ends the supposition" ends it sooner.
 - An assumption counts as used where it's cited: by its label, by its own words after a word such as

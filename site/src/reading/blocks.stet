@@ -1,7 +1,7 @@
 // Finds where each theorem, proof, case and supposition begins and ends.
 import ../rules/scopes { Block, BlockKind }
 import ../rules/span { Span }
-import ./cues { Closing, Opening }
+import ./cues { Closing, Named, Opening }
 import ./sentences { Sentence }
 
 // Blocks are in the order that they begin. A stray ending is a sentence with nothing to end.
@@ -18,7 +18,8 @@ pub fn read_outline(all: [Sentence], end: Int) -> Outline {
   var reader = Reader {}, previous: Closing? = none
   for sentence in all {
     if previous is not some(:case(_)) and reader.is_in_case() and cues.sums_up_cases(sentence) {
-      _ = reader.close(:case(""), sentence.span.start)
+      _ = reader.close(:case(Named {}), sentence.span.start)
+      previous = :case(Named {})
     }
 
     if previous is none and cues.turns_around(sentence) {
@@ -29,15 +30,15 @@ pub fn read_outline(all: [Sentence], end: Int) -> Outline {
     for opening in openings { reader.begin(opening, sentence) }
 
     closing = cues.closing(sentence)
-    if closing is some(found)
+    if closing is some((found, offset))
         and (not openings.is_empty() or not is_echo(previous, found, reader.is_in_case())) {
-      was_open = reader.close(found, cues.closing_offset(sentence))
+      was_open = reader.close(found, offset)
       if not was_open and found is :case(_) | :supposition {
         reader.outline.stray_endings.push(sentence.span)
       }
     }
 
-    previous = closing
+    previous = closing?.0
   }
 
   reader.close_from(0, end)
@@ -104,11 +105,7 @@ fn Reader.is_in_case(self) -> Bool { @innermost(it => it.opening is :case(_)) is
 
 fn Reader.closed_by(self, closing: Closing) -> Int? {
   match closing {
-    // A case needs no heading, and may begin with just "Suppose".
-    :case("") if not @is_in_case() => @innermost(it => it.opening == :supposition)
-    :case(label) => @innermost(it => {
-      it.opening is :case(_) and (label.is_empty() or it.title.ends_with(" {label}"))
-    })
+    :case(named) => @case_called(named)
     :supposition => @in_this_case(it => kind_of(it.opening) == :supposition)
     :contradiction => @in_this_case(it => it.opening == :contrary_supposition)
       else @in_this_case(it => it.opening == :supposition)
@@ -120,6 +117,17 @@ fn Reader.closed_by(self, closing: Closing) -> Int? {
       if kind_of(@open[outer].opening) == :theorem { outer } else { depth }
     }
   }
+}
+
+// A case needs no heading, and may begin with just "Suppose". Nor does an inductive step.
+fn Reader.case_called(self, named: Named) -> Int? {
+  if not named.label.is_empty() {
+    return @innermost(it => it.opening is :case(_) and it.title.ends_with(" {named.label}"))
+  }
+
+  @innermost(it => it.opening is :case(series) and named.series == series)
+    else @innermost(it => it.opening is :case(_))
+    else @innermost(it => it.opening == :supposition)
 }
 
 // A contradiction inside a case refutes that case, and leaves the suppositions around it alone.

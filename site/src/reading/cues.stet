@@ -1,4 +1,5 @@
 // The phrases that open and close the parts of a proof.
+import ./grammar
 import ./notation { word_set }
 import ./sentences { Run, Sentence }
 import ./tokens
@@ -14,8 +15,11 @@ pub type Opening =
   | supposition
   | contrary_supposition
 
+// How an ending names its case, as "Case 2" and "the inductive step" do.
+pub data Named { label: Text = "", series: Series? = none }
+
 pub type Closing =
-  | case(label: Text)
+  | case(Named)
   | supposition
   | contradiction
   | inner_claim
@@ -110,57 +114,73 @@ const ending_objects = word_set("""
   subcase direction proof claim lemma theorem proposition corollary supposition assumption
   """)
 
-pub fn closing(sentence: Sentence) -> Closing? {
+// What a sentence ends, and the offset at which it does. In "this is absurd, so x > 0", x > 0 is
+// already outside.
+pub fn closing(sentence: Sentence) -> (Closing, Int)? {
+  (found, after) = try closing_words(sentence)
+  sequel = sentence.seek(after, i => {
+    sentence.text(i) is ";" | "so" | "hence" | "thus" | "therefore" | "whence"
+      or (sentence.text(i) == "," and sentence.word(i + 1) is "and" | "but")
+      or (i == after and sentence.word(i) is "and" | "but")
+  })
+
+  (found, sentence.tokens.get(sequel)?.at.start else sentence.span.end)
+}
+
+// What a sentence ends, and the position after the words that say so.
+fn closing_words(sentence: Sentence) -> (Closing, Int)? {
   for i in 0..sentence.size() {
     is_ending =
       sentence.word(i - 1) is "this" | "that" | "which" and ending_verbs.has(sentence.word(i))
     if (is_ending or (i == 0 and sentence.word(i) == "end"))
         and ended(sentence, i + 1) is some(found) {
-      return found
+      return proof_ended_too(sentence, found.1) else found
     }
   }
 
-  last = sentence.size() - 1
-  is_done = sentence.word(last) is "done" | "complete" | "finished" | "settled" | "proved"
-  if is_done and last <= 4 and sentence.word(last - 1) == "is" { return ended(sentence, 0) }
+  size = sentence.size()
+  is_done = sentence.word(size - 1) is "done" | "complete" | "finished" | "settled" | "proved"
+  if is_done and size <= 5 and sentence.word(size - 2) == "is" { return ended(sentence, 0) }
+  if sentence.word(0) == "qed" { return (:tombstone, size) }
 
-  if sentence.has(i => sentence.word(i) == "qed") { return :tombstone }
-  is_refuted = sentence.has(i => {
+  refutation = sentence.seek(0, i => {
     sentence.word(i) is "contradicts" | "contradicting" | "absurd"
-      or sentence.says(i, "which is impossible")
+      or sentence.says(i - 2, "which is impossible")
       or (sentence.word(i) == "contradiction" and not is_aim(sentence, i))
   })
 
-  if is_refuted { :contradiction } else { none }
+  if refutation < size { (:contradiction, refutation + 1) } else { none }
 }
 
-// Where a closing sentence takes effect. In "this is absurd, so x > 0", x > 0 is already outside.
-pub fn closing_offset(sentence: Sentence) -> Int {
-  cue = sentence.seek(0, i => {
-    ending_verbs.has(sentence.word(i))
-      or sentence.word(i) == "absurd"
-      or (sentence.word(i).starts_with("contradict") and not is_aim(sentence, i))
+// Reads the "and completes the proof" that may follow "this ends the case".
+fn proof_ended_too(sentence: Sentence, from: Int) -> (Closing, Int)? {
+  if not sentence.says(from, "and") and not sentence.says(from, ", and") { return none }
+  object = sentence.seek(from, i => {
+    sentence.text(i) is not "," | "and" | "so" | "hence" | "thus" | "therefore"
+      and not ending_verbs.has(sentence.word(i))
   })
 
-  sequel = sentence.seek(
-    cue,
-    i => sentence.text(i) is ";" | "so" | "hence" | "thus" or sentence.says(i, ", and"),
-  )
-  has_tombstone = sentence.has(i => sentence.word(i) == "qed")
-  if sequel < sentence.size() and not has_tombstone {
-    sentence.tokens[sequel].at.start
-  } else {
-    sentence.span.end
-  }
+  (found, after) = try ended(sentence, object)
+  is_subject = grammar.is_verb(sentence, after) or grammar.is_plural(sentence.word(after))
+  if found is :argument | :inner_claim and not is_subject { (found, after) } else { none }
 }
 
-// What "this ends …" ends. "The proof of Case 1" is a case, and not the proof.
-fn ended(sentence: Sentence, from: Int) -> Closing? {
+// What "this ends …" ends, and the position after that. "The proof of Case 1" is a case, and not
+// the proof.
+fn ended(sentence: Sentence, from: Int) -> (Closing, Int)? {
+  to = sentence.seek(from, at => not ending_objects.has(sentence.word(at)))
+  after = if sentence.kind(to) == :label { to + 1 } else { to }
   var found: Closing? = none
-  for i in from..sentence.seek(from, at => not ending_objects.has(sentence.word(at))) {
+  for i in from..to {
     match sentence.word(i) {
-      "case" | "cases" | "subcase" | "step" | "induction" | "direction" =>
-        return :case(if sentence.kind(i + 1) == :label { sentence.text(i + 1) } else { "" })
+      "induction" => return (:case(Named { series: :induction }), after)
+      "base" | "inductive" if sentence.word(i + 1) is "case" | "step" =>
+        return (:case(Named { series: :induction }), after)
+      "direction" => return (:case(Named { series: :direction }), after)
+      "case" | "cases" | "subcase" | "step" => {
+        label = if sentence.kind(i + 1) == :label { sentence.text(i + 1) } else { "" }
+        return (:case(Named { label }), after)
+      }
       "supposition" | "assumption" => found = :supposition
       "claim" => found = :inner_claim
       "proof" | "lemma" | "theorem" | "proposition" | "corollary" => found = :argument
@@ -168,16 +188,17 @@ fn ended(sentence: Sentence, from: Int) -> Closing? {
     }
   }
 
-  found
+  (try found, after)
 }
 
 // "In either case, …" is already outside the last case.
 pub fn sums_up_cases(sentence: Sentence) -> Bool {
   sentence.has(i => {
+    noun = if sentence.word(i + 2) is "three" | "four" | "five" | "these" { i + 3 } else { i + 2 }
     i <= 2
       and sentence.word(i) == "in"
       and sentence.word(i + 1) is "either" | "both" | "each" | "every" | "all"
-      and sentence.word(i + 2) is "case" | "cases"
+      and sentence.word(noun) is "case" | "cases"
   })
 }
 

@@ -30,7 +30,7 @@ pub fn read_sentences(text: Str) -> List<Sentence> {
   found
 }
 
-// Adds the stops that a writer may leave out around a heading.
+// Adds the stops that a writer may leave out around a heading or an ending.
 fn with_implied_stops(text: Str, all: [Token]) -> List<Token> {
   var found = List<Token>(), start = 0
   for token in all {
@@ -47,9 +47,10 @@ fn with_implied_stops(text: Str, all: [Token]) -> List<Token> {
 }
 
 // Whether `next` begins a sentence, as the last word of "Proof: Suppose", "Case 2 Then" or
-// "Inductive step: Case" does.
+// "Inductive step: Case" does. A ∎ is a sentence by itself.
 fn starts_afresh(text: Str, before: [Token], next: Token) -> Bool {
   last = before.last() else return false
+  if last.text == "qed" or next.text == "qed" { return true }
   if before.size == 2 and before[0].text == "proof" and last.text == ":" { return true }
   if next.kind != :word or text[next.at.start] is not 'A'..='Z' { return false }
   if next.text is "case" | "subcase" and last.text is ":" | ";" { return true }

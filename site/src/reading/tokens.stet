@@ -126,6 +126,7 @@ fn Scanner.scan(edit self, char: Char, rest: Str) {
     'a'..='z' | 'A'..='Z' | 'À'..='Ö' | 'Ø'..='ö' | 'ø'..='ž' => @scan_letters(rest)
     '0'..='9' => @add(:number, leading_digits(rest), leading_digits(rest).size)
     '.' | '?' => @scan_period(rest)
+    '!' if @is_after_words() and not rest.starts_with("!=") => @add(:stop, ".", 1)
     '\\' => if not @scan_name(rest) { @scan_command(rest) }
     else => if not @scan_name(rest) and not @scan_label(rest) { @scan_sign(char, rest) }
   }
@@ -155,6 +156,14 @@ fn Scanner.starts_sentence(self, line: Str) -> Bool {
     and last.kind == :word
     and reference_leads.has(last.text)
   sentence_openers.has(word) and not is_reference
+}
+
+// This tells the ! of "absurd!" or "Case 1!" from a factorial.
+fn Scanner.is_after_words(self) -> Bool {
+  match @tokens[..] {
+    [.., word, last] if last.kind == :number => numbered_words.has(word.text)
+    else => @tokens.last()?.kind == some(:word)
+  }
 }
 
 fn Scanner.scan_period(edit self, rest: Str) {
