@@ -190,3 +190,8 @@ test "summing up the cases can refute the supposition around them" {
   expect messages("{cases} In {each("both", "all three")} cases we have a contradiction. Double k.")
     == ["k was introduced in the supposition, which ended on line 1."]
 }
+
+test "a later “may” doesn't make a supposition harmless" {
+  expect messages("Fix x. Suppose x > 0, so we may choose k < x. This is absurd. Double k.")
+    == ["k was introduced in the supposition, which ended on line 1."]
+}
