@@ -195,3 +195,12 @@ test "a later “may” doesn't make a supposition harmless" {
   expect messages("Fix x. Suppose x > 0, so we may choose k < x. This is absurd. Double k.")
     == ["k was introduced in the supposition, which ended on line 1."]
 }
+
+test "only the words before “assume” or “suppose” can permit it" {
+  (lead, is_harmless) =
+    each(("Now", false), ("We", false), ("We may", true), ("We may also", true), ("We can", true))
+  sequel = each("", ", so we may go on", ", which may be large", ", and k can be halved")
+  text = "Suppose 1 > 0. Choose k. {lead} {each("assume", "suppose")} k > 0{sequel}. Choose j."
+  found = analyze("{text} This is absurd. Use k + j.")
+  expect found.uses.last_items(2).map(use => use.meaning is none) == [is_harmless, true]
+}
