@@ -165,7 +165,8 @@ The brief leaves these open.
   base case, the inductive step, a direction or the proof ends that, and all that's inside it. Other
   wordings, such as "this ends the even case" or "Case 2 when …", end and begin nothing.
 - A supposition lasts to the end of its case or proof, unless a contradiction, "conversely" or
-  "this ends the supposition" ends it sooner.
+  "this ends the supposition" ends it sooner. "We may assume", "we can assume" and "without loss of
+  generality" begin none of their own.
 - An assumption counts as used where it's cited: by its label, by its own words after a word such as
   "since", as "the assumption of Case 1", or as the induction hypothesis. A silent use isn't seen.
 - A value depends on what its introducing phrase mentions, even if that cancels, as in C = n − n. A

@@ -91,8 +91,15 @@ fn supposition(sentence: Sentence) -> Opening? {
       or (is_supposing(sentence, i) and sentence.word(i + 1) is "not" | "otherwise")
   })
 
-  is_harmless = sentence.has(i => sentence.word(i) is "wlog" | "generality" | "may")
+  is_harmless = sentence.has(i => sentence.word(i) is "wlog" | "generality" or permits(sentence, i))
   if is_contrary { :contrary_supposition } else if is_harmless { none } else { :supposition }
+}
+
+// Whether `i` is at the "may" of "we may as well assume" or of "assume, as we may, that".
+fn permits(sentence: Sentence, i: Int) -> Bool {
+  if sentence.word(i) is not "may" | "can" { return false }
+  verb = sentence.seek(i, at => is_supposing(sentence, at) or sentence.kind(at) is not :word | :punctuation)
+  is_supposing(sentence, verb) or (sentence.says(i - 2, "as we") and sentence.kind(i + 1) != :word)
 }
 
 pub fn is_supposing(sentence: Sentence, i: Int) -> Bool {
