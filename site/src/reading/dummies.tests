@@ -52,3 +52,13 @@ test "a dummy inside a definition isn't an ingredient, but one around it is" {
 test "two phrases can't both introduce one letter" {
   expect analyze(each("dx ↦ ∑_ x", "Choose n with n > 0 for all n.")).scopes.bindings.size == 1
 }
+
+test "a mere use doesn't bring back a symbol whose case has ended" {
+  sentence = each(
+    "For all n, we have n > 0 and k > 0",
+    "For all n, k > n",
+    "Write m = 2k + 1",
+    "There are k edges",
+  )
+  expect strays("Case 1. Choose k. This ends the case. {sentence}.") == "k"
+}
