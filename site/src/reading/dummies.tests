@@ -62,3 +62,53 @@ test "a mere use doesn't bring back a symbol whose case has ended" {
   )
   expect strays("Case 1. Choose k. This ends the case. {sentence}.") == "k"
 }
+
+// Each of these makes a dummy of n, and some of j.
+const ranges: List<Text> = [
+  "For all n,",
+  "For every integer n > 0,",
+  "For all j, n,",
+  "For all j, n > 0,",
+  "For all j, n ∈ ℕ:",
+  "For all j > 0 and n > 0,",
+  "For each n we have",
+  "For all j and n, we have",
+  "∀n,",
+  "∀j, n > 0",
+]
+
+const statements: List<Text> = [
+  "k > n", "k ∈ ℕ", "k ≠ n and n > 0", "k ∈ ℕ and n > 0", "n > 0 and k > 0", "2n is even and k > 0",
+  "k ≥ n, so stop", "k < log n < n",
+]
+
+const counts: List<Text> = [
+  "There are k edges", "There exist k such paths", "Choose k distinct roots", "Take k copies of it",
+  "Pick k lines meeting k", "Write m = k + 1",
+]
+
+test "a statement or a count only uses its symbol, whether or not that's in force" {
+  pairs = ranges.flat_map(range => statements.map(statement => "{range} {statement}"))
+  for sentence in counts + pairs {
+    uses = List.filled(sentence.count(" k"), "k").join(" ")
+    expect (sentence, strays("{sentence}.")) == (sentence, uses)
+    expect strays("Case 1. Choose k. Case 2. {sentence}.") == uses
+    expect analyze("Fix k. {sentence}.").uses
+      .all(use => (use.mention.name == "k") == (use.meaning == 0))
+  }
+}
+
+test "a range still lists all its symbols, and a count those that it counts" {
+  sentence = each(
+    "For all x, y > 0 set z = x + y",
+    "For all x, y > 0, if x > y then stop",
+    `For all $x, y \in \mathbb{R}$ \[ (x + y = y + x) \]`,
+    "For all x, y > 0 the sum x + y is positive",
+    "This holds for all x, y > 0",
+    "For all x, y, and z, we have x > y + z",
+    "For all f: ℝ → ℝ and x ∈ ℝ, we have f(x) > 0",
+    "For all x = 1, 2 and y > 0, we have x + y > 0",
+    "Fix k. Choose k edges x, y. So x ≠ y",
+  )
+  expect strays("{sentence}.") == ""
+}
