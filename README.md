@@ -158,8 +158,12 @@ The brief leaves these open.
 - Such a range may go on to another chain after "and". After a comma, it only does so under a sum,
   before "we" or "there", or where the quantifier follows its statement. It doesn't go on to x ∈ A.
 - A symbol whose case has ended still warns where the words may not make a dummy: in "for k > n",
-  after "whenever", and after an "each" or "every" that has no "for". But the list of "for all n" can
-  run too far: in "for all n, we have n > 0 and k > 0", a k that isn't in force is a dummy too.
+  after "whenever", and after an "each" or "every" that has no "for". The list of "for all n" stops
+  where its statement begins, so k is only a use in "for all n, k > n". But if words follow that
+  formula, as in "for all n, k > n holds", k is taken for a dummy.
+- The k of "there are k edges" or "choose k edges" is only a use. "Write n = 2k" introduces k only if
+  n is in force. "Where k is odd" and "consider k" introduce a k if none is in force, even if an
+  earlier one has ended.
 - A case also ends at the next case of its series, or at "in both cases". "This ends the case" ends
   the innermost case that has a heading, or else the latest "suppose". An ending that names Case 1, the
   base case, the inductive step, a direction or the proof ends that, and all that's inside it. Other

@@ -2,7 +2,9 @@
 import ../rules/span { Span }
 import ./chains
 import ./clauses { clause_around, formula_end, formula_start }
+import ./cues
 import ./drafts { Condition, Draft }
+import ./grammar
 import ./independence
 import ./lists
 import ./notation { word_set }
@@ -48,6 +50,7 @@ fn read_quantifier(sentence: Sentence, i: Int) -> List<Draft> {
   var found = List<Draft>()
   for number, item in items {
     if number > 0 and not continues_list(sentence, items[number - 1], item) { break }
+    if number > 0 and is_statement(sentence, start, item) { break }
     condition: Condition = if number > 0 {
       :unless_in_force
     } else if is_explicit {
@@ -67,11 +70,47 @@ fn read_quantifier(sentence: Sentence, i: Int) -> List<Draft> {
   found
 }
 
-// "For all x, y" and "for all x > 0 and y > 0" go on, but "for all x > 0, y > 0" doesn't.
+// "For all x, y" and "for all x > 0 and y > 0" go on, but "for all x > 0, y > 0" and "for all x, we
+// have x > 0 and y > 0" don't.
 fn continues_list(sentence: Sentence, before: lists.Item, item: lists.Item) -> Bool {
-  item.head.to == item.head.from + 1
+  is_map_or_list = sentence.text(before.head.to) is ":" | "="
+  has_statement = sentence.outside_brackets(Run { ..before.own, from: before.head.to }).any(i => {
+    sentence.word(i) is "we" | "there"
+      or (sentence.kind(i) == :punctuation and not is_map_or_list)
+      or (starts_second_formula(sentence, i)
+        and sentence.seek(i, at => sentence.kind(at) == :relation or grammar.is_verb(sentence, at))
+          < before.own.to)
+  })
+
+  not has_statement
+    and item.head.to == item.head.from + 1
     and sentence.text(item.head.to) != "="
     and (before.own.to == before.head.to or sentence.word(item.own.from) == "and")
+}
+
+// The "k > n" of "for all n, k > n" has to be the statement, since no other follows.
+fn is_statement(sentence: Sentence, start: Int, item: lists.Item) -> Bool {
+  sign = item.head.to
+  if sentence.text(item.own.from) != "," or sentence.kind(sign) != :relation { return false }
+
+  end = clause_around(sentence, start).to
+  is_followed = sentence.outside_brackets(Run { from: sign, to: end }).any(i => {
+    (sentence.kind(i) is :punctuation | :word and sentence.word(i) != "and")
+      or starts_second_formula(sentence, i)
+  })
+
+  next = clauses.after_separator(sentence, end)
+  is_in_front(sentence, start, item.head.from)
+    and not (is_followed or clauses.is_command(sentence, next) or cues.is_supposing(sentence, next))
+}
+
+// Whether only a space parts two formulas here, as in ∀x > 0 x² > 0. "Log x" is just one.
+fn starts_second_formula(sentence: Sentence, i: Int) -> Bool {
+  is_ended = sentence.kind(i - 1) is :name | :number | :closer
+    or (sentence.kind(i - 1) == :standard and sentence.text(i - 1).char_count() == 1)
+  is_ended
+    and sentence.kind(i) is :name | :number | :opener | :standard
+    and not sentence.is_glued(i)
 }
 
 // Few words may follow a bare "for", since "for example 0 < k < 1" has no dummy.

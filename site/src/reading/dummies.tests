@@ -108,6 +108,7 @@ test "a range still lists all its symbols, and a count those that it counts" {
     "For all x, y, and z, we have x > y + z",
     "For all f: ℝ → ℝ and x ∈ ℝ, we have f(x) > 0",
     "For all x = 1, 2 and y > 0, we have x + y > 0",
+    `For all $x > 2 \sqrt 3$ and $y > 0$, we have $x + y > 0$`,
     "Fix k. Choose k edges x, y. So x ≠ y",
   )
   expect strays("{sentence}.") == ""

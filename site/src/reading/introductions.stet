@@ -67,15 +67,17 @@ fn read_command(sentence: Sentence, i: Int, is_new: fn(Int) -> Bool) -> List<Dra
 
   listing.items.map(
     item => draft(sentence, phrase, item, role_of(sentence, phrase, item), condition)
-  ) + read_components(sentence, phrase)
+  ) + read_components(sentence, phrase, is_new)
 }
 
-// The k of "write n = 2k + 1", and the V and E of "let G = (V, E) be a graph".
-fn read_components(sentence: Sentence, phrase: Phrase) -> List<Draft> {
+// The k of "write n = 2k + 1", and the V and E of "let G = (V, E) be a graph". If n is new,
+// "write" only defines it.
+fn read_components(sentence: Sentence, phrase: Phrase, is_new: fn(Int) -> Bool) -> List<Draft> {
   [item] = phrase.listing.items[..] else return []
   formula = Run { from: item.head.to, to: clauses.formula_end(sentence, item.head.to) }
   is_explained = phrase.listing.condition.from < phrase.listing.condition.to
-  is_written = sentence.word(phrase.run.from) == "write" and not is_explained
+  is_written =
+    sentence.word(phrase.run.from) == "write" and not is_explained and not is_new(item.head.from)
   is_tuple = sentence.says(formula.from, "= (") and sentence.word(formula.to) == "be"
   if not is_written and not is_tuple { return [] }
 

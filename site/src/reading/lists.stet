@@ -154,6 +154,10 @@ pub fn find_symbol(sentence: Sentence, from: Int, to: Int) -> Int? {
     next = sentence.word(i + 1)
     match sentence.kind(i) {
       :name => if not next.starts_with("-") and not plurals.has(next) {
+        if counted_noun(sentence, i) is some(noun) {
+          return if sentence.kind(noun + 1) == :name { noun + 1 } else { none }
+        }
+
         return if is_operand(sentence, i) { none } else { i }
       }
       :word => if barriers.has(sentence.word(i)) { return none }
@@ -164,6 +168,19 @@ pub fn find_symbol(sentence: Sentence, from: Int, to: Int) -> Int? {
   }
 
   none
+}
+
+// The "edges" of "there are k such edges" or "choose k edges", if k is at `i`.
+fn counted_noun(sentence: Sentence, i: Int) -> Int? {
+  if sentence.word(i - 1) is not "are" | "exist" | "choose" | "pick" | "take" | "select" | "fix" {
+    return none
+  }
+
+  noun = sentence.seek(
+    i + 1,
+    at => sentence.word(at) != "such" and not adjectives.has(sentence.word(at)),
+  )
+  if grammar.is_plural(sentence.word(noun)) { noun } else { none }
 }
 
 // "Take n + 1 of them" and "let n → ∞" don't introduce n.

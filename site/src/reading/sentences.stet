@@ -160,6 +160,17 @@ pub fn Sentence.after(self, i: Int) -> Int {
   max(i + 1, @size())
 }
 
+// The positions in a run that no bracket of that run encloses.
+pub fn Sentence.outside_brackets(self, run: Run) -> List<Int> {
+  var found = List<Int>(), i = run.from
+  while i < run.to {
+    found.push(i)
+    i = @after(i)
+  }
+
+  found
+}
+
 pub fn Sentence.span_of(self, run: Run) -> Span {
   Span { start: @tokens[run.from].at.start, end: @tokens[min(run.to, @size()) - 1].at.end }
 }
