@@ -107,3 +107,11 @@ test "independence may be from a quantified symbol" {
   expect messages("For each n, set C = 2n. So C is independent of n.")
     .has("C is called independent of n, but it was built from n: C ← n.")
 }
+
+test "a value is built from the condition after its equation" {
+  expect messages("Fix ε, n. Choose δ = δ(ε) > 0 such that δ < 1/n. Then δ is independent of n.")
+    == ["δ is called independent of n, but it was built from n: δ ← n."]
+  way = each("Let C = the largest prime which divides n", "Choose C so big that C > n")
+  expect messages("Fix n. {way}. Then C is independent of n.")
+    == ["C is called independent of n, but it was built from n: C ← n."]
+}
