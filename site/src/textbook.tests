@@ -115,3 +115,30 @@ test "a value is built from the condition after its equation" {
   expect messages("Fix n. {way}. Then C is independent of n.")
     == ["C is called independent of n, but it was built from n: C ← n."]
 }
+
+test "a value is built from just its description and its condition, however they're paired" {
+  value = each(
+    "Choose C > m",
+    "Choose C = C(m)",
+    "Pick a constant C = C(m, 2) > 0",
+    "Let C = C(m) be a constant",
+    "There is a C = C(m) > 0",
+    "Let C = m times the least number",
+    "Take C = 2m or a larger number",
+  )
+  for condition in [
+    "such that C > n", "s.t. C > n", "satisfying C > n", "with C > n", "so that C > n",
+    "so large that C > n", "so big that C > n", "for which C > n", "in a range which avoids n",
+  ] {
+    text = "Fix m, n, k. {value} {condition}; so k > 0."
+    expect (condition, analyze(text).origins_of(3)) == (condition, [0, 1])
+    expect messages(text) == []
+  }
+}
+
+test "a remark adds nothing, and a product is still an assignment" {
+  remark = each(", so that C < n", " so that C < n", " which is below n", " (which is below n)")
+  expect analyze("Fix m, n. Set C = 2m{remark}.").origins_of(2) == [0]
+  expect analyze("Fix m, x. Set x = {each("x(1 - m)", "x(m) + 1", "x(x)m")}.").origins_of(2)
+    == [0, 1]
+}
