@@ -174,7 +174,9 @@ The brief leaves these open.
 - An assumption counts as used where it's cited: by its label, by its own words after a word such as
   "since", as "the assumption of Case 1", or as the induction hypothesis. A silent use isn't seen.
 - A value depends on what its introducing phrase mentions, even if that cancels, as in C = n − n. A
-  later "suppose C > n" adds nothing.
+  later "suppose C > n" adds nothing. The phrase ends at a semicolon or at the next word such as
+  "choose" or "given", and leaves out a remark such as ", which is below n" after an equation.
+  "δ = δ(ε)" is no equation, and promises nothing.
 - Each symbol that's listed after "independent of", "does not depend on" or "depends on neither" is
   checked. The list may repeat its "on" or "of", and "upon" is the same as "on".
 - In such a list, or that of "depends only on", a second or later symbol begins a new clause if a

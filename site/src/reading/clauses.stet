@@ -60,11 +60,18 @@ fn starts_clause(sentence: Sentence, i: Int) -> Bool {
   match sentence.text(i) {
     ";" => true
     "then" => not is_inside_condition(sentence, i)
-    "so" => sentence.word(i + 1) is not "that" | "large" | "small" | "close"
+    "so" => sentence.word(i + 1) is not "that" | "large" | "small" | "close" and not is_degree(sentence, i)
     "and" => new_thoughts.has(sentence.word(i + 1)) or joins_choices(sentence, i)
     else =>
       connectives.has(sentence.word(i)) or is_command(sentence, i) or cues.is_supposing(sentence, i)
   }
+}
+
+const degrees = word_set("big great tiny fine high low long short near far thin")
+
+// This is the "so" of "choose C so big that C > n".
+fn is_degree(sentence: Sentence, i: Int) -> Bool {
+  degrees.has(sentence.word(i + 1)) and sentence.word(i + 2) == "that"
 }
 
 // This is the "then" of "choose δ such that if x < δ then f(x) < ε".

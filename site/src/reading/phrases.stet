@@ -10,7 +10,19 @@ import ./notation
 // A phrase that introduces a list. `context` is any more of the sentence that constrains a choice.
 pub data Phrase { run: Run, listing: lists.Listing, context: Run }
 
-fn is_equation(sentence: Sentence, item: Item) -> Bool { sentence.text(item.head.to) == "=" }
+fn is_equation(sentence: Sentence, item: Item) -> Bool {
+  sentence.text(item.head.to) == "=" and not only_lists_dependence(sentence, item)
+}
+
+// "δ = δ(ε, n)" says what δ depends on, and doesn't give its value.
+fn only_lists_dependence(sentence: Sentence, item: Item) -> Bool {
+  again = lists.head_at(sentence, item.head.to + 1)
+  item.head.to == item.head.from + 1
+    and sentence.text(again.from) == sentence.text(item.head.from)
+    and sentence.text(again.from + 1) == "("
+    and sentence.tokens[again.from..again.to].all(token => token.kind != :operator)
+    and sentence.kind(again.to) is :relation | :word | :punctuation | :stop
+}
 
 pub fn role_of(sentence: Sentence, phrase: Phrase, item: Item) -> Role {
   words = sentence.tokens[item.own.from..item.described_by.to].map(token => token.text)
@@ -111,7 +123,7 @@ fn ingredients(sentence: Sentence, phrase: Phrase, item: Item, role: Role) -> Li
     link = phrase.listing.condition.from
     gives_start = sentence.word(link) == "where"
       and notation.is_term_of(sentence.text(link + 1), sentence.text(item.head.from))
-    cases = if gives_start or sentence.word(link) is "for" | "with" {
+    cases = if gives_start or constrains(sentence, link) {
       sentence.names_in(phrase.listing.condition)
     } else {
       []
@@ -137,8 +149,16 @@ fn ingredients(sentence: Sentence, phrase: Phrase, item: Item, role: Role) -> Li
     + constraints
 }
 
-// In "set C = 2M, which bounds f(n)", what follows the comma is no part of the definition.
+// Whether the condition at `link` helps to settle an equation's value. That of "set C = 2 so that
+// C < n" only follows from it, but that of "C = the least number so that C > n" doesn't.
+fn constrains(sentence: Sentence, link: Int) -> Bool {
+  sentence.word(link) is "for" | "with" | "such" | "st" | "satisfying"
+    or (sentence.word(link) == "so" and sentence.kind(link - 1) == :word)
+}
+
+// In "set C = 2M, which bounds f(n)", what follows the formula is no part of the definition. But
+// the "which" of "the largest prime which divides n" is.
 fn starts_remark(sentence: Sentence, i: Int) -> Bool {
-  sentence.word(i) == "which"
+  (sentence.word(i) == "which" and sentence.kind(i - 1) != :word)
     or (sentence.text(i) == "," and sentence.word(i + 1) is "a" | "an" | "as")
 }
