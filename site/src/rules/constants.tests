@@ -330,3 +330,13 @@ test "just the symbols after “not on” are ruled out, unless the first list h
       it => "C {it}"
     )
 }
+
+test "a promise is checked for the value that it describes, and not for the nearest symbol" {
+  phrase = each(
+    "There is a constant C > n independent of n",
+    "Then 1 < C, where C = 2n, which is independent of n",
+    "Set C = n and D = 1. So 1 < C + D with C, D independent of n",
+    "Set C = n and D = 1. Then C is larger than D and is independent of n",
+  )
+  expect warned("Fix n. {phrase}.") == ["C ← n."]
+}
