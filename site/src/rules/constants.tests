@@ -340,3 +340,32 @@ test "a promise is checked for the value that it describes, and not for the near
   )
   expect warned("Fix n. {phrase}.") == ["C ← n."]
 }
+
+const asides: List<Text> = ["", ",", ", which is"]
+
+// Ways to speak of C, which is built from B, up to where a promise can follow. Each says whether
+// it speaks of D too, and has the words that may lead on to the promise.
+const introductions: List<(Text, Bool, List<Text>)> = [
+  ("Choose C > B", false, asides),
+  ("There is a constant C > B", false, asides),
+  ("There exists 0 < C < 1/B", false, asides),
+  ("For every ε there is a C ≥ B + ε", false, asides),
+  ("It holds for some C > 2B", false, asides),
+  ("Use C, where C = 2B", false, asides),
+  ("There are constants C, D > B", true, ["", ",", ", which are"]),
+  ("Set C = B and D = B. It holds with C and D", true, ["", ", which are"]),
+  ("Set C = B and D = B. Use the constants C and D", true, [",", ", which are"]),
+  ("Set C = B and D = B. For the constants D, C", false, [" is"]),
+  ("Set C = B. Then C is at least B", false, [" and", " and is", ", but is"]),
+  ("Set C = B. Since B is small, C exceeds B and is below 2B", false, [" and is"]),
+]
+
+test "just the values that a promise describes are checked, however they come in" {
+  for (lead, has_both, links) in introductions {
+    for link in links {
+      text = "Fix n. Set B = n. {lead}{link} independent of n."
+      blamed = chains(text).map(chain => "{chain[..1]}").join(" ")
+      expect (text, blamed) == (text, if has_both { "C D" } else { "C" })
+    }
+  }
+}
