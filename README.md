@@ -177,6 +177,10 @@ The brief leaves these open.
   later "suppose C > n" adds nothing. The phrase ends at a semicolon or at the next word such as
   "choose" or "given", and leaves out a remark such as ", which is below n" after an equation.
   "δ = δ(ε)" is no equation, and promises nothing.
+- A promise is about the value that its phrase introduces, as in "there is a C > M independent of n",
+  or else about the formula or list before it. After "and" or "but", it keeps its statement's subject.
+  "It" and "this constant" are the latest value in force that was chosen or defined, which may not be
+  the one that was meant. So is a subject that ends in a reference, such as "the C in (3)".
 - Each symbol that's listed after "independent of", "does not depend on" or "depends on neither" is
   checked. The list may repeat its "on" or "of", and "upon" is the same as "on".
 - In such a list, or that of "depends only on", a second or later symbol begins a new clause if a

@@ -254,7 +254,25 @@ fn subjects_before(
     return subjects_before(sentence, verb, scopes, clause_subjects)
   }
 
-  formulas_before(sentence, end, has_verb and not is_aside)
+  // And so it is in "C is above D and is independent of n".
+  if goes_on and statement_verb(sentence, Run { ..clause, to: end }) is some(verb) {
+    return subjects_before(sentence, verb + 1, scopes, clause_subjects)
+  }
+
+  // "There is a C > M independent of n" is about the value that its formula introduces.
+  built = sentence.names_in(Run { from: start, to: end }).filter(at => {
+    scopes.bindings.any(it => it.at == sentence.tokens[at].at and not it.ingredients.is_empty())
+  })
+
+  last = if built.is_empty() { side_before(sentence, end, has_verb and not is_aside) } else { built }
+  listed_before(sentence, start, Run { from: end, to: i + 1 }) + last
+}
+
+// The verb whose statement lasts to the end of `run`.
+fn statement_verb(sentence: Sentence, run: Run) -> Int? {
+  verb = try sentence.outside_brackets(run).last_where(at => grammar.is_verb(sentence, at))
+  has_subject = sentence.word(verb - 1) is not "there" | "we"
+  if has_subject and end_of_statement(sentence, verb) >= run.to { verb } else { none }
 }
 
 // What `verb` says goes on as far as a comma, or the verb of another symbol.
@@ -265,25 +283,32 @@ fn end_of_statement(sentence: Sentence, verb: Int) -> Int {
   })
 }
 
-// The symbols of "C", "2C + D" or "C and D". Of "f(n) ≤ 2C, which is …", it's just the last side.
-fn formulas_before(sentence: Sentence, end: Int, prefers_first_side: Bool) -> List<Int> {
-  start = formula_start(sentence, end)
+// The symbols of "C" or "2C + D". Of "f(n) ≤ 2C, which is …", it's just the last side.
+fn side_before(sentence: Sentence, end: Int, prefers_first_side: Bool) -> List<Int> {
   var sides: List<List<Int>> = [[]]
-  for i in start..end {
+  for i in formula_start(sentence, end)..end {
     if sentence.kind(i) == :relation { sides.push([]) }
     if sentence.kind(i) == :name { sides[sides.size - 1].push(i) }
   }
 
   sides.retain(side => not side.is_empty())
-  var found = (if prefers_first_side { sides.first() } else { sides.last() }) else []
-  var first = start
-  while sentence.word(end) is "are" | "do" | "don" | "depend"
-      and sentence.text(first - 1) is "and" | ","
+  (if prefers_first_side { sides.first() } else { sides.last() }) else []
+}
+
+// The symbols that are listed with the formula at `start`, as C is in "C and D are" or "constants
+// C and D". `words` are those from that formula to the promise.
+fn listed_before(sentence: Sentence, start: Int, words: Run) -> List<Int> {
+  var found = List<Int>(), first = start
+  while sentence.text(first - 1) is "and" | ","
       and sentence.kind(first - 2) == :name
       and formula_start(sentence, first - 1) == first - 2 {
     first -= 2
     found.insert(0, first)
   }
 
-  found
+  if sentence.word(words.from) is "are" | "do" | "don" | "depend" { return found }
+  lead = sentence.word(first - 1)
+  is_announced = lead is "with" | "are" | "exist" | "some" or grammar.is_plural(lead)
+  is_singular = sentence.seek(words.from, i => grammar.is_singular_verb(sentence, i)) < words.to
+  if is_announced and not is_singular { found } else { [] }
 }
