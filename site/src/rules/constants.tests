@@ -369,3 +369,8 @@ test "just the values that a promise describes are checked, however they come in
     }
   }
 }
+
+test "“only” promises the same after its list, and nothing if it's denied" {
+  expect warned("Fix m, n. Set C = n. Then C depends on m only.") == ["C ← n."]
+  expect warned("Fix m, n. Set C = m + n. Then C does not only depend on n.") == []
+}
