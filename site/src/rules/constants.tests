@@ -374,3 +374,34 @@ test "“only” promises the same after its list, and nothing if it's denied" {
   expect warned("Fix m, n. Set C = n. Then C depends on m only.") == ["C ← n."]
   expect warned("Fix m, n. Set C = m + n. Then C does not only depend on n.") == []
 }
+
+test "wherever “only” stands, it rules out the rest unless it's denied" {
+  wording = each(
+    "only depend# on @",
+    "depend# only on @",
+    "depend# solely upon @",
+    "depend# on only @",
+    "depend# on @ only",
+    "depend# upon @ alone",
+    "depend# on @ only, and is positive",
+  )
+  said = wording.replace("@", each("m", "k and m", "the choice of m"))
+  built = "Fix k, m, n. Set C = m + n. Then C"
+  expect chains("{built} {said.replace("#", "s")}.") == ["C n"]
+  for denial in ["does not", "doesn't", "cannot", "need not"] {
+    expect chains("{built} {denial} {said.replace("#", "")}.") == []
+  }
+}
+
+test "an “only” that's about something else promises nothing, and nor does a longer denial" {
+  ending = each(
+    "depends on m only through k",
+    "depends on m only if k > 0",
+    "cannot be independent of n",
+    "can't be independent of n",
+    "is not necessarily independent of n",
+    "is no longer independent of n",
+    "isn't an absolute constant",
+  )
+  expect chains("Fix k, m, n. Set C = m + n. Then C {ending}.") == []
+}
