@@ -71,37 +71,46 @@ pub fn disclaimed(sentence: Sentence) -> List<Int> {
 
 // The phrase that starts at `i`, and how many tokens it has.
 fn limit_at(sentence: Sentence, i: Int) -> (Limit, Int)? {
-  is_denied = sentence.word(i - 1) is "not" | "doesn" | "don" | "isn" | "cannot" | "never"
-    or sentence.word(i - 1) is "neither" | "nor"
-    or sentence.says(i - 2, "not be")
-    or sentence.says(i - 2, "not an")
   match sentence.word(i) {
-    "independent" | "independently" if sentence.word(i + 1) is "of" | "from" and not is_denied =>
-      (:independent_of, 2)
-    "independent" if sentence.says(i + 1, "both of") and not is_denied => (:independent_of, 3)
     "not" if denied_verb(sentence, i) is not none => (:independent_of, 2)
-    _ if is_depending(sentence, i) => {
-      if not is_on(sentence, i + 1) {
-        return match sentence.word(i + 1) {
-          _ if not is_on(sentence, i + 2) => none
-          "neither" => (:independent_of, 3)
-          "either" if is_denied => (:independent_of, 3)
-          "only" if not is_denied => (:only_on, 3)
-          else => none
-        }
-      }
-
-      if is_denied or sentence.word(i + 2) == "neither" {
-        (:independent_of, 2)
-      } else if sentence.word(i - 1) == "only" {
-        (:only_on, 2)
-      } else {
-        none
-      }
-    }
-    _ if is_absolute(sentence, i) and not is_denied => (:only_on, 2)
+    _ if is_depending(sentence, i) => dependence_limit(sentence, i)
+    _ if is_denied(sentence, i) => none
+    "independent" | "independently" if sentence.word(i + 1) is "of" | "from" => (:independent_of, 2)
+    "independent" if sentence.says(i + 1, "both of") => (:independent_of, 3)
+    _ if is_absolute(sentence, i) => (:only_on, 2)
     else => none
   }
+}
+
+// What the "depends" at `i` promises, and how many tokens come before its list.
+fn dependence_limit(sentence: Sentence, i: Int) -> (Limit, Int)? {
+  has_adverb = sentence.word(i + 1) is "neither" | "either" or is_only(sentence, i + 1)
+  size = if has_adverb { 3 } else { 2 }
+  if not is_on(sentence, i + size - 1) { return none }
+
+  // The "only" of "depends on m only through k" isn't about the list.
+  end = list_after(sentence, i, size).end
+  ends_with_only = (is_only(sentence, end) or sentence.word(end) == "alone")
+    and (sentence.kind(end + 1) != :word or sentence.word(end + 1) is "and" | "but" | "so" | "such")
+  if ends_with_only or [i - 1, i + 1, i + size].any(at => is_only(sentence, at)) {
+    verb = if is_only(sentence, i - 1) { i - 1 } else { i }
+    if is_denied(sentence, verb) { return none }
+    return (:only_on, if is_only(sentence, i + size) { size + 1 } else { size })
+  }
+
+  has_neither = [i + 1, i + 2].any(at => sentence.word(at) == "neither")
+  if has_neither or is_denied(sentence, i) { (:independent_of, size) } else { none }
+}
+
+fn is_only(sentence: Sentence, i: Int) -> Bool { sentence.word(i) is "only" | "solely" }
+
+// Whether words such as "not" or "cannot be an" come before `i`.
+fn is_denied(sentence: Sentence, i: Int) -> Bool {
+  var at = i - 1
+  while sentence.word(at) is "be" | "a" | "an" { at -= 1 }
+  sentence.word(at) is "not" | "doesn" | "don" | "isn" | "cannot" | "never" | "neither" | "nor"
+    or sentence.says(at - 1, "no longer")
+    or (sentence.says(at - 1, "not necessarily") and not is_depending(sentence, i))
 }
 
 // The "depends" of "depends on m but not on n", if `i` is at its "not".
@@ -118,7 +127,7 @@ fn dependence_before(sentence: Sentence, end: Int) -> Int? {
   for i in reverse 0..end {
     before = sentence.text(i - 1)
     if is_on(sentence, i) {
-      verb = if before is "only" | "both" { i - 2 } else { i - 1 }
+      verb = if before == "both" or is_only(sentence, i - 1) { i - 2 } else { i - 1 }
       if is_depending(sentence, verb) { return verb }
       if before is not "," | "and" | "or" | "nor" | "also" | "as" | "not" { return none }
     } else if sentence.text(i) is ";" | "we"

@@ -212,6 +212,8 @@ fn Scanner.scan_letters(edit self, rest: Str) {
   letters = leading_word(rest)
   if abbreviation(rest) is some(dotted) {
     @add(:word, dotted.replace(".", "").lower_ascii(), dotted.size)
+  } else if ["can't", "can’t"].first_where(it => rest.starts_with(it)) is some(short) {
+    @add(:word, "cannot", short.size)
   } else if functions.has(letters) {
     @add(:standard, letters, letters.size)
   } else if letters != leading_letters(letters) {
