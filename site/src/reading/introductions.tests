@@ -67,3 +67,7 @@ test "suppose introduces a symbol by saying what it is, but never revives one" {
   expect strays("Suppose n is even.") == "n"
   expect strays("Case 1. Choose k. Case 2. Suppose k is an integer.") == "k"
 }
+
+test "a second list is introduced whole" {
+  expect strays("Let x be real and m, n be integers. Then m > n + x.") == ""
+}
