@@ -71,3 +71,17 @@ test "suppose introduces a symbol by saying what it is, but never revives one" {
 test "a second list is introduced whole" {
   expect strays("Let x be real and m, n be integers. Then m > n + x.") == ""
 }
+
+type Groups = List<(u8, u8)> where 1 <= it.size <= 3
+
+test "each symbol of any run of lists is introduced" (groups: Groups) {
+  var said = List<Text>(), expected = List<Text>()
+  for i, (size, pick) in groups {
+    letters = [["x", "y", "z"], ["k", "m", "n"], ["p", "q", "r"]][i][..1 + size % 3]
+    description = ["real", "positive integers", "between 0 and 1"][pick % 3]
+    said.push("{letters.join(if pick < 128 { ", " } else { " and " })} be {description}")
+    expected += letters.map(letter => "arbitrary {letter}()")
+  }
+
+  expect symbols("Let {said.join(each(" and ", ", ", ", and "))}.") == expected.join(", ")
+}
