@@ -85,3 +85,10 @@ test "each symbol of any run of lists is introduced" (groups: Groups) {
 
   expect symbols("Let {said.join(each(" and ", ", ", ", and "))}.") == expected.join(", ")
 }
+
+test "a symbol that ends a description starts no second list" {
+  description = each("the gcd of 2 and b", "between 0 and b", "the gcd of 2b and b")
+  expect analyze("Fix b. Let d be {description}, and p be a prime.").scopes.bindings
+      .map(it => it.name)
+    == ["b", "d", "p"]
+}

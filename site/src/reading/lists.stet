@@ -202,11 +202,22 @@ fn next_symbol(sentence: Sentence, run: Run, heads: [Run], is_wordy: Bool) -> In
   follower = sentence.text(head_at(sentence, symbol).to)
   is_item = if is_wordy {
     follower is "be" | "a" | "an" | "the" | "=" | "∈" | "⊂" | "⊆" | ">" | "≥" | ":"
+      or starts_second_list(sentence, symbol)
   } else {
     follower is not "is" | "has" | "divides"
   }
 
   if is_item { symbol } else { none }
+}
+
+// This tells the m of "x be real and m, n be odd" from the b of "d be the gcd of a and b, and p
+// be".
+fn starts_second_list(sentence: Sentence, symbol: Int) -> Bool {
+  var before = symbol - 1
+  while sentence.text(before) is "," | "and" | "or" | "nor" { before -= 1 }
+  sentence.kind(before) is :word | :number
+    and sentence.word(before - 1) is not "of" | "between"
+    and sentence.word(plain_list(sentence, symbol).1) == "be"
 }
 
 pub fn head_at(sentence: Sentence, symbol: Int) -> Run {
