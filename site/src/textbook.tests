@@ -142,3 +142,32 @@ test "a remark adds nothing, and a product is still an assignment" {
   expect analyze("Fix m, x. Set x = {each("x(1 - m)", "x(m) + 1", "x(x)m")}.").origins_of(2)
     == [0, 1]
 }
+
+test "words that only look like a count, a formula or a statement get no warnings" {
+  sound: List<Text> = [
+    "Take n equals 5. Double n.",
+    `Fix $x_1, p_1$. So $\sqrt x_1 \equiv 1 \pmod p_1$.`,
+    "Fix n. Assume (H1) n > 0. Assume (H2) n < 5. Use (H1) + (H2). This contradicts (H1)!",
+    "Fix n. Suppose (A) −n < 0. Suppose (b) ±n ≠ 1.",
+    "For all x, y > 0, since x > 0, we have x + y > y.",
+  ]
+  expect sound.filter(text => not messages(text).is_empty()) == []
+}
+
+test "a slip is still found after “or”, a worded subject or a heading that supposes" {
+  (text, message) = each(
+    (
+      "Case 1: 4 = 2k for some k, or\nCase 2. Double k.",
+      "k was introduced in Case 1, which ended on line 1.",
+    ),
+    (
+      "Fix n. Set C = n and D = 1. The bound is C and is independent of n.",
+      "C is called independent of n, but it was built from n: C ← n.",
+    ),
+    (
+      "Case 1: Suppose not. Choose k. This is absurd. Double k.",
+      "k was introduced in the supposition, which ended on line 1.",
+    ),
+  )
+  expect messages(text) == [message]
+}
