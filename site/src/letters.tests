@@ -88,7 +88,7 @@ test "a bare argument is one letter, and a prime hides no letter" {
 }
 
 // LaTeX takes one letter at each of these places, so what follows isn't part of its name.
-const bare_places: List<Text> = [`u_@`, `u^@`, `u^ @`, `\frac @`, `\binom @`, `\frac1@`, `\sqrt @`]
+const bare_places: List<Text> = [`u_@`, `u^@`, `u^ @`, `\frac @`, `\binom @`, `\frac1@`]
 const sequels: List<Text> = ["", "2", "_1", `_{12}`, "'", "''", "'@", "(u)'@"]
 
 test "whatever follows a bare argument, it's the same symbol" (picks: Picks) {

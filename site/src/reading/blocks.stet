@@ -4,7 +4,8 @@ import ../rules/span { Span }
 import ./cues { Closing, Named, Opening }
 import ./sentences { Sentence }
 
-// Blocks are in the order that they begin. A stray ending is a sentence with nothing to end.
+// Blocks are in the order that they begin, outermost first. A stray ending is a sentence with
+// nothing to end.
 pub data Outline { blocks: List<Block> = [], stray_endings: List<Span> = [] }
 
 // A plain "Suppose" or "Claim" is tentative. It only makes a block if something later ends the
@@ -42,7 +43,7 @@ pub fn read_outline(all: [Sentence], end: Int) -> Outline {
   }
 
   reader.close_from(0, end)
-  reader.outline.blocks.sort_by(block => block.span.start)
+  reader.outline.blocks.sort_by(block => (block.span.start, block.kind == :supposition))
   take reader.outline
 }
 

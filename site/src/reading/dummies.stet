@@ -101,6 +101,7 @@ fn is_statement(sentence: Sentence, start: Int, item: lists.Item) -> Bool {
 
   next = clauses.after_separator(sentence, end)
   is_in_front(sentence, start, item.head.from)
+    and sentence.word(next) is not "since" | "because" | "then"
     and not (is_followed or clauses.is_command(sentence, next) or cues.is_supposing(sentence, next))
 }
 

@@ -277,10 +277,10 @@ fn subjects_before(
   listed_before(sentence, start, Run { from: end, to: i + 1 }) + last
 }
 
-// The verb whose statement lasts to the end of `run`.
+// The verb whose statement lasts to the end of `run`, unless its subject is in words.
 fn statement_verb(sentence: Sentence, run: Run) -> Int? {
   verb = try sentence.outside_brackets(run).last_where(at => grammar.is_verb(sentence, at))
-  has_subject = sentence.word(verb - 1) is not "there" | "we"
+  has_subject = sentence.word(verb - 1) is "" | "and" | "but" | "it"
   if has_subject and end_of_statement(sentence, verb) >= run.to { verb } else { none }
 }
 

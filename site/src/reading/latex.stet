@@ -247,10 +247,7 @@ fn after_measure(text: Str) -> Str? {
   after_command(rest)
 }
 
-// These only change how a symbol looks.
-pub const letter_fonts = word_set("mathbf mathfrak mathsf mathit boldsymbol bm underline")
-
-const one_argument = word_set("sqrt pmod")
+pub const one_argument = word_set("sqrt pmod mathbf mathfrak mathsf mathit boldsymbol bm underline")
 const two_arguments = word_set("frac dfrac tfrac binom dbinom tbinom")
 
 // Whether LaTeX takes just the next letter as an argument, as it does after x^ or \frac1.
@@ -259,7 +256,6 @@ pub fn awaits_argument(before: Str) -> Bool {
   (last, earlier) = (last_command(text), last_command(without_argument(text).trim_end_chars(spaces)))
   text.ends_with("_")
     or text.ends_with("^")
-    or letter_fonts.has(last)
     or one_argument.has(last)
     or two_arguments.has(last)
     or (if text.ends_with("]") { earlier == "sqrt" } else { two_arguments.has(earlier) })

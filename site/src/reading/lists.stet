@@ -180,7 +180,11 @@ fn counted_noun(sentence: Sentence, i: Int) -> Int? {
     i + 1,
     at => sentence.word(at) != "such" and not adjectives.has(sentence.word(at)),
   )
-  if grammar.is_plural(sentence.word(noun)) { noun } else { none }
+  if grammar.is_plural(sentence.word(noun)) and not grammar.is_verb(sentence, noun) {
+    noun
+  } else {
+    none
+  }
 }
 
 // "Take n + 1 of them" and "let n → ∞" don't introduce n.

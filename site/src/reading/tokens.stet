@@ -155,6 +155,7 @@ fn Scanner.starts_sentence(self, line: Str) -> Bool {
     and @tokens.last() is some(last)
     and last.kind == :word
     and reference_leads.has(last.text)
+    and not (last.text is "and" | "or" and word is "Case" | "Subcase")
   sentence_openers.has(word) and not is_reference
 }
 
@@ -176,6 +177,7 @@ fn Scanner.scan_period(edit self, rest: Str) {
 }
 
 // A formula is read as LaTeX reads it. So "mu" is a product, and \frac n2 and x_n' have a plain n.
+// But \sqrt x_1 is meant to be about x₁.
 fn Scanner.read_name(self, rest: Str) -> notation.Name? {
   name = try notation.read_name(rest)
   if not @is_math { return name }
@@ -184,7 +186,7 @@ fn Scanner.read_name(self, rest: Str) -> notation.Name? {
   is_cut = name.plain is none
     and rest.get(name.stem_size) is some('0'..='9' | '_' | '\'')
     and latex.awaits_argument(@text[..@at])
-    and not latex.letter_fonts.has(latex.last_command(@text[..@at].trim_end()))
+    and not latex.one_argument.has(latex.last_command(@text[..@at].trim_end()))
   if is_cut { notation.read_name(rest[..name.stem_size]) } else { name }
 }
 
@@ -349,9 +351,10 @@ fn Scanner.scan_label(edit self, rest: Str) -> Bool {
   is_item = inside is "†" | "a" | "b" | "c" | "d" | "i" | "ii" | "iii" | "iv"
   size = inside.size + 2
   if not (is_code or is_item) { return false }
-  if inside.bytes.find_in(notation.ascii_letters) is not none and continues_formula(rest[size..]) {
-    return false
-  }
+
+  // A hypothesis such as (H1) is never a formula.
+  has_letter = inside.bytes.find_in(notation.ascii_letters) is not none
+  if has_letter and not inside.starts_with("H") and continues_formula(rest[size..]) { return false }
 
   @add(:label, "({inside})", size)
   true
@@ -367,15 +370,18 @@ const label_links = word_set("- -- – ⇒ ⇔ → => <=>")
 
 fn Scanner.is_joined_to_label(self) -> Bool {
   label = @tokens.last_items(3).last_where(it => it.kind == :label) else return false
-  label_links.has(@text[label.at.end..@at].trim())
+  link = @text[label.at.end..@at].trim()
+  link == "+" or label_links.has(link)
 }
 
-// Whether a sign comes next, as in (2N)! or (2N) + 1. A star may be Markdown's.
+// Whether a sign comes next, as in (2N)! or (2N) + 1. A star may be Markdown's, and the sign
+// of (A) −n starts a formula of its own.
 fn continues_formula(after: Str) -> Bool {
   rest = after.trim_start()
   next = first_char(rest) else return false
   (prose.is_operator(next) or prose.is_relation(next))
     and next != '*'
+    and not (next is '−' | '±' and rest != after and rest.get(next.utf8_size()) != ' ')
     and not label_links.keys().any(link => rest.starts_with(link))
 }
 
