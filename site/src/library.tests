@@ -93,3 +93,21 @@ test "work that couldn't be saved isn't left without asking" {
   tab.click("Cancel")
   expect tab.value("Proof") == "Fix n."
 }
+
+test "saving goes on once there's room again, and keeps what another tab saved meanwhile" {
+  (first, second) = (open_with("# One"), open_tab("/"))
+  pick_from_menu(second, "New proof")
+  second.type("Proof", "# Two")
+  first.set_storage_full(true)
+  first.type("Proof", "# Un")
+  first.set_storage_full(false)
+  other = each("Two", "Dos")
+  if other != "Two" { second.type("Proof", "# {other}") }
+  expect first.value("Proof") == "# Un"
+
+  first.type("Proof", "# Uno")
+  expect first.value("Proof") == "# Uno" and not first.is_disabled("Undo")
+  first.reload()
+  first.click("Your proofs")
+  expect first.texts(role(:menuitemradio)) == ["Uno", other]
+}
