@@ -111,3 +111,38 @@ test "saving goes on once there's room again, and keeps what another tab saved m
   first.click("Your proofs")
   expect first.texts(role(:menuitemradio)) == ["Uno", other]
 }
+
+type Errand = write_other | delete_other | add_another | write_same
+
+test "whatever another tab does after a failed save, neither tab's work is lost" {
+  set_time_limit(120s)
+  (errand, expected): (Errand, Str) = each(
+    (Errand.write_other, "Uno Dos"),
+    (Errand.delete_other, "Uno"),
+    (Errand.add_another, "Uno Two Dos"),
+    (Errand.write_same, "Dos Two"),
+  )
+  (first, second) = (open_with("# One"), open_tab("/"))
+  pick_from_menu(second, "New proof")
+  second.type("Proof", "# Two")
+  first.set_storage_full(true)
+  first.type("Proof", "# Un")
+  first.set_storage_full(false)
+
+  match errand {
+    :write_other => {}
+    :delete_other => pick_from_menu(second, "Delete this proof")
+    :add_another => pick_from_menu(second, "New proof")
+    :write_same => pick_from_menu(second, "One")
+  }
+
+  if errand == :delete_other { second.click("Delete") } else { second.type("Proof", "# Dos") }
+  first.type("Proof", "# Uno")
+  expect first.value("Proof") == "# Uno"
+  second.click("Your proofs")
+  expect second.texts(role(:menuitemradio)).join(" ") == expected
+
+  // Two texts of one proof can't both be saved, so that's the one time that leaving has to ask.
+  pick_from_menu(first, "New proof")
+  expect first.is_visible("Leave this proof?") == (errand == :write_same)
+}
