@@ -212,6 +212,8 @@ The brief leaves these open.
 - The C that a theorem says exists isn't in force in that theorem's proof.
 - A rename is also refused if two symbols of one name would be in force together, even though no
   use is captured yet.
+- If a save fails, the page says so, and tries again at each key. It keeps what other tabs have saved
+  meanwhile. If one of them rewrote the same proof, this tab's text stays unsaved, so download it.
 - The whole text is read again at each key. That suits a proof of a few pages. At about 700 lines, a
   key took a fifth of a second or so.
 

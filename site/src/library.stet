@@ -1,17 +1,27 @@
 // Saves the open proof as it's typed, and opens others.
 import browser
+import json
 import page
 import storage
 import widgets/dialog
 import widgets/toasts
 import ./desk
 import ./examples
-import ./shelf { Saved, Shelf, title_of }
+import ./shelf { Saved, Shelf, merged, title_of }
 
 const welcome = Saved { id: "welcome", text: examples.all[0] }
 
-live slot =
-  storage.slot("proofs", Shelf { proofs: [welcome] }, area: :unsent, on.outside_change: catch_up())
+const storage_key = "proofs"
+
+live slot = storage.slot(
+  storage_key,
+  Shelf { proofs: [welcome] },
+  area: :unsent,
+  on.outside_change: catch_up(),
+)
+
+// What storage held before the changes that couldn't be saved, if there are any.
+var last_stored = Shelf {}
 
 pub live proofs = @slot.value.proofs
 
@@ -30,7 +40,22 @@ fn catch_up() {
 
 pub fn save(text: Str) {
   saved = Saved { id: @open_id, text }
-  @slot.change(it => it.put(saved))
+  change_shelf(it => it.put(saved))
+}
+
+// Once a save has failed and another tab has saved, the slot's `change` never succeeds again. So
+// the two tabs' shelves are then joined here.
+fn change_shelf(make_change: pure fn(edit Shelf)) {
+  if not @slot.has_failed { @last_stored = @slot.value }
+  @slot.change(it => make_change(edit it))
+  if not @slot.has_failed { return }
+
+  text = Storage.get(:unsent, storage_key) else return
+  stored = json.try_decode<Shelf>(text) else return
+  joined = merged(@last_stored, @slot.value, stored) else return
+  @last_stored = stored
+  @slot.set(joined)
+  catch_up()
 }
 
 fn show(saved: Saved) {
@@ -80,6 +105,6 @@ pub action ask_to_delete() {
 
 fn delete_open_proof() {
   id = copy @open_id
-  @slot.change(it => it.proofs.retain(saved => saved.id != id))
+  change_shelf(it => it.proofs.retain(saved => saved.id != id))
   show(@proofs.last() else Saved { id: page.uuid(), text: "" })
 }

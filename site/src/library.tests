@@ -137,8 +137,12 @@ test "whatever another tab does after a failed save, neither tab's work is lost"
   }
 
   if errand == :delete_other { second.click("Delete") } else { second.type("Proof", "# Dos") }
-  first.type("Proof", "# Uno")
-  expect first.value("Proof") == "# Uno"
+  for (text, is_full) in [("# U", true), ("# Uno", false)] {
+    first.set_storage_full(is_full)
+    first.type("Proof", text)
+    expect first.value("Proof") == text
+  }
+
   second.click("Your proofs")
   expect second.texts(role(:menuitemradio)).join(" ") == expected
 

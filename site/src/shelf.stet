@@ -22,6 +22,27 @@ pub fn Shelf.put(edit self, saved: Saved) {
   @last_opened = saved.id
 }
 
+// Joins what two tabs have made of the same shelf. It's none if both rewrote one proof.
+pub fn merged(base: Shelf, ours: Shelf, theirs: Shelf) -> Shelf? {
+  // Nothing that either tab wrote is lost, and nor is a proof that both still have.
+  claim if result is some(shelf) {
+    every saved in ours.proofs {
+      shelf.proofs.has(saved) or (base.proofs.has(saved) and not theirs.proofs.has(saved))
+    }
+  }
+
+  claim if result is some(shelf) {
+    every saved in theirs.proofs { shelf.proofs.has(saved) or base.proofs.has(saved) }
+  }
+
+  kept = ours.proofs.filter(it => theirs.proofs.has(it) or not base.proofs.has(it))
+    + theirs.proofs.filter(it => not ours.proofs.has(it) and not base.proofs.has(it))
+  if Set.of(kept.map(it => it.id)).size < kept.size { return none }
+
+  proofs = kept.sorted_by(saved => base.proofs.find_where(it => it.id == saved.id) else base.proofs.size)
+  Shelf { proofs, last_opened: ours.last_opened }
+}
+
 const max_title_chars = 48
 
 // A proof is known by its first line.
