@@ -11,6 +11,27 @@ been tried in Chromium.
     stet prove          # proves the claims
     stet test           # runs the tests, which need Node 22.15 or later, and Chromium
 
+## Open questions
+
+The brief doesn't settle these. In the first five, a slip passes with no warning.
+
+1. Should a theorem's promise bind its proof? After "Theorem. There is a C independent of n", the
+   proof may "set C = 2n", since that's another C. Matching the two by name would catch it, and would
+   warn falsely where a proof reuses the letter.
+2. Should "absolute constant" and "depends only on" rule out chosen values? C = n passes after "choose
+   n", "take n > 0" or "let n be an integer such that n > 5". Ruling those out would also warn of
+   "choose K large".
+3. Should "depends only on m" allow what m was built from? After "set m = n mod 2", C = n passes.
+   Forbidding that would also warn of a C that "depends only on f" and mentions f's domain.
+4. Should "2n is independent of n" warn? It would then also warn where a proof has just shown that
+   f(n) is independent of n.
+5. Should "where k is odd" or "consider k" warn if k's case has ended? They introduce a new k, as
+   "n = 2k + 1, where k is an integer" has to in a second case.
+6. Should a chain take a list? "For all 1 ≤ i, j ≤ n", "let 0 < x, y < 1" and the x of "for all
+   1 ≤ i ≤ n and x ∈ A" warn falsely. Reading them would hide an ended k in "for all 1 ≤ i, k > i".
+7. Should "for all n < i ≤ 2n" keep the n that's in force? It warns of a new one. Keeping it would
+   silence that warning for "for all i < j ≤ n", where a new i is meant.
+
 ## Using it
 
 Write with "let", "suppose", "choose", "Case 1" and "this ends the case". Formulas can be plain text
@@ -78,6 +99,9 @@ for a cited assumption. See `warnings.stet`. There are three exceptions:
   theorem assumes no such thing.
 - So are words that the proof has worked out for itself. Finding those is only tested.
 
+A use that the reader takes for a word, a label or a new introduction gets no warning, and the first
+two aren't renamed. No claim rules that out.
+
 **Dependence carries through any chain of definitions.** See `dependence.stet` and `constants.stet`.
 It's proved that:
 
@@ -111,7 +135,8 @@ name that has no such small letter is refused there.
 text is read from scratch, and it's proved that a rename succeeds only if every use still means what
 it did, the other symbols' uses keep their names, each sequence keeps just its starting terms, and
 nothing that's in force together with the symbol has the new name already. That a harmless rename is
-accepted is only tested.
+accepted is only tested. A use with no meaning keeps its letter, so a rename can change the warnings
+about it, including one for a promise that names it. Quoted assumptions aren't compared either.
 
 **The page never claims that a proof is correct.** Its one verdict is proved to be just a count of
 warnings and a fixed caveat. That nothing else on the screen approves of a proof is only tested.
@@ -120,7 +145,8 @@ The warnings' order and the rest of their wording are only tested, including whe
 early, ended or never introduced. So are the warnings for a reused name, a long name and a stray
 ending, all that's drawn, and undo, saving and files. Scopes, nested blocks, renames, dependence,
 promises, sequences, accents and chains of inequalities are also compared with plain models, on
-generated proofs.
+generated proofs. Of saving, it's proved only that putting one proof on the shelf keeps the others,
+and that a join of two tabs' shelves, if it succeeds, has all that either wrote.
 
 ## What was decided
 
@@ -172,7 +198,8 @@ The brief leaves these open.
   "this ends the supposition" ends it sooner. "We may assume", "we can assume" and "without loss of
   generality" begin none of their own.
 - An assumption counts as used where it's cited: by its label, by its own words after a word such as
-  "since", as "the assumption of Case 1", or as the induction hypothesis. A silent use isn't seen.
+  "since", as "the assumption of Case 1", or as the induction hypothesis. A silent use isn't seen,
+  and nor is one with any other words, such as "since n > 0 holds".
 - A value depends on what its introducing phrase mentions, even if that cancels, as in C = n − n. A
   later "suppose C > n" adds nothing. The phrase ends at a semicolon or at the next word such as
   "choose" or "given", and leaves out a remark such as ", which is below n" after an equation.
@@ -209,6 +236,8 @@ The brief leaves these open.
   and is in force by the end of that sentence. A term that's set in a later sentence doesn't count.
 - Those starting terms are renamed with the sequence. A rename that would part one from a sequence,
   or give a sequence a new one, is refused. So is renaming either of two sequences that share one.
+- A theorem lasts to the end of its proof, or else to the next theorem. A ∎ just after "this proves
+  the claim" is taken to be that claim's.
 - The C that a theorem says exists isn't in force in that theorem's proof.
 - A rename is also refused if two symbols of one name would be in force together, even though no
   use is captured yet.
