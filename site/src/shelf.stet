@@ -39,7 +39,8 @@ pub fn merged(base: Shelf, ours: Shelf, theirs: Shelf) -> Shelf? {
     + theirs.proofs.filter(it => not ours.proofs.has(it) and not base.proofs.has(it))
   if Set.of(kept.map(it => it.id)).size < kept.size { return none }
 
-  proofs = kept.sorted_by(saved => base.proofs.find_where(it => it.id == saved.id) else base.proofs.size)
+  proofs =
+    kept.sorted_by(saved => base.proofs.find_where(it => it.id == saved.id) else base.proofs.size)
   Shelf { proofs, last_opened: ours.last_opened }
 }
 

@@ -60,7 +60,8 @@ fn starts_clause(sentence: Sentence, i: Int) -> Bool {
   match sentence.text(i) {
     ";" => true
     "then" => not is_inside_condition(sentence, i)
-    "so" => sentence.word(i + 1) is not "that" | "large" | "small" | "close" and not is_degree(sentence, i)
+    "so" => sentence.word(i + 1) is not "that" | "large" | "small" | "close"
+      and not is_degree(sentence, i)
     "and" => new_thoughts.has(sentence.word(i + 1)) or joins_choices(sentence, i)
     else =>
       connectives.has(sentence.word(i)) or is_command(sentence, i) or cues.is_supposing(sentence, i)

@@ -18,13 +18,7 @@ pub type Opening =
 // How an ending names its case, as "Case 2" and "the inductive step" do.
 pub data Named { label: Text = "", series: Series? = none }
 
-pub type Closing =
-  | case(Named)
-  | supposition
-  | contradiction
-  | inner_claim
-  | argument
-  | tombstone
+pub type Closing = case(Named) | supposition | contradiction | inner_claim | argument | tombstone
 
 // `title` has the tokens of a name such as "Case 2".
 pub data Heading { opening: Opening, title: Run }
@@ -98,7 +92,10 @@ fn supposition(sentence: Sentence) -> Opening? {
 // Whether `i` is at the "may" of "we may as well assume" or of "assume, as we may, that".
 fn permits(sentence: Sentence, i: Int) -> Bool {
   if sentence.word(i) is not "may" | "can" { return false }
-  verb = sentence.seek(i, at => is_supposing(sentence, at) or sentence.kind(at) is not :word | :punctuation)
+  verb = sentence.seek(
+    i,
+    at => is_supposing(sentence, at) or sentence.kind(at) is not :word | :punctuation,
+  )
   is_supposing(sentence, verb) or (sentence.says(i - 2, "as we") and sentence.kind(i + 1) != :word)
 }
 

@@ -273,7 +273,12 @@ fn subjects_before(
     scopes.bindings.any(it => it.at == sentence.tokens[at].at and not it.ingredients.is_empty())
   })
 
-  last = if built.is_empty() { side_before(sentence, end, has_verb and not is_aside) } else { built }
+  last = if built.is_empty() {
+    side_before(sentence, end, has_verb and not is_aside)
+  } else {
+    built
+  }
+
   listed_before(sentence, start, Run { from: end, to: i + 1 }) + last
 }
 

@@ -132,7 +132,12 @@ pub fn after_fonts(text: Str) -> Str {
   var rest = text
   while starts_with_font(rest.trim_prefix(`{`)) {
     rest = rest.trim_prefix(`{`)
-    rest = if prose_command_size(rest) is some(brace) { rest[brace + 1..] } else { read_command(rest).1 }
+    rest = if prose_command_size(rest) is some(brace) {
+      rest[brace + 1..]
+    } else {
+      read_command(rest).1
+    }
+
     rest = rest.trim_start()
   }
 
@@ -253,7 +258,8 @@ const two_arguments = word_set("frac dfrac tfrac binom dbinom tbinom")
 // Whether LaTeX takes just the next letter as an argument, as it does after x^ or \frac1.
 pub fn awaits_argument(before: Str) -> Bool {
   text = before.trim_end_chars(spaces)
-  (last, earlier) = (last_command(text), last_command(without_argument(text).trim_end_chars(spaces)))
+  (last, earlier) =
+    (last_command(text), last_command(without_argument(text).trim_end_chars(spaces)))
   text.ends_with("_")
     or text.ends_with("^")
     or one_argument.has(last)
