@@ -15,9 +15,6 @@ been tried in Chromium.
 
 The brief doesn't settle these. In the first five, a slip passes with no warning.
 
-1. Should a theorem's promise bind its proof? After "Theorem. There is a C independent of n", the
-   proof may "set C = 2n", since that's another C. Matching the two by name would catch it, and would
-   warn falsely where a proof reuses the letter.
 2. Should "absolute constant" and "depends only on" rule out chosen values? C = n passes after "choose
    n", "take n > 0" or "let n be an integer such that n > 5". Ruling those out would also warn of
    "choose K large".
@@ -238,7 +235,17 @@ The brief leaves these open.
   or give a sequence a new one, is refused. So is renaming either of two sequences that share one.
 - A theorem lasts to the end of its proof, or else to the next theorem. A ∎ just after "this proves
   the claim" is taken to be that claim's.
-- The C that a theorem says exists isn't in force in that theorem's proof.
+- The C that a theorem says exists isn't in force in that theorem's proof, and is renamed by itself.
+  But a promise that the statement makes about it is held against each C that the proof chooses or
+  defines, inside a case too. The listed names mean any symbols of those names in the theorem or its
+  proof. The statement's own C is only checked if the proof has no such C. Lemmas and claims are alike.
+- That goes by name, so a proof that uses other letters goes unchecked, and one that reuses C for
+  something else is warned of. So is a C that meets one of two promises about that letter. An
+  arbitrary C, as in "let C > n", isn't checked. Nor is one in another proof, such as that of a claim
+  inside this one, or a "Proof of Theorem 1" that comes after another lemma.
+- A statement says that C exists by "there is", "∃", "for some" or "has a", even under "for every". It
+  doesn't by "let", "where" or "there is no", in a "suppose", directly after "if" or "whenever", or
+  between an "if" and its "then".
 - A rename is also refused if two symbols of one name would be in force together, even though no
   use is captured yet.
 - If a save fails, the page says so, and tries again at each key. It keeps what other tabs have saved

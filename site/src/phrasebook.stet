@@ -41,7 +41,8 @@ pub const lessons: List<Lesson> = [
     explanation: """
       A value depends on the symbols in the phrase that introduces it, and on all that those depend
       on. The page checks “independent of”, “does not depend on”, “depends on neither”, “but not
-      on”, “depends only on” and “absolute constant”.
+      on”, “depends only on” and “absolute constant”. If a theorem says that there is such a C, each
+      C that its proof chooses or defines is checked.
       """,
     sample: "Fix n. Choose M > n. Set C = 2M, which does not depend on n.",
   },

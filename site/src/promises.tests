@@ -113,8 +113,10 @@ test "just the values of a theorem's own proof are held to its promise" (paper: 
     // The model has the letters in force that were built from something that's ruled out.
     var tainted = Set.of([Letter.n])
     if rules_out_k { tainted.add(:k) }
-    for line in theorem.lines
-        + [Line { makes_c: true, source: :c, verb: :set, place: :main_line }] {
+
+    // A sound C comes last, so that the statement's own is never the one that's checked.
+    sound = Line { makes_c: true, source: :c, verb: :set, place: :main_line }
+    for line in theorem.lines + [sound] {
       // Any arbitrary m would break a promise that rules out all but its list.
       verb: Verb = if line.verb == :fix and not line.makes_c { :set } else { line.verb }
       source: Letter = if line.source == :m and not line.makes_c { :c } else { line.source }

@@ -270,7 +270,10 @@ fn subjects_before(
 
   // "There is a C > M independent of n" is about the value that its formula introduces.
   built = sentence.names_in(Run { from: start, to: end }).filter(at => {
-    scopes.bindings.any(it => it.at == sentence.tokens[at].at and not it.ingredients.is_empty())
+    scopes.bindings.any(
+      it => it.at == sentence.tokens[at].at
+        and (it.is_said_to_exist or not it.ingredients.is_empty())
+    )
   })
 
   last = if built.is_empty() {

@@ -141,6 +141,7 @@ fn read_existence(
     }
 
     var made = draft(sentence, phrase, item, :chosen, condition)
+    made.binding.is_said_to_exist = sentence.word(i + size) != "no" and not is_assumed(sentence, i)
     if reaches_back { made.binding.scope.start = made.binding.phrase.start }
     if is_asserted(sentence, i, size) {
       // What a theorem promises isn't at hand in its own proof.
@@ -167,6 +168,15 @@ fn is_asserted(sentence: Sentence, i: Int, size: Int) -> Bool {
   resumed =
     sentence.seek(hedge, at => sentence.text(at) is ";" | "so" | "hence" | "thus" | "therefore")
   sentence.word(i + size) != "no" and (hedge > i or resumed < i)
+}
+
+// Whether the "there is" at `i` is a hypothesis. That of "if n > 0, there is a C" isn't.
+fn is_assumed(sentence: Sentence, i: Int) -> Bool {
+  clause = clause_around(sentence, i)
+  cues.is_supposing(sentence, clause.from)
+    or (sentence.word(i - 1) is "if" | "whenever" and sentence.word(i - 2) != "only")
+    or (sentence.seek(clause.from, at => sentence.word(at) == "if") < i
+      and sentence.word(clauses.after_separator(sentence, clause.to)) == "then")
 }
 
 // "Write x = p/q with p, q coprime" uses "with" as others use "where".

@@ -192,7 +192,7 @@ test "“only on” and “absolute” agree with a plain model, on any web" (we
 }
 
 // How a promise begins, the word that it may repeat, and the word before its last symbol.
-const promises: List<(Text, Text, Text)> = [
+const wordings: List<(Text, Text, Text)> = [
   ("is independent of", "of", "and"),
   ("is independent of both", "of", "and also"),
   ("is independent both of", "of", "and"),
@@ -212,7 +212,7 @@ data Listed { is_used: Bool, repeats_word: Bool, is_described: Bool }
 type Symbols = List<Listed> where 1 <= it.size <= 4
 
 test "each symbol of any list is checked" (symbols: Symbols, pick: u8, is_in_definition: Bool) {
-  (opening, repeated, last_link) = promises[pick % promises.size]
+  (opening, repeated, last_link) = wordings[pick % wordings.size]
   var promise = "{opening}", formula = "1", expected = List<Text>()
   for i, symbol in symbols {
     letter = ["m", "a", "n", "k"][i]
@@ -265,7 +265,7 @@ test "each clause's promise is checked for its own value, against its own list" 
 
     var said = remarks[clause.wording % remarks.size]
     if clause.about is some(about) {
-      (opening, _, last_link) = promises[clause.wording % promises.size]
+      (opening, _, last_link) = wordings[clause.wording % wordings.size]
       listed = ["m", "n"].filter(it => about == :both or it == about.name)
       follows_list = i > 0 and all[i - 1].about is not none
       lead_in = lead_ins[if follows_list { clause.lead_in % lead_ins.size } else { 0 }]

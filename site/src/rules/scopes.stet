@@ -47,12 +47,14 @@ pub data Binding {
   aliases: List<Text> = [],
   // A sequence a also answers to a₁, and a function f to f′.
   is_family: Bool = false,
+  // It comes from a "there is" or the like that's neither assumed nor denied.
+  is_said_to_exist: Bool = false,
   // The symbols that its definition mentions.
   ingredients: List<Mention> = [],
   recursion: Recursion? = none,
 }
 
-fn Binding.is_called(self, name: Str) -> Bool { @name == name or @aliases.has(name) }
+pub fn Binding.is_called(self, name: Str) -> Bool { @name == name or @aliases.has(name) }
 
 pub fn Binding.answers_to(self, mention: Mention) -> Bool {
   claim if @name == mention.name or @aliases.has(mention.name) {

@@ -3,7 +3,7 @@ import ../reading/assumptions { Citation }
 import ../reading/clauses
 import ./analysis { Analysis, Use }
 import ./constants { Conflict }
-import ./scopes { Binding, Mention }
+import ./scopes { Binding, Block, Mention }
 import ./span { Span }
 
 pub table Problem | title: Str {
@@ -43,7 +43,7 @@ spec fn warns_of_conflict(warnings: [Warning], analysis: Analysis, conflict: Con
   any warning in warnings {
     warning.problem == :dependent
       and shows_chain(warning.message, analysis, conflict)
-      and warning.places.has(conflict.at)
+      and warning.places.has(conflict.promise.at)
   }
 }
 
@@ -90,7 +90,7 @@ spec fn lacks_meaning(analysis: Analysis, at: Span) -> Bool {
 spec fn has_conflict(analysis: Analysis, at: Span) -> Bool {
   opaque
 
-  any conflict in constants.find_conflicts(analysis) { conflict.at == at }
+  any conflict in constants.find_conflicts(analysis) { conflict.promise.at == at }
 }
 
 // The warnings, in the order of their first places.
@@ -318,11 +318,15 @@ fn out_of_scope(analysis: Analysis, mention: Mention, subject: Str) -> Warning? 
 fn home_of(analysis: Analysis, binding: Binding) -> Text {
   block = analysis.scopes.blocks.last_where(it => it.span.has(binding.at.start))
     else panic("only a block can end a lasting scope")
+  name = name_of(block)
+  if binding.scope.end < block.span.end { "the statement of {name}" } else { name }
+}
+
+fn name_of(block: Block) -> Text {
   is_numbered = block.title.contains(" ")
     and not block.title.ends_with("case")
     and not block.title.ends_with("step")
-  name = if is_numbered { block.title } else { "the {block.title.lower_ascii()}" }
-  if binding.scope.end < block.span.end { "the statement of {name}" } else { name }
+  if is_numbered { block.title } else { "the {block.title.lower_ascii()}" }
 }
 
 fn false_independence(analysis: Analysis) -> List<Warning> {
@@ -335,8 +339,11 @@ fn false_independence(analysis: Analysis) -> List<Warning> {
       and every place in warning.places { has_conflict(analysis, place) }
   }
 
-  constants.find_conflicts(analysis)
-    .map(it => Warning { problem: :dependent, message: describe(analysis, it), places: [it.at] })
+  constants.find_conflicts(analysis).map(it => Warning {
+    problem: :dependent,
+    message: describe(analysis, it),
+    places: [it.promise.at],
+  })
 }
 
 fn describe(analysis: Analysis, conflict: Conflict) -> Text {
@@ -344,13 +351,22 @@ fn describe(analysis: Analysis, conflict: Conflict) -> Text {
 
   names = conflict.chain.map(id => analysis.binding(id).name)
   (value, origin) = (names[0], names[names.size - 1])
-  promise = match conflict.limit {
-    :independent_of => "is called independent of {origin}"
-    :only_on if conflict.names.is_empty() => "is called an absolute constant"
-    :only_on => "is said to depend only on {conflict.names.join(", ")}"
+  promise = conflict.promise
+  listed = promise.names.join(", ")
+  (called, promised) = match promise.limit {
+    :independent_of => ("is called independent of {origin}", "is independent of {origin}")
+    :only_on if listed.is_empty() => ("is called an absolute constant", "is an absolute constant")
+    :only_on => ("is said to depend only on {listed}", "depends only on {listed}")
   }
 
-  "{value} {promise}, but it was built from {origin}: {names.join(" ← ")}."
+  said = if promise.theorem is some(theorem) {
+    maker = name_of(theorem)
+    "{maker[..1].upper_ascii()}{maker[1..]} promised that {value} {promised}"
+  } else {
+    "{value} {called}"
+  }
+
+  "{said}, but it was built from {origin}: {names.join(" ← ")}."
 }
 
 fn other_slips(analysis: Analysis) -> List<Warning> {

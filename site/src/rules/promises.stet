@@ -1,0 +1,249 @@
+// Which values each promise is held against, and which symbols its list means.
+import ../reading/independence { Assertion, Limit }
+import ./analysis { Analysis }
+import ./scopes { Block, Mention, Scopes }
+import ./span { Span }
+
+// A promise about one value. `names` has all that it listed, even a π that nobody introduced. If a
+// theorem made it for a value of its proof, it's `at` that value's introduction.
+pub data Promise {
+  limit: Limit,
+  at: Span,
+  value: Int,
+  listed: List<Int>,
+  names: List<Text>,
+  theorem: Block?,
+}
+
+// Every promise that the text makes.
+fn all_assertions(analysis: Analysis) -> List<Assertion> {
+  claim every sentence in analysis.sentences {
+    every assertion in independence.read_assertions(sentence, analysis.scopes) {
+      result.has(assertion)
+    }
+  }
+
+  analysis.sentences.flat_map(it => independence.read_assertions(it, analysis.scopes))
+}
+
+// Whether this is just what an assertion promises of one of its subjects.
+spec fn is_made_of(scopes: Scopes, assertion: Assertion, subject: Int, promise: Promise) -> Bool {
+  opaque
+
+  promise.limit == assertion.limit
+    and if promise.theorem is some(theorem) {
+      stating_theorem(scopes, subject) == theorem
+        and values_in_proof(scopes, subject).has(promise.value)
+        and promise.at == scopes.bindings[promise.value].at
+        and promise.listed == listed_in_theorem(scopes, assertion, theorem)
+    } else {
+      values_in_proof(scopes, subject).is_empty()
+        and promise.value == subject
+        and promise.at == assertion.at
+        and promise.listed == listed_symbols(scopes, assertion)
+    }
+}
+
+pub fn all_promises(analysis: Analysis) -> List<Promise> {
+  spec scopes = analysis.scopes
+
+  // A promise is held against each value that a proof gives its subject, or else the subject
+  // itself.
+  claim every assertion in all_assertions(analysis) {
+    every subject in subjects(analysis, assertion) {
+      every value in held_values(scopes, subject) {
+        any promise in result {
+          promise.value == value and is_made_of(scopes, assertion, subject, promise)
+        }
+      }
+    }
+  }
+
+  claim every promise in result {
+    any assertion in all_assertions(analysis) {
+      any subject in subjects(analysis, assertion) {
+        is_made_of(scopes, assertion, subject, promise)
+      }
+    }
+  }
+
+  all_assertions(analysis).flat_map(assertion => {
+    subjects(analysis, assertion).flat_map(it => promises_about(analysis.scopes, assertion, it))
+  })
+}
+
+spec fn held_values(scopes: Scopes, subject: Int) -> [Int] {
+  values = values_in_proof(scopes, subject)
+  if values.is_empty() { [subject] } else { values }
+}
+
+fn promises_about(scopes: Scopes, assertion: Assertion, subject: Int) -> List<Promise> {
+  claim every value in held_values(scopes, subject) {
+    any promise in result { promise.value == value }
+  }
+
+  claim every promise in result { is_made_of(scopes, assertion, subject, promise) }
+
+  own = Promise {
+    limit: assertion.limit,
+    at: assertion.at,
+    value: subject,
+    listed: listed_symbols(scopes, assertion),
+    names: listed_names(scopes, assertion),
+    theorem: none,
+  }
+
+  values = values_in_proof(scopes, subject)
+  if values.is_empty() { return [own] }
+
+  theorem = stating_theorem(scopes, subject) else panic("only a theorem has a proof")
+  listed = listed_in_theorem(scopes, assertion, theorem)
+  values.map(value => Promise { ..own, at: scopes.bindings[value].at, value, listed, theorem })
+}
+
+// The theorem, lemma or claim whose statement says that this symbol exists.
+fn stating_theorem(scopes: Scopes, id: Int) -> Block? {
+  symbol = scopes.bindings[id]
+  if not symbol.is_said_to_exist { return none }
+  part = try scopes.blocks.last_where(
+    it => it.kind is :theorem | :argument and it.span.has(symbol.at.start)
+  )
+  if part.kind == :theorem { part } else { none }
+}
+
+// Whether a place is in this theorem's proof, and not in a claim that the proof goes on to prove.
+fn is_in_proof(scopes: Scopes, theorem: Block, offset: Int) -> Bool {
+  claim if result { theorem.span.has(offset) }
+
+  around = scopes.blocks.filter(it => it.kind is :theorem | :argument and it.span.has(offset))
+  around.last_where(it => it.kind == :theorem) == theorem and around.last()?.kind == some(:argument)
+}
+
+// What a proof chooses or defines under the name of a symbol that its theorem says exists.
+fn values_in_proof(scopes: Scopes, subject: Int) -> List<Int> {
+  claim every id: Int {
+    result.has(id)
+      == (scopes.bindings.get(id) is some(value)
+        and value.role is :chosen | :defined
+        and scopes.bindings[subject].is_called(value.name)
+        and stating_theorem(scopes, subject) is some(theorem)
+        and is_in_proof(scopes, theorem, value.at.start))
+  }
+
+  theorem = stating_theorem(scopes, subject) else return []
+  var found = List<Int>()
+  for id, value in scopes.bindings {
+    if value.role is :chosen | :defined
+        and scopes.bindings[subject].is_called(value.name)
+        and is_in_proof(scopes, theorem, value.at.start) {
+      found.push(id)
+    }
+  }
+
+  found
+}
+
+// A theorem's list means what it does in the statement, and any other symbol of those names that's
+// introduced in the theorem or its proof, or is in force as they begin.
+fn listed_in_theorem(scopes: Scopes, assertion: Assertion, theorem: Block) -> List<Int> {
+  claim every id: Int {
+    result.has(id)
+      == (listed_symbols(scopes, assertion).has(id)
+        or (scopes.bindings.get(id) is some(symbol)
+          and (theorem.span.has(symbol.at.start) or symbol.scope.has(theorem.span.start))
+          and any mention in assertion.listed { symbol.answers_to(mention) }))
+  }
+
+  var found = List<Int>()
+  for id, symbol in scopes.bindings {
+    if (theorem.span.has(symbol.at.start) or symbol.scope.has(theorem.span.start))
+        and assertion.listed.any(mention => symbol.answers_to(mention)) {
+      found.push(id)
+    }
+  }
+
+  without_repeats(listed_symbols(scopes, assertion) + found)
+}
+
+fn listed_symbols(scopes: Scopes, assertion: Assertion) -> List<Int> {
+  spec meant = assertion.listed.filter_map(mention => intended(scopes, mention))
+  claim every id: Int { result.has(id) == meant.has(id) }
+
+  without_repeats(assertion.listed.filter_map(it => intended(scopes, it)))
+}
+
+fn without_repeats(symbols: [Int]) -> List<Int> {
+  claim every id: Int { result.has(id) == symbols.has(id) }
+
+  Set.of(symbols).keys()
+}
+
+fn listed_names(scopes: Scopes, assertion: Assertion) -> List<Text> {
+  names = assertion.listed.map(it => if intended(scopes, it) is some(id) {
+    scopes.bindings[id].name
+  } else {
+    it.name
+  })
+
+  Set.of(names).keys()
+}
+
+// After "for each n, set C = 2n", no n is in force, but it's plain which one is meant.
+fn intended(scopes: Scopes, mention: Mention) -> Int? {
+  claim if scopes.meaning(mention) is some(id) {
+    result == id
+  } else {
+    every id, binding in scopes.bindings {
+      if binding.at.start < mention.at.start and binding.answers_to(mention) {
+        result is some(found) and found >= id
+      }
+    }
+  }
+
+  claim if result is some(id) {
+    scopes.meaning(mention) == id
+      or (0 <= id < scopes.bindings.size
+        and scopes.bindings[id].answers_to(mention)
+        and scopes.bindings[id].at.start < mention.at.start)
+  }
+
+  scopes.meaning(mention) else scopes.bindings.find_last_where(
+    it => it.at.start < mention.at.start and it.answers_to(mention)
+  )
+}
+
+spec fn is_value_at(scopes: Scopes, id: Int, offset: Int) -> Bool {
+  scopes.bindings.get(id) is some(symbol)
+    and symbol.role is :chosen | :defined
+    and symbol.scope.has(offset)
+}
+
+fn subjects(analysis: Analysis, assertion: Assertion) -> List<Int> {
+  spec scopes = analysis.scopes
+  claim every mention in assertion.subjects {
+    if scopes.meaning(mention) is some(id) { result.has(id) }
+  }
+
+  // "It" or "this constant" is the latest value in force that was chosen or defined.
+  claim if assertion.subjects.is_empty() {
+    result.size <= 1 and every id in 0..scopes.bindings.size {
+      if is_value_at(scopes, id, assertion.at.start) { result.size == 1 and result[0] >= id }
+    }
+  }
+
+  claim every id in result {
+    if assertion.subjects.is_empty() {
+      is_value_at(scopes, id, assertion.at.start)
+    } else {
+      any mention in assertion.subjects { scopes.meaning(mention) == id }
+    }
+  }
+
+  if not assertion.subjects.is_empty() {
+    return assertion.subjects.filter_map(mention => analysis.scopes.meaning(mention))
+  }
+
+  latest = analysis.scopes.in_force(assertion.at.start)
+    .last_where(id => analysis.binding(id).role is :chosen | :defined)
+  if latest is some(id) { [id] } else { [] }
+}
