@@ -405,3 +405,7 @@ test "an “only” that's about something else promises nothing, and nor does a
   )
   expect chains("Fix k, m, n. Set C = m + n. Then C {ending}.") == []
 }
+
+test "“absolute constants” is a promise about each of them" {
+  expect warned("Fix n. Choose absolute constants c, C > n.") == ["c ← n.", "C ← n."]
+}
