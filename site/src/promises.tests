@@ -144,3 +144,16 @@ test "just the values of a theorem's own proof are held to its promise" (paper: 
     .filter(line => not other_statements.any(it => written[line - 1].ends_with(it)))
   expect lines.sorted() == expected
 }
+
+test "just the constants that are called absolute are checked, wherever they stand on the list" {
+  (said, absolute) = each(
+    ("are absolute constants A, B, C > 0", "A B C"),
+    ("exist universal constants A and B with A < B, and there is a C", "A B"),
+    ("are absolute constants A, B and C such that A < B", "A B C"),
+    ("is an absolute constant A, B being any number, and there is a C", "A"),
+    ("are absolute constants A and B, and C is any number", "A B"),
+  )
+  built = each("A", "B", "C")
+  text = "Theorem. There {said}.\nProof. Fix n. Set {built} = n. ∎"
+  expect warned(text).has("2 {built}: {built} ← n.") == absolute.contains(built)
+}
