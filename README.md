@@ -216,6 +216,7 @@ The brief leaves these open.
 - After "depends on" and its list, each symbol after "but not on", "and not on" or ", not on" is
   checked too. The first list promises nothing, unless the words are "depends only on" or "only
   depends on". Then there are two promises, and each gets its own warning.
+- "Absolute constants c and C" is a promise about each symbol of that list.
 - "Depends on only m", "on m only", "on m alone" and "solely on m" are the same as "depends only on
   m". None of them promises anything after a "not".
 - "Depends only on m" rules out each arbitrary symbol or dummy that's neither m nor something that m

@@ -26,7 +26,8 @@ pub fn read_assertions(sentence: Sentence, scopes: Scopes) -> List<Assertion> {
     if next_subject is some(at) { clause_subjects.push(at) }
 
     subjects: List<Int> = if is_absolute(sentence, i) and sentence.kind(end) == :name {
-      [end]
+      is_plural = sentence.word(end - 1) == "constants"
+      [end] + described_list(sentence, end).symbols.filter(at => is_plural and at > end)
     } else {
       subjects_before(sentence, denied_verb(sentence, i) else i, scopes, clause_subjects)
     }
