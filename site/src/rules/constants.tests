@@ -409,3 +409,18 @@ test "an “only” that's about something else promises nothing, and nor does a
 test "“absolute constants” is a promise about each of them" {
   expect warned("Fix n. Choose absolute constants c, C > n.") == ["c ← n.", "C ← n."]
 }
+
+test "“depends only on m” lets n in only by way of m" {
+  web = "Fix n. Set m = n mod 2. Set D = n + 1. Set B = 2D."
+  expect warned("{web} Set C = B + m. Then C depends only on m.") == ["C ← B ← D ← n."]
+  expect warned("{web} Set C = m + 1. Then C depends only on m.") == []
+  expect warned("Fix n. Let d ≤ n be the degree. Set C = n^d. Then C depends only on d.")
+    == ["C ← n."]
+}
+
+test "a supremum of f over X has to list both" {
+  text =
+    `Fix $X$. Let $f$ be a function on $X$. Set $C = \sup_{x \in X} f(x)$. So $C$ depends only on`
+  expect warned("{text} $f$.") == ["C ← X."]
+  expect warned("{text} $f$ and $X$.") == []
+}
