@@ -154,8 +154,9 @@ data Definition { verb: Verb, mask: u8, is_listed: Bool }
 type Web = List<Definition> where it.size <= 6
 
 test "“only on” and “absolute” agree with a plain model, on any web" (web: Web, mask: u8) {
-  // Bit i of `reach[j]` says that xⱼ is xᵢ, or was built from it.
-  var text = "", reach = List<u8>(), allowed: u8 = 0, listed = List<Text>()
+  // Bit i of `reach[j]` says that xⱼ is xᵢ, or was built from it. A listed symbol passes nothing
+  // on.
+  var text = "", reach = List<u8>(), listed = List<Text>()
   for i, definition in web + [Definition { verb: :set, mask, is_listed: false }] {
     var formula = "1", own = u8(1) << i
     for earlier in 0..i {
@@ -170,11 +171,8 @@ test "“only on” and “absolute” agree with a plain model, on any web" (we
       :set => "Set x_{i} = {formula}. "
     }
 
-    reach.push(own)
-    if definition.is_listed {
-      allowed |= own
-      listed.push("x_{i}")
-    }
+    reach.push(if definition.is_listed { 0 } else { own })
+    if definition.is_listed { listed.push("x_{i}") }
   }
 
   promise = if listed.is_empty() {
@@ -183,12 +181,13 @@ test "“only on” and “absolute” agree with a plain model, on any web" (we
     "depends only on {listed.join(", ")}"
   }
 
-  unlisted = reach[web.size] & ~allowed
+  unlisted = reach[web.size]
   conflicts = find_conflicts(analyze("{text}Then x_{web.size} {promise}."))
   expect conflicts.map(it => (it.chain[0], it.chain[it.chain.size - 1])).sorted()
     == List
       .filled_by(web.size, i => (web.size, i))
       .filter(((_, i)) => web[i].verb == :fix and (unlisted >> i) & 1 == 1)
+  expect conflicts.all(conflict => conflict.chain[1..].all(i => not web[i].is_listed))
 }
 
 // How a promise begins, the word that it may repeat, and the word before its last symbol.
