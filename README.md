@@ -18,8 +18,6 @@ The brief doesn't settle these. In the first five, a slip passes with no warning
 2. Should "absolute constant" and "depends only on" rule out chosen values? C = n passes after "choose
    n", "take n > 0" or "let n be an integer such that n > 5". Ruling those out would also warn of
    "choose K large".
-3. Should "depends only on m" allow what m was built from? After "set m = n mod 2", C = n passes.
-   Forbidding that would also warn of a C that "depends only on f" and mentions f's domain.
 4. Should "2n is independent of n" warn? It would then also warn where a proof has just shown that
    f(n) is independent of n.
 5. Should "where k is odd" or "consider k" warn if k's case has ended? They introduce a new k, as
@@ -219,9 +217,10 @@ The brief leaves these open.
 - "Absolute constants c and C" is a promise about each symbol of that list.
 - "Depends on only m", "on m only", "on m alone" and "solely on m" are the same as "depends only on
   m". None of them promises anything after a "not".
-- "Depends only on m" rules out each arbitrary symbol or dummy that's neither m nor something that m
-  was built from, and "absolute constant" rules out them all. A chosen value isn't ruled out, so
-  after "choose k", C = k passes as an absolute constant.
+- "Depends only on m" rules out each other arbitrary symbol or dummy that the value reaches without
+  passing through m, and the warning gives such a chain. So a supremum of f over X has to list both.
+  "Absolute constant" rules out them all. A chosen value isn't ruled out, so after "choose k", C = k
+  passes as an absolute constant.
 - A promise isn't checked against its own subject, so "2n is independent of n" gets no warning.
 - A term that was introduced by itself, such as x₀, keeps its meaning when the sequence x is
   introduced. Terms that are listed with dots, as in x₁, x₂, …, xₙ, are all one sequence.

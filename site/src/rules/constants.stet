@@ -6,11 +6,11 @@ import ./promises { Promise, all_promises }
 // The chain leads from the promise's value to a symbol that it shouldn't have been built from.
 pub data Conflict { promise: Promise, chain: List<Int> }
 
-// Whether a symbol is a free choice that `listed` doesn't account for.
+// Whether a symbol is a free choice that isn't listed.
 spec fn is_unlisted(analysis: Analysis, origin: Int, listed: [Int]) -> Bool {
   analysis.scopes.bindings.get(origin) is some(symbol)
     and symbol.role is :arbitrary | :bound
-    and every id in listed { analysis.graph.chain(id, origin) is none }
+    and not listed.has(origin)
 }
 
 // Whether this is the chain from a promise's value to another symbol, which it rules out.
@@ -18,12 +18,12 @@ spec fn breaks(analysis: Analysis, promise: Promise, chain: List<Int>) -> Bool {
   opaque
 
   origin = chain.last() else return false
-  origin != promise.value
-    and analysis.graph.chain(promise.value, origin) == chain
-    and match promise.limit {
-      :independent_of => promise.listed.has(origin)
-      :only_on => is_unlisted(analysis, origin, promise.listed)
-    }
+  origin != promise.value and match promise.limit {
+    :independent_of =>
+      promise.listed.has(origin) and analysis.graph.chain(promise.value, origin) == chain
+    :only_on => is_unlisted(analysis, origin, promise.listed)
+      and analysis.graph.cut_at(promise.listed).chain(promise.value, origin) == chain
+  }
 }
 
 pub fn find_conflicts(analysis: Analysis) -> List<Conflict> {
@@ -72,12 +72,14 @@ fn forbidden_chains(graph: Graph, value: Int, forbidden: [Int]) -> List<List<Int
   forbidden.filter_map(origin => if origin == value { none } else { graph.chain(value, origin) })
 }
 
-// A value that depends only on f may use whatever f does. Any other free choice is a conflict.
+// A value that depends only on m may reach n by way of m. Any other way to a free choice is a
+// conflict.
 fn unlisted_chains(analysis: Analysis, value: Int, listed: [Int]) -> List<List<Int>> {
+  spec cut = analysis.graph.cut_at(listed)
   claim every origin: Int {
     if origin != value
         and is_unlisted(analysis, origin, listed)
-        and analysis.graph.chain(value, origin) is some(chain) {
+        and cut.chain(value, origin) is some(chain) {
       result.has(chain)
     }
   }
@@ -86,31 +88,35 @@ fn unlisted_chains(analysis: Analysis, value: Int, listed: [Int]) -> List<List<I
     chain.last() is some(origin)
       and origin != value
       and is_unlisted(analysis, origin, listed)
-      and analysis.graph.chain(value, origin) == chain
+      and cut.chain(value, origin) == chain
   }
 
-  // A symbol that the writer owned up to is never held against them.
-  claim every chain in result { not listed.has(chain[chain.size - 1]) }
+  // Each chain is real, and a symbol that the writer owned up to is nowhere on it.
+  claim every chain in result {
+    dependence.is_chain(analysis.graph, chain, value, chain[chain.size - 1])
+      and every id in chain { not listed.has(id) }
+  }
 
-  allowed = with_origins(analysis.graph, listed)
-  analysis.graph.sources(value)[1..]
+  analysis.graph.cut_at(listed)
+    .sources(value)[1..]
     .filter(
-      it => analysis.binding(it.symbol).role is :arbitrary | :bound and not allowed.has(it.symbol)
+      it => analysis.binding(it.symbol).role is :arbitrary | :bound and not listed.has(it.symbol)
     )
     .map(source => source.chain)
 }
 
-// These symbols, and all that they were built from.
-fn with_origins(graph: Graph, symbols: [Int]) -> List<Int> {
-  claim every id in symbols {
-    every origin: Int {
-      if graph.chain(id, origin) is not none { result.has(origin) }
-    }
-  }
+// No way round the list is missed, however long it is.
+pub proof fn no_way_round_is_missed(
+  analysis: Analysis,
+  listed: [Int],
+  chain: [Int],
+  value: Int,
+  origin: Int,
+) {
+  require dependence.is_chain(analysis.graph, chain, value, origin)
+  require every id in chain { not listed.has(id) }
+  require origin != value and is_unlisted(analysis, origin, listed)
+  claim any found in unlisted_chains(analysis, value, listed) { found.last() == origin }
 
-  claim every origin in result {
-    any id in symbols { graph.chain(id, origin) is not none }
-  }
-
-  symbols.flat_map(id => graph.sources(id)).map(source => source.symbol)
+  dependence.no_chain_is_missed(analysis.graph.cut_at(listed), chain, value, origin)
 }

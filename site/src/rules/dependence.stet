@@ -31,8 +31,24 @@ pub fn Graph.reversed(self) -> Graph {
   Graph { ingredients: users }
 }
 
+// The same graph, as if these symbols were built from nothing.
+pub fn Graph.cut_at(self, ends: [Int]) -> Graph {
+  claim every symbol: Int {
+    every other: Int {
+      result.mentions(symbol, other) == (@mentions(symbol, other) and not ends.has(symbol))
+    }
+  }
+
+  var ingredients = List<List<Int>>()
+  for symbol, own in @ingredients {
+    ingredients.push(if ends.has(symbol) { [] } else { own })
+  }
+
+  Graph { ingredients }
+}
+
 // A chain leads from one symbol to another, and each link's definition mentions the next.
-spec fn is_chain(graph: Graph, chain: [Int], from: Int, to: Int) -> Bool {
+pub spec fn is_chain(graph: Graph, chain: [Int], from: Int, to: Int) -> Bool {
   chain.size > 0
     and chain[0] == from
     and chain[chain.size - 1] == to
