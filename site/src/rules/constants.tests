@@ -423,3 +423,22 @@ test "a supremum of f over X has to list both" {
   expect warned("{text} $f$.") == ["C ← X."]
   expect warned("{text} $f$ and $X$.") == []
 }
+
+test "a value that's freely chosen is no absolute constant" {
+  ending = "Set C = n. Then C is an absolute constant."
+  for opening in [
+    "Let n be an integer such that n > 5.",
+    "Fix n such that n > 5.",
+    "Pick n arbitrarily.",
+  ] {
+    expect warned("{opening} {ending}") == ["C ← n."]
+  }
+
+  for opening in ["Choose n large.", "Let n be the least integer such that n > 5."] {
+    expect warned("{opening} {ending}") == []
+  }
+
+  expect warned(
+    "Fix ε. Let N be an integer such that 1/N < ε. Set C = N. Then C depends only on ε."
+  ) == []
+}
