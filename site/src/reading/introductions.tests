@@ -92,3 +92,46 @@ test "a symbol that ends a description starts no second list" {
       .map(it => it.name)
     == ["b", "d", "p"]
 }
+
+// Ways to bring in n, where @ is the condition, with its role if that mentions only n and if it
+// mentions m too.
+const bringings: List<(Text, Text, Text)> = [
+  ("Fix n such that @", "arbitrary", "chosen"),
+  ("Fix an odd integer n, such that @", "arbitrary", "chosen"),
+  ("Let n be a prime such that @", "arbitrary", "chosen"),
+  ("Let n > 1 be an integer such that @", "arbitrary", "chosen"),
+  ("Let p be a prime and n an integer such that @", "arbitrary", "chosen"),
+  ("Choose n arbitrarily such that @", "arbitrary", "arbitrary"),
+  ("Take n with @ arbitrarily", "arbitrary", "arbitrary"),
+  ("We arbitrarily pick p and n such that @", "arbitrary", "arbitrary"),
+  ("Select arbitrarily p and n such that @", "arbitrary", "arbitrary"),
+  ("Stop, where n is chosen arbitrarily with @", "arbitrary", "arbitrary"),
+  ("Choose n such that @", "chosen", "chosen"),
+  ("Take an integer n such that @", "chosen", "chosen"),
+  ("Choose n large and p arbitrarily such that @", "chosen", "chosen"),
+  ("Choose n such that @ and 2n is arbitrarily large", "chosen", "chosen"),
+  ("Let n be such that @", "chosen", "chosen"),
+  ("Let n be large and p be a prime such that @", "chosen", "chosen"),
+  ("Fix n so that @", "chosen", "chosen"),
+  ("There is an arbitrarily large n such that @", "chosen", "chosen"),
+  ("Let n be the least integer such that @", "defined", "defined"),
+  ("Fix n = 7 such that @", "defined", "defined"),
+]
+
+test "a symbol is arbitrary just where its words leave it free, and is built from the same" {
+  for (phrase, alone, with_another) in bringings {
+    for (condition, expected) in [
+      ("n > 5", "{alone} n(k)"),
+      ("n² is odd", "{alone} n(k)"),
+      ("n > m", "{with_another} n(k m)"),
+    ] {
+      text = "Fix k, m. Since k > 0, {phrase.replace("@", condition)}."
+
+      // A reason goes into a choice, but not into a definition by an equation.
+      ignores_reason = phrase.contains("=")
+      wanted = if ignores_reason { expected.replace("k m", "m").replace("k", "") } else { expected }
+      expect (text, symbols(text).split_text(", ").list().filter(it => it.contains(" n(")))
+        == (text, [wanted])
+    }
+  }
+}
