@@ -15,9 +15,6 @@ been tried in Chromium.
 
 The brief doesn't settle these. In the first five, a slip passes with no warning.
 
-2. Should "absolute constant" and "depends only on" rule out chosen values? C = n passes after "choose
-   n", "take n > 0" or "let n be an integer such that n > 5". Ruling those out would also warn of
-   "choose K large".
 4. Should "2n is independent of n" warn? It would then also warn where a proof has just shown that
    f(n) is independent of n.
 5. Should "where k is odd" or "consider k" warn if k's case has ended? They introduce a new k, as
@@ -221,6 +218,12 @@ The brief leaves these open.
   passing through m, and the warning gives such a chain. So a supremum of f over X has to list both.
   "Absolute constant" rules out them all. A chosen value isn't ruled out, so after "choose k", C = k
   passes as an absolute constant.
+- A symbol is arbitrary if it's chosen "arbitrarily". That word has to be in its own description,
+  beside the verb or at the end of the condition, so "choose n arbitrarily large" counts, and "pick
+  m > 0 and n > 0 arbitrarily" leaves m chosen. Otherwise "choose" and "take" choose.
+- It's also arbitrary if "fix", "let … be a" or "let … be an" brings it in with a "such that" which
+  mentions no other symbol. Any other letter counts, even π, a dummy or another of the same list. No
+  word but these does, so "fix the least n such that n > 5" makes an arbitrary n.
 - A promise isn't checked against its own subject, so "2n is independent of n" gets no warning.
 - A term that was introduced by itself, such as x₀, keeps its meaning when the sequence x is
   introduced. Terms that are listed with dots, as in x₁, x₂, …, xₙ, are all one sequence.

@@ -5,7 +5,7 @@ import ./cues
 import ./drafts { Condition, Draft }
 import ./dummies
 import ./lists { Item }
-import ./phrases { Phrase, draft, role_of }
+import ./phrases { Phrase, draft, draft_as_worded, role_of }
 import ./sentences { Run, Sentence }
 
 // `scopes` has what the earlier sentences introduced.
@@ -66,7 +66,7 @@ fn read_command(sentence: Sentence, i: Int, is_new: fn(Int) -> Bool) -> List<Dra
   }
 
   listing.items.map(
-    item => draft(sentence, phrase, item, role_of(sentence, phrase, item), condition)
+    item => draft_as_worded(sentence, phrase, item, role_of(sentence, phrase, item), condition)
   ) + read_components(sentence, phrase, is_new)
 }
 
@@ -194,8 +194,13 @@ fn read_afterthought(sentence: Sentence, i: Int, is_new: fn(Int) -> Bool) -> Lis
     role = role_of(sentence, alone, item)
     is_free_standing =
       role == :defined or sentence.has(at => item.own.has(at) and sentence.word(at) == "constant")
-    var made =
-      draft(sentence, if is_free_standing { alone } else { whole }, item, role, :unless_in_force)
+    var made = draft_as_worded(
+      sentence,
+      if is_free_standing { alone } else { whole },
+      item,
+      role,
+      :unless_in_force,
+    )
     made.binding.scope.start = sentence.span_of(clause).start
     made
   })

@@ -115,7 +115,6 @@ const bringings: List<(Text, Text, Text)> = [
   ("Fix n so that @", "chosen", "chosen"),
   ("There is an arbitrarily large n such that @", "chosen", "chosen"),
   ("Let n be the least integer such that @", "defined", "defined"),
-  ("Fix n = 7 such that @", "defined", "defined"),
 ]
 
 test "a symbol is arbitrary just where its words leave it free, and is built from the same" {
@@ -126,12 +125,11 @@ test "a symbol is arbitrary just where its words leave it free, and is built fro
       ("n > m", "{with_another} n(k m)"),
     ] {
       text = "Fix k, m. Since k > 0, {phrase.replace("@", condition)}."
-
-      // A reason goes into a choice, but not into a definition by an equation.
-      ignores_reason = phrase.contains("=")
-      wanted = if ignores_reason { expected.replace("k m", "m").replace("k", "") } else { expected }
       expect (text, symbols(text).split_text(", ").list().filter(it => it.contains(" n(")))
-        == (text, [wanted])
+        == (text, [expected])
     }
   }
 }
+
+expect symbols("Fix n = 7 such that 7 is prime.") == "defined n()"
+expect symbols("Let f be a function such that f' > 0.") == "arbitrary f(f)"

@@ -206,6 +206,7 @@ fn next_symbol(sentence: Sentence, run: Run, heads: [Run], is_wordy: Bool) -> In
   follower = sentence.text(head_at(sentence, symbol).to)
   is_item = if is_wordy {
     follower is "be" | "a" | "an" | "the" | "=" | "∈" | "⊂" | "⊆" | ">" | "≥" | ":"
+      or (follower == "arbitrarily" and follows_description(sentence, symbol))
       or starts_second_list(sentence, symbol)
   } else {
     follower is not "is" | "has" | "divides"
@@ -214,14 +215,16 @@ fn next_symbol(sentence: Sentence, run: Run, heads: [Run], is_wordy: Bool) -> In
   if is_item { symbol } else { none }
 }
 
+fn starts_second_list(sentence: Sentence, symbol: Int) -> Bool {
+  follows_description(sentence, symbol) and sentence.word(plain_list(sentence, symbol).1) == "be"
+}
+
 // This tells the m of "x be real and m, n be odd" from the b of "d be the gcd of a and b, and p
 // be".
-fn starts_second_list(sentence: Sentence, symbol: Int) -> Bool {
+fn follows_description(sentence: Sentence, symbol: Int) -> Bool {
   var before = symbol - 1
   while sentence.text(before) is "," | "and" | "or" | "nor" { before -= 1 }
-  sentence.kind(before) is :word | :number
-    and sentence.word(before - 1) is not "of" | "between"
-    and sentence.word(plain_list(sentence, symbol).1) == "be"
+  sentence.kind(before) is :word | :number and sentence.word(before - 1) is not "of" | "between"
 }
 
 pub fn head_at(sentence: Sentence, symbol: Int) -> Run {

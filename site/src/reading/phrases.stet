@@ -44,6 +44,52 @@ pub fn role_of(sentence: Sentence, phrase: Phrase, item: Item) -> Role {
   }
 }
 
+// The symbol of a command or a "where". A choice that's left free is arbitrary, though it's still
+// built from all that a choice is.
+pub fn draft_as_worded(
+  sentence: Sentence,
+  phrase: Phrase,
+  item: Item,
+  role: Role,
+  condition: Condition,
+) -> Draft {
+  var made = draft(sentence, phrase, item, role, condition)
+  if role != :chosen { return made }
+
+  is_untied = sentence.names_in(phrase.listing.condition)
+    .all(i => made.binding.answers_to(sentence.mention(i)))
+  if says_arbitrarily(sentence, phrase, item) or (is_untied and restricts(sentence, phrase, item)) {
+    made.binding.role = :arbitrary
+  }
+
+  made
+}
+
+// Beside the verb or at the end of the condition, the word is about the whole list.
+fn says_arbitrarily(sentence: Sentence, phrase: Phrase, item: Item) -> Bool {
+  (verb, condition) = (phrase.run.from, phrase.listing.condition)
+  sentence.has(i => {
+    sentence.word(i) == "arbitrarily"
+      and (item.own.from <= i < item.described_by.to
+        or i == verb - 1
+        or (i == verb + 1 and sentence.kind(i + 1) != :word)
+        or (condition.has(i) and i == condition.to - 1))
+  })
+}
+
+// Whether the words are "fix n such that" or "let n be an integer such that".
+fn restricts(sentence: Sentence, phrase: Phrase, item: Item) -> Bool {
+  (verb, condition) = (sentence.word(phrase.run.from), phrase.listing.condition)
+  is_one_of_a_kind = sentence.has(i => {
+    item.described_by.has(i)
+      and sentence.word(i) is "a" | "an"
+      and (i == item.described_by.from or sentence.word(i - 1) == "be")
+  })
+
+  (verb == "fix" or (verb == "let" and is_one_of_a_kind))
+    and sentence.says(condition.from, "such that")
+}
+
 pub fn draft(
   sentence: Sentence,
   phrase: Phrase,
