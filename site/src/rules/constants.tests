@@ -442,3 +442,7 @@ test "a value that's freely chosen is no absolute constant" {
     "Fix ε. Let N be an integer such that 1/N < ε. Set C = N. Then C depends only on ε."
   ) == []
 }
+
+test "“but not n” is read as “but not on n”" {
+  expect warned("Fix n and m. Set C = n. Then C depends on m but not n.") == ["C ← n."]
+}
