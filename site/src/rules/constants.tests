@@ -446,3 +446,20 @@ test "a value that's freely chosen is no absolute constant" {
 test "“but not n” is read as “but not on n”" {
   expect warned("Fix n and m. Set C = n. Then C depends on m but not n.") == ["C ← n."]
 }
+
+test "the “on” after “but not” changes no warning, wherever the promise stands" {
+  for dependence in dependences {
+    for first in first_lists {
+      for (formula, denied) in [("m + n", "n"), ("k", "the choice of n or k"), ("m", "k, n")] {
+        text = "Fix m, n, k, p, q. {dependence.replace("@", formula)} on {first} but not"
+        expect (text, messages("{text} {denied}.")) == (text, messages("{text} on {denied}."))
+      }
+    }
+  }
+}
+
+test "a “but not” before any other word promises nothing" {
+  ending = each("only n", "just n", "uniformly in n", "only on n", "for n > 1")
+  expect warned("Fix n and m. Set C = n. Then C depends on m but not {ending}.") == []
+  expect warned("Fix n and m. Set C = n. Then C divides m but not n.") == []
+}
