@@ -210,7 +210,8 @@ The brief leaves these open.
   symbol is about that one, as in "D is below K, which is independent of n".
 - After "depends on" and its list, each symbol after "but not on", "and not on" or ", not on" is
   checked too. The first list promises nothing, unless the words are "depends only on" or "only
-  depends on". Then there are two promises, and each gets its own warning.
+  depends on". Then there are two promises, and each gets its own warning. "But not n" needs no "on",
+  though "and not n" and ", not n" promise nothing without it.
 - "Absolute constants c and C" is a promise about each symbol of that list.
 - "Depends on only m", "on m only", "on m alone" and "solely on m" are the same as "depends only on
   m". None of them promises anything after a "not".

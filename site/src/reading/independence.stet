@@ -73,7 +73,8 @@ pub fn disclaimed(sentence: Sentence) -> List<Int> {
 // The phrase that starts at `i`, and how many tokens it has.
 fn limit_at(sentence: Sentence, i: Int) -> (Limit, Int)? {
   match sentence.word(i) {
-    "not" if denied_verb(sentence, i) is not none => (:independent_of, 2)
+    "not" if denied_verb(sentence, i) is not none =>
+      (:independent_of, if is_on(sentence, i + 1) { 2 } else { 1 })
     _ if is_depending(sentence, i) => dependence_limit(sentence, i)
     _ if is_denied(sentence, i) => none
     "independent" | "independently" if sentence.word(i + 1) is "of" | "from" => (:independent_of, 2)
@@ -114,11 +115,15 @@ fn is_denied(sentence: Sentence, i: Int) -> Bool {
     or (sentence.says(at - 1, "not necessarily") and not is_depending(sentence, i))
 }
 
-// The "depends" of "depends on m but not on n", if `i` is at its "not".
+// The "depends" of "depends on m but not on n" or "but not n", if `i` is at its "not".
 fn denied_verb(sentence: Sentence, i: Int) -> Int? {
   is_denial = sentence.word(i) == "not"
-    and is_on(sentence, i + 1)
-    and sentence.text(i - 1) is "but" | "and" | ","
+    and if is_on(sentence, i + 1) {
+      sentence.text(i - 1) is "but" | "and" | ","
+    } else {
+      sentence.word(i - 1) == "but" and sentence.word(i + 1) is "" | "the" | "our"
+    }
+
   if is_denial { dependence_before(sentence, i) } else { none }
 }
 
