@@ -204,3 +204,9 @@ test "only the words before “assume” or “suppose” can permit it" {
   found = analyze("{text} This is absurd. Use k + j.")
   expect found.uses.last_items(2).map(use => use.meaning is none) == [is_harmless, true]
 }
+
+test "“this ends the even case” ends the case" {
+  expect messages(
+    "Fix n. Case 1: n is even. Choose k with n = 2k. This ends the even case. Then k > 0."
+  ) == ["k was introduced in Case 1, which ended on line 1."]
+}
