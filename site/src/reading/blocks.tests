@@ -85,3 +85,27 @@ test "a case may begin with just a supposition" {
   expect outline("Suppose x > 0. Suppose x < 0. This is absurd. This ends the case. Go on.")
     == "Supposition 2-3"
 }
+
+test "any one word before “case” ends just what “the case” does" {
+  word = each("even", "odd", "other", "remaining", "non-zero", "2-dimensional", "max", "first")
+  for opening in ["", "Case 1.", "Proof. Inductive step. Case 1. Case A.", "Suppose x > 0."] {
+    for ending in [
+      "This ends the @case",
+      "That completes the proof of the @case",
+      "End of the @case",
+      "This settles the @case, and completes the proof",
+      "So x = 1, which proves the @case",
+    ] {
+      (plain, worded) = (ending.replace("@", ""), ending.replace("@", "{word} "))
+      expect (worded, outline("{opening} {worded}. Go on."))
+        == (worded, outline("{opening} {plain}. Go on."))
+    }
+  }
+}
+
+test "a word that names a case still does, and two words or a symbol end nothing" {
+  expect outline("Base case. Case 1. This ends the base case. Go on.")
+    == "Base case 1-3, Case 1 2-3"
+  words = each("the very last case", "the n case", "that case 2 is void", "the worst-case bound")
+  expect outline("Case 1. This proves {words}. Go on.") == "Case 1 1-3"
+}
