@@ -184,8 +184,10 @@ The brief leaves these open.
   earlier one has ended.
 - A case also ends at the next case of its series, or at "in both cases". "This ends the case" ends
   the innermost case that has a heading, or else the latest "suppose". An ending that names Case 1, the
-  base case, the inductive step, a direction or the proof ends that, and all that's inside it. Other
-  wordings, such as "this ends the even case" or "Case 2 when …", end and begin nothing.
+  base case, the inductive step, a direction or the proof ends that, and all that's inside it.
+- In an ending, "the even case", with any one word that doesn't already name a case, is the same as
+  "the case". That word isn't matched with a heading, so it's the innermost case that ends. Other
+  wordings, such as "this ends the very last case" or "Case 2 when …", end and begin nothing.
 - A supposition lasts to the end of its case or proof, unless a contradiction, "conversely" or
   "this ends the supposition" ends it sooner. "We may assume", "we can assume" and "without loss of
   generality" begin none of their own.

@@ -172,7 +172,8 @@ fn proof_ended_too(sentence: Sentence, from: Int) -> (Closing, Int)? {
 // What "this ends …" ends, and the position after that. "The proof of Case 1" is a case, and not
 // the proof.
 fn ended(sentence: Sentence, from: Int) -> (Closing, Int)? {
-  to = sentence.seek(from, at => not ending_objects.has(sentence.word(at)))
+  stop = sentence.seek(from, at => not ending_objects.has(sentence.word(at)))
+  to = after_described_case(sentence, stop) else stop
   after = if sentence.kind(to) == :label { to + 1 } else { to }
   var found: Closing? = none
   for i in from..to {
@@ -193,6 +194,15 @@ fn ended(sentence: Sentence, from: Int) -> (Closing, Int)? {
   }
 
   (try found, after)
+}
+
+// The position after "the even case" or "the non-zero case", if `i` is just after its "the".
+fn after_described_case(sentence: Sentence, i: Int) -> Int? {
+  noun = sentence.seek(i + 1, at => not sentence.word(at).starts_with("-"))
+  is_described = sentence.word(i - 1) == "the"
+    and sentence.kind(noun - 1) is :word | :standard
+    and sentence.word(noun) == "case"
+  if is_described { noun + 1 } else { none }
 }
 
 // "In either case, …" is already outside the last case.
