@@ -137,3 +137,12 @@ test "a broken promise is quoted as it was made, even if its list has nothing in
 
 expect messages("Let total = 1.")
   == ["“total” is read as a word, and isn't tracked. A symbol is one letter."]
+
+const ended_case = "Fix n. Case 1: n > 0. Choose k > n. This ends the case."
+
+test "“holds” doesn't cover up what has ended" {
+  expect messages("{ended_case} For all x, k > x holds.")
+    == ["k was introduced in Case 1, which ended on line 1."]
+  expect messages("{ended_case} Since n > 0 holds, we are done.")
+    == ["“n > 0” was assumed in Case 1, which ended on line 1."]
+}
