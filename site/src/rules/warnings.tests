@@ -146,3 +146,34 @@ test "“holds” doesn't cover up what has ended" {
   expect messages("{ended_case} Since n > 0 holds, we are done.")
     == ["“n > 0” was assumed in Case 1, which ended on line 1."]
 }
+
+// Each @ is just after a formula.
+const holding: List<Text> = [
+  "For all x, k > x@.",
+  "For all x, k > x and n > x²@, so stop.",
+  `For all $x$, $k > f(x) \text{@}$.`,
+  "For all x, y > 0, x + y > k@.",
+  "Then k > x@ for all x.",
+  "Since n > 0@, stop.",
+  "As n > 0@ and k > 0@, stop.",
+  "Use the assumption that n > 0@",
+  "Case 2: n ∈ ℕ@. Case 3. Since n ∈ ℕ, stop.",
+  "Suppose n < 1@ (H). This is absurd. Since n < 1, use (H).",
+  "Then n > 0@. Since n > 0, stop.",
+  "Fix m such that m > 5@. Choose C with C > m@. Then C is an absolute constant.",
+]
+
+test "“holds” after a formula changes no warning" {
+  for phrase in holding {
+    for word in [" holds", " hold"] {
+      text = "{ended_case} {phrase.replace("@", word)}"
+      expect (text, messages(text)) == (text, messages("{ended_case} {phrase.replace("@", "")}"))
+    }
+  }
+}
+
+test "“holds” still parts two formulas, and makes no heading of a reference" {
+  expect messages("{ended_case} For all 1 ≤ i ≤ n holds 0 < k < i.")
+    == ["k was introduced in Case 1, which ended on line 1."]
+  expect messages("Theorem. Fix n. Proof. Lemma 2 holds. Double n.") == []
+}
