@@ -178,7 +178,9 @@ The brief leaves these open.
 - A symbol whose case has ended still warns where the words may not make a dummy: in "for k > n",
   after "whenever", and after an "each" or "every" that has no "for". The list of "for all n" stops
   where its statement begins, so k is only a use in "for all n, k > n". But if words follow that
-  formula, as in "for all n, k > n holds", k is taken for a dummy.
+  formula, as in "for all n, k > n is true", k is taken for a dummy.
+- "Holds" or "hold" after a formula changes nothing, though it keeps two formulas apart. That's just
+  the one word, and not "holds true".
 - The k of "there are k edges" or "choose k edges" is only a use. "Write n = 2k" introduces k only if
   n is in force. "Where k is odd" and "consider k" introduce a k if none is in force, even if an
   earlier one has ended.
@@ -193,7 +195,7 @@ The brief leaves these open.
   generality" begin none of their own.
 - An assumption counts as used where it's cited: by its label, by its own words after a word such as
   "since", as "the assumption of Case 1", or as the induction hypothesis. A silent use isn't seen,
-  and nor is one with any other words, such as "since n > 0 holds".
+  and nor is one with any other words, such as "since n > 0 is true".
 - A value depends on what its introducing phrase mentions, even if that cancels, as in C = n − n. A
   later "suppose C > n" adds nothing. The phrase ends at a semicolon or at the next word such as
   "choose" or "given", and leaves out a remark such as ", which is below n" after an equation.

@@ -23,6 +23,7 @@ pub fn read_sentences(text: Str) -> List<Sentence> {
       var sentence = Sentence { tokens: replace(edit current, []), span }
       sentence.join_labels(text)
       sentence.mark_differentials()
+      sentence.drop_holds()
       found.push(sentence)
     }
   }
@@ -99,6 +100,17 @@ fn Sentence.mark_differentials(edit self) {
   for i in @seek(0, at => @text(at) == "∫")..@size() {
     if @text(i) == "d" and @kind(i + 1) == :name and @is_glued(i + 1) {
       @tokens[i].kind = :standard
+    }
+  }
+}
+
+// "n > 0 holds" says just what "n > 0" does. The word stays if it keeps two formulas apart.
+fn Sentence.drop_holds(edit self) {
+  for i in reverse 1..@size() {
+    if @word(i) is "holds" | "hold"
+        and @kind(i - 1) is not :word | :punctuation | :label
+        and @kind(i + 1) is :word | :punctuation | :label | :closer | :stop {
+      _ = @tokens.remove(i)
     }
   }
 }
