@@ -233,3 +233,13 @@ test "no quantifier covers up a use of a symbol that has ended" {
   )
   expect messages("{after_k} {phrase}") == ["k was introduced in Case 1, which ended on line 1."]
 }
+
+const ended_case = "Fix n. Case 1: n > 0. Choose k > n. This ends the case."
+const ended_k = "k was introduced in Case 1, which ended on line 1."
+
+test "a chain doesn't bring back the ended symbol that it begins with" {
+  expect messages("{ended_case} Then m > 0 for k ≤ m ≤ n.") == [ended_k]
+  expect messages("{ended_case} Choose k < m < n.") == [ended_k]
+  expect messages("{ended_case} Let k < m < p be integers.") == []
+  expect messages("{ended_case} Then m > 0 for all k ≤ m ≤ n.") == []
+}
