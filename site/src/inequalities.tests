@@ -243,3 +243,51 @@ test "a chain doesn't bring back the ended symbol that it begins with" {
   expect messages("{ended_case} Let k < m < p be integers.") == []
   expect messages("{ended_case} Then m > 0 for all k ≤ m ≤ n.") == []
 }
+
+// @ is a chain. Each phrase says whether it would make an ended first symbol afresh.
+const leads: List<(Text, Bool)> = [
+  ("Choose @.", false),
+  ("Let x > 0 and @.", false),
+  ("Take integers @.", false),
+  ("Let @ be given.", false),
+  ("There are @.", false),
+  ("Stop for some @.", false),
+  ("Stop, where @.", false),
+  ("Stop for @.", false),
+  ("For integers @, we stop.", false),
+  ("Stop for 1 ≤ i ≤ n and @.", false),
+  ("Let @ be integers.", true),
+  ("Let x and @ be reals.", true),
+  ("Stop for all @.", true),
+  (`So $\sum_{@} 1 > 0$.`, true),
+]
+
+// What became of k, and whether it ended with a case.
+const histories: List<(Text, Bool)> = [
+  ("Case 1. Choose k. Case 2.", true),
+  ("Case 1. Case A. Fix k. This ends Case 1.", true),
+  ("Suppose not. Set k = 1. This is absurd.", true),
+  ("", false),
+  ("Stop for all k.", false),
+  ("Theorem. There is a k. Proof.", false),
+  ("Lemma. Proof. Case 1. Choose k. ∎", false),
+  ("Lemma. Proof. Case 1. Choose k. ∎ Theorem. Proof.", false),
+]
+
+test "just a first symbol whose case has ended is a use, and only where the words allow" {
+  for (lead, declares) in leads {
+    for (history, has_ended) in histories {
+      for chain in ["k < m < n", "k ≥ m > j ≥ n", "0 < k < n", "0 < k < m < n", "m < k < n"] {
+        text = "Fix n. {history} {lead.replace("@", chain)}"
+        strays = analyze(text).uses.filter(use => use.meaning is none).map(use => use.mention.name)
+        is_use = has_ended and not declares and chain.starts_with("k")
+        expect (text, strays.join(" ")) == (text, if is_use { "k" } else { "" })
+      }
+    }
+  }
+}
+
+test "a second case can still choose what the first did" {
+  phrase = each("Choose k > n.", "Choose k > n > 0.", "Choose k_1 < k_2 < ... < k_n.")
+  expect messages("Fix n. Case 1. {phrase} Case 2. {phrase}") == []
+}
