@@ -181,6 +181,10 @@ The brief leaves these open.
   formula, as in "for all n, k > n is true", k is taken for a dummy.
 - "Holds" or "hold" after a formula changes nothing, though it keeps two formulas apart. That's just
   the one word, and not "holds true".
+- After a plain "for", or "choose" and the like, a chain's first side is a use if it's a symbol whose
+  case or supposition has ended, unless "be" and a plural follow. So a second case that repeats
+  "choose a < b < 1" warns of a. An ended k is still new further on, as in "choose 0 < k < n", as the
+  first term of k₁ < … < kₙ, or if "choose" would have nothing else to introduce, as in "k > n > 0".
 - The k of "there are k edges" or "choose k edges" is only a use. "Write n = 2k" introduces k only if
   n is in force. "Where k is odd" and "consider k" introduce a k if none is in force, even if an
   earlier one has ended.

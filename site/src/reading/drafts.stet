@@ -4,8 +4,9 @@ import ../rules/span { Span, forever }
 import ./sentences { Run, Sentence }
 
 // "Let x" always makes a new x. "Where x = 1" may be about one that's in force. "Suppose x ∈ A"
-// may also be a mistaken use of one whose case has ended, which a new x would cover up.
-pub type Condition = always | unless_in_force | unless_seen
+// may also be a mistaken use of one whose case has ended, which a new x would cover up. So may the
+// k of "for k ≤ m ≤ n", but no other earlier k counts against that.
+pub type Condition = always | unless_in_force | unless_ended | unless_seen
 
 // "Where \tilde C = 2C" declares its symbol, so a plain C that's in force doesn't count against its
 // condition. "Suppose \bar z ∈ A" doesn't, and may be about a conjugate.

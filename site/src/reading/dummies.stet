@@ -45,7 +45,7 @@ fn read_quantifier(sentence: Sentence, i: Int) -> List<Draft> {
   start = if sentence.word(i - 1) == "for" { i - 1 } else { i }
   is_explicit = (start < i and sentence.word(i) != "some") or sentence.text(i) == "∀"
   rest = Run { ..clause_around(sentence, i), from: i + 1 }
-  items = lists.read_list(sentence, rest, _ => false).items
+  items = lists.read_list(sentence, rest, _ => :in_force).items
 
   var found = List<Draft>()
   for number, item in items {
@@ -66,7 +66,8 @@ fn read_quantifier(sentence: Sentence, i: Int) -> List<Draft> {
   }
 
   formula = lists.after_description(sentence, rest.from)
-  if rest.has(formula) { found += read_chains(sentence, start, formula, is_explicit) }
+  force: Force = if is_explicit { :explicit } else { :loose }
+  if rest.has(formula) { found += read_chains(sentence, start, formula, force) }
   found
 }
 
@@ -127,35 +128,48 @@ fn read_range(sentence: Sentence, i: Int) -> List<Draft> {
   is_between = sentence.kind(i + 1) == :number and sentence.kind(i + 2) == :relation
   (symbols, end) = lists.plain_list(sentence, if is_between { i + 3 } else { i + 1 })
   formula = sentence.seek(i + 1, at => not kinds.has(sentence.word(at)))
-  chained = read_chains(sentence, i, formula, sentence.word(i) == "for")
+  chained =
+    read_chains(sentence, i, formula, if sentence.word(i) == "for" { :plain } else { :loose })
   if sentence.kind(end) != :relation { return chained }
   symbols.map(symbol => quantified(sentence, i, symbol, :unless_seen)) + chained
 }
 
+// How sure a quantifier is to make dummies: "for all" or a sum, a plain "for", or a word like the
+// "each" of "at each step", which covers up no ended symbol.
+type Force = explicit | plain | loose
+
 // The dummies of the chain at `from`, and of those that are joined to it. The quantifier is at
-// `start`. One that isn't sure, like the "each" of "at each step", covers up no ended symbol.
-fn read_chains(sentence: Sentence, start: Int, from: Int, is_sure: Bool) -> List<Draft> {
+// `start`.
+fn read_chains(sentence: Sentence, start: Int, from: Int, force: Force) -> List<Draft> {
   range_formulas(sentence, start, from).flat_map(formula => {
     chained_dummies(
       sentence,
       formula,
-      is_sure,
+      force,
       (symbol, condition) => quantified(sentence, start, symbol, condition),
     )
   })
 }
 
 // A lone "k > n" may well be about a k whose case has ended, or about a conjugate.
+table condition_in_chain(force: Force, is_long: Bool, is_first: Bool) -> Condition {
+  :loose | _     | _    => :unless_seen
+  _      | false | _    => :unless_seen
+  :plain | _     | true => :unless_ended
+  _      | _     | _    => :unless_in_force
+}
+
 fn chained_dummies(
   sentence: Sentence,
   formula: Int,
-  is_sure: Bool,
+  force: Force,
   make: fn(Int, Condition) -> Draft,
 ) -> List<Draft> {
-  is_declared = is_sure and chains.is_long(sentence, formula)
-  condition: Condition = if is_declared { :unless_in_force } else { :unless_seen }
-  chains.candidates(sentence, formula)
-    .map(symbol => Draft { ..make(symbol, condition), is_declared })
+  is_long = chains.is_long(sentence, formula)
+  chains.candidates(sentence, formula).map(symbol => {
+    condition = condition_in_chain(force, is_long, symbol == formula)
+    Draft { ..make(symbol, condition), is_declared: condition != :unless_seen }
+  })
 }
 
 // Where each chain of a quantifier's range starts. The range stops short of the statement, which in
@@ -232,7 +246,7 @@ fn read_index(sentence: Sentence, i: Int) -> List<Draft> {
       chained_dummies(
         sentence,
         formula,
-        true,
+        :explicit,
         (symbol, condition) => dummy(sentence, symbol, run, condition),
       )
     })

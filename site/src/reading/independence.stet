@@ -249,7 +249,7 @@ fn subjects_before(
   if clauses.is_command(sentence, clause.from) and (is_aside or not has_verb) {
     from = clauses.after_command(sentence, clause.from)
     listing = lists.read_list(sentence, Run { ..clause, from }, at => {
-      scopes.bindings.any(it => it.at == sentence.tokens[at].at)
+      if scopes.bindings.any(it => it.at == sentence.tokens[at].at) { :new } else { :in_force }
     })
 
     described = listing.items.filter(

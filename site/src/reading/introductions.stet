@@ -4,7 +4,7 @@ import ./clauses { clause_around }
 import ./cues
 import ./drafts { Condition, Draft }
 import ./dummies
-import ./lists { Item }
+import ./lists { Item, Standing }
 import ./phrases { Phrase, draft, draft_as_worded, role_of }
 import ./sentences { Run, Sentence }
 
@@ -14,17 +14,17 @@ pub fn read_introductions(sentence: Sentence, scopes: Scopes, statement_end: Int
   var found = List<Draft>()
   for i in 0..sentence.size() {
     if clauses.is_command(sentence, i) {
-      found += read_command(sentence, i, at => is_unknown(sentence, at, scopes, found))
+      found += read_command(sentence, i, at => standing_of(sentence, at, scopes, found))
     } else if existence_size(sentence, i) is some(size) {
       found += read_existence(
         sentence,
         i,
         size,
         statement_end,
-        at => is_unknown(sentence, at, scopes, found),
+        at => standing_of(sentence, at, scopes, found),
       )
     } else if sentence.word(i) == "where" or is_written_with(sentence, i) {
-      found += read_afterthought(sentence, i, at => is_unknown(sentence, at, scopes, found))
+      found += read_afterthought(sentence, i, at => standing_of(sentence, at, scopes, found))
     } else if cues.is_supposing(sentence, i)
         or (statement_end is not none and sentence.word(i) == "if") {
       found += read_supposed(sentence, i)
@@ -41,24 +41,26 @@ pub fn read_introductions(sentence: Sentence, scopes: Scopes, statement_end: Int
   found
 }
 
-// Whether the symbol at `i` is in force neither from an earlier sentence nor from this one.
-fn is_unknown(sentence: Sentence, i: Int, scopes: Scopes, found: [Draft]) -> Bool {
+// The symbol at `i` may be in force from an earlier sentence, or from this one.
+fn standing_of(sentence: Sentence, i: Int, scopes: Scopes, found: [Draft]) -> Standing {
   mention = sentence.mention(i)
   if scopes.meaning(mention) is some(id) and scopes.bindings[id].answers_to(mention) {
-    return false
+    return :in_force
   }
 
-  not (dummies.read_dummies(sentence, found) + found).any(it => {
+  is_in_force = (dummies.read_dummies(sentence, found) + found).any(it => {
     is_settled = it.binding.at.start < mention.at.start
       or (it.condition == :always and it.binding.at != mention.at)
     is_settled and it.binding.scope.has(mention.at.start) and it.binding.answers_to(mention)
   })
+
+  if is_in_force { :in_force } else if scopes.has_outlived_case(mention) { :ended } else { :new }
 }
 
-fn read_command(sentence: Sentence, i: Int, is_new: fn(Int) -> Bool) -> List<Draft> {
+fn read_command(sentence: Sentence, i: Int, standing: fn(Int) -> Standing) -> List<Draft> {
   run = clause_around(sentence, i)
   from = clauses.after_command(sentence, i)
-  listing = lists.read_list(sentence, Run { ..run, from }, is_new)
+  listing = lists.read_list(sentence, Run { ..run, from }, standing)
   phrase = Phrase { run, listing, context: reason_before(sentence, i, i) }
   condition: Condition = match sentence.word(i) {
     "write" | "consider" | "given" => :unless_in_force
@@ -67,17 +69,22 @@ fn read_command(sentence: Sentence, i: Int, is_new: fn(Int) -> Bool) -> List<Dra
 
   listing.items.map(
     item => draft_as_worded(sentence, phrase, item, role_of(sentence, phrase, item), condition)
-  ) + read_components(sentence, phrase, is_new)
+  ) + read_components(sentence, phrase, standing)
 }
 
 // The k of "write n = 2k + 1", and the V and E of "let G = (V, E) be a graph". If n is new,
 // "write" only defines it.
-fn read_components(sentence: Sentence, phrase: Phrase, is_new: fn(Int) -> Bool) -> List<Draft> {
+fn read_components(
+  sentence: Sentence,
+  phrase: Phrase,
+  standing: fn(Int) -> Standing,
+) -> List<Draft> {
   [item] = phrase.listing.items[..] else return []
   formula = Run { from: item.head.to, to: clauses.formula_end(sentence, item.head.to) }
   is_explained = phrase.listing.condition.from < phrase.listing.condition.to
-  is_written =
-    sentence.word(phrase.run.from) == "write" and not is_explained and not is_new(item.head.from)
+  is_written = sentence.word(phrase.run.from) == "write"
+    and not is_explained
+    and standing(item.head.from) == :in_force
   is_tuple = sentence.says(formula.from, "= (") and sentence.word(formula.to) == "be"
   if not is_written and not is_tuple { return [] }
 
@@ -120,11 +127,11 @@ fn read_existence(
   i: Int,
   size: Int,
   statement_end: Int?,
-  is_new: fn(Int) -> Bool,
+  standing: fn(Int) -> Standing,
 ) -> List<Draft> {
   clause = clause_around(sentence, i)
   reaches_back = sentence.word(i) == "for"
-  listing = lists.read_list(sentence, Run { ..clause, from: i + size }, is_new)
+  listing = lists.read_list(sentence, Run { ..clause, from: i + size }, standing)
   run = if reaches_back or is_possession(sentence, i) { clause } else { Run { ..clause, from: i } }
   reason = reason_before(sentence, clause.from, i)
   context = if reaches_back { Run { ..reason, to: clause.to } } else { reason }
@@ -185,9 +192,9 @@ fn is_written_with(sentence: Sentence, i: Int) -> Bool {
 }
 
 // "… = 2M, where M is the maximum" explains a symbol that its clause has already used.
-fn read_afterthought(sentence: Sentence, i: Int, is_new: fn(Int) -> Bool) -> List<Draft> {
+fn read_afterthought(sentence: Sentence, i: Int, standing: fn(Int) -> Standing) -> List<Draft> {
   clause = clause_around(sentence, i)
-  listing = lists.read_list(sentence, Run { ..clause, from: i + 1 }, is_new)
+  listing = lists.read_list(sentence, Run { ..clause, from: i + 1 }, standing)
   alone = Phrase { run: Run { ..clause, from: i }, listing, context: Run { from: i, to: i } }
   whole = Phrase { run: clause, listing, context: Run { ..clause, to: i } }
   listing.items.map(item => {

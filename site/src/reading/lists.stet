@@ -32,13 +32,16 @@ const adjectives = word_set("positive negative nonzero real distinct coprime odd
 // those that describe it at `rest`.
 type Entry { heads: List<Run>, start: Int, rest: Int, is_chain: Bool = false }
 
-// `is_new` says whether the symbol at a position is one that a chain may introduce.
-pub fn read_list(sentence: Sentence, run: Run, is_new: fn(Int) -> Bool) -> Listing {
-  first = read_entry(sentence, run, find_symbol(sentence, run.from, run.to), is_new)
+// What's known of a symbol where a chain names it. One that has `ended` did so with its case.
+pub type Standing = in_force | ended | new
+
+// `standing` tells that of the symbol at a position.
+pub fn read_list(sentence: Sentence, run: Run, standing: fn(Int) -> Standing) -> Listing {
+  first = read_entry(sentence, run, find_symbol(sentence, run.from, run.to), standing)
     else return Listing { items: [], condition: run }
   var entries: List<Entry> = [first], heads = first.heads, i = first.rest, is_wordy = false
   while i < run.to and not starts_condition(sentence, i) {
-    if next_entry(sentence, Run { ..run, from: i }, heads, is_wordy, is_new) is some(entry) {
+    if next_entry(sentence, Run { ..run, from: i }, heads, is_wordy, standing) is some(entry) {
       heads += entry.heads
       (i, is_wordy) = (entry.rest, false)
       entries.push(entry)
@@ -58,7 +61,7 @@ fn next_entry(
   run: Run,
   heads: [Run],
   is_wordy: Bool,
-  is_new: fn(Int) -> Bool,
+  standing: fn(Int) -> Standing,
 ) -> Entry? {
   from = clauses.after_separator(sentence, run.from)
   opener = sentence.word(from)
@@ -75,7 +78,11 @@ fn next_entry(
     sentence,
     run,
     symbol,
-    i => not named.any(at => sentence.text(at) == sentence.text(i)) and is_new(i),
+    i => if named.any(at => sentence.text(at) == sentence.text(i)) {
+      :in_force
+    } else {
+      standing(i)
+    },
     is_listed: not is_wordy or follows_bare_item(sentence, run.from),
   )
 }
@@ -91,15 +98,24 @@ fn read_entry(
   sentence: Sentence,
   run: Run,
   symbol: Int?,
-  is_new: fn(Int) -> Bool,
+  standing: fn(Int) -> Standing,
   is_listed: Bool = false,
 ) -> Entry? {
   formula = symbol else after_description(sentence, clauses.after_separator(sentence, run.from))
   rest = clauses.formula_end(sentence, formula)
-  takes_last = not is_listed
-    and sentence.word(rest) == "be"
-    and is_plural_phrase(sentence, Run { ..run, from: rest + 1 })
-  chained = chains.candidates(sentence, formula, takes_last).filter(i => run.has(i) and is_new(i))
+  is_plural =
+    sentence.word(rest) == "be" and is_plural_phrase(sentence, Run { ..run, from: rest + 1 })
+
+  // The k of "choose k < m < n" may be a bound, though the x₁ of x₁ < … < xₙ isn't.
+  is_sequence = is_term(sentence, formula) and dotted_terms(sentence, formula) is not none
+  chained = chains.candidates(sentence, formula, is_plural and not is_listed).filter(i => {
+    run.has(i) and match standing(i) {
+      :in_force => false
+      :ended => i > formula or is_plural or is_sequence
+      :new => true
+    }
+  })
+
   if chained.any(i => symbol != i) {
     heads = chained.map(i => head_at(sentence, i))
     return Entry { heads, start: run.from, rest, is_chain: true }

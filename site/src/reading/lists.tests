@@ -4,7 +4,7 @@ import ./sentences
 fn listed(text: Str) -> List<Text> {
   sentence = sentences.read_sentences(text)[0]
   run = Run { from: 1, to: clauses.clause_around(sentence, 0).to }
-  read_list(sentence, run, _ => true).items.map(item => {
+  read_list(sentence, run, _ => :new).items.map(item => {
     words = sentence.tokens[item.described_by.from..item.described_by.to].map(it => it.text)
     "{sentence.text(item.head.from)}:{words.join(" ")}"
   })

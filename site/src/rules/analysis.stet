@@ -200,6 +200,7 @@ fn is_new(scopes: Scopes, draft: Draft) -> Bool {
     if known.answers_to(draft.mention) or not is_apart { return false }
   }
 
+  if draft.condition == :unless_ended { return not scopes.has_outlived_case(draft.mention) }
   theorem = scopes.theorem_at(draft.mention.at.start)
   draft.condition == :unless_in_force
     or not scopes.bindings.any(

@@ -254,6 +254,18 @@ fn Scopes.has_ended_beside(self, mention: Mention, letter: Int) -> Bool {
   )
 }
 
+// Whether a mention names a symbol of its own theorem whose case or supposition it's outside.
+pub fn Scopes.has_outlived_case(self, mention: Mention) -> Bool {
+  theorem = @theorem_at(mention.at.start)
+  @bindings.any(symbol => {
+    symbol.role != :bound
+      and symbol.answers_to(mention)
+      and @theorem_at(symbol.at.start) == theorem
+      and @blocks_at(symbol.at.start)
+        .any(block => block.kind is :case | :supposition and not block.span.has(mention.at.start))
+  })
+}
+
 // The newest binding of exactly this name that's known at a place.
 pub fn Scopes.newest(self, name: Str, offset: Int) -> Int? {
   @bindings.find_last_where(it => it.is_known_at(offset) and it.is_called(name))
