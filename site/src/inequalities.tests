@@ -1,5 +1,5 @@
 // A chain of inequalities introduces the symbols that stand alone in it.
-import ./answers { messages }
+import ./answers { messages, renamed }
 import ./rules/analysis { analyze }
 
 const built = "δ is called independent of n, but it was built from n: δ ← n."
@@ -290,4 +290,15 @@ test "just a first symbol whose case has ended is a use, and only where the word
 test "a second case can still choose what the first did" {
   phrase = each("Choose k > n.", "Choose k > n > 0.", "Choose k_1 < k_2 < ... < k_n.")
   expect messages("Fix n. Case 1. {phrase} Case 2. {phrase}") == []
+}
+
+test "a lower bound that's in force stays itself" {
+  text =
+    `Fix $a$, $b$ and $f$. Set $M = \max_{a \le x \le b} f(x)$. Then $M$ is independent of $a$.`
+  expect messages(text) == ["M is called independent of a, but it was built from a: M ← a."]
+  expect renamed(text, "a", "c")
+    == `Fix $c$, $b$ and $f$. Set $M = \max_{c \le x \le b} f(x)$. Then $M$ is independent of $c$.`
+  expect messages("Fix n. Then i > 0 for all n < i ≤ 2n.") == []
+  expect messages("Fix n and k. Then k > 0 for all k ≤ n.")
+    == ["This new k hides the k of line 1, which is still in force."]
 }
