@@ -143,7 +143,7 @@ test "a chain after a quantifier or under a sum makes dummies" {
 }
 
 // Which symbol a phrase makes a dummy even where the rule for chains wouldn't: the one that it
-// starts with, or its first wherever that stands.
+// starts with, or its first wherever that stands, unless that's a bound.
 type Habit = leading | first | neither
 
 // @ is the chain, and # the formula that it governs.
@@ -175,7 +175,15 @@ test "any quantified chain agrees with a plain model" (sides: Sides, pick: u8) {
       :neither => false
     }
 
-    if is_new or is_usual { dummies.push(letter) } else if not side.is_fixed { strays.push(letter) }
+    // A symbol that's in force is a bound if the chain has a new one to bind.
+    is_bound = side.is_fixed
+      and i < sides.size - 1
+      and sides[i + 1..sides.size - 1].any(it => it.shape == :alone and not it.is_fixed)
+    if is_new or (is_usual and not is_bound) {
+      dummies.push(letter)
+    } else if not side.is_fixed {
+      strays.push(letter)
+    }
   }
 
   text = before + phrase.replace("@", chain).replace("#", body)
@@ -301,4 +309,39 @@ test "a lower bound that's in force stays itself" {
   expect messages("Fix n. Then i > 0 for all n < i ≤ 2n.") == []
   expect messages("Fix n and k. Then k > 0 for all k ≤ n.")
     == ["This new k hides the k of line 1, which is still in force."]
+}
+
+// Ways to have i in force around the formula at @, even from its own sentence.
+const surroundings: List<Text> = [
+  "Fix i. So $@ > 0$.",
+  "Fix i and set $M = @$.",
+  "Suppose i ∈ ℕ and $@ > 0$.",
+  "Define $F(i) = @$.",
+  "So $@ > 0$, where i = 1.",
+  "For all i, we have $@ > 0$.",
+  "For i ≥ 1, we have $@ > 0$.",
+  "For all 1 ≤ i ≤ n, we have $@ > 0$.",
+  "So $@ > 0$ for all i.",
+  "So $@ > 0$ for all 1 ≤ i ≤ n.",
+  `So $\sum_{i = 1}^n @ > 0$.`,
+  `So $\sum_{0 < h < i < n} @ > 0$.`,
+]
+
+test "a bound is the same symbol as the one around it, wherever that comes from" {
+  for surrounding in surroundings {
+    for formula in [`\sum_{i < j \le n} ij`, `\max_{-i \le j \le i} j`, `\prod_{0 < i < j < n} j`] {
+      text = "Fix n. {surrounding.replace("@", formula)}"
+      meanings = analyze(text).uses.filter(use => use.mention.name == "i").map(use => use.meaning)
+      expect (text, Set.of(meanings).size, messages(text).size) == (text, 1, 0)
+    }
+  }
+}
+
+test "a quantifier further on doesn't put a chain's symbols in force" {
+  text = each(
+    "For all i < j ≤ n, we have k > 0 for all i ≤ k ≤ j.",
+    "Fix i. For all i < j ≤ n, we have k > 0 for all j < k ≤ n.",
+    "So i + j > k for all i < j ≤ n for all i < k ≤ n.",
+  )
+  expect messages("Fix n. {text}") == []
 }
