@@ -21,8 +21,6 @@ The brief doesn't settle these. In the first five, a slip passes with no warning
    "n = 2k + 1, where k is an integer" has to in a second case.
 6. Should a chain take a list? "For all 1 ≤ i, j ≤ n", "let 0 < x, y < 1" and the x of "for all
    1 ≤ i ≤ n and x ∈ A" warn falsely. Reading them would hide an ended k in "for all 1 ≤ i, k > i".
-7. Should "for all n < i ≤ 2n" keep the n that's in force? It warns of a new one. Keeping it would
-   silence that warning for "for all i < j ≤ n", where a new i is meant.
 
 ## Using it
 
@@ -172,7 +170,9 @@ The brief leaves these open.
 - After "for", "for all", "whenever" and the like, and under a sum or its like, each symbol that
   stands alone in a chain and isn't in force is a dummy. The last side is only a use, so "for all
   1 ≤ i, j ≤ n" warns. The symbol that directly follows "for all", or is the first under a sum, is
-  always a dummy. So "for all n < i ≤ 2n" makes a new n, and warns if that hides one.
+  a dummy even if it's in force, and warns that it hides the old one, as in "for all k ≤ n".
+- But a chain's first symbol is a use if it's in force and a later one, standing alone before the last
+  side, isn't. So with i in force, "for all i < j ≤ n" is about that i, even if a new one was meant.
 - Such a range may go on to another chain after "and". After a comma, it only does so under a sum,
   before "we" or "there", or where the quantifier follows its statement. It doesn't go on to x ∈ A.
 - A symbol whose case has ended still warns where the words may not make a dummy: in "for k > n",

@@ -16,6 +16,12 @@ pub fn candidates(sentence: Sentence, from: Int, takes_last: Bool = false) -> Li
   sides.filter(side => stands_alone(sentence, side)).map(side => side.from)
 }
 
+// The candidates that follow `symbol`, if it's the first symbol of the chain at `from`.
+pub fn bounded_by(sentence: Sentence, from: Int, symbol: Int) -> List<Int> {
+  is_first = sentence.seek(from, i => sentence.kind(i) == :name) == symbol
+  if is_first { candidates(sentence, from).filter(i => i > symbol) } else { [] }
+}
+
 // Whether the chain at `from` has a symbol between two of its signs.
 pub fn is_long(sentence: Sentence, from: Int) -> Bool {
   candidates(sentence, from).any(i => i != from)

@@ -15,6 +15,8 @@ pub data Draft {
   mention: Mention,
   condition: Condition,
   is_declared: Bool = false,
+  // If it's the first symbol of a chain, the later ones that it could be a bound for.
+  bounded: List<Mention> = [],
 }
 
 // The symbol at `i`, in force from there on.

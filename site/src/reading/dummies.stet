@@ -46,6 +46,7 @@ fn read_quantifier(sentence: Sentence, i: Int) -> List<Draft> {
   is_explicit = (start < i and sentence.word(i) != "some") or sentence.text(i) == "∀"
   rest = Run { ..clause_around(sentence, i), from: i + 1 }
   items = lists.read_list(sentence, rest, _ => :in_force).items
+  formula = lists.after_description(sentence, rest.from)
 
   var found = List<Draft>()
   for number, item in items {
@@ -62,10 +63,10 @@ fn read_quantifier(sentence: Sentence, i: Int) -> List<Draft> {
     found.push(Draft {
       ..quantified(sentence, start, item.head.from, condition),
       is_declared: true,
+      bounded: chains.bounded_by(sentence, formula, item.head.from).map(at => sentence.mention(at)),
     })
   }
 
-  formula = lists.after_description(sentence, rest.from)
   force: Force = if is_explicit { :explicit } else { :loose }
   if rest.has(formula) { found += read_chains(sentence, start, formula, force) }
   found
@@ -241,15 +242,23 @@ fn read_index(sentence: Sentence, i: Int) -> List<Draft> {
   listed = lists.plain_list(sentence, first).0
   symbols: List<Int> = if listed.is_empty() { [first] } else { listed }
   run = Run { from: i, to: end }
-  symbols.map(symbol => dummy(sentence, symbol, run, :always))
-    + formulas_under(sentence, i).flat_map(formula => {
-      chained_dummies(
-        sentence,
-        formula,
-        :explicit,
-        (symbol, condition) => dummy(sentence, symbol, run, condition),
-      )
-    })
+  formulas = formulas_under(sentence, i)
+  indexes = symbols.map(symbol => {
+    bounded = formulas.flat_map(formula => chains.bounded_by(sentence, formula, symbol))
+    Draft {
+      ..dummy(sentence, symbol, run, :always),
+      bounded: bounded.map(at => sentence.mention(at)),
+    }
+  })
+
+  indexes + formulas.flat_map(formula => {
+    chained_dummies(
+      sentence,
+      formula,
+      :explicit,
+      (symbol, condition) => dummy(sentence, symbol, run, condition),
+    )
+  })
 }
 
 // Where each formula starts, in the braces under the sum at `i`.

@@ -44,9 +44,7 @@ pub fn read_introductions(sentence: Sentence, scopes: Scopes, statement_end: Int
 // The symbol at `i` may be in force from an earlier sentence, or from this one.
 fn standing_of(sentence: Sentence, i: Int, scopes: Scopes, found: [Draft]) -> Standing {
   mention = sentence.mention(i)
-  if scopes.meaning(mention) is some(id) and scopes.bindings[id].answers_to(mention) {
-    return :in_force
-  }
+  if scopes.has_in_force(mention) { return :in_force }
 
   is_in_force = (dummies.read_dummies(sentence, found) + found).any(it => {
     is_settled = it.binding.at.start < mention.at.start

@@ -145,7 +145,7 @@ fn read_scopes(all: [Sentence], outline: blocks.Outline) -> Scopes {
   for number, sentence in all {
     lasting =
       introductions.read_introductions(sentence, scopes, statement_end(scopes, sentence.span.start))
-    proposed = lasting + dummies.read_dummies(sentence, lasting)
+    proposed = without_bounds(lasting + dummies.read_dummies(sentence, lasting), scopes)
 
     // The sure ones go first, since they settle whether the others are new.
     for draft in proposed.sorted_by(it => not is_sure(it, proposed)) {
@@ -160,6 +160,27 @@ fn read_scopes(all: [Sentence], outline: blocks.Outline) -> Scopes {
   }
 
   scopes
+}
+
+// The n of "for all n < i ≤ 2n" is only a use, if n is in force and i isn't.
+fn without_bounds(all: [Draft], scopes: Scopes) -> List<Draft> {
+  bounds = all.filter(draft => {
+    draft.bounded.any(later => not is_in_force_around(draft, later, all, scopes))
+      and is_in_force_around(draft, draft.mention, all, scopes)
+  })
+
+  all.filter(draft => not bounds.any(it => it.mention.at == draft.mention.at))
+}
+
+// Whether a symbol of a dummy's chain comes from an earlier phrase, or from one that's beyond the
+// dummy's reach, as a "for all i" after a sum is.
+fn is_in_force_around(dummy: Draft, mention: Mention, all: [Draft], scopes: Scopes) -> Bool {
+  scopes.has_in_force(mention) or all.any(it => {
+    other = it.binding
+    (other.at.start < dummy.binding.at.start or not dummy.binding.scope.has(other.at.start))
+      and other.scope.has(mention.at.start)
+      and other.answers_to(mention)
+  })
 }
 
 // A listed dummy counts as sure if a namesake lies inside it, since the inner one has to be newer.

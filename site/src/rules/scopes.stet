@@ -254,6 +254,12 @@ fn Scopes.has_ended_beside(self, mention: Mention, letter: Int) -> Bool {
   )
 }
 
+// Whether the very symbol that a mention names is in force, and not just the letter under its
+// accent.
+pub fn Scopes.has_in_force(self, mention: Mention) -> Bool {
+  @meaning(mention) is some(id) and @bindings[id].answers_to(mention)
+}
+
 // Whether a mention names a symbol of its own theorem whose case or supposition it's outside.
 pub fn Scopes.has_outlived_case(self, mention: Mention) -> Bool {
   theorem = @theorem_at(mention.at.start)
