@@ -345,3 +345,9 @@ test "a quantifier further on doesn't put a chain's symbols in force" {
   )
   expect messages("Fix n. {text}") == []
 }
+
+test "a side of a chain may be a list" {
+  expect messages("Fix n. Then i + j > 0 for all 1 ≤ i, j ≤ n.") == []
+  expect messages("Let 0 < x, y < 1. Then x + y < 2.") == []
+  expect messages("{ended_case} For all 1 ≤ i, k > i.") == [ended_k]
+}
