@@ -351,3 +351,89 @@ test "a side of a chain may be a list" {
   expect messages("Let 0 < x, y < 1. Then x + y < 2.") == []
   expect messages("{ended_case} For all 1 ≤ i, k > i.") == [ended_k]
 }
+
+// @ is a chain, and # a formula in its symbols.
+const chain_phrases: List<Text> = [
+  "Let @. Then # > 0.",
+  "Choose @, independent of n.",
+  "Take z > 0 and @ with # > 0.",
+  "There are @ independent of n.",
+  "So # > 0 for some @.",
+  "So # > 0, where @.",
+  "So # > 0 for all @.",
+  "So # > 0, for all @.",
+  "So # > 0 for @.",
+  "So # > 0 whenever @.",
+  "For all @, we have # > 0.",
+  "For all @, # > 0.",
+  "Now, for all @, # < 0.",
+  `For all $@$ \[ # < 0 \]`,
+  `So $\sum_{@} (#) > 0$.`,
+  `So $\sum_{\substack{@ \\ # < 0}} 1 > 0$.`,
+]
+
+// What a text makes of one letter: each symbol of that name, and each warning that begins with it.
+fn reading_of(letter: Str, text: Str) -> List<Text> {
+  found = analyze(text)
+  var said = messages(text).filter(it => it.starts_with(letter) or it.contains("new {letter}"))
+  for id, symbol in found.scopes.bindings {
+    if symbol.name != letter { continue }
+    origins = found.origins_of(id).map(it => found.binding(it).name)
+    said.push("{symbol.role.name} from {origins.filter(it => it is "a" | "n").join(" ")}")
+  }
+
+  said
+}
+
+type Past = unseen | fixed | ended
+type Members = List<Past> where 2 <= it.size <= 3
+
+test "each symbol on a list is read as if it stood there alone" (
+  members: Members,
+  phrase: u8,
+  shape: u8,
+  points_down: Bool,
+) {
+  var before = "Fix a, n."
+  for i, past in members {
+    if past == :fixed { before += " Fix {letters[i]}." }
+    if past == :ended { before += " Case 1. Fix {letters[i]}. This ends the case." }
+  }
+
+  // Each shape has an x of its own, so that the phrase never falls back on the symbol it begins
+  // with.
+  rising = ["0 < @ ≤ x < n", "a ≤ @ < x < 2n", "0 < x < @ < n", "a < x, y ≤ @ ≤ n"][shape % 4]
+  chain = if points_down { rising.replace("<", ">").replace("≤", "≥") } else { rising }
+  text = "{before} {chain_phrases[phrase % chain_phrases.size].replace("@", chain)}"
+  listed = letters[..members.size]
+  together = text.replace("@", listed.join(", ")).replace("#", "x + {listed.join(" + ")}")
+  for letter in listed {
+    alone = text.replace("@", letter).replace("#", "x + {letter}")
+    expect (together, reading_of(letter, together)) == (together, reading_of(letter, alone))
+  }
+}
+
+test "a list may have dots, indexes or a last “and”, and its symbols aren't built from each other" {
+  text = each(
+    "Let 0 < x_1, ..., x_n < 1. So x_2 > 0.",
+    "Let 0 < x, y and z < 1. So x + y + z > 0.",
+    "So i + j > 0 for all 1 ≤ i, j ≤ n and 0 < s, t < 1.",
+    "Choose 0 < n, δ < 1. Then δ is independent of n.",
+    "Theorem. There are 0 < c, C < 1 independent of n. Proof. Set c = 1 and C = 1.",
+  )
+  expect messages("Fix n. {text}") == []
+}
+
+test "a comma that parts two formulas makes no list" {
+  phrase = each(
+    "For all 1 ≤ i ≤ n, k ≤ 2i.",
+    "Moreover, for all 1 ≤ i, j ≤ n, k ≤ i + j, so stop.",
+    "For all 1 ≤ i < k, i < n, stop.",
+    "Stop for all 1 ≤ i ≤ n, k > 2i.",
+    "Choose p > k, q > k.",
+    "Let 0 < x, y < k be integers.",
+  )
+  expect messages("{ended_case} {phrase}").filter(it => it.starts_with("k")) == [ended_k]
+  expect messages("Fix m, n. Choose C > m, D > n. Then C is independent of n.") == []
+  expect messages("Fix ε, n. Choose 0 < δ < ε, δ < 1/n. Then δ is independent of n.") == [built]
+}
