@@ -19,8 +19,6 @@ The brief doesn't settle these. In the first five, a slip passes with no warning
    f(n) is independent of n.
 5. Should "where k is odd" or "consider k" warn if k's case has ended? They introduce a new k, as
    "n = 2k + 1, where k is an integer" has to in a second case.
-6. Should a chain take a list? "For all 1 ≤ i, j ≤ n", "let 0 < x, y < 1" and the x of "for all
-   1 ≤ i ≤ n and x ∈ A" warn falsely. Reading them would hide an ended k in "for all 1 ≤ i, k > i".
 
 ## Using it
 
@@ -168,11 +166,18 @@ The brief leaves these open.
   to come before any word such as "a", "of" or "that". So in "let a < b be real" and "be a pair of
   reals", b is only a use, and "let p > k be primes" introduces k even if a bound was meant.
 - After "for", "for all", "whenever" and the like, and under a sum or its like, each symbol that
-  stands alone in a chain and isn't in force is a dummy. The last side is only a use, so "for all
-  1 ≤ i, j ≤ n" warns. The symbol that directly follows "for all", or is the first under a sum, is
+  stands alone in a chain and isn't in force is a dummy. The last side is only a use. The symbol that directly follows "for all", or is the first under a sum, is
   a dummy even if it's in force, and warns that it hides the old one, as in "for all k ≤ n".
 - But a chain's first symbol is a use if it's in force and a later one, standing alone before the last
   side, isn't. So with i in force, "for all i < j ≤ n" is about that i, even if a new one was meant.
+- Wherever a chain introduces symbols, a side between its first and last may be a list, as in
+  1 ≤ i, j ≤ n, if its signs all point the same way. Each symbol on it is read as if it stood there
+  alone. So an ended k is made afresh in "let p > k, q > n", which was meant as two formulas.
+- The comma still parts two formulas if a symbol would stand twice in the chain, as in "p > k, q > k",
+  or if the rest has to be the statement, as in "for all 1 ≤ i ≤ n, k ≤ 2i". And while m alone is in
+  force before the comma, "choose C > m, D > n" doesn't build C from n.
+- A range that has a list and follows a comma, as in "i + j > 0, for all 1 ≤ i, j ≤ n", only reaches
+  back if the statement names each symbol of that list.
 - Such a range may go on to another chain after "and". After a comma, it only does so under a sum,
   before "we" or "there", or where the quantifier follows its statement. It doesn't go on to x ∈ A.
 - A symbol whose case has ended still warns where the words may not make a dummy: in "for k > n",

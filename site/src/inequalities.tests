@@ -349,7 +349,8 @@ test "a quantifier further on doesn't put a chain's symbols in force" {
 test "a side of a chain may be a list" {
   expect messages("Fix n. Then i + j > 0 for all 1 ≤ i, j ≤ n.") == []
   expect messages("Let 0 < x, y < 1. Then x + y < 2.") == []
-  expect messages("{ended_case} For all 1 ≤ i, k > i.") == [ended_k]
+  expect messages("{ended_case} For all 1 ≤ i, k > i.")
+    == ["i is never introduced. Try “Let i be …”.", ended_k]
 }
 
 // @ is a chain, and # a formula in its symbols.
@@ -406,9 +407,10 @@ test "each symbol on a list is read as if it stood there alone" (
   chain = if points_down { rising.replace("<", ">").replace("≤", "≥") } else { rising }
   text = "{before} {chain_phrases[phrase % chain_phrases.size].replace("@", chain)}"
   listed = letters[..members.size]
-  together = text.replace("@", listed.join(", ")).replace("#", "x + {listed.join(" + ")}")
+  others = if chain.contains("y") { "x + y" } else { "x" }
+  together = text.replace("@", listed.join(", ")).replace("#", "{others} + {listed.join(" + ")}")
   for letter in listed {
-    alone = text.replace("@", letter).replace("#", "x + {letter}")
+    alone = text.replace("@", letter).replace("#", "{others} + {letter}")
     expect (together, reading_of(letter, together)) == (together, reading_of(letter, alone))
   }
 }

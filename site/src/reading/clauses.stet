@@ -123,6 +123,15 @@ pub fn formula_start(sentence: Sentence, to: Int) -> Int {
   0
 }
 
+// Whether only a space parts two formulas here, as in ∀x > 0 x² > 0. "Log x" is just one.
+pub fn starts_second_formula(sentence: Sentence, i: Int) -> Bool {
+  is_ended = sentence.kind(i - 1) is :name | :number | :closer
+    or (sentence.kind(i - 1) == :standard and sentence.text(i - 1).char_count() == 1)
+  is_ended
+    and sentence.kind(i) is :name | :number | :opener | :standard
+    and not sentence.is_glued(i)
+}
+
 // The position after the separator at `i`, which is ",", "and" or ", and". It's `i` if there's
 // none.
 pub fn after_separator(sentence: Sentence, i: Int) -> Int {

@@ -1,7 +1,7 @@
 // Symbols that last only for a sentence or a formula: "for all n", ∑ over k, the x of f(x) = x².
 import ../rules/span { Span }
-import ./chains
-import ./clauses { clause_around, formula_end, formula_start }
+import ./chains { Chain }
+import ./clauses { clause_around, formula_end, formula_start, starts_second_formula }
 import ./cues
 import ./drafts { Condition, Draft }
 import ./grammar
@@ -46,12 +46,13 @@ fn read_quantifier(sentence: Sentence, i: Int) -> List<Draft> {
   is_explicit = (start < i and sentence.word(i) != "some") or sentence.text(i) == "∀"
   rest = Run { ..clause_around(sentence, i), from: i + 1 }
   items = lists.read_list(sentence, rest, _ => :in_force).items
-  formula = lists.after_description(sentence, rest.from)
+  chain = chain_after(sentence, start, lists.after_description(sentence, rest.from))
 
   var found = List<Draft>()
   for number, item in items {
     if number > 0 and not continues_list(sentence, items[number - 1], item) { break }
-    if number > 0 and is_statement(sentence, start, item) { break }
+    follows_comma = number > 0 and sentence.text(item.own.from) == ","
+    if follows_comma and is_statement(sentence, start, item.head) { break }
     condition: Condition = if number > 0 {
       :unless_in_force
     } else if is_explicit {
@@ -63,12 +64,12 @@ fn read_quantifier(sentence: Sentence, i: Int) -> List<Draft> {
     found.push(Draft {
       ..quantified(sentence, start, item.head.from, condition),
       is_declared: true,
-      bounded: chains.bounded_by(sentence, formula, item.head.from).map(at => sentence.mention(at)),
+      bounded: chain.bounded_by(sentence, item.head.from).map(at => sentence.mention(at)),
     })
   }
 
   force: Force = if is_explicit { :explicit } else { :loose }
-  if rest.has(formula) { found += read_chains(sentence, start, formula, force) }
+  if rest.has(chain.run.from) { found += read_chains(sentence, start, chain, force) }
   found
 }
 
@@ -91,9 +92,9 @@ fn continues_list(sentence: Sentence, before: lists.Item, item: lists.Item) -> B
 }
 
 // The "k > n" of "for all n, k > n" has to be the statement, since no other follows.
-fn is_statement(sentence: Sentence, start: Int, item: lists.Item) -> Bool {
-  sign = item.head.to
-  if sentence.text(item.own.from) != "," or sentence.kind(sign) != :relation { return false }
+fn is_statement(sentence: Sentence, start: Int, side: Run) -> Bool {
+  sign = side.to
+  if sentence.kind(sign) != :relation { return false }
 
   end = clause_around(sentence, start).to
   is_followed = sentence.outside_brackets(Run { from: sign, to: end }).any(i => {
@@ -102,18 +103,9 @@ fn is_statement(sentence: Sentence, start: Int, item: lists.Item) -> Bool {
   })
 
   next = clauses.after_separator(sentence, end)
-  is_in_front(sentence, start, item.head.from)
+  is_in_front(sentence, start, side.from)
     and sentence.word(next) is not "since" | "because" | "then"
     and not (is_followed or clauses.is_command(sentence, next) or cues.is_supposing(sentence, next))
-}
-
-// Whether only a space parts two formulas here, as in ∀x > 0 x² > 0. "Log x" is just one.
-fn starts_second_formula(sentence: Sentence, i: Int) -> Bool {
-  is_ended = sentence.kind(i - 1) is :name | :number | :closer
-    or (sentence.kind(i - 1) == :standard and sentence.text(i - 1).char_count() == 1)
-  is_ended
-    and sentence.kind(i) is :name | :number | :opener | :standard
-    and not sentence.is_glued(i)
 }
 
 // Few words may follow a bare "for", since "for example 0 < k < 1" has no dummy.
@@ -128,9 +120,8 @@ fn read_range(sentence: Sentence, i: Int) -> List<Draft> {
 
   is_between = sentence.kind(i + 1) == :number and sentence.kind(i + 2) == :relation
   (symbols, end) = lists.plain_list(sentence, if is_between { i + 3 } else { i + 1 })
-  formula = sentence.seek(i + 1, at => not kinds.has(sentence.word(at)))
-  chained =
-    read_chains(sentence, i, formula, if sentence.word(i) == "for" { :plain } else { :loose })
+  chain = chain_after(sentence, i, sentence.seek(i + 1, at => not kinds.has(sentence.word(at))))
+  chained = read_chains(sentence, i, chain, if sentence.word(i) == "for" { :plain } else { :loose })
   if sentence.kind(end) != :relation { return chained }
   symbols.map(symbol => quantified(sentence, i, symbol, :unless_seen)) + chained
 }
@@ -139,13 +130,21 @@ fn read_range(sentence: Sentence, i: Int) -> List<Draft> {
 // "each" of "at each step", which covers up no ended symbol.
 type Force = explicit | plain | loose
 
-// The dummies of the chain at `from`, and of those that are joined to it. The quantifier is at
-// `start`.
-fn read_chains(sentence: Sentence, start: Int, from: Int, force: Force) -> List<Draft> {
-  range_formulas(sentence, start, from).flat_map(formula => {
+// The chain at `from`, in the range of the quantifier at `start`. In "for all 1 ≤ i ≤ n, k ≤ 2i",
+// the range is whole at the comma, and the rest has to be the statement.
+fn chain_after(sentence: Sentence, start: Int, from: Int) -> Chain {
+  chains.read_chain(
+    sentence,
+    from,
+    (chain, list) => chain.candidates().is_empty() or not is_statement(sentence, start, list.run),
+  )
+}
+
+// The dummies of a quantifier's first chain, and of those that are joined to it.
+fn read_chains(sentence: Sentence, start: Int, first: Chain, force: Force) -> List<Draft> {
+  range_chains(sentence, start, first).flat_map(chain => {
     chained_dummies(
-      sentence,
-      formula,
+      chain,
       force,
       (symbol, condition) => quantified(sentence, start, symbol, condition),
     )
@@ -160,40 +159,35 @@ table condition_in_chain(force: Force, is_long: Bool, is_first: Bool) -> Conditi
   _      | _     | _    => :unless_in_force
 }
 
-fn chained_dummies(
-  sentence: Sentence,
-  formula: Int,
-  force: Force,
-  make: fn(Int, Condition) -> Draft,
-) -> List<Draft> {
-  is_long = chains.is_long(sentence, formula)
-  chains.candidates(sentence, formula).map(symbol => {
-    condition = condition_in_chain(force, is_long, symbol == formula)
+fn chained_dummies(chain: Chain, force: Force, make: fn(Int, Condition) -> Draft) -> List<Draft> {
+  chain.candidates().map(symbol => {
+    condition = condition_in_chain(force, chain.is_long(), symbol == chain.run.from)
     Draft { ..make(symbol, condition), is_declared: condition != :unless_seen }
   })
 }
 
-// Where each chain of a quantifier's range starts. The range stops short of the statement, which in
-// "for all 1 ≤ i ≤ n, 0 < b < 1" follows the comma.
-fn range_formulas(sentence: Sentence, start: Int, from: Int) -> List<Int> {
-  var found: List<Int> = [from], formula = from
+// Each chain of a quantifier's range. The range stops short of the statement, which in "for all
+// 1 ≤ i ≤ n, 0 < b < 1" follows the comma.
+fn range_chains(sentence: Sentence, start: Int, first: Chain) -> List<Chain> {
+  var found: List<Chain> = [first], chain = first
   loop {
-    link = formula_end(sentence, formula)
-    if link == formula or sentence.text(link) is not "," | "and" { return found }
+    link = chain.run.to
+    if link == chain.run.from or sentence.text(link) is not "," | "and" { return found }
 
-    (was_long, is_long) = (chains.is_long(sentence, formula), chains.is_long(sentence, link + 1))
-    formula = link + 1
-    sequel = sentence.seek(formula_end(sentence, formula), at => sentence.text(at) != ",")
+    was_long = chain.is_long()
+    chain = chain_after(sentence, start, link + 1)
+    sequel = sentence.seek(chain.run.to, at => sentence.text(at) != ",")
     if sentence.word(link) == "and" {
-      if is_long or (was_long and chains.is_inequality(sentence, formula + 1)) {
-        found.push(formula)
+      if chain.is_long() or (was_long and chains.is_inequality(sentence, link + 2)) {
+        found.push(chain)
       }
     } else if was_long
-        and is_long
-        and (sentence.word(sequel) is "we" | "there" or not is_in_front(sentence, start, from)) {
-      found.push(formula)
+        and chain.is_long()
+        and (sentence.word(sequel) is "we" | "there"
+          or not is_in_front(sentence, start, first.run.from)) {
+      found.push(chain)
     } else if is_comma_before_formula(sentence, link)
-        or sentence.text(formula + 1) is not "," | "and" | "∈" {
+        or sentence.text(link + 2) is not "," | "and" | "∈" {
       return found
     }
   }
@@ -218,10 +212,18 @@ fn is_in_front(sentence: Sentence, start: Int, symbol: Int) -> Bool {
     "" | "that" | "st" | "and" | ":" | "if" => true
     "," => sentence.seek(
       symbol,
-      i => sentence.text(i) is "we" | "there" or is_comma_before_formula(sentence, i),
+      i => sentence.text(i) is "we" | "there"
+        or (is_comma_before_formula(sentence, i) and not lists_earlier_symbols(sentence, start, i)),
     ) < sentence.size()
     else => start <= clause_around(sentence, start).from + 1 or sentence.text(start) == "∀"
   }
+}
+
+// Whether `i` is at the last comma of "i + j > 0, for all 1 ≤ i, j ≤ n".
+fn lists_earlier_symbols(sentence: Sentence, start: Int, i: Int) -> Bool {
+  earlier = sentence.names_in(Run { ..clause_around(sentence, start), to: start })
+  chains.list_around(sentence, i) is some(list)
+    and list.symbols.all(symbol => earlier.any(at => sentence.text(at) == sentence.text(symbol)))
 }
 
 // This tells the comma of "for all x ∈ A, f(x) > 0" from that of "for all x, y ∈ A".
@@ -242,34 +244,30 @@ fn read_index(sentence: Sentence, i: Int) -> List<Draft> {
   listed = lists.plain_list(sentence, first).0
   symbols: List<Int> = if listed.is_empty() { [first] } else { listed }
   run = Run { from: i, to: end }
-  formulas = formulas_under(sentence, i)
+  range = chains_under(sentence, i)
   indexes = symbols.map(symbol => {
-    bounded = formulas.flat_map(formula => chains.bounded_by(sentence, formula, symbol))
-    Draft {
-      ..dummy(sentence, symbol, run, :always),
-      bounded: bounded.map(at => sentence.mention(at)),
-    }
+    bounded = range.flat_map(it => it.bounded_by(sentence, symbol)).map(at => sentence.mention(at))
+    Draft { ..dummy(sentence, symbol, run, :always), bounded }
   })
 
-  indexes + formulas.flat_map(formula => {
+  indexes + range.flat_map(chain => {
     chained_dummies(
-      sentence,
-      formula,
+      chain,
       :explicit,
       (symbol, condition) => dummy(sentence, symbol, run, condition),
     )
   })
 }
 
-// Where each formula starts, in the braces under the sum at `i`.
-fn formulas_under(sentence: Sentence, i: Int) -> List<Int> {
+// Each formula in the braces under the sum at `i`, read as a chain.
+fn chains_under(sentence: Sentence, i: Int) -> List<Chain> {
   if sentence.kind(i + 2) != :opener { return [] }
-  var found = List<Int>(), formula = if sentence.text(i + 3) == "substack" { i + 5 } else { i + 3 }
+  var found = List<Chain>(), from = if sentence.text(i + 3) == "substack" { i + 5 } else { i + 3 }
   loop {
-    found.push(formula)
-    link = formula_end(sentence, formula)
-    if sentence.text(link) != "," { return found }
-    formula = link + 1
+    chain = chains.read_chain(sentence, from, (_, _) => true)
+    found.push(chain)
+    if sentence.text(chain.run.to) != "," { return found }
+    from = chain.run.to + 1
   }
 }
 

@@ -1,6 +1,7 @@
 // The phrases that say what a value doesn't depend on.
 import ../rules/scopes { Mention, Scopes }
 import ../rules/span { Span }
+import ./chains
 import ./clauses { formula_start }
 import ./grammar
 import ./lists
@@ -275,12 +276,13 @@ fn subjects_before(
   }
 
   // "There is a C > M independent of n" is about the value that its formula introduces.
-  built = sentence.names_in(Run { from: start, to: end }).filter(at => {
-    scopes.bindings.any(
-      it => it.at == sentence.tokens[at].at
-        and (it.is_said_to_exist or not it.ingredients.is_empty())
-    )
-  })
+  built = sentence.names_in(Run { from: chain_start(sentence, start, scopes), to: end })
+    .filter(at => {
+      scopes.bindings.any(
+        it => it.at == sentence.tokens[at].at
+          and (it.is_said_to_exist or not it.ingredients.is_empty())
+      )
+    })
 
   last = if built.is_empty() {
     side_before(sentence, end, has_verb and not is_aside)
@@ -289,6 +291,19 @@ fn subjects_before(
   }
 
   listed_before(sentence, start, Run { from: end, to: i + 1 }) + last
+}
+
+// Where "0 < c, C < 1" starts, if `start` is at its C and it introduces that list.
+fn chain_start(sentence: Sentence, start: Int, scopes: Scopes) -> Int {
+  var from = start
+  while chains.list_around(sentence, from) is some(list)
+      and list.symbols.any(
+        at => at < from and scopes.bindings.any(it => it.at == sentence.tokens[at].at)
+      ) {
+    from = formula_start(sentence, list.run.from)
+  }
+
+  from
 }
 
 // The verb whose statement lasts to the end of `run`, unless its subject is in words.

@@ -1,13 +1,14 @@
 // Reads the list of symbols after a word such as "let", as in "an integer n and reals x, y > 0".
-import ./chains
+import ./chains { Chain, Side }
 import ./clauses
 import ./grammar
 import ./notation { word_set }
 import ./sentences { Run, Sentence }
 
 // `head` is a symbol with any arguments or index, and `own` has the words on both sides of it too.
-// In "x, y ∈ A", x has nothing of its own to say, so it's `described_by` the "∈ A" of y.
-pub data Item { head: Run, own: Run, described_by: Run }
+// In "x, y ∈ A", x has nothing of its own to say, so it's `described_by` the "∈ A" of y. In
+// "0 < x, y < 1", each is `beside` the other.
+pub data Item { head: Run, own: Run, described_by: Run, beside: List<Int> = [] }
 
 // The condition is the "such that …" that the items share.
 pub data Listing { items: List<Item>, condition: Run }
@@ -30,7 +31,7 @@ const adjectives = word_set("positive negative nonzero real distinct coprime odd
 
 // One symbol of a list, or all those of a chain of inequalities. Its words begin at `start`, and
 // those that describe it at `rest`.
-type Entry { heads: List<Run>, start: Int, rest: Int, is_chain: Bool = false }
+type Entry { heads: List<Run>, start: Int, rest: Int, chain: Chain? = none }
 
 // What's known of a symbol where a chain names it. One that has `ended` did so with its case.
 pub type Standing = in_force | ended | new
@@ -102,13 +103,18 @@ fn read_entry(
   is_listed: Bool = false,
 ) -> Entry? {
   formula = symbol else after_description(sentence, clauses.after_separator(sentence, run.from))
-  rest = clauses.formula_end(sentence, formula)
+  chain = chains.read_chain(
+    sentence,
+    formula,
+    (before, list) => not parts_entries(sentence, before, list, i => standing(i) == :in_force),
+  )
+  rest = chain.run.to
   is_plural =
     sentence.word(rest) == "be" and is_plural_phrase(sentence, Run { ..run, from: rest + 1 })
 
   // The k of "choose k < m < n" may be a bound, though the x₁ of x₁ < … < xₙ isn't.
   is_sequence = is_term(sentence, formula) and dotted_terms(sentence, formula) is not none
-  chained = chains.candidates(sentence, formula, is_plural and not is_listed).filter(i => {
+  chained = chain.candidates(is_plural and not is_listed and not chain.has_list()).filter(i => {
     run.has(i) and match standing(i) {
       :in_force => false
       :ended => i > formula or is_plural or is_sequence
@@ -118,11 +124,25 @@ fn read_entry(
 
   if chained.any(i => symbol != i) {
     heads = chained.map(i => head_at(sentence, i))
-    return Entry { heads, start: run.from, rest, is_chain: true }
+    return Entry { heads, start: run.from, rest, chain }
   }
 
   head = head_at(sentence, try symbol)
   Entry { heads: [head], start: run.from, rest: head.to }
+}
+
+// "Choose C > m, D > n" brings in the symbols that it would with a list, but doesn't build C from
+// n.
+fn parts_entries(
+  sentence: Sentence,
+  before: Chain,
+  list: Side,
+  is_in_force: fn(Int) -> Bool,
+) -> Bool {
+  not before.candidates().is_empty()
+    and (sentence.names_in(before.run) + list.symbols).all(
+      i => is_in_force(i) == (i == list.run.from)
+    )
 }
 
 // Passes over words such as "a small real number", to where a formula may start.
@@ -148,10 +168,12 @@ fn describe(sentence: Sentence, entries: [Entry], end: Int) -> List<Item> {
   var items = List<Item>(), to = end
   for entry in reverse entries {
     rest = Run { from: entry.rest, to }
-    is_bare = not entry.is_chain and (rest.from >= rest.to or sentence.says(rest.from, ", …"))
+    is_bare = entry.chain is none and (rest.from >= rest.to or sentence.says(rest.from, ", …"))
     described_by = if is_bare { items.last()?.described_by else rest } else { rest }
     for head in reverse entry.heads {
-      items.push(Item { head, own: Run { from: entry.start, to }, described_by })
+      side = entry.chain?.sides.first_where(it => it.run.has(head.from))?.run else head
+      beside = sentence.names_in(side).filter(i => not head.has(i))
+      items.push(Item { head, own: Run { from: entry.start, to }, described_by, beside })
     }
 
     to = entry.start

@@ -187,10 +187,10 @@ fn ingredients(sentence: Sentence, phrase: Phrase, item: Item, role: Role) -> Li
     constraints += sentence.names_in(phrase.context)
   }
 
-  // The symbols that one chain introduces aren't built from each other.
+  // The symbols that one chain introduces aren't built from each other, or from their own list.
   others = phrase.listing.items.map(it => it.head.from).filter(i => i != item.head.from)
   sentence.names_in(Run { ..item.own, to: min(item.own.to, item.described_by.from) })
-      .filter(i => not others.has(i))
+      .filter(i => not others.has(i) and not item.beside.has(i))
     + sentence.names_in(item.described_by)
     + constraints
 }
