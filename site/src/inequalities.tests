@@ -439,3 +439,7 @@ test "a comma that parts two formulas makes no list" {
   expect messages("Fix m, n. Choose C > m, D > n. Then C is independent of n.") == []
   expect messages("Fix ε, n. Choose 0 < δ < ε, δ < 1/n. Then δ is independent of n.") == [built]
 }
+
+test "a range may go on from a chain to a set" {
+  expect messages("Fix n and A. Then i + x > 0 for all 1 ≤ i ≤ n and x ∈ A.") == []
+}
