@@ -443,3 +443,45 @@ test "a comma that parts two formulas makes no list" {
 test "a range may go on from a chain to a set" {
   expect messages("Fix n and A. Then i + x > 0 for all 1 ≤ i ≤ n and x ∈ A.") == []
 }
+
+// Each range that goes on from a chain, and the sum of its dummies.
+const mixed_ranges: List<(Text, Text)> = [
+  ("1 ≤ i ≤ n and k ∈ A", "i + k"),
+  ("1 ≤ i, j ≤ n and k, x ∈ A", "i + j + k + x"),
+  ("n ≥ i > 0 and x ∈ A and k ∈ A", "i + x + k"),
+  ("1 ≤ i ≤ n and 0 < t < 1 and k ∈ A", "i + t + k"),
+  ("1 ≤ i ≤ n and k ∈ A and 0 < t < 1", "i + k + t"),
+  ("i ≥ 1 and k ∈ A", "i + k"),
+]
+
+test "the k of “and k ∈ A” is a dummy, and covers an ended k just where “k ∈ A” alone would" {
+  for phrase in [
+    "So # > 0 for all @.",
+    "For every @, we have # > 0.",
+    "So # > 0 for @.",
+    "So # > 0 whenever @.",
+    `So $\sum_{@} (#) > 0$.`,
+  ] {
+    for (range, sum) in mixed_ranges {
+      written = if phrase.contains("sum") { range.replace("and", `\text{ and }`) } else { range }
+      text = phrase.replace("@", written).replace("#", sum)
+      alone = phrase.replace("@", "k ∈ A").replace("#", "k")
+      for before in ["Fix n, A.", "Fix A. {ended_case}"] {
+        expect (text, messages("{before} {text} Use k."))
+          == (text, messages("{before} {alone} Use k."))
+        expect (text, messages("{before} {text}")) == (text, messages("{before} {alone}"))
+      }
+    }
+  }
+}
+
+test "a set in the statement is no part of the range" {
+  phrase = each(
+    "For all 1 ≤ i ≤ n, i > 0 and k ∈ A.",
+    "For all 1 ≤ i ≤ n we have i > 0 and k ∈ A.",
+    `For all $1 \le i \le n$ $$i > 0$$ and $k \in A$.`,
+    "So i > 0 for all 1 ≤ i ≤ n, and k ∈ A.",
+    "So i > 0 for all 1 ≤ i ≤ n and k(i) ∈ A.",
+  )
+  expect messages("Fix A. {ended_case} {phrase}") == [ended_k]
+}
