@@ -179,7 +179,8 @@ The brief leaves these open.
 - A range that has a list and follows a comma, as in "i + j > 0, for all 1 ≤ i, j ≤ n", only reaches
   back if the statement names each symbol of that list.
 - Such a range may go on to another chain after "and". After a comma, it only does so under a sum,
-  before "we" or "there", or where the quantifier follows its statement. It doesn't go on to x ∈ A.
+  before "we" or "there", or where the quantifier follows its statement. It also goes on from a
+  chain to "and x ∈ A" or "and x, y ∈ A", but only by "and" and ∈, so not to ", x ∈ A" or "x in A".
 - A symbol whose case has ended still warns where the words may not make a dummy: in "for k > n",
   after "whenever", and after an "each" or "every" that has no "for". The list of "for all n" stops
   where its statement begins, so k is only a use in "for all n, k > n". But if words follow that

@@ -144,6 +144,7 @@ fn chain_after(sentence: Sentence, start: Int, from: Int) -> Chain {
 fn read_chains(sentence: Sentence, start: Int, first: Chain, force: Force) -> List<Draft> {
   range_chains(sentence, start, first).flat_map(chain => {
     chained_dummies(
+      sentence,
       chain,
       force,
       (symbol, condition) => quantified(sentence, start, symbol, condition),
@@ -159,11 +160,39 @@ table condition_in_chain(force: Force, is_long: Bool, is_first: Bool) -> Conditi
   _      | _     | _    => :unless_in_force
 }
 
-fn chained_dummies(chain: Chain, force: Force, make: fn(Int, Condition) -> Draft) -> List<Draft> {
-  chain.candidates().map(symbol => {
-    condition = condition_in_chain(force, chain.is_long(), symbol == chain.run.from)
-    Draft { ..make(symbol, condition), is_declared: condition != :unless_seen }
-  })
+fn chained_dummies(
+  sentence: Sentence,
+  chain: Chain,
+  force: Force,
+  make: fn(Int, Condition) -> Draft,
+) -> List<Draft> {
+  chained = chain.candidates()
+    .map(symbol => (symbol, condition_in_chain(force, chain.is_long(), symbol == chain.run.from)))
+  of_member: Condition = if force == :explicit { :unless_in_force } else { :unless_seen }
+  (chained + members_after(sentence, chain).map(symbol => (symbol, of_member))).map(
+    ((symbol, condition)) => Draft {
+      ..make(symbol, condition),
+      is_declared: condition != :unless_seen,
+    }
+  )
+}
+
+// The x and y of "1 ≤ i ≤ n and x, y ∈ A", unless the chain has run on into its statement.
+fn members_after(sentence: Sentence, chain: Chain) -> List<Int> {
+  var found = List<Int>(), link = chain.run.to
+  if chain.sides.size < 2
+      or sentence.outside_brackets(chain.run).any(i => starts_second_formula(sentence, i)) {
+    return found
+  }
+
+  while sentence.word(link) == "and" {
+    (symbols, sign) = lists.plain_list(sentence, link + 1)
+    if sentence.text(sign) != "∈" { break }
+    found += symbols.filter(symbol => lists.head_at(sentence, symbol).to == symbol + 1)
+    link = formula_end(sentence, sign)
+  }
+
+  found
 }
 
 // Each chain of a quantifier's range. The range stops short of the statement, which in "for all
@@ -252,6 +281,7 @@ fn read_index(sentence: Sentence, i: Int) -> List<Draft> {
 
   indexes + range.flat_map(chain => {
     chained_dummies(
+      sentence,
       chain,
       :explicit,
       (symbol, condition) => dummy(sentence, symbol, run, condition),
@@ -266,7 +296,7 @@ fn chains_under(sentence: Sentence, i: Int) -> List<Chain> {
   loop {
     chain = chains.read_chain(sentence, from, (_, _) => true)
     found.push(chain)
-    if sentence.text(chain.run.to) != "," { return found }
+    if sentence.text(chain.run.to) is not "," | "and" { return found }
     from = chain.run.to + 1
   }
 }
