@@ -485,3 +485,13 @@ test "a set in the statement is no part of the range" {
   )
   expect messages("Fix A. {ended_case} {phrase}") == [ended_k]
 }
+
+test "a statement with a remark or an index is no list" {
+  phrase = each(
+    "For all 1 ≤ i ≤ n, k ≤ 2i by Lemma 2.",
+    "For 1 ≤ i ≤ n, k ≤ 2i, which is absurd.",
+    "For all m ≥ k, x_m ≥ 1 and x_m is even.",
+  )
+  expect messages("Let x be a sequence. {ended_case} {phrase}") == [ended_k]
+  expect messages("Fix n. Let 1 ≤ i_1, ..., i_n ≤ n. So i_2 > 0.") == []
+}

@@ -210,3 +210,8 @@ test "“this ends the even case” ends the case" {
     "Fix n. Case 1: n is even. Choose k with n = 2k. This ends the even case. Then k > 0."
   ) == ["k was introduced in Case 1, which ended on line 1."]
 }
+
+test "a proof that's complete in the general case has ended" {
+  expect messages("Proof. Choose k. This completes the proof in the general case. Double k.")
+    == ["k was introduced in the proof, which ended on line 1."]
+}
