@@ -173,9 +173,10 @@ The brief leaves these open.
 - Wherever a chain introduces symbols, a side between its first and last may be a list, as in
   1 ≤ i, j ≤ n, if its signs all point the same way. Each symbol on it is read as if it stood there
   alone. So an ended k is made afresh in "let p > k, q > n", which was meant as two formulas.
-- The comma still parts two formulas if a symbol would stand twice in the chain, as in "p > k, q > k",
-  or if the rest has to be the statement, as in "for all 1 ≤ i ≤ n, k ≤ 2i". And while m alone is in
-  force before the comma, "choose C > m, D > n" doesn't build C from n.
+- The comma still parts two formulas if a symbol comes back, as in "p > k, q > k" or "m ≥ k, xₘ ≥ 1".
+  So it does if the rest has to be the statement, as in "for all 1 ≤ i ≤ n, k ≤ 2i", even with a "by"
+  or a "which" after it. Other words there make a list of n and k. And if m is all that's in force
+  before the comma, "choose C > m, D > n" doesn't build C from n.
 - A range that has a list and follows a comma, as in "i + j > 0, for all 1 ≤ i, j ≤ n", only reaches
   back if the statement names each symbol of that list.
 - Such a range may go on to another chain after "and". After a comma, it only does so under a sum,
@@ -198,8 +199,9 @@ The brief leaves these open.
   the innermost case that has a heading, or else the latest "suppose". An ending that names Case 1, the
   base case, the inductive step, a direction or the proof ends that, and all that's inside it.
 - In an ending, "the even case", with any one word that doesn't already name a case, is the same as
-  "the case". That word isn't matched with a heading, so it's the innermost case that ends. Other
-  wordings, such as "this ends the very last case" or "Case 2 when …", end and begin nothing.
+  "the case". That word isn't matched with a heading, so it's the innermost case that ends, and "this
+  completes the proof in the even case" ends the proof. Other wordings, such as "this ends the very
+  last case" or "Case 2 when …", end and begin nothing.
 - A supposition lasts to the end of its case or proof, unless a contradiction, "conversely" or
   "this ends the supposition" ends it sooner. "We may assume", "we can assume" and "without loss of
   generality" begin none of their own.

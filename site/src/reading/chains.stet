@@ -115,8 +115,8 @@ pub fn list_around(sentence: Sentence, i: Int) -> Side? {
   }
 }
 
-// Whether the signs all point one way, and no symbol stands twice, as the k of "p > k, q > k" does.
-// A formula that only a space parts from the list's has no say.
+// Whether the signs all point one way, and no symbol comes back, as the k of "p > k, q > k" and the
+// m of "m ≥ n, xₘ ≥ 1" do. A formula that only a space parts from the list's has no say.
 fn is_in_order(sentence: Sentence, chain: Chain, list: Side) -> Bool {
   gaps =
     sentence.outside_brackets(chain.run).filter(i => clauses.starts_second_formula(sentence, i))
@@ -127,6 +127,8 @@ fn is_in_order(sentence: Sentence, chain: Chain, list: Side) -> Bool {
 
   signs = chain.sides[1..].map(side => side.run.from - 1).filter(i => own.has(i))
   symbols = chain.candidates(takes_last: true).filter(i => own.has(i))
+  earlier = symbols.filter(i => i < list.run.from).map(i => "{sentence.text(i)}")
   signs.all(i => points_up(sentence, i) == points_up(sentence, list.run.to))
     and Set.of(symbols.map(i => "{sentence.text(i)}")).size == symbols.size
+    and not sentence.names_in(list.run).any(i => earlier.has(sentence.text(i)))
 }

@@ -196,10 +196,12 @@ fn ended(sentence: Sentence, from: Int) -> (Closing, Int)? {
   (try found, after)
 }
 
-// The position after "the even case" or "the non-zero case", if `i` is just after its "the".
+// The position after "the even case" or "the non-zero case", if `i` is just after its "the". But
+// "the proof in the general case" is still the proof.
 fn after_described_case(sentence: Sentence, i: Int) -> Int? {
   noun = sentence.seek(i + 1, at => not sentence.word(at).starts_with("-"))
   is_described = sentence.word(i - 1) == "the"
+    and sentence.word(i - 2) != "in"
     and sentence.kind(noun - 1) is :word | :standard
     and sentence.word(noun) == "case"
   if is_described { noun + 1 } else { none }

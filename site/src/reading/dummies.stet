@@ -133,11 +133,13 @@ type Force = explicit | plain | loose
 // The chain at `from`, in the range of the quantifier at `start`. In "for all 1 ≤ i ≤ n, k ≤ 2i",
 // the range is whole at the comma, and the rest has to be the statement.
 fn chain_after(sentence: Sentence, start: Int, from: Int) -> Chain {
-  chains.read_chain(
-    sentence,
-    from,
-    (chain, list) => chain.candidates().is_empty() or not is_statement(sentence, start, list.run),
-  )
+  chains.read_chain(sentence, from, (chain, list) => {
+    end = formula_end(sentence, list.run.to)
+    has_remark = sentence.word(end) is "by" | "which" or sentence.says(end, ", which")
+    chain.candidates().is_empty()
+      or not (is_statement(sentence, start, list.run)
+        or (has_remark and is_in_front(sentence, start, list.run.from)))
+  })
 }
 
 // The dummies of a quantifier's first chain, and of those that are joined to it.
