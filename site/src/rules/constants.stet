@@ -104,19 +104,3 @@ fn unlisted_chains(analysis: Analysis, value: Int, listed: [Int]) -> List<List<I
     )
     .map(source => source.chain)
 }
-
-// No way round the list is missed, however long it is.
-pub proof fn no_way_round_is_missed(
-  analysis: Analysis,
-  listed: [Int],
-  chain: [Int],
-  value: Int,
-  origin: Int,
-) {
-  require dependence.is_chain(analysis.graph, chain, value, origin)
-  require every id in chain { not listed.has(id) }
-  require origin != value and is_unlisted(analysis, origin, listed)
-  claim any found in unlisted_chains(analysis, value, listed) { found.last() == origin }
-
-  dependence.no_chain_is_missed(analysis.graph.cut_at(listed), chain, value, origin)
-}

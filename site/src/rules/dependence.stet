@@ -119,3 +119,11 @@ pub proof fn no_chain_is_missed(graph: Graph, chain: [Int], from: Int, to: Int) 
     no_chain_is_missed(graph, chain[..chain.size - 1], from, chain[chain.size - 2])
   }
 }
+
+// Cutting the graph at some symbols loses no chain that goes round them.
+pub proof fn no_way_round_is_missed(graph: Graph, ends: [Int], chain: [Int], from: Int, to: Int) {
+  require is_chain(graph, chain, from, to) and every symbol in chain { not ends.has(symbol) }
+  claim graph.cut_at(ends).chain(from, to) is not none
+
+  no_chain_is_missed(graph.cut_at(ends), chain, from, to)
+}

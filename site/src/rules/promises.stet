@@ -45,44 +45,48 @@ spec fn is_made_of(scopes: Scopes, assertion: Assertion, subject: Int, promise: 
 }
 
 pub fn all_promises(analysis: Analysis) -> List<Promise> {
-  spec scopes = analysis.scopes
-
-  // A promise is held against each value that a proof gives its subject, or else the subject
-  // itself.
   claim every assertion in all_assertions(analysis) {
-    every subject in subjects(analysis, assertion) {
-      every value in held_values(scopes, subject) {
-        any promise in result {
-          promise.value == value and is_made_of(scopes, assertion, subject, promise)
-        }
-      }
-    }
+    every promise in promises_in(analysis, assertion) { result.has(promise) }
   }
 
   claim every promise in result {
-    any assertion in all_assertions(analysis) {
-      any subject in subjects(analysis, assertion) {
-        is_made_of(scopes, assertion, subject, promise)
-      }
+    any assertion in all_assertions(analysis) { promises_in(analysis, assertion).has(promise) }
+  }
+
+  all_assertions(analysis).flat_map(assertion => promises_in(analysis, assertion))
+}
+
+fn promises_in(analysis: Analysis, assertion: Assertion) -> List<Promise> {
+  claim every subject in subjects(analysis, assertion) {
+    every promise in promises_about(analysis.scopes, assertion, subject) { result.has(promise) }
+  }
+
+  claim every promise in result {
+    any subject in subjects(analysis, assertion) {
+      promises_about(analysis.scopes, assertion, subject).has(promise)
     }
   }
 
-  all_assertions(analysis).flat_map(assertion => {
-    subjects(analysis, assertion).flat_map(it => promises_about(analysis.scopes, assertion, it))
-  })
-}
-
-spec fn held_values(scopes: Scopes, subject: Int) -> [Int] {
-  values = values_in_proof(scopes, subject)
-  if values.is_empty() { [subject] } else { values }
+  subjects(analysis, assertion).flat_map(it => promises_about(analysis.scopes, assertion, it))
 }
 
 fn promises_about(scopes: Scopes, assertion: Assertion, subject: Int) -> List<Promise> {
-  claim every value in held_values(scopes, subject) {
+  // It's held against each value that a proof gives the subject, or else against the subject
+  // itself.
+  claim not result.is_empty() and every value in values_in_proof(scopes, subject) {
     any promise in result { promise.value == value }
   }
 
   claim every promise in result { is_made_of(scopes, assertion, subject, promise) }
+
+  // No value outside a theorem and its proof is ever blamed for that theorem's promise.
+  claim every promise in result {
+    if promise.value != subject {
+      promise.theorem is some(theorem)
+        and theorem.span.has(scopes.bindings[subject].at.start)
+        and theorem.span.has(scopes.bindings[promise.value].at.start)
+    }
+  }
 
   own = Promise {
     limit: assertion.limit,
@@ -93,10 +97,10 @@ fn promises_about(scopes: Scopes, assertion: Assertion, subject: Int) -> List<Pr
     theorem: none,
   }
 
+  theorem = stating_theorem(scopes, subject) else return [own]
   values = values_in_proof(scopes, subject)
   if values.is_empty() { return [own] }
 
-  theorem = stating_theorem(scopes, subject) else panic("only a theorem has a proof")
   listed = listed_in_theorem(scopes, assertion, theorem)
   values.map(value => Promise { ..own, at: scopes.bindings[value].at, value, listed, theorem })
 }
@@ -154,7 +158,7 @@ fn listed_in_theorem(scopes: Scopes, assertion: Assertion, theorem: Block) -> Li
           and any mention in assertion.listed { symbol.answers_to(mention) }))
   }
 
-  var found = List<Int>()
+  var found = listed_symbols(scopes, assertion)
   for id, symbol in scopes.bindings {
     if (theorem.span.has(symbol.at.start) or symbol.scope.has(theorem.span.start))
         and assertion.listed.any(mention => symbol.answers_to(mention)) {
@@ -162,7 +166,7 @@ fn listed_in_theorem(scopes: Scopes, assertion: Assertion, theorem: Block) -> Li
     }
   }
 
-  without_repeats(listed_symbols(scopes, assertion) + found)
+  without_repeats(found)
 }
 
 fn listed_symbols(scopes: Scopes, assertion: Assertion) -> List<Int> {
