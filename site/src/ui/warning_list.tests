@@ -49,3 +49,20 @@ test "a false proof with no warnings isn't called correct" {
     word => shown.contains(word)
   )
 }
+
+test "a theorem's broken promise is shown where its proof breaks it" {
+  tab = open_with(
+    [
+      "Theorem. There is a C independent of n such that 1/n ≤ C for all n.",
+      "Proof. Fix n. Set m = n + 1.",
+      "Then i + j > 0 holds for all 1 ≤ i, j ≤ m.",
+      "Set C = 2m. ∎",
+    ].join("\n")
+  )
+  expect tab.texts(css(".warnings button")) == [
+    "Line 4 Not independent The theorem promised that C is independent of n, but it was built from n: C ← m ← n.",
+  ]
+  expect tab.texts(css(".flagged")) == ["C"] and tab.count(css(".arrow.denied")) == 2
+  tab.click(css(".warnings button"))
+  expect tab.texts(css(".symbol-card .quote")) == ["Set C = 2m"]
+}
