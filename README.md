@@ -13,12 +13,16 @@ been tried in Chromium.
 
 ## Open questions
 
-The brief doesn't settle these. In the first five, a slip passes with no warning.
+The owner has settled the seven that stood here, and the answers are under "What was decided". Those
+answers raise these.
 
-4. Should "2n is independent of n" warn? It would then also warn where a proof has just shown that
-   f(n) is independent of n.
-5. Should "where k is odd" or "consider k" warn if k's case has ended? They introduce a new k, as
-   "n = 2k + 1, where k is an integer" has to in a second case.
+1. Is the proof of a claim inside a theorem's proof "another proof"? It's taken to be, so a "set
+   C = 2n" there isn't held to the theorem's promise. Holding it would warn falsely where the claim
+   has a C of its own.
+2. Should "let p > k, q > n" be a chain with a list? By the rule it is, so a k whose case has ended is
+   made afresh with no warning. Keeping that warning would also warn of "let a < k, m < b".
+3. Should "let K be a constant such that K > 5" make K arbitrary? By the rule it does, so C = K is
+   then no absolute constant. The word "constant" could keep it chosen, as it does before "with".
 
 ## Using it
 
@@ -60,8 +64,8 @@ or a percentage. The full lists are in `latex.stet` and `notation.stet`.
 The claims start from what the reader found in the text. **Reading the English is only tested:**
 which letters are symbols and where each one stands, which are markup, that layout changes nothing,
 where a case begins and ends, what a phrase introduces, mentions or cites, which sentence is a
-recursion, and what is called independent of what. The claims are about calls that return. That no
-text makes the page panic or hang is only tested.
+recursion, which symbols are arbitrary or said to exist, and what is called independent of what. The
+claims are about calls that return. That no text makes the page panic or hang is only tested.
 
 **A symbol introduced inside a case is unknown outside it.** See `scopes.stet` and `analysis.stet`.
 It's proved that:
@@ -90,8 +94,8 @@ for a cited assumption. See `warnings.stet`. There are three exceptions:
 A use that the reader takes for a word, a label or a new introduction gets no warning, and the first
 two aren't renamed. No claim rules that out.
 
-**Dependence carries through any chain of definitions.** See `dependence.stet` and `constants.stet`.
-It's proved that:
+**Dependence carries through any chain of definitions.** See `dependence.stet`, `promises.stet` and
+`constants.stet`. It's proved that:
 
 - The links are just the lasting symbols that a definition mentions, the dummies that it mentions
   and whose quantifiers stand in front of it, and a sequence's starting terms.
@@ -103,6 +107,12 @@ It's proved that:
 - "Independent of", "depends only on" and "absolute constant" get a warning that ends with the chain,
   for each other symbol that they rule out and that the value was built from. A promise that's kept
   gets none.
+- "Depends only on" rules out just the arbitrary symbols and dummies that the value reaches without
+  passing through its list. The chain that's shown has no listed symbol on it.
+- A theorem's promise about a C that it says exists is checked against each C that its proof chooses
+  or defines, where that C is introduced, and against the statement's own C only if there's none. Its
+  list takes in each symbol of those names in the theorem. No value outside that theorem and its proof
+  is blamed. Telling a statement from its proof, and that proof from one inside it, is only tested.
 
 **A rename changes only that symbol's own uses.** See `renaming.stet` and `edits.stet`. It's proved
 that:
@@ -124,7 +134,8 @@ text is read from scratch, and it's proved that a rename succeeds only if every 
 it did, the other symbols' uses keep their names, each sequence keeps just its starting terms, and
 nothing that's in force together with the symbol has the new name already. That a harmless rename is
 accepted is only tested. A use with no meaning keeps its letter, so a rename can change the warnings
-about it, including one for a promise that names it. Quoted assumptions aren't compared either.
+about it, including one for a promise that names it. Quoted assumptions aren't compared either. And a
+theorem's promise goes by name, so renaming its C or n alone can part it from its proof.
 
 **The page never claims that a proof is correct.** Its one verdict is proved to be just a count of
 warnings and a fixed caveat. That nothing else on the screen approves of a proof is only tested.
@@ -132,13 +143,13 @@ warnings and a fixed caveat. That nothing else on the screen approves of a proof
 The warnings' order and the rest of their wording are only tested, including whether a use is called
 early, ended or never introduced. So are the warnings for a reused name, a long name and a stray
 ending, all that's drawn, and undo, saving and files. Scopes, nested blocks, renames, dependence,
-promises, sequences, accents and chains of inequalities are also compared with plain models, on
-generated proofs. Of saving, it's proved only that putting one proof on the shelf keeps the others,
-and that a join of two tabs' shelves, if it succeeds, has all that either wrote.
+promises, theorems' promises, sequences, accents and chains of inequalities are also compared with
+plain models, on generated proofs. Of saving, it's proved only that putting one proof on the shelf
+keeps the others, and that a join of two tabs' shelves, if it succeeds, has all that either wrote.
 
 ## What was decided
 
-The brief leaves these open.
+The brief leaves these open. Each rule is kept simple, and comes with its limit.
 
 - A symbol is one letter, perhaps with an accent, a number or primes. `ε`, `\epsilon` and `epsilon`
   are the same one, but `$mu$` is m times u. π, e, the O of O(n) and the R of x ∈ R need no introduction.
@@ -166,8 +177,9 @@ The brief leaves these open.
   to come before any word such as "a", "of" or "that". So in "let a < b be real" and "be a pair of
   reals", b is only a use, and "let p > k be primes" introduces k even if a bound was meant.
 - After "for", "for all", "whenever" and the like, and under a sum or its like, each symbol that
-  stands alone in a chain and isn't in force is a dummy. The last side is only a use. The symbol that directly follows "for all", or is the first under a sum, is
-  a dummy even if it's in force, and warns that it hides the old one, as in "for all k ≤ n".
+  stands alone in a chain and isn't in force is a dummy. The last side is only a use. The symbol that
+  directly follows "for all", or is the first under a sum, is a dummy even if it's in force, and warns
+  that it hides the old one, as in "for all k ≤ n".
 - But a chain's first symbol is a use if it's in force and a later one, standing alone before the last
   side, isn't. So with i in force, "for all i < j ≤ n" is about that i, even if a new one was meant.
 - Wherever a chain introduces symbols, a side between its first and last may be a list, as in
@@ -194,7 +206,7 @@ The brief leaves these open.
   first term of k₁ < … < kₙ, or if "choose" would have nothing else to introduce, as in "k > n > 0".
 - The k of "there are k edges" or "choose k edges" is only a use. "Write n = 2k" introduces k only if
   n is in force. "Where k is odd" and "consider k" introduce a k if none is in force, even if an
-  earlier one has ended.
+  earlier one has ended, as "n = 2k + 1, where k is an integer" has to in a second case.
 - A case also ends at the next case of its series, or at "in both cases". "This ends the case" ends
   the innermost case that has a heading, or else the latest "suppose". An ending that names Case 1, the
   base case, the inductive step, a direction or the proof ends that, and all that's inside it.
@@ -241,7 +253,8 @@ The brief leaves these open.
 - It's also arbitrary if "fix", "let … be a" or "let … be an" brings it in with a "such that" which
   mentions no other symbol. Any other letter counts, even π, a dummy or another of the same list. No
   word but these does, so "fix the least n such that n > 5" makes an arbitrary n.
-- A promise isn't checked against its own subject, so "2n is independent of n" gets no warning.
+- A promise isn't checked against its own subject, so "2n is independent of n" gets no warning. That
+  slip is in plain sight.
 - A term that was introduced by itself, such as x₀, keeps its meaning when the sequence x is
   introduced. Terms that are listed with dots, as in x₁, x₂, …, xₙ, are all one sequence.
 - "Define a sequence by" and "define a function by", also with "the", "recursively" or
@@ -259,10 +272,10 @@ The brief leaves these open.
   But a promise that the statement makes about it is held against each C that the proof chooses or
   defines, inside a case too. The listed names mean any symbols of those names in the theorem or its
   proof. The statement's own C is only checked if the proof has no such C. Lemmas and claims are alike.
-- That goes by name, so a proof that uses other letters goes unchecked, and one that reuses C for
-  something else is warned of. So is a C that meets one of two promises about that letter. An
-  arbitrary C, as in "let C > n", isn't checked. Nor is one in another proof, such as that of a claim
-  inside this one, or a "Proof of Theorem 1" that comes after another lemma.
+- That goes by name. A proof that uses other letters goes unchecked, and a C that it uses for
+  something else is checked anyway, against every promise about that letter. An arbitrary C, as in "let
+  C > n", isn't checked. Nor is one in another proof, such as that of a claim inside this one, or a
+  "Proof of Theorem 1" that comes after another lemma.
 - A statement says that C exists by "there is", "∃", "for some" or "has a", even under "for every". It
   doesn't by "let", "where" or "there is no", in a "suppose", directly after "if" or "whenever", or
   between an "if" and its "then".
