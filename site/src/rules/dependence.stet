@@ -125,5 +125,6 @@ pub proof fn no_way_round_is_missed(graph: Graph, ends: [Int], chain: [Int], fro
   require is_chain(graph, chain, from, to) and every symbol in chain { not ends.has(symbol) }
   claim graph.cut_at(ends).chain(from, to) is not none
 
+  // The same chain is one of the cut graph.
   no_chain_is_missed(graph.cut_at(ends), chain, from, to)
 }
