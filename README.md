@@ -13,16 +13,7 @@ been tried in Chromium.
 
 ## Open questions
 
-The owner has settled the seven that stood here, and the answers are under "What was decided". Those
-answers raise these.
-
-1. Is the proof of a claim inside a theorem's proof "another proof"? It's taken to be, so a "set
-   C = 2n" there isn't held to the theorem's promise. Holding it would warn falsely where the claim
-   has a C of its own.
-2. Should "let p > k, q > n" be a chain with a list? By the rule it is, so a k whose case has ended is
-   made afresh with no warning. Keeping that warning would also warn of "let a < k, m < b".
-3. Should "let K be a constant such that K > 5" make K arbitrary? By the rule it does, so C = K is
-   then no absolute constant. The word "constant" could keep it chosen, as it does before "with".
+The owner has settled the three that stood here, and the answers are under "What was decided".
 
 ## Using it
 
@@ -34,6 +25,50 @@ or LaTeX. **Guide** lists the phrases, and the menu under the title has examples
 - Warnings are underlined, and listed below the text. Click one to go there.
 - To rename a symbol, click it and press **Rename** or F2. You see the change before it's made.
 - Proofs are saved in the browser as you type, and can be opened from a file or downloaded.
+- Where the page has missed an introduction, press **Arbitrary** or **Chosen** beside the warning.
+  That writes a note, which LaTeX doesn't print.
+
+## Notes
+
+A note tells the page where a symbol comes in. It's a line of its own, about the next line that's
+neither blank nor a comment, so several may stand above one line.
+
+    % scoped: arbitrary G, X
+    % scoped: chosen z from x, T
+
+Each rule is kept simple, and comes with its limit.
+
+- **Writing one.** It begins with `%` and `scoped:`, and any other comment stays unread. Names are
+  parted by commas, with or without dollar signs. Anything else spoils the whole note, even "and", a
+  period, an index as in `v_n`, or `\mathbf`. A `#` title isn't a comment, so a note stops there.
+- **The place.** Each name before "from" is introduced where its line first names it, and lasts as if
+  "let" stood there. A letter that's read as a word, as "a" may be, names nothing. A note has one place
+  for each name, so two cases on one line can't each get a k.
+- A term with no other meaning, such as v₁ or vₙ, names v. It makes v a sequence if it's in the
+  place's sentence and line. A `\bar z` with no other meaning names z, but f′ doesn't name f.
+- A dummy at the place becomes the lasting symbol, and keeps its uses and what it was built from. If
+  the words or an earlier note introduce a lasting symbol there, as they do the k of "n = 2k for some
+  k", the note only adds its "from", and the role stays as it was.
+- **Dependence.** The symbol depends on each name after "from", as that's meant at its place, even a
+  dummy. One that isn't in force there gets the usual warning, in the note, and so do π and e.
+- A symbol that a note makes chosen also depends on each symbol that its sentence mentions, if that
+  was introduced earlier and is in force at its place. A dummy counts, so the X of "for all x ∈ X" is
+  better called arbitrary. A promise's list is no mention, even that of "depends only on".
+- That leaves out a value whose introducing phrase holds the place, or that was built from the noted
+  symbol. Such a value depends on the noted symbol just as it would on any other there. So in "let
+  m > 0 and n > z", n depends on z, and m and z don't depend on each other.
+- Promises, a theorem's too, treat a noted symbol as any other arbitrary or chosen one.
+- **A note that does nothing** gets a warning that says why: it can't be read, its line doesn't name
+  the symbol, the place already means an older lasting symbol of that very name, the symbol is
+  introduced there already and there's no "from", or a "from" would make it depend on itself. The rest
+  of a readable note still counts.
+- **Names in a note are uses,** which a rename changes. One that has no place is a use of whatever is
+  in force at the note, if anything is. A rename is refused if it would change what a note builds a
+  symbol from.
+- **The buttons** come with a "Never introduced" warning, if a note for the name that it gives would
+  settle its first place. Each writes that note above that place's line, as one step of undo. For v₁
+  it names just v₁, so change that to v if you mean the sequence. No other warning has buttons.
+- A note isn't part of the proof's wording. It's left out of quotations, and is never the title.
 
 ## The LaTeX that it understands
 
@@ -184,7 +219,10 @@ The brief leaves these open. Each rule is kept simple, and comes with its limit.
   side, isn't. So with i in force, "for all i < j ≤ n" is about that i, even if a new one was meant.
 - Wherever a chain introduces symbols, a side between its first and last may be a list, as in
   1 ≤ i, j ≤ n, if its signs all point the same way. Each symbol on it is read as if it stood there
-  alone. So an ended k is made afresh in "let p > k, q > n", which was meant as two formulas.
+  alone.
+- But if the chain's first side is a symbol that isn't in force, an ended symbol on its list is a use,
+  unless "be" and a plural follow. So "let p > k, q > n" warns of an ended k or q, and so do "let
+  a < k, m < b" and "for all i < j, k ≤ n". "Let 0 < k, m < 1" makes k afresh.
 - The comma still parts two formulas if a symbol comes back, as in "p > k, q > k" or "m ≥ k, xₘ ≥ 1".
   So it does if the rest has to be the statement, as in "for all 1 ≤ i ≤ n, k ≤ 2i", even with a "by"
   or a "which" after it. Other words there make a list of n and k. And if m is all that's in force
@@ -252,7 +290,8 @@ The brief leaves these open. Each rule is kept simple, and comes with its limit.
   m > 0 and n > 0 arbitrarily" leaves m chosen. Otherwise "choose" and "take" choose.
 - It's also arbitrary if "fix", "let … be a" or "let … be an" brings it in with a "such that" which
   mentions no other symbol. Any other letter counts, even π, a dummy or another of the same list. No
-  word but these does, so "fix the least n such that n > 5" makes an arbitrary n.
+  word but these does, so "fix the least n such that n > 5" makes an arbitrary n. "Let K be a
+  constant such that K > 5" makes an arbitrary K, so C = K is then no absolute constant.
 - A promise isn't checked against its own subject, so "2n is independent of n" gets no warning. That
   slip is in plain sight.
 - A term that was introduced by itself, such as x₀, keeps its meaning when the sequence x is
@@ -275,7 +314,8 @@ The brief leaves these open. Each rule is kept simple, and comes with its limit.
 - That goes by name. A proof that uses other letters goes unchecked, and a C that it uses for
   something else is checked anyway, against every promise about that letter. An arbitrary C, as in "let
   C > n", isn't checked. Nor is one in another proof, such as that of a claim inside this one, or a
-  "Proof of Theorem 1" that comes after another lemma.
+  "Proof of Theorem 1" that comes after another lemma. So a claim may have a C of its own, and a "set
+  C = 2n" in its proof isn't held to the theorem's promise.
 - A statement says that C exists by "there is", "∃", "for some" or "has a", even under "for every". It
   doesn't by "let", "where" or "there is no", in a "suppose", directly after "if" or "whenever", or
   between an "if" and its "then".
