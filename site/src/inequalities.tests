@@ -495,3 +495,37 @@ test "a statement with a remark or an index is no list" {
   expect messages("Let x be a sequence. {ended_case} {phrase}") == [ended_k]
   expect messages("Fix n. Let 1 ≤ i_1, ..., i_n ≤ n. So i_2 > 0.") == []
 }
+
+test "a list doesn't bring back an ended symbol where its chain begins with a new one" {
+  expect messages("{ended_case} Choose p > k, q > n.") == [ended_k]
+  expect messages("{ended_case} Let 0 < k, m < 1.") == []
+  expect messages("{ended_case} Let p > k, q > n be integers.") == []
+}
+
+test "just the ended symbols on such a list are uses, wherever a chain introduces symbols" {
+  for (lead, _) in leads {
+    for (history, has_ended) in histories {
+      for (chain, begins_new) in [
+        ("p > k, q > n", true),
+        ("p > q, k > n", true),
+        ("p < m < j, k, q ≤ n", true),
+        ("0 < p < k, q < n", false),
+        ("a < k, q < n", false),
+      ] {
+        // After just one word, a quantifier would stand in front, and the comma would end its
+        // range.
+        text = "Fix a, n. {history} {lead.replace("Stop", "We stop").replace("@", chain)}"
+        strays = analyze(text).uses.filter(use => use.meaning is none).map(use => use.mention.name)
+        is_plural = lead.ends_with("be integers.") or lead.ends_with("be reals.")
+        is_use = has_ended and begins_new and not is_plural
+        expect (text, strays.join(" ")) == (text, if is_use { "k" } else { "" })
+      }
+    }
+  }
+}
+
+test "a chain whose whole list has ended still introduces its first symbol" {
+  ended = each("k, q", "p, k, q")
+  expect messages("Fix n. Case 1. Fix {ended}. Case 2. Choose p > k, q > n. So p > 0.")
+    == [ended_k, "q was introduced in Case 1, which ended on line 1."]
+}

@@ -46,6 +46,13 @@ pub fn Chain.is_long(self) -> Bool { @candidates().any(i => i != @run.from) }
 
 pub fn Chain.has_list(self) -> Bool { @sides.any(side => side.symbols.size > 1) }
 
+// The symbols on a chain's lists, if it begins with a symbol. Where that one is new, "p > k, q > n"
+// may well be two formulas.
+pub fn Chain.listed_after_symbol(self) -> List<Int> {
+  if @sides[0].symbols.is_empty() { return [] }
+  @sides.filter(side => side.symbols.size > 1).flat_map(side => side.symbols)
+}
+
 // The candidates on later sides, if `symbol` is the chain's first or is listed with that.
 pub fn Chain.bounded_by(self, sentence: Sentence, symbol: Int) -> List<Int> {
   first = sentence.names_in(@run).first() else return []

@@ -17,6 +17,8 @@ pub data Draft {
   is_declared: Bool = false,
   // If it's the first symbol of a chain, the later ones that it could be a bound for.
   bounded: List<Mention> = [],
+  // If a chain begins with it, the symbols on that chain's lists.
+  listed: List<Mention> = [],
 }
 
 // The symbol at `i`, in force from there on.

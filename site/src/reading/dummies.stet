@@ -171,10 +171,12 @@ fn chained_dummies(
   chained = chain.candidates()
     .map(symbol => (symbol, condition_in_chain(force, chain.is_long(), symbol == chain.run.from)))
   of_member: Condition = if force == :explicit { :unless_in_force } else { :unless_seen }
+  listed = chain.listed_after_symbol().map(i => sentence.mention(i))
   (chained + members_after(sentence, chain).map(symbol => (symbol, of_member))).map(
     ((symbol, condition)) => Draft {
       ..make(symbol, condition),
       is_declared: condition != :unless_seen,
+      listed: if symbol == chain.run.from { listed } else { [] },
     }
   )
 }

@@ -114,10 +114,12 @@ fn read_entry(
 
   // The k of "choose k < m < n" may be a bound, though the x₁ of x₁ < … < xₙ isn't.
   is_sequence = is_term(sentence, formula) and dotted_terms(sentence, formula) is not none
+  ended_uses = chain.listed_after_symbol()
+    .filter(i => not is_plural and standing(i) == :ended and standing(formula) != :in_force)
   chained = chain.candidates(is_plural and not is_listed and not chain.has_list()).filter(i => {
     run.has(i) and match standing(i) {
       :in_force => false
-      :ended => i > formula or is_plural or is_sequence
+      :ended => (i > formula or is_plural or is_sequence) and not ended_uses.has(i)
       :new => true
     }
   })
@@ -128,6 +130,7 @@ fn read_entry(
   }
 
   head = head_at(sentence, try symbol)
+  if not ended_uses.is_empty() { return Entry { heads: [head], start: run.from, rest, chain } }
   Entry { heads: [head], start: run.from, rest: head.to }
 }
 

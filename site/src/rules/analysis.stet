@@ -145,7 +145,8 @@ fn read_scopes(all: [Sentence], outline: blocks.Outline) -> Scopes {
   for number, sentence in all {
     lasting =
       introductions.read_introductions(sentence, scopes, statement_end(scopes, sentence.span.start))
-    proposed = without_bounds(lasting + dummies.read_dummies(sentence, lasting), scopes)
+    found = lasting + dummies.read_dummies(sentence, lasting)
+    proposed = without_bounds(sparing_ended(found, scopes), scopes)
 
     // The sure ones go first, since they settle whether the others are new.
     for draft in proposed.sorted_by(it => not is_sure(it, proposed)) {
@@ -160,6 +161,18 @@ fn read_scopes(all: [Sentence], outline: blocks.Outline) -> Scopes {
   }
 
   scopes
+}
+
+// An ended k is only a use in "for all p > k, q > n", unless p is in force.
+fn sparing_ended(all: [Draft], scopes: Scopes) -> List<Draft> {
+  doubtful = all
+    .filter(it => not it.listed.is_empty() and not is_in_force_around(it, it.mention, all, scopes))
+    .flat_map(draft => draft.listed)
+  all.map(draft => if draft.condition == :unless_in_force and doubtful.has(draft.mention) {
+    Draft { ..draft, condition: :unless_ended }
+  } else {
+    draft
+  })
 }
 
 // The n of "for all n < i ≤ 2n" is only a use, if n is in force and i isn't.
