@@ -1,5 +1,6 @@
 // The proofs that this browser keeps.
 import json { Json }
+import ./reading/notes
 
 pub data Saved { key id: Text, text: Text }
 pub Saved is Json
@@ -46,12 +47,15 @@ pub fn merged(base: Shelf, ours: Shelf, theirs: Shelf) -> Shelf? {
 
 const max_title_chars = 48
 
-// A proof is known by its first line.
+// A proof is known by its first line, unless that's a note.
 pub fn title_of(text: Str) -> Text {
-  line = text.trim_start().cut('\n').0.trim_prefix("#").trim_prefix("%").trim()
+  var rest = text.trim_start()
+  while notes.is_note(rest) { rest = (rest.cut('\n').1 else "").trim_start() }
+  line = rest.cut('\n').0.trim_prefix("#").trim_prefix("%").trim()
   if line.is_empty() { return "Untitled proof" }
   if line.char_count() > max_title_chars { line.first_chars(max_title_chars) + "…" } else { line }
 }
 
 expect title_of("\n# On primes\nLet p be prime.") == "On primes"
 expect title_of("") == "Untitled proof"
+expect title_of("% scoped: arbitrary G\n% scoped: chosen z\nCall it z.") == "Call it z."

@@ -1,5 +1,6 @@
 // LaTeX's markup: which commands the page knows, and how far their arguments reach.
 import ./notation { leading_letters, spaces, word_set }
+import ./notes
 
 // Only a braced argument has to be there. A position is one like [t], a gap one like [2pt], and a
 // marker one like [(a)].
@@ -65,8 +66,9 @@ pub const font_switches = word_set("bf it em sc bfseries itshape scshape")
 // What stands in for each byte of layout. It's white space that nobody types.
 pub const filler = "\u{c}"
 
-// The text with its preamble and its layout blanked out. Every other byte keeps its place.
-pub fn without_layout(text: Str) -> Text {
+// The text with its preamble, its layout and its notes blanked out. Every other byte keeps its place.
+pub fn without_layout(source: Str) -> Text {
+  text = notes.without_notes(source)
   var kept = filler.repeat(preamble_size(text))
   while text[kept.size..].find('\\') is some(distance) {
     kept += text[kept.size..kept.size + distance]

@@ -31,6 +31,17 @@ pub data Token {
   plain: Plain? = none,
 }
 
+pub fn name_token(name: notation.Name, start: Int) -> Token {
+  Token {
+    kind: :name,
+    text: name.full,
+    at: Span { start, end: start + name.size },
+    stem: name.stem,
+    stem_end: start + name.stem_size,
+    plain: name.plain.map(it => it.moved(start)),
+  }
+}
+
 pub fn Token.mention(self) -> Mention {
   Mention {
     name: @text,
@@ -192,21 +203,12 @@ fn Scanner.read_name(self, rest: Str) -> notation.Name? {
 
 fn Scanner.scan_name(edit self, rest: Str) -> Bool {
   name = @read_name(rest) else return false
-  at = Span { start: @at, end: @at + name.size }
-  @tokens.push(Token {
-    kind: :name,
-    text: name.full,
-    at,
-    stem: name.stem,
-    stem_end: @at + name.stem_size,
-    plain: name.plain.map(it => it.moved(@at)),
-  })
-
+  @tokens.push(name_token(name, @at))
   if name.late_brace() is some(brace) {
     @groups.push(Group { end: @at + brace, was_math: @is_math })
   }
 
-  @at = at.end
+  @at += name.size
   true
 }
 
