@@ -8,23 +8,28 @@ import ./lists { Item, Standing }
 import ./phrases { Phrase, draft, draft_as_worded, role_of }
 import ./sentences { Run, Sentence }
 
-// `scopes` has what the earlier sentences introduced.
+// `scopes` has what the earlier sentences introduced, and `noted` what notes do in this one.
 // `statement_end` is where the proof begins, if the sentence is in the statement of a theorem.
-pub fn read_introductions(sentence: Sentence, scopes: Scopes, statement_end: Int?) -> List<Draft> {
+pub fn read_introductions(
+  sentence: Sentence,
+  scopes: Scopes,
+  noted: [Draft],
+  statement_end: Int?,
+) -> List<Draft> {
   var found = List<Draft>()
   for i in 0..sentence.size() {
     if clauses.is_command(sentence, i) {
-      found += read_command(sentence, i, at => standing_of(sentence, at, scopes, found))
+      found += read_command(sentence, i, at => standing_of(sentence, at, scopes, noted, found))
     } else if existence_size(sentence, i) is some(size) {
       found += read_existence(
         sentence,
         i,
         size,
         statement_end,
-        at => standing_of(sentence, at, scopes, found),
+        at => standing_of(sentence, at, scopes, noted, found),
       )
     } else if sentence.word(i) == "where" or is_written_with(sentence, i) {
-      found += read_afterthought(sentence, i, at => standing_of(sentence, at, scopes, found))
+      found += read_afterthought(sentence, i, at => standing_of(sentence, at, scopes, noted, found))
     } else if cues.is_supposing(sentence, i)
         or (statement_end is not none and sentence.word(i) == "if") {
       found += read_supposed(sentence, i)
@@ -42,13 +47,19 @@ pub fn read_introductions(sentence: Sentence, scopes: Scopes, statement_end: Int
 }
 
 // The symbol at `i` may be in force from an earlier sentence, or from this one.
-fn standing_of(sentence: Sentence, i: Int, scopes: Scopes, found: [Draft]) -> Standing {
+fn standing_of(
+  sentence: Sentence,
+  i: Int,
+  scopes: Scopes,
+  noted: [Draft],
+  found: [Draft],
+) -> Standing {
   mention = sentence.mention(i)
   if scopes.has_in_force(mention) { return :in_force }
 
-  is_in_force = (dummies.read_dummies(sentence, found) + found).any(it => {
-    is_settled = it.binding.at.start < mention.at.start
-      or (it.condition == :always and it.binding.at != mention.at)
+  is_in_force = (dummies.read_dummies(sentence, found) + found + noted).any(it => {
+    is_settled = it.mention.at.start < mention.at.start
+      or (it.condition == :always and it.mention.at != mention.at)
     is_settled and it.binding.scope.has(mention.at.start) and it.binding.answers_to(mention)
   })
 

@@ -66,7 +66,8 @@ pub const font_switches = word_set("bf it em sc bfseries itshape scshape")
 // What stands in for each byte of layout. It's white space that nobody types.
 pub const filler = "\u{c}"
 
-// The text with its preamble, its layout and its notes blanked out. Every other byte keeps its place.
+// The text with its preamble, its layout and its notes blanked out. Every other byte keeps its
+// place.
 pub fn without_layout(source: Str) -> Text {
   text = notes.without_notes(source)
   var kept = filler.repeat(preamble_size(text))

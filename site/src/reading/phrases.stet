@@ -137,7 +137,7 @@ pub fn draft(
   made
 }
 
-fn is_term_of(sentence: Sentence, i: Int, sequence: Str) -> Bool {
+pub fn is_term_of(sentence: Sentence, i: Int, sequence: Str) -> Bool {
   lists.is_term(sentence, i)
     and (sentence.stem(i) == sequence
       or (sentence.tokens[i].plain is some(plain) and plain.stem == sequence))

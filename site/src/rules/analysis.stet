@@ -6,8 +6,10 @@ import ../reading/drafts { Draft }
 import ../reading/dummies
 import ../reading/introductions
 import ../reading/latex
+import ../reading/notes { Note }
 import ../reading/sentences { Run, Sentence }
 import ./dependence { Graph }
+import ./placing
 import ./scopes { Binding, Mention, Scopes }
 import ./span { Span, forever }
 
@@ -17,6 +19,7 @@ pub data Use { mention: Mention, meaning: Int? }
 pub type Analysis {
   pub readonly text: Text,
   pub readonly sentences: List<Sentence>,
+  pub readonly notes: List<Note>,
   pub readonly stray_endings: List<Span>,
   pub readonly scopes: Scopes,
   pub readonly uses: List<Use>,
@@ -28,7 +31,7 @@ pub type Analysis {
   claim every use in @uses {
     if use.meaning is some(id) {
       0 <= id < @scopes.bindings.size and every block in @scopes.blocks {
-        if block.span.has(@scopes.bindings[id].at.start) { block.span.has(use.mention.at.start) }
+        if block.span.has(@scopes.bindings[id].at.start) { block.span.has(use.mention.place()) }
       }
     }
   }
@@ -41,16 +44,21 @@ pub fn analyze(text: Str) -> Analysis {
   // No block or symbol that the reader found is lost on the way to the rules.
   claim result.sentences == sentences.read_sentences(text)
   claim result.scopes.blocks == blocks.read_outline(result.sentences, forever).blocks
-  claim result.uses.map(use => use.mention) == mentions(result.sentences)
+  claim result.uses.map(use => use.mention)
+    == result.notes.flat_map(note => placing.mentions_in(note, result.scopes))
+      + mentions(result.sentences)
 
   all = sentences.read_sentences(text)
   outline = blocks.read_outline(all, forever)
-  scopes = read_scopes(all, outline)
-  uses = mentions(all).map(mention => Use { mention, meaning: scopes.meaning(mention) })
+  var written = notes.read_notes(text)
+  scopes = read_scopes(all, outline, edit written)
+  named = written.flat_map(note => placing.mentions_in(note, scopes)) + mentions(all)
+  uses = named.map(mention => Use { mention, meaning: scopes.meaning(mention) })
   graph = graph_of(scopes)
   Analysis {
     text,
     sentences: all,
+    notes: written,
     stray_endings: outline.stray_endings,
     scopes,
     uses,
@@ -140,18 +148,17 @@ fn ingredient(scopes: Scopes, symbol: Binding, mention: Mention) -> Int? {
   if other.role != :bound or stands_in_front { id } else { none }
 }
 
-fn read_scopes(all: [Sentence], outline: blocks.Outline) -> Scopes {
+// This also gives the notes' names their places.
+fn read_scopes(all: [Sentence], outline: blocks.Outline, edit written: List<Note>) -> Scopes {
   var scopes = Scopes(outline.blocks)
   for number, sentence in all {
-    lasting =
-      introductions.read_introductions(sentence, scopes, statement_end(scopes, sentence.span.start))
-    found = lasting + dummies.read_dummies(sentence, lasting)
-    proposed = without_bounds(sparing_ended(found, scopes), scopes)
+    noted = placing.place_names(edit written, sentence, so_far => {
+      var trial = copy scopes
+      introduce_symbols(edit trial, sentence, so_far)
+      trial
+    })
 
-    // The sure ones go first, since they settle whether the others are new.
-    for draft in proposed.sorted_by(it => not is_sure(it, proposed)) {
-      if is_new(scopes, draft) { scopes.introduce(draft.binding) }
-    }
+    introduce_symbols(edit scopes, sentence, noted)
 
     around = scopes.blocks_at(sentence.span.start)
     follows_heading = number > 0 and assumptions.is_bare_case_heading(all[number - 1])
@@ -161,6 +168,27 @@ fn read_scopes(all: [Sentence], outline: blocks.Outline) -> Scopes {
   }
 
   scopes
+}
+
+fn introduce_symbols(edit scopes: Scopes, sentence: Sentence, noted: [Draft]) {
+  end = statement_end(scopes, sentence.span.start)
+  lasting = introductions.read_introductions(sentence, scopes, noted, end)
+  var found = lasting + dummies.read_dummies(sentence, lasting)
+
+  // A noted symbol goes where a "let" would. That's ahead of any dummy, so it takes its dummy's
+  // letter.
+  for draft in noted {
+    later = found.find_where(
+      it => it.binding.role == :bound or it.binding.at.start > draft.binding.at.start
+    )
+    found.insert(later else found.size, draft)
+  }
+
+  // The sure ones go first, since they settle whether the others are new.
+  proposed = without_bounds(sparing_ended(found, scopes), scopes)
+  for draft in proposed.sorted_by(it => not is_sure(it, proposed)) {
+    if is_new(scopes, draft) { scopes.introduce(draft.binding) }
+  }
 }
 
 // An ended k is only a use in "for all p > k, q > n", unless p is in force.
@@ -189,8 +217,8 @@ fn without_bounds(all: [Draft], scopes: Scopes) -> List<Draft> {
 // dummy's reach, as a "for all i" after a sum is.
 fn is_in_force_around(dummy: Draft, mention: Mention, all: [Draft], scopes: Scopes) -> Bool {
   scopes.has_in_force(mention) or all.any(it => {
-    other = it.binding
-    (other.at.start < dummy.binding.at.start or not dummy.binding.scope.has(other.at.start))
+    (other, start) = (it.binding, it.mention.at.start)
+    (start < dummy.binding.at.start or not dummy.binding.scope.has(start))
       and other.scope.has(mention.at.start)
       and other.answers_to(mention)
   })

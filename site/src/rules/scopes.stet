@@ -18,16 +18,26 @@ pub table Role | label: Str {
 }
 
 // A place where the text names a symbol or cites an assumption. The stem of a₁ or f′ is its letter.
-pub data Mention { name: Text, at: Span, stem: Text, stem_at: Span, plain: Plain? = none }
+pub data Mention {
+  name: Text,
+  at: Span,
+  stem: Text,
+  stem_at: Span,
+  plain: Plain? = none,
+  // A name in a note means what it would at this place, on the line that the note is about.
+  meant_at: Int? = none,
+}
 
 pub fn Mention.new(name: Str, at: Span) -> Mention { Mention { name, at, stem: name, stem_at: at } }
+
+pub fn Mention.place(self) -> Int { @meant_at else @at.start }
 
 // The same place, read as if it had no accent.
 pub fn Mention.without_accent(self) -> Mention {
   claim result.at == @at and result.plain is none and result.name == (@plain?.name else @name)
 
   plain = @plain else return self
-  Mention { name: plain.name, at: @at, stem: plain.stem, stem_at: plain.stem_at }
+  Mention { ..self, name: plain.name, stem: plain.stem, stem_at: plain.stem_at, plain: none }
 }
 
 // The sentence that defines a sequence from its own terms. An accented term may turn out to belong
@@ -52,6 +62,8 @@ pub data Binding {
   // The symbols that its definition mentions.
   ingredients: List<Mention> = [],
   recursion: Recursion? = none,
+  // Where a note names it, if that's what introduces it.
+  note: Span? = none,
 }
 
 pub fn Binding.is_called(self, name: Str) -> Bool { @name == name or @aliases.has(name) }
@@ -143,7 +155,7 @@ pub fn Scopes.introduce(edit self, take binding: Binding) {
 // A family only answers for a member that has no binding of its own, and a plain letter for an
 // accented one that has had none beside it, as z does for its conjugate.
 pub fn Scopes.meaning(self, mention: Mention) -> Int? {
-  spec offset = mention.at.start
+  spec offset = mention.place()
   claim if result is some(id) {
     0 <= id < @bindings.size
       and (@bindings[id].answers_to(mention) or @bindings[id].is_under(mention))
@@ -229,7 +241,7 @@ pub fn Scopes.meaning(self, mention: Mention) -> Int? {
     }
   }
 
-  place = mention.at.start
+  place = mention.place()
   if @newest(mention.name, place) is some(id) { return id }
   family = @bindings.find_last_where(it => it.is_known_at(place) and it.answers_to(mention))
   if family is not none { return family }
@@ -242,7 +254,7 @@ pub fn Scopes.meaning(self, mention: Mention) -> Int? {
   // \tilde f₁ is only a use of f where \tilde f would be.
   if @newest(mention.stem, place) is not none { return none }
   letter = try @newest(plain.stem, place)
-  stem = Mention(mention.stem, mention.at)
+  stem = Mention { ..Mention(mention.stem, mention.at), meant_at: mention.meant_at }
   if @has_ended_beside(mention, letter) or @has_ended_beside(stem, letter) { none } else { letter }
 }
 
@@ -250,7 +262,7 @@ pub fn Scopes.meaning(self, mention: Mention) -> Int? {
 fn Scopes.has_ended_beside(self, mention: Mention, letter: Int) -> Bool {
   beside = @bindings[letter].scope
   @bindings.any(
-    it => it.scope.end <= mention.at.start and beside.has(it.at.start) and it.answers_to(mention)
+    it => it.scope.end <= mention.place() and beside.has(it.at.start) and it.answers_to(mention)
   )
 }
 

@@ -1,8 +1,10 @@
 // What the page has to say about a proof. It only ever objects, and has no way to approve.
 import ../reading/assumptions { Citation }
 import ../reading/clauses
+import ../reading/notes { Note }
 import ./analysis { Analysis, Use }
 import ./constants { Conflict }
+import ./placing
 import ./scopes { Binding, Block, Mention }
 import ./span { Span }
 
@@ -14,6 +16,7 @@ pub table Problem | title: Str {
   hidden          | "Name reused"
   unread          | "Not a symbol"
   stray_ending    | "Nothing to end"
+  idle_note       | "Note does nothing"
 }
 
 // The same mistake may be made in several places.
@@ -51,7 +54,7 @@ spec fn warns_of_conflict(warnings: [Warning], analysis: Analysis, conflict: Con
 spec fn has_namesake(analysis: Analysis, mention: Mention) -> Bool {
   any binding in analysis.scopes.bindings {
     binding.answers_to(mention)
-      and analysis.scopes.theorem_at(mention.at.start).has(binding.at.start)
+      and analysis.scopes.theorem_at(mention.place()).has(binding.at.start)
   }
 }
 
@@ -124,6 +127,7 @@ pub fn find_warnings(analysis: Analysis) -> List<Warning> {
   all = stray_symbols(analysis)
     + stray_citations(analysis)
     + false_independence(analysis)
+    + idle_notes(analysis)
     + other_slips(analysis)
 
   // Sorting and merging lose nothing.
@@ -214,19 +218,20 @@ fn check_use(analysis: Analysis, use: Use) -> Warning? {
 // An accented letter is taken for the plain one, unless either is in force or this theorem has it.
 fn as_intended(analysis: Analysis, mention: Mention) -> Mention {
   plain = mention.plain else return mention
-  theorem = analysis.scopes.theorem_at(mention.at.start)
+  theorem = analysis.scopes.theorem_at(mention.place())
   is_own = [mention.stem, plain.name, plain.stem].any(
-    name => analysis.scopes.newest(name, mention.at.start) is not none
+    name => analysis.scopes.newest(name, mention.place()) is not none
   ) or analysis.scopes.bindings.any(it => theorem.has(it.at.start) and it.answers_to(mention))
   if is_own { mention } else { mention.without_accent() }
 }
 
-// Nobody introduces π, e, the O of O(n) or the R of x ∈ R.
+// Nobody introduces π, e, the O of O(n) or the R of x ∈ R. But a note has to name a symbol.
 fn is_conventional(analysis: Analysis, mention: Mention) -> Bool {
   claim if result {
     mention.name is "π" | "e" | "O" | "o" | "N" | "Z" | "Q" | "R"
   }
 
+  if mention.meant_at is not none { return false }
   sentence = analysis.sentences.first_where(it => it.span.has(mention.at.start)) else return false
   i = sentence.seek(0, at => sentence.tokens[at].at == mention.at)
   match mention.name {
@@ -294,7 +299,7 @@ fn out_of_scope(analysis: Analysis, mention: Mention, subject: Str) -> Warning? 
   claim (result is not none) == has_namesake(analysis, mention)
   claim if result is some(warning) { warning.is_about_scope() and warning.places == [mention.at] }
 
-  offset = mention.at.start
+  offset = mention.place()
   theorem = analysis.scopes.theorem_at(offset)
   namesakes =
     analysis.scopes.bindings.filter(it => it.answers_to(mention) and theorem.has(it.at.start))
@@ -367,6 +372,34 @@ fn describe(analysis: Analysis, conflict: Conflict) -> Text {
   }
 
   "{said}, but it was built from {origin}: {names.join(" ← ")}."
+}
+
+fn idle_notes(analysis: Analysis) -> List<Warning> {
+  analysis.notes.flat_map(note => check_note(analysis, note))
+}
+
+fn check_note(analysis: Analysis, note: Note) -> List<Warning> {
+  if note.names.is_empty() {
+    message = "The note on line {analysis.line_of(note.at.start)} does nothing, since it can't be read. Try “% scoped: arbitrary G, X” or “% scoped: chosen z from x”."
+    return [Warning { problem: :idle_note, message, places: [note.at] }]
+  }
+
+  note.names.filter_map(name => check_name(analysis, note, name))
+}
+
+fn check_name(analysis: Analysis, note: Note, name: Mention) -> Warning? {
+  line = analysis.line_of(note.line.start)
+  reason = match placing.effect_of(name, analysis.scopes) {
+    :introduced(_) => return none
+    :repeated(_) if not note.sources.is_empty() => return none
+    :repeated(_) => "{name.name} is introduced on line {line} already"
+    :older(id) => "line {line} already means the {name.name} of line {analysis.line_of(analysis.binding(id).at.start)}"
+    :unnamed if note.line.start == note.line.end => "no line follows it"
+    :unnamed => "line {line} doesn't name {name.name}"
+  }
+
+  message = "The note does nothing for {name.name}, since {reason}."
+  Warning { problem: :idle_note, message, places: [name.at] }
 }
 
 fn other_slips(analysis: Analysis) -> List<Warning> {
