@@ -131,3 +131,122 @@ test "a rename changes the names in notes" {
 }
 
 expect renamed("% scoped: chosen k\nLet j be odd.", "j", "k").starts_with("With that name")
+
+// All that the last symbol of this name depends on.
+fn origins(text: Str, name: Str) -> Text {
+  found = analyze(text)
+  id = found.scopes.bindings.find_last_where(it => it.name == name) else panic("it's introduced")
+  found.origins_of(id).map(it => found.binding(it).name).join(" ")
+}
+
+fn broken(chain: Str) -> Text {
+  names = chain.split_text(" ← ")
+  (value, origin) = (names[0], names[names.size - 1])
+  "{value} is called independent of {origin}, but it was built from {origin}: {chain}."
+}
+
+const division = "Fix $a$ and $m$.\n% scoped: chosen q, r\nBy division, $a = qm + r$.\n"
+  + "Set $C = q + 1$. Then $C$ is independent of $m$."
+
+test "a chosen symbol is built from what its sentence mentions, and an arbitrary one isn't" {
+  expect messages(division) == [broken("C ← q ← m")]
+  expect (origins(division, "q"), origins(division, "r")) == ("a m", "a m q")
+  expect messages(division.replace("chosen", "arbitrary")) == []
+  expect renamed(division, "q", "s") == division.replace("q", "s")
+  expect renamed(division, "q", "r").ends_with("so one would capture the other.")
+}
+
+test "that's just what was introduced earlier, and is in force at its place" {
+  (sentence, expected) = each(
+    ("Use n. Call the root z. Use m.", ""),
+    ("Call the root z, which is below m.", "m"),
+    ("For each k, call the root z.", "k"),
+    (`Then $\sum_k k < z$.`, ""),
+    ("Then z > k for all k.", ""),
+    ("Call the root z; let k = 1.", ""),
+    ("Let k = 1; call the root z.", "k"),
+    ("Set k = 1, which is below z.", "k"),
+    ("Call the root z, which depends only on m and is independent of n.", ""),
+    ("Call the root z, which depends on m but not on n.", "m"),
+  )
+  expect origins("Fix m, n.\n% scoped: chosen z\n{sentence}", "z") == expected
+}
+
+test "a value whose phrase holds the place is built from the noted symbol, and not the reverse" {
+  text = "% scoped: {each("arbitrary", "chosen")} G\n{subgroup}"
+  expect (origins(text, "H"), origins(text, "G")) == ("G", "")
+  for (sentence, expected) in [
+    ("Set H = 2M, where M is the order of G.", "G M"),
+    ("Let m > 0 and H ⊂ G.", "G"),
+  ] {
+    noted = "% scoped: chosen G\n{sentence}"
+    expect (origins(noted, "H"), origins(noted, "G")) == (expected, "")
+  }
+}
+
+expect messages("% scoped: chosen n\nChoose C independent of n.") == []
+
+test "“from” builds a symbol from each name after it, even where the words introduce it" {
+  for line in ["Call its limit z.", "Let z be its limit."] {
+    text = "Fix n. Set T = n + 1.\n% scoped: chosen z from T\n{line}\nThen z is independent of n."
+    expect messages(text) == [broken("z ← T ← n")]
+    expect renamed(text, "T", "S") == text.replace("T ", "S ").replace("T\n", "S\n")
+    expect messages(text.replace(" from T", ""))
+      == if line.starts_with("Let") { [idle("z", "z is introduced on line 3 already")] } else { [] }
+  }
+
+  expect origins("% scoped: arbitrary z from k\nThen z > 0 for all k.", "z") == "k"
+  expect origins("Fix n.\n% scoped: chosen k from n\nThen k > 0 for some k.", "k") == "n"
+  expect origins("Fix n, k.\n% scoped: chosen k from n\nThen k > 0.", "k") == ""
+}
+
+test "a name after “from” is meant at the symbol's place, and warned of in the note" {
+  text = "Fix n. Case 1: n > 0. Choose k > n.\n% scoped: chosen z from k\nCase 2: n < 0. Call the root z."
+  expect (messages(text), lines(text))
+    == (["k was introduced in Case 1, which ended on line 1."], [2])
+  expect origins("% scoped: chosen z from k\nFix k. Call the root z.", "z") == "k"
+  expect messages("% scoped: chosen z from k\nCall the root z. Fix k.")
+    == ["k is used before it's introduced, on line 2."]
+  expect messages("% scoped: chosen z from π\nLet z be a root.") == [never_introduced("π")]
+}
+
+test "one name after “from” may mean something else at each place" {
+  text = "% scoped: chosen y, z from k\nCase 1. Fix k. Use y. Case 2. Use z."
+  expect (origins(text, "y"), origins(text, "z"), lines(text)) == ("k", "", [1])
+  expect renamed(text, "k", "j").starts_with("With that name")
+  expect renamed(text.replace("Use z", "Fix k. Use z"), "k", "j").starts_with("With that name")
+}
+
+fn looped(name: Str, source: Str) -> Text {
+  "The note does nothing with “from {source}”, since {name} would depend on itself."
+}
+
+test "a “from” that would make a loop does nothing, and the rest still counts" {
+  text = "Fix n.\n% scoped: chosen z from z\nCall the root z."
+  expect (messages(text), lines(text)) == ([looped("z", "z")], [2])
+
+  through = "Fix n.\n% scoped: chosen G from H, n\nLet H be a subgroup of G."
+  expect (messages(through), origins(through, "G")) == ([looped("G", "H")], "n")
+
+  pair = "% scoped: arbitrary q, r from q\nThen q < r."
+  expect (messages(pair), origins(pair, "r")) == ([looped("q", "q")], "q")
+}
+
+test "promises treat a noted symbol as any other" {
+  text = "Theorem. There is a C independent of n such that 1/n ≤ C for all n.\nProof. Fix n.\n"
+    + "% scoped: chosen C\nSo the theorem holds with C = 2n. ∎"
+  expect messages(text)
+    == ["The theorem promised that C is independent of n, but it was built from n: C ← n."]
+  expect lines(text) == [4]
+  expect messages(text.replace("C = 2n", "C = 1")) == []
+  expect messages(text.replace("chosen", "arbitrary")) == []
+
+  noted = "Fix n. Set M = n.\n% scoped: chosen C\n"
+  expect messages("{noted}This gives the bound C, which is independent of n.") == []
+  expect messages("{noted}This gives C > M independent of n.") == [broken("C ← M ← n")]
+  expect messages("{noted}Then C > M. It is independent of n.") == [broken("C ← M ← n")]
+}
+
+test "a dummy keeps what it was built from" {
+  expect origins("% scoped: arbitrary C\nFor every n, there is a C > n.", "C") == "n"
+}

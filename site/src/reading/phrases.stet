@@ -204,7 +204,7 @@ fn constrains(sentence: Sentence, link: Int) -> Bool {
 
 // In "set C = 2M, which bounds f(n)", what follows the formula is no part of the definition. But
 // the "which" of "the largest prime which divides n" is.
-fn starts_remark(sentence: Sentence, i: Int) -> Bool {
+pub fn starts_remark(sentence: Sentence, i: Int) -> Bool {
   (sentence.word(i) == "which" and sentence.kind(i - 1) != :word)
     or (sentence.text(i) == "," and sentence.word(i + 1) is "a" | "an" | "as")
 }

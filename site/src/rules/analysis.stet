@@ -8,7 +8,8 @@ import ../reading/introductions
 import ../reading/latex
 import ../reading/notes { Note }
 import ../reading/sentences { Run, Sentence }
-import ./dependence { Graph }
+import ./dependence { Graph, Link }
+import ./links
 import ./placing
 import ./scopes { Binding, Mention, Scopes }
 import ./span { Span, forever }
@@ -23,6 +24,8 @@ pub type Analysis {
   pub readonly stray_endings: List<Span>,
   pub readonly scopes: Scopes,
   pub readonly uses: List<Use>,
+  // What the notes ask for, even where that's left out of the graph.
+  pub readonly noted_links: List<Link>,
   pub readonly graph: Graph,
   line_starts: List<Int>,
   without_layout: Text,
@@ -39,7 +42,8 @@ pub type Analysis {
 pub fn analyze(text: Str) -> Analysis {
   claim result.text == text
   claim every use in result.uses { use.meaning == result.scopes.meaning(use.mention) }
-  claim result.graph == graph_of(result.scopes)
+  claim result.noted_links == links.asked_for(result.notes, result.sentences, result.scopes)
+  claim result.graph == graph_of(result.scopes).with_links(result.noted_links)
 
   // No block or symbol that the reader found is lost on the way to the rules.
   claim result.sentences == sentences.read_sentences(text)
@@ -54,7 +58,8 @@ pub fn analyze(text: Str) -> Analysis {
   scopes = read_scopes(all, outline, edit written)
   named = written.flat_map(note => placing.mentions_in(note, scopes)) + mentions(all)
   uses = named.map(mention => Use { mention, meaning: scopes.meaning(mention) })
-  graph = graph_of(scopes)
+  noted_links = links.asked_for(written, all, scopes)
+  graph = graph_of(scopes).with_links(noted_links)
   Analysis {
     text,
     sentences: all,
@@ -62,6 +67,7 @@ pub fn analyze(text: Str) -> Analysis {
     stray_endings: outline.stray_endings,
     scopes,
     uses,
+    noted_links,
     graph,
     line_starts: line_starts(text),
     without_layout: latex.without_layout(text),

@@ -47,6 +47,18 @@ pub fn Graph.cut_at(self, ends: [Int]) -> Graph {
   Graph { ingredients }
 }
 
+// That a symbol was built from another.
+pub data Link { symbol: Int, origin: Int }
+
+// The same graph with more links, leaving out each one that would build a symbol from itself.
+pub fn Graph.with_links(take self, links: [Link]) -> Graph {
+  for link in links {
+    if @chain(link.origin, link.symbol) is none { @ingredients[link.symbol].push(link.origin) }
+  }
+
+  self
+}
+
 // A chain leads from one symbol to another, and each link's definition mentions the next.
 pub spec fn is_chain(graph: Graph, chain: [Int], from: Int, to: Int) -> Bool {
   chain.size > 0

@@ -48,6 +48,9 @@ pub fn rename(before: Analysis, id: Int, typed: Str) -> Analysis {
   // No sequence gains or loses a starting term.
   claim if succeeds { all_starting_terms(result) == all_starting_terms(before) }
 
+  // What a note builds a symbol from stays the same.
+  claim if succeeds { result.noted_links == before.noted_links }
+
   claim if succeeds {
     notation.read_name(spelling(typed))?.full == result.binding(id).name
   }
@@ -80,6 +83,7 @@ pub fn rename(before: Analysis, id: Int, typed: Str) -> Analysis {
   if after.binding(id).name != name.full { fail Refusal.misread }
   if after.scopes.bindings.size != before.scopes.bindings.size { fail Refusal.misread }
   if all_starting_terms(after) != all_starting_terms(before) { fail Refusal.gains_term }
+  if after.noted_links != before.noted_links { fail Refusal.misread }
   after
 }
 

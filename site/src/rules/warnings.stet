@@ -4,6 +4,7 @@ import ../reading/clauses
 import ../reading/notes { Note }
 import ./analysis { Analysis, Use }
 import ./constants { Conflict }
+import ./links
 import ./placing
 import ./scopes { Binding, Block, Mention }
 import ./span { Span }
@@ -385,6 +386,16 @@ fn check_note(analysis: Analysis, note: Note) -> List<Warning> {
   }
 
   note.names.filter_map(name => check_name(analysis, note, name))
+    + note.names.flat_map(name => note.sources.filter_map(it => check_source(analysis, name, it)))
+}
+
+fn check_source(analysis: Analysis, name: Mention, source: Mention) -> Warning? {
+  link = try links.from_link(name, source, analysis.scopes)
+  is_loop = analysis.graph.chain(link.origin, link.symbol) is not none
+  if analysis.graph.mentions(link.symbol, link.origin) and not is_loop { return none }
+  message =
+    "The note does nothing with “from {source.name}”, since {name.name} would depend on itself."
+  Warning { problem: :idle_note, message, places: [source.at] }
 }
 
 fn check_name(analysis: Analysis, note: Note, name: Mention) -> Warning? {
