@@ -50,8 +50,23 @@ pub const lessons: List<Lesson> = [
     title: "Theorems and proofs",
     explanation: """
       Theorem, Lemma, Claim and Proof each keep their symbols until QED, ∎ or “this completes the
-      proof”. A line that starts with # or % isn't read.
+      proof”. A line that starts with # or % isn't read, unless it's a note.
       """,
     sample: "Lemma 1. Let p be prime. Proof. Clearly p > 1. QED. Now double p.",
+  },
+  Lesson {
+    title: "Notes",
+    explanation: """
+      If the page misses an introduction, put a note above that line, such as “% scoped: arbitrary G,
+      X” or “% scoped: chosen z from x, T”. LaTeX doesn't print it. Each symbol comes in where the
+      line first names it, and depends on the names after “from”. A chosen one also depends on the
+      earlier symbols that its sentence mentions. The buttons on a “Never introduced” warning write a
+      note for you.
+      """,
+    sample: """
+      % scoped: arbitrary G
+      Let H be a subgroup of a finite group G.
+      Set C = |G|. Then C is an absolute constant.
+      """,
   },
 ]

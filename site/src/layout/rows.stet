@@ -1,6 +1,7 @@
 // What the editor draws for each line: its colored text, its blocks and its lifelines.
 import ../reading/clauses
 import ../reading/cues
+import ../reading/notes
 import ../reading/tokens
 import ../rules/analysis { Analysis }
 import ../rules/scopes { BlockKind }
@@ -61,6 +62,8 @@ fn paint_bytes(analysis: Analysis, found: [Warning]) -> List<Paint> {
     }
   }
 
+  for note in analysis.notes { fill(edit paints, note.at, Paint { ink: :aside }) }
+
   for use in analysis.uses {
     fill(edit paints, use.mention.at, Paint { ink: :symbol, symbol: use.meaning })
   }
@@ -77,7 +80,9 @@ fn fill(edit paints: List<Paint>, span: Span, paint: Paint) {
 }
 
 fn cut_pieces(line: Str, paints: [Paint]) -> List<Piece> {
-  if tokens.is_aside(line) { return [Piece { text: line, paint: Paint { ink: :aside } }] }
+  if tokens.is_aside(line) and not notes.is_note(line) {
+    return [Piece { text: line, paint: Paint { ink: :aside } }]
+  }
 
   var pieces = List<Piece>(), start = 0
   for end in 1..=line.size {

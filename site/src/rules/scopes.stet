@@ -66,6 +66,10 @@ pub data Binding {
   note: Span? = none,
 }
 
+pub fn Binding.role_label(self) -> Text {
+  if @note is none { "{@role.label}" } else { "{@role.label} by a note" }
+}
+
 pub fn Binding.is_called(self, name: Str) -> Bool { @name == name or @aliases.has(name) }
 
 pub fn Binding.answers_to(self, mention: Mention) -> Bool {

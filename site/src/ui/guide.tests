@@ -10,5 +10,6 @@ test "each of the guide's samples shows the slip that it's about" with test_tabs
     "n is only a dummy on line 1, and means nothing outside its own phrase.",
     "C is called independent of n, but it was built from n: C ← M ← n.",
     "p was introduced in Lemma 1, which ended on line 1.",
+    "C is called an absolute constant, but it was built from G: C ← G.",
   ]
 }

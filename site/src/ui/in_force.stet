@@ -38,7 +38,7 @@ view EntryButton(entry: Entry) {
     <div class="description">
       <div class="quote">{desk.current.quote(binding.phrase)}</div>
       <div class="facts">
-        {binding.role.label}
+        {binding.role_label()}
         if binding.aliases.first_where(it => it.starts_with("(")) is some(tag) { " as {tag}" }
         if not origins.is_empty() { " · depends on " <SymbolList ids={origins}/> }
         if entry.is_hidden { " · hidden by a newer {binding.name}" }

@@ -39,3 +39,25 @@ test "each entry is listed under the innermost block that introduced it" {
   expect tab.texts(css(".frame"))
     == ["Lemma 3 n Fix n arbitrary", "Proof m Pick m chosen", "Case 1 ◇ m < n assumed as (H)"]
 }
+
+test "a noted symbol is listed under its case, and has its color, its lifeline and its node" {
+  tab = open_with(
+    "Fix n.\n% scoped: chosen k\nCase 1: n is even, say n = 2k. Then k < n.\nThis ends the case. Then k > 0."
+  )
+  go_to_line(tab, 3)
+  expect tab.texts(css(".frame h2")) == ["Throughout", "Case 1"]
+  expect tab.texts(css(".in-case .facts")) == ["chosen by a note · depends on n", "assumed"]
+  expect [2, 3, 4].map(line => tab.texts(css("#line-{line} .known")).join("")) == ["k", "nnkkn", ""]
+  expect tab.texts(css("#line-3 .birth")).has("k") and tab.texts(css(".node")) == ["n", "k"]
+  expect tab.attribute(css(".arrow"), "aria-label") == "k is built from n"
+
+  // The cursor is then on the note's k.
+  go_to_line(tab, 2)
+  expect tab.texts(css(".symbol-card .facts"))
+    == ["chosen by a note · in force on lines 3–4 · 3 uses", "depends on n"]
+  tab.press("f2")
+  tab.type("New name", "j")
+  tab.press("enter")
+  expect tab.value("Proof")
+    == "Fix n.\n% scoped: chosen j\nCase 1: n is even, say n = 2j. Then j < n.\nThis ends the case. Then k > 0."
+}

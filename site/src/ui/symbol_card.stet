@@ -27,7 +27,7 @@ pub view SymbolCard(id: Int) {
         {desk.current.quote(binding.phrase)}
       </button>
       <div class="facts">
-        "{binding.role.label} · {lifetime(desk.current, id)}"
+        "{binding.role_label()} · {lifetime(desk.current, id)}"
         if is_symbol {
           " · {desk.current.uses_of(id).size.with_noun("use", "uses")}"
         }

@@ -66,3 +66,10 @@ test "a theorem's broken promise is shown where its proof breaks it" {
   tab.click(css(".warnings button"))
   expect tab.texts(css(".symbol-card .quote")) == ["Set C = 2m"]
 }
+
+test "a note that does nothing is underlined where it fails" {
+  tab = open_with("% scoped: chosen j, k from m\n% scoped: j\nThen j > 0.")
+  expect tab.texts(css(".flagged")) == ["k", "m", "% scoped: j"]
+  expect tab.texts(css(".warnings .problem"))
+    == ["Note does nothing", "Never introduced", "Note does nothing"]
+}
