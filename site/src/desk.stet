@@ -3,6 +3,8 @@ import extra/undo
 import widgets/toasts
 import ./library
 import ./rules/analysis { analyze }
+import ./rules/remedies { Remedy }
+import ./rules/scopes { Role }
 import ./rules/warnings { find_warnings }
 
 pub var text: Text = library.resumed().text
@@ -97,6 +99,15 @@ pub fn finish_renaming(renamed: Str) {
   @history.record(snapshot())
   set_text(renamed)
   go_to(@current.binding(id).at.start)
+}
+
+// The cursor goes to the place that the note settles.
+pub fn add_note(remedy: Remedy, role: Role) {
+  noted = remedy.apply(@text, role)
+  place = remedy.offset + noted.size - @text.size
+  @history.record(snapshot())
+  set_text(noted)
+  go_to(place)
 }
 
 pub fn pick(id: Int) { @picked = id }

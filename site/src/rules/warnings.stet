@@ -217,7 +217,7 @@ fn check_use(analysis: Analysis, use: Use) -> Warning? {
 }
 
 // An accented letter is taken for the plain one, unless either is in force or this theorem has it.
-fn as_intended(analysis: Analysis, mention: Mention) -> Mention {
+pub fn as_intended(analysis: Analysis, mention: Mention) -> Mention {
   plain = mention.plain else return mention
   theorem = analysis.scopes.theorem_at(mention.place())
   is_own = [mention.stem, plain.name, plain.stem].any(

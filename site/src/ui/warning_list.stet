@@ -1,4 +1,6 @@
 import ../desk
+import ../reading/notes
+import ../rules/remedies { remedy_for }
 import ../rules/warnings { Warning, verdict }
 
 pub view WarningList() {
@@ -10,7 +12,9 @@ pub view WarningList() {
       <p>{caveat}</p>
     </header>
     <ul>
-      for i, warning in desk.found key i { <li><WarningButton warning={warning}/></li> }
+      for i, warning in desk.found key i {
+        <li><WarningButton warning={warning}/><NoteButtons warning={warning}/></li>
+      }
     </ul>
   </section>
 }
@@ -28,4 +32,20 @@ view WarningButton(warning: Warning) {
       if warning.places.size > 1 { <small>" ({warning.places.size} places)"</small> }
     </span>
   </button>
+}
+
+view NoteButtons(warning: Warning) {
+  remedy = remedy_for(desk.current, warning) else return
+
+  <div class="remedies" role="group" aria-label="Introduce {remedy.spelling} by a note">
+    for role in notes.roles {
+      <button
+        class="small"
+        data-tip="Add “{remedy.note(role)}”"
+        on.click={desk.add_note(remedy, role)}
+      >
+        "{role.name[..1].upper_ascii()}{role.name[1..]}"
+      </button>
+    }
+  </div>
 }

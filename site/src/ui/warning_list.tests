@@ -16,7 +16,7 @@ test "clicks go round the places of a repeated mistake" {
   tab = open_with("Halve k.\nDouble k.\n")
   expect tab.texts(css(".warnings small")) == ["(2 places)"]
   for line in [1, 2, 1] {
-    tab.click(css(".warnings button"))
+    tab.click(css(".warnings button", showing: "never introduced"))
     expect tab.is_visible("At the cursor, on line {line}")
   }
 }
@@ -72,4 +72,43 @@ test "a note that does nothing is underlined where it fails" {
   expect tab.texts(css(".flagged")) == ["k", "m", "% scoped: j"]
   expect tab.texts(css(".warnings .problem"))
     == ["Note does nothing", "Never introduced", "Note does nothing"]
+}
+
+const linear_map =
+  [`\begin{theorem}`, `Let $T \colon V \to W$ be a linear map.`, `\end{theorem}`].join("\n")
+
+test "a button writes a note above the warning's line, as one step of undo" {
+  tab = open_with(linear_map)
+  expect tab.texts(css(".remedies button")) == ["Arbitrary", "Chosen", "Arbitrary", "Chosen"]
+  tab.click(css(".warnings li:first-child button", text: "Arbitrary"))
+  once = linear_map.replace("Let", "% scoped: arbitrary V\nLet")
+  expect (tab.value("Proof"), tab.texts(css(".warnings h2"))) == (once, ["1 warning"])
+  expect tab.texts(css(".portrait")) == ["V"] and tab.is_focused("Proof")
+
+  tab.click("Arbitrary")
+  expect tab.value("Proof") == once.replace("Let", "% scoped: arbitrary W\nLet")
+  expect tab.texts(css(".warnings")) == [
+    "No warnings The page follows names, not reasoning. Whether the argument holds is for you to judge.",
+  ]
+  expect tab.texts(css(".entry .facts"))
+    == ["arbitrary · depends on V, W", "arbitrary by a note", "arbitrary by a note"]
+
+  tab.press("ctrl+z")
+  expect tab.value("Proof") == once
+  tab.click("Undo")
+  expect tab.value("Proof") == linear_map
+}
+
+test "a button's note is saved, and what's typed next is undone by itself" {
+  tab = open_with("Use k.")
+  tab.click("Chosen")
+  tab.press("2")
+  tab.press("ctrl+z")
+  tab.reload()
+  expect tab.value("Proof") == "% scoped: chosen k\nUse k." and tab.is_visible("Use k.")
+}
+
+test "a symbol that has ended gets no buttons" {
+  tab = open_with("Case 1. Pick k. This ends the case.\nThen k > 0.")
+  expect (tab.texts(css(".warnings h2")), tab.count(css(".remedies"))) == (["1 warning"], 0)
 }
