@@ -115,12 +115,16 @@ pub fn effect_of(name: Mention, scopes: Scopes) -> Effect {
   if symbol.at.start < place { :older(id) } else { :repeated(id) }
 }
 
+// A name after "from", as it's meant at the place of each of the note's symbols.
+pub fn at_each_place(note: Note, source: Mention) -> List<Mention> {
+  note.names.filter_map(name => Mention { ..source, meant_at: try name.meant_at })
+}
+
 // A note's names, as uses. One after "from" has no meaning if it lacks one at any of the places.
 // With no place at all, a name is only a use of what's in force at the note.
 pub fn mentions_in(note: Note, scopes: Scopes) -> List<Mention> {
-  placed = note.names.filter(name => name.meant_at is not none)
   sources = note.sources.map(source => {
-    meant = placed.map(name => Mention { ..source, meant_at: name.meant_at })
+    meant = at_each_place(note, source)
     meant.first_where(it => scopes.meaning(it) is none) else meant.first() else source
   })
 

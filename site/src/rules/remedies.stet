@@ -14,7 +14,15 @@ pub fn remedy_for(analysis: Analysis, warning: Warning) -> Remedy? {
   if warning.problem != :unknown { return none }
   use = try analysis.uses.first_where(it => it.mention.at == warning.places[0])
   mention = warnings.as_intended(analysis, use.mention)
-  if not would_settle(analysis, mention) { return none }
+  readings: List<Mention> = match analysis.notes.first_where(it => it.at.has(mention.at.start)) {
+    some(note) => placing.at_each_place(note, mention)
+    none => [mention]
+  }
+
+  if readings.any(it => analysis.scopes.meaning(it) is none and not would_settle(analysis, it)) {
+    return none
+  }
+
   Remedy { spelling: try spelling_of(mention, analysis.text), offset: mention.at.start }
 }
 

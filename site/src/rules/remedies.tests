@@ -45,4 +45,5 @@ test "a name after “from” has one just if its line names it in time" {
   expect offers(text) == ["% scoped: chosen x\n{text}"]
   expect offers("% scoped: chosen z from x\nCall z the limit of x.") == []
   expect offers("% scoped: chosen z from x\nCall it z.") == []
+  expect offers("% scoped: chosen z, w from x\nThen w < x < z.") == []
 }
