@@ -84,6 +84,8 @@ test "a term with no other meaning names its sequence" {
   expect messages("% scoped: chosen v\nThe vector v begins with v₁. So v₂ > 0.") == []
   expect messages("% scoped: chosen v\nCall it v. So v₂ > 0.") == [never_introduced("v₂")]
   expect messages("Fix v₁.\n% scoped: chosen v\nDouble v₁.") == [idle("v", "line 3 doesn't name v")]
+  expect renamed("Fix the sequence v. For all v,\n% scoped: chosen v\nuse v₁.", "v", "w")
+    == "Fix the sequence w. For all v,\n% scoped: chosen v\nuse w₁."
   expect messages("% scoped: chosen v, v_1\nThen v₁ > v > v₂.") == []
   expect messages("% scoped: chosen v, v_1\nThen v > v₁. So v₂ > 0.") == [never_introduced("v₂")]
 }

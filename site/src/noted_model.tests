@@ -113,7 +113,8 @@ const pieces = """
   Let|Choose|Set|Write|Suppose|If|. Case 1.|. Theorem.|. Proof.|∎|. This ends the case|, a contradiction, so|
   for all|for some|for|there is|where|such that|with|and|is|be|a|of|then|independent of|depends only on|
   x|x|x|y|y|z|x_1|x_y|y(|xₖ|k|\\bar x|\\bar x_1|\\vec\{y_x}|x_1, ..., x_k|R|∈|1|=|<|<|,|,|.|.|;|∑_|(|)|$|⏎|⏎|⏎|⏎⏎|
-  @chosen x⏎|@arbitrary x, y⏎|@chosen y from x⏎|@chosen z, x from y⏎|@chosen x_1⏎|@arbitrary \\bar x from k⏎|@x⏎
+  @chosen x⏎|@arbitrary x, y⏎|@chosen y from x⏎|@chosen z, x from y⏎|@chosen x_1⏎|@arbitrary \\bar x from k⏎|@x⏎|
+  @chosen y from x⏎Let y|@chosen z from x, y⏎Fix x, y, z
   """.split_text("|")
   .map(piece => piece.trim().replace("@", "⏎% scoped: ").replace("⏎", "\n"))
 
@@ -143,12 +144,15 @@ test "whatever is half typed, a name takes effect on its line or gets a warning"
   }
 }
 
-// Whether the use at `offset` has a meaning once this note is above its line.
+// Whether the use at `offset` means this note's symbol, once the note is above its line.
 fn is_settled_by(note: Str, found: Analysis, offset: Int) -> Bool {
   var lines = found.text.split('\n').list().map(line => "{line}")
   lines.insert(found.line_of(offset) - 1, note)
   after = analyze(lines.join("\n"))
-  after.uses.any(use => use.mention.at.start == offset + note.size + 1 and use.meaning is not none)
+  use = after.uses.first_where(it => it.mention.at.start == offset + note.size + 1)
+    else return false
+  id = use.meaning else return false
+  after.binding(id).note is some(at) and after.line_of(at.start) == found.line_of(offset)
 }
 
 test "whatever is half typed, there are buttons just where their note would settle the warning" (

@@ -1,7 +1,6 @@
 // A note is a comment that says where a symbol comes in, as "% scoped: chosen z from x, T" does.
 import ../rules/scopes { Mention, Role }
 import ../rules/span { Span }
-import ./latex { filler }
 import ./notation { leading_letters, spaces }
 import ./tokens
 
@@ -78,18 +77,20 @@ fn read_names(text: Str, end: Int) -> (List<Mention>, Str)? {
   }
 }
 
-// The text with its notes blanked out, so that it reads as it would without those lines.
+// The text with its notes blanked out, so that it reads as it would without those lines. Each
+// becomes the next line's indentation, unless that line is blank or a title, since a blank would
+// end a paragraph.
 pub fn without_notes(text: Str) -> Text {
   if not text.contains(marker) { return text }
-  var kept = "", is_after_writing = false
+  var kept = "", follows_note = false
   for number, line in text.split('\n').list() {
-    // A note goes with the break before it, or else it would look like the end of a paragraph.
+    is_joined = follows_note and not line.is_blank() and not line.starts_with("#")
     if number > 0 {
-      kept += if is_note(line) and is_after_writing { filler } else { "\n" }
+      kept += if is_joined { " " } else { "\n" }
     }
 
-    kept += if is_note(line) { filler.repeat(line.size) } else { "{line}" }
-    is_after_writing = not line.is_blank()
+    follows_note = is_note(line)
+    kept += if follows_note { " ".repeat(line.size) } else { "{line}" }
   }
 
   kept

@@ -75,7 +75,8 @@ const wrapped = [
   `= 1 and \textbf{this is a`,
   `bold x} \[ y = 1.`,
   `\] So a`,
-  `divides y.`,
+  `divides a `,
+  `y.`,
 ].join("\n")
 
 test "a note above any line changes no sentence" {

@@ -58,7 +58,7 @@ pub fn is_named_at(sentence: Sentence, i: Int, name: Str, scopes: Scopes) -> Boo
   if mention.name == name { return true }
   if mention.plain?.name != name and not phrases.is_term_of(sentence, i, name) { return false }
   match scopes.meaning(mention) {
-    some(id) => scopes.bindings[id].is_called(name)
+    some(id) => scopes.newest(name, mention.at.start) == id
 
     // \tilde v₁ is no term of v while a \tilde v is in force.
     none => mention.stem == name or scopes.newest(mention.stem, mention.at.start) is none
