@@ -12,7 +12,7 @@ li:last-child { margin-bottom: 0.5rem }
   grid-template-columns: 3.6rem 7.6rem minmax(0, 1fr);
   align-items: baseline;
   gap: 0 0.25rem;
-  width: 100%;
+  flex: 1;
   padding: 0.2rem 0.5rem;
   border-radius: 0.4rem;
   text-align: left;
@@ -27,7 +27,7 @@ li:last-child { margin-bottom: 0.5rem }
 @media (max-width: 760px) {
   li { flex-wrap: wrap; gap: 0 }
   .remedies { margin: 0 0 0.25rem 4.15rem }
-  .plain { grid-template-columns: 3.4rem minmax(0, 1fr) }
+  .plain { flex-basis: 100%; grid-template-columns: 3.4rem minmax(0, 1fr) }
   .warnings { max-height: 26% }
   header { display: block; padding-block: 0.35rem; line-height: 1.2 }
   h2, p { display: inline; margin-right: 0.5rem }

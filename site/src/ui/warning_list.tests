@@ -112,3 +112,12 @@ test "a symbol that has ended gets no buttons" {
   tab = open_with("Case 1. Pick k. This ends the case.\nThen k > 0.")
   expect (tab.texts(css(".warnings h2")), tab.count(css(".remedies"))) == (["1 warning"], 0)
 }
+
+test "the buttons fit inside the list, on a desk or a phone" {
+  tab = open_with("Use k.")
+  for width in [1280, 390] {
+    tab.resize(width, 800)
+    (button, list) = (tab.bounding_box("Chosen"), tab.bounding_box(css(".warnings")))
+    expect button.x + button.width <= list.x + list.width
+  }
+}
