@@ -144,15 +144,12 @@ test "whatever is half typed, a name takes effect on its line or gets a warning"
   }
 }
 
-// Whether the use at `offset` means this note's symbol, once the note is above its line.
+// Whether the use at `offset` has a meaning once this note is above its line.
 fn is_settled_by(note: Str, found: Analysis, offset: Int) -> Bool {
   var lines = found.text.split('\n').list().map(line => "{line}")
   lines.insert(found.line_of(offset) - 1, note)
   after = analyze(lines.join("\n"))
-  use = after.uses.first_where(it => it.mention.at.start == offset + note.size + 1)
-    else return false
-  id = use.meaning else return false
-  after.binding(id).note is some(at) and after.line_of(at.start) == found.line_of(offset)
+  after.uses.any(use => use.mention.at.start == offset + note.size + 1 and use.meaning is not none)
 }
 
 test "whatever is half typed, there are buttons just where their note would settle the warning" (

@@ -65,18 +65,13 @@ pub fn is_named_at(sentence: Sentence, i: Int, name: Str, scopes: Scopes) -> Boo
   }
 }
 
-// The symbol of this very name that a mention means.
-pub fn namesake(mention: Mention, name: Str, scopes: Scopes) -> Binding? {
-  symbol = scopes.bindings[try scopes.meaning(mention)]
-  if symbol.is_called(name) { symbol } else { none }
-}
-
 // What a note introduces at `i`, unless a lasting symbol has that name there already.
 fn noted_symbol(sentence: Sentence, i: Int, name: Mention, role: Role, scopes: Scopes) -> Draft? {
   var made = Draft(sentence, i, role, clauses.clause_around(sentence, i), :always)
   made.binding.name = name.name
   made.binding.note = name.at
-  dummy = namesake(made.mention, name.name, scopes) else return made
+  dummy = scopes.bindings[scopes.meaning(made.mention) else return made]
+  if not dummy.is_called(name.name) { return made }
   if dummy.role != :bound { return none }
 
   // The dummy's own phrase is still read as it was, so the draft stands where the dummy's did.
@@ -115,16 +110,11 @@ pub fn effect_of(name: Mention, scopes: Scopes) -> Effect {
   if symbol.at.start < place { :older(id) } else { :repeated(id) }
 }
 
-// A name after "from", as it's meant at the place of each of the note's symbols.
-pub fn at_each_place(note: Note, source: Mention) -> List<Mention> {
-  note.names.filter_map(name => Mention { ..source, meant_at: try name.meant_at })
-}
-
 // A note's names, as uses. One after "from" has no meaning if it lacks one at any of the places.
 // With no place at all, a name is only a use of what's in force at the note.
 pub fn mentions_in(note: Note, scopes: Scopes) -> List<Mention> {
   sources = note.sources.map(source => {
-    meant = at_each_place(note, source)
+    meant = note.names.filter_map(name => Mention { ..source, meant_at: try name.meant_at })
     meant.first_where(it => scopes.meaning(it) is none) else meant.first() else source
   })
 

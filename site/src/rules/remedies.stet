@@ -2,7 +2,7 @@
 import ../reading/notation
 import ../reading/notes
 import ../reading/sentences { Run }
-import ./analysis { Analysis }
+import ./analysis { Analysis, analyze }
 import ./placing
 import ./scopes { Mention, Role }
 import ./warnings { Warning }
@@ -14,39 +14,34 @@ pub fn remedy_for(analysis: Analysis, warning: Warning) -> Remedy? {
   if warning.problem != :unknown { return none }
   use = try analysis.uses.first_where(it => it.mention.at == warning.places[0])
   mention = warnings.as_intended(analysis, use.mention)
-  readings: List<Mention> = match analysis.notes.first_where(it => it.at.has(mention.at.start)) {
-    some(note) => placing.at_each_place(note, mention)
-    none => [mention]
-  }
+  first = try first_place(analysis, mention)
+  remedy = Remedy { spelling: try spelling_of(mention, analysis.text), offset: mention.at.start }
 
-  if readings.any(it => analysis.scopes.meaning(it) is none and not would_settle(analysis, it)) {
-    return none
-  }
-
-  Remedy { spelling: try spelling_of(mention, analysis.text), offset: mention.at.start }
+  // An earlier place may be another theorem's, say. That's rare enough to read the text again for.
+  if first == remedy.offset or settles(remedy, analysis.text) { remedy } else { none }
 }
 
-// A note takes the first place on its line, which may be too late, in another theorem, or a lasting
-// symbol's. Working that out is much quicker than reading the text again for each warning.
-fn would_settle(analysis: Analysis, mention: Mention) -> Bool {
-  (scopes, wanted) = (analysis.scopes, mention.place())
-  line_start = start_of_line(analysis.text, wanted)
+// Where a note would put this name, unless that's too late for the mention.
+fn first_place(analysis: Analysis, mention: Mention) -> Int? {
+  line_start = start_of_line(analysis.text, mention.place())
   first = analysis.sentences.partition_point(it => it.span.end <= line_start)
   for sentence in analysis.sentences[first..] {
     for i in sentence.names_in(Run { from: 0, to: sentence.size() }) {
       place = sentence.tokens[i].at.start
-      if place > wanted { return false }
-      if place < line_start or not placing.is_named_at(sentence, i, mention.name, scopes) {
-        continue
+      if place > mention.place() { return none }
+      if place >= line_start and placing.is_named_at(sentence, i, mention.name, analysis.scopes) {
+        return place
       }
-
-      is_free =
-        (placing.namesake(sentence.mention(i), mention.name, scopes)?.role else :bound) == :bound
-      return is_free and scopes.blocks_at(place).all(block => block.span.has(wanted))
     }
   }
 
-  false
+  none
+}
+
+fn settles(remedy: Remedy, text: Str) -> Bool {
+  noted = remedy.apply(text, :chosen)
+  moved = remedy.offset + noted.size - text.size
+  analyze(noted).uses.any(use => use.mention.at.start == moved and use.meaning is not none)
 }
 
 // The writer's own spelling, unless that's a small letter. The \vec{v of \vec{v_n} lacks its brace.

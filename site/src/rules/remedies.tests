@@ -47,3 +47,7 @@ test "a name after “from” has one just if its line names it in time" {
   expect offers("% scoped: chosen z from x\nCall it z.") == []
   expect offers("% scoped: chosen z, w from x\nThen w < x < z.") == []
 }
+
+test "there's none where the accented letter would have ended beside the noted one" {
+  expect offers(`Use $x$ for all $x$, $\sum_{\bar x} 1$. Proof. Use $\bar x$.`) == []
+}
