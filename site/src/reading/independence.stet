@@ -280,7 +280,9 @@ fn subjects_before(
     .filter(at => {
       scopes.bindings.any(
         it => it.at == sentence.tokens[at].at
-          and (it.is_said_to_exist or not it.ingredients.is_empty() or (it.note is not none and it.role == :chosen))
+          and (it.is_said_to_exist
+            or not it.ingredients.is_empty()
+            or (it.note is not none and it.role == :chosen))
       )
     })
 

@@ -6,12 +6,22 @@ import ./tokens
 
 // `line` is the one that it's about, and is empty if none follows. `sources` are the names after
 // "from". A note that can't be read has no names.
-pub data Note {
-  at: Span,
-  line: Span,
-  role: Role = :arbitrary,
-  names: List<Mention> = [],
-  sources: List<Mention> = [],
+pub type Note {
+  pub readonly at: Span,
+  pub readonly line: Span,
+  pub readonly role: Role = :arbitrary,
+  pub readonly names: List<Mention> = [],
+  pub readonly sources: List<Mention> = [],
+}
+  // A name's place is on the line that its note is about.
+  claim every name in @names {
+    if name.meant_at is some(place) { @line.has(place) }
+  }
+
+pub fn Note.set_place(edit self, number: Int, place: Int) {
+  require @line.has(place)
+
+  @names[number].meant_at = place
 }
 
 pub const marker = "scoped:"
@@ -64,6 +74,10 @@ fn leading_word(text: Str) -> (Str, Str) {
 
 // The list that `text` starts with, and what follows it. `end` is where `text` ends in the proof.
 fn read_names(text: Str, end: Int) -> (List<Mention>, Str)? {
+  claim if result is some((found, _)) {
+    not found.is_empty() and every name in found { name.meant_at is none }
+  }
+
   var names = List<Mention>(), rest = text
   loop {
     rest = rest.trim_start_chars(gaps)

@@ -52,6 +52,26 @@ pub data Link { symbol: Int, origin: Int }
 
 // The same graph with more links, leaving out each one that would build a symbol from itself.
 pub fn Graph.with_links(take self, links: [Link]) -> Graph {
+  // No link is lost, and none is made up.
+  claim every symbol: Int {
+    every origin: Int {
+      if (old self).mentions(symbol, origin) { result.mentions(symbol, origin) }
+    }
+  }
+
+  claim every symbol: Int {
+    every origin: Int {
+      if result.mentions(symbol, origin) {
+        (old self).mentions(symbol, origin) or links.has(Link { symbol, origin })
+      }
+    }
+  }
+
+  claim every link in links {
+    result.mentions(link.symbol, link.origin)
+      or any chain: List<Int> { is_chain(result, chain, link.origin, link.symbol) }
+  }
+
   for link in links {
     if @chain(link.origin, link.symbol) is none { @ingredients[link.symbol].push(link.origin) }
   }

@@ -28,7 +28,7 @@ pub fn place_names(
     // If v and v₁ are both asked for, v₁ gets its own place.
     for is_exact in [true, false] {
       for edit note in all[first..end] {
-        for edit name in note.names {
+        for number, name in copy note.names {
           if name.meant_at is not none
               or not note.line.has(place)
               or (name.name == sentence.text(i)) != is_exact
@@ -36,7 +36,7 @@ pub fn place_names(
             continue
           }
 
-          name.meant_at = place
+          note.set_place(number, place)
           var draft = noted_symbol(sentence, i, name, note.role, scopes) else continue
           if has_terms(sentence, note.line, name.name, asked, scopes) {
             draft.binding.is_family = true
@@ -67,6 +67,15 @@ pub fn is_named_at(sentence: Sentence, i: Int, name: Str, scopes: Scopes) -> Boo
 
 // What a note introduces at `i`, unless a lasting symbol has that name there already.
 fn noted_symbol(sentence: Sentence, i: Int, name: Mention, role: Role, scopes: Scopes) -> Draft? {
+  // It asks to last from its place on, as the symbol of a "let" does.
+  claim if result is some(draft) {
+    draft.binding.at == sentence.tokens[i].at
+      and draft.binding.role == role
+      and draft.binding.note == name.at
+      and draft.binding.scope.start <= draft.binding.at.start
+      and draft.binding.scope.end == forever
+  }
+
   var made = Draft(sentence, i, role, clauses.clause_around(sentence, i), :always)
   made.binding.name = name.name
   made.binding.note = name.at
@@ -102,17 +111,40 @@ fn has_terms(sentence: Sentence, line: Span, name: Str, asked: [Mention], scopes
 pub type Effect = introduced(id: Int) | repeated(id: Int) | older(id: Int) | unnamed
 
 pub fn effect_of(name: Mention, scopes: Scopes) -> Effect {
+  // A noted symbol is unknown outside the case that its place is in.
+  claim if result is :introduced(id) {
+    every mention: Mention {
+      if scopes.meaning(mention) == id {
+        every block in scopes.blocks {
+          if block.span.has(name.place()) { block.span.has(mention.place()) }
+        }
+      }
+    }
+  }
+
   place = name.meant_at else return :unnamed
   id = scopes.meaning(name) else return :unnamed
   symbol = scopes.bindings[id]
-  if symbol.note == name.at { return :introduced(id) }
   if symbol.role == :bound { return :unnamed }
+  if symbol.note == name.at and symbol.at.start == place { return :introduced(id) }
   if symbol.at.start < place { :older(id) } else { :repeated(id) }
 }
 
 // A note's names, as uses. One after "from" has no meaning if it lacks one at any of the places.
 // With no place at all, a name is only a use of what's in force at the note.
 pub fn mentions_in(note: Note, scopes: Scopes) -> List<Mention> {
+  claim every name in note.names { name.meant_at is none or result.has(name) }
+  claim every name in note.names {
+    every source in note.sources {
+      if name.meant_at is not none
+          and scopes.meaning(Mention { ..source, meant_at: name.meant_at }) is none {
+        any use in result {
+          use.at == source.at and use.meant_at is not none and scopes.meaning(use) is none
+        }
+      }
+    }
+  }
+
   sources = note.sources.map(source => {
     meant = note.names.filter_map(name => Mention { ..source, meant_at: try name.meant_at })
     meant.first_where(it => scopes.meaning(it) is none) else meant.first() else source

@@ -9,8 +9,14 @@ import ./warnings { Warning }
 
 // The name as a note would spell it, and the offset whose line that note goes above.
 pub type Remedy { pub readonly spelling: Text, pub readonly offset: Int }
+  claim not @spelling.bytes.has('\n')
 
 pub fn remedy_for(analysis: Analysis, warning: Warning) -> Remedy? {
+  // A symbol that has ended is never waved through.
+  claim if result is some(found) {
+    warning.problem == :unknown and found.offset == warning.places[0].start
+  }
+
   if warning.problem != :unknown { return none }
   use = try analysis.uses.first_where(it => it.mention.at == warning.places[0])
   mention = warnings.as_intended(analysis, use.mention)
@@ -58,10 +64,21 @@ fn start_of_line(text: Str, offset: Int) -> Int {
   (text.bytes[..offset].find_last('\n') else -1) + 1
 }
 
-pub fn Remedy.note(self, role: Role) -> Text { "% {notes.marker} {role.name} {@spelling}" }
+pub fn Remedy.note(self, role: Role) -> Text {
+  claim notes.is_note(result) and not result.bytes.has('\n')
+
+  "% {notes.marker} {role.name} {@spelling}"
+}
 
 // The text with this note in it.
 pub fn Remedy.apply(self, text: Str, role: Role) -> Text {
+  // One note line goes in directly above the offset's line, and every other byte is kept.
+  claim any at in 0..=@offset {
+    (at == 0 or text.bytes[at - 1] == '\n')
+      and not text.bytes[at..@offset].has('\n')
+      and result.bytes == text.bytes[..at] + @note(role).bytes + "\n".bytes + text.bytes[at..]
+  }
+
   start = start_of_line(text, @offset)
   text[..start] + @note(role) + "\n" + text[start..]
 }

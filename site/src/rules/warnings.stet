@@ -97,6 +97,41 @@ spec fn has_conflict(analysis: Analysis, at: Span) -> Bool {
   any conflict in constants.find_conflicts(analysis) { conflict.promise.at == at }
 }
 
+spec fn warns_of_note(warnings: [Warning], at: Span) -> Bool {
+  any warning in warnings { warning.problem == :idle_note and warning.places.has(at) }
+}
+
+// Whether a name introduces a lasting symbol at a place on its line, or has a "from" for one that's
+// no older than that place.
+spec fn takes_effect(analysis: Analysis, note: Note, name: Mention) -> Bool {
+  opaque
+
+  name.meant_at is some(place)
+    and note.line.has(place)
+    and analysis.scopes.meaning(name) is some(id)
+    and analysis.binding(id).role != :bound
+    and ((analysis.binding(id).note == name.at and analysis.binding(id).at.start == place)
+      or (analysis.binding(id).at.start >= place and not note.sources.is_empty()))
+}
+
+// Whether a "from" that has a meaning at this name's place isn't in the graph.
+spec fn is_unlinked(analysis: Analysis, name: Mention, source: Mention) -> Bool {
+  opaque
+
+  links.from_link(name, source, analysis.scopes) is some(link)
+    and not analysis.graph.mentions(link.symbol, link.origin)
+}
+
+// Whether each part of a note either takes effect or is warned of.
+spec fn accounts_for(warnings: [Warning], analysis: Analysis, note: Note) -> Bool {
+  (not note.names.is_empty() or warns_of_note(warnings, note.at)) and every name in note.names {
+    (takes_effect(analysis, note, name) or warns_of_note(warnings, name.at))
+      and every source in note.sources {
+        if is_unlinked(analysis, name, source) { warns_of_note(warnings, source.at) }
+      }
+  }
+}
+
 // The warnings, in the order of their first places.
 pub fn find_warnings(analysis: Analysis) -> List<Warning> {
   // The writer is told of each symbol or assumption that isn't in force, and each broken promise.
@@ -111,6 +146,9 @@ pub fn find_warnings(analysis: Analysis) -> List<Warning> {
   claim every conflict in constants.find_conflicts(analysis) {
     warns_of_conflict(result, analysis, conflict)
   }
+
+  // No note fails in silence.
+  claim every note in analysis.notes { accounts_for(result, analysis, note) }
 
   // Nothing that's in force is said not to be, and no promise that's kept is called broken.
   claim every warning in result {
@@ -229,7 +267,7 @@ pub fn as_intended(analysis: Analysis, mention: Mention) -> Mention {
 // Nobody introduces π, e, the O of O(n) or the R of x ∈ R. But a note has to name a symbol.
 fn is_conventional(analysis: Analysis, mention: Mention) -> Bool {
   claim if result {
-    mention.name is "π" | "e" | "O" | "o" | "N" | "Z" | "Q" | "R"
+    mention.name is "π" | "e" | "O" | "o" | "N" | "Z" | "Q" | "R" and mention.meant_at is none
   }
 
   if mention.meant_at is not none { return false }
@@ -376,20 +414,50 @@ fn describe(analysis: Analysis, conflict: Conflict) -> Text {
 }
 
 fn idle_notes(analysis: Analysis) -> List<Warning> {
+  claim every note in analysis.notes { accounts_for(result, analysis, note) }
+  claim every warning in result { warning.problem == :idle_note }
+
   analysis.notes.flat_map(note => check_note(analysis, note))
 }
 
 fn check_note(analysis: Analysis, note: Note) -> List<Warning> {
+  claim accounts_for(result, analysis, note)
+  claim every warning in result { warning.problem == :idle_note }
+
   if note.names.is_empty() {
     message = "The note on line {analysis.line_of(note.at.start)} does nothing, since it can't be read. Try “% scoped: arbitrary G, X” or “% scoped: chosen z from x”."
     return [Warning { problem: :idle_note, message, places: [note.at] }]
   }
 
+  idle_names(analysis, note) + note.names.flat_map(name => idle_sources(analysis, note, name))
+}
+
+fn idle_names(analysis: Analysis, note: Note) -> List<Warning> {
+  claim every name in note.names {
+    takes_effect(analysis, note, name) or warns_of_note(result, name.at)
+  }
+
+  claim every warning in result { warning.problem == :idle_note }
+
   note.names.filter_map(name => check_name(analysis, note, name))
-    + note.names.flat_map(name => note.sources.filter_map(it => check_source(analysis, name, it)))
+}
+
+fn idle_sources(analysis: Analysis, note: Note, name: Mention) -> List<Warning> {
+  claim every source in note.sources {
+    if is_unlinked(analysis, name, source) { warns_of_note(result, source.at) }
+  }
+
+  claim every warning in result { warning.problem == :idle_note }
+
+  note.sources.filter_map(source => check_source(analysis, name, source))
 }
 
 fn check_source(analysis: Analysis, name: Mention, source: Mention) -> Warning? {
+  claim if is_unlinked(analysis, name, source) { result is not none }
+  claim if result is some(warning) {
+    warning.problem == :idle_note and warning.places == [source.at]
+  }
+
   link = try links.from_link(name, source, analysis.scopes)
   is_loop = analysis.graph.chain(link.origin, link.symbol) is not none
   if analysis.graph.mentions(link.symbol, link.origin) and not is_loop { return none }
@@ -399,6 +467,11 @@ fn check_source(analysis: Analysis, name: Mention, source: Mention) -> Warning? 
 }
 
 fn check_name(analysis: Analysis, note: Note, name: Mention) -> Warning? {
+  claim if note.names.has(name) { (result is none) == takes_effect(analysis, note, name) }
+  claim if result is some(warning) {
+    warning.problem == :idle_note and warning.places == [name.at]
+  }
+
   line = analysis.line_of(note.line.start)
   reason = match placing.effect_of(name, analysis.scopes) {
     :introduced(_) => return none
