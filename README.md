@@ -13,7 +13,15 @@ been tried in Chromium.
 
 ## Open questions
 
-The owner has settled the three that stood here, and the answers are under "What was decided".
+The owner has settled the three that stood here, and the answers are under "What was decided". Notes,
+and the answer about lists, raise these.
+
+1. Should an ended k also warn in "for all i < j, k ≤ n", or under a sum? It does, since the rule is
+   about any chain that begins with a new symbol. That's a false warning where a list was meant.
+2. In "let m > 0 and n > z", with z noted, does m depend on z? It's taken not to, as it wouldn't on a z
+   that was fixed before. Otherwise "let ε > 0 and x ∈ X" would build ε from X.
+3. Should a chosen X depend on the dummy of "for all x ∈ X"? By the rule it does, just as z does on n
+   in "for each n, call the root z". So such an X is no absolute constant.
 
 ## Using it
 
@@ -43,7 +51,8 @@ Each rule is kept simple, and comes with its limit.
   period, an index as in `v_n`, or `\mathbf`. A `#` title isn't a comment, so a note stops there.
 - **The place.** Each name before "from" is introduced where its line first names it, and lasts as if
   "let" stood there. A letter that's read as a word, as "a" may be, names nothing. A note has one place
-  for each name, so two cases on one line can't each get a k.
+  for each name, so two cases on one line can't each get a k. And as with "let", a noted letter may
+  crowd out an earlier symbol of that letter in its own sentence.
 - A term with no other meaning, such as v₁ or vₙ, names v. It makes v a sequence if it's in the
   place's sentence and line. A `\bar z` with no other meaning names z, but f′ doesn't name f.
 - A dummy at the place becomes the lasting symbol, and keeps its uses and what it was built from. If
@@ -96,11 +105,12 @@ or a percentage. The full lists are in `latex.stet` and `notation.stet`.
 
 ## The rules, and what's proved
 
-The claims start from what the reader found in the text. **Reading the English is only tested:**
-which letters are symbols and where each one stands, which are markup, that layout changes nothing,
-where a case begins and ends, what a phrase introduces, mentions or cites, which sentence is a
-recursion, which symbols are arbitrary or said to exist, and what is called independent of what. The
-claims are about calls that return. That no text makes the page panic or hang is only tested.
+The claims start from what the reader found in the text. **Reading the English is only tested:** which
+letters are symbols and where each one stands, which are markup, that layout changes nothing, what a
+note says and which line and place it's about, where a case begins and ends, what a phrase introduces,
+mentions or cites, which sentence is a recursion, which symbols are arbitrary or said to exist, and
+what is called independent of what. The claims are about calls that return. That no text makes the
+page panic or hang is only tested.
 
 **A symbol introduced inside a case is unknown outside it.** See `scopes.stet` and `analysis.stet`.
 It's proved that:
@@ -121,7 +131,8 @@ is a place of a warning, and that no such warning is about a use that has a mean
 for a cited assumption. See `warnings.stet`. There are three exceptions:
 
 - π, e, O, o, N, Z, Q and R may be let off, even under an accent, if their theorem introduces nothing
-  of that name. That the last six are only let off beside a sign such as ∈ is only tested.
+  of that name, but never in a note. That the last six are only let off beside a sign such as ∈ is
+  only tested.
 - Words after "since", a label such as (3) and "the induction hypothesis" are let off if their
   theorem assumes no such thing.
 - So are words that the proof has worked out for itself. Finding those is only tested.
@@ -133,7 +144,7 @@ two aren't renamed. No claim rules that out.
 `constants.stet`. It's proved that:
 
 - The links are just the lasting symbols that a definition mentions, the dummies that it mentions
-  and whose quantifiers stand in front of it, and a sequence's starting terms.
+  and whose quantifiers stand in front of it, a sequence's starting terms, and those that notes ask for.
 - A recursive sequence's starting terms are just its numbered terms that aren't dummies, are
   introduced by the end of its sentence and are in force together with it, taking the newest of each
   name. So none comes from a case that has ended.
@@ -148,6 +159,24 @@ two aren't renamed. No claim rules that out.
   or defines, where that C is introduced, and against the statement's own C only if there's none. Its
   list takes in each symbol of those names in the theorem. No value outside that theorem and its proof
   is blamed. Telling a statement from its proof, and that proof from one inside it, is only tested.
+
+**No note fails in silence.** See `warnings.stet`, `placing.stet`, `links.stet` and `remedies.stet`.
+It's proved that:
+
+- A note that can't be read gets a warning. Each name before "from" gets one too, unless it introduces
+  a lasting symbol at a place on its line, or the note has a "from" and the name means a lasting
+  symbol there that's no older. What a name did is checked on every reading, from the finished scopes.
+  That a note which should work does is only tested, and so is the reason that a warning gives.
+- No mention outside a case, supposition, proof or theorem that the place is in means a noted symbol.
+- For such a symbol, each name after "from" becomes a link or gets a warning.
+- A symbol that a note makes chosen asks for a link to just the earlier symbols that its sentence
+  mentions outside a promise's list and that are in force at its place, but for those whose phrase
+  holds the place. Which phrases do is only tested.
+- A link that's asked for is only left out where a chain leads back the other way. The rest are links
+  like any other, so dependence carries through them.
+- Only a "Never introduced" warning has buttons. A button puts one note line directly above the line
+  of the warning's first place, and keeps every other byte. That it's offered just where it settles
+  that place, and is one step of undo, is only tested.
 
 **A rename changes only that symbol's own uses.** See `renaming.stet` and `edits.stet`. It's proved
 that:
@@ -164,13 +193,14 @@ Where those spaces and braces are put is only tested, so it isn't proved that a 
 the same. The tests cover `\frac1k`, which may need braces, and the n of 2ⁿ⁺¹, which stays small. A
 name that has no such small letter is refused there.
 
-**A rename that would capture another symbol is refused.** This is checked on every call. The new
-text is read from scratch, and it's proved that a rename succeeds only if every use still means what
-it did, the other symbols' uses keep their names, each sequence keeps just its starting terms, and
-nothing that's in force together with the symbol has the new name already. That a harmless rename is
-accepted is only tested. A use with no meaning keeps its letter, so a rename can change the warnings
-about it, including one for a promise that names it. Quoted assumptions aren't compared either. And a
-theorem's promise goes by name, so renaming its C or n alone can part it from its proof.
+**A rename that would capture another symbol is refused.** This is checked on every call. The new text
+is read from scratch, and it's proved that a rename succeeds only if every use still means what it
+did, the other symbols' uses keep their names, each sequence keeps just its starting terms, notes ask
+for the same links, and nothing that's in force together with the symbol has the new name already.
+That a harmless rename is accepted is only tested. A use with no meaning keeps its letter, so a rename
+can change the warnings about it, including one for a promise that names it. Quoted assumptions aren't
+compared either. And a theorem's promise goes by name, so renaming its C or n alone can part it from
+its proof.
 
 **The page never claims that a proof is correct.** Its one verdict is proved to be just a count of
 warnings and a fixed caveat. That nothing else on the screen approves of a proof is only tested.
@@ -178,7 +208,7 @@ warnings and a fixed caveat. That nothing else on the screen approves of a proof
 The warnings' order and the rest of their wording are only tested, including whether a use is called
 early, ended or never introduced. So are the warnings for a reused name, a long name and a stray
 ending, all that's drawn, and undo, saving and files. Scopes, nested blocks, renames, dependence,
-promises, theorems' promises, sequences, accents and chains of inequalities are also compared with
+promises, theorems' promises, sequences, accents, notes and chains of inequalities are also compared with
 plain models, on generated proofs. Of saving, it's proved only that putting one proof on the shelf
 keeps the others, and that a join of two tabs' shelves, if it succeeds, has all that either wrote.
 
@@ -324,14 +354,14 @@ The brief leaves these open. Each rule is kept simple, and comes with its limit.
 - If a save fails, the page says so, and tries again at each key. It keeps what other tabs have saved
   meanwhile. If one of them rewrote the same proof, this tab's text stays unsaved, so download it.
 - The whole text is read again at each key. That suits a proof of a few pages. At about 700 lines, a
-  key took a fifth of a second or so.
+  key took a fifth of a second or so, and 240 notes added about 40% to it.
 
 ## The code
 
 | In site/src | What's there |
 |-|-|
-| reading/ | From text to tokens, sentences, blocks and phrases |
-| rules/ | Scopes, dependence, warnings and renaming, with their claims |
+| reading/ | From text to tokens, sentences, blocks, phrases and notes |
+| rules/ | Scopes, dependence, what notes do, warnings and renaming, with their claims |
 | layout/ | What the margin, the list and the map draw, as plain values |
 | desk.stet, library.stet | The open proof with its cursor and history, and the saved proofs |
 | ui/ | The views, with their styles and page tests |
