@@ -117,6 +117,7 @@ It's proved that:
 
 - A symbol or an assumption is in force over all that its phrase asks for, as far as the cases,
   suppositions, proofs and theorems around it allow. No mention outside one of those ever means it.
+  A name in a note counts as standing at its place.
 - The side panel is given just what's in force. Grouping that by case is only tested.
 - A mention gets a meaning whenever something of its name is in force. Only a newer symbol of the
   very same name can hide one, so x never hides x₀, and C never hides `\tilde C`.
@@ -208,8 +209,8 @@ warnings and a fixed caveat. That nothing else on the screen approves of a proof
 The warnings' order and the rest of their wording are only tested, including whether a use is called
 early, ended or never introduced. So are the warnings for a reused name, a long name and a stray
 ending, all that's drawn, and undo, saving and files. Scopes, nested blocks, renames, dependence,
-promises, theorems' promises, sequences, accents, notes and chains of inequalities are also compared with
-plain models, on generated proofs. Of saving, it's proved only that putting one proof on the shelf
+promises, theorems' promises, sequences, accents, notes and chains of inequalities are also compared
+with plain models, on generated proofs. Of saving, it's proved only that putting one proof on the shelf
 keeps the others, and that a join of two tabs' shelves, if it succeeds, has all that either wrote.
 
 ## What was decided
