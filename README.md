@@ -13,15 +13,14 @@ been tried in Chromium.
 
 ## Open questions
 
-The owner has settled the three that stood here, and the answers are under "What was decided". Notes,
-and the answer about lists, raise these.
+The owner has settled the three that stood here, and the answers are under "Notes" and "What was
+decided". Renaming a constant in a statement and its proof raises these.
 
-1. Should an ended k also warn in "for all i < j, k ≤ n", or under a sum? It does, since the rule is
-   about any chain that begins with a new symbol. That's a false warning where a list was meant.
-2. In "let m > 0 and n > z", with z noted, does m depend on z? It's taken not to, as it wouldn't on a z
-   that was fixed before. Otherwise "let ε > 0 and x ∈ X" would build ε from X.
-3. Should a chosen X depend on the dummy of "for all x ∈ X"? By the rule it does, just as z does on n
-   in "for each n, call the root z". So such an X is no absolute constant.
+1. Should renaming C to K be refused if the proof has a K of its own, in a case where no C is in force?
+   It isn't, since that's how a half-finished rename is mended. But that K then goes together with the
+   theorem's, and is held to its promise.
+2. Should the box also change a C that isn't in force, as in "in both cases, C works"? It doesn't, since
+   that's a use of no symbol. It keeps its letter and still warns, and the dialog counts it as staying.
 
 ## Using it
 
@@ -32,6 +31,7 @@ or LaTeX. **Guide** lists the phrases, and the menu under the title has examples
 - The side panel lists what's alive at the cursor, and maps what was built from what.
 - Warnings are underlined, and listed below the text. Click one to go there.
 - To rename a symbol, click it and press **Rename** or F2. You see the change before it's made.
+  A theorem's constant is renamed in its proof too, unless you untick the box.
 - Proofs are saved in the browser as you type, and can be opened from a file or downloaded.
 - Where the page has missed an introduction, press **Arbitrary** or **Chosen** beside the warning.
   That writes a note, which LaTeX doesn't print.
@@ -61,8 +61,9 @@ Each rule is kept simple, and comes with its limit.
 - **Dependence.** The symbol depends on each name after "from", as that's meant at its place, even a
   dummy. One that isn't in force there gets the usual warning, in the note, and so do π and e.
 - A symbol that a note makes chosen also depends on each symbol that its sentence mentions, if that
-  was introduced earlier and is in force at its place. A dummy counts, so the X of "for all x ∈ X" is
-  better called arbitrary. A promise's list is no mention, even that of "depends only on".
+  was introduced earlier and is in force at its place. A dummy counts, so a chosen X depends on the x
+  of "for all x ∈ X", and is no absolute constant. It's better called arbitrary. A promise's list is no
+  mention, even that of "depends only on".
 - That leaves out a value whose introducing phrase holds the place, or that was built from the noted
   symbol. Such a value depends on the noted symbol just as it would on any other there. So in "let
   m > 0 and n > z", n depends on z, and m and z don't depend on each other.
@@ -78,6 +79,26 @@ Each rule is kept simple, and comes with its limit.
   settle its first place. Each writes that note above that place's line, as one step of undo. For v₁
   it names just v₁, so change that to v if you mean the sequence. No other warning has buttons.
 - A note isn't part of the proof's wording. It's left out of quotations, and is never the title.
+
+## Renaming a theorem's constant
+
+- **Which go together.** A symbol that a theorem, lemma or claim says exists goes together with each
+  symbol of that name that its own proof chooses or defines. Those are just the ones that a promise about
+  it would be checked against, whether or not the statement makes one. If a statement says twice that
+  there is a C, both go with the proof's, and so with each other.
+- **The box.** For any one of them, the dialog has a box, "In the statement and its proof", which is
+  ticked each time it opens. Ticked, all of them get the new name at each of their uses, as one step of
+  undo, and the count and the preview cover them all. Unticked, just the one that was picked is renamed.
+- **A symbol that goes together with no other gets no box,** and is renamed by itself. That includes the
+  n of "independent of n", so renaming the statement's n or the proof's alone can still silence a
+  promise's warning. So can unticking the box, or renaming a sequence with no box whose starting term is
+  the constant.
+- **All or none.** If the name would be refused for one of them, it's refused for all. With the box
+  ticked, it's also refused if a broken promise would lose its warning, as when C takes a name on the
+  list of "depends only on". Two warnings that come to read the same are listed as one, with both places.
+- **Sequences.** The c of "there are c₁, …, cₙ" goes together with a c₁ that the proof sets. They change
+  their letter and keep their numbers, so that c₁ can become d₁, but not K. Starting terms are renamed
+  with their sequences, and so is whatever goes together with such a term.
 
 ## The LaTeX that it understands
 
@@ -253,7 +274,8 @@ The brief leaves these open. Each rule is kept simple, and comes with its limit.
   alone.
 - But if the chain's first side is a symbol that isn't in force, an ended symbol on its list is a use,
   unless "be" and a plural follow. So "let p > k, q > n" warns of an ended k or q, and so do "let
-  a < k, m < b" and "for all i < j, k ≤ n". "Let 0 < k, m < 1" makes k afresh.
+  a < k, m < b" and "for all i < j, k ≤ n". "Let 0 < k, m < 1" makes k afresh. That goes for any
+  chain, under a sum too, so it's a false warning where a list was meant.
 - The comma still parts two formulas if a symbol comes back, as in "p > k, q > k" or "m ≥ k, xₘ ≥ 1".
   So it does if the rest has to be the statement, as in "for all 1 ≤ i ≤ n, k ≤ 2i", even with a "by"
   or a "which" after it. Other words there make a list of n and k. And if m is all that's in force
@@ -338,7 +360,7 @@ The brief leaves these open. Each rule is kept simple, and comes with its limit.
   or give a sequence a new one, is refused. So is renaming either of two sequences that share one.
 - A theorem lasts to the end of its proof, or else to the next theorem. A ∎ just after "this proves
   the claim" is taken to be that claim's.
-- The C that a theorem says exists isn't in force in that theorem's proof, and is renamed by itself.
+- The C that a theorem says exists isn't in force in that theorem's proof.
   But a promise that the statement makes about it is held against each C that the proof chooses or
   defines, inside a case too. The listed names mean any symbols of those names in the theorem or its
   proof. The statement's own C is only checked if the proof has no such C. Lemmas and claims are alike.
