@@ -124,7 +124,7 @@ fn is_in_proof(scopes: Scopes, theorem: Block, offset: Int) -> Bool {
 }
 
 // What a proof chooses or defines under the name of a symbol that its theorem says exists.
-fn values_in_proof(scopes: Scopes, subject: Int) -> List<Int> {
+pub fn values_in_proof(scopes: Scopes, subject: Int) -> List<Int> {
   claim every id: Int {
     result.has(id)
       == (scopes.bindings.get(id) is some(value)
