@@ -1,9 +1,11 @@
-// Renames one symbol. The new text is read again from scratch, and is only accepted if every
-// symbol in it still means what it did.
+// Renames one symbol, or a constant in both a statement and its proof. The new text is read again
+// from scratch, and is only accepted if every symbol in it still means what it did.
 import ../reading/latex
 import ../reading/notation { Name }
 import ./analysis { Analysis, Use, analyze }
 import ./edits { Edit }
+import ./partners
+import ./promises { values_in_proof }
 import ./scopes { Mention }
 import ./span { Span }
 
@@ -18,11 +20,16 @@ pub type Refusal =
   | gains_term
   | misread
 
-// Gives the renamed proof.
-pub fn rename(before: Analysis, id: Int, typed: Str) -> Analysis {
-  // The text changes at this symbol's own uses, and nowhere else.
+// The symbols that a rename changes, and the name that they share. A term keeps its number.
+pub data Target { symbols: List<Int>, name: Text }
+
+// Gives the renamed proof. A joint rename takes in the symbols that go together with this one.
+pub fn rename(before: Analysis, id: Int, typed: Str, is_joint: Bool = false) -> Analysis {
+  spec own = target_of(before, id, is_joint)
+
+  // The text changes at these symbols' own uses, and nowhere else.
   claim if succeeds {
-    result.text == edits.apply(before.text, all_edits(before, id, spelling(typed)))
+    result.text == edits.apply(before.text, all_edits(before, own, spelling(typed)))
   }
 
   // Nothing is captured. Each use means what it did, and the other symbols keep their names.
@@ -33,7 +40,7 @@ pub fn rename(before: Analysis, id: Int, typed: Str) -> Analysis {
   claim if succeeds {
     every i in 0..before.uses.size {
       result.uses[i].meaning == before.uses[i].meaning
-        and (is_use_of(before.uses[i], renamed_with(before, id))
+        and (is_use_of(before.uses[i], own.symbols)
           or result.uses[i].mention.name == before.uses[i].mention.name)
     }
   }
@@ -58,12 +65,13 @@ pub fn rename(before: Analysis, id: Int, typed: Str) -> Analysis {
   written = spelling(typed)
   name = notation.read_name(written) else fail Refusal.not_a_name
   if name.size != written.size { fail Refusal.not_a_name }
-  check_name(before, id, name)
-  check_indexes(before, id, written)
+  target = target_of(before, id, is_joint)
+  check_name(before, target, name)
+  check_indexes(before, target, written)
 
-  after = analyze(edits.apply(before.text, all_edits(before, id, written)))
+  after = analyze(edits.apply(before.text, all_edits(before, target, written)))
   if after.uses.size != before.uses.size { fail Refusal.misread }
-  together = renamed_with(before, id)
+  together = target.symbols
   for i, was in before.uses {
     now = after.uses[i]
 
@@ -84,22 +92,41 @@ pub fn rename(before: Analysis, id: Int, typed: Str) -> Analysis {
   if after.scopes.bindings.size != before.scopes.bindings.size { fail Refusal.misread }
   if all_starting_terms(after) != all_starting_terms(before) { fail Refusal.gains_term }
   if after.noted_links != before.noted_links { fail Refusal.misread }
+  if is_joint { check_still_together(before, after) }
   after
 }
 
-// The symbol, and its starting terms if it's a sequence.
-fn renamed_with(before: Analysis, id: Int) -> List<Int> { [id] + before.scopes.starting_terms(id) }
+// By itself, a symbol only brings its starting terms, if it's a sequence.
+pub fn target_of(before: Analysis, id: Int, is_joint: Bool) -> Target {
+  symbols = if is_joint {
+    partners.tied_to(before.scopes, id)
+  } else {
+    [id] + before.scopes.starting_terms(id)
+  }
+
+  Target { symbols, name: before.binding(id).name }
+}
+
+fn Target.new_name(self, old_name: Str, given: Str) -> Text { given + old_name.trim_prefix(@name) }
+
+// Each value that a proof gave its theorem's constant is still a value of it.
+fn check_still_together(before: Analysis, after: Analysis) {
+  for subject in 0..before.scopes.bindings.size {
+    kept = values_in_proof(after.scopes, subject)
+    if not values_in_proof(before.scopes, subject).all(value => kept.has(value)) {
+      fail Refusal.misread
+    }
+  }
+}
 
 fn is_use_of(use: Use, symbols: [Int]) -> Bool { use.meaning is some(id) and symbols.has(id) }
 
 // The uses that a rename changes.
-pub fn changed_uses(before: Analysis, id: Int) -> List<Use> {
-  claim result == before.uses.filter(use => {
-    use.meaning is some(meant) and (meant == id or before.scopes.starting_terms(id).has(meant))
-  })
+pub fn changed_uses(before: Analysis, target: Target) -> List<Use> {
+  claim result
+    == before.uses.filter(use => use.meaning is some(meant) and target.symbols.has(meant))
 
-  together = renamed_with(before, id)
-  before.uses.filter(use => is_use_of(use, together))
+  before.uses.filter(use => is_use_of(use, target.symbols))
 }
 
 fn all_starting_terms(found: Analysis) -> List<List<Int>> {
@@ -113,37 +140,39 @@ const wrapping = ascii_set(" $")
 
 fn spelling(typed: Str) -> Str { typed.trim_chars(wrapping) }
 
-fn check_name(before: Analysis, id: Int, name: Name) {
+fn check_name(before: Analysis, target: Target, name: Name) {
   claim if succeeds {
-    every rival in before.scopes.bindings {
-      if rival.scope.overlaps(before.binding(id).scope) { rival.name != name.full }
+    every id in target.symbols {
+      every rival in before.scopes.bindings {
+        if rival.scope.overlaps(before.binding(id).scope) {
+          rival.name != target.new_name(before.binding(id).name, name.full)
+        }
+      }
     }
   }
 
-  symbol = before.binding(id)
-  if name.full == symbol.name { fail Refusal.same_name }
+  if name.full == target.name { fail Refusal.same_name }
 
-  together = renamed_with(before, id)
   for sequence, terms in all_starting_terms(before) {
-    term = terms.first_where(it => together.has(it)) else continue
-    if sequence != id { fail Refusal.separates(term, sequence) }
+    term = terms.first_where(it => target.symbols.has(it)) else continue
+    if not target.symbols.has(sequence) { fail Refusal.separates(term, sequence) }
   }
 
-  has_suffixes = changed_uses(before, id).any(use => {
-    not is_whole(use.mention, symbol.name) or before.text.get(use.mention.at.end) == '_'
+  has_suffixes = changed_uses(before, target).any(use => {
+    not is_whole(use.mention, target.name) or before.text.get(use.mention.at.end) == '_'
   })
 
   if has_suffixes and name.full != name.stem { fail Refusal.needs_plain_letter }
 
-  check_free(before, name.full, symbol.scope)
-  for term in together[1..].map(it => before.binding(it)) {
-    check_free(before, name.full + term.name.trim_prefix(symbol.name), term.scope)
+  for id in target.symbols {
+    symbol = before.binding(id)
+    check_free(before, target.new_name(symbol.name, name.full), symbol.scope)
   }
 }
 
 // The n of 2ⁿ⁺¹ can only give way to another small letter.
-fn check_indexes(before: Analysis, id: Int, written: Str) {
-  for use in changed_uses(before, id) {
+fn check_indexes(before: Analysis, target: Target, written: Str) {
+  for use in changed_uses(before, target) {
     sign = shared_index(before.text, use.mention.at) else continue
     if notation.small_form(sign, written) is none {
       fail Refusal.needs_small_letter(use.mention.at)
@@ -174,10 +203,12 @@ fn is_whole(mention: Mention, name: Str) -> Bool {
   mention.name == name or (mention.plain is some(plain) and plain.name == name)
 }
 
-fn all_edits(before: Analysis, id: Int, written: Str) -> List<Edit> {
-  claim is_permutation(result, edits_for(before, id, written) + stranded_braces(before, id))
+fn all_edits(before: Analysis, target: Target, written: Str) -> List<Edit> {
+  claim is_permutation(result, edits_for(before, target, written) + stranded_braces(before, target))
 
-  (edits_for(before, id, written) + stranded_braces(before, id)).sorted_by(it => it.at.start)
+  (edits_for(before, target, written) + stranded_braces(before, target)).sorted_by(
+    it => it.at.start
+  )
 }
 
 // An accent only goes if it's part of the symbol's own name, and so does a number or a prime.
@@ -224,10 +255,8 @@ spec fn writes_small(change: Edit, written: Str, text: Str) -> Bool {
     and change.text == "{small}"
 }
 
-fn edits_for(before: Analysis, id: Int, written: Str) -> List<Edit> {
-  spec own = before.uses.filter(use => {
-    use.meaning is some(meant) and (meant == id or before.scopes.starting_terms(id).has(meant))
-  })
+fn edits_for(before: Analysis, target: Target, written: Str) -> List<Edit> {
+  spec own = before.uses.filter(use => use.meaning is some(meant) and target.symbols.has(meant))
 
   claim result.size == own.size
   claim every i in 0..own.size {
@@ -238,17 +267,14 @@ fn edits_for(before: Analysis, id: Int, written: Str) -> List<Edit> {
   }
 
   // Each replaces just the old name, and writes just the new one.
-  claim every i in 0..own.size {
-    is_just_name(result[i].at, own[i].mention, before.binding(id).name)
-  }
+  claim every i in 0..own.size { is_just_name(result[i].at, own[i].mention, target.name) }
 
   claim every i in 0..own.size {
     writes(result[i], written, own[i].mention, before.text)
       or writes_small(result[i], written, before.text)
   }
 
-  changed_uses(before, id)
-    .map(use => edit_at(use.mention, before.binding(id).name, written, before.text))
+  changed_uses(before, target).map(use => edit_at(use.mention, target.name, written, before.text))
 }
 
 fn edit_at(mention: Mention, name: Str, written: Str, text: Str) -> Edit {
@@ -285,27 +311,26 @@ spec fn strands(mention: Mention, name: Str, brace: Int) -> Bool {
 }
 
 // When \vec{v_n} loses its accent, the brace after the index has to go too.
-fn stranded_braces(before: Analysis, id: Int) -> List<Edit> {
+fn stranded_braces(before: Analysis, target: Target) -> List<Edit> {
   claim every change in result {
     change.text == ""
       and change.at.end == change.at.start + 1
-      and any use in changed_uses(before, id) { use.mention.plain?.brace == change.at.start }
+      and any use in changed_uses(before, target) { use.mention.plain?.brace == change.at.start }
   }
 
   // A brace goes just where its accent does.
-  spec old_name = before.binding(id).name
   claim every change in result {
-    any use in changed_uses(before, id) { strands(use.mention, old_name, change.at.start) }
+    any use in changed_uses(before, target) { strands(use.mention, target.name, change.at.start) }
   }
 
-  claim every use in changed_uses(before, id) {
-    if use.mention.plain?.brace is some(brace) and strands(use.mention, old_name, brace) {
+  claim every use in changed_uses(before, target) {
+    if use.mention.plain?.brace is some(brace) and strands(use.mention, target.name, brace) {
       any change in result { change.at.start == brace }
     }
   }
 
-  name = before.binding(id).name
-  changed_uses(before, id).filter_map(use => {
+  name = target.name
+  changed_uses(before, target).filter_map(use => {
     brace = try use.mention.plain?.brace
     loses_accent = name == use.mention.name or name == use.mention.stem
     if not loses_accent or renamed_part(use.mention, name).has(brace) { return none }

@@ -17,7 +17,8 @@ fn try_name(current: Analysis, id: Int, name: Str) -> Outcome {
 
 fn extent(current: Analysis, id: Int) -> Text {
   name = current.binding(id).name
-  own = renaming.changed_uses(current, id).size.with_noun("use", "uses")
+  own = renaming.changed_uses(current, renaming.target_of(current, id, false)).size
+    .with_noun("use", "uses")
   others = current.uses.count(use => use.mention.name == name and use.meaning != id)
   match others {
     0 => "{own} will change."

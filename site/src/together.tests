@@ -1,0 +1,102 @@
+// A theorem's constant is renamed in its proof too.
+import ./answers { messages }
+import ./rules/analysis { analyze }
+import ./rules/renaming
+
+// Renames the first symbol of a name on a line, and gives the new text or the reason for refusing.
+fn renamed(text: Str, line: Int, from: Str, to: Str, is_joint: Bool = true) -> Text {
+  before = analyze(text)
+  id = before.scopes.bindings.find_where(
+    it => it.name == from and before.line_of(it.at.start) == line
+  ) else panic("it's introduced there")
+  after = renaming.rename(before, id, to, is_joint) catch refusal {
+    return refusal.explain(before, id)
+  }
+
+  after.text
+}
+
+const bounded = """
+  Theorem. There is a C independent of n such that 1/n ≤ C for all n.
+  Proof. Fix n. Set C = 2n. Then 1/n ≤ C. ∎
+  """
+
+test "the constant is renamed from either end, and keeps its warning" {
+  after = renamed(bounded, each(1, 2), "C", "K")
+  expect after == bounded.replace("C", "K")
+  expect messages(after)
+    == ["The theorem promised that K is independent of n, but it was built from n: K ← n."]
+}
+
+const two_cases = """
+  Lemma. Let x > 0. Then there is a δ > 0 with δ < x.
+  Proof.
+  Case 1: x > 1. Set δ = 1.
+  Case 2: x ≤ 1. Choose δ < x/2.
+  ∎
+  """
+
+test "each case's value is renamed, unless the symbol is renamed alone" {
+  after = renamed(two_cases, 4, "δ", "η")
+  expect after == two_cases.replace("δ", "η")
+  expect messages(two_cases) == [] and messages(after) == []
+  expect renamed(two_cases, 4, "δ", "η", is_joint: false)
+    == two_cases.replace("Choose δ", "Choose η")
+}
+
+test "a note's name is renamed too" {
+  text = [
+    `\begin{theorem}`,
+    `There is a $C$ with $1 \le C$.`,
+    `\end{theorem}`,
+    `\begin{proof}`,
+    "% scoped: chosen C",
+    "The theorem holds with $C = 2$.",
+    `\end{proof}`,
+  ].join("\n")
+  after = renamed(text, 6, "C", `\kappa`)
+  expect after == text.replace("C", `\kappa`) and messages(after) == []
+}
+
+test "a name that's refused for one of them is refused for all" {
+  text = two_cases.replace("Set δ", "Fix η. Set δ")
+  expect renamed(text, each(1, 3, 4), "δ", "η")
+    == "The η of line 3 is in force together with δ, so one would capture the other."
+
+  proving = "Theorem. There is a C.\nProof. Set C = 2. So"
+  expect renamed("{proving} e > C. ∎", 1, "C", "e")
+    == "That would capture the e on line 2, which isn't this symbol."
+  expect renamed("Theorem. There is a k.\nProof. Set k = 2. So 2ᵏ⁺¹ > 1. ∎", 1, "k", "q")
+    .starts_with("On line 2, k is part of an index")
+}
+
+test "an accent goes from each of them, and a conjugate keeps its own" {
+  text = "Theorem. There is a $@$.\nProof. Set $@ = 1$. So $@ > 0$. ∎"
+  expect renamed(text.replace("@", `\tilde{C}`), 2, "C\u{303}", "K") == text.replace("@", "K")
+  conjugated = text.replace("@ >", `\bar @ >`)
+  expect renamed(conjugated.replace("@", "z"), 1, "z", "w") == conjugated.replace("@", "w")
+}
+
+test "a use that isn't in force keeps its letter and its warning" {
+  after = renamed(two_cases.replace("∎", "In both cases, δ < x. ∎"), 1, "δ", "η")
+  expect after == two_cases.replace("δ", "η").replace("∎", "In both cases, δ < x. ∎")
+  expect messages(after) == ["δ is never introduced. Try “Let δ be …”."]
+}
+
+test "a half-finished rename can be finished" {
+  expect renamed(two_cases.replace("Set δ", "Set η"), 1, "δ", "η") == two_cases.replace("δ", "η")
+}
+
+const recursion = `Define z_{k+1} = 2z_k.`
+
+test "a starting term is renamed once, even if two cases share it" {
+  text = "Theorem. There is a sequence z.\nProof. Set z_0 = 1.\nCase 1. {recursion}\nCase 2. {recursion} ∎"
+  expect renamed(text, each(1, 3, 4), "z", "y") == text.replace("z", "y")
+}
+
+test "a starting term takes its own partner along, and isn't parted from its sequence" {
+  text = "Theorem. There is a z_0 > 0. There is a sequence z.\nProof. Set z_0 = 1. {recursion} ∎"
+  expect renamed(text, each(1, 2), "z", "y") == text.replace("z", "y")
+  expect renamed(text, 1, "z₀", "b")
+    == "z₀ is a starting term of the z of line 2, and can't be renamed apart from it."
+}
