@@ -100,3 +100,45 @@ test "a starting term takes its own partner along, and isn't parted from its seq
   expect renamed(text, 1, "z₀", "b")
     == "z₀ is a starting term of the z of line 2, and can't be renamed apart from it."
 }
+
+// In each of these, calling C by the name k would capture no use, and yet a warning would go.
+const loopholes: List<(Text, Text)> = [
+  // The list of another promise would take in the renamed C.
+  (
+    "For every k there is a D, depending only on k. There is a C.\nProof. Fix n. Set C = n. Set D = C.",
+    "depending only on k",
+  ),
+  // The statement's own k would give way to the proof's.
+  (
+    "Fix n. For every x there is a k > n independent of n. There is a C.\nProof. Set C = 1.",
+    "independent of n",
+  ),
+  // The list would no longer name the proof's arbitrary C.
+  (
+    "There is a C and a D independent of C.\nProof. Case 1. Set C = 1. Case 2. Let C > 0. Set D = C.",
+    "independent of C",
+  ),
+  // Another promise's warning has the same chain, and would stay.
+  (
+    "For every j there is a D, depending only on j. For every k there is a D, depending only on k. There is a C.\nProof. Fix n. Set C = n. Set D = C.",
+    "depending only on k",
+  ),
+]
+
+test "a name that would silence a promise's warning is refused" {
+  for (paper, promise) in loopholes {
+    text = "Theorem. {paper} ∎"
+    for line in [1, 2] {
+      expect renamed(text, line, "C", "k")
+        == "With that name, the warning about “{promise}” on line 1 would go away, though nothing was mended."
+    }
+  }
+}
+
+test "a warning that moves or is reworded isn't taken for one that has gone" {
+  text = "Theorem. There is a C and a D independent of C.\nProof. Set C = 1. Set D = C. ∎"
+  after = renamed(text, 2, "C", `\kappa`)
+  expect after == text.replace("C", `\kappa`)
+  expect messages(after)
+    == ["The theorem promised that D is independent of κ, but it was built from κ: D ← κ."]
+}

@@ -5,10 +5,12 @@ import ./scopes { Block, Mention, Scopes }
 import ./span { Span }
 
 // A promise about one value. `names` has all that it listed, even a π that nobody introduced. If a
-// theorem made it for a value of its proof, it's `at` that value's introduction.
+// theorem made it for a value of its proof, it's `at` that value's introduction, and not at its
+// `words`.
 pub data Promise {
   limit: Limit,
   at: Span,
+  words: Span,
   value: Int,
   listed: List<Int>,
   names: List<Text>,
@@ -31,6 +33,7 @@ spec fn is_made_of(scopes: Scopes, assertion: Assertion, subject: Int, promise: 
   opaque
 
   promise.limit == assertion.limit
+    and promise.words == assertion.at
     and if promise.theorem is some(theorem) {
       stating_theorem(scopes, subject) == theorem
         and values_in_proof(scopes, subject).has(promise.value)
@@ -91,6 +94,7 @@ fn promises_about(scopes: Scopes, assertion: Assertion, subject: Int) -> List<Pr
   own = Promise {
     limit: assertion.limit,
     at: assertion.at,
+    words: assertion.at,
     value: subject,
     listed: listed_symbols(scopes, assertion),
     names: listed_names(scopes, assertion),

@@ -3,6 +3,7 @@
 import ../reading/latex
 import ../reading/notation { Name }
 import ./analysis { Analysis, Use, analyze }
+import ./constants { Conflict, find_conflicts }
 import ./edits { Edit }
 import ./partners
 import ./promises { values_in_proof }
@@ -18,6 +19,7 @@ pub type Refusal =
   | captures(at: Span)
   | separates(term: Int, sequence: Int)
   | gains_term
+  | silences(promise: Span)
   | misread
 
 // The symbols that a rename changes, and the name that they share. A term keeps its number.
@@ -92,7 +94,11 @@ pub fn rename(before: Analysis, id: Int, typed: Str, is_joint: Bool = false) -> 
   if after.scopes.bindings.size != before.scopes.bindings.size { fail Refusal.misread }
   if all_starting_terms(after) != all_starting_terms(before) { fail Refusal.gains_term }
   if after.noted_links != before.noted_links { fail Refusal.misread }
-  if is_joint { check_still_together(before, after) }
+  if is_joint {
+    check_still_together(before, after)
+    check_still_broken(before, after)
+  }
+
   after
 }
 
@@ -117,6 +123,24 @@ fn check_still_together(before: Analysis, after: Analysis) {
       fail Refusal.misread
     }
   }
+}
+
+// A promise's list goes by name, so a new name could excuse what was a conflict.
+fn check_still_broken(before: Analysis, after: Analysis) {
+  left = find_conflicts(after)
+  for was in find_conflicts(before) {
+    if not left.any(now => is_same_conflict(before, was, after, now)) {
+      fail Refusal.silences(was.promise.words)
+    }
+  }
+}
+
+// A rename moves the text, so a promise is known by how many uses come before its words.
+fn is_same_conflict(before: Analysis, was: Conflict, after: Analysis, now: Conflict) -> Bool {
+  now.chain == was.chain
+    and now.promise.limit == was.promise.limit
+    and after.uses.count(use => use.mention.at.start < now.promise.words.start)
+      == before.uses.count(use => use.mention.at.start < was.promise.words.start)
 }
 
 fn is_use_of(use: Use, symbols: [Int]) -> Bool { use.meaning is some(id) and symbols.has(id) }
@@ -389,6 +413,7 @@ pub fn Refusal.explain(self, before: Analysis, id: Int) -> Text {
       "{before.binding(term).name} is a starting term of the {whole.name} of line {before.line_of(whole.at.start)}, and can't be renamed apart from it."
     }
     :gains_term => "With that name, a sequence would gain a starting term."
+    :silences(promise) => "With that name, the warning about “{before.quote(promise)}” on line {before.line_of(promise.start)} would go away, though nothing was mended."
     :misread => "With that name the text would be read differently. Try another, or put {name} between dollar signs."
   }
 }
