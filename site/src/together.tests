@@ -142,3 +142,24 @@ test "a warning that moves or is reworded isn't taken for one that has gone" {
   expect messages(after)
     == ["The theorem promised that D is independent of κ, but it was built from κ: D ← κ."]
 }
+
+const listed =
+  "Theorem. Fix n. There are $@_1, ..., @_n$ independent of n.\nProof. Set $@_1 = n$. ∎"
+
+test "a listed sequence and its proof's term change their letter, and keep their numbers" {
+  text = listed.replace("@", "c")
+  expect renamed(text, 1, "c", "d") == listed.replace("@", "d")
+  expect renamed(text, 2, "c₁", each("d_1", "d₁", `$d_{1}$`)) == listed.replace("@", "d")
+  expect renamed(text, 2, "c₁", each(`\bar{d}_1`, `\bar{d_1}`)) == listed.replace("@", `\bar{d}`)
+  expect messages(listed.replace("@", "d"))
+    == ["The theorem promised that d₁ is independent of n, but it was built from n: d₁ ← n."]
+}
+
+test "such a term only loses its number if it's renamed alone" {
+  text = listed.replace("@", "c")
+  expect renamed(text, 2, "c₁", each("K", "d_2", "d_1'"))
+    == "c₁ is a term of the sequence c, so it can only change its letter, and has to keep its number."
+  expect renamed(text, 2, "c₁", "c_1") == "That's its name already."
+  expect renamed(text, 1, "c", "d_1").ends_with("needs a plain letter.")
+  expect renamed(text, 2, "c₁", "K", is_joint: false) == text.replace("$c_1 =", "$K =")
+}

@@ -14,6 +14,7 @@ pub type Refusal =
   | not_a_name
   | same_name
   | needs_plain_letter
+  | needs_number(sequence: Text)
   | needs_small_letter(at: Span)
   | clashes(other: Int)
   | captures(at: Span)
@@ -31,7 +32,8 @@ pub fn rename(before: Analysis, id: Int, typed: Str, is_joint: Bool = false) -> 
 
   // The text changes at these symbols' own uses, and nowhere else.
   claim if succeeds {
-    result.text == edits.apply(before.text, all_edits(before, own, spelling(typed)))
+    own.spelling_for(before.binding(id).name, typed) is some(shared)
+      and result.text == edits.apply(before.text, all_edits(before, own, shared))
   }
 
   // Nothing is captured. Each use means what it did, and the other symbols keep their names.
@@ -64,10 +66,11 @@ pub fn rename(before: Analysis, id: Int, typed: Str, is_joint: Bool = false) -> 
     notation.read_name(spelling(typed))?.full == result.binding(id).name
   }
 
-  written = spelling(typed)
-  name = notation.read_name(written) else fail Refusal.not_a_name
-  if name.size != written.size { fail Refusal.not_a_name }
+  asked = whole_name(spelling(typed)) else fail Refusal.not_a_name
   target = target_of(before, id, is_joint)
+  written =
+    target.spelling_for(before.binding(id).name, typed) else fail Refusal.needs_number(target.name)
+  name = whole_name(written) else fail Refusal.not_a_name
   check_name(before, target, name)
   check_indexes(before, target, written)
 
@@ -90,7 +93,7 @@ pub fn rename(before: Analysis, id: Int, typed: Str, is_joint: Bool = false) -> 
     }
   }
 
-  if after.binding(id).name != name.full { fail Refusal.misread }
+  if after.binding(id).name != asked.full { fail Refusal.misread }
   if after.scopes.bindings.size != before.scopes.bindings.size { fail Refusal.misread }
   if all_starting_terms(after) != all_starting_terms(before) { fail Refusal.gains_term }
   if after.noted_links != before.noted_links { fail Refusal.misread }
@@ -104,13 +107,31 @@ pub fn rename(before: Analysis, id: Int, typed: Str, is_joint: Bool = false) -> 
 
 // By itself, a symbol only brings its starting terms, if it's a sequence.
 pub fn target_of(before: Analysis, id: Int, is_joint: Bool) -> Target {
-  symbols = if is_joint {
-    partners.tied_to(before.scopes, id)
-  } else {
-    [id] + before.scopes.starting_terms(id)
+  if not is_joint {
+    return Target {
+      symbols: [id] + before.scopes.starting_terms(id),
+      name: before.binding(id).name,
+    }
   }
 
-  Target { symbols, name: before.binding(id).name }
+  symbols = partners.tied_to(before.scopes, id)
+  shortest =
+    symbols.min_by(it => before.binding(it).name.size) else panic("it has the symbol itself")
+  Target { symbols, name: before.binding(shortest).name }
+}
+
+// What to write for the shared name. If the c₁ of a sequence c was picked, that's the d of d₁.
+fn Target.spelling_for(self, picked: Str, typed: Str) -> Text? {
+  claim if picked == @name { result == spelling(typed) }
+
+  written = spelling(typed)
+  if picked == @name { return written }
+  name = try whole_name(written)
+  if name.full != @new_name(picked, name.stem) { return none }
+
+  // The number of \bar{d_1} stands inside its brace.
+  is_open = name.plain?.brace is some(brace) and brace >= name.stem_size
+  written[..name.stem_size] + if is_open { "}" } else { "" }
 }
 
 fn Target.new_name(self, old_name: Str, given: Str) -> Text { given + old_name.trim_prefix(@name) }
@@ -163,6 +184,11 @@ fn all_starting_terms(found: Analysis) -> List<List<Int>> {
 const wrapping = ascii_set(" $")
 
 fn spelling(typed: Str) -> Str { typed.trim_chars(wrapping) }
+
+fn whole_name(written: Str) -> Name? {
+  name = try notation.read_name(written)
+  if name.size == written.size { name } else { none }
+}
 
 fn check_name(before: Analysis, target: Target, name: Name) {
   claim if succeeds {
@@ -402,6 +428,7 @@ pub fn Refusal.explain(self, before: Analysis, id: Int) -> Text {
     :same_name => "That's its name already."
     :needs_plain_letter =>
       "{name} is written with subscripts or primes, so it needs a plain letter."
+    :needs_number(sequence) => "{name} is a term of the sequence {sequence}, so it can only change its letter, and has to keep its number."
     :needs_small_letter(at) => "On line {before.line_of(at.start)}, {name} is part of an index in small letters, which that name can't join. Write that index with _ or ^ first."
     :clashes(other) => {
       rival = before.binding(other)
