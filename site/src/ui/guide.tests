@@ -13,3 +13,9 @@ test "each of the guide's samples shows the slip that it's about" with test_tabs
     "C is called an absolute constant, but it was built from G: C ← G.",
   ]
 }
+
+test "the guide mentions the rename dialog's box" with test_tabs {
+  tab = open_tab("/")
+  tab.click("Guide")
+  expect tab.has_text(css(".guide"), "has a box, “In the")
+}

@@ -2,24 +2,26 @@ import extra/diff_view
 import widgets/dialog
 import ../desk
 import ../rules/analysis { Analysis }
+import ../rules/partners
 import ../rules/renaming
 
 type Outcome = waiting | refused(reason: Text) | ready(text: Text)
 
-fn try_name(current: Analysis, id: Int, name: Str) -> Outcome {
+fn try_name(current: Analysis, id: Int, name: Str, is_joint: Bool) -> Outcome {
   if name.is_blank() { return :waiting }
-  renamed = renaming.rename(current, id, name) catch refusal {
+  renamed = renaming.rename(current, id, name, is_joint) catch refusal {
     return :refused(refusal.explain(current, id))
   }
 
   :ready(renamed.text)
 }
 
-fn extent(current: Analysis, id: Int) -> Text {
+fn extent(current: Analysis, id: Int, is_joint: Bool) -> Text {
   name = current.binding(id).name
-  own = renaming.changed_uses(current, renaming.target_of(current, id, false)).size
-    .with_noun("use", "uses")
-  others = current.uses.count(use => use.mention.name == name and use.meaning != id)
+  changed = renaming.changed_uses(current, renaming.target_of(current, id, is_joint))
+  own = changed.size.with_noun("use", "uses")
+  others = current.uses.count(use => use.mention.name == name)
+    - changed.count(use => use.mention.name == name)
   match others {
     0 => "{own} will change."
     1 => "{own} will change. One other {name} isn't this symbol, and stays."
@@ -29,7 +31,10 @@ fn extent(current: Analysis, id: Int) -> Text {
 
 pub view RenameDialog(id: Int) {
   var name = ""
-  live outcome = try_name(desk.current, id, @name)
+  var is_ticked = true
+  live has_box = partners.has_partner(desk.current.scopes, id)
+  live is_joint = @has_box and @is_ticked
+  live outcome = try_name(desk.current, id, @name, @is_joint)
 
   <dialog.Dialog class="renaming" aria-label="Rename a symbol" on.close={desk.stop_renaming()}>
     <form on.submit={if @outcome is :ready(text) { desk.finish_renaming(text) }}>
@@ -45,10 +50,16 @@ pub view RenameDialog(id: Int) {
           value={edit @name}
         />
       </label>
+      if @has_box {
+        <label>
+          <input type="checkbox" checked={edit @is_ticked}/>
+          "In the statement and its proof"
+        </label>
+      }
       if @outcome is :refused(reason) {
         <p class="alert danger" role="alert">{reason}</p>
       } else {
-        <p class="extent muted">{extent(desk.current, id)}</p>
+        <p class="extent muted">{extent(desk.current, id, @is_joint)}</p>
       }
       if @outcome is :ready(text) {
         <div class="preview">

@@ -87,3 +87,80 @@ test "a sequence is renamed with its starting term, which can't be renamed alone
   tab.press("enter")
   expect tab.value("Proof") == "Set y_0 = 1. Double y_0\nDefine y_\{k+1} = 2y_k. Double y_5"
 }
+
+const box = "In the statement and its proof"
+
+// Opens the dialog from the symbol that follows the first `lead`. The text up to there is pasted
+// last, which leaves the caret on it.
+fn renaming_after(text: Str, lead: Str) -> BrowserTab {
+  (start, some(rest)) = text.cut_text(lead) else panic("the text has it")
+  tab = open_with(rest)
+  tab.press_in("Proof", "ctrl+home")
+  tab.paste("Proof", start + lead)
+  tab.press("f2")
+  tab
+}
+
+const bounded = """
+  Theorem. There is a C independent of n such that 1/n ≤ C for all n.
+  Proof. Fix n. Set C = 2n. Then 1/n ≤ C. ∎
+  """
+
+test "a theorem's constant is renamed in its proof too, as one step of undo" {
+  tab = renaming_after(bounded, each("There is a ", "Set "))
+  expect tab.is_checked(box) and tab.texts(css(".extent")) == ["4 uses will change."]
+  tab.type("New name", "K")
+  expect tab.has_text(css(".preview"), "There is a K") and tab.has_text(css(".preview"), "Set K")
+  tab.press("enter")
+  expect tab.value("Proof") == bounded.replace("C", "K")
+  expect tab.is_visible("1 warning") and tab.screen().contains("K ← n")
+
+  tab.press("ctrl+z")
+  expect tab.value("Proof") == bounded
+}
+
+test "with the box unticked, one symbol is renamed, and the box is ticked again next time" {
+  tab = renaming_after(bounded, "There is a ")
+  tab.type("New name", "K")
+  tab.click(box)
+  expect tab.texts(css(".extent"))
+    == ["2 uses will change. 2 other uses of C aren't this symbol, and stay."]
+  expect tab.has_text(css(".preview"), "There is a K")
+    and not tab.has_text(css(".preview"), "Set K")
+  tab.click("Rename it")
+  expect tab.value("Proof") == bounded.replace("a C", "a K").replace("C for", "K for")
+
+  tab.press("ctrl+z")
+  tab.press("f2")
+  expect tab.value("Proof") == bounded and tab.is_checked(box)
+}
+
+test "another theorem's constant stays" {
+  lemma = "Lemma. There is a C > 1.\nProof. Set C = 3. ∎"
+  tab = renaming_after("Theorem. There is a C > 0.\nProof. Set C = 2. ∎\n{lemma}", "There is a ")
+  expect tab.texts(css(".extent"))
+    == ["2 uses will change. 2 other uses of C aren't this symbol, and stay."]
+  tab.type("New name", "K")
+  tab.press("enter")
+  expect tab.value("Proof") == "Theorem. There is a K > 0.\nProof. Set K = 2. ∎\n{lemma}"
+}
+
+test "a name that's refused for the proof can still be given to the statement alone" {
+  tab = renaming_after("Theorem. There is a C > 0.\nProof. Fix K. Set C = 2. ∎", "There is a ")
+  tab.type("New name", "K")
+  expect tab.has_text(css("dialog .alert"), "The K of line 2") and tab.is_disabled("Rename it")
+  tab.click(box)
+  expect not tab.is_disabled("Rename it")
+}
+
+test "a symbol that goes together with no other gets no box" {
+  (text, lead, name) = each(
+    ("Theorem. There is a C > 0.\nProof. Let C > 5. ∎", "There is a ", "C"),
+    ("Theorem. There is a C > 0.\nProof. Let C > 5. ∎", "Let ", "C"),
+    ("Theorem. There is a C > 0.\nProof. This is clear. ∎", "There is a ", "C"),
+    (bounded, "independent of ", "n"),
+    (bounded, "Fix ", "n"),
+  )
+  tab = renaming_after(text, lead)
+  expect tab.texts(css("dialog h2")) == ["Rename {name}"] and not tab.is_visible(box)
+}
