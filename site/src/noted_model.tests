@@ -1,6 +1,7 @@
 // Notes are compared with a plain model, and tried on whatever may be half typed.
 import ./layout/rows
 import ./rules/analysis { Analysis, analyze }
+import ./rules/partners
 import ./rules/remedies { remedy_for }
 import ./rules/renaming
 import ./rules/scopes
@@ -180,5 +181,20 @@ test "whatever is half typed around notes, it can be drawn and renamed" (picks: 
     renamed = renaming.rename(found, id, "w") catch _ { continue }
     expect renamed.scopes.bindings.map(it => it.role_label())
       == found.scopes.bindings.map(it => it.role_label())
+  }
+}
+
+test "whatever is half typed in a theorem, a joint rename keeps what goes together" (
+  said: Picks,
+  done: Picks,
+) {
+  found = analyze("Theorem. There is a x {typed(said)}.\nProof. {typed(done)}.\nSet x = 1.")
+  for id in 0..found.scopes.bindings.size {
+    if not partners.has_partner(found.scopes, id) { continue }
+    to = if found.binding(id).name.ends_with("₁") { "w_1" } else { "w" }
+    renamed = renaming.rename(found, id, to, is_joint: true) catch _ { continue }
+    together = partners.tied_to(found.scopes, id)
+    expect partners.tied_to(renamed.scopes, id) == together
+    expect together.all(it => renamed.binding(it).name.starts_with("w"))
   }
 }
