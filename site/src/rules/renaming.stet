@@ -56,6 +56,41 @@ pub fn rename(before: Analysis, id: Int, typed: Str, is_joint: Bool = false) -> 
     }
   }
 
+  // The same goes for each symbol that's renamed with it.
+  claim if succeeds {
+    every other in own.symbols {
+      every rival in before.scopes.bindings {
+        if rival.scope.overlaps(before.binding(other).scope) {
+          rival.name != result.binding(other).name
+        }
+      }
+    }
+  }
+
+  // Each of the old name gets the new one.
+  claim if succeeds {
+    every other in own.symbols {
+      if before.binding(other).name == before.binding(id).name {
+        result.binding(other).name == result.binding(id).name
+      }
+    }
+  }
+
+  // A joint rename leaves no statement and its proof with different names for a constant.
+  claim if succeeds and is_joint {
+    every subject in 0..before.scopes.bindings.size {
+      every value in values_in_proof(before.scopes, subject) {
+        result.binding(subject).is_called(result.binding(value).name)
+          and values_in_proof(result.scopes, subject).has(value)
+      }
+    }
+  }
+
+  // Nor does it excuse a broken promise. Each conflict gets its warning from `find_warnings`.
+  claim if succeeds and is_joint {
+    every was in find_conflicts(before) { is_still_broken(before, was, result) }
+  }
+
   // No sequence gains or loses a starting term.
   claim if succeeds { all_starting_terms(result) == all_starting_terms(before) }
 
@@ -95,6 +130,12 @@ pub fn rename(before: Analysis, id: Int, typed: Str, is_joint: Bool = false) -> 
 
   if after.binding(id).name != asked.full { fail Refusal.misread }
   if after.scopes.bindings.size != before.scopes.bindings.size { fail Refusal.misread }
+  if together.any(
+    it => after.binding(it).name != target.new_name(before.binding(it).name, name.full)
+  ) {
+    fail Refusal.misread
+  }
+
   if all_starting_terms(after) != all_starting_terms(before) { fail Refusal.gains_term }
   if after.noted_links != before.noted_links { fail Refusal.misread }
   if is_joint {
@@ -107,6 +148,16 @@ pub fn rename(before: Analysis, id: Int, typed: Str, is_joint: Bool = false) -> 
 
 // By itself, a symbol only brings its starting terms, if it's a sequence.
 pub fn target_of(before: Analysis, id: Int, is_joint: Bool) -> Target {
+  claim result.symbols
+    == if is_joint {
+      partners.tied_to(before.scopes, id)
+    } else {
+      [id] + before.scopes.starting_terms(id)
+    }
+
+  claim result.name == before.binding(id).name
+    or (is_joint and any other in result.symbols { result.name == before.binding(other).name })
+
   if not is_joint {
     return Target {
       symbols: [id] + before.scopes.starting_terms(id),
@@ -138,6 +189,12 @@ fn Target.new_name(self, old_name: Str, given: Str) -> Text { given + old_name.t
 
 // Each value that a proof gave its theorem's constant is still a value of it.
 fn check_still_together(before: Analysis, after: Analysis) {
+  claim succeeds == every subject in 0..before.scopes.bindings.size {
+    every value in values_in_proof(before.scopes, subject) {
+      values_in_proof(after.scopes, subject).has(value)
+    }
+  }
+
   for subject in 0..before.scopes.bindings.size {
     kept = values_in_proof(after.scopes, subject)
     if not values_in_proof(before.scopes, subject).all(value => kept.has(value)) {
@@ -146,8 +203,23 @@ fn check_still_together(before: Analysis, after: Analysis) {
   }
 }
 
+spec fn uses_before(found: Analysis, words: Span) -> Int {
+  found.uses.count(use => use.mention.at.start < words.start)
+}
+
+// Whether the promise in the same place is still broken, by the same chain.
+spec fn is_still_broken(before: Analysis, was: Conflict, after: Analysis) -> Bool {
+  any now in find_conflicts(after) {
+    now.chain == was.chain
+      and now.promise.limit == was.promise.limit
+      and uses_before(after, now.promise.words) == uses_before(before, was.promise.words)
+  }
+}
+
 // A promise's list goes by name, so a new name could excuse what was a conflict.
 fn check_still_broken(before: Analysis, after: Analysis) {
+  claim succeeds == every was in find_conflicts(before) { is_still_broken(before, was, after) }
+
   left = find_conflicts(after)
   for was in find_conflicts(before) {
     if not left.any(now => is_same_conflict(before, was, after, now)) {
