@@ -204,6 +204,7 @@ It's proved that:
 that:
 
 - There's one edit at each of those uses, which for a sequence include those of its starting terms.
+  With the box ticked, they also include those of each symbol that goes together with one that's renamed.
 - It replaces just the part that was read as the old name. An accent, a number or a prime that isn't
   part of that name stays, so renaming z leaves the `\bar` of `\bar z`.
 - It writes the new name, and adds only spaces, braces, and the _ or ^ that a small letter such as ₖ
@@ -221,18 +222,34 @@ did, the other symbols' uses keep their names, each sequence keeps just its star
 for the same links, and nothing that's in force together with the symbol has the new name already.
 That a harmless rename is accepted is only tested. A use with no meaning keeps its letter, so a rename
 can change the warnings about it, including one for a promise that names it. Quoted assumptions aren't
-compared either. And a theorem's promise goes by name, so renaming its C or n alone can part it from
-its proof.
+compared either. And a theorem's promise goes by name, so renaming its n, or its C with the box
+unticked, can part it from its proof.
+
+**With the box ticked, a statement and its proof keep one name for a constant, and no promise loses its
+warning.** See `partners.stet` and `renaming.stet`. It's proved that:
+
+- Two symbols go together just if a promise about one would be checked against the other. The rename
+  takes in all that the picked symbol leads to, by partners and starting terms, and nothing else.
+- If it succeeds, each of those that had the picked symbol's name has the new one, and each value that a
+  proof gave its theorem's constant still goes by that constant's name. A C that isn't in force is a use
+  of no symbol, and keeps its letter.
+- If it succeeds, each promise that was broken is still broken by the same chain, and so gets its
+  warning. A promise is known by how many uses come before its words, so two of a kind with no symbol
+  between them aren't told apart.
+
+The last two are checked on every call, from the new text. That a harmless name is accepted is only
+tested, and so are the box, its count, the preview and undo, and the letter that's taken from d₁.
 
 **The page never claims that a proof is correct.** Its one verdict is proved to be just a count of
 warnings and a fixed caveat. That nothing else on the screen approves of a proof is only tested.
 
 The warnings' order and the rest of their wording are only tested, including whether a use is called
 early, ended or never introduced. So are the warnings for a reused name, a long name and a stray
-ending, all that's drawn, and undo, saving and files. Scopes, nested blocks, renames, dependence,
-promises, theorems' promises, sequences, accents, notes and chains of inequalities are also compared
-with plain models, on generated proofs. Of saving, it's proved only that putting one proof on the shelf
-keeps the others, and that a join of two tabs' shelves, if it succeeds, has all that either wrote.
+ending, all that's drawn, and undo, saving and files. Scopes, nested blocks, renames, those of a
+theorem's constant too, dependence, promises, theorems' promises, sequences, accents, notes and chains
+of inequalities are also compared with plain models, on generated proofs. Of saving, it's proved only
+that putting one proof on the shelf keeps the others, and that a join of two tabs' shelves, if it
+succeeds, has all that either wrote.
 
 ## What was decided
 
@@ -360,10 +377,10 @@ The brief leaves these open. Each rule is kept simple, and comes with its limit.
   or give a sequence a new one, is refused. So is renaming either of two sequences that share one.
 - A theorem lasts to the end of its proof, or else to the next theorem. A ∎ just after "this proves
   the claim" is taken to be that claim's.
-- The C that a theorem says exists isn't in force in that theorem's proof.
-  But a promise that the statement makes about it is held against each C that the proof chooses or
-  defines, inside a case too. The listed names mean any symbols of those names in the theorem or its
-  proof. The statement's own C is only checked if the proof has no such C. Lemmas and claims are alike.
+- The C that a theorem says exists isn't in force in that theorem's proof. But a promise that the
+  statement makes about it is held against each C that the proof chooses or defines, inside a case too.
+  The listed names mean any symbols of those names in the theorem or its proof. The statement's own C is
+  only checked if the proof has no such C. Lemmas and claims are alike.
 - That goes by name. A proof that uses other letters goes unchecked, and a C that it uses for
   something else is checked anyway, against every promise about that letter. An arbitrary C, as in "let
   C > n", isn't checked. Nor is one in another proof, such as that of a claim inside this one, or a
