@@ -126,12 +126,22 @@ or a percentage. The full lists are in `latex.stet` and `notation.stet`.
 
 ## The rules, and what's proved
 
-The claims start from what the reader found in the text. **Reading the English is only tested:** which
-letters are symbols and where each one stands, which are markup, that layout changes nothing, what a
-note says and which line and place it's about, where a case begins and ends, what a phrase introduces,
-mentions or cites, which sentence is a recursion, which symbols are arbitrary or said to exist, and
-what is called independent of what. The claims are about calls that return. That no text makes the
-page panic or hang is only tested.
+The page first reads the text, and then applies its rules to what it found. The rules are proved as far
+as this section says. **Reading the text is only tested.** That takes in:
+
+- which letters are symbols, which symbol a spelling stands for, and what is only a word or markup;
+- where a case begins and ends, and which theorem a proof belongs to;
+- what a phrase introduces, mentions or cites, and which sentence is a recursion;
+- which symbols are arbitrary, chosen or said to exist, and what is called independent of what;
+- what a note says, and which line and place it's about.
+
+So where the page misreads, any rule below can fail with no warning. A use that it takes for a word, a
+label, markup or another symbol is neither checked nor renamed as it should be, and a word that it takes
+for a symbol is renamed. REVIEWS.md has examples. That no text makes the page panic or hang is only
+tested too.
+
+Below, a *dummy* is a symbol such as the k of "for all k", and any other symbol is *lasting*. A *promise*
+is a phrase such as "independent of n". A *link* says that one symbol was built directly from another.
 
 **A symbol introduced inside a case is unknown outside it.** See `scopes.stet` and `analysis.stet`.
 It's proved that:
@@ -140,17 +150,16 @@ It's proved that:
   suppositions, proofs and theorems around it allow. No mention outside one of those ever means it.
   A name in a note counts as standing at its place.
 - The side panel is given just what's in force. Grouping that by case is only tested.
-- A mention gets a meaning whenever something of its name is in force. Only a newer symbol of the
-  very same name can hide one, so x never hides x₀, and C never hides `\tilde C`.
-- A `\tilde C` that has ended never means a C that was in force where it was introduced, and any
-  other `\tilde C` gets a meaning while C is in force.
-- `\tilde C_1` ends with `\tilde C`, and never means the plain C while a `\tilde C` is in force. That
-  leaves out a C₁ that was introduced by name, alone or in C₁, …, Cₙ, which it may still mean. If
-  neither accented name was introduced, it gets a meaning while C is in force.
+- A name is known wherever something of that name is in force. Only a newer symbol of the very same
+  name can hide one, so x never hides x₀, and C never hides `\tilde C`.
+- If `\tilde C` was introduced while C was in force, it isn't taken for that C once it has ended.
+  Otherwise, `\tilde C` is known wherever C is.
+- The same goes for `\tilde C_1`, which also isn't taken for C while a `\tilde C` is in force. But it may
+  be taken for a C₁ that was introduced by name, alone or in C₁, …, Cₙ.
 
-**A use of something that isn't in force gets a warning.** It's proved that each use with no meaning
-is a place of a warning, and that no such warning is about a use that has a meaning. The same goes
-for a cited assumption. See `warnings.stet`. There are three exceptions:
+**A use of something that isn't in force gets a warning.** It's proved that each such use gets one,
+and that nothing in force is said not to be. The same goes for a cited assumption. See
+`warnings.stet`. There are three exceptions:
 
 - π, e, O, o, N, Z, Q and R may be let off, even under an accent, if their theorem introduces nothing
   of that name, but never in a note. That the last six are only let off beside a sign such as ∈ is
@@ -159,14 +168,12 @@ for a cited assumption. See `warnings.stet`. There are three exceptions:
   theorem assumes no such thing.
 - So are words that the proof has worked out for itself. Finding those is only tested.
 
-A use that the reader takes for a word, a label or a new introduction gets no warning, and the first
-two aren't renamed. No claim rules that out.
-
 **Dependence carries through any chain of definitions.** See `dependence.stet`, `promises.stet` and
 `constants.stet`. It's proved that:
 
-- The links are just the lasting symbols that a definition mentions, the dummies that it mentions
-  and whose quantifiers stand in front of it, a sequence's starting terms, and those that notes ask for.
+- A symbol is linked to each lasting symbol that its definition mentions, and to each dummy there whose
+  quantifier stands in front of the definition. A sequence is also linked to its starting terms. Any
+  other link comes from a note.
 - A recursive sequence's starting terms are just its numbered terms that aren't dummies, are
   introduced by the end of its sentence and are in force together with it, taking the newest of each
   name. So none comes from a case that has ended.
@@ -180,22 +187,21 @@ two aren't renamed. No claim rules that out.
 - A theorem's promise about a C that it says exists is checked against each C that its proof chooses
   or defines, where that C is introduced, and against the statement's own C only if there's none. Its
   list takes in each symbol of those names in the theorem. No value outside that theorem and its proof
-  is blamed. Telling a statement from its proof, and that proof from one inside it, is only tested.
+  is blamed.
 
 **No note fails in silence.** See `warnings.stet`, `placing.stet`, `links.stet` and `remedies.stet`.
 It's proved that:
 
-- A note that can't be read gets a warning. Each name before "from" gets one too, unless it introduces
-  a lasting symbol at a place on its line, or the note has a "from" and the name means a lasting
-  symbol there that's no older. What a name did is checked on every reading, from the finished scopes.
-  That a note which should work does is only tested, and so is the reason that a warning gives.
-- No mention outside a case, supposition, proof or theorem that the place is in means a noted symbol.
-- For such a symbol, each name after "from" becomes a link or gets a warning.
-- A symbol that a note makes chosen asks for a link to just the earlier symbols that its sentence
-  mentions outside a promise's list and that are in force at its place, but for those whose phrase
-  holds the place. Which phrases do is only tested.
-- A link that's asked for is only left out where a chain leads back the other way. The rest are links
-  like any other, so dependence carries through them.
+- A note that can't be read gets a warning. So does each name before "from", unless it introduces a
+  lasting symbol on its line, or adds a "from" to one that's introduced there. That's checked on every
+  reading. That a good note does work is only tested, and so is the reason that a warning gives.
+- A noted symbol is unknown outside the case, supposition, proof or theorem that its place is in.
+- Each name after "from" becomes a link of the noted symbol, or gets a warning.
+- A symbol that a note makes chosen is linked to each earlier symbol that its sentence mentions and that
+  is in force at its place. That leaves out a promise's list, and a value whose own phrase holds the
+  place. Finding those values is only tested, and so is that notes add no other links.
+- A note's link is only dropped if it would build a symbol from itself. Dependence carries through the
+  rest, as through any other.
 - Only a "Never introduced" warning has buttons. A button puts one note line directly above the line
   of the warning's first place, and keeps every other byte. That it's offered just where it settles
   that place, and is one step of undo, is only tested.
@@ -207,41 +213,46 @@ that:
   With the box ticked, they also include those of each symbol that goes together with one that's renamed.
 - It replaces just the part that was read as the old name. An accent, a number or a prime that isn't
   part of that name stays, so renaming z leaves the `\bar` of `\bar z`.
-- It writes the new name, and adds only spaces, braces, and the _ or ^ that a small letter such as ₖ
-  stood for. It closes as many braces as it opens, and puts back that of an accent which stays. Or else
-  it puts the new name as a small letter, in place of one of the same height.
+- It writes the new name, and adds only spaces and balanced braces. A small letter such as ₖ becomes
+  another of the same height, or else the new name with a _ or ^ before it.
 - Every other byte is kept, but for the closing brace of an accent that goes.
 
-Where those spaces and braces are put is only tested, so it isn't proved that a formula still says
-the same. The tests cover `\frac1k`, which may need braces, and the n of 2ⁿ⁺¹, which stays small. A
-name that has no such small letter is refused there.
+Where those spaces and braces are put is only tested, and the name goes in as you typed it, so it isn't
+proved that a formula still says the same. The tests cover `\frac1k`, which may need braces, and the n
+of 2ⁿ⁺¹, which stays small. A name that has no such small letter is refused there.
 
 **A rename that would capture another symbol is refused.** This is checked on every call. The new text
 is read from scratch, and it's proved that a rename succeeds only if every use still means what it
 did, the other symbols' uses keep their names, each sequence keeps just its starting terms, notes ask
 for the same links, and nothing that's in force together with the symbol has the new name already.
-That a harmless rename is accepted is only tested. A use with no meaning keeps its letter, so a rename
-can change the warnings about it, including one for a promise that names it. Quoted assumptions aren't
-compared either. And a theorem's promise goes by name, so renaming its n, or its C with the box
-unticked, can part it from its proof.
+That a harmless rename is accepted is only tested.
+
+A rename can still change the warnings. A use that isn't in force keeps its old letter, even in a
+promise, and quoted assumptions aren't compared. A theorem's promise goes by name, so its warning can
+vanish if you rename its n, or rename its C with no box ticked.
 
 **With the box ticked, a statement and its proof keep one name for a constant, and no promise loses its
 warning.** See `partners.stet` and `renaming.stet`. It's proved that:
 
 - Two symbols go together just if a promise about one would be checked against the other. The rename
-  takes in all that the picked symbol leads to, by partners and starting terms, and nothing else.
-- If it succeeds, each of those that had the picked symbol's name has the new one, and each value that a
-  proof gave its theorem's constant still goes by that constant's name. A C that isn't in force is a use
-  of no symbol, and keeps its letter.
-- If it succeeds, each promise that was broken is still broken by the same chain, and so gets its
-  warning. A promise is known by how many uses come before its words, so two of a kind with no symbol
-  between them aren't told apart.
+  takes in the picked symbol, those that go with it and any starting terms, then theirs in turn, and
+  nothing else.
+- Afterward, those that had the picked symbol's name have the new one, and all that went together still do.
+- Each promise that was broken is still broken by the same chain, and so gets its warning. Two promises
+  of one kind with no symbol between them aren't told apart.
 
-The last two are checked on every call, from the new text. That a harmless name is accepted is only
-tested, and so are the box, its count, the preview and undo, and the letter that's taken from d₁.
+The last two are checked on every ticked rename, from the new text. They only cover the symbols that the
+page found to go together, so **check the preview:**
 
-**The page never claims that a proof is correct.** Its one verdict is proved to be just a count of
-warnings and a fixed caveat. That nothing else on the screen approves of a proof is only tested.
+- A proof is taken to belong to the theorem just before it, even if it's headed "Proof of Theorem 1".
+- Of "there are c₁, …, c₃", only the terms that are written out go with the proof's. Its c₂ is neither
+  renamed nor held to the promise.
+
+The box, its count, the preview and undo are only tested, and so is taking the letter d from a typed d₁.
+
+**The page never claims that a proof is correct.** It's proved that its one verdict only says "No
+warnings" or a number of warnings, with a fixed caveat. That the number is right is only tested, even
+for "No warnings", and so is that nothing else on the screen approves of a proof.
 
 The warnings' order and the rest of their wording are only tested, including whether a use is called
 early, ended or never introduced. So are the warnings for a reused name, a long name and a stray
