@@ -88,3 +88,98 @@ README.md names each of these, or a rule that leads to it.
   `\text{Ps}` and `{\rm ts}`. It leaves the n of `\mathbb{R^n}` and `\mathrm{GL_n}`, with no warning.
 - **A new name goes into a formula as it's typed.** `m_12` and `alpha` are accepted as m₁₂ and α, but
   LaTeX prints `$m_12^2$` and `$alpha^2$` as something else.
+
+## 2027-01-08, at 79a3fdb, a second look
+
+The code is as it was above, so those findings stand and aren't repeated. I tried some 350 short proofs
+on the built page in Chromium, mainly on references to lemmas, suppositions, cited assumptions, maxima,
+sets and text that only looks like a heading or an ending. Here ⏎ is a line break.
+
+I found no bug in the buttons that write notes, in Ctrl+Z inside a dialog, in deleting a proof that
+another tab has open, or in opening odd files. A Latin-1 or UTF-16 file is refused with a message.
+Nothing panicked. A display of 160 rows is read in under a second. One sentence with 40 rows of nested
+quantifiers takes 3 seconds, and with 80 it takes 21, but a real proof is unlikely to have one.
+
+### Bugs, worst first
+
+1. **Citing a lemma can end the proof, so the theorem's promise and a ticked rename miss the rest.**
+   - `Theorem. There is a C independent of n such that 1/n ≤ C for all n.⏎Proof. We use Fatou's⏎Lemma. Fix n. Set C = 2n. ∎`
+     It should give C ← n and have a box, as it does with a space for the second ⏎. It says "No
+     warnings", and has no box. So just wrapping a paragraph can lose a warning. The same happens with
+     `This is easy, cf. Lemma 2.` or `Lemma 2 (b) applies.` as the proof's first sentence.
+   - `Theorem. There is a C > 0.⏎Proof. Case 1. Set C = 1.⏎Case 2. This is easy, cf. Lemma 2. Set C = 2. ∎`
+     Rename the C of line 1 to K, with the box ticked. All three should change, since the ticket says
+     that the statement and its proof never end up with different names. Line 3 keeps its C, and it
+     says "No warnings".
+
+2. **A symbol under a max or sup, or in braces with a |, is taken for a new one.** Each is a plain use,
+   so it should be checked and renamed.
+   - `Let $\Omega$ be a domain and $u$ a function. Set $C = \max_\Omega |u|$. Then $C$ is independent of $\Omega$.`
+     It should give C ← Ω. The only warning is a false one, that a new Ω hides the old. Renaming the
+     domain to D leaves `\max_\Omega`, and it then says "No warnings". The a and b of `\max_{[a,b]} f`
+     are also taken for new ones, and so are both letters of `\sup_X f`.
+   - `Fix $t > 0$ and $x$. Set $C = \min\{t|x|, 1\}$. Then $C$ is independent of $t$.` It should give
+     C ← t, and goes wrong in just the same way, for the warning and the rename.
+   - `Case 1. Choose $x > 0$. Case 2. Set $C = \max\{1, |x|\}$.` That x has ended, and it says "No
+     warnings". With round brackets it warns. An ended K also passes in `\sup_K |u|`.
+
+3. **One case can cite another's assumption, if its words end some other formula.**
+   `Fix x.⏎Case 1: x > 0.⏎Case 2: x < 0. Then -x > 0. Since x > 0, we are done.`
+   It should say that "x > 0" ended with Case 1, as it does without the "Then" sentence. README.md only
+   lets off words that the proof has worked out, and this one has worked out the opposite. It says "No
+   warnings". Likewise, "Then 2n is even" lets the odd case say "Since n is even, we are done".
+
+4. **A symbol is still known after its case or supposition.** The last k or j of each text should warn,
+   by SPEC.md, and each says "No warnings".
+   - `Fix x. Suppose (H) x > 0. We seek a contradiction. Choose k > x. This is absurd. So k > 1.` Without
+     "We seek a contradiction" it warns. If `By (H), x > -1.` comes just after those words, it falsely
+     says that (H) has ended.
+   - `Fix n.⏎Case 1: n is even. Clearly n > 0. This completes the first step. Choose k > n.⏎Case 2: n is odd. Then k > n.`
+     A step of Case 1 isn't Case 1, and README.md says that other wordings end nothing. "This completes
+     Step 1" does the same. Renaming k changes line 3 too.
+   - `Fix n.⏎(a) Case 1: n is even. Choose k > n.⏎(b) Case 2: n is odd. Then k > n.` The same goes for
+     `1)` and `•` before the headings, though `1.` and `-` work. Renaming k changes line 3 too.
+   - `Fix n.⏎Case 1: n is even. Choose k > n.⏎Case 2: n is odd. Choose j > n.⏎We conclude that in both cases j > n.`
+     README.md says that a case ends at "in both cases". With "Thus" for "We conclude that", it warns.
+
+5. **More broken promises get "No warnings".** Each should give a chain to n, by SPEC.md.
+   - `Fix n. Set C₁ = 2n, C₂ = 1 and C₃ = 1. Then C₁, …, C₃ are independent of n.` It warns if C₃ is
+     the 2n. Unlike in bug 7 above, the term that's missed is written out.
+   - `Fix n. Set C = 2n. Set D = 1. Then neither C nor D depends on n.`
+   - `Fix n. Set C = 2n. Then C does not even depend on n.` So do "does not actually depend", and
+     `does *not* depend`, though `\emph{not}` works.
+   - `Fix n. Choose C so much larger than n that it works. Then C is independent of n.`
+
+6. **In plain text, a use is neither checked nor renamed, and the dialog doesn't say that it stays.**
+   Each should give a chain, and a rename should take every use. Each says "No warnings".
+   - `Let a, b, c > 0. Set C = 1-abc. Then C is independent of a.` Renaming a leaves `1-abc`. With
+     spaces around the minus, it works.
+   - `Let A be a matrix. Set C = rank (A). Then C is independent of A.` Renaming A leaves `(A)`, though
+     README.md says that it's no label after a function. `det (A)` and `rank(A)` work.
+
+### Known gaps that could hurt, for the owner to decide
+
+README.md or the Guide names each of these, or a rule that leads to it.
+
+- **Finishing the proof for one case ends the whole proof.** In `Theorem. Let n ≥ 1. There is a C
+  independent of n.⏎Proof.⏎Case 1: n = 1. Set C = 1. This completes the proof when n = 1.⏎Case 2: n > 1.
+  Set C = 2n. ∎` the promise goes unchecked, and n is said to have ended. A ticked rename leaves the C of
+  Case 2, which the ticket rules out.
+- **A rename merges or changes letters that print differently.** Renaming φ to g makes `Let $\phi$ and
+  $\varphi$ be functions.` into `Let $g$ and $g$ be functions.` Renaming the prime p also renames the
+  ideal of `Let $\mathfrak{p}$ be an ideal.` A constant c takes the complement `A^c` with it, and a time T
+  the transpose `A^T`. None of these has a warning, before or after.
+- **A second value for a symbol can go unseen.** After `Fix n. Set C = 1.`, the C of `We simply take
+  C = 2n.` passes as independent of n. After `Fix n. Set D = 1.`, so does that of `Set C = 2D, where D = n².`
+- **"Choose" and "given" cut a definition short as ordinary words too.** The C of `Let C be the number of
+  ways to choose 2 of n things.` passes as independent of n, and so does that of `Let C be the constant
+  (given by Lemma 2) for n.`
+- **LaTeX's own labels aren't labels.** An equation that Case 1 supposes, with `\label{h}`, can be cited
+  as `\eqref{h}` in Case 2 with no warning. After `\tag{H1}`, "By (H1)" is said to be never stated.
+- **"Since" needs its comma.** After a case where n is even, `Since n is even there is a k with n = 2k.`
+  passes in the odd case. With a comma after "even", it warns.
+- **Text that LaTeX doesn't print can introduce a symbol.** `Fix $n$, % choose k > n⏎and note that
+  $k > 0$.` says "No warnings". A "Choose" inside `\iffalse` or a comment environment counts too.
+- **Some text that does print isn't read.** A line that starts with the `#A` of a set's size is skipped, so
+  `Set C =⏎#A + n.` passes as independent of n, and renaming A leaves it. An italic 𝑛, as pasted from a
+  PDF, is no symbol, so `Let 𝑛 > 0. Set C = 2𝑛. Then C is independent of 𝑛.` says "No warnings".
