@@ -13,14 +13,7 @@ been tried in Chromium.
 
 ## Open questions
 
-The owner has settled the three that stood here, and the answers are under "Notes" and "What was
-decided". Renaming a constant in a statement and its proof raises these.
-
-1. Should renaming C to K be refused if the proof has a K of its own, in a case where no C is in force?
-   It isn't, since that's how a half-finished rename is mended. But that K then goes together with the
-   theorem's, and is held to its promise.
-2. Should the box also change a C that isn't in force, as in "in both cases, C works"? It doesn't, since
-   that's a use of no symbol. It keeps its letter and still warns, and the dialog counts it as staying.
+None. The owner's answers to the earlier ones are among the rules below.
 
 ## Using it
 
@@ -99,6 +92,11 @@ Each rule is kept simple, and comes with its limit.
 - **Sequences.** The c of "there are c₁, …, cₙ" goes together with a c₁ that the proof sets. They change
   their letter and keep their numbers, so that c₁ can become d₁, but not K. Starting terms are renamed
   with their sequences, and so is whatever goes together with such a term.
+- **A K of the proof's own** doesn't stop C from becoming K, if it's in a case where no C is in force.
+  The owner decided so, since that's how a half-finished rename is mended. That K then goes together
+  with the theorem's, and is held to its promise.
+- **A C that isn't in force,** as in "in both cases, C works", is a use of no symbol, so the box leaves
+  it. The owner decided that too. It keeps its letter and still warns, and the dialog counts it as staying.
 
 ## The LaTeX that it understands
 
