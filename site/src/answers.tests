@@ -5,6 +5,9 @@ import ./rules/warnings { find_warnings }
 
 pub fn messages(text: Str) -> List<Text> { find_warnings(analyze(text)).map(it => it.message) }
 
+// Every warning, cut down to its chain if it has one.
+pub fn chains(text: Str) -> List<Text> { messages(text).map(it => "{it.cut_text(": ").1 else it}") }
+
 // Renames the first symbol called `from`, and gives the new text or the reason for refusing.
 pub fn renamed(text: Str, from: Str, to: Str) -> Text {
   before = analyze(text)
