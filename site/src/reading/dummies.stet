@@ -275,7 +275,8 @@ fn read_index(sentence: Sentence, i: Int) -> List<Draft> {
   limit = formula_end(sentence, i)
   while end < limit and sentence.kind(end) != :relation { end = sentence.after(end) }
   listed = lists.plain_list(sentence, first).0
-  symbols: List<Int> = if listed.is_empty() { [first] } else { listed }
+  is_one_letter = first == i + 2
+  symbols: List<Int> = if is_one_letter or listed.is_empty() { [first] } else { listed }
   run = Run { from: i, to: end }
   range = chains_under(sentence, i)
   indexes = symbols.map(symbol => {
