@@ -59,3 +59,9 @@ test "an operator's index is its only dummy, with or without braces" {
     }
   }
 }
+
+test "the set that a maximum is taken over is a use" {
+  text = `Let $\Omega$ be a domain and $u$ a function. Set $C = \max_\Omega |u|$. Then $C$ is independent of $\Omega$.`
+  expect chains(text) == ["C ← Ω."]
+  expect renamed(text, "Ω", "D") == text.replace(`\Omega`, "D")
+}
