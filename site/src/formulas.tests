@@ -65,3 +65,65 @@ test "the set that a maximum is taken over is a use" {
   expect chains(text) == ["C ← Ω."]
   expect renamed(text, "Ω", "D") == text.replace(`\Omega`, "D")
 }
+
+const domains: List<Text> = [
+  "_@ ", `_{@}`, `_{[@, 1]}`, `_{[0, @]}`, `_{(0, @)}`, `_{(@, @ + 1]}`, `_{\partial @}`,
+  `_{u(@, 1)}`, `_{@(u)}`, `_{u_@}`, `_{@ \times @}`, `_{u \setminus @}`, `_{@^2}`, `_{2@}`,
+]
+
+test "what's under an extremum is a use, unless the expression is taken over it" {
+  letter = each("K", `\Omega`)
+  for operator in extrema {
+    for domain in domains {
+      for body in [
+        "|u|",
+        "u + |@|",
+        `u - \min_@ u`,
+        `u \int_@ u`,
+        `\{u, 1\} \le @`,
+        `|1 - u| - \max_{@} u`,
+      ] {
+        expect_uses("{operator}{domain} {body}", letter)
+      }
+    }
+
+    // These are uses even though the expression has them.
+    for domain in [`_{[@, 1]}`, `_{[0, @)}`, `_{(0, @)}`, `_[@, 1]`, `_{\partial @}`, `_{2@}`] {
+      expect_uses("{operator}{domain} |u - @|", letter)
+    }
+
+    expect_uses(operator + `_{i, @} u_i`, letter)
+  }
+}
+
+test "a symbol that an extremum is taken over is still its dummy" {
+  for operator in extrema {
+    for (domain, body, is_sure) in [
+      ("i", "|1 - i|", true),
+      ("i", "(i - 1)^2", true),
+      ("i", `-\bar i`, true),
+      ("i", `\sum_{j \le i} j`, true),
+      (`{j, i}`, "u(i, j)", true),
+      (`{\mathbf{i}}`, `u(\mathbf{i})`, true),
+      (`{i \text{ odd}}`, "u_i", true),
+      (`{i \in u}`, "1", true),
+      (`{i \ni u}`, "|i|", true),
+      (`{i \ll u}`, "1", true),
+      (`{i | u}`, "i", true),
+      (`{(i, j)}`, "u(i, j)", false),
+      ("i", "1 + i^2", false),
+      ("i", `\int_i u`, false),
+    ] {
+      formula = "{operator}_{domain} {body}"
+      expect_dummy(formula)
+      hides = messages("Fix $i, u$. So ${formula} > 0$.")
+        == ["This new i hides the i of line 1, which is still in force."]
+      expect (formula, hides) == (formula, is_sure)
+    }
+  }
+}
+
+test "a domain may be introduced later in its sentence" {
+  text = `Fix $u, X$. Then $\max_K u - \min_K u < 1$ for $K \subset X$.`
+  expect renamed(text, "K", "L") == text.replace("K", "L")
+}
