@@ -6,6 +6,7 @@ import ./cues
 import ./drafts { Condition, Draft }
 import ./grammar
 import ./independence
+import ./latex
 import ./lists
 import ./notation { word_set }
 import ./sentences { Run, Sentence }
@@ -20,8 +21,12 @@ pub fn read_dummies(sentence: Sentence, introduced: [Draft]) -> List<Draft> {
       "for" | "whenever" => found += read_range(sentence, i)
       "as" if sentence.kind(i + 1) == :name and sentence.text(i + 2) is "→" | "tends" =>
         found.push(quantified(sentence, i, i + 1, :unless_in_force))
-      "∑" | "∏" | "⋃" | "⋂" | "lim" | "limsup" | "liminf" | "max" | "min" | "sup" | "inf" =>
+      "∑" | "∏" | "⋃" | "⋂" | "lim" | "limsup" | "liminf" => found += read_index(sentence, i)
+      "max" | "min" | "sup" | "inf" if has_relation_under(sentence, i) =>
         found += read_index(sentence, i)
+      "max" | "min" | "sup" | "inf" => for draft in read_extremum(sentence, i) {
+        if draft.condition == :always { found.push(draft) } else { implied.push(draft) }
+      }
       "∫" => found += read_integral(sentence, i)
       `{` => found += read_set(sentence, i)
       _ if sentence.kind(i) == :name => {
@@ -267,17 +272,26 @@ fn is_comma_before_formula(sentence: Sentence, i: Int) -> Bool {
       or sentence.kind(i + 2) is :opener | :operator)
 }
 
-// The index under a sum or a limit lasts as far as the next = or ≤.
+// The subscript of the operator at `i`, with its braces. It's empty if there's none.
+fn subscript(sentence: Sentence, i: Int) -> Run {
+  Run { from: i + 2, to: if sentence.text(i + 1) == "_" { sentence.after(i + 2) } else { i + 2 } }
+}
+
+// What follows the subscript of the operator at `i`, as far as the next = or ≤.
+fn expression_after(sentence: Sentence, i: Int) -> Run {
+  (from, limit) = (subscript(sentence, i).to, formula_end(sentence, i))
+  var to = from
+  while to < limit and sentence.kind(to) != :relation { to = sentence.after(to) }
+  Run { from, to }
+}
+
+// The index under a sum or a limit lasts as long as its expression.
 fn read_index(sentence: Sentence, i: Int) -> List<Draft> {
-  if sentence.text(i + 1) != "_" { return [] }
-  var end = sentence.after(i + 2)
-  first = sentence.names_in(Run { from: i + 2, to: end }).first() else return []
-  limit = formula_end(sentence, i)
-  while end < limit and sentence.kind(end) != :relation { end = sentence.after(end) }
+  first = sentence.names_in(subscript(sentence, i)).first() else return []
   listed = lists.plain_list(sentence, first).0
   is_one_letter = first == i + 2
   symbols: List<Int> = if is_one_letter or listed.is_empty() { [first] } else { listed }
-  run = Run { from: i, to: end }
+  run = Run { ..expression_after(sentence, i), from: i }
   range = chains_under(sentence, i)
   indexes = symbols.map(symbol => {
     bounded = range.flat_map(it => it.bounded_by(sentence, symbol)).map(at => sentence.mention(at))
@@ -304,6 +318,80 @@ fn chains_under(sentence: Sentence, i: Int) -> List<Chain> {
     if sentence.text(chain.run.to) is not "," | "and" { return found }
     from = chain.run.to + 1
   }
+}
+
+// These are mere signs elsewhere, but they relate the Q of \sup_{Q \ni x} just as ∈ would.
+const other_relations = word_set("""
+  | ni ∋ ll ≪ gg ≫ leqq geqq lesssim gtrsim prec preceq succ succeq perp ⊥ subsetneq supsetneq Subset ⋐
+  """)
+
+fn has_relation_under(sentence: Sentence, i: Int) -> Bool {
+  under = subscript(sentence, i)
+  sentence.seek(
+    under.from,
+    at => sentence.kind(at) == :relation or other_relations.has(sentence.text(at)),
+  ) < min(under.to, sentence.size())
+}
+
+// With no relation under it, a maximum is either over a dummy, as in \max_x f(x), or over a set, as
+// in \max_K f. Where it could be either, a symbol that the proof already has is a use.
+fn read_extremum(sentence: Sentence, i: Int) -> List<Draft> {
+  (under, expression) = (subscript(sentence, i), expression_after(sentence, i))
+  inside = if sentence.text(under.from) == `{` { under.inside() } else { under }
+  may_be_interval = sentence.text(inside.from) == "(" and sentence.text(inside.to - 1) == ")"
+  term_end = first_term_end(sentence, expression)
+  listed = lone_symbols(sentence, if may_be_interval { inside.inside() } else { inside })
+  listed.filter_map(symbol => {
+    name = sentence.text(symbol)
+    mentions = sentence.names_in(expression)
+      .filter(at => sentence.text(at) == name or sentence.tokens[at].plain?.name == name)
+    if mentions.is_empty() { return none }
+
+    is_sure = not may_be_interval
+      and sentence.text(symbol + 1) != "_"
+      and mentions.any(at => at < term_end and not is_domain(sentence, at))
+    condition: Condition = if is_sure { :always } else { :unless_ended }
+    dummy(sentence, symbol, Run { ..expression, from: i }, condition)
+  })
+}
+
+// The symbols that stand alone in a run or on its list, perhaps with an index or in another font.
+fn lone_symbols(sentence: Sentence, run: Run) -> List<Int> {
+  var found = List<Int>(), from = run.from
+  for to in sentence.outside_brackets(run) + [run.to] {
+    if to < run.to and sentence.kind(to) is not :punctuation | :word { continue }
+    symbol = sentence.seek(
+      from,
+      at => sentence.text(at) != `{` and not latex.one_argument.has(sentence.text(at)),
+    )
+    end = if sentence.text(symbol + 1) == "_" { sentence.after(symbol + 2) } else { symbol + 1 }
+    if symbol < to
+        and sentence.kind(symbol) == :name
+        and sentence.seek(end, at => sentence.text(at) != "}") >= to {
+      found.push(symbol)
+    }
+
+    from = to + 1
+  }
+
+  found
+}
+
+// The first + or − of an expression that's outside any brackets or bars, or else its end.
+fn first_term_end(sentence: Sentence, expression: Run) -> Int {
+  var is_in_bars = false
+  for at in sentence.outside_brackets(expression) {
+    if sentence.text(at) == "|" { is_in_bars = not is_in_bars }
+    if at > expression.from and sentence.is_plus_or_minus(at) and not is_in_bars { return at }
+  }
+
+  expression.to
+}
+
+// Whether the symbol at `i` is all that's under an integral or an extremum.
+fn is_domain(sentence: Sentence, i: Int) -> Bool {
+  sign = if sentence.text(i - 1) == `{` and sentence.text(i + 1) == "}" { i - 2 } else { i - 1 }
+  sentence.text(sign) == "_" and sentence.text(sign - 1) is "∫" | "max" | "min" | "sup" | "inf"
 }
 
 fn read_integral(sentence: Sentence, i: Int) -> List<Draft> {

@@ -11,6 +11,9 @@ pub data Run { from: Int, to: Int }
 
 pub fn Run.has(self, i: Int) -> Bool { @from <= i < @to }
 
+// What's between the brackets that a run starts and ends with.
+pub fn Run.inside(self) -> Run { Run { from: @from + 1, to: @to - 1 } }
+
 pub fn read_sentences(text: Str) -> List<Sentence> {
   var found = List<Sentence>(), current = List<Token>()
   closing = Token { kind: :stop, text: "", at: Span { start: text.size, end: text.size } }
@@ -136,6 +139,8 @@ pub fn Sentence.size(self) -> Int { @tokens.size }
 pub fn Sentence.is_glued(self, i: Int) -> Bool {
   1 <= i < @tokens.size and @tokens[i - 1].at.end == @tokens[i].at.start
 }
+
+pub fn Sentence.is_plus_or_minus(self, i: Int) -> Bool { @text(i) is "+" | "-" | "−" | "±" }
 
 // Whether the tokens from `i` on are the words of `phrase`.
 pub fn Sentence.says(self, i: Int, phrase: Str) -> Bool {
