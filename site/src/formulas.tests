@@ -127,3 +127,12 @@ test "a domain may be introduced later in its sentence" {
   text = `Fix $u, X$. Then $\max_K u - \min_K u < 1$ for $K \subset X$.`
   expect renamed(text, "K", "L") == text.replace("K", "L")
 }
+
+test "an absolute value in braces makes no set" {
+  text = `Let $\Omega$ be a domain and $u$ a function. Fix $t > 0$. Set $C = \max_\Omega |u|$. Set $K = \min\{t|C|, 1\}$. Then $K$ is independent of $\Omega$.`
+  expect chains(text) == ["K ← C ← Ω."]
+  expect renamed(text, "Ω", "D") == text.replace(`\Omega`, "D")
+  expect renamed(text, "t", "s") == text.replace("$t >", "$s >").replace("t|C|", "s|C|")
+  expect messages(`Case 1. Choose $x > 0$. Case 2. Set $C = \max\{1, |x|\}$.`)
+    == ["x was introduced in Case 1, which ended on line 1."]
+}
