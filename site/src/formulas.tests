@@ -136,3 +136,52 @@ test "an absolute value in braces makes no set" {
   expect messages(`Case 1. Choose $x > 0$. Case 2. Set $C = \max\{1, |x|\}$.`)
     == ["x was introduced in Case 1, which ended on line 1."]
 }
+
+const absolute_values: List<Text> = [
+  "|@|", "@|u|", "u|@|u", "|u||@|", "2|@| + |u - @|", `@\|u\|_2`, `@\left|u\right|`, "||@| - |u||",
+  "u(|@|)", `@\frac{|u|}{|@|}`, `\bigl|@\bigr|`, "@∣u∣", "∣@∣",
+]
+
+// Each # is an absolute value.
+const braces: List<Text> = [
+  `\min\{#, 1\}`,
+  `\max\{1, #\}`,
+  `\{#, #\}`,
+  `\{#\}`,
+  `\{# < 1\}`,
+  `\frac {#} {2}`,
+  `\{i : # < i\}`,
+  `\{i | # < i\}`,
+  `\{i \mid # < i\}`,
+  `\{i \in u | i < #\}`,
+  `\{i | i > 0, # < i\}`,
+  `\{# : i \in u\}`,
+  `\{# + i | i \in u\}`,
+  `\{2i : i > 0, 1 < #\}`,
+  `\max\{#, \sup\{i : i < 1\}\}`,
+]
+
+test "bars that pair up hide no use, in a set or out of one" {
+  for around in braces {
+    for value in absolute_values { expect_uses(around.replace("#", value), "t") }
+  }
+}
+
+test "a set keeps its dummy beside bars that pair up" {
+  expect_dummy(
+    each(
+      `\{i | |i| < 1\}`,
+      `\{i | 2|i||u| < 1\}`,
+      `\{i \mid |i| < 1\}`,
+      `\{i \mid i \mid u\}`,
+      `\{i | i > 0, u | i\}`,
+      `\{i \in u | |@(i)| < 1\}`,
+      `\{|i| | i \in u\}`,
+      `\{@|i| | i \in u\}`,
+      `\{@|i| : i \in u\}`,
+      `\{@|i| \mid i \in u\}`,
+      `\{2i : |i| < 1\}`,
+      `\{(i, j) | |i| < |j|\}`,
+    )
+  )
+}
