@@ -16,7 +16,7 @@ fn expect_uses(formula: Str, letter: Str) {
   text = pattern.replace("@", letter)
   name = analyze(text).binding(0).name
   expected: List<Text> = if formula.contains("@") { ["C ← {name}."] } else { [] }
-  expect (text, chains(text)) == (text, expected)
+  expect (formula, chains(text)) == (formula, expected)
   expect renamed(text, name, "W") == pattern.replace("@", "W")
 
   ended = "Fix $u$. Case 1. Fix $@$. Case 2. So $0 < {formula}$.".replace("@", letter)

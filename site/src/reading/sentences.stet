@@ -208,4 +208,11 @@ pub fn Sentence.names_in(self, run: Run) -> List<Int> {
   found
 }
 
+// The places in a run that name the symbol at `i`, as it is or under an accent.
+pub fn Sentence.namesakes_in(self, run: Run, i: Int) -> List<Int> {
+  @names_in(run).filter(at => @text(at) == @text(i) or @tokens[at].plain?.name == @text(i))
+}
+
+pub fn Sentence.is_named_in(self, run: Run, i: Int) -> Bool { not @namesakes_in(run, i).is_empty() }
+
 pub fn Sentence.mention(self, i: Int) -> Mention { @tokens[i].mention() }
