@@ -185,3 +185,20 @@ test "a set keeps its dummy beside bars that pair up" {
     )
   )
 }
+
+test "a measure is a use, and a limit holds no differential" {
+  argument = each("(x)", "")
+  text = `Let $\mu$ be a measure. Let $f$ be a function. Let $d > 0$. Set $C = \int_0^d f#\,d\mu#$. Then $C$ is independent of $\mu$.`.replace(
+    "#",
+    argument,
+  )
+  expect chains(text) == ["C ← μ."]
+  expect renamed(text, "μ", `\nu`) == text.replace(`\mu`, `\nu`)
+  expect renamed(text, "d", "h") == text.replace("$d >", "$h >").replace("^d", "^h")
+}
+
+test "an integral ends with its differentials" {
+  text = `Let $d > 0$ and $M > 0$. Set $C = \int_0^1\int_0^1 st\,ds\,dt + dM$.`
+  expect messages(text) == []
+  expect renamed(text, "d", "h") == text.replace("$d >", "$h >").replace("dM", "hM")
+}
