@@ -202,3 +202,94 @@ test "an integral ends with its differentials" {
   expect messages(text) == []
   expect renamed(text, "d", "h") == text.replace("$d >", "$h >").replace("dM", "hM")
 }
+
+// Each # is a pair of limits. The @ is a constant, which is tried with the letter d.
+const integrals: List<Text> = [
+  `\int# i\,di`,
+  `\int# i@\,u(i)\,di`,
+  `\int# (i + @u)\,di`,
+  `\int# i + @u\,di`,
+  `\int# di`,
+  `\int# i^@ u\,di`,
+  `\int# 2^{@i}\,di`,
+  `\int# u(i) d i`,
+  `\int# i\,\mathrm{d}i`,
+  `\int# -di`,
+  `\int# \frac{di}{i + @}`,
+  `\int# \frac{@u}{i}\,di`,
+  `\int# i\,u(di)`,
+  `\int# i\,du(i)`,
+  `\int# \text{dist}(i, u)\,di`,
+  `\int# ij\,di\,dj`,
+  `\int# ij\,du(i, j)`,
+  `\iint# ij\,di \wedge dj`,
+  `\int#\int# ij\,di\,dj`,
+  `\int# \left(\int# i\,di\right) j\,dj`,
+  `\int#\int_0^j i\,di\,u(j)\,dj`,
+  `\int# u(i, i_1)\,di \cdots di_1`,
+  `\int#\int# i\,du(i)`,
+]
+
+const limits: List<Text> = [
+  "",
+  "_0^1",
+  "_0^@ ",
+  "^@_0 ",
+  "_@ ",
+  `_0^{@u}`,
+  `_{[0, @]}`,
+  `\limits_{\mathbb R^@}`,
+]
+
+const sequels: List<Text> = ["", " + @u", ` \le 2@u`, ` - \int u\,du(j) + @u`]
+
+test "just the d of a differential is no symbol, whatever is in and around its integral" {
+  sequel = each(sequels)
+  for integral in integrals {
+    for limit in limits {
+      formula = integral.replace("#", limit) + sequel
+      expect_uses(formula, "d")
+      if sequel.is_empty() { expect_dummy(formula) }
+    }
+  }
+}
+
+test "a product after a whole integral is no differential, and nor is one with no integral left" {
+  formula = each(`\int i\,di \cdot @u`, `\int i\,di\,u\,@u`, `\int u + @u`, `\int u = @u`)
+  expect_uses(formula, "d")
+  text = `Fix $d, u$. Then $\int u$ is below $du$, and we bound $\int u$ by $du$.`
+  expect renamed(text, "d", "h") == text.replace("$d", "$h")
+}
+
+test "an integral in plain text ends in the same way" {
+  integral = each("∫₀¹ t dt", "∫₀¹∫₀¹ st ds dt", "∫_0^@ t dt", "∫ abc dt", "∬ s + t ds dt")
+  text = "Fix @, M. Set C = {integral} + @M."
+  expect renamed(text.replace("@", "d"), "d", "h") == text.replace("@", "h")
+}
+
+test "a differential's letter is a use if it's in force and the integrand doesn't mention it" {
+  formula = each(
+    `\int u\,d#`,
+    `\int_0^1 d#`,
+    `\int u\,\mathrm{d}#`,
+    `\int u\,d#_1`,
+    `\int\int u\,d#\,d#`,
+    `\int (u - \int u\,d#)^2\,d#`,
+    `\int i\,di\,d#`,
+  )
+  known = "Let $#$ and $u$ be functions. Set $C = {formula}$. Then $C$ is independent of $#$."
+  expect chains(known.replace("#", `\mu`)) == ["C ← μ."]
+  expect renamed(known.replace("#", `\mu`), "μ", `\nu`) == known.replace("#", `\nu`)
+  expect messages("Fix $u$. So ${formula} > 0$.".replace("#", `\mu`)) == []
+}
+
+test "a measure with an argument is a use, even if it's not in force" {
+  expect_uses(each(`\int u(i)\,d@(i)`, `\int @(i)\,d@\left(i\right)`, `\int i\,d@_u(i)`), `\mu`)
+}
+
+test "the integrand's own variable hides a namesake, but not in the limits" {
+  text = `Fix $x$. Set $C = \int_0^x x^2\,dx$.`
+  expect messages(text) == ["This new x hides the x of line 1, which is still in force."]
+  expect renamed(text, "x", "t") == `Fix $t$. Set $C = \int_0^t x^2\,dx$.`
+  expect_dummy(each(`\int_{|i| < 1} i\,di`, `\int_{i = 0}^1 i\,di`))
+}
