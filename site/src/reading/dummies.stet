@@ -1,5 +1,6 @@
 // Symbols that last only for a sentence or a formula: "for all n", ∑ over k, the x of f(x) = x².
 import ../rules/span { Span }
+import ./calculus
 import ./chains { Chain }
 import ./clauses { clause_around, formula_end, formula_start, starts_second_formula }
 import ./cues
@@ -22,12 +23,19 @@ pub fn read_dummies(sentence: Sentence, introduced: [Draft]) -> List<Draft> {
       "as" if sentence.kind(i + 1) == :name and sentence.text(i + 2) is "→" | "tends" =>
         found.push(quantified(sentence, i, i + 1, :unless_in_force))
       "∑" | "∏" | "⋃" | "⋂" | "lim" | "limsup" | "liminf" => found += read_index(sentence, i)
-      "max" | "min" | "sup" | "inf" if has_relation_under(sentence, i) =>
+      _ if is_extremum(sentence, i) and has_relation_under(sentence, i) =>
         found += read_index(sentence, i)
-      "max" | "min" | "sup" | "inf" => for draft in read_extremum(sentence, i) {
-        if draft.condition == :always { found.push(draft) } else { implied.push(draft) }
+      _ if is_extremum(sentence, i) or calculus.is_integral(sentence, i) => {
+        // A symbol that may be a use goes last, since the rest of the sentence may introduce it.
+        drafts = if is_extremum(sentence, i) {
+          read_extremum(sentence, i)
+        } else {
+          read_integral(sentence, i)
+        }
+
+        found += drafts.filter(it => it.condition == :always)
+        implied += drafts.filter(it => it.condition != :always)
       }
-      "∫" => found += read_integral(sentence, i)
       `{` => found += read_set(sentence, i)
       _ if sentence.kind(i) == :name => {
         implied += read_parameters(sentence, i, introduced) + read_running_index(sentence, i)
@@ -320,6 +328,10 @@ fn chains_under(sentence: Sentence, i: Int) -> List<Chain> {
   }
 }
 
+fn is_extremum(sentence: Sentence, i: Int) -> Bool {
+  sentence.text(i) is "max" | "min" | "sup" | "inf"
+}
+
 // These are mere signs elsewhere, but they relate the Q of \sup_{Q \ni x} just as ∈ would.
 const other_relations = word_set("""
   | ni ∋ ll ≪ gg ≫ leqq geqq lesssim gtrsim prec preceq succ succeq perp ⊥ subsetneq supsetneq Subset ⋐
@@ -362,7 +374,7 @@ fn lone_symbols(sentence: Sentence, run: Run) -> List<Int> {
       from,
       at => sentence.text(at) != `{` and not latex.one_argument.has(sentence.text(at)),
     )
-    end = if sentence.text(symbol + 1) == "_" { sentence.after(symbol + 2) } else { symbol + 1 }
+    end = sentence.after_index(symbol)
     if symbol < to
         and sentence.kind(symbol) == :name
         and sentence.seek(end, at => sentence.text(at) != "}") >= to {
@@ -389,13 +401,28 @@ fn first_term_end(sentence: Sentence, expression: Run) -> Int {
 // Whether the symbol at `i` is all that's under an integral or an extremum.
 fn is_domain(sentence: Sentence, i: Int) -> Bool {
   sign = if sentence.text(i - 1) == `{` and sentence.text(i + 1) == "}" { i - 2 } else { i - 1 }
-  sentence.text(sign) == "_" and sentence.text(sign - 1) is "∫" | "max" | "min" | "sup" | "inf"
+  sentence.text(sign) == "_"
+    and (is_extremum(sentence, sign - 1) or calculus.is_integral(sentence, sign - 1))
 }
 
+// The t of ∫ f(t) dt is a dummy, and so is the x of dμ(x). The μ of ∫ f dμ is only one if no μ is
+// in force.
 fn read_integral(sentence: Sentence, i: Int) -> List<Draft> {
-  d = sentence.seek(i, at => sentence.text(at) == "d" and sentence.kind(at + 1) == :name)
-  if d >= formula_end(sentence, i) { return [] }
-  [dummy(sentence, d + 1, Run { from: i, to: d + 2 }, :always)]
+  integral = sentence.integrals.first_where(it => it.sign == i) else return []
+
+  // The limits are outside a dummy's reach, unless they give its range, as |x| < 1 does.
+  has_range = sentence.seek(i, at => sentence.kind(at) == :relation) < integral.body.from
+  run = if has_range { Run { ..integral.body, from: i } } else { integral.body }
+  integral.differentials.flat_map(d => {
+    arguments = calculus.arguments(sentence, d)
+    if not arguments.is_empty() {
+      return arguments.map(at => dummy(sentence, at, run, :always))
+    }
+
+    is_mentioned = sentence.namesakes_in(integral.body, d + 1)
+      .any(at => not sentence.integrals.any(it => it.differentials.has(at - 1)))
+    [dummy(sentence, d + 1, run, if is_mentioned { :always } else { :unless_in_force })]
+  })
 }
 
 // Reads {x ∈ A : x > 0} and {2x : x ∈ A}.

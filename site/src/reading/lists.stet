@@ -14,7 +14,7 @@ pub data Item { head: Run, own: Run, described_by: Run, beside: List<Int> = [] }
 pub data Listing { items: List<Item>, condition: Run }
 
 // None of these can stand between a word such as "choose" and the symbol that it introduces.
-const barriers = word_set("""
+pub const barriers = word_set("""
   of in on upon to at by as for from with without over into between than that which where when if
   be is are was has have us we it this these there such and or case cases holds gives
   """)
@@ -269,8 +269,7 @@ fn follows_description(sentence: Sentence, symbol: Int) -> Bool {
 }
 
 pub fn head_at(sentence: Sentence, symbol: Int) -> Run {
-  var to = symbol + 1
-  if sentence.text(to) == "_" { to = sentence.after(to + 1) }
+  var to = sentence.after_index(symbol)
   if sentence.text(to) == "(" and sentence.is_glued(to) { to = sentence.after(to) }
   Run { from: symbol, to: min(to, sentence.size()) }
 }

@@ -1,10 +1,11 @@
 // Groups tokens into sentences, and has the small questions that every phrase asks of one.
 import ../rules/scopes { Mention }
 import ../rules/span { Span }
+import ./calculus { Integral }
 import ./tokens { Kind, Token }
 
 // The span includes the closing period, and the tokens don't.
-pub data Sentence { tokens: List<Token>, span: Span }
+pub data Sentence { tokens: List<Token>, span: Span, integrals: List<Integral> = [] }
 
 // Some of a sentence's tokens, by position. It stops just before `to`.
 pub data Run { from: Int, to: Int }
@@ -25,8 +26,8 @@ pub fn read_sentences(text: Str) -> List<Sentence> {
       span = Span { start: current[0].at.start, end }
       var sentence = Sentence { tokens: replace(edit current, []), span }
       sentence.join_labels(text)
-      sentence.mark_differentials()
       sentence.drop_holds()
+      sentence.mark_differentials()
       found.push(sentence)
     }
   }
@@ -100,11 +101,8 @@ fn Sentence.is_reference(self, i: Int, text: Str) -> Bool {
 
 // The d of ∫ f(x) dx isn't a symbol, even where some d is in force.
 fn Sentence.mark_differentials(edit self) {
-  for i in @seek(0, at => @text(at) == "∫")..@size() {
-    if @text(i) == "d" and @kind(i + 1) == :name and @is_glued(i + 1) {
-      @tokens[i].kind = :standard
-    }
-  }
+  @integrals = calculus.read_integrals(self)
+  for d in @integrals.flat_map(it => it.differentials) { @tokens[d].kind = :standard }
 }
 
 // "n > 0 holds" says just what "n > 0" does. The word stays if it keeps two formulas apart.
@@ -175,6 +173,11 @@ pub fn Sentence.after(self, i: Int) -> Int {
   }
 
   max(i + 1, @size())
+}
+
+// The position after the symbol at `i`, and after its index if it has one.
+pub fn Sentence.after_index(self, i: Int) -> Int {
+  if @text(i + 1) == "_" { @after(i + 2) } else { i + 1 }
 }
 
 // The positions in a run that no bracket of that run encloses.

@@ -1,0 +1,121 @@
+// Where each integral ends, and which d's are its differentials and so aren't symbols.
+import ./grammar
+import ./lists
+import ./notation
+import ./sentences { Run, Sentence }
+
+// `body` is all that follows the limits, to the end of the last differential. Each of those is known
+// by the position of its d.
+pub data Integral { sign: Int, body: Run, differentials: List<Int> }
+
+pub fn is_integral(sentence: Sentence, i: Int) -> Bool {
+  sentence.kind(i) == :standard
+    and sentence.text(i) is "∫" | "∬" | "∭" | "∮" | "iint" | "iiint" | "oint"
+}
+
+// The integrals that have a differential, in order.
+pub fn read_integrals(sentence: Sentence) -> List<Integral> {
+  // An inner integral has the first differential of a run, and leaves the next to the outer one.
+  var found = List<Integral>(), taken = Set<Int>()
+  for sign in reverse 0..sentence.size() {
+    if not is_integral(sentence, sign) { continue }
+    from = after_limits(sentence, sign + 1)
+    d = first_differential(sentence, from, taken) else continue
+    taken.add(d)
+    body = Run { from, to: end_of_part(sentence, from, d) }
+    found.push(Integral { sign, body, differentials: [d] })
+  }
+
+  for edit integral in found {
+    var next = next_in_run(sentence, integral.differentials[0])
+    while is_before_letter(sentence, next) and not taken.has(next) {
+      taken.add(next)
+      integral.differentials.push(next)
+      integral.body.to = max(integral.body.to, differential_end(sentence, next))
+      next = next_in_run(sentence, next)
+    }
+  }
+
+  found.reversed()
+}
+
+// The x and y of dμ(x, y), if `d` is at its d.
+pub fn arguments(sentence: Sentence, d: Int) -> List<Int> {
+  open = sentence.after_index(d + 1)
+  if sentence.text(open) != "(" { return [] }
+  (symbols, end) = lists.plain_list(sentence, open + 1)
+  if sentence.text(end) == ")" { symbols } else { [] }
+}
+
+fn differential_end(sentence: Sentence, d: Int) -> Int {
+  end = sentence.after_index(d + 1)
+  if arguments(sentence, d).is_empty() { end } else { sentence.after(end) }
+}
+
+// Where the dy of "dx dy" or "dx ∧ dy" would stand.
+fn next_in_run(sentence: Sentence, d: Int) -> Int {
+  sentence.seek(differential_end(sentence, d), at => sentence.text(at) is not "…" | "wedge" | "∧")
+}
+
+// The position after any subscripts and superscripts at `from`.
+fn after_limits(sentence: Sentence, from: Int) -> Int {
+  var at = from
+  while notation.first_char(sentence.text(at)) is some(char) {
+    if char is '_' | '^' {
+      at = sentence.after(at + 1)
+    } else if notation.is_small(char, "_") or notation.is_small(char, "^") {
+      at += 1
+    } else {
+      break
+    }
+  }
+
+  at
+}
+
+// The d of \mathrm{d}x counts too.
+fn is_before_letter(sentence: Sentence, i: Int) -> Bool {
+  sentence.text(i) == "d" and sentence.kind(i + 1) == :name
+}
+
+// The differential that ends the integrand at `from`. It's in the first term that could have one,
+// where a dx in the open goes before that of \frac{dx}{x}, μ(dx) or "d x".
+fn first_differential(sentence: Sentence, from: Int, taken: Set<Int>) -> Int? {
+  var doubtful: Int? = none, depth = 0, at = from
+  while at < sentence.size() and not (depth == 0 and ends_integrand(sentence, at)) {
+    if depth == 0 and sentence.is_plus_or_minus(at) and doubtful is not none { break }
+    if sentence.kind(at) == :opener { depth += 1 }
+    if sentence.kind(at) == :closer { depth -= 1 }
+
+    // The dM of "t + dM" is a term, since a differential follows what it multiplies.
+    is_term = at > from + 1 and sentence.is_plus_or_minus(at - 1)
+    if is_before_letter(sentence, at) and not is_term and not taken.has(at) {
+      if depth == 0 and sentence.is_glued(at + 1) { return at }
+      doubtful = doubtful else at
+    }
+
+    at = after_limits(sentence, at + 1)
+  }
+
+  doubtful
+}
+
+// A lone word may be a function such as "dist", or a product such as "st".
+fn ends_integrand(sentence: Sentence, i: Int) -> Bool {
+  match sentence.kind(i) {
+    :closer | :punctuation => true
+    :relation => sentence.text(i) != "∣"
+    :word => sentence.kind(i + 1) == :word
+      or grammar.is_verb(sentence, i)
+      or lists.barriers.has(sentence.word(i))
+    else => false
+  }
+}
+
+// Where the differential at `d` ends, or else the brackets or the fraction that it's in.
+fn end_of_part(sentence: Sentence, from: Int, d: Int) -> Int {
+  start = sentence.outside_brackets(Run { from, to: d + 1 }).last() else d
+  if start == d { return differential_end(sentence, d) }
+  end = sentence.after(start)
+  if sentence.text(start) == `{` and sentence.text(end) == `{` { sentence.after(end) } else { end }
+}
