@@ -293,3 +293,9 @@ test "the integrand's own variable hides a namesake, but not in the limits" {
   expect renamed(text, "x", "t") == `Fix $t$. Set $C = \int_0^t x^2\,dx$.`
   expect_dummy(each(`\int_{|i| < 1} i\,di`, `\int_{i = 0}^1 i\,di`))
 }
+
+test "a rename leaves the d of a derivative" {
+  text = `Let $@ > 0$ and $M > 0$. Let $y$ be a function. Fix $x$. Set $C = \frac{dy}{dx} + \int_0^1\int_0^1 st\,ds\,dt + @M$. Set $K = \frac{@}{@-1}$.`
+  expect messages(text.replace("@", "d")) == []
+  expect renamed(text.replace("@", "d"), "d", "h") == text.replace("@", "h")
+}
