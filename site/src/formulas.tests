@@ -19,7 +19,7 @@ fn expect_uses(formula: Str, letter: Str) {
   expect (formula, chains(text)) == (formula, expected)
   expect renamed(text, name, "W") == pattern.replace("@", "W")
 
-  ended = "Fix $u$. Case 1. Fix $@$. Case 2. So $0 < {formula}$.".replace("@", letter)
+  ended = "Let $u$ be a function. Case 1. Fix $@$. Case 2. So $0 < {formula}$.".replace("@", letter)
   strays = analyze(ended).uses.filter(use => use.meaning is none).map(use => use.mention.name)
   expect (ended, strays) == (ended, List.filled(formula.count("@"), name))
 }
@@ -298,4 +298,30 @@ test "a rename leaves the d of a derivative" {
   text = `Let $@ > 0$ and $M > 0$. Let $y$ be a function. Fix $x$. Set $C = \frac{dy}{dx} + \int_0^1\int_0^1 st\,ds\,dt + @M$. Set $K = \frac{@}{@-1}$.`
   expect messages(text.replace("@", "d")) == []
   expect renamed(text.replace("@", "d"), "d", "h") == text.replace("@", "h")
+}
+
+const fractions: List<Text> = [`\frac{T}{B}`, `\dfrac {T} {B}`, `\tfrac{T}{B}`, "T/B", "(T)/(B)"]
+
+// The ways to write a fraction with each of these tops and bottoms.
+fn quotients(tops: [Text], bottoms: [Text]) -> List<Text> {
+  fractions.flat_map(
+    it => tops.flat_map(top => bottoms.map(bottom => it.replace("T", top).replace("B", bottom)))
+  )
+}
+
+test "just the d's of a derivative are no symbols" {
+  around = each("#", "@ + # + @u", `\int_0^1 # \,i\,di`, `u \cdot #(@)`)
+  tops: List<Text> = ["d", "du", "d^2u", "d²u", "du(@)", "d(@u)", `d\bar u`]
+  bottoms: List<Text> = ["du", "du^2", "du²", `du^{@}`, "du_1", "du_@"]
+  for derivative in quotients(tops, bottoms) + [`\frac d{du}`, `\frac{d u}{d u}`] {
+    expect_uses(around.replace("#", derivative), "d")
+  }
+
+  others = quotients(["@", "@u"], ["@", "@ - 1", "u@", "@uu", "2@u", "@^2"])
+    + quotients(["u", "u@", "1"], ["@u"])
+  for fraction in others + [`\frac{@}{@u + 1}`, `\binom{@u}{@u}`] { expect_uses(fraction, "d") }
+}
+
+test "a derivative's other letters are uses" {
+  for derivative in quotients(["d@", "du"], ["d@", "d@^2"]) { expect_uses(derivative, "y") }
 }
