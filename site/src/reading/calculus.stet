@@ -1,4 +1,5 @@
-// Where each integral ends, and which d's are its differentials and so aren't symbols.
+// Where each integral ends, and which d's are differentials and so aren't symbols.
+import ./clauses
 import ./grammar
 import ./lists
 import ./notation
@@ -13,13 +14,61 @@ pub fn is_integral(sentence: Sentence, i: Int) -> Bool {
     and sentence.text(i) is "∫" | "∬" | "∭" | "∮" | "iint" | "iiint" | "oint"
 }
 
-// The integrals that have a differential, in order.
-pub fn read_integrals(sentence: Sentence) -> List<Integral> {
+// The positions of both d's of each derivative, such as \frac{dy}{dx} or d²y/dx².
+pub fn read_derivatives(sentence: Sentence) -> List<Int> {
+  var found = List<Int>()
+  for i in 0..sentence.size() {
+    (top, bottom) = fraction_at(sentence, i) else continue
+    (first, second) = (unbracketed(sentence, top), unbracketed(sentence, bottom))
+    if sentence.text(first.from) == "d"
+        and is_before_letter(sentence, second.from)
+        and after_scripts(sentence, second.from + 2) == second.to {
+      found += [first.from, second.from]
+    }
+  }
+
+  found
+}
+
+// The top and the bottom of the \frac or the / at `i`.
+fn fraction_at(sentence: Sentence, i: Int) -> (Run, Run)? {
+  if sentence.text(i) is "frac" | "dfrac" | "tfrac" {
+    middle = sentence.after(i + 1)
+    return (Run { from: i + 1, to: middle }, Run { from: middle, to: sentence.after(middle) })
+  }
+
+  if sentence.text(i) != "/" { return none }
+
+  // Each side is a product that's written with no spaces, though a bracket ends the bottom.
+  from = try sentence.outside_brackets(Run { from: clauses.formula_start(sentence, i), to: i })
+    .last_where(at => not continues_product(sentence, at))
+  var to = sentence.after(i + 1)
+  while continues_product(sentence, to) and sentence.text(to) != "(" { to = sentence.after(to) }
+  (Run { from, to: i }, Run { from: i + 1, to })
+}
+
+fn continues_product(sentence: Sentence, i: Int) -> Bool {
+  sentence.is_glued(i)
+    and (sentence.kind(i - 1) is :name | :number | :closer or is_script(sentence, i - 1))
+    and (sentence.kind(i) is :name | :number | :opener or is_script(sentence, i))
+}
+
+fn is_script(sentence: Sentence, i: Int) -> Bool {
+  after_scripts(sentence, i) > i
+}
+
+fn unbracketed(sentence: Sentence, run: Run) -> Run {
+  is_whole = sentence.text(run.from) is `{` | "(" and sentence.after(run.from) == run.to
+  if is_whole { run.inside() } else { run }
+}
+
+// The integrals that have a differential, in order. It's none of those in `derivatives`.
+pub fn read_integrals(sentence: Sentence, derivatives: [Int]) -> List<Integral> {
   // An inner integral has the first differential of a run, and leaves the next to the outer one.
-  var found = List<Integral>(), taken = Set<Int>()
+  var found = List<Integral>(), taken = Set.of(derivatives)
   for sign in reverse 0..sentence.size() {
     if not is_integral(sentence, sign) { continue }
-    from = after_limits(sentence, sign + 1)
+    from = after_scripts(sentence, sign + 1)
     d = first_differential(sentence, from, taken) else continue
     taken.add(d)
     body = Run { from, to: end_of_part(sentence, from, d) }
@@ -58,7 +107,7 @@ fn next_in_run(sentence: Sentence, d: Int) -> Int {
 }
 
 // The position after any subscripts and superscripts at `from`.
-fn after_limits(sentence: Sentence, from: Int) -> Int {
+fn after_scripts(sentence: Sentence, from: Int) -> Int {
   var at = from
   while notation.first_char(sentence.text(at)) is some(char) {
     if char is '_' | '^' {
@@ -94,7 +143,7 @@ fn first_differential(sentence: Sentence, from: Int, taken: Set<Int>) -> Int? {
       doubtful = doubtful else at
     }
 
-    at = after_limits(sentence, at + 1)
+    at = after_scripts(sentence, at + 1)
   }
 
   doubtful

@@ -99,10 +99,11 @@ fn Sentence.is_reference(self, i: Int, text: Str) -> Bool {
   before.is_empty() or tokens.reference_leads.has(before)
 }
 
-// The d of ∫ f(x) dx isn't a symbol, even where some d is in force.
+// The d of ∫ f(x) dx or of dy/dx isn't a symbol, even where some d is in force.
 fn Sentence.mark_differentials(edit self) {
-  @integrals = calculus.read_integrals(self)
-  for d in @integrals.flat_map(it => it.differentials) { @tokens[d].kind = :standard }
+  derivatives = calculus.read_derivatives(self)
+  @integrals = calculus.read_integrals(self, derivatives)
+  for d in derivatives + @integrals.flat_map(it => it.differentials) { @tokens[d].kind = :standard }
 }
 
 // "n > 0 holds" says just what "n > 0" does. The word stays if it keeps two formulas apart.
