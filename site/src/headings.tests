@@ -1,5 +1,6 @@
 // A case's symbols end with it, however its heading is numbered and whatever is said inside it.
 import ./answers { messages }
+import ./rules/analysis { analyze }
 
 fn two_cases(first: Str, second: Str, conclusion: Str = "Thus in both cases") -> Text {
   "Fix n.\n{first}: n = 2. Choose k > n.\n{second}: n > 2. Then k > n. Choose j > n.\n{conclusion} j > n."
@@ -15,4 +16,108 @@ fn both_ended(first: Str, second: Str) -> List<Text> {
 test "a case ends at the next, in Roman numerals or with a letter after its number" {
   (first, second) = each(("Case II", "Case III"), ("Case (iv)", "Case (v)"), ("Case 1", "Case 2a"))
   expect messages(two_cases(first, second)) == both_ended(first, second)
+}
+
+const romans: List<Text> =
+  "I II III IV V VI VII VIII IX X XI XII XIII XIV".words().list().map(it => "{it}")
+
+type Count = digits | capitals | roman | small_roman | letters
+
+// The label of a case, counted from 0.
+fn counted(count: Count, number: Int) -> Text {
+  match count {
+    :digits => "{number + 1}"
+    :capitals => "{Char(u8('A' + number))}"
+    :roman => romans[number]
+    :small_roman => romans[number].lower_ascii()
+    :letters => "{Char(u8('a' + number))}"
+  }
+}
+
+// Each case has a symbol of its own, and then uses those of all the cases so far. `is_open` says
+// whether one case, by its position, lasts into another.
+fn expect_scopes(headings: [Text], is_open: fn(Int, Int) -> Bool) {
+  var text = "Fix n.", expected: List<Bool> = [true]
+  for i, heading in headings {
+    text += "\n{heading} Select k_{i}. Double n"
+    expected += [true, true]
+    for used in 0..=i {
+      text += " + k_{used}"
+      expected.push(used == i or is_open(used, i))
+    }
+
+    text += "."
+  }
+
+  expect (text, analyze(text).uses.map(use => use.meaning is not none)) == (text, expected)
+}
+
+test "each case of a long series ends the one before, and its label is no symbol" {
+  (count, label) = (each(Count.all), each("@", "(@)"))
+  for style in [
+    "Case @.",
+    "Case @:",
+    "Case @ (odd).",
+    `\textbf{Case @.}`,
+    "Case~@\n\n",
+    "Subcase @:",
+  ] {
+    headings = List.filled_by(14, i => style.replace("@", label.replace("@", counted(count, i))))
+    expect_scopes(headings, (_, _) => false)
+  }
+}
+
+const styles: List<Text> = ["Case @.", "Case @", "Case @ - odd.", "Case @ (odd):", "**Case @**"]
+
+test "capital Roman numerals may be set in any mix of styles, as digits may" (picks: [u8; 12]) {
+  for count in [Count.digits, :roman] {
+    headings =
+      List.filled_by(12, i => styles[picks[i] % styles.size].replace("@", counted(count, i)))
+    expect_scopes(headings, (_, _) => false)
+  }
+}
+
+// A main case may have no heading of its own, and has up to two parts.
+data Main { has_heading: Bool, parts: u8 }
+type Mains = List<Main> where 1 <= it.size <= 5
+
+test "a case lasts through its own parts, and no further" (mains: Mains, pick: u8) {
+  (count, whole, part, part_count): (Count, Text, Text, Count) = [
+    (Count.digits, "@", "@#", Count.letters),
+    (:digits, "@", "@.#", :digits),
+    (:digits, "(@)", "(@#)", :letters),
+    (:roman, "@", "@#", :letters),
+    (:roman, "@", "@.#", :digits),
+  ][pick % 5]
+
+  // The model has each heading's main case, and whether it's that of the whole.
+  var headings = List<Text>(), model = List<(Int, Bool)>()
+  for number, main in mains {
+    labels = List.filled_by(main.parts % 3, i => part.replace("#", counted(part_count, i)))
+    for label in if main.has_heading { [whole] + labels } else { labels } {
+      headings.push("Case {label.replace("@", counted(count, number))}:")
+      model.push((number, label == whole))
+    }
+  }
+
+  expect_scopes(headings, (outer, inner) => model[outer] == (model[inner].0, true))
+}
+
+test "a Roman series nests in a numbered one, and an ending may name its case" {
+  expect_scopes(
+    ["Case 1.", "Case II.", "Case III.", "Case 2."],
+    (outer, inner) => outer == 0 and inner < 3,
+  )
+  label = each("III", "VIII", "(v)")
+  expect messages("Case {label}. Choose k. Case 1. This ends Case {label}. Double k.")
+    == ["k was introduced in Case {label}, which ended on line 1."]
+}
+
+test "a symbol after “case” isn't taken for a numeral" {
+  words = each("Case X - 1 odd", "Case V Hausdorff", "In this case (x) is prime", "Case I = 0")
+  expect analyze("Fix X, V, x, I. {words}.").uses.size == 5
+}
+
+test "nor is a short word" {
+  expect_scopes(["Case 1.", "Case {each("If", "In", "As")} (odd)."], (_, _) => false)
 }
