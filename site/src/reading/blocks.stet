@@ -78,7 +78,8 @@ fn Reader.begin(edit self, opening: Opening, sentence: Sentence) {
     :argument => if @innermost(it => it.opening == :inner_claim) is some(depth) {
       @open[depth].is_tentative = false
     }
-    :case(_) => if @innermost(it => it.opening == opening) is some(depth) {
+    :case(series) => while @innermost(it => it.opening is :case(open) and series.ends(open))
+        is some(depth) {
       @close_from(depth, start)
     }
     else => {}

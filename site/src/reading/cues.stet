@@ -1,11 +1,22 @@
 // The phrases that open and close the parts of a proof.
 import ./grammar
 import ./notation { word_set }
+import ./numbering
 import ./sentences { Run, Sentence }
 import ./tokens
 
-// Cases of one series follow each other, and a case of another series nests inside.
-pub type Series = numbered(depth: Int) | lettered | subcase | induction | direction
+// Cases of one series follow each other, and a case of another series nests inside. Some have the
+// parts of their label, such as the 2 and a of "Case 2a".
+pub type Series = numbered(List<Text>) | lettered(List<Text>) | subcase | induction | direction
+
+// Whether a case ends an open one. Case 2a ends Case 1 and Case 1a, but is a part of Case 2. One with
+// no label is a main case.
+pub fn Series.ends(self, open: Series) -> Bool {
+  (:numbered(own), :numbered(other)) | (:lettered(own), :lettered(other)) = (self, open)
+    else return self == open
+  if own.is_empty() { return other.size <= 1 }
+  own.size <= max(other.size, 1) or own[..other.size] != other[..]
+}
 
 pub type Opening =
   | theorem
@@ -24,7 +35,7 @@ pub type Closing = case(Named) | supposition | contradiction | inner_claim | arg
 pub data Heading { opening: Opening, title: Run }
 
 pub fn heading(sentence: Sentence) -> Heading? {
-  if worded_case(sentence) is some(title) { return Heading { opening: :case(:numbered(1)), title } }
+  if worded_case(sentence) is some(title) { return Heading { opening: :case(:numbered([])), title } }
 
   first = sentence.word(0)
   label = if sentence.kind(1) == :label { sentence.text(1) } else { "" }
@@ -62,9 +73,8 @@ fn worded_case(sentence: Sentence) -> Run? {
 }
 
 fn series_of(label: Str) -> Series {
-  if label.is_empty() { return :numbered(1) }
-  if not label[0].is_digit() { return :lettered }
-  :numbered(1 + label.bytes.count(c => not c.is_digit()))
+  parts = numbering.parts(label)
+  if label.is_empty() or label[0].is_digit() { :numbered(parts) } else { :lettered(parts) }
 }
 
 // What a sentence opens, outermost first. The plain "suppose" of "Case 1: suppose …" only gives

@@ -2,6 +2,7 @@
 import ../rules/scopes { Mention }
 import ../rules/span { Span }
 import ./calculus { Integral }
+import ./numbering
 import ./tokens { Kind, Token }
 
 // The span includes the closing period, and the tokens don't.
@@ -60,19 +61,29 @@ fn starts_afresh(text: Str, before: [Token], next: Token) -> Bool {
   if next.kind != :word or text[next.at.start] is not 'A'..='Z' { return false }
   if next.text is "case" | "subcase" and last.text is ":" | ";" { return true }
   tokens.numbered_words.has(before[0].text)
-    and before.get(1)?.kind is some(:number | :label)
+    and before.get(1) is some(label)
+    and (label.kind is :number | :label or numbering.is_sure_numeral(text, label.at.start))
     and before[2..].all(it => it.kind is :number | :name)
 }
 
 // Makes one label of the "1.2" of "Case 1.2" or the "B" of "Lemma B", which isn't a symbol.
 fn Sentence.join_labels(edit self, text: Str) {
   for i in reverse 1..@tokens.size {
-    if not tokens.numbered_words.has(@word(i - 1)) or @kind(i) is not :number | :name { continue }
+    if not tokens.numbered_words.has(@word(i - 1)) { continue }
+
+    // III looks like a word, and so may I and A.
+    first = copy @tokens[i]
+    written = text[first.at.start..first.at.end]
+    is_lettered = first.kind == :word and (first.text == "a" or numbering.is_numeral(written))
+    if first.kind is not :number | :name and not is_lettered { continue }
     var end = i + 1
     while @kind(end) == :number or (@kind(end) == :name and @is_glued(end)) { end += 1 }
-    has_letter = not @names_in(Run { from: i, to: end }).is_empty()
-    if has_letter and not @is_reference(i - 1, text) { continue }
-    if i == 1 and @text(end) is "-" | "–" and @kind(i) == :number {
+    has_letter = is_lettered or not @names_in(Run { from: i, to: end }).is_empty()
+    if has_letter and not tokens.is_reference(@tokens.get(i - 2), text[@tokens[i - 1].at.start..]) {
+      continue
+    }
+
+    if i == 1 and @text(end) is "-" | "–" and (first.kind == :number or numbering.is_sure_numeral(text, first.at.start)) {
       @tokens[end] = Token { ..@tokens[end], kind: :punctuation, text: "—" }
     }
 
@@ -82,6 +93,7 @@ fn Sentence.join_labels(edit self, text: Str) {
       :stop | :punctuation => @kind(i) == :number or is_capitalized or i == 1
       :word => @kind(i) == :number or (is_capitalized and i > 1)
       :opener | :label => not @is_glued(end)
+      :name => i == 1 and numbering.is_sure_numeral(text, first.at.start)
       else => false
     }
 
@@ -90,13 +102,6 @@ fn Sentence.join_labels(edit self, text: Str) {
       @tokens[i] = Token { kind: :label, text: text[at.start..at.end], at }
     }
   }
-}
-
-// This tells the "case" of "as in case 2a" from that of "in this case 2a is even".
-fn Sentence.is_reference(self, i: Int, text: Str) -> Bool {
-  before = @word(i - 1)
-  if text[@tokens[i].at.start] is 'A'..='Z' { return before is not "the" | "this" | "our" }
-  before.is_empty() or tokens.reference_leads.has(before)
 }
 
 // The d of ∫ f(x) dx or of dy/dx isn't a symbol, even where some d is in force.

@@ -4,6 +4,7 @@ import ../rules/span { Span }
 import ./accents { Plain }
 import ./latex
 import ./notation { first_char, leading_digits, leading_letters, word_set }
+import ./numbering
 import ./prose
 
 // A standard token needs no introduction, like sin, ∑ or ℝ. A label is something like (H1).
@@ -69,10 +70,18 @@ const sentence_openers = word_set("""
   """)
 
 // The words that lead up to a reference, as in "by Lemma 2" or "this ends case 1a".
-pub const reference_leads = word_set("""
+const reference_leads = word_set("""
   of in by to from for with as and or see use using apply applying ends completes concludes finishes
   closes settles proves establishes
   """)
+
+// This tells the "case" of "as in case 2a" from that of "in this case 2a is even". `text` starts
+// with that word.
+pub fn is_reference(before: Token?, text: Str) -> Bool {
+  word = if before is some(token) and token.kind == :word { token.text[..] } else { "" }
+  if text[0] is 'A'..='Z' { return word is not "the" | "this" | "our" }
+  word.is_empty() or reference_leads.has(word)
+}
 
 // The argument of \text, \paragraph or an accent: where it closes, and what `is_math` was outside.
 type Group { end: Int, was_math: Bool, is_title: Bool = false }
@@ -162,12 +171,12 @@ fn Scanner.scan_line_break(edit self, below: Str) {
 
 fn Scanner.starts_sentence(self, line: Str) -> Bool {
   word = leading_letters(if @is_math { line } else { latex.after_fonts(line) })
-  is_reference = numbered_words.has(word.lower_ascii())
+  is_cited = numbered_words.has(word.lower_ascii())
     and @tokens.last() is some(last)
     and last.kind == :word
     and reference_leads.has(last.text)
     and not (last.text is "and" | "or" and word is "Case" | "Subcase")
-  sentence_openers.has(word) and not is_reference
+  sentence_openers.has(word) and not is_cited
 }
 
 // This tells the ! of "absurd!" or "Case 1!" from a factorial.
@@ -346,12 +355,17 @@ fn Scanner.scan_opaque(edit self, command: Str, argument: Str, size: Int) {
 
 fn Scanner.scan_label(edit self, rest: Str) -> Bool {
   if @is_math or not rest.starts_with("(") { return false }
+  (inside, some(_)) = rest[1..].first_bytes(8).cut(')') else return false
+  size = inside.size + 2
+  if @awaits_case_label() and numbering.is_label(inside) and not continues_formula(rest[size..]) {
+    @add(:label, "({inside})", size)
+    return true
+  }
+
   is_glued = @at > 0 and not @text[@at - 1].is_space() and @text[@at - 1] != '~'
   if (is_glued or @awaits_operand()) and not @is_joined_to_label() { return false }
-  (inside, some(_)) = rest[1..].first_bytes(8).cut(')') else return false
   is_code = not inside.is_empty() and inside.bytes.all(c => c is 'A'..='Z' | '0'..='9' | '*')
   is_item = inside is "†" | "a" | "b" | "c" | "d" | "i" | "ii" | "iii" | "iv"
-  size = inside.size + 2
   if not (is_code or is_item) { return false }
 
   // A hypothesis such as (H1) is never a formula.
@@ -360,6 +374,13 @@ fn Scanner.scan_label(edit self, rest: Str) -> Bool {
 
   @add(:label, "({inside})", size)
   true
+}
+
+// This is so after "Case" or "by case", but not after "in this case".
+fn Scanner.awaits_case_label(self) -> Bool {
+  last = @tokens.last() else return false
+  last.text is "case" | "subcase"
+    and is_reference(@tokens.get(@tokens.size - 2), @text[last.at.start..])
 }
 
 fn Scanner.awaits_operand(self) -> Bool {
