@@ -121,3 +121,9 @@ test "a symbol after “case” isn't taken for a numeral" {
 test "nor is a short word" {
   expect_scopes(["Case 1.", "Case {each("If", "In", "As")} (odd)."], (_, _) => false)
 }
+
+test "a list's marker doesn't hide a heading" {
+  (first, second) = each(("(a)", "(b)"), ("1)", "2)"), ("•", "•"))
+  expect messages(two_cases("{first} Case II", "{second} Case III"))
+    == both_ended("Case II", "Case III")
+}
