@@ -127,3 +127,43 @@ test "a list's marker doesn't hide a heading" {
   expect messages(two_cases("{first} Case II", "{second} Case III"))
     == both_ended("Case II", "Case III")
 }
+
+// Each # is a marker.
+const marked: List<Text> = [
+  "Fix n.\n# Case 1: n is even. Choose k.\n# Case 2: n is odd. Since n is even, k > n.",
+  "Fix n, and consider two cases:\n# Case 1 Choose k\n  # Case 2 Then k > n",
+  "Fix n.\n# **Case I.** Choose k.\n# \\textbf\{Case II.} Then k > n.",
+  "Fix n.\n# Base case: n = 1. Choose k.\n# Inductive step. Then k > n.",
+  "Fix n.\n# First case: n = 1. Choose k.\n# Second case: n > 1. Then k > n.",
+  "Fix n.\n# (⇒) Choose k.\n# (⇐) Then k > n.",
+  "# Lemma 1. Fix n.\n# Proof. Choose k.\n# Claim: k > n.\n# Theorem 2. Then k > n.",
+]
+
+const markers: List<Text> = [
+  "(a)", "(e)", "(ii)", "(vii)", "(3)", "(B)", "1)", "12)", "b)", "iv)", "•",
+]
+
+// The blocks, the uses that mean nothing, and the warnings.
+fn findings(text: Str) -> (List<Text>, List<Text>, List<Text>) {
+  found = analyze(text)
+  strays = found.uses.filter(use => use.meaning is none).map(use => use.mention.name)
+  (found.scopes.blocks.map(it => it.title), strays, messages(text))
+}
+
+test "each marker before each heading reads just as a dash does" {
+  (text, marker) = (each(marked), each(markers))
+  dashed = findings(text.replace("#", "-"))
+  expect dashed.1.has("k") and findings(text.replace("#", marker)) == dashed
+}
+
+test "a marker may be in bold, or follow a sentence on its line" {
+  heading = each(`\textbf{(b) Case 2.}`, `\textbf{(b)} Case 2.`, "**(b)** Case 2.", "(b) Case 2.")
+  expect messages("Case 1. Choose k{each(". ", "\n")}{heading} Double k.")
+    == ["k was introduced in Case 1, which ended on line 1."]
+}
+
+test "a label or a bracket before anything else stays what it was" {
+  expect messages("Case 1.\n(a) Suppose 1 > 0.\nCase 2. By (a), stop.")
+    == ["(a) was assumed in Case 1, which ended on line 2."]
+  expect analyze("Fix f, n. Then f(1,\nn) in the case of a prime.").uses.size == 4
+}
