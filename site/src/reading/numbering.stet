@@ -52,6 +52,13 @@ pub fn is_label(text: Str) -> Bool {
     and all.all(part => part.size == 1 or part[0].is_digit() or is_roman(part))
 }
 
+// The size of the marker of a list's item that `text` starts with, such as (a), 1) or •.
+pub fn marker_size(text: Str) -> Int? {
+  if text.starts_with("•") { return "•".size }
+  (marker, some(_)) = text.first_bytes(8).cut(')') else return none
+  if is_label(marker.trim_prefix("(")) { marker.size + 1 } else { none }
+}
+
 // Whether the capitals at `at` can only be a numeral, after a word such as "Case". A V or an X is
 // more likely a symbol, unless the count has got that far.
 pub fn is_sure_numeral(text: Str, at: Int) -> Bool {

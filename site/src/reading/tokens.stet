@@ -2,10 +2,12 @@
 import ../rules/scopes { Mention }
 import ../rules/span { Span }
 import ./accents { Plain }
+import ./cues
 import ./latex
 import ./notation { first_char, leading_digits, leading_letters, word_set }
 import ./numbering
 import ./prose
+import ./sentences
 
 // A standard token needs no introduction, like sin, ∑ or ℝ. A label is something like (H1).
 pub type Kind =
@@ -116,14 +118,35 @@ fn Scanner.add(edit self, kind: Kind, text: Str, size: Int) {
 
 const bullets = ascii_set_where(c => "#*- {latex.filler}".has(c))
 
-// The size of the aside, or of Markdown's bullet or stars, that `rest` starts with.
+fn after_bullets(line: Str) -> Str {
+  line.trim_start_chars(bullets).trim_prefix("•").trim_start_chars(bullets)
+}
+
+// The size of the aside, the bullet, Markdown's stars or the heading's marker that `rest` starts
+// with.
 fn Scanner.decoration_size(self, rest: Str) -> Int {
   starts_line = @at == 0 or @text[@at - 1] == '\n'
   is_remark = rest.starts_with("%") and @tokens.last()?.kind == some(:stop)
   if is_remark or (starts_line and is_aside(rest)) { return rest.cut('\n').0.size }
   if @is_math { return 0 }
-  if starts_line or rest.starts_with("**") { rest.bytes.skip(0, bullets) } else { 0 }
+  if (@tokens.last()?.kind else :stop) == :stop and marker_size(rest) is some(size) { return size }
+  if starts_line or rest.starts_with("**") { rest.size - after_bullets(rest).size } else { 0 }
 }
+
+// No heading needs more than this to be told from other words.
+const heading_size = 60
+
+// The size of the (a), 1) or • that `text` starts with, if a heading follows. Elsewhere, (a) may
+// label an assumption.
+fn marker_size(text: Str) -> Int? {
+  size = try numbering.marker_size(text)
+  line = after_marker(text[size..]).first_bytes(heading_size).cut('\n').0
+  _ = try cues.heading(try sentences.read_sentences(line).first())
+  size
+}
+
+// The marker may have been in bold.
+fn after_marker(text: Str) -> Str { after_bullets(text.trim_prefix("}")) }
 
 fn Scanner.scan(edit self, char: Char, rest: Str) {
   skipped = @decoration_size(rest)
@@ -161,7 +184,7 @@ fn Scanner.switch_math(edit self, is_math: Bool, size: Int) {
 fn Scanner.scan_line_break(edit self, below: Str) {
   line = below.cut('\n').0.trim()
   is_blank = @source[@at + 1..].cut('\n').0.is_blank()
-  if is_blank or @starts_sentence(line.trim_start_chars(bullets)) {
+  if is_blank or @starts_sentence(after_bullets(line)) {
     @add(:stop, "", 0)
     @is_math = false
   }
@@ -170,7 +193,9 @@ fn Scanner.scan_line_break(edit self, below: Str) {
 }
 
 fn Scanner.starts_sentence(self, line: Str) -> Bool {
-  word = leading_letters(if @is_math { line } else { latex.after_fonts(line) })
+  var words = if @is_math { line } else { latex.after_fonts(line) }
+  if marker_size(words) is some(size) { words = latex.after_fonts(after_marker(words[size..])) }
+  word = leading_letters(words)
   is_cited = numbered_words.has(word.lower_ascii())
     and @tokens.last() is some(last)
     and last.kind == :word
