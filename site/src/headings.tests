@@ -167,3 +167,23 @@ test "a label or a bracket before anything else stays what it was" {
     == ["(a) was assumed in Case 1, which ended on line 2."]
   expect analyze("Fix f, n. Then f(1,\nn) in the case of a prime.").uses.size == 4
 }
+
+test "“we conclude that in both cases” ends the case" {
+  (first, second) = each(("Case II", "Case III"), ("Case (iv)", "Case (v)"), ("Case 1", "Case 2a"))
+  (one, two) = each(("(a)", "(b)"), ("•", "•"))
+  expect messages(two_cases("{one} {first}", "{two} {second}", "We conclude that in both cases"))
+    == both_ended(first, second)
+}
+
+test "seeking a contradiction ends no supposition, and completing a step ends no case" {
+  expect messages("""
+    Fix x.
+    Case 1: x > 1. Suppose (H) x > 2. We seek a contradiction. By (H), x > 0. Choose k > x. This is absurd.
+    This completes Step 1. Choose j > k.
+    Case 2: x ≤ 1. Then j > x.
+    """)
+    == [
+      "k was introduced in the supposition, which ended on line 2.",
+      "j was introduced in Case 1, which ended on line 3.",
+    ]
+}
