@@ -187,3 +187,63 @@ test "seeking a contradiction ends no supposition, and completing a step ends no
       "j was introduced in Case 1, which ended on line 3.",
     ]
 }
+
+test "any words that draw a conclusion may lead up to “in both cases”" {
+  lead = each(
+    "We conclude that",
+    "We conclude that,",
+    "Thus, we conclude that",
+    "We can therefore conclude",
+    "It follows that",
+    "So we see that",
+    "We have now shown that",
+  )
+  conclusion = "{lead} in {each("both cases", "either case", "all three cases")},"
+  expect messages(two_cases("Case 1", "Case 2", conclusion)) == both_ended("Case 1", "Case 2")
+}
+
+// Each looks ahead, or is about a part of the work that has no block.
+const remarks: List<Text> = [
+  "We seek a contradiction",
+  "We now seek a contradiction",
+  "We want a contradiction",
+  "We need a contradiction",
+  "We shall derive a contradiction",
+  "We look for a contradiction",
+  "This completes Step 1",
+  "That finishes step 2",
+  "This completes Step III",
+  `This completes Step~\ref{s}`,
+  "This completes step one",
+  "This completes the first step",
+  "This concludes the proof of the second step",
+  "This ends the proof of the final step",
+  "This proves Step 1 of the proof",
+  "Step 1 is complete",
+  "End of Step 1",
+  "We will see that in both cases it works",
+  "We want to conclude that in both cases it works",
+]
+
+test "a remark that ends nothing leaves each block as it was" {
+  remark = each(remarks)
+  for (opening, ending) in [
+    ("Case 1.", "Case 2."),
+    ("Case 1. Suppose (H) 1 > 0.", "This is absurd."),
+    ("Suppose not.", "This is a contradiction."),
+    ("Inductive step. Case A.", "This ends the case."),
+    ("Proof.", "∎"),
+  ] {
+    text = "{opening} Choose j. @. Choose k > j. {ending} Double j + k."
+    plain = findings(text.replace("@", "Go on"))
+    expect plain.1 == ["j", "k"] and findings(text.replace("@", remark)) == plain
+  }
+}
+
+test "the inductive step still ends, and so does a proof with its last step" {
+  ending = each("This completes the step", "This completes the induction step", "End of step")
+  expect messages("Inductive step. Choose k. {ending}. Double k.")
+    == ["k was introduced in the inductive step, which ended on line 1."]
+  expect messages("Proof. Choose k. This completes Step 2 and the proof. Double k.")
+    == ["k was introduced in the proof, which ended on line 1."]
+}
