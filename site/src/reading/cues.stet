@@ -118,7 +118,8 @@ fn is_aim(sentence: Sentence, i: Int) -> Bool {
   before = if sentence.word(i - 1) == "a" { i - 2 } else { i - 1 }
   sentence.word(i) == "contradiction"
     and (sentence.word(before) is "for" | "toward" | "towards" | "by" | "of" | "seeking"
-      or sentence.word(before - 1) is "to" | "will")
+      or sentence.word(before) is "seek" | "want" | "need"
+      or sentence.word(before - 1) is "to" | "will" | "shall")
 }
 
 const ending_verbs = word_set("ends completes concludes finishes closes settles proves establishes")
@@ -192,6 +193,7 @@ fn ended(sentence: Sentence, from: Int) -> (Closing, Int)? {
       "base" | "inductive" if sentence.word(i + 1) is "case" | "step" =>
         return (:case(Named { series: :induction }), after)
       "direction" => return (:case(Named { series: :direction }), after)
+      "step" if is_counted_step(sentence, i) => return proof_ended_too(sentence, after)
       "case" | "cases" | "subcase" | "step" => {
         label = if sentence.kind(i + 1) == :label { sentence.text(i + 1) } else { "" }
         return (:case(Named { label }), after)
@@ -206,22 +208,36 @@ fn ended(sentence: Sentence, from: Int) -> (Closing, Int)? {
   (try found, after)
 }
 
-// The position after "the even case" or "the non-zero case", if `i` is just after its "the". But
-// "the proof in the general case" is still the proof.
+// "Step 1" and "the first step" are no cases, though a bare "the step" may be the inductive one.
+fn is_counted_step(sentence: Sentence, i: Int) -> Bool {
+  sentence.word(i - 2) is "the" | "our"
+    or sentence.word(i - 1) is "first" | "second" | "third" | "last"
+    or sentence.kind(i + 1) is :label | :number | :name | :standard
+    or sentence.word(i + 1) is "one" | "two" | "three" | "four" | "five"
+}
+
+// The position after "the even case" or "the final step", if `i` is just after its "the". But "the
+// proof in the general case" is still the proof.
 fn after_described_case(sentence: Sentence, i: Int) -> Int? {
   noun = sentence.seek(i + 1, at => not sentence.word(at).starts_with("-"))
   is_described = sentence.word(i - 1) == "the"
     and sentence.word(i - 2) != "in"
     and sentence.kind(noun - 1) is :word | :standard
-    and sentence.word(noun) == "case"
+    and sentence.word(noun) is "case" | "step"
   if is_described { noun + 1 } else { none }
 }
 
-// "In either case, …" is already outside the last case.
+const concluding_words = word_set("""
+  , we it can may have now then so thus hence therefore finally that
+  conclude deduce infer follows see find get obtain shown proved seen
+  """)
+
+// "In either case, …" is already outside the last case, even after "we conclude that".
 pub fn sums_up_cases(sentence: Sentence) -> Bool {
+  lead_end = sentence.seek(0, i => not concluding_words.has(sentence.text(i)))
   sentence.has(i => {
     noun = if sentence.word(i + 2) is "three" | "four" | "five" | "these" { i + 3 } else { i + 2 }
-    i <= 2
+    (i <= 2 or i == lead_end)
       and sentence.word(i) == "in"
       and sentence.word(i + 1) is "either" | "both" | "each" | "every" | "all"
       and sentence.word(noun) is "case" | "cases"
