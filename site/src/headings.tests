@@ -247,3 +247,7 @@ test "the inductive step still ends, and so does a proof with its last step" {
   expect messages("Proof. Choose k. This completes Step 2 and the proof. Double k.")
     == ["k was introduced in the proof, which ended on line 1."]
 }
+
+test "a long row of markers is read at once" {
+  expect analyze(each("1).", "•?", "(1) ").repeat(500)).scopes.blocks == []
+}

@@ -140,8 +140,11 @@ const heading_size = 60
 // label an assumption.
 fn marker_size(text: Str) -> Int? {
   size = try numbering.marker_size(text)
-  line = after_marker(text[size..]).first_bytes(heading_size).cut('\n').0
-  _ = try cues.heading(try sentences.read_sentences(line).first())
+  line = after_marker(text[size..]).first_bytes(heading_size).cut('\n').0.cut_text("•").0
+
+  // This stops at the next marker, or else each of a row of them would have the rest read again.
+  words = line.first_bytes((line.find(')') else line.size) + 1)
+  _ = try cues.heading(try sentences.read_sentences(words).first())
   size
 }
 
