@@ -3,6 +3,7 @@ import ../rules/scopes { Block, BlockKind }
 import ../rules/span { Span }
 import ./cues { Closing, Named, Opening }
 import ./sentences { Sentence }
+import ./statements { Statement }
 
 // Blocks are in the order that they begin, outermost first. A stray ending is a sentence with
 // nothing to end.
@@ -10,13 +11,14 @@ pub data Outline { blocks: List<Block> = [], stray_endings: List<Span> = [] }
 
 // A plain "Suppose" or "Claim" is tentative. It only makes a block if something later ends the
 // supposition, or proves the claim.
-type Open { opening: Opening, title: Text, start: Int, is_tentative: Bool }
+type Open { opening: Opening, title: Text, start: Int, is_tentative: Bool, proves: Statement? }
 
-type Reader { open: List<Open> = [], outline: Outline = Outline {} }
+// `named` has the statement that each proof names, if it does, by where the proof starts.
+type Reader { named: Map<Int, Statement>, open: List<Open> = [], outline: Outline = Outline {} }
 
 // Blocks that are never ended last until `end`.
 pub fn read_outline(all: [Sentence], end: Int) -> Outline {
-  var reader = Reader {}, previous: Closing? = none
+  var reader = Reader { named: statements.read_named(all) }, previous: Closing? = none
   for sentence in all {
     if previous is not some(:case(_)) and reader.is_in_case() and cues.sums_up_cases(sentence) {
       _ = reader.close(:case(Named {}), sentence.span.start)
@@ -73,8 +75,10 @@ fn title_of(opening: Opening, sentence: Sentence) -> Text {
 
 fn Reader.begin(edit self, opening: Opening, sentence: Sentence) {
   start = sentence.span.start
+  proves: Statement? = if opening == :argument { @named.get(start) } else { none }
   match opening {
     :theorem => @close_from(0, start)
+    :argument if proves is some(statement) => @return_to(statement, start)
     :argument => if @innermost(it => it.opening == :inner_claim) is some(depth) {
       @open[depth].is_tentative = false
     }
@@ -85,8 +89,41 @@ fn Reader.begin(edit self, opening: Opening, sentence: Sentence) {
     else => {}
   }
 
-  is_tentative = opening is :supposition | :inner_claim
-  @open.push(Open { opening, title: title_of(opening, sentence), start, is_tentative })
+  // Inside a proof, a claim's block would take in the rest of that proof, so it waits for its own.
+  is_proved_later = opening == :inner_claim
+    and @open.all(it => it.opening != :argument)
+    and @named.any((_, statement) => statement.start == start)
+  is_tentative = opening is :supposition | :inner_claim and not is_proved_later
+  @open.push(Open { opening, title: title_of(opening, sentence), start, is_tentative, proves })
+}
+
+// Makes way for a proof of `statement`, by ending the later statements and their proofs.
+fn Reader.return_to(edit self, statement: Statement, end: Int) {
+  own = @open.find_where(it => it.start == statement.start)
+  if own is some(depth) { @open[depth].is_tentative = false }
+
+  later = @open.find_where(it => {
+    is_other_proof = it.opening == :argument
+      and (own is none or (it.proves is some(other) and other.start != statement.start))
+    it.start > statement.start and (kind_of(it.opening) == :theorem or is_other_proof)
+  }) else return
+
+  depth = @with_statement(later)
+  for edit open in @open[depth..] {
+    if open.opening == :inner_claim { open.is_tentative = false }
+  }
+
+  @close_from(depth, end)
+}
+
+// A proof ends together with the statement that it proves, if that's still open. This is the depth
+// from which to close the block at `depth`.
+fn Reader.with_statement(self, depth: Int) -> Int {
+  if @open[depth].opening != :argument { return depth }
+  outer = @open[..depth].find_last_where(it => not it.is_tentative) else return depth
+  is_own = kind_of(@open[outer].opening) == :theorem
+    and (@open[depth].proves?.start else @open[outer].start) == @open[outer].start
+  if is_own { outer } else { depth }
 }
 
 // The depth of the innermost such block. The search stops at the edge of the current proof.
@@ -111,13 +148,12 @@ fn Reader.closed_by(self, closing: Closing) -> Int? {
     :supposition => @in_this_case(it => kind_of(it.opening) == :supposition)
     :contradiction => @in_this_case(it => it.opening == :contrary_supposition)
       else @in_this_case(it => it.opening == :supposition)
-    :inner_claim => @open.find_last_where(it => it.opening == :inner_claim)
-    :argument | :tombstone => {
-      // A proof ends together with the statement that it proves.
-      depth = @innermost(it => it.opening == :argument) else return @open.find_where(_ => true)
-      outer = @open[..depth].find_last_where(it => not it.is_tentative) else return depth
-      if kind_of(@open[outer].opening) == :theorem { outer } else { depth }
-    }
+    :inner_claim => @with_statement(
+      try @open.find_last_where(it => it.opening == :inner_claim or it.proves?.kind == "claim")
+    )
+    :argument | :tombstone => @with_statement(
+      @innermost(it => it.opening == :argument) else return @open.find_where(_ => true)
+    )
   }
 }
 
@@ -142,7 +178,12 @@ fn Reader.close_from(edit self, depth: Int, end: Int) {
   for open in @open[depth..] {
     if open.is_tentative { continue }
     span = Span { start: open.start, end }
-    @outline.blocks.push(Block { kind: kind_of(open.opening), title: open.title, span })
+    @outline.blocks.push(Block {
+      kind: kind_of(open.opening),
+      title: open.title,
+      span,
+      proves: open.proves?.start,
+    })
   }
 
   @open.truncate(depth)

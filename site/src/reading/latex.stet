@@ -1,6 +1,7 @@
 // LaTeX's markup: which commands the page knows, and how far their arguments reach.
 import ./notation { leading_letters, spaces, word_set }
 import ./notes
+import ./tokens
 
 // Only a braced argument has to be there. A position is one like [t], a gap one like [2pt], and a
 // marker one like [(a)].
@@ -92,6 +93,36 @@ fn preamble_size(text: Str) -> Int {
 
   0
 }
+
+// Each \label that could be a statement's, and where it stands. One in a comment, or inside an
+// environment such as equation, isn't.
+pub fn statement_labels(source: Str) -> List<(Text, Int)> {
+  var found = List<(Text, Int)>(), environments = List<Text>(), at = preamble_size(source)
+  while source[at..].bytes.find_in(command_or_comment) is some(distance) {
+    at += distance
+    if source[at] == '%' {
+      at += source[at..].cut('\n').0.size
+      continue
+    }
+
+    (command, rest) = read_command(source[at..])
+    if command is "begin" | "end" | "label" and group(rest, '{') is some((name, _)) {
+      match command {
+        "begin" => environments.push(name.trim_suffix("*"))
+        "end" => _ = environments.pop()
+        else => if environments.last_items(1).all(it => it == "document" or tokens.theorem_words.has(it)) {
+          found.push((name, at))
+        }
+      }
+    }
+
+    at = source.size - rest.size
+  }
+
+  found
+}
+
+const command_or_comment = ascii_set(`\%`)
 
 // The name of the command that `text` starts with, and what follows it and any star.
 fn read_command(text: Str) -> (Str, Str) {

@@ -2,11 +2,18 @@
 import ../rules/scopes { Mention }
 import ../rules/span { Span }
 import ./calculus { Integral }
+import ./latex
 import ./numbering
 import ./tokens { Kind, Token }
 
-// The span includes the closing period, and the tokens don't.
-pub data Sentence { tokens: List<Token>, span: Span, integrals: List<Integral> = [] }
+// The span includes the closing period, and the tokens don't. `labels` has each \label from its
+// start to that of the next sentence.
+pub data Sentence {
+  tokens: List<Token>,
+  span: Span,
+  integrals: List<Integral> = [],
+  labels: List<Text> = [],
+}
 
 // Some of a sentence's tokens, by position. It stops just before `to`.
 pub data Run { from: Int, to: Int }
@@ -31,6 +38,11 @@ pub fn read_sentences(text: Str) -> List<Sentence> {
       sentence.mark_differentials()
       found.push(sentence)
     }
+  }
+
+  for (label, at) in latex.statement_labels(text) {
+    count = found.partition_point(it => it.span.start <= at)
+    if count > 0 { found[count - 1].labels.push(label) }
   }
 
   found

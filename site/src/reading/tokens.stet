@@ -375,7 +375,14 @@ fn Scanner.scan_opaque(edit self, command: Str, argument: Str, size: Int) {
   } else if name == "proof" or (command == "begin" and theorem_words.has(name)) {
     @add(:stop, "", 0)
     @add(:word, if command == "end" { "qed" } else { name }, size)
-    @add(:stop, "", 0)
+
+    // The [Proof of Theorem 1] after \begin{proof} is a part of that heading.
+    rest = @text[@at..]
+    if command == "begin" and name == "proof" and latex.group(rest, '[') is not none {
+      @open_group(rest, rest.size - rest.trim_start().size, is_title: true)
+    } else {
+      @add(:stop, "", 0)
+    }
   } else {
     @at += size
   }

@@ -244,11 +244,10 @@ fn is_sure(draft: Draft, all: [Draft]) -> Bool {
 // Where the proof begins, if this place is in the statement of a theorem that has one.
 fn statement_end(scopes: Scopes, offset: Int) -> Int? {
   theorem = try scopes.blocks.last_where(block => block.span.has(offset))
-  argument = try scopes.blocks.first_where(block => block.span.start > offset)
-  is_statement = theorem.kind == :theorem
-    and argument.kind == :argument
-    and theorem.span.has(argument.span.start)
-  if is_statement { argument.span.start } else { none }
+  if theorem.kind != :theorem { return none }
+  next = try scopes.blocks.first_where(block => block.span.start > offset)
+  if next.kind == :argument and theorem.span.has(next.span.start) { return next.span.start }
+  (try scopes.blocks.first_where(block => block.proves == theorem.span.start)).span.start
 }
 
 fn is_new(scopes: Scopes, draft: Draft) -> Bool {

@@ -87,7 +87,7 @@ fn promises_about(scopes: Scopes, assertion: Assertion, subject: Int) -> List<Pr
     if promise.value != subject {
       promise.theorem is some(theorem)
         and theorem.span.has(scopes.bindings[subject].at.start)
-        and theorem.span.has(scopes.bindings[promise.value].at.start)
+        and is_in_theorem(scopes, theorem, scopes.bindings[promise.value].at.start)
     }
   }
 
@@ -119,12 +119,18 @@ fn stating_theorem(scopes: Scopes, id: Int) -> Block? {
   if part.kind == :theorem { part } else { none }
 }
 
+// Whether a place is in this theorem, which takes in a proof just after it, or in a proof that names it.
+fn is_in_theorem(scopes: Scopes, theorem: Block, offset: Int) -> Bool {
+  theorem.span.has(offset)
+    or scopes.blocks.any(it => it.proves == theorem.span.start and it.span.has(offset))
+}
+
 // Whether a place is in this theorem's proof, and not in a claim that the proof goes on to prove.
 fn is_in_proof(scopes: Scopes, theorem: Block, offset: Int) -> Bool {
-  claim if result { theorem.span.has(offset) }
-
   around = scopes.blocks.filter(it => it.kind is :theorem | :argument and it.span.has(offset))
-  around.last_where(it => it.kind == :theorem) == theorem and around.last()?.kind == some(:argument)
+  owner = around.last_where(it => it.kind == :theorem or it.proves is not none) else return false
+  is_own = if owner.proves is some(start) { start == theorem.span.start } else { owner == theorem }
+  is_own and around.last()?.kind == some(:argument)
 }
 
 // What a proof chooses or defines under the name of a symbol that its theorem says exists.
@@ -158,14 +164,14 @@ fn listed_in_theorem(scopes: Scopes, assertion: Assertion, theorem: Block) -> Li
     result.has(id)
       == (listed_symbols(scopes, assertion).has(id)
         or (scopes.bindings.get(id) is some(symbol)
-          and (theorem.span.has(symbol.at.start) or symbol.scope.has(theorem.span.start))
+          and (is_in_theorem(scopes, theorem, symbol.at.start) or symbol.scope.has(theorem.span.start))
           and any mention in assertion.listed { symbol.answers_to(mention) }))
   }
 
   var found = listed_symbols(scopes, assertion)
   for id, symbol in scopes.bindings {
-    if (theorem.span.has(symbol.at.start) or symbol.scope.has(theorem.span.start))
-        and assertion.listed.any(mention => symbol.answers_to(mention)) {
+    if assertion.listed.any(mention => symbol.answers_to(mention))
+        and (is_in_theorem(scopes, theorem, symbol.at.start) or symbol.scope.has(theorem.span.start)) {
       found.push(id)
     }
   }

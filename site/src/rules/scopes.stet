@@ -5,8 +5,9 @@ import ./span { Span, forever }
 
 pub type BlockKind = theorem | argument | case | supposition
 
-// A part of the proof that keeps what's introduced in it to itself.
-pub data Block { kind: BlockKind, title: Text, span: Span }
+// A part of the proof that keeps what's introduced in it to itself. If it's a proof whose heading
+// names an earlier statement, `proves` is where that statement starts.
+pub data Block { kind: BlockKind, title: Text, span: Span, proves: Int? = none }
 
 // How something came into the proof. A bound symbol is a dummy, like the k of "for all k".
 pub table Role | label: Str {
