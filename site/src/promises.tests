@@ -157,3 +157,10 @@ test "just the constants that are called absolute are checked, wherever they sta
   text = "Theorem. There {said}.\nProof. Fix n. Set {built} = n. ∎"
   expect warned(text).has("2 {built}: {built} ← n.") == absolute.contains(built)
 }
+
+test "a promise after a list that one plural introduces is about each symbol on it" {
+  expect warned(
+    "Theorem. Let n ≥ 1. There exist constants c > 0 and C > 0 independent of n.\nProof. Set c = 1/n. Set C = 2. ∎"
+  ) == ["2 c: c ← n."]
+  expect warned("Fix n. There exist k > n and a constant C > 0 independent of n.") == []
+}
