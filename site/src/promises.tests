@@ -164,3 +164,70 @@ test "a promise after a list that one plural introduces is about each symbol on 
   ) == ["2 c: c ← n."]
   expect warned("Fix n. There exist k > n and a constant C > 0 independent of n.") == []
 }
+
+// Each @ is a list.
+const plural_phrases: List<Text> = [
+  "There exist constants @ independent of n",
+  "There are positive real numbers @, which do not depend on n",
+  "There are exponents @, all independent of n",
+  "There exist an integer k > n and constants @ independent of n",
+  "There exist integers k > n and constants @ depending only on m",
+  "For every x there are constants @ that are independent of n",
+  "There are absolute constants @",
+  "Choose constants @ independent of n",
+  "Let k > n be an integer, and let @ be constants independent of n",
+]
+
+// How a symbol @ may stand on such a list, with the # that it may be built from.
+const entries: List<Text> = ["@ > #", "0 < @ < #", "@ ∈ (#, ∞)", "@ ≥ 2# + 1", "@ > # large"]
+
+type Entries = List<(u8, Bool)> where 2 <= it.size <= 3
+
+test "each symbol of a plural's list is checked, whatever bound it has" (
+  all: Entries,
+  pick: u8,
+  has_comma: Bool,
+) {
+  var list = "", expected = List<Text>()
+  for i, (entry, is_built) in all {
+    letter = ["c", "C", "K"][i]
+    if i > 0 {
+      list += if i + 1 < all.size { ", " } else if has_comma { ", and " } else { " and " }
+    }
+
+    list += entries[entry % entries.size]
+      .replace("@", letter)
+      .replace("#", if is_built { "n" } else { "1" })
+    if is_built { expected.push("{letter} ← n.") }
+  }
+
+  text = "Fix n. Set m = 1. {plural_phrases[pick % plural_phrases.size].replace("@", list)}."
+  expect (text, answers.chains(text)) == (text, expected)
+}
+
+test "a plural may list symbols that are in force, and each is warned of once" {
+  phrase = each(
+    "Set c = n and C = 1. Then the constants c > 0 and C > 0 are",
+    "Set c = n and C = 1. It holds with constants c > 0 and C > 0",
+    "Set c = n and C = 1. It holds for the constants c > 0 and C > 0, which are",
+    "Choose constants c_1, ..., c_3 > n and C > 0",
+  )
+  expect warned("Fix n. {phrase} independent of n.") == ["1 independent of n: c ← n."]
+}
+
+test "a symbol that no plural lists with the last isn't checked" {
+  phrase = each(
+    "There exist k > n and C > 0",
+    "There exists k > n and C > 0",
+    "There exist integers k > n and a constant C > 0",
+    "There exist integers j and k > n, and C > 0",
+    "There exist integers k > n such that k is odd and C > 0",
+    "Choose integers k > n and a constant C > 0",
+    "Let k > n and C > 0 be a constant",
+    "Let k > n and c, C be constants",
+    "Set k = n. This gives k > 0 and C > 0",
+    "Set k = n. For integers k > 0, C and D are",
+    "There are integers k > n, and C > 0 is",
+  )
+  expect warned("Fix n. Set D = 1. {phrase} independent of n.").all(it => not it.contains("←"))
+}
