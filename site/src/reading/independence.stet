@@ -26,11 +26,9 @@ pub fn read_assertions(sentence: Sentence, scopes: Scopes) -> List<Assertion> {
     if symbols.is_empty() and not is_absolute(sentence, i) { continue }
     if next_subject is some(at) { clause_subjects.push(at) }
 
-    subjects: List<Int> = if is_absolute(sentence, i) and sentence.kind(end) == :name {
-      is_plural = sentence.word(end - 1) == "constants"
-      [end] + described_list(sentence, end).symbols.filter(at => is_plural and at > end)
-    } else {
-      subjects_before(sentence, denied_verb(sentence, i) else i, scopes, clause_subjects)
+    var subjects = if is_absolute(sentence, i) { absolute_constants(sentence, end, scopes) } else { [] }
+    if subjects.is_empty() {
+      subjects = subjects_before(sentence, denied_verb(sentence, i) else i, scopes, clause_subjects)
     }
 
     var assertion = Assertion {
@@ -156,6 +154,79 @@ fn is_absolute(sentence: Sentence, i: Int) -> Bool {
   sentence.word(i) is "absolute" | "universal" and sentence.word(i + 1) is "constant" | "constants"
 }
 
+// The symbols that "absolute constant" or "absolute constants" goes on to name, from `from` on.
+fn absolute_constants(sentence: Sentence, from: Int, scopes: Scopes) -> List<Int> {
+  named: List<Int> = if sentence.kind(from) == :name { [from] } else { [] }
+  if sentence.word(from - 1) != "constants" or sentence.kind(from) is not :name | :number {
+    return named
+  }
+
+  bounded = plural_list(sentence, Run { ..clauses.clause_around(sentence, from), from }, scopes)
+  named + described_list(sentence, from).symbols + bounded
+}
+
+fn is_introduced(sentence: Sentence, i: Int, scopes: Scopes) -> Bool {
+  scopes.bindings.any(it => it.at == sentence.tokens[i].at)
+}
+
+// The list in `run`, as it was read when its symbols were introduced.
+fn listing_in(sentence: Sentence, run: Run, scopes: Scopes) -> lists.Listing {
+  lists.read_list(sentence, run, at => if is_introduced(sentence, at, scopes) { :new } else { :in_force })
+}
+
+// The symbols that `run` lists after a plural. An item with words of its own, such as "a constant
+// C", is no longer the plural's, and nor is one after the comma of "j and k, and C".
+fn plural_list(sentence: Sentence, run: Run, scopes: Scopes) -> List<Int> {
+  var found = List<Int>(), has_and = false
+  for item in listing_in(sentence, run, scopes).items {
+    link = item.own.from
+    if link > run.from {
+      from = clauses.after_separator(sentence, link)
+      if sentence.kind(from) == :word or (has_and and sentence.says(link, ", and")) { break }
+      has_and = sentence.word(from - 1) == "and"
+    }
+
+    found.push(item.head.from)
+  }
+
+  found
+}
+
+// The c of "constants c > 0 and C > 0", if `last` is at the C. `words` are those from C's formula to
+// the promise.
+fn sharing_plural(sentence: Sentence, last: Int, words: Run, scopes: Scopes) -> List<Int> {
+  clause = clauses.clause_around(sentence, last)
+  plural = sentence.outside_brackets(Run { ..clause, to: last })
+      .last_where(at => grammar.is_plural(sentence.word(at)))
+    else return []
+  listed = plural_list(sentence, Run { from: plural + 1, to: words.from }, scopes)
+  if not listed.has(last) or is_singular(sentence, words) { return [] }
+
+  // "Gives" and "exists" only look like plurals, and "for integers k, C and D are" lists just k.
+  is_noun = lists.plurals.has(sentence.word(plural))
+    or (is_introduced(sentence, listed[0], scopes) and not grammar.is_verb(sentence, plural))
+  is_range = grammar.is_verb(sentence, words.from)
+    and sentence.seek(clause.from, at => sentence.word(at) is "for" | "given") < plural
+  if is_noun and not is_range { listed.filter(at => at < last) } else { [] }
+}
+
+// The c of "let c > 0 and C > 0 be constants", if `last` is the item of C.
+fn sharing_description(sentence: Sentence, items: [lists.Item], last: lists.Item) -> List<Int> {
+  verb = sentence.seek(last.described_by.from, at => sentence.word(at) == "be")
+  if not lists.is_plural_phrase(sentence, Run { ..last.described_by, from: verb + 1 }) { return [] }
+
+  earlier = items.filter(item => item.head.from < last.head.from)
+  with_own_noun = earlier.find_last_where(item => {
+    sentence.seek(item.own.from, at => sentence.word(at) is "be" | "a" | "an" | "the") < item.own.to
+  })
+
+  earlier[(with_own_noun else -1) + 1..].map(item => item.head.from)
+}
+
+fn is_singular(sentence: Sentence, words: Run) -> Bool {
+  sentence.seek(words.from, i => grammar.is_singular_verb(sentence, i)) < words.to
+}
+
 fn list_after(sentence: Sentence, i: Int, size: Int) -> Listed {
   if is_absolute(sentence, i) { return Listed { end: i + size } }
   var listed = described_list(sentence, i + size)
@@ -249,14 +320,18 @@ fn subjects_before(
   clause = clauses.clause_around(sentence, i)
   if clauses.is_command(sentence, clause.from) and (is_aside or not has_verb) {
     from = clauses.after_command(sentence, clause.from)
-    listing = lists.read_list(sentence, Run { ..clause, from }, at => {
-      if scopes.bindings.any(it => it.at == sentence.tokens[at].at) { :new } else { :in_force }
-    })
-
+    listing = listing_in(sentence, Run { ..clause, from }, scopes)
     described = listing.items.filter(
       item => item.described_by.has(i) or (listing.condition.has(i) and is_aside)
     )
-    if not described.is_empty() { return described.map(item => item.head.from) }
+    if described.first() is some(first) {
+      // In "let k > n and c, C be constants", the list is just c and C.
+      is_whole_list = described.size > 1 and first.described_by == described[1].described_by
+      words = Run { from: min(first.own.to, i), to: i + 1 }
+      earlier = sharing_plural(sentence, first.head.from, words, scopes)
+        + if is_whole_list { [] } else { sharing_description(sentence, listing.items, first) }
+      return earlier + described.map(item => item.head.from)
+    }
   }
 
   // "C depends on m but is independent of n" is still about C.
@@ -292,16 +367,16 @@ fn subjects_before(
     built
   }
 
-  listed_before(sentence, start, Run { from: end, to: i + 1 }) + last
+  words = Run { from: end, to: i + 1 }
+  shared = last.first_items(1).flat_map(at => sharing_plural(sentence, at, words, scopes))
+  shared + listed_before(sentence, start, words) + last
 }
 
 // Where "0 < c, C < 1" starts, if `start` is at its C and it introduces that list.
 fn chain_start(sentence: Sentence, start: Int, scopes: Scopes) -> Int {
   var from = start
   while chains.list_around(sentence, from) is some(list)
-      and list.symbols.any(
-        at => at < from and scopes.bindings.any(it => it.at == sentence.tokens[at].at)
-      ) {
+      and list.symbols.any(at => at < from and is_introduced(sentence, at, scopes)) {
     from = formula_start(sentence, list.run.from)
   }
 
@@ -349,6 +424,5 @@ fn listed_before(sentence: Sentence, start: Int, words: Run) -> List<Int> {
   if sentence.word(words.from) is "are" | "do" | "don" | "depend" { return found }
   lead = sentence.word(first - 1)
   is_announced = lead is "with" | "are" | "exist" | "some" or grammar.is_plural(lead)
-  is_singular = sentence.seek(words.from, i => grammar.is_singular_verb(sentence, i)) < words.to
-  if is_announced and not is_singular { found } else { [] }
+  if is_announced and not is_singular(sentence, words) { found } else { [] }
 }

@@ -19,7 +19,7 @@ pub const barriers = word_set("""
   be is are was has have us we it this these there such and or case cases holds gives
   """)
 
-const plurals = word_set("""
+pub const plurals = word_set("""
   integers reals numbers primes constants points elements sets functions vectors vertices sequences
   """)
 
@@ -154,7 +154,7 @@ pub fn after_description(sentence: Sentence, from: Int) -> Int {
 }
 
 // Whether `run` starts as "the real roots of f" does, and not as "one of the roots" or "a root".
-fn is_plural_phrase(sentence: Sentence, run: Run) -> Bool {
+pub fn is_plural_phrase(sentence: Sentence, run: Run) -> Bool {
   for i in sentence.seek(run.from, at => not determiners.has(sentence.word(at)))..run.to {
     word = sentence.word(i)
     if sentence.text(i) is "," | "and" and adjectives.has(sentence.word(i + 1)) { continue }

@@ -254,7 +254,7 @@ fn subjects(analysis: Analysis, assertion: Assertion) -> List<Int> {
   }
 
   if not assertion.subjects.is_empty() {
-    return assertion.subjects.filter_map(mention => analysis.scopes.meaning(mention))
+    return without_repeats(assertion.subjects.filter_map(it => analysis.scopes.meaning(it)))
   }
 
   latest = analysis.scopes.in_force(assertion.at.start)
