@@ -240,3 +240,9 @@ test "a longer name gets braces just where LaTeX takes one letter" (picks: Picks
   expect renamed(text.replace("#", "k").replace("@", "k"), "k", name)
     == text.replace("#", if name == "m" { "@" } else { `{@}` }).replace("@", name)
 }
+
+test "a name that the symbol's own definition uses is refused, though it's not in force" {
+  expect renamed("Set C = w + 5.", "C", "w")
+    == "The definition of C uses w on line 1, so with that name it would seem to use itself."
+  expect renamed("Set C = w + 5.", "C", "K") == "Set K = w + 5."
+}
