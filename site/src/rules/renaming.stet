@@ -67,6 +67,17 @@ pub fn rename(before: Analysis, id: Int, typed: Str, is_joint: Bool = false) -> 
     }
   }
 
+  // No symbol takes a name that its own phrase builds it from, whether or not that's in force.
+  claim if succeeds {
+    every other in own.symbols {
+      every mention in before.binding(other).ingredients {
+        if before.binding(other).phrase.has(mention.at.start) {
+          mention.name != result.binding(other).name
+        }
+      }
+    }
+  }
+
   // Each of the old name gets the new one.
   claim if succeeds {
     every other in own.symbols {

@@ -246,3 +246,35 @@ test "a name that the symbol's own definition uses is refused, though it's not i
     == "The definition of C uses w on line 1, so with that name it would seem to use itself."
   expect renamed("Set C = w + 5.", "C", "K") == "Set K = w + 5."
 }
+
+// Each defines @ from #.
+const definitions: List<Text> = [
+  "Set @ = #.",
+  "Let @ = 2#.",
+  "Put u = 1 and @ = # + u.",
+  "Then 1 > 0, where @ = #.",
+  "There is a prime @ = #.",
+  "Choose @ > #.",
+  "Choose 2# < @ < 1.",
+  "Set @ = max(1; #).",
+  `Set $@ = \bar #$.`,
+  "Set @ = #_u.",
+  "Set @ = ∑_# #.",
+  "Define @(u) = #^u.",
+  "Theorem. There is a @. Proof. Set @ = #.",
+]
+
+test "no rename makes a symbol out of its own new name, wherever that name comes from" {
+  (history, definition) = (each("", "Fix w.", "Case 1. Fix w. Case 2."), each(definitions))
+  pattern = "{history} {definition.replace("#", "w")}"
+  before = analyze(pattern.replace("@", "C"))
+  id = before.scopes.bindings.find_where(it => it.name == "C") else panic("it's introduced")
+  expect rename(before, id, "w", is_joint: true) fails
+  expect rename(before, id, "K", is_joint: true).text == pattern.replace("@", "K")
+}
+
+test "a name that only stands near the definition is free" {
+  text =
+    each("Set D = w and @ = 5.", "Use w. Set @ = 5.", "Set @ = w_1 + w′.", "Since w > 0, choose @.")
+  expect renamed(text.replace("@", "C"), "C", "w") == text.replace("@", "w")
+}
