@@ -127,6 +127,8 @@ fn is_in_theorem(scopes: Scopes, theorem: Block, offset: Int) -> Bool {
 
 // Whether a place is in this theorem's proof, and not in a claim that the proof goes on to prove.
 fn is_in_proof(scopes: Scopes, theorem: Block, offset: Int) -> Bool {
+  claim if result { is_in_theorem(scopes, theorem, offset) }
+
   around = scopes.blocks.filter(it => it.kind is :theorem | :argument and it.span.has(offset))
   owner = around.last_where(it => it.kind == :theorem or it.proves is not none) else return false
   is_own = if owner.proves is some(start) { start == theorem.span.start } else { owner == theorem }

@@ -18,6 +18,7 @@ pub type Refusal =
   | needs_small_letter(at: Span)
   | clashes(other: Int)
   | captures(at: Span)
+  | in_definition(at: Span)
   | separates(term: Int, sequence: Int)
   | gains_term
   | silences(promise: Span)
@@ -147,6 +148,7 @@ pub fn rename(before: Analysis, id: Int, typed: Str, is_joint: Bool = false) -> 
     fail Refusal.misread
   }
 
+  check_definitions(before, together, after)
   if all_starting_terms(after) != all_starting_terms(before) { fail Refusal.gains_term }
   if after.noted_links != before.noted_links { fail Refusal.misread }
   if is_joint {
@@ -197,6 +199,45 @@ fn Target.spelling_for(self, picked: Str, typed: Str) -> Text? {
 }
 
 fn Target.new_name(self, old_name: Str, given: Str) -> Text { given + old_name.trim_prefix(@name) }
+
+// The C of "set C = w + 5" is only in force after its formula, so the name w would capture nothing.
+fn check_definitions(before: Analysis, symbols: [Int], after: Analysis) {
+  claim if succeeds {
+    every id in symbols {
+      every mention in before.binding(id).ingredients {
+        if before.binding(id).phrase.has(mention.at.start) {
+          mention.name != after.binding(id).name
+        }
+      }
+    }
+  }
+
+  for id in symbols {
+    if named_in_definition(before, id, after.binding(id).name) is some(at) {
+      fail Refusal.in_definition(at)
+    }
+  }
+}
+
+// Where a symbol's own phrase or formula has this name, even under an accent.
+fn named_in_definition(found: Analysis, id: Int, name: Str) -> Span? {
+  claim every mention in found.binding(id).ingredients {
+    if found.binding(id).phrase.has(mention.at.start) and mention.name == name {
+      result is not none
+    }
+  }
+
+  symbol = found.binding(id)
+  ingredient =
+    symbol.ingredients.first_where(it => symbol.phrase.has(it.at.start) and it.name == name)
+  if ingredient is some(mention) { return mention.at }
+
+  formula = Span { start: symbol.at.end, end: symbol.scope.start }
+  found.uses.first_where(use => {
+    formula.has(use.mention.at.start)
+      and (use.mention.name == name or (use.meaning is none and use.mention.plain?.name == name))
+  })?.mention.at
+}
 
 // Each value that a proof gave its theorem's constant is still a value of it.
 fn check_still_together(before: Analysis, after: Analysis) {
@@ -518,6 +559,7 @@ pub fn Refusal.explain(self, before: Analysis, id: Int) -> Text {
       "The {rival.name} of line {before.line_of(rival.at.start)} is in force together with {name}, so one would capture the other."
     }
     :captures(at) => "That would capture the {before.quote(at)} on line {before.line_of(at.start)}, which isn't this symbol."
+    :in_definition(at) => "The definition of {name} uses {before.quote(at)} on line {before.line_of(at.start)}, so with that name it would seem to use itself."
     :separates(term, sequence) => {
       whole = before.binding(sequence)
       "{before.binding(term).name} is a starting term of the {whole.name} of line {before.line_of(whole.at.start)}, and can't be renamed apart from it."
