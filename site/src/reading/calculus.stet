@@ -5,8 +5,8 @@ import ./lists
 import ./notation
 import ./sentences { Run, Sentence }
 
-// `body` is all that follows the limits, to the end of the last differential. Each of those is known
-// by the position of its d.
+// `body` is all that follows the limits, to the end of the last differential. Each of those is
+// known by the position of its d.
 pub data Integral { sign: Int, body: Run, differentials: List<Int> }
 
 pub fn is_integral(sentence: Sentence, i: Int) -> Bool {
@@ -53,9 +53,7 @@ fn continues_product(sentence: Sentence, i: Int) -> Bool {
     and (sentence.kind(i) is :name | :number | :opener or is_script(sentence, i))
 }
 
-fn is_script(sentence: Sentence, i: Int) -> Bool {
-  after_scripts(sentence, i) > i
-}
+fn is_script(sentence: Sentence, i: Int) -> Bool { after_scripts(sentence, i) > i }
 
 fn unbracketed(sentence: Sentence, run: Run) -> Run {
   is_whole = sentence.text(run.from) is `{` | "(" and sentence.after(run.from) == run.to

@@ -9,11 +9,11 @@ import ./tokens
 // parts of their label, such as the 2 and a of "Case 2a".
 pub type Series = numbered(List<Text>) | lettered(List<Text>) | subcase | induction | direction
 
-// Whether a case ends an open one. Case 2a ends Case 1 and Case 1a, but is a part of Case 2. One with
-// no label is a main case.
+// Whether a case ends an open one. Case 2a ends Case 1 and Case 1a, but is a part of Case 2. One
+// with no label is a main case.
 pub fn Series.ends(self, open: Series) -> Bool {
-  (:numbered(own), :numbered(other)) | (:lettered(own), :lettered(other)) = (self, open)
-    else return self == open
+  (:numbered(own), :numbered(other)) | (:lettered(own), :lettered(other)) =
+    (self, open) else return self == open
   if own.is_empty() { return other.size <= 1 }
   own.size <= max(other.size, 1) or own[..other.size] != other[..]
 }
@@ -35,7 +35,9 @@ pub type Closing = case(Named) | supposition | contradiction | inner_claim | arg
 pub data Heading { opening: Opening, title: Run }
 
 pub fn heading(sentence: Sentence) -> Heading? {
-  if worded_case(sentence) is some(title) { return Heading { opening: :case(:numbered([])), title } }
+  if worded_case(sentence) is some(title) {
+    return Heading { opening: :case(:numbered([])), title }
+  }
 
   first = sentence.word(0)
   label = if sentence.kind(1) == :label { sentence.text(1) } else { "" }

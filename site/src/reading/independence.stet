@@ -26,7 +26,12 @@ pub fn read_assertions(sentence: Sentence, scopes: Scopes) -> List<Assertion> {
     if symbols.is_empty() and not is_absolute(sentence, i) { continue }
     if next_subject is some(at) { clause_subjects.push(at) }
 
-    var subjects = if is_absolute(sentence, i) { absolute_constants(sentence, end, scopes) } else { [] }
+    var subjects = if is_absolute(sentence, i) {
+      absolute_constants(sentence, end, scopes)
+    } else {
+      []
+    }
+
     if subjects.is_empty() {
       subjects = subjects_before(sentence, denied_verb(sentence, i) else i, scopes, clause_subjects)
     }
@@ -171,7 +176,11 @@ fn is_introduced(sentence: Sentence, i: Int, scopes: Scopes) -> Bool {
 
 // The list in `run`, as it was read when its symbols were introduced.
 fn listing_in(sentence: Sentence, run: Run, scopes: Scopes) -> lists.Listing {
-  lists.read_list(sentence, run, at => if is_introduced(sentence, at, scopes) { :new } else { :in_force })
+  lists.read_list(sentence, run, at => if is_introduced(sentence, at, scopes) {
+    :new
+  } else {
+    :in_force
+  })
 }
 
 // The symbols that `run` lists after a plural. An item with words of its own, such as "a constant
@@ -192,8 +201,8 @@ fn plural_list(sentence: Sentence, run: Run, scopes: Scopes) -> List<Int> {
   found
 }
 
-// The c of "constants c > 0 and C > 0", if `last` is at the C. `words` are those from C's formula to
-// the promise.
+// The c of "constants c > 0 and C > 0", if `last` is at the C. `words` are those from C's formula
+// to the promise.
 fn sharing_plural(sentence: Sentence, last: Int, words: Run, scopes: Scopes) -> List<Int> {
   clause = clauses.clause_around(sentence, last)
   plural = sentence.outside_brackets(Run { ..clause, to: last })

@@ -110,7 +110,8 @@ pub fn statement_labels(source: Str) -> List<(Text, Int)> {
       match command {
         "begin" => environments.push(name.trim_suffix("*"))
         "end" => _ = environments.pop()
-        else => if environments.last_items(1).all(it => it == "document" or tokens.theorem_words.has(it)) {
+        else => if environments.last_items(1)
+            .all(it => it == "document" or tokens.theorem_words.has(it)) {
           found.push((name, at))
         }
       }

@@ -95,7 +95,9 @@ fn Sentence.join_labels(edit self, text: Str) {
       continue
     }
 
-    if i == 1 and @text(end) is "-" | "–" and (first.kind == :number or numbering.is_sure_numeral(text, first.at.start)) {
+    if i == 1
+        and @text(end) is "-" | "–"
+        and (first.kind == :number or numbering.is_sure_numeral(text, first.at.start)) {
       @tokens[end] = Token { ..@tokens[end], kind: :punctuation, text: "—" }
     }
 

@@ -20,8 +20,8 @@ pub fn read_named(all: [Sentence]) -> Map<Int, Statement> {
       }
       some(:argument) => {
         references = references_in(sentence)
-        latest = stated.last_where(statement => references.any(it => it.names(statement)))
-        if latest is some(statement) { named[start] = statement }
+        latest = stated.find_last_where(statement => references.any(it => it.names(statement)))
+        if latest is some(at) { named[start] = stated[at] }
         is_stating = false
       }
       else => {}
@@ -70,7 +70,8 @@ fn references_in(sentence: Sentence) -> List<Reference> {
   }
 
   lead = if sentence.word(first - 1) == "the" { first - 2 } else { first - 1 }
-  is_object = sentence.word(lead) is "of" | "in" and sentence.seek(0, i => sentence.word(i) == "of") < first
+  is_object =
+    sentence.word(lead) is "of" | "in" and sentence.seek(0, i => sentence.word(i) == "of") < first
   is_whole_title = sentence.seek(1, i => sentence.kind(i) != :opener) == first
     and sentence.kind(end) is :closer | :stop
   is_subject = grammar.is_verb(sentence, end) or grammar.is_plural(sentence.word(end))
@@ -79,7 +80,12 @@ fn references_in(sentence: Sentence) -> List<Reference> {
 
 // The "theorem" of "Theorem" or "Theorems".
 fn kind_at(sentence: Sentence, i: Int) -> Text? {
-  word = if sentence.word(i) == "corollaries" { "corollary" } else { sentence.word(i).trim_suffix("s") }
+  word = if sentence.word(i) == "corollaries" {
+    "corollary"
+  } else {
+    sentence.word(i).trim_suffix("s")
+  }
+
   if tokens.theorem_words.has(word) or word == "claim" { word } else { none }
 }
 

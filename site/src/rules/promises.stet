@@ -119,7 +119,8 @@ fn stating_theorem(scopes: Scopes, id: Int) -> Block? {
   if part.kind == :theorem { part } else { none }
 }
 
-// Whether a place is in this theorem, which takes in a proof just after it, or in a proof that names it.
+// Whether a place is in this theorem, which takes in a proof just after it, or in a proof that
+// names it.
 fn is_in_theorem(scopes: Scopes, theorem: Block, offset: Int) -> Bool {
   theorem.span.has(offset)
     or scopes.blocks.any(it => it.proves == theorem.span.start and it.span.has(offset))
@@ -146,6 +147,22 @@ pub fn values_in_proof(scopes: Scopes, subject: Int) -> List<Int> {
         and is_in_proof(scopes, theorem, value.at.start))
   }
 
+  // Neither a promise nor the box reaches a proof that names another statement. The most that such
+  // a proof can do is to hold this statement, or a proof that names it, as a part of its own.
+  claim every id in result {
+    stating_theorem(scopes, subject) is some(theorem) and every outer, other in scopes.blocks {
+      if other.kind == :argument
+          and other.span.has(scopes.bindings[id].at.start)
+          and other.proves is some(start)
+          and start != theorem.span.start {
+        any part in scopes.blocks[outer + 1..] {
+          part.span.has(scopes.bindings[id].at.start)
+            and (part == theorem or part.proves == theorem.span.start)
+        }
+      }
+    }
+  }
+
   theorem = stating_theorem(scopes, subject) else return []
   var found = List<Int>()
   for id, value in scopes.bindings {
@@ -166,14 +183,16 @@ fn listed_in_theorem(scopes: Scopes, assertion: Assertion, theorem: Block) -> Li
     result.has(id)
       == (listed_symbols(scopes, assertion).has(id)
         or (scopes.bindings.get(id) is some(symbol)
-          and (is_in_theorem(scopes, theorem, symbol.at.start) or symbol.scope.has(theorem.span.start))
+          and (is_in_theorem(scopes, theorem, symbol.at.start)
+            or symbol.scope.has(theorem.span.start))
           and any mention in assertion.listed { symbol.answers_to(mention) }))
   }
 
   var found = listed_symbols(scopes, assertion)
   for id, symbol in scopes.bindings {
     if assertion.listed.any(mention => symbol.answers_to(mention))
-        and (is_in_theorem(scopes, theorem, symbol.at.start) or symbol.scope.has(theorem.span.start)) {
+        and (is_in_theorem(scopes, theorem, symbol.at.start)
+          or symbol.scope.has(theorem.span.start)) {
       found.push(id)
     }
   }
