@@ -215,3 +215,16 @@ test "claims may be proved later too, inside a proof that goes on afterward" {
   expect [1, 3, 4].map(line => renamed_lines(text, line)) == [[1, 7], [3, 5], [4, 6]]
   expect owner_of("Claim 1. There is a C.\nLemma 2. There is a C.", "Proof of Claim 1.") == 1
 }
+
+test "a lemma may be proved in the middle of a proof that has an ending of its own" {
+  (ending, last) = (each("∎", "This completes the proof. ∎"), each("∎", `\end{proof}`))
+  text = """
+    Lemma 1. There is a C.
+    Theorem 2. There is a C.
+    Proof. Fix n.
+    Proof of Lemma 1. Set C = 1. {ending}
+    Set C = n. {last}
+    """
+  expect messages(text) == []
+  expect [1, 2].map(line => renamed_lines(text, line)) == [[1, 4], [2, 5]]
+}

@@ -251,3 +251,24 @@ test "the inductive step still ends, and so does a proof with its last step" {
 test "a long row of markers is read at once" {
   expect analyze(each("1).", "•?", "(1) ").repeat(500)).scopes.blocks == []
 }
+
+test "a marker may follow a colon, as its case may" {
+  expect messages(
+    "{each("Proof:", "We have two cases:")} (a) Case 1: Choose k; (b) Case 2: Double k."
+  ) == ["k was introduced in Case 1, which ended on line 1."]
+  expect analyze("Fix f, n. Then f(1; n) in the case of a prime.").uses.size == 4
+}
+
+test "a part's letter may be in brackets" {
+  (one, two) = each(("1", "2"), ("II", "III"))
+  expect_scopes(
+    ["Case {one}:", "Case {one}(a):", "Case {one}(b):", "Case {two}(a):"],
+    (outer, inner) => outer == 0 and inner < 3,
+  )
+}
+
+test "a case may end together with its last step" {
+  expect messages(
+    "Case 1. Choose k. This completes Step 2 and {each("Case 1", "the case")}. Double k."
+  ) == ["k was introduced in Case 1, which ended on line 1."]
+}
