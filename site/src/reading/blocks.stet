@@ -19,7 +19,7 @@ type Reader { named: Map<Int, Statement>, open: List<Open> = [], outline: Outlin
 // Blocks that are never ended last until `end`.
 pub fn read_outline(all: [Sentence], end: Int) -> Outline {
   var reader = Reader { named: statements.read_named(all) }, previous: Closing? = none
-  for sentence in all {
+  for number, sentence in all {
     if previous is not some(:case(_)) and reader.is_in_case() and cues.sums_up_cases(sentence) {
       _ = reader.close(:case(Named {}), sentence.span.start)
       previous = :case(Named {})
@@ -30,7 +30,7 @@ pub fn read_outline(all: [Sentence], end: Int) -> Outline {
     }
 
     openings = cues.openings(sentence)
-    for opening in openings { reader.begin(opening, sentence) }
+    for opening in openings { reader.begin(opening, all[number..]) }
 
     closing = cues.closing(sentence)
     if closing is some((found, offset))
@@ -73,12 +73,14 @@ fn title_of(opening: Opening, sentence: Sentence) -> Text {
   title[..1].upper_ascii() + title[1..]
 }
 
-fn Reader.begin(edit self, opening: Opening, sentence: Sentence) {
+// `rest` has the sentence that opens the block, and all those after it.
+fn Reader.begin(edit self, opening: Opening, rest: [Sentence]) {
+  sentence = rest[0]
   start = sentence.span.start
   proves: Statement? = if opening == :argument { @named.get(start) } else { none }
   match opening {
     :theorem => @close_from(0, start)
-    :argument if proves is some(statement) => @return_to(statement, start)
+    :argument if proves is some(statement) => @return_to(statement, rest)
     :argument => if @innermost(it => it.opening == :inner_claim) is some(depth) {
       @open[depth].is_tentative = false
     }
@@ -98,22 +100,51 @@ fn Reader.begin(edit self, opening: Opening, sentence: Sentence) {
 }
 
 // Makes way for a proof of `statement`, by ending the later statements and their proofs.
-fn Reader.return_to(edit self, statement: Statement, end: Int) {
+fn Reader.return_to(edit self, statement: Statement, rest: [Sentence]) {
   own = @open.find_where(it => it.start == statement.start)
   if own is some(depth) { @open[depth].is_tentative = false }
 
-  later = @open.find_where(it => {
+  // A proof that's still open has only lost its ∎, unless there's one to spare further on.
+  outer = @open.find_last_where(it => it.opening == :argument)
+  from = if outer is some(at) and statement.kind != "claim" and has_spare_ending(rest) {
+    at + 1
+  } else {
+    0
+  }
+
+  later = @open[from..].find_where(it => {
     is_other_proof = it.opening == :argument
       and (own is none or (it.proves is some(other) and other.start != statement.start))
     it.start > statement.start and (kind_of(it.opening) == :theorem or is_other_proof)
   }) else return
 
-  depth = @with_statement(later)
+  depth = @with_statement(from + later)
   for edit open in @open[depth..] {
     if open.opening == :inner_claim { open.is_tentative = false }
   }
 
-  @close_from(depth, end)
+  @close_from(depth, rest[0].span.start)
+}
+
+// Whether more proofs end than begin, before the next theorem.
+fn has_spare_ending(rest: [Sentence]) -> Bool {
+  var depth = 0, previous: Closing? = none
+  for sentence in rest {
+    opening = cues.heading(sentence)?.opening
+    if opening == some(:theorem) { return false }
+    if opening == some(:argument) { depth += 1 }
+    closing = cues.closing(sentence)?.0
+    if closing is some(found)
+        and (found is :argument | :tombstone or (found == :inner_claim and depth > 1))
+        and not is_echo(previous, found, false) {
+      depth -= 1
+    }
+
+    if depth < 0 { return true }
+    previous = closing
+  }
+
+  false
 }
 
 // A proof ends together with the statement that it proves, if that's still open. This is the depth

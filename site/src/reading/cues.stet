@@ -171,6 +171,12 @@ fn closing_words(sentence: Sentence) -> (Closing, Int)? {
 
 // Reads the "and completes the proof" that may follow "this ends the case".
 fn proof_ended_too(sentence: Sentence, from: Int) -> (Closing, Int)? {
+  (found, after) = try ended_too(sentence, from)
+  if found is :argument | :inner_claim { (found, after) } else { none }
+}
+
+// What an "and" at `from` goes on to end.
+fn ended_too(sentence: Sentence, from: Int) -> (Closing, Int)? {
   if not sentence.says(from, "and") and not sentence.says(from, ", and") { return none }
   object = sentence.seek(from, i => {
     sentence.text(i) is not "," | "and" | "so" | "hence" | "thus" | "therefore"
@@ -179,7 +185,7 @@ fn proof_ended_too(sentence: Sentence, from: Int) -> (Closing, Int)? {
 
   (found, after) = try ended(sentence, object)
   is_subject = grammar.is_verb(sentence, after) or grammar.is_plural(sentence.word(after))
-  if found is :argument | :inner_claim and not is_subject { (found, after) } else { none }
+  if is_subject { none } else { (found, after) }
 }
 
 // What "this ends …" ends, and the position after that. "The proof of Case 1" is a case, and not
@@ -195,7 +201,7 @@ fn ended(sentence: Sentence, from: Int) -> (Closing, Int)? {
       "base" | "inductive" if sentence.word(i + 1) is "case" | "step" =>
         return (:case(Named { series: :induction }), after)
       "direction" => return (:case(Named { series: :direction }), after)
-      "step" if is_counted_step(sentence, i) => return proof_ended_too(sentence, after)
+      "step" if is_counted_step(sentence, i) => return ended_too(sentence, after)
       "case" | "cases" | "subcase" | "step" => {
         label = if sentence.kind(i + 1) == :label { sentence.text(i + 1) } else { "" }
         return (:case(Named { label }), after)

@@ -90,6 +90,12 @@ fn Sentence.join_labels(edit self, text: Str) {
     if first.kind is not :number | :name and not is_lettered { continue }
     var end = i + 1
     while @kind(end) == :number or (@kind(end) == :name and @is_glued(end)) { end += 1 }
+    has_part = @word(i - 1) is "case" | "subcase"
+      and (first.kind == :number or numbering.is_sure_numeral(text, first.at.start))
+      and @text(end) == "("
+      and @is_glued(end)
+      and numbering.marker_size(text[@tokens[end].at.start..]) is not none
+    if has_part { end = @after(end) }
     has_letter = is_lettered or not @names_in(Run { from: i, to: end }).is_empty()
     if has_letter and not tokens.is_reference(@tokens.get(i - 2), text[@tokens[i - 1].at.start..]) {
       continue

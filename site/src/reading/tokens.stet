@@ -129,7 +129,14 @@ fn Scanner.decoration_size(self, rest: Str) -> Int {
   is_remark = rest.starts_with("%") and @tokens.last()?.kind == some(:stop)
   if is_remark or (starts_line and is_aside(rest)) { return rest.cut('\n').0.size }
   if @is_math { return 0 }
-  if (@tokens.last()?.kind else :stop) == :stop and marker_size(rest) is some(size) { return size }
+  starts_sentence = (@tokens.last()?.kind else :stop) == :stop
+  follows_colon = @tokens.last() is some(last) and last.text is ":" | ";"
+  if (starts_sentence or follows_colon)
+      and marker_size(rest) is some(size)
+      and (starts_sentence or leading_letters(after_marker(rest[size..])) is "Case" | "Subcase") {
+    return size
+  }
+
   if starts_line or rest.starts_with("**") { rest.size - after_bullets(rest).size } else { 0 }
 }
 
