@@ -55,6 +55,33 @@ test "whatever is half typed, the warnings are in order, and just their places a
   }
 }
 
+// These come together too seldom among the other words.
+const fragments: List<List<Text>> = [
+  `$ \int \max \sum \frac _ ^ { } \{ ( ) [ | ∣ d d dx x y / + , : < ² \mathbf and`.words()
+    .list()
+    .map(it => "{it}"),
+  "Case|Proof|of|Theorem|Claim|1|III|I|a|(v)|(|)|1)|•|-|:|.|.|∎|\n|and|This completes|Step|\\begin\{proof}|[|]|\\label\{k}|\\ref\{k}|%|Fix x".split_text(
+    "|"
+  ).map(it => "{it}"),
+  "There are|Choose|Let|absolute|constants|be|x|y|x > y|1|<|,|and|(|)|...|a|for|independent of x|.".split_text(
+    "|"
+  ).map(it => "{it}"),
+]
+
+test "a half-typed formula, heading or list can be drawn and renamed" (
+  picks: Picks,
+  kind: u8,
+  is_spaced: Bool,
+) {
+  words = fragments[kind % fragments.size]
+  text = "Fix d. " + picks.first_items(40)
+    .map(pick => words[pick % words.size])
+    .join(if is_spaced { " " } else { "" })
+  expect sheet_of(text).rows.map(row => row.pieces.map(it => it.text).join("")).join("\n") == text
+  renamed = renaming.rename(analyze(text), 0, "w") catch _ { return }
+  expect renamed.binding(0).name == "w"
+}
+
 test "whatever is half typed, each symbol can be quoted, drawn and renamed" (picks: Picks) {
   found = analyze(
     "Fix y. " + picks.first_items(30).map(pick => vocabulary[pick % vocabulary.size]).join(" ")
