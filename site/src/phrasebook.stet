@@ -50,9 +50,10 @@ pub const lessons: List<Lesson> = [
     title: "Theorems and proofs",
     explanation: """
       Theorem, Lemma, Claim and Proof each keep their symbols until QED, ∎ or “this completes the
-      proof”. A line that starts with # or % isn't read, unless it's a note. If a theorem says
-      that there is a C, and its proof chooses or defines C, the Rename dialog has a box, “In the
-      statement and its proof”. Leave it ticked to rename them all, or untick it to rename just one.
+      proof”. A later proof can name its statement, as in “Proof of Theorem 1”. A line that starts
+      with # or % isn't read, unless it's a note. If a theorem says that there is a C, and its proof
+      chooses or defines C, the Rename dialog has a box, “In the statement and its proof”. Leave it
+      ticked to rename them all, or untick it to rename just one.
       """,
     sample: "Lemma 1. Let p be prime. Proof. Clearly p > 1. QED. Now double p.",
   },

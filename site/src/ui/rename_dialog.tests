@@ -164,3 +164,32 @@ test "a symbol that goes together with no other gets no box" {
   tab = renaming_after(text, lead)
   expect tab.texts(css("dialog h2")) == ["Rename {name}"] and not tab.is_visible(box)
 }
+
+test "the box takes in the proof that names the statement, and not the one just after it" {
+  text = """
+    Theorem 1. There is a @ independent of n such that 1/n ≤ @ for all n.
+    Lemma 2. There is an absolute constant C > 1.
+    Proof of Theorem 1. Fix n. Set @ = 2n. ∎
+    Proof of Lemma 2. Set C = 2. ∎
+    """
+  tab = renaming_after(text.replace("@", "C"), "There is a ")
+  expect tab.is_checked(box)
+    and tab.texts(css(".extent"))
+      == ["3 uses will change. 2 other uses of C aren't this symbol, and stay."]
+  tab.type("New name", "K")
+  tab.press("enter")
+  expect tab.value("Proof") == text.replace("@", "K")
+  expect tab.texts(css(".warnings button")) == [
+    "Line 3 Not independent Theorem 1 promised that K is independent of n, but it was built from n: K ← n.",
+  ]
+}
+
+test "the dialog says why a name from the symbol's own definition is refused" {
+  tab = renaming_after("Set C = w + 5.", "Set ")
+  tab.type("New name", "w")
+  expect tab.has_text(css("dialog .alert"), "The definition of C uses w on line 1")
+    and tab.is_disabled("Rename it")
+  tab.type("New name", "K")
+  tab.press("enter")
+  expect tab.value("Proof") == "Set K = w + 5."
+}
