@@ -121,7 +121,7 @@ fn stating_theorem(scopes: Scopes, id: Int) -> Block? {
 
 // Whether a place is in this theorem, which takes in a proof just after it, or in a proof that
 // names it.
-fn is_in_theorem(scopes: Scopes, theorem: Block, offset: Int) -> Bool {
+spec fn is_in_theorem(scopes: Scopes, theorem: Block, offset: Int) -> Bool {
   theorem.span.has(offset)
     or scopes.blocks.any(it => it.proves == theorem.span.start and it.span.has(offset))
 }
@@ -188,11 +188,13 @@ fn listed_in_theorem(scopes: Scopes, assertion: Assertion, theorem: Block) -> Li
           and any mention in assertion.listed { symbol.answers_to(mention) }))
   }
 
+  named_proofs = scopes.blocks.filter(it => it.proves == theorem.span.start)
   var found = listed_symbols(scopes, assertion)
   for id, symbol in scopes.bindings {
-    if assertion.listed.any(mention => symbol.answers_to(mention))
-        and (is_in_theorem(scopes, theorem, symbol.at.start)
-          or symbol.scope.has(theorem.span.start)) {
+    is_inside =
+      theorem.span.has(symbol.at.start) or named_proofs.any(it => it.span.has(symbol.at.start))
+    if (is_inside or symbol.scope.has(theorem.span.start))
+        and assertion.listed.any(mention => symbol.answers_to(mention)) {
       found.push(id)
     }
   }
