@@ -98,6 +98,54 @@ Each rule is kept simple, and comes with its limit.
 - **A C that isn't in force,** as in "in both cases, C works", is a use of no symbol, so the box leaves
   it. The owner decided that too. It keeps its letter and still warns, and the dialog counts it as staying.
 
+## A proof that names its theorem
+
+- **Whose it is.** If a proof's heading names an earlier theorem, lemma or claim, it's that statement's
+  own proof, for promises and for the box. Of several matches it takes the latest. With none, it belongs
+  to the statement just before it, as a plain "Proof" does.
+- **Naming one** is by kind and number, as in "Proof of Theorem 1", or by `\ref`, `\cref` or their like
+  to a `\label` in the statement, as in `\begin{proof}[Proof of Theorem~\ref{main}]`. The reference has
+  to follow "of", or "of … in", or be the whole title. Only the first counts, with any that are listed
+  with it, so "Proof of Theorem 1, using Lemma 2" names just the theorem.
+- The page doesn't know the numbers that LaTeX prints, so an environment can only be named by its label.
+  "Thm. 1", "the main theorem", an equation's label, a later statement and a `\section` title name nothing.
+- **What it ends.** It ends any other statement that stands just before it, with a proof of that which has
+  no ending. A proof that does have one further on goes on around it. Its own theorem's symbols don't come
+  back, so if they've ended, a use of one is "never introduced" until the proof introduces it again.
+- A statement that's left with no proof is read as any such, so its "if f is a function" introduces no f.
+- A claim inside a proof has to be proved before that proof ends. If it's named only afterward, it gets no
+  box, and its promise is only checked against its own C. A claim doesn't end the one before it, so two
+  that wait for their proofs warn if each has a C.
+
+## Sums, maxima, sets and integrals
+
+- **A subscript without braces is one letter,** so the a of `\sum_i a_i` is a use. In plain text, write
+  `∑_(i,j)` for two.
+- **Under max, min, sup or inf,** in a subscript with no relation, a symbol is a dummy only if it stands
+  alone or in a list, and the expression that follows mentions it. The others are uses, as the ends of
+  `[a,b]` always are. So are the letters of `\max_{ij}`, which has no comma, and the x of `\sup_x f`.
+- That expression reaches to the next relation, comma or word. So a set that it mentions is taken for a
+  dummy, as in `\sup_K |K|`, and warns that it hides the old one. But a symbol that's in force or whose case
+  has ended stays a use if it's only mentioned after a + or −, or alone under another extremum or an
+  integral. So it does if it has an index, or stands in round brackets, as in `\sup_{(a,b)}`.
+- **Bars that pair up inside braces are absolute values.** They're counted between one relation or comma
+  and the next, and an odd one out starts a set's condition. So the bars of `\{d | d | n\}` pair up, unless
+  you write `\mid`, and the lone bar of `\{f|_A, g\}` still makes f a dummy.
+- **An integral ends with its differential,** or with a run such as `dx\,dy`. Its limits hold none, and nor
+  does an index or a power. `\iint`, `\iiint` and `\oint` are integrals too. The differential is the first d
+  before a letter that doesn't follow a + or −, and within one term, a dx outside brackets goes first. The
+  search stops at a relation, a comma or running prose.
+- So the product dM of `\int dM\,dt` or `\int t\,dt\,dM` is taken for a differential, unless you write Md. The
+  dy of `\int P\,dx + Q\,dy` is taken for a product, and so is the d of `d^3x`.
+- **The letter after that d** is a use if it's in force and the integrand doesn't mention it. Otherwise it's
+  a dummy, so a measure whose case has ended passes in `\int f\,d\mu`, and one in force is hidden in
+  `\int \mu(A)\,d\mu`. In `d\mu(x)`, μ is always a use and x is the dummy. That takes brackets with only
+  symbols in them. A dummy doesn't reach into the limits, unless they have a relation, as `\int_{|x|<1}` does.
+- **If a fraction's bottom is d and one letter,** perhaps with an index or a power, and its top begins with
+  d, neither d is a symbol. That goes for `\frac`, and for dy/dx with no spaces in its top or bottom. The
+  other letters are uses, so the x needs an introduction. A real quotient `\frac{dM}{dN}` is misread, and
+  the d's of `\frac{d^2u}{dx\,dy}` are symbols.
+
 ## The LaTeX that it understands
 
 - **Formulas:** `$…$`, `$$…$$`, `\(…\)`, `\[…\]`, and the environments equation, align, gather,
@@ -184,8 +232,9 @@ and that nothing in force is said not to be. The same goes for a cited assumptio
   passing through its list. The chain that's shown has no listed symbol on it.
 - A theorem's promise about a C that it says exists is checked against each C that its proof chooses
   or defines, where that C is introduced, and against the statement's own C only if there's none. Its
-  list takes in each symbol of those names in the theorem. No value outside that theorem and its proof
-  is blamed.
+  list takes in each symbol of those names in the theorem and its proofs. No value outside those is blamed.
+- Neither a promise nor the box reaches a proof that was found to name another statement, unless the
+  theorem itself, or a proof that names it, stands inside that proof. Finding the name is only tested.
 
 **No note fails in silence.** See `warnings.stet`, `placing.stet`, `links.stet` and `remedies.stet`.
 It's proved that:
@@ -222,8 +271,10 @@ of 2ⁿ⁺¹, which stays small. A name that has no such small letter is refused
 **A rename that would capture another symbol is refused.** This is checked on every call. The new text
 is read from scratch, and it's proved that a rename succeeds only if every use still means what it
 did, the other symbols' uses keep their names, each sequence keeps just its starting terms, notes ask
-for the same links, and nothing that's in force together with the symbol has the new name already.
-That a harmless rename is accepted is only tested.
+for the same links, and nothing that's in force together with the symbol has the new name already. Nor
+does the symbol's own phrase build it from that name, even if the name isn't in force. That this takes in
+the name under an accent, or after a semicolon in the formula, is only tested, and so is that a harmless
+rename is accepted.
 
 A rename can still change the warnings. A use that isn't in force keeps its old letter, even in a
 promise, and quoted assumptions aren't compared. A theorem's promise goes by name, so its warning can
@@ -242,7 +293,7 @@ warning.** See `partners.stet` and `renaming.stet`. It's proved that:
 The last two are checked on every ticked rename, from the new text. They only cover the symbols that the
 page found to go together, so **check the preview:**
 
-- A proof is taken to belong to the theorem just before it, even if it's headed "Proof of Theorem 1".
+- A proof whose heading names no statement that the page knows belongs to the one just before it.
 - Of "there are c₁, …, c₃", only the terms that are written out go with the proof's. Its c₂ is neither
   renamed nor held to the promise.
 
@@ -255,10 +306,10 @@ for "No warnings", and so is that nothing else on the screen approves of a proof
 The warnings' order and the rest of their wording are only tested, including whether a use is called
 early, ended or never introduced. So are the warnings for a reused name, a long name and a stray
 ending, all that's drawn, and undo, saving and files. Scopes, nested blocks, renames, those of a
-theorem's constant too, dependence, promises, theorems' promises, sequences, accents, notes and chains
-of inequalities are also compared with plain models, on generated proofs. Of saving, it's proved only
-that putting one proof on the shelf keeps the others, and that a join of two tabs' shelves, if it
-succeeds, has all that either wrote.
+theorem's constant too, dependence, promises, theorems' promises, proofs that name their theorems, the
+numbering of cases, sequences, accents, notes and chains of inequalities are also compared with plain
+models, on generated proofs. Of saving, it's proved only that putting one proof on the shelf keeps the
+others, and that a join of two tabs' shelves, if it succeeds, has all that either wrote.
 
 ## What was decided
 
@@ -327,6 +378,22 @@ The brief leaves these open. Each rule is kept simple, and comes with its limit.
 - A case also ends at the next case of its series, or at "in both cases". "This ends the case" ends
   the innermost case that has a heading, or else the latest "suppose". An ending that names Case 1, the
   base case, the inductive step, a direction or the proof ends that, and all that's inside it.
+- Cases that are counted in digits are one series. Those with letters, Roman numerals or brackets, such as
+  B, III, (v) or (2), are another, and a case of one nests in a case of the other. So Case II doesn't end
+  Case 1, and Case (a) does end Case I. A case stays inside one whose label starts its own, as 1a, 1.2 and
+  1(a) do in Case 1, and ends any other of its series. So Case 2a ends Case 1. Subcases only end each other.
+- Roman numerals count up to XXXIX, and take a part from a to e. A small one needs a period, a colon or a
+  bracket after it, and so does a V or an X with no IV or IX before it, since "Case X − 1 odd" is about X. One
+  that's followed by a small word, as in "Case III is alike", is no label, and doesn't end Case II.
+- A marker such as (a), (ii), 1) or • is passed over before a heading, as a `-` is, and then labels nothing.
+  It has to start a sentence, or stand between a colon or a semicolon and "Case". "a." isn't one.
+- "In both cases" counts within a sentence's first three words, or after words that only draw a conclusion,
+  such as "we conclude that", "it follows that" or "we have shown that". Those are a fixed set, in
+  `cues.stet`. Further on, as in "so k > 0 in both cases", it ends nothing.
+- A contradiction that we "seek", "want", "need" or "shall derive" is still to come, and ends nothing. "We
+  derive a contradiction" is taken to have reached it.
+- "This completes Step 1" and "the first step" end nothing, since a step has no block. But a bare "the step"
+  or "this step" is taken for the inductive one, and ends the innermost case.
 - In an ending, "the even case", with any one word that doesn't already name a case, is the same as
   "the case". That word isn't matched with a heading, so it's the innermost case that ends, and "this
   completes the proof in the even case" ends the proof. Other wordings, such as "this ends the very
@@ -358,6 +425,10 @@ The brief leaves these open. Each rule is kept simple, and comes with its limit.
   depends on". Then there are two promises, and each gets its own warning. "But not n" needs no "on",
   though "and not n" and ", not n" promise nothing without it.
 - "Absolute constants c and C" is a promise about each symbol of that list.
+- So is a promise after a list that one plural introduces, as in "constants c > 0 and C > 0" or "let c > 0
+  and C > 0 be constants". The plural has to be a noun, so "there exist c > 0 and C > 0 independent of n" is
+  only about C. An item with words before it, such as "a constant C", starts afresh. For symbols that are
+  already in force, only a few plurals count, such as "constants" and "numbers", which are in `lists.stet`.
 - "Depends on only m", "on m only", "on m alone" and "solely on m" are the same as "depends only on
   m". None of them promises anything after a "not".
 - "Depends only on m" rules out each other arbitrary symbol or dummy that the value reaches without
@@ -384,22 +455,24 @@ The brief leaves these open. Each rule is kept simple, and comes with its limit.
   and is in force by the end of that sentence. A term that's set in a later sentence doesn't count.
 - Those starting terms are renamed with the sequence. A rename that would part one from a sequence,
   or give a sequence a new one, is refused. So is renaming either of two sequences that share one.
-- A theorem lasts to the end of its proof, or else to the next theorem. A ∎ just after "this proves
-  the claim" is taken to be that claim's.
+- A theorem lasts to the end of its proof, or else to the next theorem or to a proof that names an
+  earlier one. A ∎ just after "this proves the claim" is taken to be that claim's.
 - The C that a theorem says exists isn't in force in that theorem's proof. But a promise that the
   statement makes about it is held against each C that the proof chooses or defines, inside a case too.
   The listed names mean any symbols of those names in the theorem or its proof. The statement's own C is
   only checked if the proof has no such C. Lemmas and claims are alike.
 - That goes by name. A proof that uses other letters goes unchecked, and a C that it uses for
   something else is checked anyway, against every promise about that letter. An arbitrary C, as in "let
-  C > n", isn't checked. Nor is one in another proof, such as that of a claim inside this one, or a
-  "Proof of Theorem 1" that comes after another lemma. So a claim may have a C of its own, and a "set
-  C = 2n" in its proof isn't held to the theorem's promise.
+  C > n", isn't checked. Nor is one in another proof, such as that of a claim inside this one. So a
+  claim may have a C of its own, and a "set C = 2n" in its proof isn't held to the theorem's promise.
 - A statement says that C exists by "there is", "∃", "for some" or "has a", even under "for every". It
   doesn't by "let", "where" or "there is no", in a "suppose", directly after "if" or "whenever", or
   between an "if" and its "then".
 - A rename is also refused if two symbols of one name would be in force together, even though no
   use is captured yet.
+- So is a name that the symbol's own definition uses, even if it isn't in force or is only a dummy there.
+  The C of "set C = w + 5" can't become w. That's just the definition itself, so the w of "since w > 0,
+  choose C" is free, and so is one that C was only built from by way of another symbol.
 - If a save fails, the page says so, and tries again at each key. It keeps what other tabs have saved
   meanwhile. If one of them rewrote the same proof, this tab's text stays unsaved, so download it.
 - The whole text is read again at each key. That suits a proof of a few pages. At about 700 lines, a

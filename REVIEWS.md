@@ -1,5 +1,8 @@
 # Reviews
 
+Of the first review's bugs, 1, 2 and 3 have since been fixed, and of the second's, 2 and 4. The other
+findings stand.
+
 ## 2027-01-08, at 6445942
 
 I tried some 300 short proofs in plain text and LaTeX, on cases, promises, renames and the new box. I
