@@ -428,7 +428,7 @@ The brief leaves these open. Each rule is kept simple, and comes with its limit.
 - So is a promise after a list that one plural introduces, as in "constants c > 0 and C > 0" or "let c > 0
   and C > 0 be constants". The plural has to be a noun, so "there exist c > 0 and C > 0 independent of n" is
   only about C. An item with words before it, such as "a constant C", starts afresh. For symbols that are
-  already in force, only a few plurals count, such as "constants" and "numbers", which are in `lists.stet`.
+  already in force, it has to follow a word such as "the", or be one of a few such as "constants".
 - "Depends on only m", "on m only", "on m alone" and "solely on m" are the same as "depends only on
   m". None of them promises anything after a "not".
 - "Depends only on m" rules out each other arbitrary symbol or dummy that the value reaches without

@@ -210,6 +210,7 @@ test "a plural may list symbols that are in force, and each is warned of once" {
     "Set c = n and C = 1. Then the constants c > 0 and C > 0 are",
     "Set c = n and C = 1. It holds with constants c > 0 and C > 0",
     "Set c = n and C = 1. It holds for the constants c > 0 and C > 0, which are",
+    "Set c = n and C = 1. Then the bounds c > 0 and C > 0 are",
     "Choose constants c_1, ..., c_3 > n and C > 0",
   )
   expect warned("Fix n. {phrase} independent of n.") == ["1 independent of n: c ← n."]

@@ -213,6 +213,7 @@ fn sharing_plural(sentence: Sentence, last: Int, words: Run, scopes: Scopes) -> 
 
   // "Gives" and "exists" only look like plurals, and "for integers k, C and D are" lists just k.
   is_noun = lists.plurals.has(sentence.word(plural))
+    or sentence.word(plural - 1) is "the" | "these" | "two" | "with"
     or (is_introduced(sentence, listed[0], scopes) and not grammar.is_verb(sentence, plural))
   is_range = grammar.is_verb(sentence, words.from)
     and sentence.seek(clause.from, at => sentence.word(at) is "for" | "given") < plural
