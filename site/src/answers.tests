@@ -8,6 +8,12 @@ pub fn messages(text: Str) -> List<Text> { find_warnings(analyze(text)).map(it =
 // Every warning, cut down to its chain if it has one.
 pub fn chains(text: Str) -> List<Text> { messages(text).map(it => "{it.cut_text(": ").1 else it}") }
 
+// The line of each warning's first place.
+pub fn warned_lines(text: Str) -> List<Int> {
+  found = analyze(text)
+  find_warnings(found).map(it => found.line_of(it.places[0].start))
+}
+
 // Renames the first symbol called `from`, and gives the new text or the reason for refusing.
 pub fn renamed(text: Str, from: Str, to: Str) -> Text {
   before = analyze(text)

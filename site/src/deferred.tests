@@ -228,3 +228,18 @@ test "a lemma may be proved in the middle of a proof that has an ending of its o
   expect messages(text) == []
   expect [1, 2].map(line => renamed_lines(text, line)) == [[1, 4], [2, 5]]
 }
+
+test "a value that a note introduces in a later proof is its theorem's too" {
+  text = """
+    Theorem 1. There is a C independent of n such that 1/n ≤ C for all n.
+    Lemma 2. There is a C > 0.
+    Proof. Set C = 1. ∎
+    Proof of Theorem 1. Fix n.
+    % scoped: chosen C
+    The theorem holds with C = 2n. ∎
+    """
+  expect answers.warned_lines(text) == [6]
+  expect messages(text)
+    == ["Theorem 1 promised that C is independent of n, but it was built from n: C ← n."]
+  expect renamed_lines(text, 1) == [1, 5, 6]
+}

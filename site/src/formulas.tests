@@ -325,3 +325,15 @@ test "just the d's of a derivative are no symbols" {
 test "a derivative's other letters are uses" {
   for derivative in quotients(["d@", "du"], ["d@", "d@^2"]) { expect_uses(derivative, "y") }
 }
+
+test "a supremum, an integral and a sum inside each other keep their own dummies" {
+  text = `Let $f$ be a function. Fix $n$. Set $C = \sup_t \int_0^t \sum_{k=1}^n f(kx)\,dx$. Then $C$ is independent of $n$. So $t + k > 0$.`
+  expect chains(text) == [
+    "C ← n.",
+    "t is only a dummy on line 1, and means nothing outside its own phrase.",
+    "k is only a dummy on line 1, and means nothing outside its own phrase.",
+  ]
+  expect renamed(text, "x", "y") == text.replace(`f(kx)\,dx`, `f(ky)\,dy`)
+  expect renamed(text, "x", "k")
+    == "The k of line 1 is in force together with x, so one would capture the other."
+}

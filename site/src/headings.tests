@@ -272,3 +272,18 @@ test "a case may end together with its last step" {
     "Case 1. Choose k. This completes Step 2 and {each("Case 1", "the case")}. Double k."
   ) == ["k was introduced in Case 1, which ended on line 1."]
 }
+
+test "bulleted cases in brackets end each other, and end with the case around them" {
+  text = """
+    Fix n.
+    Case 1: n > 1. Choose k > n.
+    • Case (i): k > 2. Choose j > k.
+    • Case (ii): k ≤ 2. Then j > k.
+    Case 2: n ≤ 1. Then k > 0.
+    """
+  expect answers.warned_lines(text) == [4, 5]
+  expect messages(text) == [
+    "j was introduced in Case (i), which ended on line 3.",
+    "k was introduced in Case 1, which ended on line 4.",
+  ]
+}

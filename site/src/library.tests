@@ -150,3 +150,10 @@ test "whatever another tab does after a failed save, neither tab's work is lost"
   pick_from_menu(first, "New proof")
   expect first.is_visible("Leave this proof?") == (errand == :write_same)
 }
+
+test "a file that isn't text is refused, and the open proof stays" {
+  tab = open_with("Fix n.")
+  tab.add_file("draft.txt", "text/plain", [70, 255, 254])
+  tab.type("Open a file", "draft.txt")
+  expect tab.is_visible("That file couldn't be read as text.") and tab.value("Proof") == "Fix n."
+}

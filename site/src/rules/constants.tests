@@ -463,3 +463,9 @@ test "a “but not” before any other word promises nothing" {
   expect warned("Fix n and m. Set C = n. Then C depends on m but not {ending}.") == []
   expect warned("Fix n and m. Set C = n. Then C divides m but not n.") == []
 }
+
+test "“but not on” is about each symbol that a plural lists" {
+  expect warned(
+    "Fix m and n. Set c = n and C = m. Then the constants c > 0 and C > 0 depend on m but not on n."
+  ) == ["c ← n."]
+}

@@ -278,3 +278,17 @@ test "a name that only stands near the definition is free" {
     each("Set D = w and @ = 5.", "Use w. Set @ = 5.", "Set @ = w_1 + w′.", "Since w > 0, choose @.")
   expect renamed(text.replace("@", "C"), "C", "w") == text.replace("@", "w")
 }
+
+test "a name in the definition is refused as a clash if it's in force, and else as a use" {
+  expect renamed("Fix k. Set C = k + 1.", "C", "k")
+    == "The k of line 1 is in force together with C, so one would capture the other."
+  expect renamed("Case 1. Fix k. Case 2. Set C = k + 1.", "C", "k")
+    == "The definition of C uses k on line 1, so with that name it would seem to use itself."
+}
+
+test "a symbol can become d, unless that makes a derivative of a quotient" {
+  text = `Let $f$ be a function. Fix $@$. Set $C = \int_0^@ f(s)\,ds + \frac{@}{2}$.`
+  expect renamed(text.replace("@", "h"), "h", "d") == text.replace("@", "d")
+  expect renamed(`Fix $h$, $M$ and $N$. Then $\frac{hM}{hN} > 0$.`, "h", "d")
+    == "With that name the text would be read differently. Try another, or put h between dollar signs."
+}

@@ -193,3 +193,25 @@ test "the dialog says why a name from the symbol's own definition is refused" {
   tab.press("enter")
   expect tab.value("Proof") == "Set K = w + 5."
 }
+
+test "an assumption has a card, but can't be renamed" {
+  tab = open_with("Fix n. Suppose n > 1.")
+  tab.click(css(".entry", showing: "arbitrary"))
+  expect tab.texts(css(".symbol-card button")).has("Rename")
+  tab.click(css(".entry", showing: "assumed"))
+  expect tab.texts(css(".symbol-card button")) == ["n > 1"]
+  tab.press("f2")
+  expect tab.is_visible("Put the cursor on a symbol to rename it.")
+    and tab.count(role(:dialog)) == 0
+}
+
+test "the keys undo a rename, and redo it" {
+  tab = open_with("Fix n")
+  tab.press("f2")
+  tab.type("New name", "m")
+  tab.press("enter")
+  tab.press("ctrl+z")
+  expect tab.value("Proof") == "Fix n"
+  tab.press("ctrl+shift+z")
+  expect tab.value("Proof") == "Fix m"
+}
