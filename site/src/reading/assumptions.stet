@@ -32,7 +32,8 @@ pub fn read_assumptions(
 }
 
 fn is_preamble(sentence: Sentence, i: Int) -> Bool {
-  sentence.kind(i) == :label or (sentence.kind(i) != :name and preamble.has(sentence.text(i)))
+  sentence.kind(i) is :tag | :heading_number
+    or (sentence.kind(i) != :name and preamble.has(sentence.text(i)))
 }
 
 // The "n is even" of "Case 1: n is even", "Case 1 (n is even)" or "Case 1. n is even."
@@ -48,7 +49,7 @@ fn case_condition(sentence: Sentence, follows_heading: Bool) -> Run? {
   if heading.opening is not :case(_) { return none }
 
   from = sentence.seek(heading.title.to, i => {
-    sentence.kind(i) is not :punctuation | :label
+    sentence.kind(i) is not :punctuation | :tag | :heading_number
       and sentence.word(i) is not "where" | "when" | "that"
   })
 
@@ -68,13 +69,13 @@ pub fn is_bare_case_heading(sentence: Sentence) -> Bool {
     and heading.title.to == sentence.size()
 }
 
-fn assumption(sentence: Sentence, labeled: Run, around: [Block]) -> Binding? {
-  run = Run { ..labeled, to: labeled.to - (if is_tag(sentence, labeled.to - 1) { 1 } else { 0 }) }
+fn assumption(sentence: Sentence, tagged: Run, around: [Block]) -> Binding? {
+  run = Run { ..tagged, to: tagged.to - (if sentence.kind(tagged.to - 1) == :tag { 1 } else { 0 }) }
   if run.from >= run.to { return none }
 
   var aliases = parts(sentence, run).map(part => wording(sentence, part))
   for i in [0, run.from - 2, run.from - 1, run.to] {
-    if is_tag(sentence, i) { aliases.push(sentence.text(i)) }
+    if sentence.kind(i) == :tag { aliases.push(sentence.text(i)) }
   }
 
   title = around.last_where(block => block.kind == :case)?.title else ""
@@ -86,11 +87,6 @@ fn assumption(sentence: Sentence, labeled: Run, around: [Block]) -> Binding? {
   at = sentence.span_of(run)
   scope = Span { start: sentence.span_of(clause_around(sentence, run.from)).start, end: forever }
   Binding { name: wording(sentence, run), role: :assumed, at, phrase: at, scope, aliases }
-}
-
-// A tag is a label in brackets, such as (H1).
-fn is_tag(sentence: Sentence, i: Int) -> Bool {
-  sentence.kind(i) == :label and sentence.text(i).starts_with("(")
 }
 
 // The statements that "and" joins.
@@ -146,7 +142,7 @@ pub fn read_citations(sentence: Sentence) -> List<Citation> {
 }
 
 fn named_citation(sentence: Sentence, i: Int) -> Citation? {
-  (name, size, is_sure) = if i > 0 and is_tag(sentence, i) {
+  (name, size, is_sure) = if i > 0 and sentence.kind(i) == :tag {
     ("{sentence.text(i)}", 1, sentence.text(i).starts_with("(H"))
   } else if sentence.word(i) is "induction" | "inductive"
       and sentence.word(i + 1) is "hypothesis" | "assumption" {
@@ -155,7 +151,7 @@ fn named_citation(sentence: Sentence, i: Int) -> Citation? {
     ("{induction_hypothesis}", 1, false)
   } else if sentence.word(i) is "assumption" | "hypothesis"
       and sentence.word(i + 2) == "case"
-      and sentence.kind(i + 3) == :label {
+      and not sentence.heading_number(i + 3).is_empty() {
     ("The assumption of Case {sentence.text(i + 3)}", 4, true)
   } else {
     return none

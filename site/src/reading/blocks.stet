@@ -190,8 +190,8 @@ fn Reader.closed_by(self, closing: Closing) -> Int? {
 
 // A case needs no heading, and may begin with just "Suppose". Nor does an inductive step.
 fn Reader.case_called(self, named: Named) -> Int? {
-  if not named.label.is_empty() {
-    return @innermost(it => it.opening is :case(_) and it.title.ends_with(" {named.label}"))
+  if not named.number.is_empty() {
+    return @innermost(it => it.opening is :case(_) and it.title.ends_with(" {named.number}"))
   }
 
   @innermost(it => it.opening is :case(series) and named.series == series)

@@ -101,7 +101,7 @@ pub fn clause_around(sentence: Sentence, i: Int) -> Run {
 // Where the formula that starts at `from` ends, at a word, a comma or the bracket around it.
 pub fn formula_end(sentence: Sentence, from: Int) -> Int {
   var i = from
-  while sentence.kind(i) is not :word | :punctuation | :closer | :label | :stop {
+  while sentence.kind(i) is not :word | :punctuation | :closer | :tag | :heading_number | :stop {
     i = sentence.after(i)
   }
 
@@ -115,7 +115,7 @@ pub fn formula_start(sentence: Sentence, to: Int) -> Int {
     match sentence.kind(i) {
       :closer => depth += 1
       :opener if depth > 0 => depth -= 1
-      :opener | :word | :punctuation | :label if depth == 0 => return i + 1
+      :opener | :word | :punctuation | :tag | :heading_number if depth == 0 => return i + 1
       else => {}
     }
   }

@@ -6,11 +6,11 @@ import ./sentences { Run, Sentence }
 import ./tokens
 
 // Cases of one series follow each other, and a case of another series nests inside. Some have the
-// parts of their label, such as the 2 and a of "Case 2a".
+// parts of their number, such as the 2 and a of "Case 2a".
 pub type Series = numbered(List<Text>) | lettered(List<Text>) | subcase | induction | direction
 
 // Whether a case ends an open one. Case 2a ends Case 1 and Case 1a, but is a part of Case 2. One
-// with no label is a main case.
+// with no number is a main case.
 pub fn Series.ends(self, open: Series) -> Bool {
   (:numbered(own), :numbered(other)) | (:lettered(own), :lettered(other)) =
     (self, open) else return self == open
@@ -27,7 +27,7 @@ pub type Opening =
   | contrary_supposition
 
 // How an ending names its case, as "Case 2" and "the inductive step" do.
-pub data Named { label: Text = "", series: Series? = none }
+pub data Named { number: Text = "", series: Series? = none }
 
 pub type Closing = case(Named) | supposition | contradiction | inner_claim | argument | tombstone
 
@@ -40,16 +40,17 @@ pub fn heading(sentence: Sentence) -> Heading? {
   }
 
   first = sentence.word(0)
-  label = if sentence.kind(1) == :label { sentence.text(1) } else { "" }
-  size = if label.is_empty() { 1 } else { 2 }
+  number = sentence.heading_number(1)
+  size = if number.is_empty() { 1 } else { 2 }
 
   // "Lemma 2 gives a bound" and "Case 2 is alike" aren't headings.
-  stands_alone = sentence.kind(size) is :stop | :opener | :label or sentence.text(size) is ":" | "—"
-  heads_case = label.is_empty() or sentence.kind(size) != :word
+  stands_alone = sentence.kind(size) is :stop | :opener | :tag | :heading_number
+    or sentence.text(size) is ":" | "—"
+  heads_case = number.is_empty() or sentence.kind(size) != :word
   (found, to): (Opening, Int) = match first {
     "proof" => (:argument, 1)
     "claim" if stands_alone => (:inner_claim, size)
-    "case" if heads_case => (:case(series_of(label)), size)
+    "case" if heads_case => (:case(series_of(number)), size)
     "subcase" if heads_case => (:case(:subcase), size)
     "base" | "inductive" | "induction" if sentence.word(1) is "case" | "step" =>
       (:case(:induction), 2)
@@ -74,9 +75,9 @@ fn worded_case(sentence: Sentence) -> Run? {
   if is_considered { Run { from, to: from + 1 } } else { none }
 }
 
-fn series_of(label: Str) -> Series {
-  parts = numbering.parts(label)
-  if label.is_empty() or label[0].is_digit() { :numbered(parts) } else { :lettered(parts) }
+fn series_of(number: Str) -> Series {
+  parts = numbering.parts(number)
+  if number.is_empty() or number[0].is_digit() { :numbered(parts) } else { :lettered(parts) }
 }
 
 // What a sentence opens, outermost first. The plain "suppose" of "Case 1: suppose …" only gives
@@ -193,7 +194,7 @@ fn ended_too(sentence: Sentence, from: Int) -> (Closing, Int)? {
 fn ended(sentence: Sentence, from: Int) -> (Closing, Int)? {
   stop = sentence.seek(from, at => not ending_objects.has(sentence.word(at)))
   to = after_described_case(sentence, stop) else stop
-  after = if sentence.kind(to) == :label { to + 1 } else { to }
+  after = if sentence.heading_number(to).is_empty() { to } else { to + 1 }
   var found: Closing? = none
   for i in from..to {
     match sentence.word(i) {
@@ -202,10 +203,8 @@ fn ended(sentence: Sentence, from: Int) -> (Closing, Int)? {
         return (:case(Named { series: :induction }), after)
       "direction" => return (:case(Named { series: :direction }), after)
       "step" if is_counted_step(sentence, i) => return ended_too(sentence, after)
-      "case" | "cases" | "subcase" | "step" => {
-        label = if sentence.kind(i + 1) == :label { sentence.text(i + 1) } else { "" }
-        return (:case(Named { label }), after)
-      }
+      "case" | "cases" | "subcase" | "step" =>
+        return (:case(Named { number: sentence.heading_number(i + 1) }), after)
       "supposition" | "assumption" => found = :supposition
       "claim" => found = :inner_claim
       "proof" | "lemma" | "theorem" | "proposition" | "corollary" => found = :argument
@@ -220,7 +219,7 @@ fn ended(sentence: Sentence, from: Int) -> (Closing, Int)? {
 fn is_counted_step(sentence: Sentence, i: Int) -> Bool {
   sentence.word(i - 2) is "the" | "our"
     or sentence.word(i - 1) is "first" | "second" | "third" | "last"
-    or sentence.kind(i + 1) is :label | :number | :name | :standard
+    or sentence.kind(i + 1) is :tag | :heading_number | :number | :name | :standard
     or sentence.word(i + 1) is "one" | "two" | "three" | "four" | "five"
 }
 

@@ -22,10 +22,10 @@ pub fn is_numeral(text: Str) -> Bool {
   }
 }
 
-// The numbers and letters of a label, outermost first. Those of (2a) are 2 and a.
-pub fn parts(label: Str) -> List<Text> {
+// The digits and letters of a number, outermost first. Those of (2a) are 2 and a.
+pub fn parts(number: Str) -> List<Text> {
   var found = List<Text>(), last: Script? = none
-  for char in label.chars {
+  for char in number.chars {
     script = script_of(char)
     if script is not none and script != last { found.push("") }
     if script is not none { found[found.size - 1].push_char(char) }
@@ -44,8 +44,8 @@ table script_of(char: Char) -> Script? {
   else                     => :small
 }
 
-// Whether each part of this is a number, a Roman numeral or one letter.
-pub fn is_label(text: Str) -> Bool {
+// Whether each part of this is in digits, or is a Roman numeral or one letter.
+pub fn is_number(text: Str) -> Bool {
   all = parts(text)
   not all.is_empty()
     and text.bytes.all(byte => byte is '0'..='9' | 'a'..='z' | 'A'..='Z' | '.')
@@ -56,7 +56,7 @@ pub fn is_label(text: Str) -> Bool {
 pub fn marker_size(text: Str) -> Int? {
   if text.starts_with("•") { return "•".size }
   (marker, some(_)) = text.first_bytes(8).cut(')') else return none
-  if is_label(marker.trim_prefix("(")) { marker.size + 1 } else { none }
+  if is_number(marker.trim_prefix("(")) { marker.size + 1 } else { none }
 }
 
 // Whether the capitals at `at` can only be a numeral, after a word such as "Case". A V or an X is

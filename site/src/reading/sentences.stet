@@ -33,7 +33,7 @@ pub fn read_sentences(text: Str) -> List<Sentence> {
       end = if token.text == "." { token.at.end } else { last.at.end }
       span = Span { start: current[0].at.start, end }
       var sentence = Sentence { tokens: replace(edit current, []), span }
-      sentence.join_labels(text)
+      sentence.join_numbers(text)
       sentence.drop_holds()
       sentence.mark_differentials()
       found.push(sentence)
@@ -73,13 +73,13 @@ fn starts_afresh(text: Str, before: [Token], next: Token) -> Bool {
   if next.kind != :word or text[next.at.start] is not 'A'..='Z' { return false }
   if next.text is "case" | "subcase" and last.text is ":" | ";" { return true }
   tokens.numbered_words.has(before[0].text)
-    and before.get(1) is some(label)
-    and (label.kind is :number | :label or numbering.is_sure_numeral(text, label.at.start))
+    and before.get(1) is some(number)
+    and (number.kind is :number | :tag or numbering.is_sure_numeral(text, number.at.start))
     and before[2..].all(it => it.kind is :number | :name)
 }
 
-// Makes one label of the "1.2" of "Case 1.2" or the "B" of "Lemma B", which isn't a symbol.
-fn Sentence.join_labels(edit self, text: Str) {
+// Makes one token of the "1.2" of "Case 1.2" or the "B" of "Lemma B", which isn't a symbol.
+fn Sentence.join_numbers(edit self, text: Str) {
   for i in reverse 1..@tokens.size {
     if not tokens.numbered_words.has(@word(i - 1)) { continue }
 
@@ -109,17 +109,17 @@ fn Sentence.join_labels(edit self, text: Str) {
 
     at = @span_of(Run { from: i, to: end })
     is_capitalized = [@tokens[i - 1].at, at].all(it => text[it.start] is 'A'..='Z')
-    is_label = match @kind(end) {
+    is_number = match @kind(end) {
       :stop | :punctuation => @kind(i) == :number or is_capitalized or i == 1
       :word => @kind(i) == :number or (is_capitalized and i > 1)
-      :opener | :label => not @is_glued(end)
+      :opener | :tag | :heading_number => not @is_glued(end)
       :name => i == 1 and numbering.is_sure_numeral(text, first.at.start)
       else => false
     }
 
-    if is_label {
+    if is_number {
       @tokens.remove_range(i + 1, end)
-      @tokens[i] = Token { kind: :label, text: text[at.start..at.end], at }
+      @tokens[i] = Token { kind: :heading_number, text: text[at.start..at.end], at }
     }
   }
 }
@@ -135,8 +135,8 @@ fn Sentence.mark_differentials(edit self) {
 fn Sentence.drop_holds(edit self) {
   for i in reverse 1..@size() {
     if @word(i) is "holds" | "hold"
-        and @kind(i - 1) is not :word | :punctuation | :label
-        and @kind(i + 1) is :word | :punctuation | :label | :closer | :stop {
+        and @kind(i - 1) is not :word | :punctuation | :tag | :heading_number
+        and @kind(i + 1) is :word | :punctuation | :tag | :heading_number | :closer | :stop {
       _ = @tokens.remove(i)
     }
   }
@@ -162,6 +162,11 @@ pub fn Sentence.size(self) -> Int { @tokens.size }
 // Whether a token follows the one before it with no space between them.
 pub fn Sentence.is_glued(self, i: Int) -> Bool {
   1 <= i < @tokens.size and @tokens[i - 1].at.end == @tokens[i].at.start
+}
+
+// The number at `i`, if a word such as "Case" stands before it. It's empty if there's none.
+pub fn Sentence.heading_number(self, i: Int) -> Str {
+  if @kind(i) is :tag | :heading_number { @text(i) } else { "" }
 }
 
 pub fn Sentence.is_plus_or_minus(self, i: Int) -> Bool { @text(i) is "+" | "-" | "−" | "±" }

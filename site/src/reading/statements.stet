@@ -91,7 +91,8 @@ fn kind_at(sentence: Sentence, i: Int) -> Text? {
 
 // The 1.2 or the A at `i`, and the position after it. It's empty if there's none.
 fn number_at(sentence: Sentence, i: Int) -> (Text, Int) {
-  if sentence.kind(i) is not :label | :name | :number { return ("", i) }
-  end = sentence.seek(i + 1, at => sentence.kind(at) != :number or sentence.kind(i) == :label)
+  if sentence.kind(i) is :tag | :heading_number { return (sentence.text(i), i + 1) }
+  if sentence.kind(i) is not :name | :number { return ("", i) }
+  end = sentence.seek(i + 1, at => sentence.kind(at) != :number)
   (sentence.tokens[i..end].map(token => token.text).join("."), end)
 }

@@ -9,7 +9,9 @@ import ./numbering
 import ./prose
 import ./sentences
 
-// A standard token needs no introduction, like sin, ∑ or ℝ. A label is something like (H1).
+// A standard token needs no introduction, like sin, ∑ or ℝ. A tag is something in brackets that can
+// be cited, like the (H1) of an assumption or the (ii) of "Case (ii)". A heading's number is the 2a
+// of "Case 2a", which is only put together once its sentence is known.
 pub type Kind =
   | word
   | name
@@ -20,7 +22,8 @@ pub type Kind =
   | opener
   | closer
   | punctuation
-  | label
+  | tag
+  | heading_number
   | stop
 
 // A word's text is in lower case. A name also has its stem, where that ends, and what's under its
@@ -144,7 +147,7 @@ fn Scanner.decoration_size(self, rest: Str) -> Int {
 const heading_size = 60
 
 // The size of the (a), 1) or • that `text` starts with, if a heading follows. Elsewhere, (a) may
-// label an assumption.
+// tag an assumption.
 fn marker_size(text: Str) -> Int? {
   size = try numbering.marker_size(text)
   line = after_marker(text[size..]).first_bytes(heading_size).cut('\n').0.cut_text("•").0
@@ -181,7 +184,7 @@ fn Scanner.scan(edit self, char: Char, rest: Str) {
     '.' | '?' => @scan_period(rest)
     '!' if @is_after_words() and not rest.starts_with("!=") => @add(:stop, ".", 1)
     '\\' => if not @scan_name(rest) { @scan_command(rest) }
-    else => if not @scan_name(rest) and not @scan_label(rest) { @scan_sign(char, rest) }
+    else => if not @scan_name(rest) and not @scan_tag(rest) { @scan_sign(char, rest) }
   }
 }
 
@@ -395,17 +398,17 @@ fn Scanner.scan_opaque(edit self, command: Str, argument: Str, size: Int) {
   }
 }
 
-fn Scanner.scan_label(edit self, rest: Str) -> Bool {
+fn Scanner.scan_tag(edit self, rest: Str) -> Bool {
   if @is_math or not rest.starts_with("(") { return false }
   (inside, some(_)) = rest[1..].first_bytes(8).cut(')') else return false
   size = inside.size + 2
-  if @awaits_case_label() and numbering.is_label(inside) and not continues_formula(rest[size..]) {
-    @add(:label, "({inside})", size)
+  if @awaits_case_number() and numbering.is_number(inside) and not continues_formula(rest[size..]) {
+    @add(:tag, "({inside})", size)
     return true
   }
 
   is_glued = @at > 0 and not @text[@at - 1].is_space() and @text[@at - 1] != '~'
-  if (is_glued or @awaits_operand()) and not @is_joined_to_label() { return false }
+  if (is_glued or @awaits_operand()) and not @is_joined_to_tag() { return false }
   is_code = not inside.is_empty() and inside.bytes.all(c => c is 'A'..='Z' | '0'..='9' | '*')
   is_item = inside is "†" | "a" | "b" | "c" | "d" | "i" | "ii" | "iii" | "iv"
   if not (is_code or is_item) { return false }
@@ -414,12 +417,12 @@ fn Scanner.scan_label(edit self, rest: Str) -> Bool {
   has_letter = inside.bytes.find_in(notation.ascii_letters) is not none
   if has_letter and not inside.starts_with("H") and continues_formula(rest[size..]) { return false }
 
-  @add(:label, "({inside})", size)
+  @add(:tag, "({inside})", size)
   true
 }
 
 // This is so after "Case" or "by case", but not after "in this case".
-fn Scanner.awaits_case_label(self) -> Bool {
+fn Scanner.awaits_case_number(self) -> Bool {
   last = @tokens.last() else return false
   last.text is "case" | "subcase"
     and is_reference(@tokens.get(@tokens.size - 2), @text[last.at.start..])
@@ -430,13 +433,13 @@ fn Scanner.awaits_operand(self) -> Bool {
   @before() == :sign or (last.kind == :standard and functions.has(last.text))
 }
 
-// These may join two labels, as in (a)–(c) or (a) ⇒ (b).
-const label_links = word_set("- -- – ⇒ ⇔ → => <=>")
+// These may join two tags, as in (a)–(c) or (a) ⇒ (b).
+const tag_links = word_set("- -- – ⇒ ⇔ → => <=>")
 
-fn Scanner.is_joined_to_label(self) -> Bool {
-  label = @tokens.last_items(3).last_where(it => it.kind == :label) else return false
-  link = @text[label.at.end..@at].trim()
-  link == "+" or label_links.has(link)
+fn Scanner.is_joined_to_tag(self) -> Bool {
+  tag = @tokens.last_items(3).last_where(it => it.kind == :tag) else return false
+  link = @text[tag.at.end..@at].trim()
+  link == "+" or tag_links.has(link)
 }
 
 // Whether a sign comes next, as in (2N)! or (2N) + 1. A star may be Markdown's, and the sign
@@ -447,7 +450,7 @@ fn continues_formula(after: Str) -> Bool {
   (prose.is_operator(next) or prose.is_relation(next))
     and next != '*'
     and not (next is '−' | '±' and rest != after and rest.get(next.utf8_size()) != ' ')
-    and not label_links.keys().any(link => rest.starts_with(link))
+    and not tag_links.keys().any(link => rest.starts_with(link))
 }
 
 fn Scanner.scan_sign(edit self, char: Char, rest: Str) {

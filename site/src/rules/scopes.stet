@@ -54,7 +54,7 @@ pub data Binding {
   phrase: Span,
   // Where it's in force. This starts before `at` in "n = 2k for some k".
   scope: Span,
-  // Its other names, such as an assumption's label, or the x₁ of "let x₁, …, xₙ be".
+  // Its other names, such as an assumption's tag, or the x₁ of "let x₁, …, xₙ be".
   aliases: List<Text> = [],
   // A sequence a also answers to a₁, and a function f to f′.
   is_family: Bool = false,
