@@ -33,7 +33,7 @@ pub fn read_sentences(text: Str) -> List<Sentence> {
       end = if token.text == "." { token.at.end } else { last.at.end }
       span = Span { start: current[0].at.start, end }
       var sentence = Sentence { tokens: replace(edit current, []), span }
-      sentence.join_numbers(text)
+      numbering.join_numbers(edit sentence, text)
       sentence.drop_holds()
       sentence.mark_differentials()
       found.push(sentence)
@@ -72,56 +72,10 @@ fn starts_afresh(text: Str, before: [Token], next: Token) -> Bool {
   if before.size == 2 and before[0].text == "proof" and last.text == ":" { return true }
   if next.kind != :word or text[next.at.start] is not 'A'..='Z' { return false }
   if next.text is "case" | "subcase" and last.text is ":" | ";" { return true }
-  tokens.numbered_words.has(before[0].text)
+  numbering.numbered_words.has(before[0].text)
     and before.get(1) is some(number)
-    and (number.kind is :number | :tag or numbering.is_sure_numeral(text, number.at.start))
+    and numbering.starts_sure_number(text, number)
     and before[2..].all(it => it.kind is :number | :name)
-}
-
-// Makes one token of the "1.2" of "Case 1.2" or the "B" of "Lemma B", which isn't a symbol.
-fn Sentence.join_numbers(edit self, text: Str) {
-  for i in reverse 1..@tokens.size {
-    if not tokens.numbered_words.has(@word(i - 1)) { continue }
-
-    // III looks like a word, and so may I and A.
-    first = copy @tokens[i]
-    written = text[first.at.start..first.at.end]
-    is_lettered = first.kind == :word and (first.text == "a" or numbering.is_numeral(written))
-    if first.kind is not :number | :name and not is_lettered { continue }
-    var end = i + 1
-    while @kind(end) == :number or (@kind(end) == :name and @is_glued(end)) { end += 1 }
-    has_part = @word(i - 1) is "case" | "subcase"
-      and (first.kind == :number or numbering.is_sure_numeral(text, first.at.start))
-      and @text(end) == "("
-      and @is_glued(end)
-      and numbering.marker_size(text[@tokens[end].at.start..]) is not none
-    if has_part { end = @after(end) }
-    has_letter = is_lettered or not @names_in(Run { from: i, to: end }).is_empty()
-    if has_letter and not tokens.is_reference(@tokens.get(i - 2), text[@tokens[i - 1].at.start..]) {
-      continue
-    }
-
-    if i == 1
-        and @text(end) is "-" | "–"
-        and (first.kind == :number or numbering.is_sure_numeral(text, first.at.start)) {
-      @tokens[end] = Token { ..@tokens[end], kind: :punctuation, text: "—" }
-    }
-
-    at = @span_of(Run { from: i, to: end })
-    is_capitalized = [@tokens[i - 1].at, at].all(it => text[it.start] is 'A'..='Z')
-    is_number = match @kind(end) {
-      :stop | :punctuation => @kind(i) == :number or is_capitalized or i == 1
-      :word => @kind(i) == :number or (is_capitalized and i > 1)
-      :opener | :tag | :heading_number => not @is_glued(end)
-      :name => i == 1 and numbering.is_sure_numeral(text, first.at.start)
-      else => false
-    }
-
-    if is_number {
-      @tokens.remove_range(i + 1, end)
-      @tokens[i] = Token { kind: :heading_number, text: text[at.start..at.end], at }
-    }
-  }
 }
 
 // The d of ∫ f(x) dx or of dy/dx isn't a symbol, even where some d is in force.

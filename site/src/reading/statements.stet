@@ -2,6 +2,7 @@
 import ./clauses
 import ./cues
 import ./grammar
+import ./numbering
 import ./sentences { Sentence }
 import ./tokens
 
@@ -15,7 +16,7 @@ pub fn read_named(all: [Sentence]) -> Map<Int, Statement> {
     start = sentence.span.start
     match cues.heading(sentence)?.opening {
       some(:theorem | :inner_claim) => {
-        stated.push(Statement { start, kind: sentence.word(0), number: number_at(sentence, 1).0 })
+        stated.push(Statement { start, kind: sentence.word(0), number: sentence.heading_number(1) })
         is_stating = true
       }
       some(:argument) => {
@@ -54,7 +55,7 @@ fn references_in(sentence: Sentence) -> List<Reference> {
   var found = List<Reference>(), kind = "", end = first, next = first
   loop {
     if kind_at(sentence, next) is some(word) { (kind, next) = (word, next + 1) }
-    (number, after) = number_at(sentence, next)
+    (number, after) = numbering.cited_number(sentence, next)
     if sentence.kind(next) == :standard {
       found.push(:labeled(sentence.text(next)))
       end = next + 1
@@ -87,12 +88,4 @@ fn kind_at(sentence: Sentence, i: Int) -> Text? {
   }
 
   if tokens.theorem_words.has(word) or word == "claim" { word } else { none }
-}
-
-// The 1.2 or the A at `i`, and the position after it. It's empty if there's none.
-fn number_at(sentence: Sentence, i: Int) -> (Text, Int) {
-  if sentence.kind(i) is :tag | :heading_number { return (sentence.text(i), i + 1) }
-  if sentence.kind(i) is not :name | :number { return ("", i) }
-  end = sentence.seek(i + 1, at => sentence.kind(at) != :number)
-  (sentence.tokens[i..end].map(token => token.text).join("."), end)
 }

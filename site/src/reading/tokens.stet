@@ -66,27 +66,11 @@ const math_environments = word_set("equation align gather multline eqnarray")
 
 pub const theorem_words = word_set("theorem lemma proposition corollary")
 
-pub const numbered_words = word_set("case subcase theorem lemma proposition corollary claim step")
-
 // A line that begins with one of these starts a sentence, even if the line above has no period.
 const sentence_openers = word_set("""
   Let Fix Choose Pick Take Set Put Define Suppose Assume Case Subcase Base Inductive Induction Then
   So Hence Thus Therefore Since By For There This The We Now If Proof Theorem Lemma Claim QED
   """)
-
-// The words that lead up to a reference, as in "by Lemma 2" or "this ends case 1a".
-const reference_leads = word_set("""
-  of in by to from for with as and or see use using apply applying ends completes concludes finishes
-  closes settles proves establishes
-  """)
-
-// This tells the "case" of "as in case 2a" from that of "in this case 2a is even". `text` starts
-// with that word.
-pub fn is_reference(before: Token?, text: Str) -> Bool {
-  word = if before is some(token) and token.kind == :word { token.text[..] } else { "" }
-  if text[0] is 'A'..='Z' { return word is not "the" | "this" | "our" }
-  word.is_empty() or reference_leads.has(word)
-}
 
 // The argument of \text, \paragraph or an accent: where it closes, and what `is_math` was outside.
 type Group { end: Int, was_math: Bool, is_title: Bool = false }
@@ -209,10 +193,10 @@ fn Scanner.starts_sentence(self, line: Str) -> Bool {
   var words = if @is_math { line } else { latex.after_fonts(line) }
   if marker_size(words) is some(size) { words = latex.after_fonts(after_marker(words[size..])) }
   word = leading_letters(words)
-  is_cited = numbered_words.has(word.lower_ascii())
+  is_cited = numbering.numbered_words.has(word.lower_ascii())
     and @tokens.last() is some(last)
     and last.kind == :word
-    and reference_leads.has(last.text)
+    and numbering.reference_leads.has(last.text)
     and not (last.text is "and" | "or" and word is "Case" | "Subcase")
   sentence_openers.has(word) and not is_cited
 }
@@ -220,7 +204,7 @@ fn Scanner.starts_sentence(self, line: Str) -> Bool {
 // This tells the ! of "absurd!" or "Case 1!" from a factorial.
 fn Scanner.is_after_words(self) -> Bool {
   match @tokens[..] {
-    [.., word, last] if last.kind == :number => numbered_words.has(word.text)
+    [.., word, last] if last.kind == :number => numbering.numbered_words.has(word.text)
     else => @tokens.last()?.kind == some(:word)
   }
 }
@@ -402,7 +386,9 @@ fn Scanner.scan_tag(edit self, rest: Str) -> Bool {
   if @is_math or not rest.starts_with("(") { return false }
   (inside, some(_)) = rest[1..].first_bytes(8).cut(')') else return false
   size = inside.size + 2
-  if @awaits_case_number() and numbering.is_number(inside) and not continues_formula(rest[size..]) {
+  if numbering.awaits_case_number(@tokens, @text)
+      and numbering.is_number(inside)
+      and not continues_formula(rest[size..]) {
     @add(:tag, "({inside})", size)
     return true
   }
@@ -419,13 +405,6 @@ fn Scanner.scan_tag(edit self, rest: Str) -> Bool {
 
   @add(:tag, "({inside})", size)
   true
-}
-
-// This is so after "Case" or "by case", but not after "in this case".
-fn Scanner.awaits_case_number(self) -> Bool {
-  last = @tokens.last() else return false
-  last.text is "case" | "subcase"
-    and is_reference(@tokens.get(@tokens.size - 2), @text[last.at.start..])
 }
 
 fn Scanner.awaits_operand(self) -> Bool {
