@@ -51,7 +51,7 @@ fn paint_bytes(analysis: Analysis, found: [Warning]) -> List<Paint> {
   }
 
   for sentence in analysis.sentences {
-    if cues.heading(sentence) is some(heading) {
+    if sentence.heading is some(heading) {
       fill(edit paints, sentence.span_of(heading.title), Paint { ink: :heading })
     }
 

@@ -38,7 +38,7 @@ fn is_preamble(sentence: Sentence, i: Int) -> Bool {
 
 // The "n is even" of "Case 1: n is even", "Case 1 (n is even)" or "Case 1. n is even."
 fn case_condition(sentence: Sentence, follows_heading: Bool) -> Run? {
-  heading = cues.heading(sentence) else {
+  heading = sentence.heading else {
     return if follows_heading and sentence.kind(0) != :word {
       clause_around(sentence, 0)
     } else {
@@ -64,7 +64,7 @@ fn case_condition(sentence: Sentence, follows_heading: Bool) -> Run? {
 }
 
 pub fn is_bare_case_heading(sentence: Sentence) -> Bool {
-  cues.heading(sentence) is some(heading)
+  sentence.heading is some(heading)
     and heading.opening is :case(_)
     and heading.title.to == sentence.size()
 }

@@ -66,11 +66,7 @@ table kind_of(opening: Opening) -> BlockKind {
 
 fn title_of(opening: Opening, sentence: Sentence) -> Text {
   if kind_of(opening) == :supposition { return "Supposition" }
-  heading = cues.heading(sentence) else panic("every other block has a heading")
-  words = sentence.tokens[heading.title.from..heading.title.to].map(token => token.text)
-  if heading.opening == :case(:direction) { return words.join("") }
-  title = words.join(" ")
-  title[..1].upper_ascii() + title[1..]
+  (sentence.heading else panic("every other block has a heading")).shown(sentence)
 }
 
 // `rest` has the sentence that opens the block, and all those after it.
@@ -130,7 +126,7 @@ fn Reader.return_to(edit self, statement: Statement, rest: [Sentence]) {
 fn has_spare_ending(rest: [Sentence]) -> Bool {
   var depth = 0, previous: Closing? = none
   for sentence in rest {
-    opening = cues.heading(sentence)?.opening
+    opening = sentence.heading?.opening
     if opening == some(:theorem) { return false }
     if opening == some(:argument) { depth += 1 }
     closing = cues.closing(sentence)?.0

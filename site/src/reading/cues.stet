@@ -1,22 +1,8 @@
-// The phrases that open and close the parts of a proof.
+// The phrases that open and close the parts of a proof, apart from their headings.
 import ./grammar
+import ./headings { Series }
 import ./notation { word_set }
-import ./numbering
 import ./sentences { Run, Sentence }
-import ./tokens
-
-// Cases of one series follow each other, and a case of another series nests inside. Some have the
-// parts of their number, such as the 2 and a of "Case 2a".
-pub type Series = numbered(List<Text>) | lettered(List<Text>) | subcase | induction | direction
-
-// Whether a case ends an open one. Case 2a ends Case 1 and Case 1a, but is a part of Case 2. One
-// with no number is a main case.
-pub fn Series.ends(self, open: Series) -> Bool {
-  (:numbered(own), :numbered(other)) | (:lettered(own), :lettered(other)) =
-    (self, open) else return self == open
-  if own.is_empty() { return other.size <= 1 }
-  own.size <= max(other.size, 1) or own[..other.size] != other[..]
-}
 
 pub type Opening =
   | theorem
@@ -31,59 +17,10 @@ pub data Named { number: Text = "", series: Series? = none }
 
 pub type Closing = case(Named) | supposition | contradiction | inner_claim | argument | tombstone
 
-// `title` has the tokens of a name such as "Case 2".
-pub data Heading { opening: Opening, title: Run }
-
-pub fn heading(sentence: Sentence) -> Heading? {
-  if worded_case(sentence) is some(title) {
-    return Heading { opening: :case(:numbered([])), title }
-  }
-
-  first = sentence.word(0)
-  number = sentence.heading_number(1)
-  size = if number.is_empty() { 1 } else { 2 }
-
-  // "Lemma 2 gives a bound" and "Case 2 is alike" aren't headings.
-  stands_alone = sentence.kind(size) is :stop | :opener | :tag | :heading_number
-    or sentence.text(size) is ":" | "—"
-  heads_case = number.is_empty() or sentence.kind(size) != :word
-  (found, to): (Opening, Int) = match first {
-    "proof" => (:argument, 1)
-    "claim" if stands_alone => (:inner_claim, size)
-    "case" if heads_case => (:case(series_of(number)), size)
-    "subcase" if heads_case => (:case(:subcase), size)
-    "base" | "inductive" | "induction" if sentence.word(1) is "case" | "step" =>
-      (:case(:induction), 2)
-    _ if stands_alone and tokens.theorem_words.has(first) => (:theorem, size)
-    _ if sentence.says(0, "( ⇒ )") or sentence.says(0, "( ⇐ )") => (:case(:direction), 3)
-    else => return none
-  }
-
-  Heading { opening: found, title: Run { from: 0, to } }
-}
-
-// Reads "Second case:", "In the first case," and "Now consider the case where".
-fn worded_case(sentence: Sentence) -> Run? {
-  from = sentence.seek(0, i => sentence.word(i) is not "now" | "next" | "in" | "consider" | "the")
-  is_ordinal = sentence.word(from) is "first" | "second" | "third" | "other" | "remaining" | "last"
-  if is_ordinal and sentence.word(from + 1) == "case" and sentence.kind(from + 2) != :word {
-    return Run { from, to: from + 2 }
-  }
-
-  is_considered =
-    sentence.says(from - 2, "consider the case") or sentence.says(from - 2, "in the case")
-  if is_considered { Run { from, to: from + 1 } } else { none }
-}
-
-fn series_of(number: Str) -> Series {
-  parts = numbering.parts(number)
-  if number.is_empty() or number[0].is_digit() { :numbered(parts) } else { :lettered(parts) }
-}
-
 // What a sentence opens, outermost first. The plain "suppose" of "Case 1: suppose …" only gives
 // that case's condition.
 pub fn openings(sentence: Sentence) -> List<Opening> {
-  match (heading(sentence)?.opening, supposition(sentence)) {
+  match (sentence.heading?.opening, supposition(sentence)) {
     (some(headed), some(:contrary_supposition)) => [headed, :contrary_supposition]
     (some(opening), _) | (none, some(opening)) => [opening]
     (none, none) => []

@@ -1,7 +1,7 @@
 // LaTeX's markup: which commands the page knows, and how far their arguments reach.
+import ./headings
 import ./notation { leading_letters, spaces, word_set }
 import ./notes
-import ./tokens
 
 // Only a braced argument has to be there. A position is one like [t], a gap one like [2pt], and a
 // marker one like [(a)].
@@ -111,7 +111,7 @@ pub fn statement_labels(source: Str) -> List<(Text, Int)> {
         "begin" => environments.push(name.trim_suffix("*"))
         "end" => _ = environments.pop()
         else => if environments.last_items(1)
-            .all(it => it == "document" or tokens.theorem_words.has(it)) {
+            .all(it => it == "document" or headings.theorem_words.has(it)) {
           found.push((name, at))
         }
       }

@@ -2,6 +2,7 @@
 import ../rules/scopes { Mention }
 import ../rules/span { Span }
 import ./calculus { Integral }
+import ./headings { Heading }
 import ./latex
 import ./numbering
 import ./tokens { Kind, Token }
@@ -11,6 +12,7 @@ import ./tokens { Kind, Token }
 pub data Sentence {
   tokens: List<Token>,
   span: Span,
+  heading: Heading? = none,
   integrals: List<Integral> = [],
   labels: List<Text> = [],
 }
@@ -24,20 +26,10 @@ pub fn Run.has(self, i: Int) -> Bool { @from <= i < @to }
 pub fn Run.inside(self) -> Run { Run { from: @from + 1, to: @to - 1 } }
 
 pub fn read_sentences(text: Str) -> List<Sentence> {
-  var found = List<Sentence>(), current = List<Token>()
-  closing = Token { kind: :stop, text: "", at: Span { start: text.size, end: text.size } }
-  for token in with_implied_stops(text, tokens.tokenize(text)) + [closing] {
-    if token.kind != :stop {
-      current.push(token)
-    } else if current.last() is some(last) {
-      end = if token.text == "." { token.at.end } else { last.at.end }
-      span = Span { start: current[0].at.start, end }
-      var sentence = Sentence { tokens: replace(edit current, []), span }
-      numbering.join_numbers(edit sentence, text)
-      sentence.drop_holds()
-      sentence.mark_differentials()
-      found.push(sentence)
-    }
+  var found = split(text, tokens.tokenize(text, headings.starts_with_heading))
+  for edit sentence in found {
+    sentence.heading = headings.read_heading(sentence)
+    sentence.mark_differentials()
   }
 
   for (label, at) in latex.statement_labels(text) {
@@ -48,11 +40,31 @@ pub fn read_sentences(text: Str) -> List<Sentence> {
   found
 }
 
+// Sentences with just their tokens and their spans.
+pub fn split(text: Str, all: [Token]) -> List<Sentence> {
+  var found = List<Sentence>(), current = List<Token>()
+  closing = Token { kind: :stop, text: "", at: Span { start: text.size, end: text.size } }
+  for token in with_implied_stops(text, all) + [closing] {
+    if token.kind != :stop {
+      current.push(token)
+    } else if current.last() is some(last) {
+      end = if token.text == "." { token.at.end } else { last.at.end }
+      span = Span { start: current[0].at.start, end }
+      var sentence = Sentence { tokens: replace(edit current, []), span }
+      numbering.join_numbers(edit sentence, text)
+      sentence.drop_holds()
+      found.push(sentence)
+    }
+  }
+
+  found
+}
+
 // Adds the stops that a writer may leave out around a heading or an ending.
 fn with_implied_stops(text: Str, all: [Token]) -> List<Token> {
   var found = List<Token>(), start = 0
   for token in all {
-    if token.kind != :stop and starts_afresh(text, found[start..], token) {
+    if token.kind != :stop and headings.starts_afresh(text, found[start..], token) {
       found.push(Token { kind: :stop, text: "", at: Span { ..token.at, end: token.at.start } })
       start = found.size
     }
@@ -62,20 +74,6 @@ fn with_implied_stops(text: Str, all: [Token]) -> List<Token> {
   }
 
   found
-}
-
-// Whether `next` begins a sentence, as the last word of "Proof: Suppose", "Case 2 Then" or
-// "Inductive step: Case" does. A ∎ is a sentence by itself.
-fn starts_afresh(text: Str, before: [Token], next: Token) -> Bool {
-  last = before.last() else return false
-  if last.text == "qed" or next.text == "qed" { return true }
-  if before.size == 2 and before[0].text == "proof" and last.text == ":" { return true }
-  if next.kind != :word or text[next.at.start] is not 'A'..='Z' { return false }
-  if next.text is "case" | "subcase" and last.text is ":" | ";" { return true }
-  numbering.numbered_words.has(before[0].text)
-    and before.get(1) is some(number)
-    and numbering.starts_sure_number(text, number)
-    and before[2..].all(it => it.kind is :number | :name)
 }
 
 // The d of ∫ f(x) dx or of dy/dx isn't a symbol, even where some d is in force.

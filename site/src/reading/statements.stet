@@ -1,10 +1,9 @@
 // Which earlier statement a heading such as "Proof of Theorem 1" names.
 import ./clauses
-import ./cues
 import ./grammar
+import ./headings
 import ./numbering
 import ./sentences { Sentence }
-import ./tokens
 
 // A theorem, a lemma or a claim, which is known by where it starts. `kind` is such a word.
 pub data Statement { start: Int, kind: Text, number: Text, labels: List<Text> = [] }
@@ -14,7 +13,7 @@ pub fn read_named(all: [Sentence]) -> Map<Int, Statement> {
   var named = Map<Int, Statement>(), stated = List<Statement>(), is_stating = false
   for sentence in all {
     start = sentence.span.start
-    match cues.heading(sentence)?.opening {
+    match sentence.heading?.opening {
       some(:theorem | :inner_claim) => {
         stated.push(Statement { start, kind: sentence.word(0), number: sentence.heading_number(1) })
         is_stating = true
@@ -87,5 +86,5 @@ fn kind_at(sentence: Sentence, i: Int) -> Text? {
     sentence.word(i).trim_suffix("s")
   }
 
-  if tokens.theorem_words.has(word) or word == "claim" { word } else { none }
+  if headings.theorem_words.has(word) or word == "claim" { word } else { none }
 }

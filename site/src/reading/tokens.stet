@@ -2,12 +2,11 @@
 import ../rules/scopes { Mention }
 import ../rules/span { Span }
 import ./accents { Plain }
-import ./cues
+import ./headings
 import ./latex
 import ./notation { first_char, leading_digits, leading_letters, word_set }
 import ./numbering
 import ./prose
-import ./sentences
 
 // A standard token needs no introduction, like sin, ∑ or ℝ. A tag is something in brackets that can
 // be cited, like the (H1) of an assumption or the (ii) of "Case (ii)". A heading's number is the 2a
@@ -64,8 +63,6 @@ const functions = word_set("""
 
 const math_environments = word_set("equation align gather multline eqnarray")
 
-pub const theorem_words = word_set("theorem lemma proposition corollary")
-
 // A line that begins with one of these starts a sentence, even if the line above has no period.
 const sentence_openers = word_set("""
   Let Fix Choose Pick Take Set Put Define Suppose Assume Case Subcase Base Inductive Induction Then
@@ -79,15 +76,17 @@ type Scanner {
   source: Str,
   // The source with its layout blanked out.
   text: Str,
+  starts_with_heading: fn(Str) -> Bool,
   at: Int = 0,
   is_math: Bool = false,
   groups: List<Group> = [],
   tokens: List<Token> = [],
 }
 
-pub fn tokenize(source: Str) -> List<Token> {
+// A list's marker is passed over if a heading follows it, which only the caller can tell.
+pub fn tokenize(source: Str, take starts_with_heading: fn(Str) -> Bool) -> List<Token> {
   text = latex.without_layout(source)
-  var scanner = Scanner { source, text }
+  var scanner = Scanner { source, text, starts_with_heading }
   while first_char(text[scanner.at..]) is some(char) { scanner.scan(char, text[scanner.at..]) }
   take scanner.tokens
 }
@@ -119,7 +118,7 @@ fn Scanner.decoration_size(self, rest: Str) -> Int {
   starts_sentence = (@tokens.last()?.kind else :stop) == :stop
   follows_colon = @tokens.last() is some(last) and last.text is ":" | ";"
   if (starts_sentence or follows_colon)
-      and marker_size(rest) is some(size)
+      and @marker_before_heading(rest) is some(size)
       and (starts_sentence or leading_letters(after_marker(rest[size..])) is "Case" | "Subcase") {
     return size
   }
@@ -127,19 +126,11 @@ fn Scanner.decoration_size(self, rest: Str) -> Int {
   if starts_line or rest.starts_with("**") { rest.size - after_bullets(rest).size } else { 0 }
 }
 
-// No heading needs more than this to be told from other words.
-const heading_size = 60
-
 // The size of the (a), 1) or • that `text` starts with, if a heading follows. Elsewhere, (a) may
 // tag an assumption.
-fn marker_size(text: Str) -> Int? {
+fn Scanner.marker_before_heading(self, text: Str) -> Int? {
   size = try numbering.marker_size(text)
-  line = after_marker(text[size..]).first_bytes(heading_size).cut('\n').0.cut_text("•").0
-
-  // This stops at the next marker, or else each of a row of them would have the rest read again.
-  words = line.first_bytes((line.find(')') else line.size) + 1)
-  _ = try cues.heading(try sentences.read_sentences(words).first())
-  size
+  if @starts_with_heading(after_marker(text[size..])) { size } else { none }
 }
 
 // The marker may have been in bold.
@@ -191,7 +182,10 @@ fn Scanner.scan_line_break(edit self, below: Str) {
 
 fn Scanner.starts_sentence(self, line: Str) -> Bool {
   var words = if @is_math { line } else { latex.after_fonts(line) }
-  if marker_size(words) is some(size) { words = latex.after_fonts(after_marker(words[size..])) }
+  if @marker_before_heading(words) is some(size) {
+    words = latex.after_fonts(after_marker(words[size..]))
+  }
+
   word = leading_letters(words)
   is_cited = numbering.numbered_words.has(word.lower_ascii())
     and @tokens.last() is some(last)
@@ -366,7 +360,7 @@ fn Scanner.scan_opaque(edit self, command: Str, argument: Str, size: Int) {
     @add(:standard, argument, size)
   } else if math_environments.has(name) {
     @switch_math(command == "begin", size)
-  } else if name == "proof" or (command == "begin" and theorem_words.has(name)) {
+  } else if name == "proof" or (command == "begin" and headings.theorem_words.has(name)) {
     @add(:stop, "", 0)
     @add(:word, if command == "end" { "qed" } else { name }, size)
 

@@ -1,8 +1,13 @@
 fn names(text: Str) -> Text {
-  tokenize(text).filter(token => token.kind == :name).map(token => token.text).join(" ")
+  tokenize(text, headings.starts_with_heading)
+    .filter(token => token.kind == :name)
+    .map(token => token.text)
+    .join(" ")
 }
 
-fn stops(text: Str) -> Int { tokenize(text).count(token => token.kind == :stop) }
+fn stops(text: Str) -> Int {
+  tokenize(text, headings.starts_with_heading).count(token => token.kind == :stop)
+}
 
 test "in a formula, every letter is a symbol" {
   expect names(`Then $2ab \le \epsilon_0 + \sin x$ holds.`) == "a b ε₀ x"
@@ -77,7 +82,7 @@ const fragments: List<Text> = [
 test "tokens are in order and inside the text, whatever is typed" (picks: List<u8>, noise: Text) {
   text = picks.map(pick => fragments[pick % fragments.size]).join("") + noise
   var end = 0
-  for token in tokenize(text) {
+  for token in tokenize(text, headings.starts_with_heading) {
     expect end <= token.at.start and text.slice(token.at.start, token.at.end) is not none
     end = token.at.end
   }
