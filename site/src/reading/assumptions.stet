@@ -78,9 +78,10 @@ fn assumption(sentence: Sentence, tagged: Run, around: [Block]) -> Binding? {
     if sentence.kind(i) == :tag { aliases.push(sentence.text(i)) }
   }
 
-  title = around.last_where(block => block.kind == :case)?.title else ""
-  aliases.push("The assumption of {title}")
-  if title.starts_with("Induct") or sentence.has(i => sentence.word(i).starts_with("induct")) {
+  case = around.last_where(block => block.kind == :case)
+  aliases.push("The assumption of {case?.title else ""}")
+  if (case?.is_inductive_step else false)
+      or sentence.has(i => sentence.word(i).starts_with("induct")) {
     aliases.push(induction_hypothesis)
   }
 

@@ -1,7 +1,8 @@
 // Finds where each theorem, proof, case and supposition begins and ends.
 import ../rules/scopes { Block, BlockKind }
-import ../rules/span { Span }
+import ../rules/span { Span, forever }
 import ./cues { Closing, Named, Opening }
+import ./numbering
 import ./sentences { Sentence }
 import ./statements { Statement }
 
@@ -11,7 +12,7 @@ pub data Outline { blocks: List<Block> = [], stray_endings: List<Span> = [] }
 
 // A plain "Suppose" or "Claim" is tentative. It only makes a block if something later ends the
 // supposition, or proves the claim.
-type Open { opening: Opening, title: Text, start: Int, is_tentative: Bool, proves: Statement? }
+type Open { opening: Opening, block: Block, is_tentative: Bool, proves: Statement? }
 
 // `named` has the statement that each proof names, if it does, by where the proof starts.
 type Reader { named: Map<Int, Statement>, open: List<Open> = [], outline: Outline = Outline {} }
@@ -64,9 +65,18 @@ table kind_of(opening: Opening) -> BlockKind {
   :supposition or :contrary_supposition => :supposition
 }
 
-fn title_of(opening: Opening, sentence: Sentence) -> Text {
-  if kind_of(opening) == :supposition { return "Supposition" }
-  (sentence.heading else panic("every other block has a heading")).shown(sentence)
+// The block that a sentence opens, which so far has no end.
+fn block_of(opening: Opening, sentence: Sentence) -> Block {
+  (kind, span) = (kind_of(opening), Span { ..sentence.span, end: forever })
+  if kind == :supposition { return Block { kind, title: "Supposition", span } }
+  heading = sentence.heading else panic("every other block has a heading")
+  Block {
+    kind,
+    title: heading.shown(sentence),
+    number: heading.number,
+    is_inductive_step: heading.is_inductive_step,
+    span,
+  }
 }
 
 // `rest` has the sentence that opens the block, and all those after it.
@@ -92,12 +102,12 @@ fn Reader.begin(edit self, opening: Opening, rest: [Sentence]) {
     and @open.all(it => it.opening != :argument)
     and @named.any((_, statement) => statement.start == start)
   is_tentative = opening is :supposition | :inner_claim and not is_proved_later
-  @open.push(Open { opening, title: title_of(opening, sentence), start, is_tentative, proves })
+  @open.push(Open { opening, block: block_of(opening, sentence), is_tentative, proves })
 }
 
 // Makes way for a proof of `statement`, by ending the later statements and their proofs.
 fn Reader.return_to(edit self, statement: Statement, rest: [Sentence]) {
-  own = @open.find_where(it => it.start == statement.start)
+  own = @open.find_where(it => it.block.span.start == statement.start)
   if own is some(depth) { @open[depth].is_tentative = false }
 
   // A proof that's still open has only lost its ∎, unless there's one to spare further on.
@@ -111,7 +121,7 @@ fn Reader.return_to(edit self, statement: Statement, rest: [Sentence]) {
   later = @open[from..].find_where(it => {
     is_other_proof = it.opening == :argument
       and (own is none or (it.proves is some(other) and other.start != statement.start))
-    it.start > statement.start and (kind_of(it.opening) == :theorem or is_other_proof)
+    it.block.span.start > statement.start and (it.block.kind == :theorem or is_other_proof)
   }) else return
 
   depth = @with_statement(from + later)
@@ -148,8 +158,9 @@ fn has_spare_ending(rest: [Sentence]) -> Bool {
 fn Reader.with_statement(self, depth: Int) -> Int {
   if @open[depth].opening != :argument { return depth }
   outer = @open[..depth].find_last_where(it => not it.is_tentative) else return depth
-  is_own = kind_of(@open[outer].opening) == :theorem
-    and (@open[depth].proves?.start else @open[outer].start) == @open[outer].start
+  is_own = @open[outer].block.kind == :theorem
+    and (@open[depth].proves?.start else @open[outer].block.span.start)
+      == @open[outer].block.span.start
   if is_own { outer } else { depth }
 }
 
@@ -172,7 +183,7 @@ fn Reader.is_in_case(self) -> Bool { @innermost(it => it.opening is :case(_)) is
 fn Reader.closed_by(self, closing: Closing) -> Int? {
   match closing {
     :case(named) => @case_called(named)
-    :supposition => @in_this_case(it => kind_of(it.opening) == :supposition)
+    :supposition => @in_this_case(it => it.block.kind == :supposition)
     :contradiction => @in_this_case(it => it.opening == :contrary_supposition)
       else @in_this_case(it => it.opening == :supposition)
     :inner_claim => @with_statement(
@@ -187,7 +198,9 @@ fn Reader.closed_by(self, closing: Closing) -> Int? {
 // A case needs no heading, and may begin with just "Suppose". Nor does an inductive step.
 fn Reader.case_called(self, named: Named) -> Int? {
   if not named.number.is_empty() {
-    return @innermost(it => it.opening is :case(_) and it.title.ends_with(" {named.number}"))
+    return @innermost(
+      it => it.opening is :case(_) and numbering.is_cited_as(it.block.number, named.number)
+    )
   }
 
   @innermost(it => it.opening is :case(series) and named.series == series)
@@ -204,13 +217,8 @@ fn Reader.in_this_case(self, is_wanted: fn(Open) -> Bool) -> Int? {
 fn Reader.close_from(edit self, depth: Int, end: Int) {
   for open in @open[depth..] {
     if open.is_tentative { continue }
-    span = Span { start: open.start, end }
-    @outline.blocks.push(Block {
-      kind: kind_of(open.opening),
-      title: open.title,
-      span,
-      proves: open.proves?.start,
-    })
+    span = Span { ..open.block.span, end }
+    @outline.blocks.push(Block { ..open.block, span, proves: open.proves?.start })
   }
 
   @open.truncate(depth)

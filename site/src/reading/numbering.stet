@@ -177,5 +177,9 @@ pub fn cited_number(sentence: Sentence, i: Int) -> (Text, Int) {
   (sentence.tokens[i..end].map(token => token.text).join("."), end)
 }
 
+// Whether an ending that gives `cited` is about this number. "Case 1 2 divides n" is read as having
+// the number "1 2", which goes by its last word too.
+pub fn is_cited_as(number: Str, cited: Str) -> Bool { " {number}".ends_with(" {cited}") }
+
 expect parts("(12a)") == ["12", "a"] and parts("IIb.3") == ["II", "b", "3"]
 expect is_roman("xiv") and not is_roman("Iv") and not is_roman("IIII")

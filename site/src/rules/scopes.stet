@@ -5,9 +5,17 @@ import ./span { Span, forever }
 
 pub type BlockKind = theorem | argument | case | supposition
 
-// A part of the proof that keeps what's introduced in it to itself. If it's a proof whose heading
-// names an earlier statement, `proves` is where that statement starts.
-pub data Block { kind: BlockKind, title: Text, span: Span, proves: Int? = none }
+// A part of the proof that keeps what's introduced in it to itself.
+pub data Block {
+  kind: BlockKind,
+  // This is only for showing, as "Case 2" or "Supposition". `number` is the 2, if there's one.
+  title: Text,
+  number: Text = "",
+  is_inductive_step: Bool = false,
+  span: Span,
+  // If it's a proof whose heading names an earlier statement, where that statement starts.
+  proves: Int? = none,
+}
 
 // How something came into the proof. A bound symbol is a dummy, like the k of "for all k".
 pub table Role | label: Str {

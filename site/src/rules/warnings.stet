@@ -367,10 +367,7 @@ fn home_of(analysis: Analysis, binding: Binding) -> Text {
 }
 
 fn name_of(block: Block) -> Text {
-  is_numbered = block.title.contains(" ")
-    and not block.title.ends_with("case")
-    and not block.title.ends_with("step")
-  if is_numbered { block.title } else { "the {block.title.lower_ascii()}" }
+  if block.number.is_empty() { "the {block.title.lower_ascii()}" } else { block.title }
 }
 
 fn false_independence(analysis: Analysis) -> List<Warning> {
