@@ -109,3 +109,18 @@ test "a word that names a case still does, and two words or a symbol end nothing
   words = each("the very last case", "the n case", "that case 2 is void", "the worst-case bound")
   expect outline("Case 1. This proves {words}. Go on.") == "Case 1 1-3"
 }
+
+// For each proof, the title of the statement that it proves.
+fn proved(text: Str) -> List<Text> {
+  blocks = read_outline(sentences.read_sentences(text), text.size + 1).blocks
+  blocks
+    .filter(it => it.kind == :argument)
+    .map(block => blocks.first_where(it => block.proves == it.span.start)?.title else "nothing")
+}
+
+test "each proof knows its statement, whether it follows that or names it" {
+  expect proved("Lemma 1. Lemma 2. Proof. ∎ Proof of Lemma 1. ∎ Proof. ∎")
+    == ["Lemma 2", "Lemma 1", "nothing"]
+  expect proved("Lemma 1. Lemma 2. Proof of Lemma 1. Claim. Proof. ∎ Go on. Proof. ∎")
+    == ["Lemma 1", "Claim", "Lemma 1"]
+}

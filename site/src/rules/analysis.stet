@@ -158,13 +158,14 @@ fn ingredient(scopes: Scopes, symbol: Binding, mention: Mention) -> Int? {
 fn read_scopes(all: [Sentence], outline: blocks.Outline, edit written: List<Note>) -> Scopes {
   var scopes = Scopes(outline.blocks)
   for number, sentence in all {
+    statement_end = outline.statement_end(sentence.span.start)
     noted = placing.place_names(edit written, sentence, so_far => {
       var trial = copy scopes
-      introduce_symbols(edit trial, sentence, so_far)
+      introduce_symbols(edit trial, sentence, so_far, statement_end)
       trial
     })
 
-    introduce_symbols(edit scopes, sentence, noted)
+    introduce_symbols(edit scopes, sentence, noted, statement_end)
 
     around = scopes.blocks_at(sentence.span.start)
     follows_heading = number > 0 and assumptions.is_bare_case_heading(all[number - 1])
@@ -176,9 +177,8 @@ fn read_scopes(all: [Sentence], outline: blocks.Outline, edit written: List<Note
   scopes
 }
 
-fn introduce_symbols(edit scopes: Scopes, sentence: Sentence, noted: [Draft]) {
-  end = statement_end(scopes, sentence.span.start)
-  lasting = introductions.read_introductions(sentence, scopes, noted, end)
+fn introduce_symbols(edit scopes: Scopes, sentence: Sentence, noted: [Draft], statement_end: Int?) {
+  lasting = introductions.read_introductions(sentence, scopes, noted, statement_end)
   var found = lasting + dummies.read_dummies(sentence, lasting)
 
   // A noted symbol goes where a "let" would. That's ahead of any dummy, so it takes its dummy's
@@ -239,15 +239,6 @@ fn is_sure(draft: Draft, all: [Draft]) -> Bool {
       and it.binding.name == outer.name
       and outer.at.start < it.binding.at.start < outer.scope.end
   })
-}
-
-// Where the proof begins, if this place is in the statement of a theorem that has one.
-fn statement_end(scopes: Scopes, offset: Int) -> Int? {
-  theorem = try scopes.blocks.last_where(block => block.span.has(offset))
-  if theorem.kind != :theorem { return none }
-  next = try scopes.blocks.first_where(block => block.span.start > offset)
-  if next.kind == :argument and theorem.span.has(next.span.start) { return next.span.start }
-  (try scopes.blocks.first_where(block => block.proves == theorem.span.start)).span.start
 }
 
 fn is_new(scopes: Scopes, draft: Draft) -> Bool {

@@ -113,14 +113,11 @@ fn promises_about(scopes: Scopes, assertion: Assertion, subject: Int) -> List<Pr
 fn stating_theorem(scopes: Scopes, id: Int) -> Block? {
   symbol = scopes.bindings[id]
   if not symbol.is_said_to_exist { return none }
-  part = try scopes.blocks.last_where(
-    it => it.kind is :theorem | :argument and it.span.has(symbol.at.start)
-  )
+  part = try scopes.innermost_part(symbol.at.start)
   if part.kind == :theorem { part } else { none }
 }
 
-// Whether a place is in this theorem, which takes in a proof just after it, or in a proof that
-// names it.
+// Whether a place is in this theorem, or in a proof of it.
 spec fn is_in_theorem(scopes: Scopes, theorem: Block, offset: Int) -> Bool {
   theorem.span.has(offset)
     or scopes.blocks.any(it => it.proves == theorem.span.start and it.span.has(offset))
@@ -130,10 +127,8 @@ spec fn is_in_theorem(scopes: Scopes, theorem: Block, offset: Int) -> Bool {
 fn is_in_proof(scopes: Scopes, theorem: Block, offset: Int) -> Bool {
   claim if result { is_in_theorem(scopes, theorem, offset) }
 
-  around = scopes.blocks.filter(it => it.kind is :theorem | :argument and it.span.has(offset))
-  owner = around.last_where(it => it.kind == :theorem or it.proves is not none) else return false
-  is_own = if owner.proves is some(start) { start == theorem.span.start } else { owner == theorem }
-  is_own and around.last()?.kind == some(:argument)
+  part = scopes.innermost_part(offset) else return false
+  part.kind == :argument and part.proves == theorem.span.start
 }
 
 // What a proof chooses or defines under the name of a symbol that its theorem says exists.
@@ -147,8 +142,8 @@ pub fn values_in_proof(scopes: Scopes, subject: Int) -> List<Int> {
         and is_in_proof(scopes, theorem, value.at.start))
   }
 
-  // Neither a promise nor the box reaches a proof that names another statement. The most that such
-  // a proof can do is to hold this statement, or a proof that names it, as a part of its own.
+  // Neither a promise nor the box reaches a proof of another statement. The most that such a proof
+  // can do is to hold this statement, or a proof of it, as a part of its own.
   claim every id in result {
     stating_theorem(scopes, subject) is some(theorem) and every outer, other in scopes.blocks {
       if other.kind == :argument
@@ -188,12 +183,10 @@ fn listed_in_theorem(scopes: Scopes, assertion: Assertion, theorem: Block) -> Li
           and any mention in assertion.listed { symbol.answers_to(mention) }))
   }
 
-  named_proofs = scopes.blocks.filter(it => it.proves == theorem.span.start)
+  parts = scopes.with_proofs(theorem)
   var found = listed_symbols(scopes, assertion)
   for id, symbol in scopes.bindings {
-    is_inside =
-      theorem.span.has(symbol.at.start) or named_proofs.any(it => it.span.has(symbol.at.start))
-    if (is_inside or symbol.scope.has(theorem.span.start))
+    if (parts.any(it => it.span.has(symbol.at.start)) or symbol.scope.has(theorem.span.start))
         and assertion.listed.any(mention => symbol.answers_to(mention)) {
       found.push(id)
     }

@@ -13,7 +13,8 @@ pub data Block {
   number: Text = "",
   is_inductive_step: Bool = false,
   span: Span,
-  // If it's a proof whose heading names an earlier statement, where that statement starts.
+  // If it's the proof of a theorem, lemma or claim, where that statement starts. This alone says
+  // whose proof it is. The proof may lie inside the statement's block, or anywhere after it.
   proves: Int? = none,
 }
 
@@ -399,6 +400,16 @@ pub fn Scopes.in_force(self, offset: Int) -> List<Int> {
 // The blocks around a place, outermost first.
 pub fn Scopes.blocks_at(self, offset: Int) -> List<Block> {
   @blocks.filter(block => block.span.has(offset))
+}
+
+// The innermost statement or proof that a place is in.
+pub fn Scopes.innermost_part(self, offset: Int) -> Block? {
+  @blocks.last_where(it => it.kind is :theorem | :argument and it.span.has(offset))
+}
+
+// A theorem and each of its proofs.
+pub fn Scopes.with_proofs(self, theorem: Block) -> List<Block> {
+  [theorem] + @blocks.filter(it => it.proves == theorem.span.start)
 }
 
 // The whole theorem or proof that a place is in, or else the whole text.
