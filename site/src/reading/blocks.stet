@@ -33,11 +33,30 @@ type Open { opening: Opening, block: Block, is_tentative: Bool }
 
 type Reader { named: Map<Int, Statement>, open: List<Open> = [], closed: List<Block> = [] }
 
+// What a sentence ends, and the offset at which it does. "This completes the proof. ∎" ends one
+// proof and not two, so that ∎ is only an echo.
+type Ending { closing: Closing, at: Int, is_echo: Bool }
+
+fn read_endings(all: [Sentence]) -> List<Ending?> {
+  var found = List<Ending?>(), follows_proof = false
+  for sentence in all {
+    ending = cues.closing(sentence).map(((closing, at)) => {
+      Ending { closing, at, is_echo: follows_proof and closing == :tombstone }
+    })
+
+    follows_proof = ending?.closing is some(:argument | :inner_claim)
+    found.push(ending)
+  }
+
+  found
+}
+
 // Blocks that are never ended last until `end`.
 pub fn read_outline(all: [Sentence], end: Int) -> Outline {
+  endings = read_endings(all)
   var reader = Reader { named: statements.read_named(all) }, previous: Closing? = none
   var stray_endings = List<Span>()
-  for number, sentence in all {
+  for i, sentence in all {
     if previous is not some(:case(_)) and reader.is_in_case() and cues.sums_up_cases(sentence) {
       _ = reader.close(:case(Named {}), sentence.span.start)
       previous = :case(Named {})
@@ -48,16 +67,16 @@ pub fn read_outline(all: [Sentence], end: Int) -> Outline {
     }
 
     openings = cues.openings(sentence)
-    for opening in openings { reader.begin(opening, all[number..]) }
+    for opening in openings { reader.begin(opening, all[i..], endings[i..]) }
 
-    closing = cues.closing(sentence)
-    if closing is some((found, offset))
-        and (not openings.is_empty() or not is_echo(previous, found, reader.is_in_case())) {
-      was_open = reader.close(found, offset)
-      if not was_open and found is :case(_) | :supposition { stray_endings.push(sentence.span) }
+    follows_contradiction = previous == some(:contradiction) and openings.is_empty()
+    previous = endings[i]?.closing
+    ending = endings[i] else continue
+    if ending.is_echo or (follows_contradiction and reader.is_refuted(ending.closing)) { continue }
+    was_open = reader.close(ending.closing, ending.at)
+    if not was_open and ending.closing is :case(_) | :supposition {
+      stray_endings.push(sentence.span)
     }
-
-    previous = closing?.0
   }
 
   reader.close_from(0, end)
@@ -65,12 +84,9 @@ pub fn read_outline(all: [Sentence], end: Int) -> Outline {
   Outline { blocks: take reader.closed, stray_endings, named: take reader.named }
 }
 
-// "This completes the proof. ∎" ends one proof, and not two.
-table is_echo(previous: Closing?, closing: Closing, is_in_case: Bool) -> Bool {
-  some(:argument) or some(:inner_claim) | :tombstone                     | _     => true
-  some(:contradiction)                  | :contradiction or :supposition | _     => true
-  some(:contradiction)                  | :case(_)                       | false => true
-  _                                     | _                              | _     => false
+// Whether the contradiction just before this ending has already ended what it names.
+fn Reader.is_refuted(self, closing: Closing) -> Bool {
+  closing is :contradiction | :supposition or (closing is :case(_) and not @is_in_case())
 }
 
 table kind_of(opening: Opening) -> BlockKind {
@@ -94,8 +110,8 @@ fn block_of(opening: Opening, sentence: Sentence) -> Block {
   }
 }
 
-// `rest` has the sentence that opens the block, and all those after it.
-fn Reader.begin(edit self, opening: Opening, rest: [Sentence]) {
+// `rest` has the sentence that opens the block, and all those after it. `endings` has theirs.
+fn Reader.begin(edit self, opening: Opening, rest: [Sentence], endings: [Ending?]) {
   sentence = rest[0]
   start = sentence.span.start
   var block = block_of(opening, sentence)
@@ -105,7 +121,9 @@ fn Reader.begin(edit self, opening: Opening, rest: [Sentence]) {
       named = copy @named.get(start)
       block.proves = named?.start else @statement_in_hand()
       if block.proves is some(statement) { @confirm(statement) }
-      if named is some(statement) { @return_to(statement, rest) }
+      if named is some(statement) {
+        @return_to(statement, start, () => has_spare_ending(rest, endings))
+      }
     }
     :case(series) => while @innermost(it => it.opening is :case(open) and series.ends(open))
         is some(depth) {
@@ -145,52 +163,45 @@ fn Reader.confirm(edit self, statement: Int) {
   if @depth_of(statement) is some(depth) { @open[depth].is_tentative = false }
 }
 
-// Makes way for a proof that names `statement`, by ending what has come between the two. A claim
-// that ends here makes a block, since its own proof may still come.
-fn Reader.return_to(edit self, statement: Statement, rest: [Sentence]) {
-  depth = @with_statement(@first_in_the_way(statement, rest) else return)
+// Makes way for a proof that names `statement`, by ending what has come between the two.
+fn Reader.return_to(edit self, statement: Statement, start: Int, has_spare: fn() -> Bool) {
+  // A proof that's still open has only lost its ∎, unless there's one to spare further on. Then it
+  // goes on around the new one, and so does all that's outside it.
+  kept = match @open.find_last_where(it => it.opening == :argument) {
+    some(outer) if statement.kind != "claim" and has_spare() => outer + 1
+    else => 0
+  }
+
+  depth = @with_statement(@first_in_the_way(statement.start, kept) else return)
+
+  // A claim that ends here makes a block, since its own proof may still come.
   for edit open in @open[depth..] {
     if open.opening == :inner_claim { open.is_tentative = false }
   }
 
-  @close_from(depth, rest[0].span.start)
+  @close_from(depth, start)
 }
 
-// The depth of the outermost statement or proof that began after `statement`, and has to end. A
-// proof of that very statement goes on, as long as the statement is open.
-fn Reader.first_in_the_way(self, statement: Statement, rest: [Sentence]) -> Int? {
-  kept = @interrupted_blocks(statement, rest)
-  is_open = @depth_of(statement.start) is not none
-  kept + try @open[kept..].find_where(it => {
-    it.block.span.start > statement.start
+// The least depth, from `from` on, of a statement or a proof that began after `statement`. A proof
+// of that very statement isn't in the way, as long as the statement is open.
+fn Reader.first_in_the_way(self, statement: Int, from: Int) -> Int? {
+  is_open = @depth_of(statement) is not none
+  from + try @open[from..].find_where(it => {
+    it.block.span.start > statement
       and it.block.kind is :theorem | :argument
-      and not (is_open and it.block.proves == statement.start)
+      and not (is_open and it.block.proves == statement)
   })
 }
 
-// How many of the open blocks go on around a proof of `statement`. A proof that's still open has
-// only lost its ∎, unless there's one to spare further on.
-fn Reader.interrupted_blocks(self, statement: Statement, rest: [Sentence]) -> Int {
-  outer = @open.find_last_where(it => it.opening == :argument) else return 0
-  if statement.kind != "claim" and has_spare_ending(rest) { outer + 1 } else { 0 }
-}
-
 // Whether more proofs end than begin, before the next theorem.
-fn has_spare_ending(rest: [Sentence]) -> Bool {
-  var depth = 0, previous: Closing? = none
-  for sentence in rest {
-    opening = sentence.heading?.opening
-    if opening == some(:theorem) { return false }
-    if opening == some(:argument) { depth += 1 }
-    closing = cues.closing(sentence)?.0
-    if closing is some(found)
-        and (found is :argument | :tombstone or (found == :inner_claim and depth > 1))
-        and not is_echo(previous, found, false) {
-      depth -= 1
-    }
-
+fn has_spare_ending(rest: [Sentence], endings: [Ending?]) -> Bool {
+  var depth = 0
+  for i, sentence in rest {
+    if sentence.heading?.opening is some(:theorem) { return false }
+    if sentence.heading?.opening is some(:argument) { depth += 1 }
+    some(Ending { closing, is_echo: false, .. }) = endings[i] else continue
+    if closing is :argument | :tombstone or (closing == :inner_claim and depth > 1) { depth -= 1 }
     if depth < 0 { return true }
-    previous = closing
   }
 
   false
