@@ -43,7 +43,7 @@ fn pull(analysis: Analysis, placed: Map<Int, Node>, id: Int) -> Int {
 pub fn section_at(analysis: Analysis, offset: Int) -> Span {
   scopes = analysis.scopes
   starts =
-    scopes.blocks.filter(it => it.span == scopes.theorem_at(it.span.start)).map(it => it.span.start)
+    scopes.blocks.filter(it => it.span == scopes.passage_at(it.span.start)).map(it => it.span.start)
   Span {
     start: starts.last_where(start => start <= offset) else 0,
     end: starts.first_where(start => start > offset and start != starts[0]) else forever,

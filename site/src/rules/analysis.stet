@@ -259,10 +259,10 @@ fn is_new(scopes: Scopes, draft: Draft) -> Bool {
   }
 
   if draft.condition == :unless_ended { return not scopes.has_outlived_case(draft.mention) }
-  theorem = scopes.theorem_at(draft.mention.at.start)
+  passage = scopes.passage_at(draft.mention.at.start)
   draft.condition == :unless_in_force
     or not scopes.bindings.any(
-      it => theorem.has(it.at.start) and it.role != :bound and it.answers_to(draft.mention)
+      it => passage.has(it.at.start) and it.role != :bound and it.answers_to(draft.mention)
     )
 }
 

@@ -286,13 +286,13 @@ pub fn Scopes.has_in_force(self, mention: Mention) -> Bool {
   @meaning(mention) is some(id) and @bindings[id].answers_to(mention)
 }
 
-// Whether a mention names a symbol of its own theorem whose case or supposition it's outside.
+// Whether a mention names a symbol of its own passage whose case or supposition it's outside.
 pub fn Scopes.has_outlived_case(self, mention: Mention) -> Bool {
-  theorem = @theorem_at(mention.at.start)
+  passage = @passage_at(mention.at.start)
   @bindings.any(symbol => {
     symbol.role != :bound
       and symbol.answers_to(mention)
-      and @theorem_at(symbol.at.start) == theorem
+      and @passage_at(symbol.at.start) == passage
       and @blocks_at(symbol.at.start)
         .any(block => block.kind is :case | :supposition and not block.span.has(mention.at.start))
   })
@@ -412,8 +412,10 @@ pub fn Scopes.with_proofs(self, theorem: Block) -> List<Block> {
   [theorem] + @blocks.filter(it => it.proves == theorem.span.start)
 }
 
-// The whole theorem or proof that a place is in, or else the whole text.
-pub fn Scopes.theorem_at(self, offset: Int) -> Span {
+// The outermost theorem or proof that a place is in, or else the whole text. A theorem's passage
+// takes in the proof that follows it. A proof that stands apart is a passage of its own, since its
+// theorem's symbols don't come back there.
+pub fn Scopes.passage_at(self, offset: Int) -> Span {
   spec around = @blocks.filter(it => it.kind is :theorem | :argument and it.span.has(offset))
   claim result == if around.is_empty() { Span { start: 0, end: forever } } else { around[0].span }
 

@@ -51,15 +51,15 @@ spec fn warns_of_conflict(warnings: [Warning], analysis: Analysis, conflict: Con
   }
 }
 
-// Whether something of a mention's name is introduced anywhere in its theorem.
+// Whether something of a mention's name is introduced anywhere in its passage.
 spec fn has_namesake(analysis: Analysis, mention: Mention) -> Bool {
   any binding in analysis.scopes.bindings {
     binding.answers_to(mention)
-      and analysis.scopes.theorem_at(mention.place()).has(binding.at.start)
+      and analysis.scopes.passage_at(mention.place()).has(binding.at.start)
   }
 }
 
-// A use with no meaning is only let off if it's a letter such as π, which its theorem never
+// A use with no meaning is only let off if it's a letter such as π, which its passage never
 // introduces.
 spec fn is_stray_use(analysis: Analysis, use: Use) -> Bool {
   opaque
@@ -70,7 +70,7 @@ spec fn is_stray_use(analysis: Analysis, use: Use) -> Bool {
         or is_conventional(analysis, use.mention.without_accent())))
 }
 
-// Words after "since" may cite nothing at all, so they only count if the theorem assumes them,
+// Words after "since" may cite nothing at all, so they only count if the passage assumes them,
 // and hasn't also worked them out.
 spec fn is_stray_citation(analysis: Analysis, citation: Citation) -> Bool {
   opaque
@@ -254,13 +254,13 @@ fn check_use(analysis: Analysis, use: Use) -> Warning? {
   Warning { problem: :unknown, message, places: [mention.at] }
 }
 
-// An accented letter is taken for the plain one, unless either is in force or this theorem has it.
+// An accented letter is taken for the plain one, unless either is in force or its passage has it.
 pub fn as_intended(analysis: Analysis, mention: Mention) -> Mention {
   plain = mention.plain else return mention
-  theorem = analysis.scopes.theorem_at(mention.place())
+  passage = analysis.scopes.passage_at(mention.place())
   is_own = [mention.stem, plain.name, plain.stem].any(
     name => analysis.scopes.newest(name, mention.place()) is not none
-  ) or analysis.scopes.bindings.any(it => theorem.has(it.at.start) and it.answers_to(mention))
+  ) or analysis.scopes.bindings.any(it => passage.has(it.at.start) and it.answers_to(mention))
   if is_own { mention } else { mention.without_accent() }
 }
 
@@ -333,15 +333,15 @@ fn was_derived(analysis: Analysis, mention: Mention) -> Bool {
   })
 }
 
-// Explains a mention by the likeliest thing of its name in the same theorem, if there's one.
+// Explains a mention by the likeliest thing of its name in the same passage, if there's one.
 fn out_of_scope(analysis: Analysis, mention: Mention, subject: Str) -> Warning? {
   claim (result is not none) == has_namesake(analysis, mention)
   claim if result is some(warning) { warning.is_about_scope() and warning.places == [mention.at] }
 
   offset = mention.place()
-  theorem = analysis.scopes.theorem_at(offset)
+  passage = analysis.scopes.passage_at(offset)
   namesakes =
-    analysis.scopes.bindings.filter(it => it.answers_to(mention) and theorem.has(it.at.start))
+    analysis.scopes.bindings.filter(it => it.answers_to(mention) and passage.has(it.at.start))
   binding = try namesakes.min_by(it => (it.role == :bound, (it.at.start - offset).abs()))
   verb = if binding.role == :assumed { "assumed" } else { "introduced" }
   line = analysis.line_of(binding.at.start)
