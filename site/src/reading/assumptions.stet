@@ -162,7 +162,7 @@ fn named_citation(sentence: Sentence, i: Int) -> Citation? {
 }
 
 // Whether a sentence states these words outright, as "Thus x > 0" does and "if x > 0" doesn't.
-pub fn asserts(sentence: Sentence, words: Str) -> Bool {
+pub fn states_outright(sentence: Sentence, words: Str) -> Bool {
   phrase = words.trim_prefix("“").trim_suffix("”")
   sentence.has(
     i => sentence.says(i, phrase) and sentence.word(i - 1) is not "since" | "because" | "as"

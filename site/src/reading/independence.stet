@@ -1,4 +1,4 @@
-// The phrases that say what a value doesn't depend on.
+// The phrases that promise what a value doesn't depend on.
 import ../rules/scopes { Mention, Scopes }
 import ../rules/span { Span }
 import ./chains
@@ -11,15 +11,16 @@ import ./sentences { Run, Sentence }
 // "Independent of n" rules out what it lists, and "depends only on f" rules out everything else.
 pub type Limit = independent_of | only_on
 
-// `subjects` is empty for "it" or "this constant", which mean the value that was introduced last.
-pub data Assertion { limit: Limit, at: Span, subjects: List<Mention>, listed: List<Mention> }
+// A phrase such as "independent of n". `subjects` is empty for "it" or "this constant", which mean
+// the value that was introduced last.
+pub data Promise { limit: Limit, at: Span, subjects: List<Mention>, listed: List<Mention> }
 
 // The symbols after a phrase, and the position after them. In "of n and D is small", the list stops
 // short of D, which is the `next_subject`.
 type Listed { symbols: List<Int> = [], end: Int, next_subject: Int? = none }
 
-pub fn read_assertions(sentence: Sentence, scopes: Scopes) -> List<Assertion> {
-  var found = List<Assertion>(), clause_subjects = List<Int>()
+pub fn read_promises(sentence: Sentence, scopes: Scopes) -> List<Promise> {
+  var found = List<Promise>(), clause_subjects = List<Int>()
   for i in 0..sentence.size() {
     (limit, size) = limit_at(sentence, i) else continue
     Listed { symbols, end, next_subject } = list_after(sentence, i, size)
@@ -36,7 +37,7 @@ pub fn read_assertions(sentence: Sentence, scopes: Scopes) -> List<Assertion> {
       subjects = subjects_before(sentence, denied_verb(sentence, i) else i, scopes, clause_subjects)
     }
 
-    var assertion = Assertion {
+    var promise = Promise {
       limit,
       at: sentence.span_of(Run { from: i, to: end }),
       subjects: subjects.map(at => sentence.mention(at)),
@@ -44,11 +45,10 @@ pub fn read_assertions(sentence: Sentence, scopes: Scopes) -> List<Assertion> {
     }
 
     // "C is independent of m and independent of n" is about C both times.
-    earlier =
-      found.find_last_where(other => assertion.subjects.any(it => other.at.has(it.at.start)))
-    if earlier is some(at) { assertion.subjects = found[at].subjects }
+    earlier = found.find_last_where(other => promise.subjects.any(it => other.at.has(it.at.start)))
+    if earlier is some(at) { promise.subjects = found[at].subjects }
 
-    found.push(assertion)
+    found.push(promise)
   }
 
   found

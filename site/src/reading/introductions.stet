@@ -159,10 +159,10 @@ fn read_existence(
     var made = draft(sentence, phrase, item, :chosen, condition)
     made.binding.is_said_to_exist = sentence.word(i + size) != "no" and not is_assumed(sentence, i)
     if reaches_back { made.binding.scope.start = made.binding.phrase.start }
-    if is_asserted(sentence, i, size) {
-      // What a theorem promises isn't at hand in its own proof.
-      is_promise = not cues.is_supposing(sentence, clause.from)
-      if is_promise and statement_end is some(end) { made.binding.scope.end = end }
+    if leaves_symbol(sentence, i, size) {
+      // What a theorem says exists isn't at hand in its own proof.
+      is_conclusion = not cues.is_supposing(sentence, clause.from)
+      if is_conclusion and statement_end is some(end) { made.binding.scope.end = end }
     } else {
       made.binding.role = :bound
       made.binding.scope.end = sentence.span.end
@@ -175,7 +175,7 @@ fn read_existence(
 }
 
 // "For every ε there is a δ" and "we show that there is a δ" leave no δ to use afterward.
-fn is_asserted(sentence: Sentence, i: Int, size: Int) -> Bool {
+fn leaves_symbol(sentence: Sentence, i: Int, size: Int) -> Bool {
   hedge = sentence.seek(0, at => {
     sentence.text(at) is "∀" | "every" | "each" | "whenever" | "if" | "whether" | "show" | "prove"
       or ["for all", "for any", "we claim"].any(phrase => sentence.says(at, phrase))

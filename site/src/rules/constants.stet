@@ -1,10 +1,10 @@
 // Holds what the text says a value doesn't depend on against what the value was built from.
 import ./analysis { Analysis }
 import ./dependence { Graph }
-import ./promises { Promise, all_promises }
+import ./promises { Obligation, all_obligations }
 
-// The chain leads from the promise's value to a symbol that it shouldn't have been built from.
-pub data Conflict { promise: Promise, chain: List<Int> }
+// The chain leads from the obligation's value to a symbol that it shouldn't have been built from.
+pub data Conflict { obligation: Obligation, chain: List<Int> }
 
 // Whether a symbol is a free choice that isn't listed.
 spec fn is_unlisted(analysis: Analysis, origin: Int, listed: [Int]) -> Bool {
@@ -13,49 +13,51 @@ spec fn is_unlisted(analysis: Analysis, origin: Int, listed: [Int]) -> Bool {
     and not listed.has(origin)
 }
 
-// Whether this is the chain from a promise's value to another symbol, which it rules out.
-spec fn breaks(analysis: Analysis, promise: Promise, chain: List<Int>) -> Bool {
+// Whether this is the chain from an obligation's value to another symbol, which it rules out.
+spec fn breaks(analysis: Analysis, obligation: Obligation, chain: List<Int>) -> Bool {
   opaque
 
   origin = chain.last() else return false
-  origin != promise.value and match promise.limit {
+  origin != obligation.value and match obligation.limit {
     :independent_of =>
-      promise.listed.has(origin) and analysis.graph.chain(promise.value, origin) == chain
-    :only_on => is_unlisted(analysis, origin, promise.listed)
-      and analysis.graph.cut_at(promise.listed).chain(promise.value, origin) == chain
+      obligation.listed.has(origin) and analysis.graph.chain(obligation.value, origin) == chain
+    :only_on => is_unlisted(analysis, origin, obligation.listed)
+      and analysis.graph.cut_at(obligation.listed).chain(obligation.value, origin) == chain
   }
 }
 
 pub fn find_conflicts(analysis: Analysis) -> List<Conflict> {
   // Each way in which a promise is broken is a conflict, and nothing else is.
-  claim every promise in all_promises(analysis) {
+  claim every obligation in all_obligations(analysis) {
     every chain: List<Int> {
-      if breaks(analysis, promise, chain) {
-        any conflict in result { conflict.promise == promise and conflict.chain == chain }
+      if breaks(analysis, obligation, chain) {
+        any conflict in result {
+          conflict.obligation == obligation and conflict.chain == chain
+        }
       }
     }
   }
 
   claim every conflict in result {
-    all_promises(analysis).has(conflict.promise)
-      and breaks(analysis, conflict.promise, conflict.chain)
+    all_obligations(analysis).has(conflict.obligation)
+      and breaks(analysis, conflict.obligation, conflict.chain)
   }
 
-  all_promises(analysis)
-    .flat_map(promise => chains_against(analysis, promise)
-      .map(chain => Conflict { promise, chain }))
+  all_obligations(analysis)
+    .flat_map(obligation => chains_against(analysis, obligation)
+      .map(chain => Conflict { obligation, chain }))
 }
 
-fn chains_against(analysis: Analysis, promise: Promise) -> List<List<Int>> {
+fn chains_against(analysis: Analysis, obligation: Obligation) -> List<List<Int>> {
   claim every chain: List<Int> {
-    if breaks(analysis, promise, chain) { result.has(chain) }
+    if breaks(analysis, obligation, chain) { result.has(chain) }
   }
 
-  claim every chain in result { breaks(analysis, promise, chain) }
+  claim every chain in result { breaks(analysis, obligation, chain) }
 
-  match promise.limit {
-    :independent_of => forbidden_chains(analysis.graph, promise.value, promise.listed)
-    :only_on => unlisted_chains(analysis, promise.value, promise.listed)
+  match obligation.limit {
+    :independent_of => forbidden_chains(analysis.graph, obligation.value, obligation.listed)
+    :only_on => unlisted_chains(analysis, obligation.value, obligation.listed)
   }
 }
 

@@ -73,7 +73,7 @@ fn implied(name: Mention, all: [Sentence], scopes: Scopes) -> List<Link> {
 spec fn mentions(sentence: Sentence, i: Int, id: Int, scopes: Scopes) -> Bool {
   sentence.kind(i) == :name
     and scopes.meaning(sentence.mention(i)) == id
-    and every promise in independence.read_assertions(sentence, scopes) {
+    and every promise in independence.read_promises(sentence, scopes) {
       not promise.listed.has(sentence.mention(i))
     }
 }
@@ -89,7 +89,7 @@ fn mentioned_symbols(sentence: Sentence, scopes: Scopes) -> List<Int> {
     }
   }
 
-  promises = independence.read_assertions(sentence, scopes)
+  promises = independence.read_promises(sentence, scopes)
   sentence.names_in(Run { from: 0, to: sentence.size() }).filter_map(i => {
     mention = sentence.mention(i)
     if promises.any(promise => promise.listed.has(mention)) {

@@ -1,13 +1,13 @@
 // Which values each promise is held against, and which symbols its list means.
-import ../reading/independence { Assertion, Limit }
+import ../reading/independence { Limit, Promise }
 import ./analysis { Analysis }
 import ./scopes { Block, Mention, Scopes }
 import ./span { Span }
 
-// A promise about one value. `names` has all that it listed, even a π that nobody introduced. If a
-// theorem made it for a value of its proof, it's `at` that value's introduction, and not at its
-// `words`.
-pub data Promise {
+// What a promise asks of one value. `names` has all that it listed, even a π that nobody
+// introduced. If a theorem asks it of a value of its proof, it's `at` that value's introduction,
+// and not at the promise's `words`.
+pub data Obligation {
   limit: Limit,
   at: Span,
   words: Span,
@@ -18,86 +18,86 @@ pub data Promise {
 }
 
 // Every promise that the text makes.
-fn all_assertions(analysis: Analysis) -> List<Assertion> {
+fn all_promises(analysis: Analysis) -> List<Promise> {
   claim every sentence in analysis.sentences {
-    every assertion in independence.read_assertions(sentence, analysis.scopes) {
-      result.has(assertion)
-    }
+    every promise in independence.read_promises(sentence, analysis.scopes) { result.has(promise) }
   }
 
-  analysis.sentences.flat_map(it => independence.read_assertions(it, analysis.scopes))
+  analysis.sentences.flat_map(it => independence.read_promises(it, analysis.scopes))
 }
 
-// Whether this is just what an assertion promises of one of its subjects.
-spec fn is_made_of(scopes: Scopes, assertion: Assertion, subject: Int, promise: Promise) -> Bool {
+// Whether this is just what a promise asks of one of its subjects.
+spec fn is_made_of(scopes: Scopes, promise: Promise, subject: Int, obligation: Obligation) -> Bool {
   opaque
 
-  promise.limit == assertion.limit
-    and promise.words == assertion.at
-    and if promise.theorem is some(theorem) {
+  obligation.limit == promise.limit
+    and obligation.words == promise.at
+    and if obligation.theorem is some(theorem) {
       stating_theorem(scopes, subject) == theorem
-        and values_in_proof(scopes, subject).has(promise.value)
-        and promise.at == scopes.bindings[promise.value].at
-        and promise.listed == listed_in_theorem(scopes, assertion, theorem)
+        and values_in_proof(scopes, subject).has(obligation.value)
+        and obligation.at == scopes.bindings[obligation.value].at
+        and obligation.listed == listed_in_theorem(scopes, promise, theorem)
     } else {
       values_in_proof(scopes, subject).is_empty()
-        and promise.value == subject
-        and promise.at == assertion.at
-        and promise.listed == listed_symbols(scopes, assertion)
+        and obligation.value == subject
+        and obligation.at == promise.at
+        and obligation.listed == listed_symbols(scopes, promise)
     }
 }
 
-pub fn all_promises(analysis: Analysis) -> List<Promise> {
-  claim every assertion in all_assertions(analysis) {
-    every promise in promises_in(analysis, assertion) { result.has(promise) }
+pub fn all_obligations(analysis: Analysis) -> List<Obligation> {
+  claim every promise in all_promises(analysis) {
+    every obligation in obligations_in(analysis, promise) { result.has(obligation) }
   }
 
-  claim every promise in result {
-    any assertion in all_assertions(analysis) { promises_in(analysis, assertion).has(promise) }
+  claim every obligation in result {
+    any promise in all_promises(analysis) { obligations_in(analysis, promise).has(obligation) }
   }
 
-  all_assertions(analysis).flat_map(assertion => promises_in(analysis, assertion))
+  all_promises(analysis).flat_map(promise => obligations_in(analysis, promise))
 }
 
-fn promises_in(analysis: Analysis, assertion: Assertion) -> List<Promise> {
-  claim every subject in subjects(analysis, assertion) {
-    every promise in promises_about(analysis.scopes, assertion, subject) { result.has(promise) }
-  }
-
-  claim every promise in result {
-    any subject in subjects(analysis, assertion) {
-      promises_about(analysis.scopes, assertion, subject).has(promise)
+fn obligations_in(analysis: Analysis, promise: Promise) -> List<Obligation> {
+  claim every subject in subjects(analysis, promise) {
+    every obligation in obligations_about(analysis.scopes, promise, subject) {
+      result.has(obligation)
     }
   }
 
-  subjects(analysis, assertion).flat_map(it => promises_about(analysis.scopes, assertion, it))
+  claim every obligation in result {
+    any subject in subjects(analysis, promise) {
+      obligations_about(analysis.scopes, promise, subject).has(obligation)
+    }
+  }
+
+  subjects(analysis, promise).flat_map(it => obligations_about(analysis.scopes, promise, it))
 }
 
-fn promises_about(scopes: Scopes, assertion: Assertion, subject: Int) -> List<Promise> {
+fn obligations_about(scopes: Scopes, promise: Promise, subject: Int) -> List<Obligation> {
   // It's held against each value that a proof gives the subject, or else against the subject
   // itself.
   claim not result.is_empty() and every value in values_in_proof(scopes, subject) {
-    any promise in result { promise.value == value }
+    any obligation in result { obligation.value == value }
   }
 
-  claim every promise in result { is_made_of(scopes, assertion, subject, promise) }
+  claim every obligation in result { is_made_of(scopes, promise, subject, obligation) }
 
   // No value outside a theorem and its proof is ever blamed for that theorem's promise.
-  claim every promise in result {
-    if promise.value != subject {
-      promise.theorem is some(theorem)
+  claim every obligation in result {
+    if obligation.value != subject {
+      obligation.theorem is some(theorem)
         and theorem.span.has(scopes.bindings[subject].at.start)
-        and is_in_theorem(scopes, theorem, scopes.bindings[promise.value].at.start)
+        and is_in_theorem(scopes, theorem, scopes.bindings[obligation.value].at.start)
     }
   }
 
-  own = Promise {
-    limit: assertion.limit,
-    at: assertion.at,
-    words: assertion.at,
+  own = Obligation {
+    limit: promise.limit,
+    at: promise.at,
+    words: promise.at,
     value: subject,
-    listed: listed_symbols(scopes, assertion),
-    names: listed_names(scopes, assertion),
+    listed: listed_symbols(scopes, promise),
+    names: listed_names(scopes, promise),
     theorem: none,
   }
 
@@ -105,8 +105,8 @@ fn promises_about(scopes: Scopes, assertion: Assertion, subject: Int) -> List<Pr
   values = values_in_proof(scopes, subject)
   if values.is_empty() { return [own] }
 
-  listed = listed_in_theorem(scopes, assertion, theorem)
-  values.map(value => Promise { ..own, at: scopes.bindings[value].at, value, listed, theorem })
+  listed = listed_in_theorem(scopes, promise, theorem)
+  values.map(value => Obligation { ..own, at: scopes.bindings[value].at, value, listed, theorem })
 }
 
 // The theorem, lemma or claim whose statement says that this symbol exists.
@@ -173,21 +173,21 @@ pub fn values_in_proof(scopes: Scopes, subject: Int) -> List<Int> {
 
 // A theorem's list means what it does in the statement, and any other symbol of those names that's
 // introduced in the theorem or its proof, or is in force as they begin.
-fn listed_in_theorem(scopes: Scopes, assertion: Assertion, theorem: Block) -> List<Int> {
+fn listed_in_theorem(scopes: Scopes, promise: Promise, theorem: Block) -> List<Int> {
   claim every id: Int {
     result.has(id)
-      == (listed_symbols(scopes, assertion).has(id)
+      == (listed_symbols(scopes, promise).has(id)
         or (scopes.bindings.get(id) is some(symbol)
           and (is_in_theorem(scopes, theorem, symbol.at.start)
             or symbol.scope.has(theorem.span.start))
-          and any mention in assertion.listed { symbol.answers_to(mention) }))
+          and any mention in promise.listed { symbol.answers_to(mention) }))
   }
 
   parts = scopes.with_proofs(theorem)
-  var found = listed_symbols(scopes, assertion)
+  var found = listed_symbols(scopes, promise)
   for id, symbol in scopes.bindings {
     if (parts.any(it => it.span.has(symbol.at.start)) or symbol.scope.has(theorem.span.start))
-        and assertion.listed.any(mention => symbol.answers_to(mention)) {
+        and promise.listed.any(mention => symbol.answers_to(mention)) {
       found.push(id)
     }
   }
@@ -195,11 +195,11 @@ fn listed_in_theorem(scopes: Scopes, assertion: Assertion, theorem: Block) -> Li
   without_repeats(found)
 }
 
-fn listed_symbols(scopes: Scopes, assertion: Assertion) -> List<Int> {
-  spec meant = assertion.listed.filter_map(mention => intended(scopes, mention))
+fn listed_symbols(scopes: Scopes, promise: Promise) -> List<Int> {
+  spec meant = promise.listed.filter_map(mention => intended(scopes, mention))
   claim every id: Int { result.has(id) == meant.has(id) }
 
-  without_repeats(assertion.listed.filter_map(it => intended(scopes, it)))
+  without_repeats(promise.listed.filter_map(it => intended(scopes, it)))
 }
 
 fn without_repeats(symbols: [Int]) -> List<Int> {
@@ -208,8 +208,8 @@ fn without_repeats(symbols: [Int]) -> List<Int> {
   Set.of(symbols).keys()
 }
 
-fn listed_names(scopes: Scopes, assertion: Assertion) -> List<Text> {
-  names = assertion.listed.map(it => if intended(scopes, it) is some(id) {
+fn listed_names(scopes: Scopes, promise: Promise) -> List<Text> {
+  names = promise.listed.map(it => if intended(scopes, it) is some(id) {
     scopes.bindings[id].name
   } else {
     it.name
@@ -248,32 +248,32 @@ spec fn is_value_at(scopes: Scopes, id: Int, offset: Int) -> Bool {
     and symbol.scope.has(offset)
 }
 
-fn subjects(analysis: Analysis, assertion: Assertion) -> List<Int> {
+fn subjects(analysis: Analysis, promise: Promise) -> List<Int> {
   spec scopes = analysis.scopes
-  claim every mention in assertion.subjects {
+  claim every mention in promise.subjects {
     if scopes.meaning(mention) is some(id) { result.has(id) }
   }
 
   // "It" or "this constant" is the latest value in force that was chosen or defined.
-  claim if assertion.subjects.is_empty() {
+  claim if promise.subjects.is_empty() {
     result.size <= 1 and every id in 0..scopes.bindings.size {
-      if is_value_at(scopes, id, assertion.at.start) { result.size == 1 and result[0] >= id }
+      if is_value_at(scopes, id, promise.at.start) { result.size == 1 and result[0] >= id }
     }
   }
 
   claim every id in result {
-    if assertion.subjects.is_empty() {
-      is_value_at(scopes, id, assertion.at.start)
+    if promise.subjects.is_empty() {
+      is_value_at(scopes, id, promise.at.start)
     } else {
-      any mention in assertion.subjects { scopes.meaning(mention) == id }
+      any mention in promise.subjects { scopes.meaning(mention) == id }
     }
   }
 
-  if not assertion.subjects.is_empty() {
-    return without_repeats(assertion.subjects.filter_map(it => analysis.scopes.meaning(it)))
+  if not promise.subjects.is_empty() {
+    return without_repeats(promise.subjects.filter_map(it => analysis.scopes.meaning(it)))
   }
 
-  latest = analysis.scopes.in_force(assertion.at.start)
+  latest = analysis.scopes.in_force(promise.at.start)
     .last_where(id => analysis.binding(id).role is :chosen | :defined)
   if latest is some(id) { [id] } else { [] }
 }

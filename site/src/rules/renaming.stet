@@ -263,8 +263,8 @@ spec fn uses_before(found: Analysis, words: Span) -> Int {
 spec fn is_still_broken(before: Analysis, was: Conflict, after: Analysis) -> Bool {
   any now in find_conflicts(after) {
     now.chain == was.chain
-      and now.promise.limit == was.promise.limit
-      and uses_before(after, now.promise.words) == uses_before(before, was.promise.words)
+      and now.obligation.limit == was.obligation.limit
+      and uses_before(after, now.obligation.words) == uses_before(before, was.obligation.words)
   }
 }
 
@@ -275,7 +275,7 @@ fn check_still_broken(before: Analysis, after: Analysis) {
   left = find_conflicts(after)
   for was in find_conflicts(before) {
     if not left.any(now => is_same_conflict(before, was, after, now)) {
-      fail Refusal.silences(was.promise.words)
+      fail Refusal.silences(was.obligation.words)
     }
   }
 }
@@ -283,9 +283,9 @@ fn check_still_broken(before: Analysis, after: Analysis) {
 // A rename moves the text, so a promise is known by how many uses come before its words.
 fn is_same_conflict(before: Analysis, was: Conflict, after: Analysis, now: Conflict) -> Bool {
   now.chain == was.chain
-    and now.promise.limit == was.promise.limit
-    and after.uses.count(use => use.mention.at.start < now.promise.words.start)
-      == before.uses.count(use => use.mention.at.start < was.promise.words.start)
+    and now.obligation.limit == was.obligation.limit
+    and after.uses.count(use => use.mention.at.start < now.obligation.words.start)
+      == before.uses.count(use => use.mention.at.start < was.obligation.words.start)
 }
 
 fn is_use_of(use: Use, symbols: [Int]) -> Bool { use.meaning is some(id) and symbols.has(id) }

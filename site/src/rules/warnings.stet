@@ -47,7 +47,7 @@ spec fn warns_of_conflict(warnings: [Warning], analysis: Analysis, conflict: Con
   any warning in warnings {
     warning.problem == :dependent
       and shows_chain(warning.message, analysis, conflict)
-      and warning.places.has(conflict.promise.at)
+      and warning.places.has(conflict.obligation.at)
   }
 }
 
@@ -94,7 +94,7 @@ spec fn lacks_meaning(analysis: Analysis, at: Span) -> Bool {
 spec fn has_conflict(analysis: Analysis, at: Span) -> Bool {
   opaque
 
-  any conflict in constants.find_conflicts(analysis) { conflict.promise.at == at }
+  any conflict in constants.find_conflicts(analysis) { conflict.obligation.at == at }
 }
 
 spec fn warns_of_note(warnings: [Warning], at: Span) -> Bool {
@@ -324,7 +324,8 @@ fn check_citation(analysis: Analysis, citation: Citation) -> Warning? {
 // What one case assumes, another may work out for itself.
 fn was_derived(analysis: Analysis, mention: Mention) -> Bool {
   analysis.sentences.any(sentence => {
-    if sentence.span.end > mention.at.start or not assumptions.asserts(sentence, mention.name) {
+    if sentence.span.end > mention.at.start
+        or not assumptions.states_outright(sentence, mention.name) {
       return false
     }
 
@@ -383,7 +384,7 @@ fn false_independence(analysis: Analysis) -> List<Warning> {
   constants.find_conflicts(analysis).map(it => Warning {
     problem: :dependent,
     message: describe(analysis, it),
-    places: [it.promise.at],
+    places: [it.obligation.at],
   })
 }
 
@@ -392,15 +393,15 @@ fn describe(analysis: Analysis, conflict: Conflict) -> Text {
 
   names = conflict.chain.map(id => analysis.binding(id).name)
   (value, origin) = (names[0], names[names.size - 1])
-  promise = conflict.promise
-  listed = promise.names.join(", ")
-  (called, promised) = match promise.limit {
+  obligation = conflict.obligation
+  listed = obligation.names.join(", ")
+  (called, promised) = match obligation.limit {
     :independent_of => ("is called independent of {origin}", "is independent of {origin}")
     :only_on if listed.is_empty() => ("is called an absolute constant", "is an absolute constant")
     :only_on => ("is said to depend only on {listed}", "depends only on {listed}")
   }
 
-  said = if promise.theorem is some(theorem) {
+  said = if obligation.theorem is some(theorem) {
     maker = name_of(theorem)
     "{maker[..1].upper_ascii()}{maker[1..]} promised that {value} {promised}"
   } else {
