@@ -25,7 +25,8 @@ const other_verbs = word_set("""
   should will won would
   """)
 
-// Whether a verb starts at `i`. That of "D only depends on n" has two words.
+// Whether any verb starts at `i`, which shows that a new statement has begun. That of "D only
+// depends on n" has two words.
 pub fn is_verb(sentence: Sentence, i: Int) -> Bool {
   is_singular_verb(sentence, i)
     or other_verbs.has(sentence.word(i))
@@ -34,3 +35,24 @@ pub fn is_verb(sentence: Sentence, i: Int) -> Bool {
 }
 
 pub fn is_singular_verb(sentence: Sentence, i: Int) -> Bool { singular_verbs.has(sentence.word(i)) }
+
+// Fewer verbs than those above can be a promise's own, as in "C is independent" and "C does not
+// depend". A promise with none only describes its subject, as in "choose C > M independent of n".
+const promising_verbs = word_set("is are does doesn do don depends")
+
+pub fn is_promising_verb(sentence: Sentence, i: Int) -> Bool {
+  promising_verbs.has(sentence.word(i))
+}
+
+// These start a promise about several values, as in "C and D are" or "C and D depend". A verb such
+// as "can" or "had" is no sign of that, since it's the same for one.
+const plural_promising_verbs = word_set("are do don depend")
+
+pub fn is_plural_promising_verb(sentence: Sentence, i: Int) -> Bool {
+  plural_promising_verbs.has(sentence.word(i))
+}
+
+// The words that deny what follows them, of which some are verbs too.
+const negations = word_set("not doesn don isn cannot never neither nor")
+
+pub fn is_negation(sentence: Sentence, i: Int) -> Bool { negations.has(sentence.word(i)) }
