@@ -1,5 +1,7 @@
-// Where each integral ends, and which d's are differentials and so aren't symbols.
+// Where each integral ends, what its dummies are, and which d's are differentials and so aren't
+// symbols.
 import ./clauses
+import ./drafts { Draft, dummy }
 import ./grammar
 import ./lists
 import ./notation
@@ -86,8 +88,28 @@ pub fn read_integrals(sentence: Sentence, derivatives: [Int]) -> List<Integral> 
   found.reversed()
 }
 
+// The t of ∫ f(t) dt is a dummy, and so is the x of dμ(x). The μ of ∫ f dμ is only one if no μ is
+// in force.
+pub fn read_variables(sentence: Sentence, i: Int) -> List<Draft> {
+  integral = sentence.integrals.first_where(it => it.sign == i) else return []
+
+  // The limits are outside a dummy's reach, unless they give its range, as |x| < 1 does.
+  has_range = sentence.seek(i, at => sentence.kind(at) == :relation) < integral.body.from
+  run = if has_range { Run { ..integral.body, from: i } } else { integral.body }
+  integral.differentials.flat_map(d => {
+    variables = arguments(sentence, d)
+    if not variables.is_empty() {
+      return variables.map(at => dummy(sentence, at, run, :always))
+    }
+
+    is_mentioned = sentence.namesakes_in(integral.body, d + 1)
+      .any(at => not sentence.integrals.any(it => it.differentials.has(at - 1)))
+    [dummy(sentence, d + 1, run, if is_mentioned { :always } else { :unless_in_force })]
+  })
+}
+
 // The x and y of dμ(x, y), if `d` is at its d.
-pub fn arguments(sentence: Sentence, d: Int) -> List<Int> {
+fn arguments(sentence: Sentence, d: Int) -> List<Int> {
   open = sentence.after_index(d + 1)
   if sentence.text(open) != "(" { return [] }
   (symbols, end) = lists.plain_list(sentence, open + 1)

@@ -40,3 +40,10 @@ pub fn Draft.new(
 
   Draft { binding, mention, condition }
 }
+
+// The dummy at `i`, in force over just this run.
+pub fn dummy(sentence: Sentence, i: Int, run: Run, condition: Condition) -> Draft {
+  var made = Draft(sentence, i, :bound, run, condition)
+  made.binding.scope = sentence.span_of(run)
+  made
+}
