@@ -1,4 +1,4 @@
-// A draft is a phrase's proposal for a new symbol.
+// A draft is a phrase's proposal for a new symbol. settling.stet says whether it becomes one.
 import ../rules/scopes { Binding, Mention, Role }
 import ../rules/span { Span, forever }
 import ./sentences { Run, Sentence }
@@ -8,17 +8,17 @@ import ./sentences { Run, Sentence }
 // k of "for k ≤ m ≤ n", but no other earlier k counts against that.
 pub type Condition = always | unless_in_force | unless_ended | unless_seen
 
-// "Where \tilde C = 2C" declares its symbol, so a plain C that's in force doesn't count against its
-// condition. "Suppose \bar z ∈ A" doesn't, and may be about a conjugate.
 pub data Draft {
   binding: Binding,
   mention: Mention,
   condition: Condition,
+  // Its words are there to bring in a symbol, as "where \tilde C = 2C" and "for all x, y" are.
+  // Those of "suppose \bar z ∈ A" aren't, and may be about the conjugate of a z that's in force.
   is_declared: Bool = false,
-  // If it's the first symbol of a chain, the later ones that it could be a bound for.
-  bounded: List<Mention> = [],
-  // If a chain begins with it, the symbols on that chain's lists.
-  listed: List<Mention> = [],
+  // These are for the dummy that a chain begins with. They have the later symbols that it could be
+  // just a bound for, and the symbols on the chain's lists.
+  may_bound: List<Mention> = [],
+  on_its_lists: List<Mention> = [],
 }
 
 // The symbol at `i`, in force from there on.

@@ -34,7 +34,7 @@ pub fn read_quantifier(sentence: Sentence, i: Int) -> List<Draft> {
     found.push(Draft {
       ..quantified(sentence, start, item.head.from, condition),
       is_declared: true,
-      bounded: chain.bounded_by(sentence, item.head.from).map(at => sentence.mention(at)),
+      may_bound: chain.bounded_by(sentence, item.head.from).map(at => sentence.mention(at)),
     })
   }
 
@@ -152,7 +152,7 @@ pub fn chained_dummies(
     ((symbol, condition)) => Draft {
       ..make(symbol, condition),
       is_declared: condition != :unless_seen,
-      listed: if symbol == chain.run.from { listed } else { [] },
+      on_its_lists: if symbol == chain.run.from { listed } else { [] },
     }
   )
 }

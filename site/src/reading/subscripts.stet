@@ -31,8 +31,9 @@ pub fn read_index(sentence: Sentence, i: Int) -> List<Draft> {
   run = Run { ..expression_after(sentence, i), from: i }
   range = chains_under(sentence, i)
   indexes = symbols.map(symbol => {
-    bounded = range.flat_map(it => it.bounded_by(sentence, symbol)).map(at => sentence.mention(at))
-    Draft { ..dummy(sentence, symbol, run, :always), bounded }
+    may_bound =
+      range.flat_map(it => it.bounded_by(sentence, symbol)).map(at => sentence.mention(at))
+    Draft { ..dummy(sentence, symbol, run, :always), may_bound }
   })
 
   indexes + range.flat_map(chain => {

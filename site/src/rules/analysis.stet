@@ -2,12 +2,10 @@
 import ../reading/assumptions
 import ../reading/blocks
 import ../reading/display
-import ../reading/drafts { Draft }
-import ../reading/dummies
-import ../reading/introductions
 import ../reading/latex
 import ../reading/notes { Note }
 import ../reading/sentences { Run, Sentence }
+import ../reading/settling
 import ./dependence { Graph, Link }
 import ./links
 import ./placing
@@ -161,11 +159,11 @@ fn read_scopes(all: [Sentence], outline: blocks.Outline, edit written: List<Note
     statement_end = outline.statement_end(sentence.span.start)
     noted = placing.place_names(edit written, sentence, so_far => {
       var trial = copy scopes
-      introduce_symbols(edit trial, sentence, so_far, statement_end)
+      settling.introduce_symbols(edit trial, sentence, so_far, statement_end)
       trial
     })
 
-    introduce_symbols(edit scopes, sentence, noted, statement_end)
+    settling.introduce_symbols(edit scopes, sentence, noted, statement_end)
 
     around = scopes.blocks_at(sentence.span.start)
     follows_heading = number > 0 and assumptions.is_bare_case_heading(all[number - 1])
@@ -175,95 +173,6 @@ fn read_scopes(all: [Sentence], outline: blocks.Outline, edit written: List<Note
   }
 
   scopes
-}
-
-fn introduce_symbols(edit scopes: Scopes, sentence: Sentence, noted: [Draft], statement_end: Int?) {
-  lasting = introductions.read_introductions(sentence, scopes, noted, statement_end)
-  var found = lasting + dummies.read_dummies(sentence, lasting)
-
-  // A noted symbol goes where a "let" would. That's ahead of any dummy, so it takes its dummy's
-  // letter.
-  for draft in noted {
-    later = found.find_where(
-      it => it.binding.role == :bound or it.binding.at.start > draft.binding.at.start
-    )
-    found.insert(later else found.size, draft)
-  }
-
-  // The sure ones go first, since they settle whether the others are new.
-  proposed = without_bounds(sparing_ended(found, scopes), scopes)
-  for draft in proposed.sorted_by(it => not is_sure(it, proposed)) {
-    if is_new(scopes, draft) { scopes.introduce(draft.binding) }
-  }
-}
-
-// An ended k is only a use in "for all p > k, q > n", unless p is in force.
-fn sparing_ended(all: [Draft], scopes: Scopes) -> List<Draft> {
-  doubtful = all
-    .filter(it => not it.listed.is_empty() and not is_in_force_around(it, it.mention, all, scopes))
-    .flat_map(draft => draft.listed)
-  all.map(draft => if draft.condition == :unless_in_force and doubtful.has(draft.mention) {
-    Draft { ..draft, condition: :unless_ended }
-  } else {
-    draft
-  })
-}
-
-// The n of "for all n < i ≤ 2n" is only a use, if n is in force and i isn't.
-fn without_bounds(all: [Draft], scopes: Scopes) -> List<Draft> {
-  bounds = all.filter(draft => {
-    draft.bounded.any(later => not is_in_force_around(draft, later, all, scopes))
-      and is_in_force_around(draft, draft.mention, all, scopes)
-  })
-
-  all.filter(draft => not bounds.any(it => it.mention.at == draft.mention.at))
-}
-
-// Whether a symbol of a dummy's chain comes from an earlier phrase, or from one that's beyond the
-// dummy's reach, as a "for all i" after a sum is.
-fn is_in_force_around(dummy: Draft, mention: Mention, all: [Draft], scopes: Scopes) -> Bool {
-  scopes.has_in_force(mention) or all.any(it => {
-    (other, start) = (it.binding, it.mention.at.start)
-    (start < dummy.binding.at.start or not dummy.binding.scope.has(start))
-      and other.scope.has(mention.at.start)
-      and other.answers_to(mention)
-  })
-}
-
-// A listed dummy counts as sure if a namesake lies inside it, since the inner one has to be newer.
-fn is_sure(draft: Draft, all: [Draft]) -> Bool {
-  if draft.condition == :always { return true }
-  outer = draft.binding
-  outer.role == :bound and draft.is_declared and all.any(it => {
-    it.condition == :always
-      and it.binding.name == outer.name
-      and outer.at.start < it.binding.at.start < outer.scope.end
-  })
-}
-
-fn is_new(scopes: Scopes, draft: Draft) -> Bool {
-  // No symbol may take over the very letter that introduces another.
-  proposed = draft.binding
-  if scopes.bindings.any(
-    it => it.name == proposed.name and (it.at == proposed.at or proposed.scope.has(it.at.start))
-  ) {
-    return false
-  }
-
-  if draft.condition == :always { return true }
-  if scopes.meaning(draft.mention) is some(id) {
-    // "Suppose u and \tilde u are solutions" names two symbols.
-    known = scopes.bindings[id]
-    is_apart = draft.is_declared or proposed.phrase.has(known.at.start)
-    if known.answers_to(draft.mention) or not is_apart { return false }
-  }
-
-  if draft.condition == :unless_ended { return not scopes.has_outlived_case(draft.mention) }
-  passage = scopes.passage_at(draft.mention.at.start)
-  draft.condition == :unless_in_force
-    or not scopes.bindings.any(
-      it => passage.has(it.at.start) and it.role != :bound and it.answers_to(draft.mention)
-    )
 }
 
 pub fn Analysis.binding(self, id: Int) -> read Binding { @scopes.bindings[id] }
