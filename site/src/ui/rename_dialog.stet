@@ -4,6 +4,7 @@ import ../desk
 import ../rules/analysis { Analysis }
 import ../rules/partners
 import ../rules/renaming
+import ../rules/targets
 
 type Outcome = waiting | refused(reason: Text) | ready(text: Text)
 
@@ -18,7 +19,7 @@ fn try_name(current: Analysis, id: Int, name: Str, is_joint: Bool) -> Outcome {
 
 fn extent(current: Analysis, id: Int, is_joint: Bool) -> Text {
   name = current.binding(id).name
-  changed = renaming.changed_uses(current, renaming.target_of(current, id, is_joint))
+  changed = targets.changed_uses(current, targets.target_of(current, id, is_joint))
   own = changed.size.with_noun("use", "uses")
   others = current.uses.count(use => use.mention.name == name)
     - changed.count(use => use.mention.name == name)
