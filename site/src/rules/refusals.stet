@@ -14,7 +14,24 @@ pub type Refusal =
   | separates(term: Int, sequence: Int)
   | gains_term
   | silences(promise: Span)
-  | misread
+  | misread(Misreading)
+
+// How the renamed text would be read differently. The dialog says the same of them all.
+pub type Misreading =
+  // A symbol became part of a word, or the reverse, as when ax becomes "an".
+  | use_count
+  // A use stands for another symbol than it did, or for none.
+  | meaning
+  // A use that wasn't renamed has another name, since it ran together with the new one.
+  | other_name
+  // A phrase introduces a symbol that it didn't, or no longer introduces one.
+  | symbol_count
+  // A renamed symbol isn't read as having its new name.
+  | new_name
+  // A note builds its symbol from something else.
+  | noted_links
+  // A proof's value no longer goes together with its theorem's constant.
+  | parted
 
 pub fn Refusal.explain(self, before: Analysis, id: Int) -> Text {
   name = before.binding(id).name
@@ -38,6 +55,6 @@ pub fn Refusal.explain(self, before: Analysis, id: Int) -> Text {
     }
     :gains_term => "With that name, a sequence would gain a starting term."
     :silences(promise) => "With that name, the warning about “{before.quote(promise)}” on line {before.line_of(promise.start)} would go away, though nothing was mended."
-    :misread => "With that name the text would be read differently. Try another, or put {name} between dollar signs."
+    :misread(_) => "With that name the text would be read differently. Try another, or put {name} between dollar signs."
   }
 }

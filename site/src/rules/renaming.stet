@@ -106,41 +106,46 @@ pub fn rename(before: Analysis, id: Int, typed: Str, is_joint: Bool = false) -> 
   check_indexes(before, target, written)
 
   after = analyze(edits.apply(before.text, all_edits(before, target, written)))
-  if after.uses.size != before.uses.size { fail Refusal.misread }
-  together = target.symbols
-  for i, was in before.uses {
-    now = after.uses[i]
-
-    // With no \tilde C left, a use of it after its case would fall to the plain C.
-    falls_to_plain =
-      was.mention.plain is not none and was.meaning is none and now.meaning is not none
-    if falls_to_plain or (is_use_of(now, together) and not is_use_of(was, together)) {
-      fail Refusal.captures(was.mention.at)
-    }
-
-    if now.meaning != was.meaning { fail Refusal.misread }
-    if not is_use_of(was, together) and now.mention.name != was.mention.name {
-      fail Refusal.misread
-    }
+  check_uses(before, target, after)
+  if after.scopes.bindings.size != before.scopes.bindings.size {
+    fail Refusal.misread(:symbol_count)
   }
 
-  if after.binding(id).name != asked.full { fail Refusal.misread }
-  if after.scopes.bindings.size != before.scopes.bindings.size { fail Refusal.misread }
-  if together.any(
-    it => after.binding(it).name != target.new_name(before.binding(it).name, name.full)
-  ) {
-    fail Refusal.misread
+  if after.binding(id).name != asked.full
+      or target.symbols.any(
+        it => after.binding(it).name != target.new_name(before.binding(it).name, name.full)
+      ) {
+    fail Refusal.misread(:new_name)
   }
 
-  check_definitions(before, together, after)
+  check_definitions(before, target.symbols, after)
   if all_starting_terms(after) != all_starting_terms(before) { fail Refusal.gains_term }
-  if after.noted_links != before.noted_links { fail Refusal.misread }
+  if after.noted_links != before.noted_links { fail Refusal.misread(:noted_links) }
   if is_joint {
     check_still_together(before, after)
     check_still_broken(before, after)
   }
 
   after
+}
+
+// Goes through the old text's uses and the new one's, side by side.
+fn check_uses(before: Analysis, target: Target, after: Analysis) {
+  if after.uses.size != before.uses.size { fail Refusal.misread(:use_count) }
+  for i, was in before.uses {
+    now = after.uses[i]
+    is_renamed = is_use_of(was, target.symbols)
+
+    // With no \tilde C left, a use of it after its case would fall to the plain C.
+    falls_to_plain =
+      was.mention.plain is not none and was.meaning is none and now.meaning is not none
+    if falls_to_plain or (is_use_of(now, target.symbols) and not is_renamed) {
+      fail Refusal.captures(was.mention.at)
+    }
+
+    if now.meaning != was.meaning { fail Refusal.misread(:meaning) }
+    if not is_renamed and now.mention.name != was.mention.name { fail Refusal.misread(:other_name) }
+  }
 }
 
 // The C of "set C = w + 5" is only in force after its formula, so the name w would capture nothing.
@@ -193,7 +198,7 @@ fn check_still_together(before: Analysis, after: Analysis) {
   for subject in 0..before.scopes.bindings.size {
     kept = values_in_proof(after.scopes, subject)
     if not values_in_proof(before.scopes, subject).all(value => kept.has(value)) {
-      fail Refusal.misread
+      fail Refusal.misread(:parted)
     }
   }
 }

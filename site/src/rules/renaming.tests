@@ -292,3 +292,19 @@ test "a symbol can become d, unless that makes a derivative of a quotient" {
   expect renamed(`Fix $h$, $M$ and $N$. Then $\frac{hM}{hN} > 0$.`, "h", "d")
     == "With that name the text would be read differently. Try another, or put h between dollar signs."
 }
+
+test "a text that would be read differently is refused, for the reason that it would" {
+  (text, to, misreading) = each(
+    ("Fix x, a. So ax is even.", "n", refusals.Misreading.use_count),
+    ("Choose 0 < k < 1. Double k.", "π", :meaning),
+    ("Fix k. Let f be a function. So $f'k > 0$.", "s", :other_name),
+    ("Let c, ... be reals.", "c_1", :new_name),
+    ("% scoped: chosen y, z from k\nCase 1. Fix k. Use y. Case 2. Use z.", "j", :noted_links),
+  )
+  _ = rename(analyze(text), 0, to) catch refusal {
+    expect refusal == :misread(misreading)
+    return
+  }
+
+  panic("it was accepted")
+}
