@@ -63,12 +63,6 @@ fn edits_for(before: Analysis, target: Target, written: Str) -> List<Edit> {
   spec own = before.uses.filter(use => use.meaning is some(meant) and target.symbols.has(meant))
 
   claim result.size == own.size
-  claim every i in 0..own.size {
-    result[i].at == own[i].mention.at
-      or result[i].at == own[i].mention.stem_at
-      or (own[i].mention.plain is some(plain)
-        and (result[i].at == plain.at or result[i].at == plain.stem_at))
-  }
 
   // Each replaces just the old name, and writes just the new one.
   claim every i in 0..own.size { is_just_name(result[i].at, own[i].mention, target.name) }

@@ -34,14 +34,7 @@ pub fn rename(before: Analysis, id: Int, typed: Str, is_joint: Bool = false) -> 
     }
   }
 
-  // Nothing that's ever in force together with the symbol has the new name already.
-  claim if succeeds {
-    every rival in before.scopes.bindings {
-      if rival.scope.overlaps(before.binding(id).scope) { rival.name != result.binding(id).name }
-    }
-  }
-
-  // The same goes for each symbol that's renamed with it.
+  // Nothing that's ever in force together with a renamed symbol has its new name already.
   claim if succeeds {
     every other in own.symbols {
       every rival in before.scopes.bindings {

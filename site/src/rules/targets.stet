@@ -8,6 +8,7 @@ pub data Target { symbols: List<Int>, name: Text }
 
 // By itself, a symbol only brings its starting terms, if it's a sequence.
 pub fn target_of(before: Analysis, id: Int, is_joint: Bool) -> Target {
+  claim result.symbols.has(id)
   claim result.symbols
     == if is_joint {
       partners.tied_to(before.scopes, id)
