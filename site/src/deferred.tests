@@ -1,20 +1,15 @@
 // A proof whose heading names an earlier statement is that statement's own.
-import ./answers { messages }
+import ./answers { messages, renamed, warned_lines }
 import ./rules/analysis { analyze }
 import ./rules/partners
-import ./rules/renaming
 import ./rules/warnings { find_warnings }
 
 // The lines that change when the C of this one is renamed, with the box ticked.
-fn renamed_lines(text: Str, line: Int) -> List<Int> {
-  before = analyze(text)
-  id = before.scopes.bindings.find_where(
-    it => it.name == "C" and before.line_of(it.at.start) == line
-  ) else panic("it's introduced there")
-  after = renaming.rename(before, id, "K", is_joint: true).text.lines()
-  List
-    .filled_by(after.size, i => i + 1)
-    .filter(number => after[number - 1] != text.lines()[number - 1])
+fn changed_lines(text: Str, line: Int) -> List<Int> {
+  answer = renamed(text, "C", "K", line: line, is_joint: true)
+  (before, after) = (text.lines(), answer.lines())
+  expect after.size == before.size
+  List.filled_by(after.size, i => i + 1).filter(number => after[number - 1] != before[number - 1])
 }
 
 const plain_paper = """
@@ -35,7 +30,7 @@ test "a proof that names its theorem is held to that one's promise, and renamed 
   (text, maker) = each((plain_paper, "Theorem 1"), (latex_paper, "The theorem"))
   expect messages(text)
     == ["{maker} promised that C is independent of n, but it was built from n: C ← n."]
-  expect [1, 2, 3, 4].map(line => renamed_lines(text, line)) == [[1, 3], [2, 4], [1, 3], [2, 4]]
+  expect [1, 2, 3, 4].map(line => changed_lines(text, line)) == [[1, 3], [2, 4], [1, 3], [2, 4]]
 }
 
 type Kind = theorem | lemma | corollary
@@ -133,7 +128,7 @@ test "a promise and the box reach just a statement's own proofs, in any order" (
 // The statement's line, if the C of the last line goes together with one.
 fn owner_of(statements: Str, heading: Str) -> Int? {
   text = "{statements}\n{heading} Set C = 1. ∎"
-  lines = renamed_lines(text, text.lines().size)
+  lines = changed_lines(text, text.lines().size)
   if lines.size == 2 { lines[0] } else { none }
 }
 
@@ -212,7 +207,7 @@ test "claims may be proved later too, inside a proof that goes on afterward" {
 
   // A claim ends no other, so both are in force on line 4.
   expect messages(text) == ["This new C hides the C of line 3, which is still in force."]
-  expect [1, 3, 4].map(line => renamed_lines(text, line)) == [[1, 7], [3, 5], [4, 6]]
+  expect [1, 3, 4].map(line => changed_lines(text, line)) == [[1, 7], [3, 5], [4, 6]]
   expect owner_of("Claim 1. There is a C.\nLemma 2. There is a C.", "Proof of Claim 1.") == 1
 }
 
@@ -226,7 +221,7 @@ test "a lemma may be proved in the middle of a proof that has an ending of its o
     Set C = n. {last}
     """
   expect messages(text) == []
-  expect [1, 2].map(line => renamed_lines(text, line)) == [[1, 4], [2, 5]]
+  expect [1, 2].map(line => changed_lines(text, line)) == [[1, 4], [2, 5]]
 }
 
 test "a value that a note introduces in a later proof is its theorem's too" {
@@ -238,8 +233,8 @@ test "a value that a note introduces in a later proof is its theorem's too" {
     % scoped: chosen C
     The theorem holds with C = 2n. ∎
     """
-  expect answers.warned_lines(text) == [6]
+  expect warned_lines(text) == [6]
   expect messages(text)
     == ["Theorem 1 promised that C is independent of n, but it was built from n: C ← n."]
-  expect renamed_lines(text, 1) == [1, 5, 6]
+  expect changed_lines(text, 1) == [1, 5, 6]
 }

@@ -1,5 +1,5 @@
 // Which letters of a sum, a maximum, a set, an integral or a derivative are uses of a symbol.
-import ./answers { chains, messages, renamed }
+import ./answers { chains, messages, renamed, strays }
 import ./rules/analysis { analyze }
 
 test "what a sum or a supremum is taken of is a use" {
@@ -20,8 +20,7 @@ fn expect_uses(formula: Str, letter: Str) {
   expect renamed(text, name, "W") == pattern.replace("@", "W")
 
   ended = "Let $u$ be a function. Case 1. Fix $@$. Case 2. So $0 < {formula}$.".replace("@", letter)
-  strays = analyze(ended).uses.filter(use => use.meaning is none).map(use => use.mention.name)
-  expect (ended, strays) == (ended, List.filled(formula.count("@"), name))
+  expect (ended, strays(ended)) == (ended, List.filled(formula.count("@"), name).join(" "))
 }
 
 // The dummy that a formula has for i is gone after it.

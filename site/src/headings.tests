@@ -1,5 +1,5 @@
 // A case's symbols end with it, however its heading is numbered and whatever is said inside it.
-import ./answers { messages }
+import ./answers { messages, strays, warned_lines }
 import ./rules/analysis { analyze }
 
 fn two_cases(first: Str, second: Str, conclusion: Str = "Thus in both cases") -> Text {
@@ -144,16 +144,14 @@ const markers: List<Text> = [
 ]
 
 // The blocks, the uses that mean nothing, and the warnings.
-fn findings(text: Str) -> (List<Text>, List<Text>, List<Text>) {
-  found = analyze(text)
-  strays = found.uses.filter(use => use.meaning is none).map(use => use.mention.name)
-  (found.scopes.blocks.map(it => it.title), strays, messages(text))
+fn findings(text: Str) -> (List<Text>, Text, List<Text>) {
+  (analyze(text).scopes.blocks.map(it => it.title), strays(text), messages(text))
 }
 
 test "each marker before each heading reads just as a dash does" {
   (text, marker) = (each(marked), each(markers))
   dashed = findings(text.replace("#", "-"))
-  expect dashed.1.has("k") and findings(text.replace("#", marker)) == dashed
+  expect dashed.1.words().list().has("k") and findings(text.replace("#", marker)) == dashed
 }
 
 test "a marker may be in bold, or follow a sentence on its line" {
@@ -236,7 +234,7 @@ test "a remark that ends nothing leaves each block as it was" {
   ] {
     text = "{opening} Choose j. @. Choose k > j. {ending} Double j + k."
     plain = findings(text.replace("@", "Go on"))
-    expect plain.1 == ["j", "k"] and findings(text.replace("@", remark)) == plain
+    expect plain.1 == "j k" and findings(text.replace("@", remark)) == plain
   }
 }
 
@@ -281,7 +279,7 @@ test "bulleted cases in brackets end each other, and end with the case around th
     • Case (ii): k ≤ 2. Then j > k.
     Case 2: n ≤ 1. Then k > 0.
     """
-  expect answers.warned_lines(text) == [4, 5]
+  expect warned_lines(text) == [4, 5]
   expect messages(text) == [
     "j was introduced in Case (i), which ended on line 3.",
     "k was introduced in Case 1, which ended on line 4.",

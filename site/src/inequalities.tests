@@ -1,5 +1,5 @@
 // A chain of inequalities introduces the symbols that stand alone in it.
-import ./answers { messages, renamed }
+import ./answers { messages, renamed, strays }
 import ./rules/analysis { analyze }
 
 const built = "δ is called independent of n, but it was built from n: δ ← n."
@@ -160,7 +160,7 @@ const quantifiers: List<(Text, Habit)> = [
 
 test "any quantified chain agrees with a plain model" (sides: Sides, pick: u8) {
   (phrase, habit) = quantifiers[pick % quantifiers.size]
-  var before = "", chain = "", body = "1", dummies = List<Text>(), strays = List<Text>()
+  var before = "", chain = "", body = "1", dummies = List<Text>(), unknown = List<Text>()
   for i, side in sides {
     letter = letters[i]
     if side.is_fixed { before += "Fix {letter}. " }
@@ -182,7 +182,7 @@ test "any quantified chain agrees with a plain model" (sides: Sides, pick: u8) {
     if is_new or (is_usual and not is_bound) {
       dummies.push(letter)
     } else if not side.is_fixed {
-      strays.push(letter)
+      unknown.push(letter)
     }
   }
 
@@ -191,8 +191,7 @@ test "any quantified chain agrees with a plain model" (sides: Sides, pick: u8) {
   made = found.scopes.bindings[sides.count(side => side.is_fixed)..]
   expect made.map(it => it.name).sorted() == dummies
   expect made.all(it => it.role == :bound and it.scope.end <= text.size)
-  expect Set.of(found.uses.filter(use => use.meaning is none).map(use => use.mention.name)).keys()
-    == strays
+  expect Set.of(strays(found.text).words().list()).keys().join(" ") == unknown.join(" ")
 }
 
 test "a range may have several chains" {
@@ -287,9 +286,8 @@ test "just a first symbol whose case has ended is a use, and only where the word
     for (history, has_ended) in histories {
       for chain in ["k < m < n", "k ≥ m > j ≥ n", "0 < k < n", "0 < k < m < n", "m < k < n"] {
         text = "Fix n. {history} {lead.replace("@", chain)}"
-        strays = analyze(text).uses.filter(use => use.meaning is none).map(use => use.mention.name)
         is_use = has_ended and not declares and chain.starts_with("k")
-        expect (text, strays.join(" ")) == (text, if is_use { "k" } else { "" })
+        expect (text, strays(text)) == (text, if is_use { "k" } else { "" })
       }
     }
   }
@@ -515,10 +513,9 @@ test "just the ended symbols on such a list are uses, wherever a chain introduce
         // After just one word, a quantifier would stand in front, and the comma would end its
         // range.
         text = "Fix a, n. {history} {lead.replace("Stop", "We stop").replace("@", chain)}"
-        strays = analyze(text).uses.filter(use => use.meaning is none).map(use => use.mention.name)
         is_plural = lead.ends_with("be integers.") or lead.ends_with("be reals.")
         is_use = has_ended and begins_new and not is_plural
-        expect (text, strays.join(" ")) == (text, if is_use { "k" } else { "" })
+        expect (text, strays(text)) == (text, if is_use { "k" } else { "" })
       }
     }
   }

@@ -1,17 +1,11 @@
 // A note introduces a symbol where the page has missed it.
-import ./answers { messages, renamed }
+import ./answers { messages, renamed, warned_lines }
 import ./rules/analysis { analyze }
 import ./rules/warnings
 
 fn never_introduced(name: Str) -> Text { "{name} is never introduced. Try “Let {name} be …”." }
 
 fn idle(name: Str, reason: Str) -> Text { "The note does nothing for {name}, since {reason}." }
-
-// The line of each warning.
-fn lines(text: Str) -> List<Int> {
-  found = analyze(text)
-  warnings.find_warnings(found).map(it => found.line_of(it.places[0].start))
-}
 
 // Each symbol and its role, oldest first.
 fn symbols(text: Str) -> List<Text> {
@@ -33,7 +27,7 @@ test "a note makes a symbol arbitrary or chosen, and another comment doesn't" {
 
 test "a noted symbol ends with the case that its place is in" {
   text = "Fix n.\n% scoped: chosen k\nCase 1: n is even, say n = 2k. Then k < n.\nThis ends the case. Then k > 0."
-  expect (messages(text), lines(text))
+  expect (messages(text), warned_lines(text))
     == (["k was introduced in Case 1, which ended on line 4."], [4])
   expect messages("Case 1. Stop.\n% scoped: chosen k\nThis ends the case. Use k.\nUse k.") == []
 }
@@ -45,7 +39,7 @@ test "it begins at its place, and not at its note or its sentence" {
 
 test "a dummy becomes the lasting symbol, with all its uses" {
   text = "% scoped: arbitrary T, n\nTheorem. Every tree T with n vertices has n − 1 edges.\nProof. Remove a leaf of T. ∎\nLemma. T is connected."
-  expect (messages(text), lines(text)) == ([never_introduced("T")], [4])
+  expect (messages(text), warned_lines(text)) == ([never_introduced("T")], [4])
   for phrase in [
     "@Then k > 0 for all k.",
     "For all k,\n@k > 0.",
@@ -112,13 +106,13 @@ test "a note that does nothing says why, in the note" {
     ),
   )
   text = "Fix n.\n% scoped: {rest}"
-  expect (messages(text), lines(text)) == ([message], [2])
+  expect (messages(text), warned_lines(text)) == ([message], [2])
 }
 
 test "the rest of a readable note still counts" {
   text = "Fix n.\n% scoped: chosen j, k\nThen j > n.\nThen k > j."
   expect messages(text) == [idle("k", "line 3 doesn't name k"), never_introduced("k")]
-  expect lines(text) == [2, 4]
+  expect warned_lines(text) == [2, 4]
 }
 
 test "a rename changes the names in notes" {
@@ -204,7 +198,7 @@ test "“from” builds a symbol from each name after it, even where the words i
 
 test "a name after “from” is meant at the symbol's place, and warned of in the note" {
   text = "Fix n. Case 1: n > 0. Choose k > n.\n% scoped: chosen z from k\nCase 2: n < 0. Call the root z."
-  expect (messages(text), lines(text))
+  expect (messages(text), warned_lines(text))
     == (["k was introduced in Case 1, which ended on line 1."], [2])
   expect origins("% scoped: chosen z from k\nFix k. Call the root z.", "z") == "k"
   expect messages("% scoped: chosen z from k\nCall the root z. Fix k.")
@@ -214,7 +208,7 @@ test "a name after “from” is meant at the symbol's place, and warned of in t
 
 test "one name after “from” may mean something else at each place" {
   text = "% scoped: chosen y, z from k\nCase 1. Fix k. Use y. Case 2. Use z."
-  expect (origins(text, "y"), origins(text, "z"), lines(text)) == ("k", "", [1])
+  expect (origins(text, "y"), origins(text, "z"), warned_lines(text)) == ("k", "", [1])
   expect renamed(text, "k", "j").starts_with("With that name")
   expect renamed(text.replace("Use z", "Fix k. Use z"), "k", "j").starts_with("With that name")
 }
@@ -225,7 +219,7 @@ fn looped(name: Str, source: Str) -> Text {
 
 test "a “from” that would make a loop does nothing, and the rest still counts" {
   text = "Fix n.\n% scoped: chosen z from z\nCall the root z."
-  expect (messages(text), lines(text)) == ([looped("z", "z")], [2])
+  expect (messages(text), warned_lines(text)) == ([looped("z", "z")], [2])
 
   through = "Fix n.\n% scoped: chosen G from H, n\nLet H be a subgroup of G."
   expect (messages(through), origins(through, "G")) == ([looped("G", "H")], "n")
@@ -239,7 +233,7 @@ test "promises treat a noted symbol as any other" {
     + "% scoped: chosen C\nSo the theorem holds with C = 2n. ∎"
   expect messages(text)
     == ["The theorem promised that C is independent of n, but it was built from n: C ← n."]
-  expect lines(text) == [4]
+  expect warned_lines(text) == [4]
   expect messages(text.replace("C = 2n", "C = 1")) == []
   expect messages(text.replace("chosen", "arbitrary")) == []
 

@@ -1,44 +1,36 @@
 // A proof is held to what its theorem promised.
-import ./answers { messages }
+import ./answers { chains, messages, warned_places }
 import ./rules/analysis { analyze }
 import ./rules/warnings { find_warnings }
-
-// Each place that's warned of, as its line and its words, and the chain that the warning ends with.
-fn warned(text: Str) -> List<Text> {
-  found = analyze(text)
-  find_warnings(found).flat_map(warning => {
-    chain = warning.message.cut_text(": ").1 else warning.message
-    warning.places.map(at => "{found.line_of(at.start)} {found.quote(at)}: {chain}")
-  })
-}
 
 const bounded = "Theorem. There is a C independent of n such that 1/n ≤ C for all n. Proof."
 
 test "a proof's C is held to its theorem's promise" {
   proof_text = "Fix n. Set m = n + 1.\nSet C = 2m. ∎"
-  expect warned("{bounded} {proof_text}") == ["2 C: C ← m ← n."]
+  expect warned_places("{bounded} {proof_text}") == ["2 C: C ← m ← n."]
   absolute = bounded.replace("a C independent of n", "an absolute constant C")
-  expect warned("{absolute} {proof_text}") == ["2 C: C ← m ← n."]
+  expect warned_places("{absolute} {proof_text}") == ["2 C: C ← m ← n."]
 }
 
 test "so is the C of each case, but not that of another proof" {
-  expect warned("{bounded} Fix n. Case 1: n is even. Set C = 2. Case 2: n is odd.\nSet C = 2n. ∎")
-    == ["2 C: C ← n."]
-  expect warned("{bounded} Set C = 1. ∎") == []
-  expect warned("{bounded} Set C = 1. ∎ Lemma. 1 > 0. Proof. Fix n. Set C = 2n. ∎") == []
+  expect warned_places(
+    "{bounded} Fix n. Case 1: n is even. Set C = 2. Case 2: n is odd.\nSet C = 2n. ∎"
+  ) == ["2 C: C ← n."]
+  expect warned_places("{bounded} Set C = 1. ∎") == []
+  expect warned_places("{bounded} Set C = 1. ∎ Lemma. 1 > 0. Proof. Fix n. Set C = 2n. ∎") == []
 }
 
 test "the statement's own C is only checked if the proof has none" {
   theorem = "Theorem. Let n > 0. There is a C independent of n with 1/n ≤ C.\nProof."
-  expect warned("{theorem} Set C = 1. ∎") == []
-  expect warned("{theorem} Set C = 2n. ∎") == ["2 C: C ← n."]
-  expect warned("{theorem} Clear. ∎") == ["1 independent of n: C ← n."]
+  expect warned_places("{theorem} Set C = 1. ∎") == []
+  expect warned_places("{theorem} Set C = 2n. ∎") == ["2 C: C ← n."]
+  expect warned_places("{theorem} Clear. ∎") == ["1 independent of n: C ← n."]
 }
 
 test "a promise under a quantifier lists the proof's symbols of those names" {
   theorem = "Theorem. For every ε > 0 there is a δ, depending only on ε, with δ < ε.\nProof."
-  expect warned("{theorem} Fix ε and x. Choose δ < ε/x. ∎") == ["2 δ: δ ← x."]
-  expect warned("{theorem} Fix ε and x. Choose δ < ε. ∎") == []
+  expect warned_places("{theorem} Fix ε and x. Choose δ < ε/x. ∎") == ["2 δ: δ ← x."]
+  expect warned_places("{theorem} Fix ε and x. Choose δ < ε. ∎") == []
 }
 
 test "the warning says who made the promise" {
@@ -155,14 +147,14 @@ test "just the constants that are called absolute are checked, wherever they sta
   )
   built = each("A", "B", "C")
   text = "Theorem. There {said}.\nProof. Fix n. Set {built} = n. ∎"
-  expect warned(text).has("2 {built}: {built} ← n.") == absolute.contains(built)
+  expect warned_places(text).has("2 {built}: {built} ← n.") == absolute.contains(built)
 }
 
 test "a promise after a list that one plural introduces is about each symbol on it" {
-  expect warned(
+  expect warned_places(
     "Theorem. Let n ≥ 1. There exist constants c > 0 and C > 0 independent of n.\nProof. Set c = 1/n. Set C = 2. ∎"
   ) == ["2 c: c ← n."]
-  expect warned("Fix n. There exist k > n and a constant C > 0 independent of n.") == []
+  expect warned_places("Fix n. There exist k > n and a constant C > 0 independent of n.") == []
 }
 
 // Each @ is a list.
@@ -202,7 +194,7 @@ test "each symbol of a plural's list is checked, whatever bound it has" (
   }
 
   text = "Fix n. Set m = 1. {plural_phrases[pick % plural_phrases.size].replace("@", list)}."
-  expect (text, answers.chains(text)) == (text, expected)
+  expect (text, chains(text)) == (text, expected)
 }
 
 test "a plural may list symbols that are in force, and each is warned of once" {
@@ -213,7 +205,7 @@ test "a plural may list symbols that are in force, and each is warned of once" {
     "Set c = n and C = 1. Then the bounds c > 0 and C > 0 are",
     "Choose constants c_1, ..., c_3 > n and C > 0",
   )
-  expect warned("Fix n. {phrase} independent of n.") == ["1 independent of n: c ← n."]
+  expect warned_places("Fix n. {phrase} independent of n.") == ["1 independent of n: c ← n."]
 }
 
 test "a symbol that no plural lists with the last isn't checked" {
@@ -230,5 +222,6 @@ test "a symbol that no plural lists with the last isn't checked" {
     "Set k = n. For integers k > 0, C and D are",
     "There are integers k > n, and C > 0 is",
   )
-  expect warned("Fix n. Set D = 1. {phrase} independent of n.").all(it => not it.contains("←"))
+  expect warned_places("Fix n. Set D = 1. {phrase} independent of n.")
+    .all(it => not it.contains("←"))
 }

@@ -1,9 +1,5 @@
+import ../answers { strays }
 import ../rules/analysis { analyze }
-
-// The symbols that are used where they aren't in force.
-fn strays(text: Str) -> Text {
-  analyze(text).uses.filter(use => use.meaning is none).map(use => use.mention.name).join(" ")
-}
 
 fn sources_of(name: Str, text: Str) -> Text {
   found = analyze(text)

@@ -1,3 +1,4 @@
+import ../answers { strays }
 import ../rules/analysis { analyze }
 
 // Each symbol's role and name, and the symbols that its own definition mentions.
@@ -11,11 +12,6 @@ fn symbols(text: Str) -> Text {
   }
 
   described.join(", ")
-}
-
-// The symbols that are used where they aren't in force.
-fn strays(text: Str) -> Text {
-  analyze(text).uses.filter(use => use.meaning is none).map(use => use.mention.name).join(" ")
 }
 
 test "let, choose and set introduce symbols in their own roles" {

@@ -1,13 +1,5 @@
-import ../answers { messages }
+import ../answers { chains, conflicts, messages }
 import ./analysis { analyze }
-
-fn chains(text: Str) -> List<Text> {
-  found = analyze(text)
-  find_conflicts(found).map(conflict => conflict.chain.map(id => found.binding(id).name).join(" "))
-}
-
-// Every warning, cut down to its chain if it has one.
-fn warned(text: Str) -> List<Text> { messages(text).map(it => "{it.cut_text(": ").1 else it}") }
 
 const start = "Fix m, n. Choose M > n. Set K = 2m."
 
@@ -25,8 +17,8 @@ test "each way of calling a constant independent is checked" {
     "Set C = @. Now C depends on m but is independent of n.",
     "Set C = @. Then C depends only on m.",
   )
-  expect chains("{start} {phrase.replace("@", "M")}") == ["C M n"]
-  expect chains("{start} {phrase.replace("@", "K")}").is_empty()
+  expect conflicts("{start} {phrase.replace("@", "M")}") == ["C M n"]
+  expect conflicts("{start} {phrase.replace("@", "K")}").is_empty()
 }
 
 test "a denial of independence isn't a claim of it" {
@@ -36,13 +28,13 @@ test "a denial of independence isn't a claim of it" {
     "C depends on n",
     "C is neither independent of m nor of n",
   )
-  expect chains("{start} Set C = M. {phrase}.").is_empty()
+  expect conflicts("{start} Set C = M. {phrase}.").is_empty()
 }
 
 test "every listed symbol is checked, and an absolute constant may use none" {
-  expect chains("{start} Set C = M + K, independent of m and n.") == ["C K m", "C M n"]
-  expect chains("{start} Set C = K + 1. So C is an absolute constant.") == ["C K m"]
-  expect chains("{start} Choose an absolute constant C > M.") == ["C M n"]
+  expect conflicts("{start} Set C = M + K, independent of m and n.") == ["C K m", "C M n"]
+  expect conflicts("{start} Set C = K + 1. So C is an absolute constant.") == ["C K m"]
+  expect conflicts("{start} Choose an absolute constant C > M.") == ["C M n"]
 }
 
 test "a list is checked to its end, however it's worded" {
@@ -55,26 +47,26 @@ test "a list is checked to its end, however it's worded" {
     "is independent of the index m and the integer n",
     "depends upon m but is independent of n",
   )
-  expect chains("Fix n and m. Set C = n. Then C {promise}.") == ["C n"]
+  expect conflicts("Fix n and m. Set C = n. Then C {promise}.") == ["C n"]
 }
 
 test "what follows a list isn't on it" {
   sequel =
     each("but not of n", "and of degree n", "and the integer n is even", "and on n we induct")
-  expect chains("Fix n and m. Set C = n. Then C is independent of m {sequel}.") == []
+  expect conflicts("Fix n and m. Set C = n. Then C is independent of m {sequel}.") == []
 }
 
 test "a promise stops where the next clause begins" {
   both = "Fix n and m. Set C = m. Set D = n."
-  expect warned("{both} Then C is independent of n and D is independent of n.") == ["D ← n."]
-  expect warned("{both} Then C is independent of n and D is independent of m.") == []
-  expect warned("{both} Then C depends only on m and D depends only on n.") == []
-  expect warned(
+  expect chains("{both} Then C is independent of n and D is independent of n.") == ["D ← n."]
+  expect chains("{both} Then C is independent of n and D is independent of m.") == []
+  expect chains("{both} Then C depends only on m and D depends only on n.") == []
+  expect chains(
     "Fix n and ε. Set C = ε. Since C is independent of n and ε was arbitrary, we are done."
   ) == []
 
   ending = each("Since C depends only on m, n is bounded.", "Then C is independent of m and n ≥ 1.")
-  expect warned("Fix n and m. Set C = n. {ending}") == ["C ← n."]
+  expect chains("Fix n and m. Set C = n. {ending}") == ["C ← n."]
 }
 
 test "only the next clause's subject is taken off a list" {
@@ -85,26 +77,26 @@ test "only the next clause's subject is taken off a list" {
     "Then C is independent of n and D(k) is independent of n",
     "That C depends neither on m nor on n is clear",
   )
-  expect chains("Fix m, n, k. Set D = 1. Set C = n + D. {promise}.") == ["C n"]
+  expect conflicts("Fix m, n, k. Set D = 1. Set C = n + D. {promise}.") == ["C n"]
 }
 
 test "a new clause keeps its subject past a formula" {
   both = "C is independent of n and D is above m and is independent of n"
-  expect chains("Fix m, n. Set D = n. Set C = m. Then {both}.") == ["D n"]
+  expect conflicts("Fix m, n. Set D = n. Set C = m. Then {both}.") == ["D n"]
 }
 
 test "a new clause has its own subject, even after a command" {
-  expect chains("Fix n. Set D = n. Choose C > 0 independent of n, and D was independent of n.")
+  expect conflicts("Fix n. Set D = n. Choose C > 0 independent of n, and D was independent of n.")
     == ["D n"]
-  expect chains(
+  expect conflicts(
     "Fix m, n. Choose C such that C is independent of m and n is below C. So C is independent of n."
   ) == ["C n"]
 }
 
 test "“but not on” is a promise, and the list before it isn't" {
-  expect warned("Fix n and m. Set C = n. Then C depends on m but not on n.") == ["C ← n."]
-  expect warned("Fix n and m. Choose C > n, depending on m but not on n.") == ["C ← n."]
-  expect warned("Fix n, m and p. Set C = m + p. Then C depends on m but not on n.") == []
+  expect chains("Fix n and m. Set C = n. Then C depends on m but not on n.") == ["C ← n."]
+  expect chains("Fix n and m. Choose C > n, depending on m but not on n.") == ["C ← n."]
+  expect chains("Fix n, m and p. Set C = m + p. Then C depends on m but not on n.") == []
 }
 
 test "a “not on” that belongs to another verb promises nothing" {
@@ -114,20 +106,20 @@ test "a “not on” that belongs to another verb promises nothing" {
     "Then C depends on m and f is positive here but not on n",
     "Then C depends on m and f acts on m but not on n",
   )
-  expect warned("Fix f, n and m. Set C = n. {ending}.") == []
+  expect chains("Fix f, n and m. Set C = n. {ending}.") == []
 }
 
 test "a symbol that's only ruled out isn't built in" {
-  expect warned("Fix n and m. Choose C > 1, depending on m but not on n.") == []
+  expect chains("Fix n and m. Choose C > 1, depending on m but not on n.") == []
 }
 
 test "a promise after a list of dependences is about the value, and not the list" {
   promise = each("but not on n", "but is independent of n", ", and does not depend on n")
-  expect warned("Fix m, n. Set k = n and C = n. Then C depends on m and k {promise}.") == ["C ← n."]
+  expect chains("Fix m, n. Set k = n and C = n. Then C depends on m and k {promise}.") == ["C ← n."]
 }
 
 test "it's the n in force that counts, and not its spelling" {
-  expect chains("Fix n. Set C = n. Case 1. Fix n. Now C is independent of n.").is_empty()
+  expect conflicts("Fix n. Set C = n. Case 1. Fix n. Now C is independent of n.").is_empty()
 }
 
 // Each number says, bit by bit, which of the earlier values a new one is defined from.
@@ -146,7 +138,8 @@ test "the warning agrees with a plain model, on any web of definitions" (masks: 
   }
 
   last = uses_n.size - 1
-  expect chains("{text} So x_{last} is independent of n.").size == if uses_n[last] { 1 } else { 0 }
+  expect conflicts("{text} So x_{last} is independent of n.").size
+    == if uses_n[last] { 1 } else { 0 }
 }
 
 type Verb = fix | choose | set
@@ -182,12 +175,12 @@ test "“only on” and “absolute” agree with a plain model, on any web" (we
   }
 
   unlisted = reach[web.size]
-  conflicts = find_conflicts(analyze("{text}Then x_{web.size} {promise}."))
-  expect conflicts.map(it => (it.chain[0], it.chain[it.chain.size - 1])).sorted()
+  found = find_conflicts(analyze("{text}Then x_{web.size} {promise}."))
+  expect found.map(it => (it.chain[0], it.chain[it.chain.size - 1])).sorted()
     == List
       .filled_by(web.size, i => (web.size, i))
       .filter(((_, i)) => web[i].verb == :fix and (unlisted >> i) & 1 == 1)
-  expect conflicts.all(conflict => conflict.chain[1..].all(i => not web[i].is_listed))
+  expect found.all(conflict => conflict.chain[1..].all(i => not web[i].is_listed))
 }
 
 // How a promise begins, the word that it may repeat, and the word before its last symbol.
@@ -226,7 +219,7 @@ test "each symbol of any list is checked" (symbols: Symbols, pick: u8, is_in_def
   }
 
   link = if is_in_definition { ", which" } else { ". Then C" }
-  expect chains("Fix m, a, n, k. Choose C > {formula}{link} {promise}.") == expected
+  expect conflicts("Fix m, a, n, k. Choose C > {formula}{link} {promise}.") == expected
 }
 
 const remarks: List<Text> = [
@@ -279,7 +272,7 @@ test "each clause's promise is checked for its own value, against its own list" 
     sentence = "{link} {values[i]} {said}{sentence}"
   }
 
-  found = chains("Fix m, n, k.{definitions} {sentence}.")
+  found = conflicts("Fix m, n, k.{definitions} {sentence}.")
   expect found.map(chain => chain[..2] + chain[chain.size - 1..]).sorted() == expected.sorted()
 }
 
@@ -324,7 +317,7 @@ test "just the symbols after “not on” are ruled out, unless the first list h
     + " {on} {first_lists[wording.1 % first_lists.size]}{denials[wording.2 % denials.size]}"
     + " {on} {listed.join([", ", " or ", " nor on ", ", and not on "][denied / 3 % 4])}."
 
-  expect chains(text)
+  expect conflicts(text)
     == (sources.filter(it => has_only and it != "m") + sources.filter(it => listed.has(it))).map(
       it => "C {it}"
     )
@@ -337,7 +330,7 @@ test "a promise is checked for the value that it describes, and not for the near
     "Set C = n and D = 1. So 1 < C + D with C, D independent of n",
     "Set C = n and D = 1. Then C is larger than D and is independent of n",
   )
-  expect warned("Fix n. {phrase}.") == ["C ← n."]
+  expect chains("Fix n. {phrase}.") == ["C ← n."]
 }
 
 const asides: List<Text> = ["", ",", ", which is"]
@@ -363,15 +356,15 @@ test "just the values that a promise describes are checked, however they come in
   for (lead, has_both, links) in introductions {
     for link in links {
       text = "Fix n. Set B = n. {lead}{link} independent of n."
-      blamed = chains(text).map(chain => "{chain[..1]}").join(" ")
+      blamed = conflicts(text).map(chain => "{chain[..1]}").join(" ")
       expect (text, blamed) == (text, if has_both { "C D" } else { "C" })
     }
   }
 }
 
 test "“only” promises the same after its list, and nothing if it's denied" {
-  expect warned("Fix m, n. Set C = n. Then C depends on m only.") == ["C ← n."]
-  expect warned("Fix m, n. Set C = m + n. Then C does not only depend on n.") == []
+  expect chains("Fix m, n. Set C = n. Then C depends on m only.") == ["C ← n."]
+  expect chains("Fix m, n. Set C = m + n. Then C does not only depend on n.") == []
 }
 
 test "wherever “only” stands, it rules out the rest unless it's denied" {
@@ -386,9 +379,9 @@ test "wherever “only” stands, it rules out the rest unless it's denied" {
   )
   said = wording.replace("@", each("m", "k and m", "the choice of m"))
   built = "Fix k, m, n. Set C = m + n. Then C"
-  expect chains("{built} {said.replace("#", "s")}.") == ["C n"]
+  expect conflicts("{built} {said.replace("#", "s")}.") == ["C n"]
   for denial in ["does not", "doesn't", "cannot", "need not"] {
-    expect chains("{built} {denial} {said.replace("#", "")}.") == []
+    expect conflicts("{built} {denial} {said.replace("#", "")}.") == []
   }
 }
 
@@ -402,26 +395,26 @@ test "an “only” that's about something else promises nothing, and nor does a
     "is no longer independent of n",
     "isn't an absolute constant",
   )
-  expect chains("Fix k, m, n. Set C = m + n. Then C {ending}.") == []
+  expect conflicts("Fix k, m, n. Set C = m + n. Then C {ending}.") == []
 }
 
 test "“absolute constants” is a promise about each of them" {
-  expect warned("Fix n. Choose absolute constants c, C > n.") == ["c ← n.", "C ← n."]
+  expect chains("Fix n. Choose absolute constants c, C > n.") == ["c ← n.", "C ← n."]
 }
 
 test "“depends only on m” lets n in only by way of m" {
   web = "Fix n. Set m = n mod 2. Set D = n + 1. Set B = 2D."
-  expect warned("{web} Set C = B + m. Then C depends only on m.") == ["C ← B ← D ← n."]
-  expect warned("{web} Set C = m + 1. Then C depends only on m.") == []
-  expect warned("Fix n. Let d ≤ n be the degree. Set C = n^d. Then C depends only on d.")
+  expect chains("{web} Set C = B + m. Then C depends only on m.") == ["C ← B ← D ← n."]
+  expect chains("{web} Set C = m + 1. Then C depends only on m.") == []
+  expect chains("Fix n. Let d ≤ n be the degree. Set C = n^d. Then C depends only on d.")
     == ["C ← n."]
 }
 
 test "a supremum of f over X has to list both" {
   text =
     `Fix $X$. Let $f$ be a function on $X$. Set $C = \sup_{x \in X} f(x)$. So $C$ depends only on`
-  expect warned("{text} $f$.") == ["C ← X."]
-  expect warned("{text} $f$ and $X$.") == []
+  expect chains("{text} $f$.") == ["C ← X."]
+  expect chains("{text} $f$ and $X$.") == []
 }
 
 test "a value that's freely chosen is no absolute constant" {
@@ -431,20 +424,20 @@ test "a value that's freely chosen is no absolute constant" {
     "Fix n such that n > 5.",
     "Pick n arbitrarily.",
   ] {
-    expect warned("{opening} {ending}") == ["C ← n."]
+    expect chains("{opening} {ending}") == ["C ← n."]
   }
 
   for opening in ["Choose n large.", "Let n be the least integer such that n > 5."] {
-    expect warned("{opening} {ending}") == []
+    expect chains("{opening} {ending}") == []
   }
 
-  expect warned(
+  expect chains(
     "Fix ε. Let N be an integer such that 1/N < ε. Set C = N. Then C depends only on ε."
   ) == []
 }
 
 test "“but not n” is read as “but not on n”" {
-  expect warned("Fix n and m. Set C = n. Then C depends on m but not n.") == ["C ← n."]
+  expect chains("Fix n and m. Set C = n. Then C depends on m but not n.") == ["C ← n."]
 }
 
 test "the “on” after “but not” changes no warning, wherever the promise stands" {
@@ -460,12 +453,12 @@ test "the “on” after “but not” changes no warning, wherever the promise 
 
 test "a “but not” before any other word promises nothing" {
   ending = each("only n", "just n", "uniformly in n", "only on n", "for n > 1")
-  expect warned("Fix n and m. Set C = n. Then C depends on m but not {ending}.") == []
-  expect warned("Fix n and m. Set C = n. Then C divides m but not n.") == []
+  expect chains("Fix n and m. Set C = n. Then C depends on m but not {ending}.") == []
+  expect chains("Fix n and m. Set C = n. Then C divides m but not n.") == []
 }
 
 test "“but not on” is about each symbol that a plural lists" {
-  expect warned(
+  expect chains(
     "Fix m and n. Set c = n and C = m. Then the constants c > 0 and C > 0 depend on m but not on n."
   ) == ["c ← n."]
 }

@@ -1,6 +1,5 @@
+import ../answers { messages }
 import ./analysis { analyze }
-
-fn messages(text: Str) -> List<Text> { find_warnings(analyze(text)).map(it => it.message) }
 
 test "a symbol is caught before its introduction, after its case, or with neither" {
   expect messages("Halve ε.\nLet ε > 0.") == ["ε is used before it's introduced, on line 2."]
