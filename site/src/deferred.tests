@@ -188,11 +188,6 @@ test "a statement is read in the same way wherever its proof is" {
   expect messages("{theorem}Lemma 2. 1 > 0.\nProof of Theorem 1. Set C = 1. ∎") == []
 }
 
-test "a case may begin straight after a proof's title" {
-  expect messages(`\begin{proof}[Proof of Theorem 1] Case 1. Choose k. Case 2. Double k.`)
-    == ["k was introduced in Case 1, which ended on line 1."]
-}
-
 test "claims may be proved later too, inside a proof that goes on afterward" {
   ending = each("∎", "This proves the claim.", "This proves the claim. ∎")
   text = """

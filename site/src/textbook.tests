@@ -49,26 +49,6 @@ const careful: List<Text> = [
 
 test "careful proofs get no warnings" { expect careful.flat_map(text => messages(text)) == [] }
 
-test "a case keeps its symbol, however it's opened and closed" {
-  ways = [
-    ("In the first case, suppose n is even.", "This ends the case."),
-    ("First case: n is even.", "Second case: n is odd."),
-    ("Suppose n is even.", "This ends the case."),
-    ("Consider the case where n is even.", "This case is done."),
-    ("**Case 1.** n is even.", "**Case 2.** n is odd."),
-    ("- Case 1: n is even.", "- Case 2: n is odd."),
-    (`\textbf{Case 1:} $n$ is even.`, `\textbf{Case 2.} $n$ is odd.`),
-    ("Case 1 - n is even.", "Case 2 - n is odd."),
-    ("case 1: n is even", "this ends the case"),
-  ]
-  missed = ways.filter(((opening, closing)) => {
-    found = find_warnings(analyze("Fix n.\n{opening}\nPick k.\n{closing}\nSo k > n."))
-    found.map(it => it.problem.name) != ["expired"]
-  })
-
-  expect missed == []
-}
-
 test "dependence is found, however the value is introduced" {
   ways = [
     "Choose C such that if 1 < C then C > n.",
@@ -93,13 +73,6 @@ test "dependence is found, however the value is introduced" {
       .any(it => it.problem == :dependent)
   )
   expect missed == []
-}
-
-test "what follows an ending in the same sentence is already outside" {
-  expect messages("Case 1. Pick k. This ends the case, so k > 0.")
-    == ["k was introduced in Case 1, which ended on line 1."]
-  expect messages("Case 1. Pick k. This ends the case, since k > 0.").is_empty()
-  expect messages("Fix x. Suppose x < 0. This is absurd, so choose y = x. Halve y.").is_empty()
 }
 
 test "independence may be from a quantified symbol" {

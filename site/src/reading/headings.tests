@@ -1,16 +1,51 @@
-// A case's symbols end with it, however its heading is numbered and whatever is said inside it.
-import ./answers { messages, strays, warned_lines }
-import ./rules/analysis { analyze }
+// A case's symbols end at the next heading, however the headings are numbered, set or marked.
+import ../answers { messages, warned_lines }
+import ../rules/analysis { analyze }
+import ../rules/warnings { find_warnings }
+import ./outlines { both_ended, findings, outline, two_cases }
 
-fn two_cases(first: Str, second: Str, conclusion: Str = "Thus in both cases") -> Text {
-  "Fix n.\n{first}: n = 2. Choose k > n.\n{second}: n > 2. Then k > n. Choose j > n.\n{conclusion} j > n."
+test "a case also ends at the next one, or when the cases are summed up" {
+  expect outline("Case 1: x > 0. Go on. Case 2: x < 0. Go on. In both cases, stop.")
+    == "Case 1 1-2, Case 2 3-4"
+  expect outline("Case n odd. Case n = 2. Go on.") == "Case 1-1, Case 2-3"
+  expect outline("(⇒) Go on. Go on. (⇐) Go back.") == "(⇒) 1-2, (⇐) 3-3"
 }
 
-fn both_ended(first: Str, second: Str) -> List<Text> {
-  [
-    "k was introduced in {first}, which ended on line 2.",
-    "j was introduced in {second}, which ended on line 3.",
+test "cases of another series nest" {
+  (first, second) = each(
+    ("Case 1.1", "Case 1.2"),
+    ("Case 1a", "Case 1b"),
+    ("Case A", "Case B"),
+    ("Subcase 1", "Subcase 2"),
+  )
+  expect outline("Case 1. {first}. {second}. This ends the case. Go on. Case 2.")
+    == "Case 1 1-5, {first} 2-2, {second} 3-4, Case 2 6-6"
+}
+
+test "talk about a case or a lemma opens and ends nothing" {
+  expect outline(
+    "Case 1. Lemma 2 gives a bound. Case 2 is alike. This proves that in this case x > 0."
+  ) == "Case 1 1-4"
+}
+
+test "a case keeps its symbol, however it's opened and closed" {
+  ways = [
+    ("In the first case, suppose n is even.", "This ends the case."),
+    ("First case: n is even.", "Second case: n is odd."),
+    ("Suppose n is even.", "This ends the case."),
+    ("Consider the case where n is even.", "This case is done."),
+    ("**Case 1.** n is even.", "**Case 2.** n is odd."),
+    ("- Case 1: n is even.", "- Case 2: n is odd."),
+    (`\textbf{Case 1:} $n$ is even.`, `\textbf{Case 2.} $n$ is odd.`),
+    ("Case 1 - n is even.", "Case 2 - n is odd."),
+    ("case 1: n is even", "this ends the case"),
   ]
+  missed = ways.filter(((opening, closing)) => {
+    found = find_warnings(analyze("Fix n.\n{opening}\nPick k.\n{closing}\nSo k > n."))
+    found.map(it => it.problem.name) != ["expired"]
+  })
+
+  expect missed == []
 }
 
 test "a case ends at the next, in Roman numerals or with a letter after its number" {
@@ -23,7 +58,7 @@ const romans: List<Text> =
 
 type Count = digits | capitals | roman | small_roman | letters
 
-// The label of a case, counted from 0.
+// The number of a case, counted from 0.
 fn counted(count: Count, number: Int) -> Text {
   match count {
     :digits => "{number + 1}"
@@ -52,7 +87,7 @@ fn expect_scopes(headings: [Text], is_open: fn(Int, Int) -> Bool) {
   expect (text, analyze(text).uses.map(use => use.meaning is not none)) == (text, expected)
 }
 
-test "each case of a long series ends the one before, and its label is no symbol" {
+test "each case of a long series ends the one before, and its number is no symbol" {
   (count, label) = (each(Count.all), each("@", "(@)"))
   for style in [
     "Case @.",
@@ -122,6 +157,98 @@ test "nor is a short word" {
   expect_scopes(["Case 1.", "Case {each("If", "In", "As")} (odd)."], (_, _) => false)
 }
 
+test "a part's letter may be in brackets" {
+  (one, two) = each(("1", "2"), ("II", "III"))
+  expect_scopes(
+    ["Case {one}:", "Case {one}(a):", "Case {one}(b):", "Case {two}(a):"],
+    (outer, inner) => outer == 0 and inner < 3,
+  )
+}
+
+test "a heading counts without a period before or after it" {
+  text = each(
+    "Case 1. Choose k with $$k > 0$$\n\\textbf\{Case 2.} Double k.",
+    "## Case 1 Choose k.\n## Case 2\nDouble k.",
+    "Proof: Case 1: 1 > 0. Choose k. Case 2: 1 < 0. Double k.",
+  )
+  expect messages(text) == ["k was introduced in Case 1, which ended on line 1."]
+}
+
+test "a reference that a line break splits is no heading" {
+  expect messages("Theorem. Fix n. Proof. It follows by\nLemma 2. Double n.") == []
+}
+
+test "a case may begin straight after a proof's title" {
+  expect messages(`\begin{proof}[Proof of Theorem 1] Case 1. Choose k. Case 2. Double k.`)
+    == ["k was introduced in Case 1, which ended on line 1."]
+}
+
+const escaped = "k was introduced in Case 1, which ended on line 2."
+
+test "a heading counts after layout commands, and inside a paragraph's title" {
+  (first, second) = each(
+    (`\textbf{Case 1.}`, `\medskip\noindent\textbf{Case 2.}`),
+    (`\paragraph{Case 1.}`, `\paragraph{Case 2.}`),
+    (`\paragraph{Case 1}`, `\paragraph*{\textbf{Case 2}}`),
+    (`\medskip{}Case 1.`, `\noindent{\textbf{Case 2.}}`),
+    (`{\bf Case 1.}`, `\noindent{\it Case 2.}`),
+    (`\item[Case 1:]`, `\item[Case 2]`),
+    (`\section{Cases} Case 1.`, `\subsection*{More} Case 2.`),
+  )
+  expect messages("Fix $n$.\n{first} Choose $k > n$.\n{second} Then $k > 0$.") == [escaped]
+}
+
+test "a paragraph's title keeps its case's assumption" {
+  heading = each(
+    `\paragraph{Case 1:} $n > 0$.`,
+    `\paragraph{Case 1} $n > 0$.`,
+    `\paragraph{Case 1: $n > 0$}`,
+  )
+  expect messages("Fix $n$. {heading} Case 2. Stop, since $n > 0$.")
+    == ["“n > 0” was assumed in Case 1, which ended on line 1."]
+}
+
+const heading_styles: List<Text> = [
+  "@.", "@:", "@", "**@**", "## @\n", `\textbf{@.}`, `\textbf{@}`, `\noindent\emph{@:}`, `{\bf @.}`,
+  `{\textit{\textbf{@}}}`, `\paragraph{@}`, `\paragraph[b]{@}`,
+]
+
+// What may stand just before a heading.
+const lead_ups: List<Text> = [
+  "Go on.\n",
+  "So $$1 > 0$$\n",
+  `So \[ 1 > 0 \]` + "\n",
+  "Go on!\n",
+  "Thus:\n",
+]
+
+const references: List<Text> = [
+  "",
+  "It follows by\nLemma 2.",
+  "Argue as in\nCase 1.",
+  "See\n\\textbf\{Theorem 3}.",
+]
+
+type Cases = List<(u8, u8, u8)> where 1 <= it.size <= 5
+
+test "each case keeps just its own symbol, however its heading is set" (cases: Cases) {
+  var text = "Theorem. Fix n. Proof. ", expected = List<Int?>()
+  for i, (lead_up, style, reference) in cases {
+    text += lead_ups[lead_up % lead_ups.size]
+      + heading_styles[style % heading_styles.size].replace("@", "Case {i + 1}")
+      + " Select k_{i}. {references[reference % references.size]} Double n"
+    expected += [some(i + 1), some(0)]
+    for used in 0..=i {
+      text += " + k_{used}"
+      expected.push(if used == i { i + 1 } else { none })
+    }
+
+    text += ". "
+  }
+
+  expect analyze(text).uses[1..].map(use => use.meaning) == expected
+}
+
 test "a list's marker doesn't hide a heading" {
   (first, second) = each(("(a)", "(b)"), ("1)", "2)"), ("•", "•"))
   expect messages(two_cases("{first} Case II", "{second} Case III"))
@@ -143,11 +270,6 @@ const markers: List<Text> = [
   "(a)", "(e)", "(ii)", "(vii)", "(3)", "(B)", "1)", "12)", "b)", "iv)", "•",
 ]
 
-// The blocks, the uses that mean nothing, and the warnings.
-fn findings(text: Str) -> (List<Text>, Text, List<Text>) {
-  (analyze(text).scopes.blocks.map(it => it.title), strays(text), messages(text))
-}
-
 test "each marker before each heading reads just as a dash does" {
   (text, marker) = (each(marked), each(markers))
   dashed = findings(text.replace("#", "-"))
@@ -160,115 +282,11 @@ test "a marker may be in bold, or follow a sentence on its line" {
     == ["k was introduced in Case 1, which ended on line 1."]
 }
 
-test "a label or a bracket before anything else stays what it was" {
-  expect messages("Case 1.\n(a) Suppose 1 > 0.\nCase 2. By (a), stop.")
-    == ["(a) was assumed in Case 1, which ended on line 2."]
-  expect analyze("Fix f, n. Then f(1,\nn) in the case of a prime.").uses.size == 4
-}
-
-test "“we conclude that in both cases” ends the case" {
-  (first, second) = each(("Case II", "Case III"), ("Case (iv)", "Case (v)"), ("Case 1", "Case 2a"))
-  (one, two) = each(("(a)", "(b)"), ("•", "•"))
-  expect messages(two_cases("{one} {first}", "{two} {second}", "We conclude that in both cases"))
-    == both_ended(first, second)
-}
-
-test "seeking a contradiction ends no supposition, and completing a step ends no case" {
-  expect messages("""
-    Fix x.
-    Case 1: x > 1. Suppose (H) x > 2. We seek a contradiction. By (H), x > 0. Choose k > x. This is absurd.
-    This completes Step 1. Choose j > k.
-    Case 2: x ≤ 1. Then j > x.
-    """)
-    == [
-      "k was introduced in the supposition, which ended on line 2.",
-      "j was introduced in Case 1, which ended on line 3.",
-    ]
-}
-
-test "any words that draw a conclusion may lead up to “in both cases”" {
-  lead = each(
-    "We conclude that",
-    "We conclude that,",
-    "Thus, we conclude that",
-    "We can therefore conclude",
-    "It follows that",
-    "So we see that",
-    "We have now shown that",
-  )
-  conclusion = "{lead} in {each("both cases", "either case", "all three cases")},"
-  expect messages(two_cases("Case 1", "Case 2", conclusion)) == both_ended("Case 1", "Case 2")
-}
-
-// Each looks ahead, or is about a part of the work that has no block.
-const remarks: List<Text> = [
-  "We seek a contradiction",
-  "We now seek a contradiction",
-  "We want a contradiction",
-  "We need a contradiction",
-  "We shall derive a contradiction",
-  "We look for a contradiction",
-  "This completes Step 1",
-  "That finishes step 2",
-  "This completes Step III",
-  `This completes Step~\ref{s}`,
-  "This completes step one",
-  "This completes the first step",
-  "This concludes the proof of the second step",
-  "This ends the proof of the final step",
-  "This proves Step 1 of the proof",
-  "Step 1 is complete",
-  "End of Step 1",
-  "We will see that in both cases it works",
-  "We want to conclude that in both cases it works",
-]
-
-test "a remark that ends nothing leaves each block as it was" {
-  remark = each(remarks)
-  for (opening, ending) in [
-    ("Case 1.", "Case 2."),
-    ("Case 1. Suppose (H) 1 > 0.", "This is absurd."),
-    ("Suppose not.", "This is a contradiction."),
-    ("Inductive step. Case A.", "This ends the case."),
-    ("Proof.", "∎"),
-  ] {
-    text = "{opening} Choose j. @. Choose k > j. {ending} Double j + k."
-    plain = findings(text.replace("@", "Go on"))
-    expect plain.1 == "j k" and findings(text.replace("@", remark)) == plain
-  }
-}
-
-test "the inductive step still ends, and so does a proof with its last step" {
-  ending = each("This completes the step", "This completes the induction step", "End of step")
-  expect messages("Inductive step. Choose k. {ending}. Double k.")
-    == ["k was introduced in the inductive step, which ended on line 1."]
-  expect messages("Proof. Choose k. This completes Step 2 and the proof. Double k.")
-    == ["k was introduced in the proof, which ended on line 1."]
-}
-
-test "a long row of markers is read at once" {
-  expect analyze(each("1).", "•?", "(1) ").repeat(500)).scopes.blocks == []
-}
-
 test "a marker may follow a colon, as its case may" {
   expect messages(
     "{each("Proof:", "We have two cases:")} (a) Case 1: Choose k; (b) Case 2: Double k."
   ) == ["k was introduced in Case 1, which ended on line 1."]
   expect analyze("Fix f, n. Then f(1; n) in the case of a prime.").uses.size == 4
-}
-
-test "a part's letter may be in brackets" {
-  (one, two) = each(("1", "2"), ("II", "III"))
-  expect_scopes(
-    ["Case {one}:", "Case {one}(a):", "Case {one}(b):", "Case {two}(a):"],
-    (outer, inner) => outer == 0 and inner < 3,
-  )
-}
-
-test "a case may end together with its last step" {
-  expect messages(
-    "Case 1. Choose k. This completes Step 2 and {each("Case 1", "the case")}. Double k."
-  ) == ["k was introduced in Case 1, which ended on line 1."]
 }
 
 test "bulleted cases in brackets end each other, and end with the case around them" {
@@ -284,4 +302,14 @@ test "bulleted cases in brackets end each other, and end with the case around th
     "j was introduced in Case (i), which ended on line 3.",
     "k was introduced in Case 1, which ended on line 4.",
   ]
+}
+
+test "a tag or a bracket before anything else stays what it was" {
+  expect messages("Case 1.\n(a) Suppose 1 > 0.\nCase 2. By (a), stop.")
+    == ["(a) was assumed in Case 1, which ended on line 2."]
+  expect analyze("Fix f, n. Then f(1,\nn) in the case of a prime.").uses.size == 4
+}
+
+test "a long row of markers is read at once" {
+  expect analyze(each("1).", "•?", "(1) ").repeat(500)).scopes.blocks == []
 }
