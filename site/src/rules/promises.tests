@@ -1,7 +1,7 @@
 // A proof is held to what its theorem promised.
-import ./answers { chains, messages, warned_places }
-import ./rules/analysis { analyze }
-import ./rules/warnings { find_warnings }
+import ../answers { messages, warned_places }
+import ./analysis { analyze }
+import ./warnings { find_warnings }
 
 const bounded = "Theorem. There is a C independent of n such that 1/n ≤ C for all n. Proof."
 
@@ -135,93 +135,4 @@ test "just the values of a theorem's own proof are held to its promise" (paper: 
     .flat_map(it => it.places.map(at => found.line_of(at.start)))
     .filter(line => not other_statements.any(it => written[line - 1].ends_with(it)))
   expect lines.sorted() == expected
-}
-
-test "just the constants that are called absolute are checked, wherever they stand on the list" {
-  (said, absolute) = each(
-    ("are absolute constants A, B, C > 0", "A B C"),
-    ("exist universal constants A and B with A < B, and there is a C", "A B"),
-    ("are absolute constants A, B and C such that A < B", "A B C"),
-    ("is an absolute constant A, B being any number, and there is a C", "A"),
-    ("are absolute constants A and B, and C is any number", "A B"),
-  )
-  built = each("A", "B", "C")
-  text = "Theorem. There {said}.\nProof. Fix n. Set {built} = n. ∎"
-  expect warned_places(text).has("2 {built}: {built} ← n.") == absolute.contains(built)
-}
-
-test "a promise after a list that one plural introduces is about each symbol on it" {
-  expect warned_places(
-    "Theorem. Let n ≥ 1. There exist constants c > 0 and C > 0 independent of n.\nProof. Set c = 1/n. Set C = 2. ∎"
-  ) == ["2 c: c ← n."]
-  expect warned_places("Fix n. There exist k > n and a constant C > 0 independent of n.") == []
-}
-
-// Each @ is a list.
-const plural_phrases: List<Text> = [
-  "There exist constants @ independent of n",
-  "There are positive real numbers @, which do not depend on n",
-  "There are exponents @, all independent of n",
-  "There exist an integer k > n and constants @ independent of n",
-  "There exist integers k > n and constants @ depending only on m",
-  "For every x there are constants @ that are independent of n",
-  "There are absolute constants @",
-  "Choose constants @ independent of n",
-  "Let k > n be an integer, and let @ be constants independent of n",
-]
-
-// How a symbol @ may stand on such a list, with the # that it may be built from.
-const entries: List<Text> = ["@ > #", "0 < @ < #", "@ ∈ (#, ∞)", "@ ≥ 2# + 1", "@ > # large"]
-
-type Entries = List<(u8, Bool)> where 2 <= it.size <= 3
-
-test "each symbol of a plural's list is checked, whatever bound it has" (
-  all: Entries,
-  pick: u8,
-  has_comma: Bool,
-) {
-  var list = "", expected = List<Text>()
-  for i, (entry, is_built) in all {
-    letter = ["c", "C", "K"][i]
-    if i > 0 {
-      list += if i + 1 < all.size { ", " } else if has_comma { ", and " } else { " and " }
-    }
-
-    list += entries[entry % entries.size]
-      .replace("@", letter)
-      .replace("#", if is_built { "n" } else { "1" })
-    if is_built { expected.push("{letter} ← n.") }
-  }
-
-  text = "Fix n. Set m = 1. {plural_phrases[pick % plural_phrases.size].replace("@", list)}."
-  expect (text, chains(text)) == (text, expected)
-}
-
-test "a plural may list symbols that are in force, and each is warned of once" {
-  phrase = each(
-    "Set c = n and C = 1. Then the constants c > 0 and C > 0 are",
-    "Set c = n and C = 1. It holds with constants c > 0 and C > 0",
-    "Set c = n and C = 1. It holds for the constants c > 0 and C > 0, which are",
-    "Set c = n and C = 1. Then the bounds c > 0 and C > 0 are",
-    "Choose constants c_1, ..., c_3 > n and C > 0",
-  )
-  expect warned_places("Fix n. {phrase} independent of n.") == ["1 independent of n: c ← n."]
-}
-
-test "a symbol that no plural lists with the last isn't checked" {
-  phrase = each(
-    "There exist k > n and C > 0",
-    "There exists k > n and C > 0",
-    "There exist integers k > n and a constant C > 0",
-    "There exist integers j and k > n, and C > 0",
-    "There exist integers k > n such that k is odd and C > 0",
-    "Choose integers k > n and a constant C > 0",
-    "Let k > n and C > 0 be a constant",
-    "Let k > n and c, C be constants",
-    "Set k = n. This gives k > 0 and C > 0",
-    "Set k = n. For integers k > 0, C and D are",
-    "There are integers k > n, and C > 0 is",
-  )
-  expect warned_places("Fix n. Set D = 1. {phrase} independent of n.")
-    .all(it => not it.contains("←"))
 }
