@@ -1,4 +1,5 @@
 import ../answers { renamed }
+import ../half_typed { Keys, any_fragment, any_words }
 
 test "only the symbol's own uses change" {
   expect renamed(
@@ -307,4 +308,22 @@ test "a text that would be read differently is refused, for the reason that it w
   }
 
   panic("it was accepted")
+}
+
+test "whatever is half typed, each symbol is renamed or refused" (keys: Keys) {
+  found = analyze("Fix y. " + any_words(keys.first_items(30)))
+  for id, binding in found.scopes.bindings {
+    if binding.role == :assumed { continue }
+    after = rename(found, id, "w") catch _ { continue }
+    expect after.binding(id).name == "w"
+  }
+}
+
+test "so is the d before a half-typed formula, heading or list" (
+  keys: Keys,
+  kind: u8,
+  is_spaced: Bool,
+) {
+  after = rename(analyze(any_fragment(keys, kind, is_spaced)), 0, "w") catch _ { return }
+  expect after.binding(0).name == "w"
 }

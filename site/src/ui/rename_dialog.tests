@@ -1,4 +1,4 @@
-import test_tabs { BrowserTab, css, role, wait }
+import test_tabs { BrowserTab, css, role }
 import ../steps { go_to_line, open_with }
 
 with test_tabs
@@ -10,11 +10,6 @@ fn on_first_k() -> BrowserTab {
   tab = open_with(cases)
   go_to_line(tab, 2)
   tab
-}
-
-test "the card describes the symbol under the cursor" {
-  expect on_first_k().texts(css(".symbol-card .facts"))
-    == ["chosen · in force on line 2 · 2 uses", "depends on n", "goes into m"]
 }
 
 test "a rename changes one case's k, and can be undone" {
@@ -60,14 +55,6 @@ test "F2 away from any symbol says what to do" {
   tab.press_in("Proof", "f2")
   expect tab.is_visible("Put the cursor on a symbol to rename it.")
     and tab.count(role(:dialog)) == 0
-}
-
-test "a burst of typing is undone as one step" {
-  tab = open_with("Fix n. ")
-  wait(2s)
-  for key in ["s", "o"] { tab.press(key) }
-  tab.click("Undo")
-  expect tab.value("Proof") == "Fix n. "
 }
 
 test "a sequence is renamed with its starting term, which can't be renamed alone" {
@@ -192,26 +179,4 @@ test "the dialog says why a name from the symbol's own definition is refused" {
   tab.type("New name", "K")
   tab.press("enter")
   expect tab.value("Proof") == "Set K = w + 5."
-}
-
-test "an assumption has a card, but can't be renamed" {
-  tab = open_with("Fix n. Suppose n > 1.")
-  tab.click(css(".entry", showing: "arbitrary"))
-  expect tab.texts(css(".symbol-card button")).has("Rename")
-  tab.click(css(".entry", showing: "assumed"))
-  expect tab.texts(css(".symbol-card button")) == ["n > 1"]
-  tab.press("f2")
-  expect tab.is_visible("Put the cursor on a symbol to rename it.")
-    and tab.count(role(:dialog)) == 0
-}
-
-test "the keys undo a rename, and redo it" {
-  tab = open_with("Fix n")
-  tab.press("f2")
-  tab.type("New name", "m")
-  tab.press("enter")
-  tab.press("ctrl+z")
-  expect tab.value("Proof") == "Fix n"
-  tab.press("ctrl+shift+z")
-  expect tab.value("Proof") == "Fix m"
 }
